@@ -54,6 +54,16 @@ pub fn Spans.add(edit self, number: Number) -> Bool {
   true
 }
 
+// Removes the lowest span, and returns it.
+pub fn Spans.remove_lowest(edit self) -> Span {
+  require not @spans.is_empty()
+  claim every number: Int {
+    covers(@spans, number) == (covers(old @spans, number) and number > result.last)
+  }
+
+  @spans.remove(0)
+}
+
 // Returns the parts of `whole` that aren't in the set.
 pub fn Spans.gaps(self, whole: Span) -> List<Span> {
   claim every number: Int {
