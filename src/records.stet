@@ -1,0 +1,57 @@
+// Sensor records, and queues of them that know how much memory they take.
+import ./spans { Number, Span }
+
+// Milliseconds on the steady clock, so that setting the date can't move a window.
+pub type Time = Int where 0 <= it <= 1 << 53
+
+// A position in the config's list of channels.
+pub type ChannelId = Size
+
+// One unbroken numbering of a channel's records. A reader that starts over begins a new run.
+pub type RunId = Size
+
+pub type Layer = u32
+
+pub data Record {
+  at: Time,  // when it arrived
+  channel: ChannelId,
+  run: RunId,
+  number: Number,
+  skipped: Number = 0,  // how many numbers just below this one hadn't come
+  layer: Layer? = none,
+  reading: List<u8> = [],  // the rest of the reader's line
+} where skipped <= number
+
+// The numbers that an incident has to account for if this record is in its window.
+pub fn Record.numbers(self) -> Span { Span { first: @number - @skipped, last: @number } }
+
+// Covers the record's fields, a queue's spare slots and the allocator's rounding.
+const overhead_bytes = 160
+
+pub fn Record.memory_bytes(self) -> Int { overhead_bytes + @reading.size }
+
+// Records in the order that they arrived.
+pub type Queue { pub readonly records: Deque<Record> = Deque(), pub readonly bytes: Int = 0 }
+
+pub fn Queue.new() -> Queue { Queue {} }
+
+pub fn Queue.push(edit self, take record: Record) {
+  @bytes += record.memory_bytes()
+  @records.push_back(record)
+}
+
+pub fn Queue.pop(edit self) -> Record? {
+  record = try @records.pop_front()
+  @bytes -= record.memory_bytes()
+  record
+}
+
+pub fn Queue.append(edit self, take later: Queue) {
+  // Freezing a long lead-up takes this path, and moves no records.
+  if @records.is_empty() {
+    self = later
+    return
+  }
+
+  while later.pop() is some(record) { @push(record) }
+}

@@ -1,0 +1,42 @@
+// One channel's recent past, which becomes an incident's lead-up if there's a trigger.
+import ./records { Queue, Record, RunId, Time }
+import ./spans { Span }
+
+// Stands in for records that arrived in one millisecond and weren't kept, so that an incident can
+// still list them as a gap.
+pub data Loss { at: Time, run: RunId, numbers: Span, count: Int }
+
+pub type Stretch { pub readonly queue: Queue = Queue.new(), losses: Deque<Loss> = Deque() }
+
+pub fn Stretch.new() -> Stretch { Stretch {} }
+
+pub fn Stretch.add(edit self, take record: Record) { @queue.push(record) }
+
+pub fn Stretch.add_loss(edit self, record: Record) {
+  if edit @losses.last() is some(loss) and loss.at == record.at and loss.run == record.run {
+    loss.numbers = loss.numbers.hull(record.numbers())
+    loss.count += 1
+  } else {
+    @losses.push_back(Loss { at: record.at, run: record.run, numbers: record.numbers(), count: 1 })
+  }
+}
+
+// Gives up the oldest record to free its memory.
+pub fn Stretch.discard_oldest(edit self) {
+  if @queue.pop() is some(record) { @add_loss(record) }
+}
+
+// Forgets what arrived before `start`, which no window can reach any more.
+pub fn Stretch.expire(edit self, start: Int) {
+  while @queue.records.first() is some(oldest) and oldest.at < start { _ = @queue.pop() }
+  while @losses.first() is some(oldest) and oldest.at < start { @losses.pop_front() }
+}
+
+// Takes out all that arrived from `start` on.
+pub fn Stretch.freeze(edit self, start: Int) -> (Queue, Deque<Loss>) {
+  @expire(start)
+
+  // Losses aren't always noted in order of time, so an old one may have outlasted `expire`.
+  @losses.retain(loss => loss.at >= start)
+  (replace(edit @queue, Queue.new()), replace(edit @losses, Deque()))
+}
