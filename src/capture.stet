@@ -1,0 +1,120 @@
+// An incident while it's in memory: what caused it, and the records that aren't on disk yet.
+import ./records { ChannelId, Layer, Queue, Record, RunId, Time }
+import ./spans { Span }
+import ./stretch { Stretch }
+
+// The times from `from` up to `until`, but not `until` itself.
+pub data Window { from: Int, until: Int }
+
+pub type Cause = above | below | reader_gone | reader_silent | operator
+
+// `subject` is the channel's name, or the operator's note.
+pub data Trigger { cause: Cause, subject: Text, detail: Text = "", layer: Layer? = none }
+
+// A trigger, and any later ones with the same cause and subject.
+pub data Triggers { first: Trigger, at: Time, last_at: Time, count: Int }
+
+// What arrived from one run during the window, whether or not it was kept.
+pub data Arrivals { channel: ChannelId, numbers: Span, count: Int }
+
+// All that's known about an incident, apart from its records.
+pub data Outline {
+  id: Int,
+  window: Window,
+  recorded_until: Int,  // `runs` accounts for the window up to this time.
+  triggers: Map<(Cause, Text), Triggers> = Map(),
+  runs: Map<RunId, Arrivals> = Map(),
+}
+
+// The next piece of an incident to save.
+pub data Batch { outline: Outline, records: List<Record>, is_last: Bool }
+
+pub type Capture {
+  pub readonly outline: Outline,
+  unsaved: List<Queue>,  // one for each channel
+  pub readonly bytes: Int = 0,
+  has_news: Bool = true,  // whether the outline has changed since the last batch
+}
+
+pub fn Capture.new(id: Int, window: Window, channel_count: Size) -> Capture {
+  Capture {
+    outline: Outline { id, window, recorded_until: window.from },
+    unsaved: List.filled(channel_count, Queue.new()),
+  }
+}
+
+pub fn Capture.add_trigger(edit self, trigger: Trigger, at: Time, until: Int) {
+  @outline.window.until = max(@outline.window.until, until)
+  edit alike = @outline.triggers.get_or_insert((trigger.cause, trigger.subject), Triggers {
+    first: trigger,
+    at,
+    last_at: at,
+    count: 0,
+  })
+
+  alike.last_at = at
+  alike.count += 1
+  @has_news = true
+}
+
+pub fn Capture.advance(edit self, now: Time) {
+  until = min(now, @outline.window.until)
+  if until > @outline.recorded_until {
+    @outline.recorded_until = until
+    @has_news = true
+  }
+}
+
+fn note(edit runs: Map<RunId, Arrivals>, run: RunId, arrivals: Arrivals) {
+  edit known = runs.get_or_insert(run, Arrivals { ..arrivals, count: 0 })
+  known.numbers = known.numbers.hull(arrivals.numbers)
+  known.count += arrivals.count
+}
+
+fn arrival_of(record: Record) -> Arrivals {
+  Arrivals { channel: record.channel, numbers: record.numbers(), count: 1 }
+}
+
+// Accounts for a record without keeping it, so that it's listed as a gap.
+pub fn Capture.add_loss(edit self, record: Record) {
+  note(edit @outline.runs, record.run, arrival_of(record))
+  @has_news = true
+}
+
+pub fn Capture.add(edit self, take record: Record) {
+  note(edit @outline.runs, record.run, arrival_of(record))
+  @bytes += record.memory_bytes()
+  @unsaved[record.channel].push(record)
+}
+
+// The records are moved and not copied, so a later trigger can't capture them again.
+pub fn Capture.add_lead_up(edit self, channel: ChannelId, edit stretch: Stretch) {
+  (queue, losses) = stretch.freeze(@outline.window.from)
+  for loss in losses {
+    arrivals = Arrivals { channel, numbers: loss.numbers, count: loss.count }
+    note(edit @outline.runs, loss.run, arrivals)
+  }
+
+  for record in queue.records { note(edit @outline.runs, record.run, arrival_of(record)) }
+  @bytes += queue.bytes
+  @unsaved[channel].append(queue)
+  @has_news = true
+}
+
+pub fn Capture.has_unsaved_work(self) -> Bool { @has_news or @bytes > 0 }
+
+// Takes out about `max_bytes` of the oldest records, in order of time.
+pub fn Capture.take_batch(edit self, max_bytes: Int, is_closed: Bool) -> Batch {
+  var batch = List<Record>(), bytes = 0
+  while bytes < max_bytes and @bytes > bytes {
+    edit queue = @unsaved.min_by(each => each.records.first()?.at else Int.max_value())
+      else panic("there's a channel")
+    record = queue.pop() else panic("the bytes that are left are in some queue")
+    bytes += record.memory_bytes()
+    batch.push(record)
+  }
+
+  @bytes -= bytes
+  @has_news = false
+  Batch { outline: @outline, records: batch, is_last: is_closed and @bytes == 0 }
+}
