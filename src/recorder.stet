@@ -1,0 +1,115 @@
+// Decides which records belong to an incident, and which to give up when memory runs short. A
+// record is in one place at a time: a channel's rolling stretch, where it's routine, or one
+// capture.
+import ./capture { Batch, Capture, Trigger, Window }
+import ./records { Record, Time }
+import ./stretch { Stretch }
+
+pub type Milliseconds = Int where 1 <= it <= 1 << 53
+
+pub data Limits { before: Milliseconds, after: Milliseconds, memory_bytes: Size }
+
+pub type Recorder {
+  limits: Limits,
+  pub readonly now: Time = 0,
+  stretches: List<Stretch>,          // one for each channel
+  open: Capture? = none,             // the incident that a trigger would join
+  closed: Deque<Capture> = Deque(),  // earlier ones that aren't all on disk yet
+  closed_bytes: Int = 0,
+  next_id: Int,
+}
+
+pub fn Recorder.new(limits: Limits, channel_count: Size, first_id: Int) -> Recorder {
+  Recorder { limits, stretches: List.filled(channel_count, Stretch.new()), next_id: first_id }
+}
+
+pub fn Recorder.routine_bytes(self) -> Int { @stretches.sum(each => each.queue.bytes) }
+
+pub fn Recorder.captured_bytes(self) -> Int { @closed_bytes + (@open?.bytes else 0) }
+
+pub fn Recorder.open_incident(self) -> Int? { @open?.outline.id }
+
+fn Recorder.is_recording(self) -> Bool {
+  @open is some(incident) and @now < incident.outline.window.until
+}
+
+// Moves time on. An incident stays open after its window has ended, for as long as a new trigger's
+// lead-up would reach back into it.
+pub fn Recorder.advance(edit self, now: Time) {
+  require now >= @now
+
+  @now = now
+  start = now - @limits.before
+  for edit each in @stretches { each.expire(start) }
+  edit incident = @open else return
+  incident.advance(now)
+  if start >= incident.outline.window.until { @close() }
+}
+
+pub fn Recorder.close(edit self) {
+  incident = @open.take() else return
+  @closed_bytes += incident.bytes
+  @closed.push_back(incident)
+}
+
+// Freezes the lead-up and starts on the aftermath. Returns the incident's number.
+pub fn Recorder.trigger(edit self, trigger: Trigger) -> Int {
+  window = Window { from: @now - @limits.before, until: @now + @limits.after }
+  if @open is none {
+    @open = Capture.new(@next_id, window, @stretches.size)
+    @next_id += 1
+  }
+
+  edit incident = @open else panic("an incident was just opened")
+  incident.add_trigger(trigger, @now, window.until)
+  incident.advance(@now)
+  for channel, edit each in @stretches { incident.add_lead_up(channel, edit each) }
+  incident.outline.id
+}
+
+pub fn Recorder.add(edit self, take record: Record) {
+  require record.at == @now
+
+  room = @limits.memory_bytes - @captured_bytes()
+  if @is_recording() and edit @open is some(incident) {
+    // There's nothing routine to discard here, since the trigger froze it all.
+    if record.memory_bytes() <= room { incident.add(record) } else { incident.add_loss(record) }
+    return
+  }
+
+  @stretches[record.channel].add(record)
+
+  // A quarter is left free, or a full lead-up would crowd out the first moments after the fault.
+  @trim_routine(min(room, @limits.memory_bytes - @limits.memory_bytes / 4))
+}
+
+// Accounts for a record that can't be kept.
+pub fn Recorder.add_loss(edit self, record: Record) {
+  if @is_recording() and edit @open is some(incident) {
+    incident.add_loss(record)
+  } else {
+    @stretches[record.channel].add_loss(record)
+  }
+}
+
+// Takes from the channel that holds the most, so that a flood on one doesn't cost the others their
+// lead-up.
+fn Recorder.trim_routine(edit self, max_bytes: Int) {
+  while @routine_bytes() > max(max_bytes, 0) {
+    edit largest = @stretches.max_by(each => each.queue.bytes) else panic("there's a channel")
+    largest.discard_oldest()
+  }
+}
+
+// Returns the next piece to save. Each incident's last piece comes before the next one's first.
+pub fn Recorder.take_batch(edit self, max_bytes: Int) -> Batch? {
+  if edit @closed.first() is some(oldest) {
+    batch = oldest.take_batch(max_bytes, is_closed: true)
+    @closed_bytes -= batch.records.sum(record => record.memory_bytes())
+    if batch.is_last { @closed.pop_front() }
+    return batch
+  }
+
+  edit incident = try @open
+  if incident.has_unsaved_work() { incident.take_batch(max_bytes, is_closed: false) } else { none }
+}
