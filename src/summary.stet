@@ -1,0 +1,133 @@
+// An incident's summary: what caused it, which records its file holds, and which are missing.
+import json { Json }
+import ./capture { Arrivals, Cause, Outline }
+import ./records { Layer, Record, RunId }
+import ./rows { Calendar }
+import ./spans { Span, Spans, covers }
+
+pub type State =
+  | recording
+  | complete
+  | interrupted  // The daemon stopped before the window ended.
+  | discarded    // The records were removed to make room for a newer incident's.
+
+pub data Summary {
+  incident: Int,
+  state: State,
+  layer: Layer?,  // at the first trigger
+  from: Moment,
+  until: Moment,
+  recorded_until: Moment,
+  triggers: List<TriggerNote>,
+  runs: List<RunNote>,
+  channels_without_records: List<Text>,
+  file_bytes: Size,  // how much of the CSV file this summary describes
+}
+
+pub Summary is Json {
+  is_saved = true
+  writes_null = true
+}
+
+pub data TriggerNote {
+  cause: Cause,
+  subject: Text,
+  detail: Text,
+  layer: Layer?,
+  at: Moment,
+  last_at: Moment,
+  count: Int,
+}
+
+pub data RunNote {
+  channel: Text,
+  run: RunId,
+  numbers: Span,
+  received: Int,
+  saved: Int,
+  gaps: List<Span>,
+}
+
+// Ends a summary to which nothing more will be added.
+pub fn Summary.finish(edit self) {
+  if @state is not :recording { return }
+  @state = if @recorded_until >= @until { :complete } else { :interrupted }
+}
+
+pub fn Summary.discard_records(edit self) {
+  claim every run in @runs { run.saved == 0 and run.gaps == [run.numbers] }
+
+  @state = :discarded
+  @file_bytes = 0
+  @runs = @runs.map(run => RunNote { ..run, saved: 0, gaps: [run.numbers] })
+}
+
+// What an incident's CSV file holds.
+pub type Ledger { held: Map<RunId, Spans> = Map(), pub readonly file_bytes: Size = 0 }
+
+pub fn Ledger.new() -> Ledger { Ledger {} }
+
+// Call this only once the records are durable.
+pub fn Ledger.add(edit self, records: [Record], bytes: Size) {
+  for record in records {
+    if not @held.get_or_insert_by(record.run, Spans.new).add(record.number) {
+      panic("a run's numbering lets each number through only once")
+    }
+  }
+
+  @file_bytes += bytes
+}
+
+spec fn Ledger.holds(self, run: RunId, number: Int) -> Bool {
+  @held.get(run) is some(held) and covers(held.spans, number)
+}
+
+fn Ledger.run_note(self, run: RunId, arrivals: Arrivals, channel: Str) -> RunNote {
+  // Each number is either in the file or in a gap, and never both.
+  claim result.numbers == arrivals.numbers
+  claim every number: Int {
+    covers(result.gaps, number) == (arrivals.numbers.has(number) and not @holds(run, number))
+  }
+
+  Arrivals { numbers, count, .. } = arrivals
+  held = @held.get(run)
+    else return RunNote { channel, run, numbers, received: count, saved: 0, gaps: [numbers] }
+
+  saved = held.spans.sum(span => span.last - span.first + 1)
+  RunNote { channel, run, numbers, received: count, saved, gaps: held.gaps(numbers) }
+}
+
+// Records that are still in memory count as gaps, so that the summary stays true after a crash.
+pub fn Ledger.summary(
+  self,
+  outline: Outline,
+  channel_names: [Text],
+  calendar: Calendar,
+) -> Summary {
+  triggers = outline.triggers.values().map(alike => TriggerNote {
+    cause: alike.first.cause,
+    subject: alike.first.subject,
+    detail: alike.first.detail,
+    layer: alike.first.layer,
+    at: calendar.date(alike.at),
+    last_at: calendar.date(alike.last_at),
+    count: alike.count,
+  })
+
+  runs =
+    outline.runs.map((run, arrivals) => @run_note(run, arrivals, channel_names[arrivals.channel]))
+  Summary {
+    incident: outline.id,
+    state: :recording,
+    layer: (triggers.first() else panic("an incident begins with a trigger")).layer,
+    from: calendar.date(outline.window.from),
+    until: calendar.date(outline.window.until),
+    recorded_until: calendar.date(outline.recorded_until),
+    triggers,
+    runs: runs.sorted_by(note => (note.channel[..], note.run)),
+    channels_without_records: channel_names.filter(
+      name => not runs.any(note => note.channel == name)
+    ),
+    file_bytes: @file_bytes,
+  }
+}
