@@ -1,0 +1,60 @@
+// The lines that readers and operators send to the socket. README.md describes them.
+import ./records { Layer }
+import ./spans { Number }
+
+pub const max_line_bytes = 64 << 10
+
+pub type Request =
+  | record(number: Number, reading: [u8])
+  | reader(channel: Str, run: Str?)
+  | end
+  | layer(Layer)
+  | trigger(note: Str)
+  | status
+
+// Returns none for a line that isn't a request.
+pub fn parse(line: [u8]) -> Request? {
+  (word, rest) = line.cut(' ')
+  if word.parse_digits(10) is some(number) { return :record(try Number.of(number), rest else []) }
+
+  text = try line.utf8()
+  match text.words().list() {
+    ["reader", channel] => :reader(channel, none)
+    ["reader", channel, run] => :reader(channel, run)
+    ["end"] => :end
+    ["layer", layer] => :layer(try Layer.of(try layer.parse_digits(10)))
+    ["trigger", ..] => :trigger(text.trim().trim_prefix("trigger").trim())
+    ["status"] => :status
+    else => none
+  }
+}
+
+// The number that thresholds are compared with. A sensor that's off its scale may report "inf".
+pub fn value_of(reading: [u8]) -> F64? {
+  text = try reading.trim_start().cut(' ').0.utf8()
+  text.to_float() else text.to_inf_or_nan()
+}
+
+// Cuts a connection's bytes into lines, wherever its reads happen to end.
+pub type Lines { unfinished: List<u8> = [], is_too_long: Bool = false }
+
+pub fn Lines.new() -> Lines { Lines {} }
+
+// Passes on each line that these bytes finish, or none in place of one that's too long.
+pub fn Lines.split(edit self, bytes: [u8], handle: fn([u8]?)) {
+  var rest = bytes
+  loop {
+    (piece, after) = rest.cut('\n')
+    if @unfinished.size + piece.size > max_line_bytes { @is_too_long = true }
+    if not @is_too_long { @unfinished.extend(piece) }
+    rest = after else return
+    if @is_too_long {
+      handle(none)
+    } else {
+      handle(@unfinished.strip_suffix("\r") else @unfinished)
+    }
+
+    @unfinished.clear()
+    @is_too_long = false
+  }
+}

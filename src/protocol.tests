@@ -1,0 +1,41 @@
+test "each kind of request" {
+  expect parse("12 20.5 more") is some(:record(12, reading)) and reading == "20.5 more".bytes
+  expect parse("reader oxygen") is some(:reader("oxygen", none))
+  expect parse("reader oxygen job-7") is some(:reader("oxygen", some("job-7")))
+  expect parse("trigger  odd  noise ") is some(:trigger("odd  noise"))
+  expect parse("trigger") is some(:trigger(""))
+  expect parse("layer 31") is some(:layer(31))
+  expect parse("end") is some(:end) and parse("status") is some(:status)
+}
+
+test "lines that aren't requests" {
+  line =
+    each("", "-1 5", "1.5 5", "9223372036854775807 5", "layer -1", "layer 4294967296", "reader")
+  expect parse(line) is none
+}
+
+test "a reading's value is its first word" {
+  expect value_of("1e3 4") == 1000.0 and value_of(" -2") == -2.0
+  expect value_of("inf") == F64.infinity()
+  expect value_of("open") is none and value_of("") is none
+}
+
+fn split_all(pieces: [[u8]]) -> List<Text> {
+  var lines = Lines.new(), found = List<Text>()
+  for piece in pieces {
+    lines.split(piece, line => found.push(line?.utf8_lossy() else "too long"))
+  }
+
+  found
+}
+
+test "lines are the same wherever the reads end, and an unfinished one isn't passed on" {
+  bytes = "a b\r\n\nc\n12 10".bytes
+  at = each(0..=12)
+  expect split_all([bytes[..at], bytes[at..]]) == ["a b", "", "c"]
+}
+
+test "a line that's too long is skipped whole" {
+  longest = "x".repeat(max_line_bytes)
+  expect split_all([longest, "\n", longest, "x", "7 1\nb\n"]) == [longest, "too long", "b"]
+}
