@@ -1,0 +1,76 @@
+// What's known about one channel apart from its records: its runs of numbers, and its alarms.
+import json { Json }
+import ./alarm { Alarm }
+import ./capture { Trigger }
+import ./config
+import ./numbering { Arrival, Numbering }
+import ./protocol
+import ./records { Record, RunId }
+import ./spans { Number }
+
+// How many named runs without a reader can still be resumed.
+const max_idle_runs = 16
+
+type Run { id: RunId, name: Text?, reader_count: Int = 0, numbering: Numbering = Numbering.new() }
+
+// Totals since the daemon started.
+pub data Counts is Json { records: Int = 0, repeats: Int = 0, bad_lines: Int = 0 }
+
+pub type Channel {
+  pub readonly settings: config.Channel,
+  pub counts: Counts = Counts {},
+  alarms: List<Alarm>,
+  runs: List<Run> = [],  // the most recently joined is last
+}
+
+pub fn Channel.new(settings: config.Channel) -> Channel {
+  Channel { settings, alarms: settings.thresholds.map(threshold => Alarm.new(threshold)) }
+}
+
+pub fn Channel.reader_count(self) -> Int { @runs.sum(run => run.reader_count) }
+
+// Adds a reader to the run of that name, or else to a new run that gets the id `unused`. A run can
+// have two readers, since a new connection may come before the old one's last records are read.
+pub fn Channel.join(edit self, name: Str?, unused: RunId) -> RunId {
+  known = @runs.find_where(run => name is not none and run.name == name)
+  var run = if known is some(at) { @runs.remove(at) } else { Run { id: unused, name } }
+  run.reader_count += 1
+  id = run.id
+  @runs.push(run)
+  id
+}
+
+fn Channel.run(self, id: RunId) -> edit Run {
+  @runs.last_where(run => run.id == id) else panic("a run is kept while it has a reader")
+}
+
+pub fn Channel.leave(edit self, id: RunId) {
+  @run(id).reader_count -= 1
+  @runs.retain(run => run.reader_count > 0 or run.name is not none)
+  if @runs.count(run => run.reader_count == 0) > max_idle_runs {
+    @runs.remove(@runs.find_where(run => run.reader_count == 0) else panic("some run is idle"))
+  }
+}
+
+pub fn Channel.receive(edit self, id: RunId, number: Number) -> Arrival {
+  arrival = @run(id).numbering.receive(number)
+  if arrival is :repeat { @counts.repeats += 1 } else { @counts.records += 1 }
+  arrival
+}
+
+// Returns a trigger for each threshold that this record crosses.
+pub fn Channel.crossings(edit self, record: Record, is_late: Bool) -> List<Trigger> {
+  var triggers = List<Trigger>()
+  if @alarms.is_empty() { return triggers }
+  value = protocol.value_of(record.reading) else return triggers
+  for edit alarm in @alarms {
+    if not alarm.observe(value, is_late) { continue }
+    triggers.push(Trigger {
+      cause: if alarm.threshold.is_upper() { :above } else { :below },
+      subject: @settings.name,
+      detail: "record {record.number} read {value}, and the threshold is {alarm.threshold.trip}",
+    })
+  }
+
+  triggers
+}
