@@ -1,0 +1,199 @@
+// The daemon's state, and what each line from a client does to it. Nothing here waits or reads a
+// clock.
+import json { Json }
+import ./capture { Batch, Cause, Trigger }
+import ./channel { Channel, Counts }
+import ./config { Config }
+import ./protocol { Lines, Request }
+import ./recorder { Limits, Recorder }
+import ./records { ChannelId, Layer, Record, RunId, Time }
+import ./spans { Number }
+
+pub type ClientId = Int
+
+type Client { peer: Text, lines: Lines = Lines.new(), reader: Reader? = none }
+
+type Reader { channel: ChannelId, run: RunId, heard_at: Time, is_silent: Bool = false }
+
+// What to send back to a client, and whether to hang up afterward.
+pub data Answer { text: Text = "", hangs_up: Bool = false }
+
+pub type Station {
+  recorder: Recorder,
+  channels: List<Channel>,
+  clients: Map<ClientId, Client> = Map(),
+  layer: Layer? = none,
+  next_run: RunId = 1,
+}
+
+pub fn Station.new(config: Config, first_incident: Int) -> Station {
+  limits = Limits {
+    before: config.before_ms,
+    after: config.after_ms,
+    memory_bytes: config.memory_bytes(),
+  }
+
+  Station {
+    recorder: Recorder.new(limits, config.channels.size, first_incident),
+    channels: config.channels.map(settings => Channel.new(settings)),
+  }
+}
+
+pub fn Station.advance(edit self, now: Time) { @recorder.advance(now) }
+
+pub fn Station.take_batch(edit self, max_bytes: Int) -> Batch? { @recorder.take_batch(max_bytes) }
+
+// Every trigger goes through here, so each has the layer. Returns the incident's number.
+pub fn Station.trigger(edit self, take trigger: Trigger) -> Int {
+  @recorder.trigger(Trigger { ..trigger, layer: @layer })
+}
+
+// `peer` says which process it is, for the incidents that it causes.
+pub fn Station.connect(edit self, id: ClientId, peer: Str) { @clients[id] = Client { peer } }
+
+pub fn Station.disconnect(edit self, id: ClientId) {
+  client = @clients.swap_remove(id) else return
+  reader = client.reader else return
+  @channels[reader.channel].leave(reader.run)
+  @report_vanished(:reader_gone, reader, client.peer)
+}
+
+// Triggers once for each reader that has gone quiet. Everything that was sent before `read_until`
+// has been read, so a pause of the daemon's own isn't blamed on a reader.
+pub fn Station.check_readers(edit self, read_until: Time) {
+  var quiet = List<(Reader, Text)>()
+  for _, edit client in @clients {
+    edit reader = client.reader else continue
+    limit = @channels[reader.channel].settings.silence_ms else continue
+    if not reader.is_silent and read_until - reader.heard_at > limit {
+      reader.is_silent = true
+      quiet.push((reader, client.peer))
+    }
+  }
+
+  for (reader, peer) in quiet { @report_vanished(:reader_silent, reader, peer) }
+}
+
+fn Station.report_vanished(edit self, cause: Cause, reader: Reader, peer: Str) {
+  subject = @channels[reader.channel].settings.name
+  _ = @trigger(Trigger { cause, subject, detail: "run {reader.run}, {peer}" })
+}
+
+pub fn Station.receive(edit self, id: ClientId, bytes: [u8]) -> Answer {
+  var answer = Answer {}
+
+  // A client that was hung up on may have sent more in the meantime.
+  Client { peer, lines, reader } = @clients.swap_remove(id) else return answer
+  var splitter = lines, role = reader
+  splitter.split(bytes, line => {
+    if answer.hangs_up { return }
+    request = if line is some(whole) { protocol.parse(whole) } else { none }
+    @handle(request, peer, edit role, edit answer)
+  })
+
+  if not answer.hangs_up {
+    @clients[id] = Client { peer, lines: splitter, reader: role }
+  }
+
+  answer
+}
+
+fn Answer.say(edit self, line: Str) { @text.add("{line}\n") }
+
+// A would-be reader is hung up on, since it may never look at its answers.
+fn Answer.refuse(edit self, reason: Str) {
+  @say("error {reason}")
+  @hangs_up = true
+}
+
+fn Station.handle(
+  edit self,
+  request: Request?,
+  peer: Str,
+  edit role: Reader?,
+  edit answer: Answer,
+) {
+  match request {
+    some(:record(number, reading)) => {
+      edit reader = role else return answer.refuse("a record has to come after `reader CHANNEL`")
+      @add_record(edit reader, number, reading)
+    }
+    some(:reader(name, run_name)) => {
+      if role is not none {
+        return answer.say("error this connection is already a reader")
+      }
+
+      channel = @channels.find_where(each => each.settings.name == name)
+        else return answer.refuse("the config has no such channel")
+      run = @channels[channel].join(run_name, @next_run)
+      if run == @next_run { @next_run += 1 }
+      role = Reader { channel, run, heard_at: @recorder.now }
+      answer.say("ok run {run}")
+    }
+    some(:end) => {
+      reader = role.take() else return answer.say("error this connection isn't a reader")
+      @channels[reader.channel].leave(reader.run)
+      answer.say("ok")
+    }
+    some(:layer(layer)) => {
+      @layer = layer
+      answer.say("ok")
+    }
+    some(:trigger(note)) => {
+      incident = @trigger(Trigger { cause: :operator, subject: note, detail: peer })
+      answer.say("ok incident {incident}")
+    }
+    some(:status) => answer.say("ok {json.encode(@status())}")
+    none => {
+      if role is some(reader) { @channels[reader.channel].counts.bad_lines += 1 }
+      answer.say("error that line isn't a record or a command")
+    }
+  }
+}
+
+fn Station.add_record(edit self, edit reader: Reader, number: Number, reading: [u8]) {
+  Reader { channel, run, .. } = reader
+  at = @recorder.now
+  reader = Reader { channel, run, heard_at: at }
+
+  arrival = @channels[channel].receive(run, number)
+  skipped = match arrival {
+    :repeat => return
+    :newest(count) => count
+    :late | :too_old => 0
+  }
+
+  record = Record { at, channel, run, number, skipped, layer: @layer, reading }
+  if arrival is :too_old { return @recorder.add_loss(record) }
+
+  // The trigger comes first, so that the record that crossed is never held as a routine one.
+  for crossing in @channels[channel].crossings(record, is_late: arrival is :late) {
+    _ = @trigger(crossing)
+  }
+
+  @recorder.add(record)
+}
+
+data Status {
+  layer: Layer?,
+  open_incident: Int?,
+  routine_bytes: Int,
+  unsaved_bytes: Int,
+  channels: List<ChannelStatus>,
+}
+
+Status is Json { writes_null = true }
+
+data ChannelStatus { name: Text, readers: Int, totals: Counts }
+
+fn Station.status(self) -> Status {
+  Status {
+    layer: @layer,
+    open_incident: @recorder.open_incident(),
+    routine_bytes: @recorder.routine_bytes(),
+    unsaved_bytes: @recorder.captured_bytes(),
+    channels: @channels.map(each => {
+      ChannelStatus { name: each.settings.name, readers: each.reader_count(), totals: each.counts }
+    }),
+  }
+}

@@ -1,0 +1,119 @@
+const settings = `
+  {"before_ms": 1000, "after_ms": 500, "channels": [
+    {"name": "oxygen", "thresholds": [{"trip": 100, "recover": 90}], "silence_ms": 200},
+    {"name": "door", "silence_ms": null}
+  ]}
+  `
+
+// A station that has clients 1 and 2.
+fn connected() -> Station {
+  var station = Station.new(json.decode<Config>(settings), 1)
+  for id in [1, 2] { station.connect(id, "client {id}") }
+  station
+}
+
+fn Station.send(edit self, id: ClientId, text: Str) -> Text { @receive(id, text).text }
+
+fn Station.batch(edit self) -> Batch { @take_batch(1 << 30) else panic("nothing triggered") }
+
+fn causes(batch: Batch) -> Text {
+  batch.outline.triggers.values().map(alike => "{alike.first.cause} x{alike.count}").join(", ")
+}
+
+fn numbers(batch: Batch) -> List<Int> { batch.records.map(record => Int(record.number)) }
+
+test "a hovering reading triggers once, with the layer and the lead-up" {
+  var station = connected()
+  expect station.send(1, "reader oxygen\n1 50\n") == "ok run 1\n"
+  expect station.send(2, "layer 7\n") == "ok\n"
+  expect station.send(1, "2 101\n3 99\n4 102\n") == ""
+  batch = station.batch()
+  expect causes(batch) == "above x1" and numbers(batch) == [1, 2, 3, 4]
+  expect batch.outline.triggers.values()[0].first.layer == 7
+  expect batch.records.map(record => record.layer) == [none, 7, 7, 7]
+}
+
+test "a reader that leaves without `end` triggers, and its torn last line isn't a record" {
+  var station = connected()
+  _ = station.send(2, "reader door\n1 0\nend\n")
+  station.disconnect(2)
+  expect station.take_batch(1) is none
+  _ = station.send(1, "reader oxygen\n5 50\n6 5")
+  station.disconnect(1)
+  batch = station.batch()
+  expect causes(batch) == "reader_gone x1" and numbers(batch) == [5, 1]
+}
+
+test "each silence triggers once, and only on a channel that has a limit" {
+  var station = connected()
+  _ = station.send(1, "reader oxygen\n")
+  _ = station.send(2, "reader door\n")
+  station.advance(300)
+  station.check_readers(200)
+  expect station.take_batch(1) is none
+  for _ in 0..2 { station.check_readers(300) }
+  expect causes(station.batch()) == "reader_silent x1"
+
+  _ = station.send(1, "1 50\n")
+  station.advance(600)
+  station.check_readers(600)
+  expect causes(station.batch()) == "reader_silent x2"
+}
+
+test "records that are sent again after a reconnection are kept once, and don't trigger again" {
+  var station = connected()
+  _ = station.send(1, "reader oxygen job\n1 101\n2 50\n4 50\n")
+  expect station.send(2, "reader oxygen job\n1 101\n2 50\n3 50\n4 50\n5 50\n") == "ok run 1\n"
+  batch = station.batch()
+  expect causes(batch) == "above x1" and numbers(batch) == [1, 2, 4, 3, 5]
+}
+
+test "a record that's too old to tell from a repeat is accounted for, but not kept" {
+  var station = connected()
+  _ = station.send(1, "reader door\n")
+  for number in 0..4000 by 2 { _ = station.send(1, "{number} 0\n") }
+  station.advance(5000)
+  expect station.send(1, "1 0\ntrigger\n") == "ok incident 1\n"
+  batch = station.batch()
+  expect numbers(batch) == [] and batch.outline.runs.values()[0].numbers.has(1)
+}
+
+test "a client that can't be a reader is hung up on" {
+  var station = connected()
+  answer = station.receive(1, each("reader argon\ntrigger\n", "1 50\ntrigger\n"))
+  expect answer.hangs_up and answer.text.starts_with("error")
+  expect station.send(1, "trigger\n") == "" and station.take_batch(1) is none
+}
+
+test "a reader goes on after a bad line" {
+  var station = connected()
+  _ = station.send(1, "reader oxygen\noops\nreader door\n1 50\n")
+  status = station.status().channels[0]
+  expect status.readers == 1 and status.totals == Counts { records: 1, bad_lines: 1 }
+}
+
+type Id = Int where 1 <= it <= 2
+type Small = Int where 0 <= it <= 6
+type Step = join(Id, is_named: Bool) | record(Id, Small) | end(Id) | drop(Id) | noise(Id, List<u8>)
+
+test "whatever two clients do, no record is captured twice" (steps: List<Step>) {
+  var station = connected()
+  for step in steps {
+    match step {
+      :join(id, is_named) =>
+        _ = station.send(id, "reader oxygen {if is_named { "a" } else { "" }}\n")
+      :record(id, number) => _ = station.send(id, "{number} {number * 20}\n")
+      :end(id) => _ = station.send(id, "end\n")
+      :noise(id, bytes) => _ = station.receive(id, bytes)
+      :drop(id) => {
+        station.disconnect(id)
+        station.connect(id, "another")
+      }
+    }
+  }
+
+  _ = station.trigger(Trigger { cause: :operator, subject: "" })
+  keys = station.batch().records.map(record => (record.run, record.number))
+  expect Set.of(keys).size == keys.size
+  expect keys.size == station.channels[0].counts.records
+}
