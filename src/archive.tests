@@ -1,0 +1,89 @@
+import clock { FakeRandom }
+import system { FakeDisk, FakeLog }
+import ./spans { Span }
+import ./summary { RunNote }
+
+with Fs, Disk, FileInfo, FileControl = FakeDisk.new(),
+  Random = FakeRandom.new(),
+  Log = FakeLog.new()
+
+// Rows of 100 bytes each.
+fn csv(count: Size) -> Text { ("x".repeat(99) + "\n").repeat(count) }
+
+// Saves an incident with that many rows, and leaves it recording.
+fn Archive.add_incident(edit self, id: Int, count: Size) -> Size? {
+  size = try @add_records(Stored { id, bytes: 0 }, csv(count))
+  numbers = Span { first: 1, last: count }
+  at = Moment.epoch()
+  _ = @save_summary(Summary {
+    incident: id,
+    state: :recording,
+    layer: none,
+    from: at,
+    until: at + 1s,
+    recorded_until: at,
+    triggers: [],
+    runs: [RunNote { channel: "a", run: 1, numbers, received: count, saved: count, gaps: [] }],
+    channels_without_records: [],
+    file_bytes: size,
+  })
+
+  size
+}
+
+fn Archive.ids(self, kind: folder.Kind) -> List<Int> { @folder.list(kind).map(file => file.id) }
+
+fn with_budget(budget: Size) -> Archive { Archive.open(Folder.new("data"), budget) }
+
+test "newer routine samples go before the oldest incident, whose summary stays" {
+  var archive = with_budget(1000)
+  expect archive.add_incident(1, 4) == 400
+  for _ in 0..3 { archive.add_samples(csv(1)) }
+  expect archive.add_incident(2, 4) == 400
+  expect archive.ids(:routine) == [3] and archive.ids(:records) == [1, 2]
+
+  expect archive.add_incident(3, 4) == 400
+  expect archive.ids(:routine) == [] and archive.ids(:records) == [2, 3]
+  expect archive.folder.read_summary(1)?.state == :discarded
+}
+
+test "routine samples never push out an incident" {
+  var archive = with_budget(1000)
+  expect archive.add_incident(1, 10) == 1000
+  archive.add_samples(csv(1))
+  expect archive.ids(:routine) == [] and archive.ids(:records) == [1]
+}
+
+test "an incident that outgrows the budget keeps the rows that fit" {
+  var archive = with_budget(1050)
+  expect archive.add_incident(1, 12) == 1000
+  expect archive.add_records(Stored { id: 1, bytes: 1000 }, csv(1)) == 0
+}
+
+test "room that the operator has made is used, and other files are left alone" {
+  var archive = with_budget(1000)
+  for id in [1, 2] { expect archive.add_incident(id, 5) == 500 }
+  io.rename("data/incidents/000002.csv", "data/incidents/2.csv")
+  expect archive.add_incident(3, 5) == 500 and archive.ids(:records) == [1, 3]
+}
+
+test "a full file system costs routine samples, but no incident" {
+  var archive = with_budget(1 << 20)
+  expect archive.add_incident(1, 4) == 400
+  archive.add_samples(csv(50))
+  Fs.free_bytes = 0
+  expect archive.add_incident(2, 4) == 400 and archive.ids(:routine) == []
+  expect archive.add_incident(3, 500) fails io.Error { reason: :full, .. }
+  expect io.read_text("data/incidents/000001.csv") == csv(4)
+}
+
+test "recovery cuts off the rows that the summary doesn't cover" {
+  var archive = with_budget(1000)
+  for id in [1, 2] { expect archive.add_incident(id, 2) == 200 }
+  expect archive.add_records(Stored { id: 1, bytes: 200 }, csv(1)) == 100
+  io.remove("data/incidents/000002.csv")
+  for id in [1, 2] { archive.recover(id) }
+  expect io.read_text("data/incidents/000001.csv") == csv(2)
+  expect archive.folder.read_summary(1)?.state == :interrupted
+  expect archive.folder.read_summary(2)?.state == :discarded
+}

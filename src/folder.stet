@@ -1,0 +1,83 @@
+// The daemon's folder. Calls on its files run on other threads, so that a slow disk can't keep the
+// daemon from reading its socket.
+import cores
+import file_changes
+import io
+import json
+import ./rows
+import ./space { Stored }
+import ./summary { Summary }
+
+pub table Kind | folder_name: Str | extension: Str {
+  summary | "incidents" | ".json"
+  records | "incidents" | ".csv"
+  routine | "routine"   | ".csv"
+}
+
+pub type Folder { top: Path }
+
+pub fn Folder.new(top: Path) -> Folder { Folder { top } }
+
+fn file_name(kind: Kind, id: Int) -> Text { "{id.zero_pad(6)}{kind.extension}" }
+
+fn Folder.of(self, kind: Kind) -> Path { "{@top}/{kind.folder_name}" }
+fn Folder.file(self, kind: Kind, id: Int) -> Path { "{@of(kind)}/{file_name(kind, id)}" }
+
+// Makes the folders if they're missing, and removes what interrupted saves left behind.
+pub fn Folder.prepare(self) {
+  cores.without_blocking(() => {
+    for kind in [Kind.summary, Kind.routine] { io.make_folders(@of(kind)) }
+    _ = file_changes.remove_temps(@of(:summary))
+  })
+}
+
+// Lists the files of one kind, oldest first. Any that the daemon didn't name are left alone.
+pub fn Folder.list(self, kind: Kind) -> List<Stored> {
+  entries = cores.without_blocking(() => io.list(@of(kind)))
+  files = entries.filter_map(entry => {
+    id = try u32.of(try (try entry.name.strip_suffix(kind.extension)).parse_digits(10))
+    if entry.stat.kind is not :file or entry.name != file_name(kind, id) { return none }
+    Stored { id, bytes: entry.stat.size }
+  })
+
+  files.sorted_by(file => file.id)
+}
+
+pub fn Folder.next_id(self, kind: Kind) -> Int { (@list(kind).last()?.id else 0) + 1 }
+
+pub fn Folder.remove(self, kind: Kind, id: Int) {
+  cores.without_blocking(() => io.remove(@file(kind, id)))
+}
+
+// Returns the size of what it saved.
+pub fn Folder.save_summary(self, summary: Summary) -> Size {
+  text = json.pretty(json.encode(summary)) + "\n"
+  cores.without_blocking(() => io.save(@file(:summary, summary.incident), text))
+  text.size
+}
+
+// Returns none if the summary has been removed or damaged.
+pub fn Folder.read_summary(self, id: Int) -> Summary? {
+  text = cores.without_blocking(() => io.read(@file(:summary, id)))
+    catch io.Error { reason: :missing, .. } { return none }
+  saved = try json.try_decode<Summary>(try text.utf8())
+  if saved.incident == id { saved } else { none }
+}
+
+// Durably replaces whatever follows the first `at` bytes of an incident's records. So it's safe to
+// repeat after a failure. Returns false if someone has removed or shortened the file.
+pub fn Folder.write_records(self, id: Int, at: Size, csv: [u8]) -> Bool {
+  cores.without_blocking(() => {
+    file = io.open_to_write(@file(:records, id), create: at == 0)
+      catch io.Error(e) { if e.reason is :missing and at > 0 { return false } else { fail e } }
+    if file.size() < at { return false }
+    file.resize(at)
+    file.write_at(at, csv)
+    file.sync()
+    true
+  })
+}
+
+pub fn Folder.add_samples(self, id: Int, csv: [u8]) {
+  cores.without_blocking(() => io.append_lines(@file(:routine, id), csv, rows.header, wait: 0s))
+}
