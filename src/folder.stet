@@ -9,9 +9,9 @@ import ./space { Stored }
 import ./summary { Summary }
 
 pub table Kind | folder_name: Str | extension: Str {
-  summary | "incidents" | ".json"
-  records | "incidents" | ".csv"
-  routine | "routine"   | ".csv"
+  summary      | "incidents"      | ".json"
+  records      | "incidents"      | ".csv"
+  routine      | "routine"        | ".csv"
 }
 
 pub type Folder { top: Path }
@@ -58,8 +58,12 @@ pub fn Folder.save_summary(self, summary: Summary) -> Size {
 
 // Returns none if the summary has been removed or damaged.
 pub fn Folder.read_summary(self, id: Int) -> Summary? {
-  text = cores.without_blocking(() => io.read(@file(:summary, id)))
-    catch io.Error { reason: :missing, .. } { return none }
+  text = cores.without_blocking(
+    () => io.read(@file(:summary, id))
+  ) catch io.Error { reason: :missing, .. } {
+    return none
+  }
+
   saved = try json.try_decode<Summary>(try text.utf8())
   if saved.incident == id { saved } else { none }
 }
@@ -68,8 +72,10 @@ pub fn Folder.read_summary(self, id: Int) -> Summary? {
 // repeat after a failure. Returns false if someone has removed or shortened the file.
 pub fn Folder.write_records(self, id: Int, at: Size, csv: [u8]) -> Bool {
   cores.without_blocking(() => {
-    file = io.open_to_write(@file(:records, id), create: at == 0)
-      catch io.Error(e) { if e.reason is :missing and at > 0 { return false } else { fail e } }
+    file = io.open_to_write(@file(:records, id), create: at == 0) catch io.Error(e) {
+      if e.reason is :missing and at > 0 { return false } else { fail e }
+    }
+
     if file.size() < at { return false }
     file.resize(at)
     file.write_at(at, csv)

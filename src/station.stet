@@ -24,6 +24,22 @@ pub type Station {
   clients: Map<ClientId, Client> = Map(),
   layer: Layer? = none,
   next_run: RunId = 1,
+  has_stopped: Bool = false,
+  disk_problem: Text? = none,
+}
+
+// The one station, which the task that reads the socket shares with the one that writes to disk.
+pub shared port Live = Station {
+  advance,
+  connect,
+  receive,
+  disconnect,
+  check_readers,
+  trigger,
+  take_batch,
+  set_disk_problem,
+  stop,
+  is_stopped,
 }
 
 pub fn Station.new(config: Config, first_incident: Int) -> Station {
@@ -42,6 +58,16 @@ pub fn Station.new(config: Config, first_incident: Int) -> Station {
 pub fn Station.advance(edit self, now: Time) { @recorder.advance(now) }
 
 pub fn Station.take_batch(edit self, max_bytes: Int) -> Batch? { @recorder.take_batch(max_bytes) }
+
+pub fn Station.set_disk_problem(edit self, take problem: Text?) { @disk_problem = problem }
+
+// Ends any incident where it is, so that its last batch can be taken.
+pub fn Station.stop(edit self) {
+  @recorder.close()
+  @has_stopped = true
+}
+
+pub fn Station.is_stopped(self) -> Bool { @has_stopped }
 
 // Every trigger goes through here, so each has the layer. Returns the incident's number.
 pub fn Station.trigger(edit self, take trigger: Trigger) -> Int {
@@ -179,6 +205,7 @@ data Status {
   open_incident: Int?,
   routine_bytes: Int,
   unsaved_bytes: Int,
+  disk_problem: Text?,
   channels: List<ChannelStatus>,
 }
 
@@ -192,6 +219,7 @@ fn Station.status(self) -> Status {
     open_incident: @recorder.open_incident(),
     routine_bytes: @recorder.routine_bytes(),
     unsaved_bytes: @recorder.captured_bytes(),
+    disk_problem: @disk_problem,
     channels: @channels.map(each => {
       ChannelStatus { name: each.settings.name, readers: each.reader_count(), totals: each.counts }
     }),

@@ -1,0 +1,127 @@
+// The event loop, which passes what happens on the socket to the station.
+import conns { Conns }
+import error
+import io
+import net
+import sockets
+import tasks
+import ./archive { Archive }
+import ./capture { Trigger }
+import ./config { Config }
+import ./folder { Folder }
+import ./station { ClientId, Live, Station }
+import ./writer { Writer, steady_now }
+
+// How often windows and silences are checked when nothing arrives.
+const tick = 50ms
+
+// How long the disk gets to take what's still in memory, after a signal to stop.
+const shutdown_grace = 30s
+
+// Enough rounds of reads to empty a socket's buffer.
+const final_rounds = 16
+
+// A reader that never looks at its answers isn't cut off. It only misses those that don't fit.
+const connection_limits = conns.Limits {
+  max_unsent_bytes: 64 << 10,
+  max_connections: 1000,
+  idle_timeout: forever,
+  write_timeout: forever,
+}
+
+pub fn socket_path(dir: Path) -> Path { "{dir}/socket" }
+
+type Clients { connections: Conns<ClientId>, count: Int = 0 }
+
+// Runs until a signal stops it.
+pub fn serve(dir: Path, config: Config) {
+  io.make_folders(dir)
+  _lock = io.lock("{dir}/lock", 0s) catch io.Error { reason: :busy, .. } {
+    fail error.other("another daemon is using that folder")
+  }
+
+  files = Folder.new(dir)
+  archive = Archive.open(files, config.disk_bytes())
+  first_incident = max(files.next_id(:summary), files.next_id(:records))
+  with Live = Station.new(config, first_incident) {
+    is_saved = sockets.receive_signals([:term, :int, :hup, :usr1], signals => {
+      listener = net.listen_at(socket_path(dir))
+      Log.line("listening")
+      tasks.race(
+        () => {
+          listen(listener, signals)
+          Live.stop()
+          _ = tasks.sleep(shutdown_grace)
+        },
+        () => {
+          var saver = Writer.new(archive, config.channel_names())
+          saver.run() catch writer.GaveUp(_) { return false }
+          true
+        },
+      ).1
+    })
+
+    error.check(is_saved, "stopped before the disk had taken every captured record")
+  }
+}
+
+fn listen(listener: net.Conn, signals: sockets.SignalQueue) {
+  var clients = Clients { connections: Conns<ClientId>.new(connection_limits) }
+  while not tasks.is_canceled() {
+    read_until = steady_now()
+    (_, signal) = tasks.race(
+      () => clients.connections.wait_and_accept([listener.id()]),
+      () => signals.next(tick),
+    )
+
+    _ = clients.handle_events()
+    Live.check_readers(read_until)
+    match signal {
+      none => {}
+      some(:usr1) => _ = Live.trigger(Trigger { cause: :operator, subject: "SIGUSR1" })
+      some(_) => break
+    }
+  }
+
+  Net.close(listener)
+
+  // What readers sent before the signal still counts as received.
+  for _ in 0..final_rounds {
+    tasks.limit_waits(tick, () => clients.connections.wait())
+    if not clients.handle_events() { break }
+  }
+}
+
+// Returns whether there were any.
+fn Clients.handle_events(edit self) -> Bool {
+  Live.advance(steady_now())
+  var has_events = false
+  while @connections.next() is some(event) {
+    has_events = true
+    match take event {
+      :accepted(connection, _) => {
+        @count += 1
+        peer = describe_peer(connection)
+        if @connections.add(@count, take connection) { Live.connect(@count, peer) }
+      }
+      :data(id, bytes) => {
+        answer = Live.receive(id, bytes)
+        if not answer.text.is_empty() { _ = @connections.send(id, answer.text) }
+        if answer.hangs_up { @connections.close(id) }
+      }
+      :read_closed(id) => {
+        Live.disconnect(id)
+        @connections.close(id)
+      }
+      :closed(id, _) => Live.disconnect(id)
+      :writable(_) => {}
+    }
+  }
+
+  has_events
+}
+
+fn describe_peer(connection: net.Conn) -> Text {
+  :known(peer) = Sockets.peer_credentials(connection) else return "an unknown process"
+  "process {peer.process} of user {peer.user}"
+}

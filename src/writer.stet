@@ -1,0 +1,131 @@
+// The task that moves captured records from memory to disk, while their incident is still going on.
+import tasks
+import ./archive { Archive }
+import ./capture { Batch }
+import ./records { Record, Time }
+import ./rows { Calendar }
+import ./space { Stored }
+import ./station { Live }
+import ./summary { Ledger }
+
+const batch_bytes = 16 << 20
+const poll_interval = 50ms
+const save_interval = 200ms
+const retry_interval = 1s
+
+// A summary that's larger than this, from a long list of gaps, is saved less often.
+const small_summary_bytes = 64 << 10
+
+// The task was canceled while it had something to save.
+pub data GaveUp {}
+
+pub fn steady_now() -> Time { Clock.monotonic_micros() / 1000 }
+
+fn current_calendar() -> Calendar {
+  date = Moment.from_ms(Clock.now().ms())
+  Calendar { zero: date - Duration.from_ms(steady_now()) }
+}
+
+// The incident that's being written.
+type Progress {
+  id: Int,
+  calendar: Calendar,  // It stays the same for the whole incident, even if the date is set.
+  ledger: Ledger = Ledger.new(),
+  next_summary_at: Int = 0,  // as a size of the CSV file
+}
+
+pub type Writer { archive: Archive, channel_names: List<Text> }
+
+pub fn Writer.new(take archive: Archive, take channel_names: List<Text>) -> Writer {
+  Writer { archive, channel_names }
+}
+
+fn pause(time: Duration) {
+  if tasks.sleep(time) is not :woke { fail GaveUp {} }
+}
+
+// Repeats a step until the disk takes it. Meanwhile the later records wait in memory.
+fn persist<E: Shown>(step: fn() fails E) {
+  var problem: Text? = none
+  loop {
+    step() catch e {
+      if tasks.is_canceled() { fail GaveUp {} }
+      if problem != "{e}" { Log.line("can't save, and will keep trying: {e}") }
+      problem = "{e}"
+      Live.set_disk_problem(problem)
+      pause(retry_interval)
+      continue
+    }
+
+    if problem is not none { Log.line("saving works again") }
+    return Live.set_disk_problem(none)
+  }
+}
+
+// Returns once the station has stopped and all that it captured is saved.
+pub fn Writer.run(edit self) {
+  loop {
+    if Live.take_batch(batch_bytes) is some(first) {
+      @save_incident(first)
+    } else if Live.is_stopped() {
+      return
+    } else {
+      pause(poll_interval)
+    }
+  }
+}
+
+fn Writer.save_incident(edit self, take first: Batch) {
+  var batch = first, progress = Progress { id: batch.outline.id, calendar: current_calendar() }
+  for _, alike in batch.outline.triggers {
+    Log.line("incident {progress.id}: {alike.first.cause} {alike.first.subject}")
+  }
+
+  // The summary comes first, so that there's never a file of records without one.
+  @save_summary(edit progress, batch, is_last: false)
+  loop {
+    persist(() => @save_records(edit progress, batch.records))
+    if batch.is_last or progress.ledger.file_bytes >= progress.next_summary_at {
+      @save_summary(edit progress, batch, batch.is_last)
+    }
+
+    if batch.is_last { return Log.line("incident {progress.id}: saved") }
+    if batch.records.sum(record => record.memory_bytes()) < batch_bytes { pause(save_interval) }
+    batch = next_batch()
+  }
+}
+
+fn next_batch() -> Batch {
+  loop {
+    if Live.take_batch(batch_bytes) is some(batch) { return batch }
+    pause(poll_interval)
+  }
+}
+
+fn Writer.save_records(edit self, edit progress: Progress, records: [Record]) {
+  loop {
+    at = progress.ledger.file_bytes
+    if records.is_empty() and at > 0 { return }
+    header = if at == 0 { rows.header } else { "" }
+    csv = concat([header, rows.encode(records, @channel_names, progress.calendar)])
+    size = @archive.add_records(Stored { id: progress.id, bytes: at }, csv) else {
+      Log.line("incident {progress.id}: its file was removed or cut, so it's starting again")
+      progress.ledger = Ledger.new()
+      progress.next_summary_at = 0
+      continue
+    }
+
+    // Rows that didn't fit in the budget stay out of the ledger, which makes them a gap.
+    count = csv[min(header.size, size)..size].count(byte => byte == '\n')
+    return progress.ledger.add(records[..count], size)
+  }
+}
+
+fn Writer.save_summary(self, edit progress: Progress, batch: Batch, is_last: Bool) {
+  var summary = progress.ledger.summary(batch.outline, @channel_names, progress.calendar)
+  if is_last { summary.finish() }
+  persist(() => {
+    size = @archive.save_summary(summary)
+    progress.next_summary_at = summary.file_bytes + size - small_summary_bytes
+  })
+}
