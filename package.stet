@@ -5,3 +5,4 @@ limits src/main.stet
   may read $--config
   may edit $--dir
   may listen on $--dir/socket
+  may connect to $--dir/socket

@@ -1,9 +1,12 @@
 // faultbox holds a printer's recent sensor records in memory, and saves those around each fault.
 import cli
 import io
+import json
 import settings
+import ./client
 import ./config { Config }
 import ./daemon
+import ./records { Layer }
 
 // Saves the sensor records from the moments before and after a fault.
 data Options {
@@ -12,27 +15,45 @@ data Options {
 }
 
 type Command =
-  | serve(Serve)  // run the daemon
+  | serve(Serve)               // run the daemon
+  | feed(channel: Word, Feed)  // send a reader's records, from standard input
+  | layer(number: Layer)       // say which powder layer is being printed
+  | trigger(note: Text)        // save the moments around now
+  | status                     // show what the daemon is holding
 
 data Serve {
   config: cli.File,  // a JSON file of channels, thresholds and limits
 }
 
+data Feed {
+  run: Word?,  // go on with the numbering of an earlier feed that had this name
+}
+
+type Word = Text where it.size > 0 and not it.bytes.any(byte => byte.is_space()), "must be one word"
+
 Options is cli.Cli { dir as "-d --dir DIR", command as "COMMAND" }
 Serve is cli.Cli { config as "--config FILE" }
+Feed is cli.Cli { run as "--run NAME" }
 
-fn main() -> u8 {
-  options = cli.read<Options>("faultbox") catch e { return cli.report(e) }
-  dir = options.dir.path()
-  match options.command {
-    :serve(serve) => {
-      config = settings.json_file<Config>(serve.config.path()) catch e {
+fn run(dir: Path, command: Command) -> u8 {
+  match command {
+    :serve(options) => {
+      config = settings.json_file<Config>(options.config.path()) catch e {
         return io.report(2, "faultbox: {e}")
       }
 
-      daemon.serve(dir, config) catch e { return io.report(1, "faultbox: {e}") }
+      daemon.serve(dir, config)
     }
+    :feed(channel, options) => client.feed(dir, channel, options.run)
+    :layer(number) => _ = client.ask(dir, "layer {number}")
+    :trigger(note) => Console.print(client.ask(dir, "trigger {note}"))
+    :status => Console.print(json.pretty(client.ask(dir, "status")))
   }
 
   0
+}
+
+fn main() -> u8 {
+  options = cli.read<Options>("faultbox") catch e { return cli.report(e) }
+  run(options.dir.path(), options.command) catch e { io.report(1, "faultbox: {e}") }
 }

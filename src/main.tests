@@ -1,7 +1,9 @@
 // These tests run the real main on a simulated machine. The scripts in test/ use a real one.
 import json
 import net
-import server/scenarios { HostProcess, main_host, read_file, start_command, wait }
+import server/scenarios {
+  CommandResult, HostProcess, main_host, read_file, run_command, start_command, wait,
+}
 import ./spans { Span }
 import ./summary { Summary }
 
@@ -100,5 +102,50 @@ test "a second daemon doesn't start" {
   with_config("", () => {
     _ = start_daemon()
     expect start_daemon().exit_code() == 1
+  })
+}
+
+fn command(arguments: Str, input: Str = "") -> CommandResult {
+  run_command("--dir box {arguments}", input: input)
+}
+
+test "the operator's commands, and a feed that's resumed" {
+  with_config("", () => {
+    _ = start_daemon()
+    expect command("layer 12") == CommandResult {}
+    expect command("feed laser --run job", "1 5\n2 5\nend\n") == CommandResult {}
+    expect command("feed laser --run job", "2 5\n3 5\nend\n") == CommandResult {}
+    expect command("trigger smoke") == CommandResult { stdout: "incident 1\n" }
+    status = json.parse(command("status").stdout)
+    expect status.at("layer").int() == 12 and status.at("open_incident").int() == 1
+    expect status.at("channels").item(1).at("totals").at("repeats").int() == 1
+
+    wait(4s)
+    expect summary_of(1).triggers.map(each => (each.subject, each.layer)) == [("smoke", 12)]
+    expect numbers_in("incidents/000001", "laser") == [1, 2, 3]
+  })
+}
+
+test "a feed whose input stops without `end` is a vanished reader" {
+  with_config("", () => {
+    _ = start_daemon()
+    expect command("feed laser", "1 5\n") == CommandResult {}
+    wait(1s)
+    expect summary_of(1).triggers.map(each => each.cause) == [:reader_gone]
+  })
+}
+
+test "commands say what went wrong" {
+  with_config("", () => {
+    expect command("status").exit_code == 1
+    expect command("serve --config missing.json").exit_code == 2
+    _ = start_daemon()
+    expect command("feed argon") == CommandResult {
+      exit_code: 1,
+      stderr: "faultbox: refused: the config has no such channel\n",
+    }
+
+    expect command("feed laser", "oops\nend\n").stderr
+      == "faultbox: the daemon refused at least 1 of the lines\n"
   })
 }

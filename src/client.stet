@@ -1,0 +1,57 @@
+// The commands that talk to a running daemon.
+import error
+import io
+import net
+import streams
+import system
+import tasks
+import ./daemon
+
+const answer_timeout = 10s
+
+type Session { connection: net.Conn, lines: streams.LineReader }
+
+fn Session.open(dir: Path) -> Session {
+  connection = tasks.limit_waits(answer_timeout, () => net.connect_at(daemon.socket_path(dir)))
+  Session { connection, lines: streams.LineReader.new(system.no_limit) }
+}
+
+// Returns what follows the daemon's "ok".
+fn Session.ask(edit self, request: Str) -> Text {
+  error.check(not request.contains("\n"), "a request has to be one line")
+  tasks.limit_waits(answer_timeout, () => {
+    @connection.add("{request}\n")
+    error.check(@connection.next_line(edit @lines), "the daemon hung up without an answer")
+  })
+
+  answer = @lines.line().utf8_lossy()
+  rest = answer.strip_prefix("ok")
+    else fail error.other("refused: {system.unquoted_line(answer.trim_prefix("error "))}")
+  rest.trim()
+}
+
+pub fn ask(dir: Path, request: Str) -> Text {
+  var session = Session.open(dir)
+  session.ask(request)
+}
+
+// Passes standard input on as it is. A pipe ends the same way whether its writer finished or died,
+// so it's for the writer to print `end`.
+pub fn feed(dir: Path, channel: Str, run: Str?) {
+  var session = Session.open(dir)
+  _ = session.ask("reader {channel} {run else ""}")
+  while io.read_stdin_chunk() is some(chunk) { session.connection.add(chunk) }
+
+  // The daemon hangs up once it has read everything.
+  Net.shutdown(session.connection)
+  var refused = 0
+  tasks.limit_waits(answer_timeout, () => {
+    while session.connection.next_line(edit session.lines) {
+      if session.lines.line().starts_with("error") { refused += 1 }
+    }
+  })
+
+  if refused > 0 {
+    fail error.other("the daemon refused at least {refused} of the lines")
+  }
+}
