@@ -54,7 +54,7 @@ pub fn serve(dir: Path, config: Config) {
           _ = tasks.sleep(shutdown_grace)
         },
         () => {
-          var saver = Writer.new(archive, config.channel_names())
+          var saver = Writer.new(archive, config)
           saver.run() catch writer.GaveUp(_) { return false }
           true
         },

@@ -149,3 +149,35 @@ test "commands say what went wrong" {
       == "faultbox: the daemon refused at least 1 of the lines\n"
   })
 }
+
+// Sends these numbers, ten each second.
+fn stream(reader: net.Conn, from: Int, to: Int) {
+  for number in from..to {
+    reader.add("{number} 20\n")
+    wait(100ms)
+  }
+}
+
+fn files_in(folder: Str) -> List<Text> {
+  main_host().run_function(() => io.list_names("box/{folder}"))
+}
+
+test "routine samples are saved between incidents, and make way for one" {
+  with_config(`"sample_every_ms": 1000, "disk": "1500", `, () => {
+    _ = start_daemon()
+    reader = connect("reader laser\n")
+    stream(reader, 0, 60)
+    samples = files_in("routine")
+      .flat_map(name => numbers_in("routine/{name.trim_suffix(".csv")}", "laser"))
+    expect 5 <= samples.size <= 7 and samples.is_sorted()
+
+    // The lead-up and the aftermath come to more than the whole budget.
+    reader.add("trigger\n")
+    for number in 60..90 { reader.add("{number} 20\n") }
+    reader.add("end\n")
+    wait(4s)
+    held = numbers_in("incidents/000001", "laser")
+    expect files_in("routine") == [] and held.size > 30
+    expect summary_of(1).runs[0].gaps == [Span { first: held[held.size - 1] + 1, last: 89 }]
+  })
+}

@@ -101,6 +101,12 @@ fn Recorder.trim_routine(edit self, max_bytes: Int) {
   }
 }
 
+// Returns each channel's newest routine record, if it arrived at `since` or later.
+pub fn Recorder.samples(self, since: Time) -> List<Record> {
+  newest = @stretches.filter_map(each => copy each.queue.records.last())
+  newest.filter(record => record.at >= since).sorted_by(record => record.at)
+}
+
 // Returns the next piece to save. Each incident's last piece comes before the next one's first.
 pub fn Recorder.take_batch(edit self, max_bytes: Int) -> Batch? {
   if edit @closed.first() is some(oldest) {

@@ -24,6 +24,7 @@ pub type Station {
   clients: Map<ClientId, Client> = Map(),
   layer: Layer? = none,
   next_run: RunId = 1,
+  sampled_until: Time = 0,
   has_stopped: Bool = false,
   disk_problem: Text? = none,
 }
@@ -37,6 +38,7 @@ pub shared port Live = Station {
   check_readers,
   trigger,
   take_batch,
+  take_samples,
   set_disk_problem,
   stop,
   is_stopped,
@@ -58,6 +60,10 @@ pub fn Station.new(config: Config, first_incident: Int) -> Station {
 pub fn Station.advance(edit self, now: Time) { @recorder.advance(now) }
 
 pub fn Station.take_batch(edit self, max_bytes: Int) -> Batch? { @recorder.take_batch(max_bytes) }
+
+pub fn Station.take_samples(edit self) -> List<Record> {
+  @recorder.samples(since: replace(edit @sampled_until, @recorder.now + 1))
+}
 
 pub fn Station.set_disk_problem(edit self, take problem: Text?) { @disk_problem = problem }
 

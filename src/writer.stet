@@ -2,6 +2,7 @@
 import tasks
 import ./archive { Archive }
 import ./capture { Batch }
+import ./config { Config }
 import ./records { Record, Time }
 import ./rows { Calendar }
 import ./space { Stored }
@@ -34,10 +35,15 @@ type Progress {
   next_summary_at: Int = 0,  // as a size of the CSV file
 }
 
-pub type Writer { archive: Archive, channel_names: List<Text> }
+pub type Writer {
+  archive: Archive,
+  channel_names: List<Text>,
+  sample_every_ms: Int,
+  next_sample_at: Int = 0,
+}
 
-pub fn Writer.new(take archive: Archive, take channel_names: List<Text>) -> Writer {
-  Writer { archive, channel_names }
+pub fn Writer.new(take archive: Archive, config: Config) -> Writer {
+  Writer { archive, channel_names: config.channel_names(), sample_every_ms: config.sample_every_ms }
 }
 
 fn pause(time: Duration) {
@@ -70,9 +76,24 @@ pub fn Writer.run(edit self) {
     } else if Live.is_stopped() {
       return
     } else {
+      @save_samples()
       pause(poll_interval)
     }
   }
+}
+
+// Routine samples get one try, so that they never hold up a capture.
+fn Writer.save_samples(edit self) {
+  if steady_now() < @next_sample_at { return }
+  @next_sample_at = steady_now() + @sample_every_ms
+  samples = Live.take_samples()
+  if samples.is_empty() { return }
+  @archive.add_samples(rows.encode(samples, @channel_names, current_calendar())) catch e {
+    Log.line("can't save routine samples: {e}")
+    return Live.set_disk_problem("{e}")
+  }
+
+  Live.set_disk_problem(none)
 }
 
 fn Writer.save_incident(edit self, take first: Batch) {
