@@ -110,9 +110,13 @@ pub fn Archive.add_samples(edit self, csv: [u8]) {
 pub fn Archive.recover(self, id: Int) {
   var summary =
     @folder.read_summary(id) else return Log.line("incident {id}: can't read its summary")
-  if summary.state is not :recording { return }
-  if not @folder.write_records(id, summary.file_bytes, []) { summary.discard_records() }
-  summary.finish()
-  _ = @save_summary(summary)
-  Log.line("incident {id}: recovered after a crash, as {summary.state}")
+  if summary.state is :recording {
+    if not @folder.write_records(id, summary.file_bytes, []) { summary.discard_records() }
+    summary.finish()
+    _ = @save_summary(summary)
+    Log.line("incident {id}: recovered after a crash, as {summary.state}")
+  }
+
+  // A crash may also have come halfway through discarding it.
+  if summary.state is :discarded and @folder.has(:records, id) { @folder.remove(:records, id) }
 }

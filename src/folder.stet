@@ -45,6 +45,10 @@ pub fn Folder.list(self, kind: Kind) -> List<Stored> {
 
 pub fn Folder.next_id(self, kind: Kind) -> Int { (@list(kind).last()?.id else 0) + 1 }
 
+pub fn Folder.has(self, kind: Kind, id: Int) -> Bool {
+  cores.without_blocking(() => io.exists(@file(kind, id)))
+}
+
 pub fn Folder.remove(self, kind: Kind, id: Int) {
   cores.without_blocking(() => io.remove(@file(kind, id)))
 }

@@ -1,8 +1,10 @@
 // These tests run the real main on a simulated machine. The scripts in test/ use a real one.
 import json
 import net
+import tasks
 import server/scenarios {
-  CommandResult, HostProcess, main_host, read_file, run_command, start_command, wait,
+  CommandResult, HostProcess, main_host, read_file, run_command, set_disk_fault, start_command,
+  wait,
 }
 import ./spans { Span }
 import ./summary { Summary }
@@ -179,5 +181,117 @@ test "routine samples are saved between incidents, and make way for one" {
     held = numbers_in("incidents/000001", "laser")
     expect files_in("routine") == [] and held.size > 30
     expect summary_of(1).runs[0].gaps == [Span { first: held[held.size - 1] + 1, last: 89 }]
+  })
+}
+
+// Checks that each number which the summary speaks of is in the file once, or else in a gap.
+fn check_accounts(id: Int) {
+  saved = summary_of(id)
+  file = "incidents/{id.zero_pad(6)}"
+  expect saved.state is not :recording
+  expect (read_file("box/{file}.csv") else "").size == saved.file_bytes
+  for run in saved.runs {
+    held = numbers_in(file, run.channel)
+    expect held.size == run.saved
+    for number in run.numbers.first..=run.numbers.last {
+      expect held.count(each => each == number) + run.gaps.count(gap => gap.has(number)) == 1
+    }
+  }
+}
+
+test "a power cut during the aftermath keeps the lead-up" {
+  with_config("", () => {
+    _ = start_daemon()
+    _reader = connect("reader oxygen\n1 20\n2 101\n")
+    wait(500ms)
+    main_host().power_loss()
+    _ = start_daemon()
+    expect summary_of(1).state == :interrupted
+    expect numbers_in("incidents/000001", "oxygen") == [1, 2]
+  })
+}
+
+test "a capture waits in memory for a disk that's full, failing or hung" {
+  fault = each(scenarios.DiskFault.full, :error, :stalled("box/incidents"))
+  with_config("", () => {
+    _ = start_daemon()
+    set_disk_fault(fault)
+    reader = connect("reader laser\ntrigger\n")
+    stream(reader, 0, 5)
+    reader.add("end\n")
+    wait(5s)
+    status = json.parse(command("status").stdout)
+    expect status.at("unsaved_bytes").int() > 0
+    expect fault is :stalled(_) or status.at("disk_problem").opt_text() is not none
+
+    set_disk_fault(:ok)
+    wait(3s)
+    check_accounts(1)
+    expect numbers_in("incidents/000001", "laser") == [0, 1, 2, 3, 4]
+  })
+}
+
+test "a daemon that has to stop with records unsaved says so" {
+  with_config("", () => {
+    process = start_daemon()
+    set_disk_fault(:full)
+    expect command("trigger smoke").exit_code == 0
+    process.signal(:term)
+    expect process.wait_for_exit(1m) == 1
+  })
+}
+
+test "records that are removed while their incident is open become a gap" {
+  with_config("", () => {
+    _ = start_daemon()
+    reader = connect("reader laser\n1 5\ntrigger\n")
+    wait(500ms)
+    main_host().run_function(() => io.remove_tree("box/incidents"))
+    reader.add("2 5\nend\n")
+    wait(5s)
+    check_accounts(1)
+    expect summary_of(1).runs[0].gaps == [Span.of(1)]
+  })
+}
+
+test "readers and an operator that act at once share one incident" {
+  with_config("", () => {
+    _ = start_daemon()
+    simulate(only: [], () => {
+      _ = tasks.map(["feed oxygen", "feed laser", "trigger smoke"], arguments => {
+        command(arguments, "1 20\n2 101\n3 20\nend\n")
+      })
+    })
+
+    wait(10s)
+    check_accounts(1)
+    expect summary_of(1).triggers.size == 2 and saved_summary(2) is none
+    for channel in ["oxygen", "laser"] {
+      expect numbers_in("incidents/000001", channel) == [1, 2, 3]
+    }
+  })
+}
+
+test "whatever fails, no incident claims a record that it doesn't have" {
+  // The budget has room for only one of the incidents, so the first is discarded along the way.
+  with_config(`"disk": "300", `, () => {
+    first = start_daemon()
+    _ = command("feed oxygen", "1 20\n2 101\n3 20\nend\n")
+    wait(4s)
+    simulate(() => {
+      _ = command("feed oxygen --run job", "1 20\n2 101\n")
+      wait(400ms)
+      _ = command("feed oxygen --run job", "2 101\n4 20\nend\n")
+      wait(400ms)
+    })
+
+    first.signal(:term)
+    _ = first.wait_for_exit(1m)
+    main_host().power_loss()
+    _ = start_daemon()
+    wait(1s)
+    for id in 1..=3 {
+      if saved_summary(id) is not none { check_accounts(id) }
+    }
   })
 }

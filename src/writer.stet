@@ -3,6 +3,7 @@ import tasks
 import ./archive { Archive }
 import ./capture { Batch }
 import ./config { Config }
+import ./folder { Folder }
 import ./records { Record, Time }
 import ./rows { Calendar }
 import ./space { Stored }
@@ -51,7 +52,7 @@ fn pause(time: Duration) {
 }
 
 // Repeats a step until the disk takes it. Meanwhile the later records wait in memory.
-fn persist<E: Shown>(step: fn() fails E) {
+fn persist<E: Shown>(files: Folder, step: fn() fails E) {
   var problem: Text? = none
   loop {
     step() catch e {
@@ -60,6 +61,9 @@ fn persist<E: Shown>(step: fn() fails E) {
       problem = "{e}"
       Live.set_disk_problem(problem)
       pause(retry_interval)
+
+      // Someone may have removed a folder. If this fails, so will the next try, which reports it.
+      files.prepare() catch _ {}
       continue
     }
 
@@ -70,6 +74,7 @@ fn persist<E: Shown>(step: fn() fails E) {
 
 // Returns once the station has stopped and all that it captured is saved.
 pub fn Writer.run(edit self) {
+  @recover()
   loop {
     if Live.take_batch(batch_bytes) is some(first) {
       @save_incident(first)
@@ -78,6 +83,18 @@ pub fn Writer.run(edit self) {
     } else {
       @save_samples()
       pause(poll_interval)
+    }
+  }
+}
+
+// An incident that can't be recovered is left for the next start, so that it holds up no new one.
+fn Writer.recover(self) {
+  var summaries = List<Stored>()
+  persist(@archive.folder, () => summaries = @archive.folder.list(:summary))
+  for file in summaries {
+    @archive.recover(file.id) catch e {
+      if tasks.is_canceled() { fail GaveUp {} }
+      Log.line("incident {file.id}: can't recover it: {e}")
     }
   }
 }
@@ -105,7 +122,7 @@ fn Writer.save_incident(edit self, take first: Batch) {
   // The summary comes first, so that there's never a file of records without one.
   @save_summary(edit progress, batch, is_last: false)
   loop {
-    persist(() => @save_records(edit progress, batch.records))
+    persist(copy @archive.folder, () => @save_records(edit progress, batch.records))
     if batch.is_last or progress.ledger.file_bytes >= progress.next_summary_at {
       @save_summary(edit progress, batch, batch.is_last)
     }
@@ -145,7 +162,7 @@ fn Writer.save_records(edit self, edit progress: Progress, records: [Record]) {
 fn Writer.save_summary(self, edit progress: Progress, batch: Batch, is_last: Bool) {
   var summary = progress.ledger.summary(batch.outline, @channel_names, progress.calendar)
   if is_last { summary.finish() }
-  persist(() => {
+  persist(@archive.folder, () => {
     size = @archive.save_summary(summary)
     progress.next_summary_at = summary.file_bytes + size - small_summary_bytes
   })
