@@ -1,0 +1,104 @@
+#!/usr/bin/env python3
+"""Floods the built program, $PROGRAM, from several readers at once, and checks every record."""
+import json
+import os
+import socket
+import subprocess
+import sys
+import threading
+import time
+
+CHANNELS = ["a", "b", "c", "d"]
+RECORDS = int(sys.argv[1]) if len(sys.argv) > 1 else 500_000  # for each channel
+
+
+def connect(folder):
+    for _ in range(200):
+        connection = socket.socket(socket.AF_UNIX)
+        try:
+            connection.connect(f"{folder}/socket")
+            return connection
+        except OSError:
+            time.sleep(0.05)
+    raise SystemExit("the daemon didn't start")
+
+
+def totals(folder):
+    with connect(folder) as connection:
+        connection.sendall(b"status\n")
+        status = json.loads(connection.makefile().readline()[3:])
+    return sum(channel["totals"]["records"] for channel in status["channels"])
+
+
+def send(folder, data):
+    # This reader leaves without reading its answers, which mustn't cost it its last records.
+    with connect(folder) as connection:
+        connection.sendall(data)
+
+
+def flood(folder, memory_mb):
+    """Returns how many records were lost. Every thousandth number is never sent."""
+    config = {
+        "before_ms": 600_000,
+        "after_ms": 600_000,
+        "memory": f"{memory_mb}M",
+        "channels": [
+            {"name": name, "silence_ms": None, "thresholds": [{"trip": 900, "recover": 1}]}
+            for name in CHANNELS
+        ],
+    }
+    with open(f"{folder}.json", "w") as file:
+        json.dump(config, file)
+    sent = [number for number in range(RECORDS) if number % 1000 != 500]
+    lines = "".join(f"{n} {1000 if n == RECORDS // 2 + 1 else 20.5} x={n}\n" for n in sent)
+
+    command = [os.environ["PROGRAM"], "--dir", folder, "serve", "--config", f"{folder}.json"]
+    daemon = subprocess.Popen(command)
+    try:
+        totals(folder)
+        began = time.monotonic()
+        readers = [
+            threading.Thread(target=send, args=(folder, f"reader {name}\n{lines}end\n".encode()))
+            for name in CHANNELS
+        ]
+        for reader in readers:
+            reader.start()
+        while totals(folder) < len(sent) * len(CHANNELS):
+            assert time.monotonic() - began < 50, "records went missing"
+            time.sleep(0.05)
+        seconds = time.monotonic() - began
+        with open(f"/proc/{daemon.pid}/status") as file:
+            peak = next(line.split()[1] for line in file if line.startswith("VmHWM"))
+        daemon.terminate()
+        assert daemon.wait(40) == 0
+    finally:
+        daemon.kill()
+
+    with open(f"{folder}/incidents/000001.json") as file:
+        summary = json.load(file)
+    assert [(each["cause"], each["count"]) for each in summary["triggers"]] == [("above", 1)] * 4
+    seen = {name: bytearray(RECORDS) for name in CHANNELS}
+    saved = 0
+    with open(f"{folder}/incidents/000001.csv") as file:
+        next(file)
+        for row in file:
+            _, channel, _, number, _, _, extra = row.split(",")
+            assert extra == f"x={number}\n"
+            seen[channel][int(number)] += 1
+            saved += 1
+    for run in summary["runs"]:
+        assert run["received"] == len(sent)
+        for gap in run["gaps"]:
+            for number in range(gap["first"], gap["last"] + 1):
+                seen[run["channel"]][number] += 1
+    assert all(marks == bytes([1]) * RECORDS for marks in seen.values())
+    assert saved == sum(run["saved"] for run in summary["runs"])
+
+    total = len(sent) * len(CHANNELS)
+    print(f"{memory_mb} MB: {total / seconds:,.0f} records/s, saved {saved:,} of {total:,}, "
+          f"peak {int(peak) // 1024} MB")
+    return total - saved
+
+
+assert flood("roomy", RECORDS // 1000) == 0
+assert flood("tight", 8) > 0
