@@ -46,6 +46,7 @@ pub data RunNote {
   received: Int,
   saved: Int,
   gaps: List<Span>,
+  gaps_are_exact: Bool = true,  // If not, they also cover some records that were saved.
 }
 
 // Ends a summary to which nothing more will be added.
@@ -59,18 +60,28 @@ pub fn Summary.discard_records(edit self) {
 
   @state = :discarded
   @file_bytes = 0
-  @runs = @runs.map(run => RunNote { ..run, saved: 0, gaps: [run.numbers] })
+  @runs = @runs.map(run => RunNote { ..run, saved: 0, gaps: [run.numbers], gaps_are_exact: true })
 }
 
+// A reader that loses every other record mustn't make a summary outgrow the memory. So past this
+// many stretches, a run's records are only counted, and its gaps cover them.
+const max_spans = 10_000
+
+type Held { numbers: Spans = Spans.new(), count: Int = 0, is_exact: Bool = true }
+
 // What an incident's CSV file holds.
-pub type Ledger { held: Map<RunId, Spans> = Map(), pub readonly file_bytes: Size = 0 }
+pub type Ledger { held: Map<RunId, Held> = Map(), pub readonly file_bytes: Size = 0 }
 
 pub fn Ledger.new() -> Ledger { Ledger {} }
 
 // Call this only once the records are durable.
 pub fn Ledger.add(edit self, records: [Record], bytes: Size) {
   for record in records {
-    if not @held.get_or_insert_by(record.run, Spans.new).add(record.number) {
+    edit held = @held.get_or_insert(record.run, Held {})
+    held.count += 1
+    if held.numbers.spans.size >= max_spans {
+      held.is_exact = false
+    } else if not held.numbers.add(record.number) {
       panic("a run's numbering lets each number through only once")
     }
   }
@@ -79,11 +90,11 @@ pub fn Ledger.add(edit self, records: [Record], bytes: Size) {
 }
 
 spec fn Ledger.holds(self, run: RunId, number: Int) -> Bool {
-  @held.get(run) is some(held) and covers(held.spans, number)
+  @held.get(run) is some(held) and covers(held.numbers.spans, number)
 }
 
 fn Ledger.run_note(self, run: RunId, arrivals: Arrivals, channel: Str) -> RunNote {
-  // Each number is either in the file or in a gap, and never both.
+  // Each number is either noted as saved or in a gap, and never both.
   claim result.numbers == arrivals.numbers
   claim every number: Int {
     covers(result.gaps, number) == (arrivals.numbers.has(number) and not @holds(run, number))
@@ -93,8 +104,15 @@ fn Ledger.run_note(self, run: RunId, arrivals: Arrivals, channel: Str) -> RunNot
   held = @held.get(run)
     else return RunNote { channel, run, numbers, received: count, saved: 0, gaps: [numbers] }
 
-  saved = held.spans.sum(span => span.last - span.first + 1)
-  RunNote { channel, run, numbers, received: count, saved, gaps: held.gaps(numbers) }
+  RunNote {
+    channel,
+    run,
+    numbers,
+    received: count,
+    saved: held.count,
+    gaps: held.numbers.gaps(numbers),
+    gaps_are_exact: held.is_exact,
+  }
 }
 
 // Records that are still in memory count as gaps, so that the summary stays true after a crash.

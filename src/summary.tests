@@ -45,3 +45,12 @@ test "a discarded incident keeps its causes, and lists everything as a gap" {
   expect summary.state == :discarded and summary.triggers == example(20).triggers
   expect summary.runs[0].gaps == [Span { first: 1, last: 6 }]
 }
+
+test "past a limit, one gap covers the rest of a lossy run" {
+  var ledger = Ledger.new()
+  ledger.add(List.filled_by(12_000, i => Record { at: 0, channel: 0, run: 1, number: 2 * i }), 1)
+  arrivals = Arrivals { channel: 0, numbers: Span { first: 0, last: 23_998 }, count: 12_000 }
+  note = ledger.run_note(1, arrivals, "laser")
+  expect note.saved == 12_000 and note.gaps.size == max_spans and not note.gaps_are_exact
+  expect note.gaps.last() == Span { first: 19_999, last: 23_998 }
+}
