@@ -18,6 +18,15 @@ pub type Recorder {
   closed_bytes: Int = 0,
   next_id: Int,
 }
+  // A trigger's window would overlap the open incident's, and wouldn't begin before it.
+  claim if @open is some(incident) {
+    incident.outline.window.from <= @now - @limits.before < incident.outline.window.until
+  }
+
+  // While a window is being recorded, no routine record takes up memory.
+  claim if @open is some(incident) and @now < incident.outline.window.until {
+    every each in @stretches { each.queue.records.is_empty() }
+  }
 
 pub fn Recorder.new(limits: Limits, channel_count: Size, first_id: Int) -> Recorder {
   Recorder { limits, stretches: List.filled(channel_count, Stretch.new()), next_id: first_id }
@@ -37,13 +46,21 @@ fn Recorder.is_recording(self) -> Bool {
 // lead-up would reach back into it.
 pub fn Recorder.advance(edit self, now: Time) {
   require now >= @now
+  claim if old @open is some(was) {
+    if now - @limits.before < was.outline.window.until {
+      @open is some(incident)
+        and incident.outline.id == was.outline.id
+        and incident.outline.window == was.outline.window
+    } else {
+      @open is none
+    }
+  }
 
-  @now = now
   start = now - @limits.before
+  if edit @open is some(incident) { incident.advance(now) }
+  if @open is some(incident) and start >= incident.outline.window.until { @close() }
+  @now = now
   for edit each in @stretches { each.expire(start) }
-  edit incident = @open else return
-  incident.advance(now)
-  if start >= incident.outline.window.until { @close() }
 }
 
 pub fn Recorder.close(edit self) {
@@ -54,6 +71,19 @@ pub fn Recorder.close(edit self) {
 
 // Freezes the lead-up and starts on the aftermath. Returns the incident's number.
 pub fn Recorder.trigger(edit self, trigger: Trigger) -> Int {
+  claim result == if old @open is some(was) { was.outline.id } else { old @next_id }
+  claim @open is some(incident)
+    and incident.outline.id == result
+    and incident.outline.window.from <= @now - @limits.before
+    and incident.outline.window.until >= @now + @limits.after
+
+  // Joining an incident never shortens it.
+  claim if old @open is some(was) {
+    @open is some(incident)
+      and incident.outline.window.from == was.outline.window.from
+      and incident.outline.window.until >= was.outline.window.until
+  }
+
   window = Window { from: @now - @limits.before, until: @now + @limits.after }
   if @open is none {
     @open = Capture.new(@next_id, window, @stretches.size)
@@ -69,6 +99,22 @@ pub fn Recorder.trigger(edit self, trigger: Trigger) -> Int {
 
 pub fn Recorder.add(edit self, take record: Record) {
   require record.at == @now
+
+  // A routine record never costs a capture anything.
+  claim identical(@closed, old @closed)
+  claim if not (old self).is_recording() { identical(@open, old @open) }
+
+  // A record in the window is always accounted for, and it's kept unless captures fill the memory.
+  claim if (old self).is_recording() {
+    @open is some(incident)
+      and incident.outline.runs.get(old record.run) is some(arrivals)
+      and arrivals.numbers.has(old record.number)
+  }
+
+  claim if (old self).is_recording() {
+    needed = (old self).captured_bytes() + (old record).memory_bytes()
+    @captured_bytes() == needed or needed > @limits.memory_bytes
+  }
 
   room = @limits.memory_bytes - @captured_bytes()
   if @is_recording() and edit @open is some(incident) {
