@@ -14,7 +14,12 @@ const max_idle_runs = 16
 type Run { id: RunId, name: Text?, reader_count: Int = 0, numbering: Numbering = Numbering.new() }
 
 // Totals since the daemon started.
-pub data Counts is Json { records: Int = 0, repeats: Int = 0, bad_lines: Int = 0 }
+pub data Counts is Json {
+  records: Int = 0,
+  repeats: Int = 0,
+  bad_lines: Int = 0,
+  unreadable_values: Int = 0,  // records that the channel's thresholds couldn't be applied to
+}
 
 pub type Channel {
   pub readonly settings: config.Channel,
@@ -62,7 +67,11 @@ pub fn Channel.receive(edit self, id: RunId, number: Number) -> Arrival {
 pub fn Channel.crossings(edit self, record: Record, is_late: Bool) -> List<Trigger> {
   var triggers = List<Trigger>()
   if @alarms.is_empty() { return triggers }
-  value = protocol.value_of(record.reading) else return triggers
+  value = protocol.value_of(record.reading) else {
+    @counts.unreadable_values += 1
+    return triggers
+  }
+
   for edit alarm in @alarms {
     if not alarm.observe(value, is_late) { continue }
     triggers.push(Trigger {

@@ -33,5 +33,5 @@ test "each threshold has its own alarm, and a reading that isn't a number moves 
     causes.append(channel.crossings(record, is_late: false).map(trigger => "{trigger.cause}"))
   }
 
-  expect causes == ["above", "below", "above"]
+  expect causes == ["above", "below", "above"] and channel.counts.unreadable_values == 2
 }
