@@ -13,3 +13,20 @@
 4. Overlapping triggers become one incident, which covers the lead-up and the aftermath of each.
 5. No fault goes unnoticed: a threshold crossing, a vanished reader and an operator's command each make an incident, with the layer being printed.
 6. After a crash or a power cut, no incident claims a record that it doesn't have.
+
+## Other rules that a user would notice
+- Triggers overlap if their windows do. So an incident stays `recording` for `before_ms` after its window ends, and has no limit on its length.
+- Triggers with the same cause and the same channel or note are listed once, with a count. An incident's layer is the one at its first trigger.
+- `trigger` answers before the incident is on disk. A crash normally loses about the last quarter of a second, and more if the disk is behind or the list of gaps is long.
+- The layer, the alarms' states and the runs' names aren't kept across a restart. The layer is null until the daemon is told.
+- A reader that has never connected isn't a fault. Its channel is in each incident's `channels_without_records`.
+- A channel that isn't in the config is refused. A channel may have several readers, which share its alarms.
+- A value that isn't a number is kept, but moves no alarm. A record that arrives out of order can trip an alarm, but can't reset one.
+- A line can be 64 KB long, and needs its newline. One that's too long or makes no sense is skipped and counted. Record numbers go up to 2^62, and there can be 1,000 connections.
+- Readers aren't slowed down to save memory. The channel that holds the most loses its oldest routine records first. Once captures fill the memory, new records become gaps.
+- An incident that outgrows the whole disk budget displaces all the earlier ones' records, keeps its own first rows, and lists the rest as gaps.
+- Summaries don't count toward the disk budget, and are never removed. Incidents are numbered on from the highest in the folder.
+- A run's gaps cover every number from its lowest to its highest that the incident lacks. After a late record, that can include some that arrived before the window.
+- A run remembers its last 1,024 gaps. A record from before those might be a repeat, so it isn't kept, moves no alarm, and is listed as a gap. A channel remembers 16 named runs that have no reader.
+- A summary lists 10,000 gaps for a run. Past that, its gaps also cover records that were saved, and `gaps_are_exact` is false.
+- While the disk fails, captures wait in memory, and `status` shows the problem. At shutdown it gets 30 seconds, and then the daemon exits with 1.
