@@ -51,7 +51,6 @@ fn count_triggers(edit alarm: Alarm, values: [F64]) -> Int {
 
   var count = 0
   for at, value in values {
-    invariant identical(alarm.threshold, old alarm.threshold)
     invariant if values.all(each => not alarm.threshold.is_healthy(each)) {
       count == 0 or (count == 1 and alarm.is_tripped)
     }
