@@ -60,8 +60,8 @@ Proved, for every input:
 - A trigger gets an incident that covers its whole lead-up and aftermath. It joins the open incident, which stays open for as long as a new window could overlap it.
 - A new record that arrives while a window is being recorded is accounted for, and is kept in memory unless captures have filled it. No routine record is in memory then, and none ever displaces a captured one.
 - A run's gaps are exactly the numbers in its range that weren't noted as saved.
-- The plan for freeing the disk budget takes no incident while a routine file stays, and no more incidents than it needs.
+- The plan for freeing the disk budget takes no incident while a routine file stays, and no further incident once there's room.
 
-Only tested: parsing, noticing vanished readers, moving the lead-up into an incident (against a model), and all that touches the disk or the socket. That includes noting what was saved and carrying out the plan. Simulations try kills, power cuts and a full, failing or hung disk. The scripts in test/ use real signals, and check every record of a flood of two million. That no record is written twice to an incident is also checked as the daemon runs.
+Only tested: parsing, passing each record through those parts, counting the memory in use, noticing vanished readers, moving the lead-up into an incident (against a model), and all that touches the disk or the socket. That includes noting what was saved and carrying out the plan. Simulations try kills, power cuts and a full, failing or hung disk. The scripts in test/ use real signals, and check every record of a flood of two million. That no record is written twice to an incident is also checked as the daemon runs.
 
 On a four-core machine, it saved an aftermath of two million records a second from eight readers without losing one, in 200 MB of memory.
