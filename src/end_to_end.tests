@@ -1,0 +1,250 @@
+// Sends generated lines to the real main's socket, and compares the files that it saves with what
+// the model in model.tests says they should be.
+import csv
+import fake_net
+import io
+import json
+import net
+import random
+import time
+import server/scenarios { HostProcess, main_host, read_file, start_command, wait }
+import ./main
+import ./model { Incident, Model, Received }
+import ./summary { Summary }
+
+with scenarios
+
+table Reader | channel: Str | run_name: Str? {
+  job        | "oxygen"     | "job"
+  same_job   | "oxygen"     | "job"
+  probe      | "oxygen"     | none
+  laser      | "laser"      | "job"
+}
+
+// Where a record's number is, from its run's highest.
+table Jump | size: Int {
+  next     | 1
+  skip     | 3
+  again    | 0
+  back     | -1
+  far_back | -4
+}
+
+table Level | value: Str {
+  normal    | "50"
+  high      | "100"
+  near_high | "91"
+  from_high | "90"
+  low       | "0"
+  near_low  | "9"
+  from_low  | "10"
+  garbled   | `"off",`
+}
+
+type Ticks = Int where 1 <= it <= 25
+type Note = smoke | noise
+
+type Step =
+  | record(Reader, Jump, Level)
+  | end(Reader)
+  | vanish(Reader)
+  | layer(u8)
+  | trigger(Note)
+  | pause(Ticks)
+
+// Each step takes a tick. Windows are whole ticks long, so that steps often fall on their edges.
+const tick = 5ms
+
+// What each record has after its value.
+const extra = `a,b "c"`
+
+type Stream { connection: net.Conn, run: Int }
+
+// Takes each step with both the daemon and the model.
+type Printer {
+  operator: net.Conn,
+  streams: Map<Reader, Stream> = Map(),
+  model: Model = Model.new(),
+}
+
+fn connect() -> net.Conn { main_host().run_function(() => net.connect_at("box/socket")) }
+
+fn Printer.join(edit self, reader: Reader) {
+  connection = connect()
+  connection.add("reader {reader.channel} {reader.run_name else ""}\n")
+  @streams[reader] = Stream { connection, run: @model.join(reader.channel, reader.run_name) }
+}
+
+fn Printer.take_step(edit self, step: Step) {
+  now = Moment.from_ms(Clock.now().ms())
+  match step {
+    :record(reader, jump, level) => {
+      if not @streams.has(reader) { @join(reader) }
+      run = @streams[reader].run
+      number = (@model.highest(run) else 10) + jump.size
+      @streams[reader].connection.add("{number} {level.value} {extra}\n")
+      @model.receive(now, run, number, level.value)
+    }
+    :end(reader) => if @streams.swap_remove(reader) is some(gone) { gone.connection.add("end\n") }
+    :vanish(reader) => if @streams.swap_remove(reader) is some(gone) {
+      gone.connection.add("999 10")  // It dies in the middle of a line.
+      @model.fault(now, :reader_gone, reader.channel)
+    }
+    :layer(layer) => {
+      @operator.add("layer {layer}\n")
+      @model.layer = Int(layer)
+    }
+    :trigger(note) => {
+      @operator.add("trigger {note.name}\n")
+      @model.fault(now, :operator, note.name)
+    }
+    :pause(ticks) => wait(tick * (ticks - 1))
+  }
+
+  wait(tick)
+}
+
+fn start_daemon() -> HostProcess {
+  process = start_command("--dir box serve --config printer.json")
+  wait(200ms)
+  process
+}
+
+// Runs a scene on a machine whose config has these extra members.
+fn with_config(members: Str, scene: fn()) {
+  windows = `"before_ms": ` + "{model.before.ms()}, " + `"after_ms": ` + "{model.after.ms()}, "
+  config = "\{{windows}{members}" + `"channels": ` + model.channels + "}"
+
+  scenarios.run(main.main, autostart: false, files: [("printer.json", config)], () => {
+    // The model takes a line to arrive when it's sent, and by default that can take a millisecond.
+    // Reads still end in the middle of lines.
+    fake_net.Network.set_faults(fake_net.Faults { ..fake_net.no_faults, short_io_per_1000: 200 })
+    scene()
+  })
+}
+
+// Starts the daemon, takes the steps, and stops it once every window has ended.
+fn print(steps: [Step]) -> List<Incident> {
+  daemon = start_daemon()
+  var printer = Printer { operator: connect() }
+  for step in steps { printer.take_step(step) }
+  wait(model.after)
+  daemon.signal(:term)
+  expect daemon.wait_for_exit(1m) == 0
+  printer.model.incidents()
+}
+
+data Saved { summary: Summary, rows: List<List<Text>> }
+
+fn names_in(folder: Str) -> List<Text> {
+  main_host().run_function(() => io.list_names("box/{folder}"))
+}
+
+fn saved_incidents() -> List<Saved> {
+  names_in("incidents").filter(name => name.ends_with(".json")).map(name => {
+    summary = json.decode<Summary>(read_file("box/incidents/{name}") else panic("it was listed"))
+    text = read_file("box/incidents/{name.trim_suffix(".json")}.csv") else ""
+    expect text.size == summary.file_bytes
+    var rows = csv.rows(text, ',')
+    if not rows.is_empty() {
+      expect rows.remove(0) == ["time", "channel", "run", "number", "layer", "value", "extra"]
+    }
+
+    Saved { summary, rows }
+  })
+}
+
+fn row_of(record: Received) -> List<Text> {
+  Received { at, channel, run, number, layer, value, .. } = record
+  [time.format(at), channel, "{run}", "{number}", layer.map(it => "{it}") else "", value, extra]
+}
+
+fn check_triggers(summary: Summary, expected: Incident) {
+  expect summary.from == expected.from and summary.until == expected.until
+  expect summary.layer.map(layer => Int(layer)) == expected.faults[0].layer
+  alike = expected.faults.group_by(fault => (fault.cause, fault.subject)).values()
+  expect summary.triggers.size == alike.size
+  for index, note in summary.triggers {
+    (first, last) = (alike[index][0], alike[index][alike[index].size - 1])
+    expect (note.cause, note.subject, note.at) == (first.cause, first.subject, first.at)
+    expect note.layer.map(layer => Int(layer)) == first.layer
+    expect note.last_at == last.at and note.count == alike[index].size
+  }
+}
+
+// Checks that each of these records is in the file once or else in a gap, that each number which
+// they skipped is too, and that the incident has nothing else.
+fn check_records(saved: Saved, records: [Received]) {
+  kept = records.filter(record => saved.rows.has(row_of(record)))
+  expect saved.rows == kept.map(record => row_of(record))
+  for name in ["laser", "oxygen"] {
+    expect saved.summary.channels_without_records.has(name)
+      == not records.any(record => record.channel == name)
+  }
+
+  runs = records.group_by(record => record.run)
+  expect saved.summary.runs.map(note => Int(note.run)).sorted() == runs.keys().sorted()
+  for note in saved.summary.runs {
+    own = runs[note.run]
+    held = kept.filter(record => record.run == note.run).map(record => record.number)
+    expect (note.channel, note.received, note.saved) == (own[0].channel, own.size, held.size)
+    expect own.map(record => record.number - record.skipped).min() == Int(note.numbers.first)
+    expect own.map(record => record.number).max() == Int(note.numbers.last)
+
+    var missing = List<Int>(), listed = List<Int>()
+    for number in note.numbers.first..=note.numbers.last {
+      if not held.has(number) { missing.push(number) }
+    }
+
+    for gap in note.gaps {
+      for number in gap.first..=gap.last { listed.push(number) }
+    }
+
+    expect listed == missing and note.gaps_are_exact
+  }
+}
+
+// Compares the saved incidents with the model's, and returns them.
+fn check_incidents(expected: [Incident]) -> List<Saved> {
+  incidents = saved_incidents()
+  expect incidents.size == expected.size
+  for index, saved in incidents {
+    expect saved.summary.incident == index + 1
+    check_triggers(saved.summary, expected[index])
+    check_records(saved, expected[index].records)
+  }
+
+  incidents
+}
+
+fn check_with_room(steps: [Step]) {
+  with_config("", () => {
+    expected = print(steps)
+    for index, saved in check_incidents(expected) {
+      expect saved.summary.state == :complete and saved.rows.size == expected[index].records.size
+    }
+  })
+}
+
+// Generated lists of steps are short, and seldom have many records in one run.
+fn long_print(seed: u32) -> List<Step> {
+  var rng = random.new(seed)
+  List.filled_by(150, _ => {
+    reader = Reader.all[rng.below(Reader.all.size)]
+    match rng.below(40) {
+      0 => :end(reader)
+      1 => :vanish(reader)
+      2 => :trigger(Note.all[rng.below(Note.all.size)])
+      3..=5 => :layer(u8(rng.below(256)))
+      6..=9 => :pause(1 + rng.below(25))
+      else =>
+        :record(reader, Jump.all[rng.below(Jump.all.size)], Level.all[rng.below(Level.all.size)])
+    }
+  })
+}
+
+test "with room for everything, the saved incidents are the model's" (steps: List<Step>) {
+  check_with_room(steps)
+}
+
+test "so are those of a long print" (seed: u32) { check_with_room(long_print(seed)) }
