@@ -6,6 +6,7 @@ import io
 import json
 import net
 import random
+import sim
 import time
 import server/scenarios { HostProcess, main_host, read_file, start_command, wait }
 import ./main
@@ -159,6 +160,14 @@ fn row_of(record: Received) -> List<Text> {
   [time.format(at), channel, "{run}", "{number}", layer.map(it => "{it}") else "", value, extra]
 }
 
+const header_bytes = "time,channel,run,number,layer,value,extra\n".size
+
+fn row_bytes(record: Received) -> Int {
+  var line = ""
+  csv.add_exact_row(edit line, row_of(record), ',', line_ending: :lf)
+  line.size
+}
+
 fn check_triggers(summary: Summary, expected: Incident) {
   expect summary.from == expected.from and summary.until == expected.until
   expect summary.layer.map(layer => Int(layer)) == expected.faults[0].layer
@@ -248,3 +257,110 @@ test "with room for everything, the saved incidents are the model's" (steps: Lis
 }
 
 test "so are those of a long print" (seed: u32) { check_with_room(long_print(seed)) }
+
+// Three records fill this much memory.
+test "when memory runs short, the records that were dropped are the gaps" (seed: u32) {
+  with_config(`"memory": "600", `, () => {
+    incidents = check_incidents(print(long_print(seed)))
+    expect incidents.all(saved => saved.summary.state == :complete)
+    expect incidents.any(saved => saved.summary.runs.any(run => 0 < run.saved < run.received))
+  })
+}
+
+fn bytes_in(folder: Str) -> Int {
+  csv_names = names_in(folder).filter(name => name.ends_with(".csv"))
+  csv_names.sum(name => read_file("box/{folder}/{name}")?.size else panic("it was listed"))
+}
+
+// A row takes about 55 bytes.
+type Budget = Int where 0 <= it <= 6000
+
+test "when the disk runs short, the oldest records go, and are gaps" (seed: u32, budget: Budget) {
+  with_config(`"sample_every_ms": 10, "disk": "` + "{budget}" + `", `, () => {
+    expected = print(long_print(seed))
+    incidents = check_incidents(expected)
+    expect bytes_in("incidents") + bytes_in("routine") <= budget
+
+    // An incident gives up its records only to a later one, and only if they can't both fit.
+    var later_bytes = 0
+    for index, saved in reverse incidents {
+      later_bytes += header_bytes + expected[index].records.sum(record => row_bytes(record))
+      is_newest = index == incidents.size - 1
+      if later_bytes <= budget { expect saved.rows.size == expected[index].records.size }
+      if is_newest { expect saved.summary.state == :complete }
+      if is_newest and budget >= 200 and expected[index].records.first() is some(first) {
+        expect saved.rows.first() == row_of(first)
+      }
+    }
+  })
+}
+
+// After a crash, a summary is as it was at some earlier moment, so it speaks of the records up to
+// that moment.
+fn check_after_crash(expected: [Incident]) -> List<Saved> {
+  main_host().power_loss()
+  _ = start_daemon()
+  incidents = saved_incidents()
+  expect incidents.size <= expected.size
+  for index, saved in incidents {
+    Summary { incident, state, from, recorded_until, runs, .. } = saved.summary
+    records = expected[index].records
+    received = runs.sum(run => run.received)
+    expect incident == index + 1 and from == expected[index].from and state is not :recording
+    expect records.count(record => record.at < recorded_until) <= received <= records.size
+    check_records(saved, records[..received])
+  }
+
+  incidents
+}
+
+test "a power cut loses only the last moments, and leaves true summaries" (seed: u32) {
+  with_config("", () => {
+    _ = start_daemon()
+    var printer = Printer { operator: connect() }
+    steps = long_print(seed)
+    for step in steps[..100] { printer.take_step(step) }
+    settled = printer.model.incidents()
+
+    // These take at least a quarter of a second.
+    for step in steps[100..] { printer.take_step(step) }
+    incidents = check_after_crash(printer.model.incidents())
+    expect incidents.size >= settled.size
+    for index, incident in settled {
+      expect incident.records.all(record => incidents[index].rows.has(row_of(record)))
+    }
+  })
+}
+
+test "whichever write a crash or a disk fault hits, the summaries are true" {
+  // The small budget has room for only one of the two incidents.
+  members = each("", `"disk": "350", `)
+  with_config(members, () => {
+    _ = start_daemon()
+    var printer = Printer { operator: connect() }
+    steps: List<Step> = [
+      :record(:job, :next, :normal),
+      :record(:job, :skip, :high),
+      :record(:laser, :next, :normal),
+      :trigger(:smoke),
+      :record(:job, :back, :normal),
+      :pause(25),
+      :record(:job, :skip, :low),
+      :record(:laser, :next, :normal),
+      :pause(25),
+      :pause(25),
+      :pause(25),
+    ]
+
+    // A daemon that was woken late would give a record another time than the model does.
+    sim.set_max_delay(0ms)
+    simulate(only: [:crash, :power_loss, :error], () => {
+      // Once the daemon is dead, the readers can't write any more.
+      {
+        for step in steps { printer.take_step(step) }
+      } catch _ {}
+    })
+
+    _ = check_after_crash(printer.model.incidents())
+  })
+}
