@@ -27,6 +27,6 @@
 - An incident that outgrows the whole disk budget displaces all the earlier ones' records, keeps its own first rows, and lists the rest as gaps.
 - Summaries don't count toward the disk budget, and are never removed. Incidents are numbered on from the highest in the folder.
 - A run's gaps cover every number from its lowest to its highest that the incident lacks. After a late record, that can include some that arrived before the window.
-- A run remembers its last 1,024 gaps. A record from before those might be a repeat, so it isn't kept, moves no alarm, and is listed as a gap. A channel remembers 16 named runs that have no reader.
+- A run remembers its last 1,024 gaps. A record from before those might be a repeat, so it isn't kept, moves no alarm, and is listed as a gap. Of its named runs that have no reader, a channel remembers the 16 that were left last.
 - A summary lists 10,000 gaps for a run. Past that, its gaps also cover records that were saved, and `gaps_are_exact` is false.
 - While the disk fails, captures wait in memory, and `status` shows the problem. At shutdown it gets 30 seconds, and then the daemon exits with 1.

@@ -25,7 +25,7 @@ pub type Channel {
   pub readonly settings: config.Channel,
   pub counts: Counts = Counts {},
   alarms: List<Alarm>,
-  runs: List<Run> = [],  // the most recently joined is last
+  runs: List<Run> = [],  // the most recently joined or left is last
 }
 
 pub fn Channel.new(settings: config.Channel) -> Channel {
@@ -45,20 +45,23 @@ pub fn Channel.join(edit self, name: Str?, unused: RunId) -> RunId {
   id
 }
 
-fn Channel.run(self, id: RunId) -> edit Run {
-  @runs.last_where(run => run.id == id) else panic("a run is kept while it has a reader")
+fn Channel.position_of(self, id: RunId) -> Size {
+  @runs.find_last_where(run => run.id == id) else panic("a run is kept while it has a reader")
 }
 
 pub fn Channel.leave(edit self, id: RunId) {
-  @run(id).reader_count -= 1
-  @runs.retain(run => run.reader_count > 0 or run.name is not none)
-  if @runs.count(run => run.reader_count == 0) > max_idle_runs {
-    @runs.remove(@runs.find_where(run => run.reader_count == 0) else panic("some run is idle"))
+  var run = @runs.remove(@position_of(id))
+  run.reader_count -= 1
+
+  // It goes to the back, since a run that has just lost its reader is the likeliest to be resumed.
+  if run.reader_count > 0 or run.name is not none { @runs.push(run) }
+  if @runs.count(each => each.reader_count == 0) > max_idle_runs {
+    @runs.remove(@runs.find_where(each => each.reader_count == 0) else panic("some run is idle"))
   }
 }
 
 pub fn Channel.receive(edit self, id: RunId, number: Number) -> Arrival {
-  arrival = @run(id).numbering.receive(number)
+  arrival = @runs[@position_of(id)].numbering.receive(number)
   if arrival is :repeat { @counts.repeats += 1 } else { @counts.records += 1 }
   arrival
 }

@@ -35,3 +35,12 @@ test "each threshold has its own alarm, and a reading that isn't a number moves 
 
   expect causes == ["above", "below", "above"] and channel.counts.unreadable_values == 2
 }
+
+test "the run whose reader left last is remembered, however long ago it began" {
+  var channel = oxygen()
+  _ = channel.receive(channel.join("job", 0), 1)
+  for id in 1..=max_idle_runs { channel.leave(channel.join("run{id}", id)) }
+  channel.leave(0)
+  expect channel.join("job", 100) == 0 and channel.receive(0, 1) == :repeat
+  expect channel.join("run1", 101) == 101 and channel.join("run2", 102) == 2
+}
