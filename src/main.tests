@@ -3,8 +3,8 @@ import json
 import net
 import tasks
 import server/scenarios {
-  CommandResult, HostProcess, main_host, read_file, run_command, set_disk_fault, start_command,
-  wait,
+  CommandResult, HostProcess, main_host, read_file, remove_file, run_command, set_disk_fault,
+  start_command, wait, write_file,
 }
 import ./spans { Span }
 import ./summary { Summary }
@@ -293,5 +293,24 @@ test "whatever fails, no incident claims a record that it doesn't have" {
     for id in 1..=3 {
       if saved_summary(id) is not none { check_accounts(id) }
     }
+  })
+}
+
+test "a crash after an open incident's file was removed or cut leaves no false summary" {
+  is_removed = each(true, false)
+  with_config("", () => {
+    _ = start_daemon()
+    reader = connect("reader laser\n1 5\ntrigger\n")
+    wait(500ms)
+    file = "box/incidents/000001.csv"
+    if is_removed { remove_file(file) } else { write_file(file, "time") }
+    simulate(only: [:crash, :power_loss], () => {
+      reader.add("2 5\n") catch _ {}  // The daemon may be dead already.
+      wait(400ms)
+    })
+
+    main_host().power_loss()
+    _ = start_daemon()
+    check_accounts(1)
   })
 }

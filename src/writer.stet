@@ -122,7 +122,7 @@ fn Writer.save_incident(edit self, take first: Batch) {
   // The summary comes first, so that there's never a file of records without one.
   @save_summary(edit progress, batch, is_last: false)
   loop {
-    persist(copy @archive.folder, () => @save_records(edit progress, batch.records))
+    @save_records(edit progress, batch)
     if batch.is_last or progress.ledger.file_bytes >= progress.next_summary_at {
       @save_summary(edit progress, batch, batch.is_last)
     }
@@ -140,23 +140,31 @@ fn next_batch() -> Batch {
   }
 }
 
-fn Writer.save_records(edit self, edit progress: Progress, records: [Record]) {
+fn Writer.save_records(edit self, edit progress: Progress, batch: Batch) {
   loop {
-    at = progress.ledger.file_bytes
-    if records.is_empty() and at > 0 { return }
-    header = if at == 0 { rows.header } else { "" }
-    csv = concat([header, rows.encode(records, @channel_names, progress.calendar)])
-    size = @archive.add_records(Stored { id: progress.id, bytes: at }, csv) else {
-      Log.line("incident {progress.id}: its file was removed or cut, so it's starting again")
-      progress.ledger = Ledger.new()
-      progress.next_summary_at = 0
-      continue
-    }
+    var is_intact = true
+    persist(copy @archive.folder, () => is_intact = @add_rows(edit progress, batch.records))
+    if is_intact { return }
+    Log.line("incident {progress.id}: its file was removed or cut, so it's starting again")
+    progress.ledger = Ledger.new()
 
-    // Rows that didn't fit in the budget stay out of the ledger, which makes them a gap.
-    count = csv[min(header.size, size)..size].count(byte => byte == '\n')
-    return progress.ledger.add(records[..count], size)
+    // After a crash, the old summary would take the new rows for the ones that are gone.
+    @save_summary(edit progress, batch, is_last: false)
   }
+}
+
+// Returns false if the file no longer has the rows that are in the ledger.
+fn Writer.add_rows(edit self, edit progress: Progress, records: [Record]) -> Bool {
+  at = progress.ledger.file_bytes
+  if records.is_empty() and at > 0 { return true }
+  header = if at == 0 { rows.header } else { "" }
+  csv = concat([header, rows.encode(records, @channel_names, progress.calendar)])
+  size = @archive.add_records(Stored { id: progress.id, bytes: at }, csv) else return false
+
+  // Rows that didn't fit in the budget stay out of the ledger, which makes them a gap.
+  count = csv[min(header.size, size)..size].count(byte => byte == '\n')
+  progress.ledger.add(records[..count], size)
+  true
 }
 
 fn Writer.save_summary(self, edit progress: Progress, batch: Batch, is_last: Bool) {
