@@ -21,7 +21,7 @@
 - The layer, the alarms' states and the runs' names aren't kept across a restart. The layer is null until the daemon is told.
 - A reader that has never connected isn't a fault. Its channel is in each incident's `channels_without_records`.
 - A channel that isn't in the config is refused. A channel may have several readers, which share its alarms.
-- A value that isn't a number is kept, but moves no alarm. A record that arrives out of order can trip an alarm, but can't reset one.
+- A value that isn't a number is kept, but moves no alarm. `inf`, and a number too large for a float, are beyond every threshold on their side. A record that arrives out of order can trip an alarm, but can't reset one.
 - A line can be 64 KB long, and needs its newline. One that's too long or makes no sense is skipped and counted. Record numbers go up to 2^62, and there can be 1,000 connections.
 - Readers aren't slowed down to save memory. The channel that holds the most loses its oldest routine records first. Once captures fill the memory, new records become gaps.
 - An incident that outgrows the whole disk budget displaces all the earlier ones' records, keeps its own first rows, and lists the rest as gaps.

@@ -32,7 +32,13 @@ pub fn parse(line: [u8]) -> Request? {
 // The number that thresholds are compared with. A sensor that's off its scale may report "inf".
 pub fn value_of(reading: [u8]) -> F64? {
   text = try reading.trim_start().cut(' ').0.utf8()
-  value = try (text.to_float() else text.to_inf_or_nan())
+  value = text.parse_float() catch e {
+    match e {
+      :too_large => if text.starts_with("-") { -F64.infinity() } else { F64.infinity() }
+      else => try text.to_inf_or_nan()
+    }
+  }
+
   if value.is_nan() { none } else { value }
 }
 

@@ -20,6 +20,11 @@ test "a reading's value is its first word" {
   expect value_of("open") is none and value_of("") is none
 }
 
+test "a number that's too large for a float is beyond every threshold" {
+  expect value_of("1e999") == F64.infinity() and value_of("-1e999") == -F64.infinity()
+  expect value_of("1e-999") == 0.0
+}
+
 fn split_all(pieces: [[u8]]) -> List<Text> {
   var lines = Lines.new(), found = List<Text>()
   for piece in pieces {
