@@ -1,6 +1,6 @@
 // Keeps the CSV files within the disk budget. Summaries don't count, and are never removed.
 import io
-import ./folder { Folder }
+import ./folder { Folder, Kind }
 import ./rows
 import ./space { Stored }
 import ./summary { Summary }
@@ -20,9 +20,30 @@ pub fn Archive.open(folder: Folder, budget: Size) -> Archive {
   Archive { folder, budget, samples: Stored { id: folder.next_id(:routine), bytes: 0 } }
 }
 
+spec fn was_removed(kind: Kind, id: Int) -> Bool {
+  any Folder.remove(_, its_kind, its_id) returned _ { its_kind == kind and its_id == id }
+}
+
+spec fn routine_files_are_gone() -> Bool {
+  any Folder.list(_, kind) returned files {
+    kind is :routine and every file in files { was_removed(:routine, file.id) }
+  }
+}
+
 // Discards files until `wanted` bytes of the budget are free, or there's nothing left that may go.
 // `open` is the incident that needs the room, and without one, only routine files may go.
 fn Archive.make_room(edit self, wanted: Size, open: Stored?) {
+  // An incident's records only go for another incident, after the routine files, and after its
+  // summary has stopped claiming them.
+  claim before Folder.remove(_, kind, id) {
+    kind is :routine
+      or (kind is :records
+        and open is some(own)
+        and id != own.id
+        and routine_files_are_gone()
+        and claims_no_records(id))
+  }
+
   if @room >= wanted { return }
 
   // The files are listed afresh, since the operator may have moved some away.
@@ -31,7 +52,9 @@ fn Archive.make_room(edit self, wanted: Size, open: Stored?) {
   @room = @budget - (open?.bytes else 0) - (routine + incidents).sum(file => file.bytes)
 
   plan = space.plan(routine, if open is none { [] } else { incidents }, wanted - @room)
-  for file in routine[..plan.routine] {
+  for at, file in routine[..plan.routine] {
+    invariant every gone in routine[..at] { was_removed(:routine, gone.id) }
+
     @folder.remove(:routine, file.id)
     @room += file.bytes
   }
@@ -40,6 +63,16 @@ fn Archive.make_room(edit self, wanted: Size, open: Stored?) {
     discard_incident(@folder, file.id)
     @room += file.bytes
   }
+}
+
+// Whether the incident was found to have no summary, or has been given one with no saved records.
+spec fn claims_no_records(id: Int) -> Bool {
+  (any Folder.read_summary(_, asked) returned found { asked == id and found is none })
+    or any Folder.save_summary(_, saved) returned _ {
+      saved.incident == id
+        and saved.state is :discarded
+        and every run in saved.runs { run.saved == 0 and run.gaps == [run.numbers] }
+    }
 }
 
 // The summary changes first, so that it never claims records that are gone.
@@ -68,12 +101,29 @@ fn despite_full_disk<T: Owned, E>(folder: Folder, write: fn() -> T fails E | io.
 }
 
 pub fn Archive.save_summary(self, summary: Summary) -> Size {
+  claim before Folder.remove(_, kind, _) { kind is :routine }
+  claim if succeeds {
+    any Folder.save_summary(_, saved) returned _ { identical(saved, summary) }
+  }
+
   despite_full_disk(@folder, () => @folder.save_summary(summary))
 }
 
 // Adds as many whole rows to an incident's file as the budget allows, and returns how many bytes
 // that was. Returns none if the file no longer has the bytes that it should.
 pub fn Archive.add_records(edit self, incident: Stored, csv: [u8]) -> Size? {
+  // An incident never discards its own rows.
+  claim before Folder.remove(_, kind, id) { kind is :routine or id != incident.id }
+  claim never uses Folder.remove except [Archive.make_room, despite_full_disk]
+
+  // The bytes that it reports are durable, and come just after the earlier ones.
+  claim if succeeds and result is some(size) and size > 0 {
+    size <= csv.size
+      and any Folder.write_records(_, id, at, written) returned is_intact {
+        is_intact and id == incident.id and at == incident.bytes and written == csv[..size]
+      }
+  }
+
   @make_room(csv.size, incident)
   size = whole_rows_within(csv, @room)
   if size == 0 { return 0 }
@@ -88,11 +138,18 @@ pub fn Archive.add_records(edit self, incident: Stored, csv: [u8]) -> Size? {
 }
 
 fn whole_rows_within(csv: [u8], room: Int) -> Size {
+  claim result == 0 or (result <= min(room, csv.size) and csv[result - 1] == '\n')
+  claim every at in result..min(room, csv.size) { csv[at] != '\n' }
+
   if csv.first_items(max(room, 0)).find_last('\n') is some(end) { end + 1 } else { 0 }
 }
 
 // Drops the samples if incidents have taken the whole budget.
 pub fn Archive.add_samples(edit self, csv: [u8]) {
+  // Routine samples never cost an incident anything.
+  claim before Folder.remove(_, kind, _) { kind is :routine }
+  claim Folder.save_summary never called, Folder.write_records never called
+
   size = rows.header.size + csv.size
   @make_room(size, none)
   if @room < size { return }
@@ -108,6 +165,23 @@ pub fn Archive.add_samples(edit self, csv: [u8]) {
 // Finishes an incident that a crash left open, by cutting off the rows that its summary doesn't
 // cover. Those are already listed as gaps, or came after its `recorded_until`.
 pub fn Archive.recover(self, id: Int) {
+  // It cuts off no row that the summary claims.
+  claim before Folder.write_records(_, cut, size, _) {
+    cut == id
+      and any Folder.read_summary(_, _) returned found {
+        found is some(was) and was.state is :recording and size == was.file_bytes
+      }
+  }
+
+  // It removes only records that were already given up, or that had been cut by someone else.
+  claim before Folder.remove(_, kind, removed) {
+    kind is :routine
+      or (kind is :records
+        and removed == id
+        and (Folder.write_records returned false
+          or any Folder.read_summary(_, _) returned found { found?.state is some(:discarded) }))
+  }
+
   var summary =
     @folder.read_summary(id) else return Log.line("incident {id}: can't read its summary")
   if summary.state is :recording {

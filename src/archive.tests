@@ -60,6 +60,33 @@ test "an incident that outgrows the budget keeps the rows that fit" {
   expect archive.add_records(Stored { id: 1, bytes: 1000 }, csv(1)) == 0
 }
 
+test "an incident that outgrows the budget in a later batch keeps its first rows" {
+  var archive = with_budget(1050)
+  expect archive.add_incident(1, 2) == 200 and archive.add_incident(2, 6) == 600
+  expect archive.add_records(Stored { id: 2, bytes: 600 }, csv(6)) == 400
+  expect archive.ids(:records) == [2] and io.read_text("data/incidents/000002.csv") == csv(10)
+  expect archive.folder.read_summary(2)?.state == :recording
+}
+
+test "an incident's own rows are counted once against the budget" {
+  var archive = with_budget(1000)
+  expect archive.add_incident(1, 2) == 200 and archive.add_incident(2, 4) == 400
+  archive.add_samples(csv(3))
+  expect archive.add_records(Stored { id: 2, bytes: 400 }, csv(4)) == 400
+  expect archive.ids(:records) == [1, 2] and archive.ids(:routine) == []
+}
+
+test "a summary that's damaged, or is another incident's, is left as it is" {
+  var archive = with_budget(1000)
+  for id in [1, 2] { expect archive.add_incident(id, 2) == 200 }
+  text = each("\{", io.read_text("data/incidents/000002.json"))
+  io.save("data/incidents/000001.json", text)
+  archive.recover(1)
+  expect io.read_text("data/incidents/000001.json") == text
+  expect io.read_text("data/incidents/000001.csv") == csv(2)
+  expect archive.folder.read_summary(2)?.state == :recording
+}
+
 test "room that the operator has made is used, and other files are left alone" {
   var archive = with_budget(1000)
   for id in [1, 2] { expect archive.add_incident(id, 5) == 500 }

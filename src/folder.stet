@@ -75,6 +75,13 @@ pub fn Folder.read_summary(self, id: Int) -> Summary? {
 // Durably replaces whatever follows the first `at` bytes of an incident's records. So it's safe to
 // repeat after a failure. Returns false if someone has removed or shortened the file.
 pub fn Folder.write_records(self, id: Int, at: Size, csv: [u8]) -> Bool {
+  claim if succeeds and result {
+    io.File.sync returned _
+      and any io.File.write_at(_, offset, bytes) returned _ { offset == at and bytes == csv }
+  }
+
+  claim before io.File.write_at(_, _, _) { io.File.sync never called }
+
   cores.without_blocking(() => {
     file = io.open_to_write(@file(:records, id), create: at == 0) catch io.Error(e) {
       if e.reason is :missing and at > 0 { return false } else { fail e }

@@ -3,10 +3,23 @@ import cli
 import io
 import json
 import settings
+import ./archive { Archive }
 import ./client
 import ./config { Config }
 import ./daemon
+import ./folder { Folder }
 import ./records { Layer }
+
+// Saved files are only removed or cut by these functions, whose own claims say when.
+claim never uses Folder.remove except [
+  Archive.add_records,
+  Archive.add_samples,
+  Archive.save_summary,
+  Archive.recover,
+]
+
+claim never uses Folder.write_records except [Archive.add_records, Archive.recover]
+claim never uses io.remove except [Folder.remove, Folder.prepare]
 
 // Saves the sensor records from the moments before and after a fault.
 data Options {

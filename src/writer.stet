@@ -155,6 +155,9 @@ fn Writer.save_records(edit self, edit progress: Progress, batch: Batch) {
 
 // Returns false if the file no longer has the rows that are in the ledger.
 fn Writer.add_rows(edit self, edit progress: Progress, records: [Record]) -> Bool {
+  // The ledger only counts bytes that the archive has made durable.
+  claim before Ledger.add(_, _, bytes) { last Archive.add_records returned size and size == bytes }
+
   at = progress.ledger.file_bytes
   if records.is_empty() and at > 0 { return true }
   header = if at == 0 { rows.header } else { "" }
