@@ -1,5 +1,5 @@
 // An incident while it's in memory: what caused it, and the records that aren't on disk yet.
-import ./records { ChannelId, Layer, Queue, Record, RunId, Time }
+import ./records { ChannelId, Layer, Queue, Record, RunId, Time, memory_of }
 import ./spans { Span }
 import ./stretch { Stretch }
 
@@ -34,6 +34,11 @@ pub type Capture {
   unsaved: List<Queue>,  // one for each channel
   pub readonly bytes: Int = 0,
   has_news: Bool = true,  // whether the outline has changed since the last batch
+}
+  claim @bytes == @unsaved.sum(queue => queue.bytes)
+
+pub spec fn Capture.copies_of(self, record: Record) -> Int {
+  @unsaved.sum(queue => queue.copies_of(record))
 }
 
 pub fn Capture.new(id: Int, window: Window, channel_count: Size) -> Capture {
@@ -82,6 +87,10 @@ pub fn Capture.add_loss(edit self, record: Record) {
 }
 
 pub fn Capture.add(edit self, take record: Record) {
+  claim every each: Record {
+    @copies_of(each) == (old self).copies_of(each) + Int(each == old record)
+  }
+
   note(edit @outline.runs, record.run, arrival_of(record))
   @bytes += record.memory_bytes()
   @unsaved[record.channel].push(record)
@@ -89,6 +98,13 @@ pub fn Capture.add(edit self, take record: Record) {
 
 // The records are moved and not copied, so a later trigger can't capture them again.
 pub fn Capture.add_lead_up(edit self, channel: ChannelId, edit stretch: Stretch) {
+  claim stretch.queue.records.is_empty()
+  claim every record: Record {
+    if record.at >= @outline.window.from {
+      @copies_of(record) == (old self).copies_of(record) + (old stretch).queue.copies_of(record)
+    }
+  }
+
   (queue, losses) = stretch.freeze(@outline.window.from)
   for loss in losses {
     arrivals = Arrivals { channel, numbers: loss.numbers, count: loss.count }
@@ -105,8 +121,27 @@ pub fn Capture.has_unsaved_work(self) -> Bool { @has_news or @bytes > 0 }
 
 // Takes out about `max_bytes` of the oldest records, in order of time.
 pub fn Capture.take_batch(edit self, max_bytes: Int, is_closed: Bool) -> Batch {
+  // Each record is either handed out or kept, and none is kept after the last batch.
+  claim every record: Record {
+    result.records.count_of(record) + @copies_of(record) == (old self).copies_of(record)
+  }
+
+  claim @bytes == old @bytes - memory_of(result.records)
+  claim result.is_last == (is_closed and @bytes == 0)
+  claim if result.is_last {
+    every record: Record { @copies_of(record) == 0 }
+  }
+
+  claim identical(result.outline, old @outline), identical(@outline, old @outline)
+
   var batch = List<Record>(), bytes = 0
   while bytes < max_bytes and @bytes > bytes {
+    invariant bytes == memory_of(batch) and @bytes - bytes == @unsaved.sum(each => each.bytes)
+    invariant every each: Record {
+      batch.count_of(each) + @unsaved.sum(queue => queue.copies_of(each))
+        == (old self).copies_of(each)
+    }
+
     edit queue = @unsaved.min_by(each => each.records.first()?.at else Int.max_value())
       else panic("there's a channel")
     record = queue.pop() else panic("the bytes that are left are in some queue")

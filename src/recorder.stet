@@ -18,6 +18,8 @@ pub type Recorder {
   closed_bytes: Int = 0,
   next_id: Int,
 }
+  claim @closed_bytes == @closed.items().sum(incident => incident.bytes)
+
   // A trigger's window would overlap the open incident's, and wouldn't begin before it.
   claim if @open is some(incident) {
     incident.outline.window.from <= @now - @limits.before < incident.outline.window.until
@@ -38,6 +40,15 @@ pub fn Recorder.captured_bytes(self) -> Int { @closed_bytes + (@open?.bytes else
 
 pub fn Recorder.open_incident(self) -> Int? { @open?.outline.id }
 
+spec fn copies_in(stretches: [Stretch], record: Record) -> Int {
+  stretches.sum(each => each.queue.copies_of(record))
+}
+
+spec fn Recorder.captured_copies_of(self, record: Record) -> Int {
+  earlier = @closed.items().sum(incident => incident.copies_of(record))
+  if @open is some(incident) { earlier + incident.copies_of(record) } else { earlier }
+}
+
 fn Recorder.is_recording(self) -> Bool {
   @open is some(incident) and @now < incident.outline.window.until
 }
@@ -56,11 +67,37 @@ pub fn Recorder.advance(edit self, now: Time) {
     }
   }
 
+  // Time takes no record from a capture, or from the lead-up of a trigger that might come now.
+  claim every record: Record {
+    @captured_copies_of(record) == (old self).captured_copies_of(record)
+  }
+
+  claim every record: Record {
+    if record.at >= now - @limits.before {
+      copies_in(@stretches, record) == copies_in(old @stretches, record)
+    }
+  }
+
   start = now - @limits.before
   if edit @open is some(incident) { incident.advance(now) }
   if @open is some(incident) and start >= incident.outline.window.until { @close() }
   @now = now
-  for edit each in @stretches { each.expire(start) }
+  expire_all(edit @stretches, start)
+}
+
+fn expire_all(edit stretches: List<Stretch>, start: Int) {
+  claim stretches.size == old stretches.size
+  claim every at in 0..stretches.size {
+    stretches[at].queue.records.size <= (old stretches)[at].queue.records.size
+  }
+
+  claim every record: Record {
+    if record.at >= start {
+      copies_in(stretches, record) == copies_in(old stretches, record)
+    }
+  }
+
+  for edit each in stretches { each.expire(start) }
 }
 
 pub fn Recorder.close(edit self) {
@@ -84,6 +121,14 @@ pub fn Recorder.trigger(edit self, trigger: Trigger) -> Int {
       and incident.outline.window.until >= was.outline.window.until
   }
 
+  // Each record of the lead-up that's still in memory is captured, and only once.
+  claim every record: Record {
+    if record.at >= @now - @limits.before {
+      @captured_copies_of(record)
+        == (old self).captured_copies_of(record) + copies_in(old @stretches, record)
+    }
+  }
+
   window = Window { from: @now - @limits.before, until: @now + @limits.after }
   if @open is none {
     @open = Capture.new(@next_id, window, @stretches.size)
@@ -93,8 +138,31 @@ pub fn Recorder.trigger(edit self, trigger: Trigger) -> Int {
   edit incident = @open else panic("an incident was just opened")
   incident.add_trigger(trigger, @now, window.until)
   incident.advance(@now)
-  for channel, edit each in @stretches { incident.add_lead_up(channel, edit each) }
+  freeze_all(edit @stretches, edit incident)
   incident.outline.id
+}
+
+fn freeze_all(edit stretches: List<Stretch>, edit incident: Capture) {
+  claim incident.outline.id == old incident.outline.id
+  claim incident.outline.window == old incident.outline.window
+  claim every each in stretches { each.queue.records.is_empty() }
+  claim every record: Record {
+    if record.at >= incident.outline.window.from {
+      incident.copies_of(record)
+        == (old incident).copies_of(record) + copies_in(old stretches, record)
+    }
+  }
+
+  for channel, edit each in stretches {
+    invariant every record: Record {
+      if record.at >= incident.outline.window.from {
+        incident.copies_of(record)
+          == (old incident).copies_of(record) + copies_in((old stretches)[..channel], record)
+      }
+    }
+
+    incident.add_lead_up(channel, edit each)
+  }
 }
 
 pub fn Recorder.add(edit self, take record: Record) {
@@ -114,6 +182,13 @@ pub fn Recorder.add(edit self, take record: Record) {
   claim if (old self).is_recording() {
     needed = (old self).captured_bytes() + (old record).memory_bytes()
     @captured_bytes() == needed or needed > @limits.memory_bytes
+  }
+
+  claim every each: Record {
+    is_kept = (old self).is_recording()
+      and (old self).captured_bytes() + (old record).memory_bytes() <= @limits.memory_bytes
+    @captured_copies_of(each)
+      == (old self).captured_copies_of(each) + Int(is_kept and each == old record)
   }
 
   room = @limits.memory_bytes - @captured_bytes()
@@ -155,9 +230,23 @@ pub fn Recorder.samples(self, since: Time) -> List<Record> {
 
 // Returns the next piece to save. Each incident's last piece comes before the next one's first.
 pub fn Recorder.take_batch(edit self, max_bytes: Int) -> Batch? {
+  // A captured record leaves memory only in a batch, and only in one.
+  claim every record: Record {
+    taken = if result is some(batch) { batch.records.count_of(record) } else { 0 }
+    @captured_copies_of(record) + taken == (old self).captured_copies_of(record)
+  }
+
+  claim if result is none { @captured_bytes() == 0 }
+
   if edit @closed.first() is some(oldest) {
     batch = oldest.take_batch(max_bytes, is_closed: true)
     @closed_bytes -= batch.records.sum(record => record.memory_bytes())
+    prove @closed_bytes == @closed.items().sum(incident => incident.bytes)
+    prove every record: Record {
+      @closed.items().sum(incident => incident.copies_of(record)) + batch.records.count_of(record)
+        == old @closed.items().sum(incident => incident.copies_of(record))
+    }
+
     if batch.is_last { @closed.pop_front() }
     return batch
   }

@@ -30,28 +30,51 @@ const overhead_bytes = 160
 
 pub fn Record.memory_bytes(self) -> Int { overhead_bytes + @reading.size }
 
+pub spec fn memory_of(records: [Record]) -> Int { records.sum(record => record.memory_bytes()) }
+
 // Records in the order that they arrived.
 pub type Queue { pub readonly records: Deque<Record> = Deque(), pub readonly bytes: Int = 0 }
+  claim @bytes == memory_of(@records.items())
 
 pub fn Queue.new() -> Queue { Queue {} }
 
+pub spec fn Queue.copies_of(self, record: Record) -> Int { @records.items().count_of(record) }
+
 pub fn Queue.push(edit self, take record: Record) {
+  claim identical(@records.items(), old @records.items() + [old record])
+
   @bytes += record.memory_bytes()
   @records.push_back(record)
 }
 
 pub fn Queue.pop(edit self) -> Record? {
+  claim identical(
+    old @records.items(),
+    if result is some(first) { [first] + @records.items() } else { [] },
+  )
+  claim if result is none { @records.is_empty() }
+
   record = try @records.pop_front()
   @bytes -= record.memory_bytes()
   record
 }
 
 pub fn Queue.append(edit self, take later: Queue) {
+  claim identical(@records.items(), old @records.items() + (old later).records.items())
+  claim @bytes == old @bytes + (old later).bytes
+
   // Freezing a long lead-up takes this path, and moves no records.
   if @records.is_empty() {
     self = later
     return
   }
 
-  while later.pop() is some(record) { @push(record) }
+  while later.pop() is some(record) {
+    invariant identical(
+      @records.items() + later.records.items(),
+      old @records.items() + (old later).records.items(),
+    )
+
+    @push(record)
+  }
 }

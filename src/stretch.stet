@@ -28,12 +28,22 @@ pub fn Stretch.discard_oldest(edit self) {
 
 // Forgets what arrived before `start`, which no window can reach any more.
 pub fn Stretch.expire(edit self, start: Int) {
+  claim @queue.records.size <= old @queue.records.size
+  claim every record: Record {
+    if record.at >= start { @queue.copies_of(record) == (old @queue).copies_of(record) }
+  }
+
   while @queue.records.first() is some(oldest) and oldest.at < start { _ = @queue.pop() }
   while @losses.first() is some(oldest) and oldest.at < start { @losses.pop_front() }
 }
 
 // Takes out all that arrived from `start` on.
 pub fn Stretch.freeze(edit self, start: Int) -> (Queue, Deque<Loss>) {
+  claim @queue.records.is_empty()
+  claim every record: Record {
+    if record.at >= start { result.0.copies_of(record) == (old @queue).copies_of(record) }
+  }
+
   @expire(start)
 
   // Losses aren't always noted in order of time, so an old one may have outlasted `expire`.
