@@ -1,7 +1,7 @@
 // An incident while it's in memory: what caused it, and the records that aren't on disk yet.
 import ./records { ChannelId, Layer, Queue, Record, RunId, Time, memory_of }
 import ./spans { Span }
-import ./stretch { Stretch }
+import ./stretch { Stretch, stands_in_for }
 
 // The times from `from` up to `until`, but not `until` itself.
 pub data Window { from: Int, until: Int }
@@ -24,6 +24,11 @@ pub data Outline {
   recorded_until: Int,  // `runs` accounts for the window up to this time.
   triggers: Map<(Cause, Text), Triggers> = Map(),
   runs: Map<RunId, Arrivals> = Map(),
+}
+
+// Whether the summary will speak of this record, and of the numbers that it skipped.
+pub spec fn accounts_for(runs: Map<RunId, Arrivals>, record: Record) -> Bool {
+  runs.get(record.run) is some(arrivals) and record.is_within(arrivals.numbers)
 }
 
 // The next piece of an incident to save.
@@ -71,6 +76,13 @@ pub fn Capture.advance(edit self, now: Time) {
 }
 
 fn note(edit runs: Map<RunId, Arrivals>, run: RunId, arrivals: Arrivals) {
+  claim every record: Record {
+    if accounts_for(old runs, record)
+        or (record.run == run and record.is_within(arrivals.numbers)) {
+      accounts_for(runs, record)
+    }
+  }
+
   edit known = runs.get_or_insert(run, Arrivals { ..arrivals, count: 0 })
   known.numbers = known.numbers.hull(arrivals.numbers)
   known.count += arrivals.count
@@ -105,13 +117,36 @@ pub fn Capture.add_lead_up(edit self, channel: ChannelId, edit stretch: Stretch)
     }
   }
 
+  claim every record: Record {
+    is_in_lead_up = record.at >= @outline.window.from and (old stretch).remembers(record)
+    if is_in_lead_up or accounts_for(old @outline.runs, record) {
+      accounts_for(@outline.runs, record)
+    }
+  }
+
   (queue, losses) = stretch.freeze(@outline.window.from)
-  for loss in losses {
+  for at, loss in losses {
+    invariant every record: Record {
+      if accounts_for(old @outline.runs, record) or stands_in_for(losses.items()[..at], record) {
+        accounts_for(@outline.runs, record)
+      }
+    }
+
     arrivals = Arrivals { channel, numbers: loss.numbers, count: loss.count }
     note(edit @outline.runs, loss.run, arrivals)
   }
 
-  for record in queue.records { note(edit @outline.runs, record.run, arrival_of(record)) }
+  spec noted = @outline.runs
+  for at, record in queue.records {
+    invariant every each: Record {
+      if accounts_for(noted, each) or queue.records.items()[..at].has(each) {
+        accounts_for(@outline.runs, each)
+      }
+    }
+
+    note(edit @outline.runs, record.run, arrival_of(record))
+  }
+
   @bytes += queue.bytes
   @unsaved[channel].append(queue)
   @has_news = true

@@ -1,7 +1,7 @@
 // Decides which records belong to an incident, and which to give up when memory runs short. A
 // record is in one place at a time: a channel's rolling stretch, where it's routine, or one
 // capture.
-import ./capture { Batch, Capture, Trigger, Window }
+import ./capture { Batch, Capture, Trigger, Window, accounts_for }
 import ./records { Record, Time }
 import ./stretch { Stretch }
 
@@ -17,7 +17,22 @@ pub type Recorder {
   closed: Deque<Capture> = Deque(),  // earlier ones that aren't all on disk yet
   closed_bytes: Int = 0,
   next_id: Int,
+
+  // Every record that has arrived since the last closed incident's window ended.
+  received: ProofOnly<List<Record>> = proof_only([]),
 }
+  claim every record in @received { record.at <= @now }
+
+  // The open incident accounts for every record in its window, and any other record that a trigger
+  // could still reach is remembered.
+  claim every record in @received {
+    if @open is some(incident) and record.at < incident.outline.window.until {
+      record.at < incident.outline.window.from or accounts_for(incident.outline.runs, record)
+    } else {
+      record.at < @now - @limits.before or is_remembered(@stretches, record)
+    }
+  }
+
   claim @closed_bytes == @closed.items().sum(incident => incident.bytes)
 
   // A trigger's window would overlap the open incident's, and wouldn't begin before it.
@@ -39,6 +54,10 @@ pub fn Recorder.routine_bytes(self) -> Int { @stretches.sum(each => each.queue.b
 pub fn Recorder.captured_bytes(self) -> Int { @closed_bytes + (@open?.bytes else 0) }
 
 pub fn Recorder.open_incident(self) -> Int? { @open?.outline.id }
+
+spec fn is_remembered(stretches: [Stretch], record: Record) -> Bool {
+  record.channel < stretches.size and stretches[record.channel].remembers(record)
+}
 
 spec fn copies_in(stretches: [Stretch], record: Record) -> Int {
   stretches.sum(each => each.queue.copies_of(record))
@@ -97,11 +116,21 @@ fn expire_all(edit stretches: List<Stretch>, start: Int) {
     }
   }
 
+  claim every record: Record {
+    if record.at >= start and is_remembered(old stretches, record) {
+      is_remembered(stretches, record)
+    }
+  }
+
   for edit each in stretches { each.expire(start) }
 }
 
 pub fn Recorder.close(edit self) {
+  claim @open is none
+  claim if old @open is some(was) { identical(@closed.items(), old @closed.items() + [was]) }
+
   incident = @open.take() else return
+  @received = proof_only(@received.filter(record => record.at >= incident.outline.window.until))
   @closed_bytes += incident.bytes
   @closed.push_back(incident)
 }
@@ -153,7 +182,23 @@ fn freeze_all(edit stretches: List<Stretch>, edit incident: Capture) {
     }
   }
 
+  claim every record: Record {
+    is_in_lead_up =
+      record.at >= incident.outline.window.from and is_remembered(old stretches, record)
+    if is_in_lead_up or accounts_for(old incident.outline.runs, record) {
+      accounts_for(incident.outline.runs, record)
+    }
+  }
+
   for channel, edit each in stretches {
+    invariant every record: Record {
+      is_in_lead_up = record.at >= incident.outline.window.from
+        and is_remembered((old stretches)[..channel], record)
+      if is_in_lead_up or accounts_for(old incident.outline.runs, record) {
+        accounts_for(incident.outline.runs, record)
+      }
+    }
+
     invariant every record: Record {
       if record.at >= incident.outline.window.from {
         incident.copies_of(record)
@@ -167,6 +212,7 @@ fn freeze_all(edit stretches: List<Stretch>, edit incident: Capture) {
 
 pub fn Recorder.add(edit self, take record: Record) {
   require record.at == @now
+  claim identical(@received, old @received + [old record])
 
   // A routine record never costs a capture anything.
   claim identical(@closed, old @closed)
@@ -193,11 +239,14 @@ pub fn Recorder.add(edit self, take record: Record) {
 
   room = @limits.memory_bytes - @captured_bytes()
   if @is_recording() and edit @open is some(incident) {
+    @received = proof_only(@received + [record])
+
     // There's nothing routine to discard here, since the trigger froze it all.
     if record.memory_bytes() <= room { incident.add(record) } else { incident.add_loss(record) }
     return
   }
 
+  @received = proof_only(@received + [record])
   @stretches[record.channel].add(record)
 
   // A quarter is left free, or a full lead-up would crowd out the first moments after the fault.
@@ -206,7 +255,12 @@ pub fn Recorder.add(edit self, take record: Record) {
 
 // Accounts for a record that can't be kept.
 pub fn Recorder.add_loss(edit self, record: Record) {
-  if @is_recording() and edit @open is some(incident) {
+  require record.at == @now
+  claim identical(@received, old @received + [record])
+
+  is_recording = @is_recording()
+  @received = proof_only(@received + [record])
+  if is_recording and edit @open is some(incident) {
     incident.add_loss(record)
   } else {
     @stretches[record.channel].add_loss(record)
@@ -237,6 +291,15 @@ pub fn Recorder.take_batch(edit self, max_bytes: Int) -> Batch? {
   }
 
   claim if result is none { @captured_bytes() == 0 }
+
+  // A batch has the oldest incident's outline, and that incident stays until its last batch.
+  claim if old @closed.first() is some(oldest) {
+    result is some(batch)
+      and identical(batch.outline, oldest.outline)
+      and @closed.size == old @closed.size - Int(batch.is_last)
+  } else if result is some(batch) {
+    old @open is some(incident) and identical(batch.outline, incident.outline) and not batch.is_last
+  }
 
   if edit @closed.first() is some(oldest) {
     batch = oldest.take_batch(max_bytes, is_closed: true)

@@ -25,6 +25,11 @@ pub data Record {
 // The numbers that an incident has to account for if this record is in its window.
 pub fn Record.numbers(self) -> Span { Span { first: @number - @skipped, last: @number } }
 
+// Whether the span has this record's number, and all that it skipped.
+pub spec fn Record.is_within(self, span: Span) -> Bool {
+  span.first <= @number - @skipped and @number <= span.last
+}
+
 // Covers the record's fields, a queue's spare slots and the allocator's rounding.
 const overhead_bytes = 160
 

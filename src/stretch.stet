@@ -10,9 +10,33 @@ pub type Stretch { pub readonly queue: Queue = Queue.new(), losses: Deque<Loss> 
 
 pub fn Stretch.new() -> Stretch { Stretch {} }
 
-pub fn Stretch.add(edit self, take record: Record) { @queue.push(record) }
+pub spec fn stands_in_for(losses: [Loss], record: Record) -> Bool {
+  any loss in losses {
+    loss.at == record.at and loss.run == record.run and record.is_within(loss.numbers)
+  }
+}
+
+// Whether it has the record, or enough of it to list as a gap.
+pub spec fn Stretch.remembers(self, record: Record) -> Bool {
+  @queue.records.items().has(record) or stands_in_for(@losses.items(), record)
+}
+
+pub fn Stretch.add(edit self, take record: Record) {
+  claim every each: Record {
+    if each == old record or (old self).remembers(each) { @remembers(each) }
+  }
+
+  @queue.push(record)
+}
 
 pub fn Stretch.add_loss(edit self, record: Record) {
+  claim identical(@queue, old @queue)
+  claim every each: Record {
+    if each == record or stands_in_for(old @losses.items(), each) {
+      stands_in_for(@losses.items(), each)
+    }
+  }
+
   if edit @losses.last() is some(loss) and loss.at == record.at and loss.run == record.run {
     loss.numbers = loss.numbers.hull(record.numbers())
     loss.count += 1
@@ -23,6 +47,10 @@ pub fn Stretch.add_loss(edit self, record: Record) {
 
 // Gives up the oldest record to free its memory.
 pub fn Stretch.discard_oldest(edit self) {
+  claim every record: Record {
+    if (old self).remembers(record) { @remembers(record) }
+  }
+
   if @queue.pop() is some(record) { @add_loss(record) }
 }
 
@@ -31,6 +59,10 @@ pub fn Stretch.expire(edit self, start: Int) {
   claim @queue.records.size <= old @queue.records.size
   claim every record: Record {
     if record.at >= start { @queue.copies_of(record) == (old @queue).copies_of(record) }
+  }
+
+  claim every record: Record {
+    if record.at >= start and (old self).remembers(record) { @remembers(record) }
   }
 
   while @queue.records.first() is some(oldest) and oldest.at < start { _ = @queue.pop() }
@@ -42,6 +74,12 @@ pub fn Stretch.freeze(edit self, start: Int) -> (Queue, Deque<Loss>) {
   claim @queue.records.is_empty()
   claim every record: Record {
     if record.at >= start { result.0.copies_of(record) == (old @queue).copies_of(record) }
+  }
+
+  claim every record: Record {
+    if record.at >= start and (old self).remembers(record) {
+      result.0.records.items().has(record) or stands_in_for(result.1.items(), record)
+    }
   }
 
   @expire(start)
