@@ -20,9 +20,19 @@ fn Threshold.is_healthy(self, value: F64) -> Bool {
   if @is_upper() { value <= @recover } else { value >= @recover }
 }
 
-pub type Alarm { pub readonly threshold: Threshold, is_tripped: Bool = false }
+pub type Alarm { pub readonly threshold: Threshold, pub readonly is_tripped: Bool = false }
 
 pub fn Alarm.new(threshold: Threshold) -> Alarm { Alarm { threshold } }
+
+pub spec fn Alarm.is_set_off_by(self, value: F64?) -> Bool {
+  not @is_tripped and value is some(level) and @threshold.is_fault(level)
+}
+
+// Whether it will be tripped after a reading, which is none if it isn't a number.
+pub spec fn Alarm.is_tripped_after(self, value: F64?, is_late: Bool) -> Bool {
+  is_recovery = not is_late and value is some(level) and @threshold.is_healthy(level)
+  @is_set_off_by(value) or (@is_tripped and not is_recovery)
+}
 
 // Returns whether this reading triggers. One that arrived out of order can show a fault, but it's
 // too stale to show a recovery.

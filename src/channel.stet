@@ -24,7 +24,7 @@ pub data Counts is Json {
 pub type Channel {
   pub readonly settings: config.Channel,
   pub counts: Counts = Counts {},
-  alarms: List<Alarm>,
+  pub readonly alarms: List<Alarm>,
   runs: List<Run> = [],  // the most recently joined or left is last
 }
 
@@ -60,7 +60,17 @@ pub fn Channel.leave(edit self, id: RunId) {
   }
 }
 
+pub spec fn Channel.numbering(self, id: RunId) -> Numbering {
+  if @runs.find_last_where(run => run.id == id) is some(at) {
+    @runs[at].numbering
+  } else {
+    Numbering.new()
+  }
+}
+
 pub fn Channel.receive(edit self, id: RunId, number: Number) -> Arrival {
+  claim not @numbering(id).is_awaited(number)
+
   arrival = @runs[@position_of(id)].numbering.receive(number)
   if arrival is :repeat { @counts.repeats += 1 } else { @counts.records += 1 }
   arrival
@@ -68,6 +78,13 @@ pub fn Channel.receive(edit self, id: RunId, number: Number) -> Arrival {
 
 // Returns a trigger for each threshold that this record crosses.
 pub fn Channel.crossings(edit self, record: Record, is_late: Bool) -> List<Trigger> {
+  spec reading = protocol.value_of(record.reading)
+  claim result.size == old @alarms.count(alarm => alarm.is_set_off_by(reading))
+  claim @alarms.size == old @alarms.size and every at, alarm in old @alarms {
+    identical(@alarms[at].threshold, alarm.threshold)
+      and @alarms[at].is_tripped == alarm.is_tripped_after(reading, is_late)
+  }
+
   var triggers = List<Trigger>()
   if @alarms.is_empty() { return triggers }
   value = protocol.value_of(record.reading) else {

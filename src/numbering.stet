@@ -12,17 +12,41 @@ pub type Arrival =
 
 // One run of numbers. Nothing is known about those below `horizon`.
 pub type Numbering { seen: Spans = Spans.new(), horizon: Int = 0 }
+  claim @horizon == 0 or (@seen.spans.last() is some(top) and @horizon <= top.last)
 
 pub fn Numbering.new() -> Numbering { Numbering {} }
 
 // Whether a record with this number could be taken now.
-spec fn Numbering.is_awaited(self, number: Int) -> Bool {
+pub spec fn Numbering.is_awaited(self, number: Int) -> Bool {
   number >= @horizon and not covers(@seen.spans, number)
+}
+
+pub spec fn Numbering.has_seen(self, number: Int) -> Bool {
+  number >= @horizon and covers(@seen.spans, number)
+}
+
+// The highest number that has come, or -1 if none has.
+pub spec fn Numbering.highest(self) -> Int {
+  if @seen.spans.last() is some(top) { top.last } else { -1 }
+}
+
+// How many numbers a record would jump over. Nothing is owed from before a run's first record.
+pub spec fn Numbering.skipped_by(self, number: Int) -> Int {
+  if @highest() < 0 { 0 } else { max(number - @highest() - 1, 0) }
 }
 
 pub fn Numbering.receive(edit self, number: Number) -> Arrival {
   claim (result is :newest(_) | :late) == (old self).is_awaited(number)
-  claim if result is :newest(skipped) { skipped <= number }
+  claim (result is :repeat) == (old self).has_seen(number)
+  claim (result is :newest(_)) == (number > (old self).highest())
+  claim if result is :newest(skipped) {
+    skipped <= number and skipped == (old self).skipped_by(number)
+  }
+
+  claim @highest() == max((old self).highest(), number)
+
+  // An awaited number is only given up once the run has too many gaps.
+  claim @horizon == old @horizon or old @seen.spans.size >= max_spans
 
   // No number is ever taken twice.
   claim not @is_awaited(number)

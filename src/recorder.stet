@@ -19,7 +19,7 @@ pub type Recorder {
   next_id: Int,
 
   // Every record that has arrived since the last closed incident's window ended.
-  received: ProofOnly<List<Record>> = proof_only([]),
+  pub readonly received: ProofOnly<List<Record>> = proof_only([]),
 }
   claim every record in @received { record.at <= @now }
 

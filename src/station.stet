@@ -184,6 +184,41 @@ fn Station.handle(
 }
 
 fn Station.add_record(edit self, edit reader: Reader, number: Number, reading: [u8]) {
+  spec was = old @channels[old reader.channel]
+  spec numbering = was.numbering(old reader.run)
+  spec is_new = numbering.is_awaited(number)
+  spec value = protocol.value_of(reading)
+
+  // Any record but a repeat goes to the recorder once, along with the numbers that it skipped.
+  claim if numbering.has_seen(number) {
+    identical(@recorder.received, old @recorder.received)
+  } else {
+    @recorder.received.last() is some(record)
+      and identical(@recorder.received, old @recorder.received + [record])
+      and (record.at, record.channel, record.run)
+        == (@recorder.now, old reader.channel, old reader.run)
+      and record.number == number
+      and record.layer == @layer
+      and record.reading == reading
+      and record.skipped == numbering.skipped_by(number)
+  }
+
+  // Only a new number can be kept, and it's never new again.
+  claim Recorder.add.calls.size == Int(is_new)
+  claim not @channels[old reader.channel].numbering(old reader.run).is_awaited(number)
+
+  // There's one trigger for each armed alarm whose threshold a new record reaches.
+  claim Station.trigger.calls.size
+    == was.alarms.count(alarm => is_new and alarm.is_set_off_by(value))
+  claim before Station.trigger(_, _) { Recorder.add never called }
+
+  // Only a run's highest number yet can reset an alarm.
+  claim every at, alarm in was.alarms {
+    judged = if is_new { value } else { none }
+    @channels[old reader.channel].alarms[at].is_tripped
+      == alarm.is_tripped_after(judged, is_late: number <= numbering.highest())
+  }
+
   Reader { channel, run, .. } = reader
   at = @recorder.now
   reader = Reader { channel, run, heard_at: at }

@@ -1,3 +1,5 @@
+import ./spans { Span }
+
 const settings = `
   {"before_ms": 1000, "after_ms": 500, "channels": [
     {"name": "oxygen", "thresholds": [{"trip": 100, "recover": 90}], "silence_ms": 200},
@@ -116,4 +118,19 @@ test "whatever two clients do, no record is captured twice" (steps: List<Step>) 
   keys = station.batch().records.map(record => (record.run, record.number))
   expect Set.of(keys).size == keys.size
   expect keys.size == station.channels[0].counts.records
+}
+
+test "a stale healthy reading doesn't let a hovering one trigger again" {
+  var station = connected()
+  _ = station.send(1, "reader oxygen\n1 50\n3 101\n2 50\n4 101\n")
+  expect causes(station.batch()) == "above x1"
+}
+
+test "numbers that went missing just before a run's first record in the window are accounted for" {
+  var station = connected()
+  _ = station.send(1, "reader oxygen\n1 50\n")
+  station.advance(5000)
+  _ = station.send(1, "5 101\n")
+  batch = station.batch()
+  expect numbers(batch) == [5] and batch.outline.runs[1].numbers == Span { first: 2, last: 5 }
 }
