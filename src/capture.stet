@@ -26,6 +26,8 @@ pub data Outline {
   runs: Map<RunId, Arrivals> = Map(),
 }
 
+pub spec fn Outline.first_trigger(self) -> Trigger? { @triggers.values().first()?.first }
+
 // Whether the summary will speak of this record, and of the numbers that it skipped.
 pub spec fn accounts_for(runs: Map<RunId, Arrivals>, record: Record) -> Bool {
   runs.get(record.run) is some(arrivals) and record.is_within(arrivals.numbers)
@@ -54,6 +56,9 @@ pub fn Capture.new(id: Int, window: Window, channel_count: Size) -> Capture {
 }
 
 pub fn Capture.add_trigger(edit self, trigger: Trigger, at: Time, until: Int) {
+  claim @outline.triggers.has((trigger.cause, trigger.subject))
+  claim @outline.first_trigger() == ((old @outline).first_trigger() else trigger)
+
   @outline.window.until = max(@outline.window.until, until)
   edit alike = @outline.triggers.get_or_insert((trigger.cause, trigger.subject), Triggers {
     first: trigger,

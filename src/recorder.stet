@@ -12,9 +12,9 @@ pub data Limits { before: Milliseconds, after: Milliseconds, memory_bytes: Size 
 pub type Recorder {
   limits: Limits,
   pub readonly now: Time = 0,
-  stretches: List<Stretch>,          // one for each channel
-  open: Capture? = none,             // the incident that a trigger would join
-  closed: Deque<Capture> = Deque(),  // earlier ones that aren't all on disk yet
+  stretches: List<Stretch>,            // one for each channel
+  pub readonly open: Capture? = none,  // the incident that a trigger would join
+  closed: Deque<Capture> = Deque(),    // earlier ones that aren't all on disk yet
   closed_bytes: Int = 0,
   next_id: Int,
 
@@ -143,6 +143,12 @@ pub fn Recorder.trigger(edit self, trigger: Trigger) -> Int {
     and incident.outline.window.from <= @now - @limits.before
     and incident.outline.window.until >= @now + @limits.after
 
+  // The trigger is listed, and an incident's first trigger stays its first.
+  claim @open is some(incident)
+    and incident.outline.triggers.has((trigger.cause, trigger.subject))
+    and incident.outline.first_trigger()
+      == if old @open is some(was) { was.outline.first_trigger() else trigger } else { trigger }
+
   // Joining an incident never shortens it.
   claim if old @open is some(was) {
     @open is some(incident)
@@ -174,6 +180,7 @@ pub fn Recorder.trigger(edit self, trigger: Trigger) -> Int {
 fn freeze_all(edit stretches: List<Stretch>, edit incident: Capture) {
   claim incident.outline.id == old incident.outline.id
   claim incident.outline.window == old incident.outline.window
+  claim identical(incident.outline.triggers, old incident.outline.triggers)
   claim every each in stretches { each.queue.records.is_empty() }
   claim every record: Record {
     if record.at >= incident.outline.window.from {

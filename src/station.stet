@@ -77,6 +77,14 @@ pub fn Station.is_stopped(self) -> Bool { @has_stopped }
 
 // Every trigger goes through here, so each has the layer. Returns the incident's number.
 pub fn Station.trigger(edit self, take trigger: Trigger) -> Int {
+  claim @recorder.open is some(incident)
+    and incident.outline.id == result
+    and incident.outline.triggers.has((old trigger.cause, old trigger.subject))
+
+  claim if old @recorder.open is none {
+    @recorder.open?.outline.first_trigger() is some(first) and first.layer == @layer
+  }
+
   @recorder.trigger(Trigger { ..trigger, layer: @layer })
 }
 
@@ -84,15 +92,27 @@ pub fn Station.trigger(edit self, take trigger: Trigger) -> Int {
 pub fn Station.connect(edit self, id: ClientId, peer: Str) { @clients[id] = Client { peer } }
 
 pub fn Station.disconnect(edit self, id: ClientId) {
+  claim Station.trigger.calls.size == Int(old @clients.get(id)?.reader is not none)
+
   client = @clients.swap_remove(id) else return
   reader = client.reader else return
   @channels[reader.channel].leave(reader.run)
   @report_vanished(:reader_gone, reader, client.peer)
 }
 
+spec fn has_gone_quiet(client: Client, channels: [Channel], read_until: Time) -> Bool {
+  client.reader is some(reader)
+    and not reader.is_silent
+    and channels.get(reader.channel)?.settings.silence_ms is some(limit)
+    and read_until - reader.heard_at > limit
+}
+
 // Triggers once for each reader that has gone quiet. Everything that was sent before `read_until`
 // has been read, so a pause of the daemon's own isn't blamed on a reader.
 pub fn Station.check_readers(edit self, read_until: Time) {
+  claim Station.trigger.calls.size
+    == old @clients.count((_, client) => has_gone_quiet(client, @channels, read_until))
+
   var quiet = List<(Reader, Text)>()
   for _, edit client in @clients {
     edit reader = client.reader else continue
@@ -103,6 +123,8 @@ pub fn Station.check_readers(edit self, read_until: Time) {
     }
   }
 
+  prove quiet.size
+    == old @clients.count((_, client) => has_gone_quiet(client, @channels, read_until))
   for (reader, peer) in quiet { @report_vanished(:reader_silent, reader, peer) }
 }
 
@@ -145,6 +167,17 @@ fn Station.handle(
   edit role: Reader?,
   edit answer: Answer,
 ) {
+  claim @layer == if request is some(:layer(layer)) { layer } else { old @layer }
+  claim if request is some(:trigger(_)) { Station.trigger called }
+  claim if request is some(:record(number, reading)) and old role is not none {
+    any Station.add_record(_, _, its_number, its_reading) returned _ {
+      its_number == number and its_reading == reading
+    }
+  }
+
+  // A reader is watched until it says that it's leaving.
+  claim if old role is not none { (role is none) == (request is some(:end)) }
+
   match request {
     some(:record(number, reading)) => {
       edit reader = role else return answer.refuse("a record has to come after `reader CHANNEL`")

@@ -51,6 +51,9 @@ pub data RunNote {
 
 // Ends a summary to which nothing more will be added.
 pub fn Summary.finish(edit self) {
+  claim @state is not :recording and identical(self, Summary { ..old self, state: @state })
+  claim if @state is :complete { old @state is :complete or @recorded_until >= @until }
+
   if @state is not :recording { return }
   @state = if @recorded_until >= @until { :complete } else { :interrupted }
 }
@@ -76,6 +79,16 @@ pub fn Ledger.new() -> Ledger { Ledger {} }
 
 // Call this only once the records are durable.
 pub fn Ledger.add(edit self, records: [Record], bytes: Size) {
+  // Nothing is noted as saved that wasn't passed in.
+  claim every run: RunId {
+    every number: Int {
+      if @holds(run, number) {
+        (old self).holds(run, number)
+          or records.any(record => record.run == run and record.number == number)
+      }
+    }
+  }
+
   for record in records {
     edit held = @held.get_or_insert(record.run, Held {})
     held.count += 1
@@ -95,7 +108,7 @@ spec fn Ledger.holds(self, run: RunId, number: Int) -> Bool {
 
 fn Ledger.run_note(self, run: RunId, arrivals: Arrivals, channel: Str) -> RunNote {
   // Each number is either noted as saved or in a gap, and never both.
-  claim result.numbers == arrivals.numbers
+  claim result.run == run and result.numbers == arrivals.numbers
   claim every number: Int {
     covers(result.gaps, number) == (arrivals.numbers.has(number) and not @holds(run, number))
   }
@@ -122,6 +135,22 @@ pub fn Ledger.summary(
   channel_names: [Text],
   calendar: Calendar,
 ) -> Summary {
+  claim outline.first_trigger() is some(first) and result.layer == first.layer
+  claim result.file_bytes == @file_bytes and result.state is :recording
+
+  // Every run in the window is listed, and each of its numbers is either noted as saved or in a
+  // gap.
+  claim result.runs.size == outline.runs.size
+  claim every run, arrivals in outline.runs {
+    any note in result.runs { note.run == run and note.numbers == arrivals.numbers }
+  }
+
+  claim every note in result.runs {
+    every number: Int {
+      covers(note.gaps, number) == (note.numbers.has(number) and not @holds(note.run, number))
+    }
+  }
+
   triggers = outline.triggers.values().map(alike => TriggerNote {
     cause: alike.first.cause,
     subject: alike.first.subject,

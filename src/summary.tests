@@ -54,3 +54,13 @@ test "past a limit, one gap covers the rest of a lossy run" {
   expect note.saved == 12_000 and note.gaps.size == max_spans and not note.gaps_are_exact
   expect note.gaps.last() == Span { first: 19_999, last: 23_998 }
 }
+
+test "an incident's layer is the one at its first trigger" {
+  var incident = Capture.new(1, Window { from: 0, until: 20 }, 1)
+  for (subject, layer) in [("smoke", 12), ("noise", 13), ("smoke", 14)] {
+    incident.add_trigger(Trigger { cause: :operator, subject, layer: u32(layer) }, 10, 20)
+  }
+
+  summary = Ledger.new().summary(incident.outline, ["laser"], Calendar { zero: Moment.epoch() })
+  expect summary.layer == 12 and summary.triggers.map(note => note.layer) == [12, 13]
+}
