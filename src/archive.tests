@@ -104,6 +104,38 @@ test "a full file system costs routine samples, but no incident" {
   expect io.read_text("data/incidents/000001.csv") == csv(4)
 }
 
+test "on a full file system, a summary takes the room of the oldest routine file only" {
+  var archive = with_budget(100_000)
+  expect archive.add_incident(1, 1) == 100
+  for _ in 0..3 { archive.add_samples(csv(50)) }
+  Fs.free_bytes = 0
+  archive.recover(1)
+  expect archive.folder.read_summary(1)?.state == :interrupted and archive.ids(:routine) == [2, 3]
+}
+
+test "a failure that isn't for lack of space costs no routine samples" {
+  var archive = with_budget(1000)
+  archive.add_samples(csv(1))
+  io.make_folders("data/incidents/000001.csv")
+  expect archive.add_incident(1, 1) fails io.Error { reason: :is_folder, .. }
+  expect archive.ids(:routine) == [1]
+}
+
+test "after a restart, the newest routine samples are still the last to go" {
+  for _ in 0..3 {
+    var archive = with_budget(500)
+    for _ in 0..2 { archive.add_samples(csv(1)) }
+  }
+
+  expect with_budget(500).ids(:routine) == [4, 5, 6]
+}
+
+test "the oldest incident goes first, when their numbers outgrow six digits" {
+  var archive = with_budget(1000)
+  for id in 999_999..=1_000_001 { expect archive.add_incident(id, 5) == 500 }
+  expect archive.ids(:records) == [1_000_000, 1_000_001]
+}
+
 test "recovery cuts off the rows that the summary doesn't cover" {
   var archive = with_budget(1000)
   for id in [1, 2] { expect archive.add_incident(id, 2) == 200 }

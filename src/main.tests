@@ -2,9 +2,10 @@
 import json
 import net
 import tasks
+import time
 import server/scenarios {
-  CommandResult, HostProcess, main_host, read_file, remove_file, run_command, set_disk_fault,
-  start_command, wait, write_file,
+  CommandResult, HostProcess, main_host, move_clock, read_file, remove_file, run_command,
+  set_disk_fault, start_command, wait, write_file,
 }
 import ./spans { Span }
 import ./summary { Summary }
@@ -227,6 +228,7 @@ test "a capture waits in memory for a disk that's full, failing or hung" {
     set_disk_fault(:ok)
     wait(3s)
     check_accounts(1)
+    expect json.parse(command("status").stdout).at("disk_problem").opt_text() is none
     expect numbers_in("incidents/000001", "laser") == [0, 1, 2, 3, 4]
   })
 }
@@ -293,6 +295,12 @@ test "whatever fails, no incident claims a record that it doesn't have" {
     for id in 1..=3 {
       if saved_summary(id) is not none { check_accounts(id) }
     }
+
+    // There's no file of records without its summary, and nothing from an unfinished save.
+    for name in files_in("incidents") {
+      expect name.ends_with(".json") or files_in("incidents").has(name.replace(".csv", ".json"))
+      expect not name.starts_with(".")
+    }
   })
 }
 
@@ -312,5 +320,75 @@ test "a crash after an open incident's file was removed or cut leaves no false s
     main_host().power_loss()
     _ = start_daemon()
     check_accounts(1)
+  })
+}
+
+test "a new incident doesn't take the number of one that has only one of its files left" {
+  left = each("box/incidents/000007.json", "box/incidents/000007.csv")
+  with_config("", () => {
+    write_file(left, "earlier")
+    _ = start_daemon()
+    expect command("trigger smoke").stdout == "incident 8\n"
+    wait(4s)
+    check_accounts(8)
+    expect read_file(left) == "earlier"
+  })
+}
+
+test "an incident that can't be recovered doesn't hold up the others" {
+  with_config("", () => {
+    for _ in 0..2 {
+      process = start_daemon()
+      _reader = connect("reader oxygen\n1 101\n")
+      wait(500ms)
+      process.signal(:kill)
+      remove_file("box/incidents/000001.csv")
+      write_file("box/incidents/000001.csv/in-the-way", "")
+    }
+
+    _ = start_daemon()
+    expect summary_of(1).state == :recording and summary_of(2).state == :interrupted
+  })
+}
+
+test "an incident with a long list of gaps still gets its last summary" {
+  with_config("", () => {
+    _ = start_daemon()
+    reader = connect("reader laser\ntrigger\n")
+    reader.add(List.filled_by(2000, i => "{2 * i} 5\n").join(""))
+    wait(500ms)
+    reader.add("4000 5\nend\n")
+    wait(4s)
+    saved = summary_of(1)
+    expect saved.state == :complete and saved.runs[0].saved == 2001
+    expect saved.runs[0].gaps == List.filled_by(2000, i => Span.of(2 * i + 1))
+  })
+}
+
+test "a power cut after a quiet window has ended leaves a complete incident" {
+  with_config("", () => {
+    _ = start_daemon()
+    _ = command("trigger smoke")
+    wait(1500ms)
+    main_host().power_loss()
+    _ = start_daemon()
+    expect summary_of(1).state == :complete
+  })
+}
+
+test "setting the date moves neither a window nor the times in it" {
+  change = each(-1h, 1h)
+  with_config("", () => {
+    _ = start_daemon()
+    reader = connect("reader laser\n1 5\ntrigger\n")
+    wait(500ms)
+    move_clock(change)
+    reader.add("2 5\nend\n")
+    wait(4s)
+    saved = summary_of(1)
+    expect saved.state == :complete and numbers_in("incidents/000001", "laser") == [1, 2]
+    for row in (read_file("box/incidents/000001.csv") else "").lines()[1..] {
+      expect time.parse(row.cut(',').0) is some(at) and saved.from <= at < saved.until
+    }
   })
 }

@@ -114,12 +114,17 @@ fn Writer.save_samples(edit self) {
 }
 
 fn Writer.save_incident(edit self, take first: Batch) {
+  // There's never a file of records without a summary, and the incident ends with its last one.
+  claim before Archive.add_records(_, _, _) { Writer.save_summary returned _ }
+  claim if succeeds {
+    last Writer.save_summary(_, _, _, is_last) returned _ and is_last
+  }
+
   var batch = first, progress = Progress { id: batch.outline.id, calendar: current_calendar() }
   for _, alike in batch.outline.triggers {
     Log.line("incident {progress.id}: {alike.first.cause} {alike.first.subject}")
   }
 
-  // The summary comes first, so that there's never a file of records without one.
   @save_summary(edit progress, batch, is_last: false)
   loop {
     @save_records(edit progress, batch)
@@ -171,6 +176,8 @@ fn Writer.add_rows(edit self, edit progress: Progress, records: [Record]) -> Boo
 }
 
 fn Writer.save_summary(self, edit progress: Progress, batch: Batch, is_last: Bool) {
+  claim if succeeds { Archive.save_summary returned _ }
+
   var summary = progress.ledger.summary(batch.outline, @channel_names, progress.calendar)
   if is_last { summary.finish() }
   persist(@archive.folder, () => {
