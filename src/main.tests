@@ -3,6 +3,7 @@ import json
 import net
 import tasks
 import time
+import unix
 import server/scenarios {
   CommandResult, HostProcess, main_host, move_clock, read_file, remove_file, run_command,
   set_disk_fault, start_command, wait, write_file,
@@ -98,6 +99,47 @@ test "SIGTERM saves what there is, and the next daemon goes on numbering" {
       expect summary_of(id).state == :interrupted and summary_of(id).triggers.size == 1
       expect numbers_in("incidents/00000{id}", "oxygen") == [1, 2]
     }
+  })
+}
+
+test "each signal to stop saves all that readers had sent before it" {
+  kind = each(unix.SignalKind.term, :int, :hup)
+  with_config("", () => {
+    process = start_daemon()
+    reader = connect("reader laser\ntrigger\n")
+    wait(100ms)
+
+    // While the daemon is paused, more piles up in the socket than one read takes.
+    main_host().pause(100ms)
+    reader.add(List.filled_by(600, i => "{i} 5 {"x".repeat(90)}\n").join(""))
+    process.signal(kind)
+    expect process.wait_for_exit(5s) == 0
+    expect summary_of(1).runs.map(run => (run.saved, run.gaps.size)) == [(600, 0)]
+  })
+}
+
+test "a reader that never looks at its answers isn't cut off, however long it's idle" {
+  with_config("", () => {
+    _ = start_daemon()
+    reader = connect("reader oxygen\nend\n")
+    for _ in 0..5 {
+      reader.add("?\n".repeat(1000))
+      wait(10ms)
+    }
+
+    wait(2m)
+    reader.add("reader oxygen\n1 101\nend\n")
+    wait(4s)
+    expect summary_of(1).triggers.map(each => each.cause) == [:above]
+  })
+}
+
+test "a reader of an unknown channel finds out, even if it never looks at its answers" {
+  with_config("", () => {
+    _ = start_daemon()
+    reader = connect("reader argon\n")
+    wait(1s)
+    expect stream(reader, 0, 20) fails _
   })
 }
 

@@ -1,3 +1,5 @@
+import csv
+
 test "a row has the record's value and the rest of its line, quoted if need be" {
   plain = Record { at: 1500, channel: 0, run: 2, number: 7, reading: "20.5".bytes }
   odd = Record { ..plain, at: 1501, number: 8, layer: 31, reading: `1,5 say "hi"`.bytes }
@@ -6,4 +8,26 @@ test "a row has the record's value and the rest of its line, quoted if need be" 
     1970-01-01T00:00:01.501Z,oxygen,2,8,31,"1,5","say ""hi""\"
 
     """
+}
+
+table Piece       | text: Str {
+  digit           | "7"
+  space           | " "
+  comma           | ","
+  quote           | "\""
+  carriage_return | "\r"
+}
+
+// The writer counts rows by their newlines, to tell which records it has saved.
+test "whatever the readings are, each is one row that reads back" (readings: List<List<Piece>>) {
+  texts = readings.map(pieces => pieces.map(piece => copy piece.text).join(""))
+  batch = texts.map(text => Record { at: 0, channel: 0, run: 1, number: 1, reading: text.bytes })
+  file = encode(batch, ["oxygen"], Calendar { zero: Moment.epoch() }).utf8_lossy()
+  expect file.count("\n") == texts.size
+  found = csv.rows(file, ',')
+  expect found.size == texts.size
+  for index, row in found {
+    (value, extra) = texts[index].cut(' ')
+    expect row.size == 7 and row[5] == value and row[6] == (extra else "")
+  }
 }

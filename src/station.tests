@@ -62,6 +62,31 @@ test "each silence triggers once, and only on a channel that has a limit" {
   expect causes(station.batch()) == "reader_silent x2"
 }
 
+test "a reader's silence is counted from when it joined" {
+  var station = connected()
+  station.advance(1000)
+  _ = station.send(1, "reader oxygen\n")
+  station.check_readers(1000)
+  expect station.take_batch(1) is none
+}
+
+test "a reader that has left is no longer counted, whichever way it went" {
+  var station = connected()
+  for id in [1, 2] { _ = station.send(id, "reader oxygen\n") }
+  _ = station.send(1, "end\n")
+  expect station.status().channels[0].readers == 1
+  station.disconnect(2)
+  expect station.status().channels[0].readers == 0
+}
+
+test "a record is sampled only once" {
+  var station = connected()
+  _ = station.send(1, "reader door\n1 0\n2 0\n")
+  expect station.take_samples().map(record => record.number) == [2]
+  station.advance(10)
+  expect station.take_samples() == []
+}
+
 test "records that are sent again after a reconnection are kept once, and don't trigger again" {
   var station = connected()
   _ = station.send(1, "reader oxygen job\n1 101\n2 50\n4 50\n")
@@ -92,6 +117,15 @@ test "a reader goes on after a bad line" {
   _ = station.send(1, "reader oxygen\noops\nreader door\n1 50\n")
   status = station.status().channels[0]
   expect status.readers == 1 and status.totals == Counts { records: 1, bad_lines: 1 }
+}
+
+test "a record that's too long is counted, and its number is left to be a gap" {
+  var station = connected()
+  long = "x".repeat(protocol.max_line_bytes)
+  _ = station.send(1, "reader oxygen\n1 50\n2 50 {long}\n3 101\n")
+  expect station.status().channels[0].totals == Counts { records: 2, bad_lines: 1 }
+  batch = station.batch()
+  expect numbers(batch) == [1, 3] and batch.outline.runs[1].numbers.has(2)
 }
 
 type Id = Int where 1 <= it <= 2
