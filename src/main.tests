@@ -109,7 +109,7 @@ test "each signal to stop saves all that readers had sent before it" {
     reader = connect("reader laser\ntrigger\n")
     wait(100ms)
 
-    // While the daemon is paused, more piles up in the socket than one read takes.
+    // The daemon is paused, so that these are still in the socket when the signal comes.
     main_host().pause(100ms)
     reader.add(List.filled_by(600, i => "{i} 5 {"x".repeat(90)}\n").join(""))
     process.signal(kind)

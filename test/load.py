@@ -2,6 +2,7 @@
 """Floods the built program, $PROGRAM, from several readers at once, and checks every record."""
 import json
 import os
+import signal
 import socket
 import subprocess
 import sys
@@ -100,5 +101,34 @@ def flood(folder, memory_mb):
     return total - saved
 
 
+def stop_with_backlog(folder):
+    """Fills the socket while the daemon is paused, and checks that SIGTERM saves all of it."""
+    with open(f"{folder}.json", "w") as file:
+        json.dump({"after_ms": 600_000, "channels": [{"name": "a", "silence_ms": None}]}, file)
+    data = "".join(f"{n} 20.5\n" for n in range(100_000)).encode()
+
+    command = [os.environ["PROGRAM"], "--dir", folder, "serve", "--config", f"{folder}.json"]
+    daemon = subprocess.Popen(command)
+    try:
+        with connect(folder) as connection:
+            connection.sendall(b"reader a\ntrigger\n")
+            answers = connection.makefile()
+            assert [answers.readline() for _ in range(2)] == ["ok run 1\n", "ok incident 1\n"]
+            daemon.send_signal(signal.SIGSTOP)
+            os.waitpid(daemon.pid, os.WUNTRACED)
+            connection.setblocking(False)
+            sent = data[: connection.send(data)].count(b"\n")
+            daemon.terminate()
+            daemon.send_signal(signal.SIGCONT)
+            assert daemon.wait(40) == 0
+    finally:
+        daemon.kill()
+
+    with open(f"{folder}/incidents/000001.csv") as file:
+        assert [int(row.split(",")[3]) for row in list(file)[1:]] == list(range(sent))
+    print(f"a backlog of {sent:,} records was saved")
+
+
+stop_with_backlog("backlog")
 assert flood("roomy", RECORDS // 1000) == 0
 assert flood("tight", 8) > 0
