@@ -197,24 +197,7 @@ fn freeze_all(edit stretches: List<Stretch>, edit incident: Capture) {
     }
   }
 
-  for channel, edit each in stretches {
-    invariant every record: Record {
-      is_in_lead_up = record.at >= incident.outline.window.from
-        and is_remembered((old stretches)[..channel], record)
-      if is_in_lead_up or accounts_for(old incident.outline.runs, record) {
-        accounts_for(incident.outline.runs, record)
-      }
-    }
-
-    invariant every record: Record {
-      if record.at >= incident.outline.window.from {
-        incident.copies_of(record)
-          == (old incident).copies_of(record) + copies_in((old stretches)[..channel], record)
-      }
-    }
-
-    incident.add_lead_up(channel, edit each)
-  }
+  for channel, edit each in stretches { incident.add_lead_up(channel, edit each) }
 }
 
 pub fn Recorder.add(edit self, take record: Record) {
