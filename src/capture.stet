@@ -116,6 +116,7 @@ pub fn Capture.add(edit self, take record: Record) {
 // The records are moved and not copied, so a later trigger can't capture them again.
 pub fn Capture.add_lead_up(edit self, channel: ChannelId, edit stretch: Stretch) {
   claim stretch.queue.records.is_empty()
+  claim every record: Record { @copies_of(record) >= (old self).copies_of(record) }
   claim every record: Record {
     if record.at >= @outline.window.from {
       @copies_of(record) == (old self).copies_of(record) + (old stretch).queue.copies_of(record)

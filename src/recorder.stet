@@ -156,7 +156,11 @@ pub fn Recorder.trigger(edit self, trigger: Trigger) -> Int {
       and incident.outline.window.until >= was.outline.window.until
   }
 
-  // Each record of the lead-up that's still in memory is captured, and only once.
+  // What was captured stays, and each record of the lead-up that's in memory is captured once.
+  claim every record: Record {
+    @captured_copies_of(record) >= (old self).captured_copies_of(record)
+  }
+
   claim every record: Record {
     if record.at >= @now - @limits.before {
       @captured_copies_of(record)
@@ -182,6 +186,10 @@ fn freeze_all(edit stretches: List<Stretch>, edit incident: Capture) {
   claim incident.outline.window == old incident.outline.window
   claim identical(incident.outline.triggers, old incident.outline.triggers)
   claim every each in stretches { each.queue.records.is_empty() }
+  claim every record: Record {
+    incident.copies_of(record) >= (old incident).copies_of(record)
+  }
+
   claim every record: Record {
     if record.at >= incident.outline.window.from {
       incident.copies_of(record)
@@ -247,6 +255,9 @@ pub fn Recorder.add(edit self, take record: Record) {
 pub fn Recorder.add_loss(edit self, record: Record) {
   require record.at == @now
   claim identical(@received, old @received + [record])
+  claim every each: Record {
+    @captured_copies_of(each) == (old self).captured_copies_of(each)
+  }
 
   is_recording = @is_recording()
   @received = proof_only(@received + [record])

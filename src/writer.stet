@@ -74,6 +74,8 @@ fn persist<E: Shown>(files: Folder, step: fn() fails E) {
 
 // Returns once the station has stopped and all that it captured is saved.
 pub fn Writer.run(edit self) {
+  claim never uses Ledger.add except [Writer.add_rows]
+
   @recover()
   loop {
     if Live.take_batch(batch_bytes) is some(first) {
