@@ -5,6 +5,7 @@
 - **What happens when only fault captures are left to discard?** The oldest incident's records make way for the newest, and its summary stays. That's done only for the daemon's own `disk` budget. If something else fills the file system, no capture is discarded.
 - **Whose clock sets a window?** The daemon's, when a record arrives, since readers' clocks can't be compared. A reader that buffers for long should put its own time in the record.
 - **Who knows the powder layer?** The printer's controller, which tells the daemon over the socket.
+- **Can a reader's numbering go wrong within a run?** It's trusted. After one wildly high number, the run's later records all count as out of order, so they're kept but can't reset an alarm, and a second fault wouldn't trigger. If a counter wraps or starts over, its records are dropped as repeats. Such a reader has to begin a new run.
 
 ## Rules that must always hold
 1. An incident holds every received record in its window exactly once, or lists the gap.

@@ -54,14 +54,34 @@ Each line but a record is answered with `ok …` or `error …`, which a reader 
 
 ## How sure it is
 
-Proved, for every input:
-- A run never takes a number twice, and only calls a record a repeat if its number has come before.
-- An alarm triggers at most once on readings that never recover, and an armed one triggers on any reading that reaches its threshold.
-- A trigger gets an incident that covers its whole lead-up and aftermath. It joins the open incident, which stays open for as long as a new window could overlap it.
-- A new record that arrives while a window is being recorded is accounted for, and is kept in memory unless captures have filled it. No routine record is in memory then, and none ever displaces a captured one.
-- A run's gaps are exactly the numbers in its range that weren't noted as saved.
-- The plan for freeing the disk budget takes no incident while a routine file stays, and no further incident once there's room.
+The rules are numbered as in NOTES.md. What's proved holds for every input, but each proof is about one part of the daemon. That the parts are joined up rightly is tested.
 
-Only tested: parsing, passing each record through those parts, counting the memory in use, noticing vanished readers, moving the lead-up into an incident (against a model), and all that touches the disk or the socket. That includes noting what was saved and carrying out the plan. Simulations try kills, power cuts and a full, failing or hung disk. The scripts in test/ use real signals, and check every record of a flood of two million. That no record is written twice to an incident is also checked as the daemon runs.
+**1. Every record in a window is held once, or listed as a gap.**
+- Proved: a run never takes a number twice, and only calls a record a repeat if its number has come before. Every other record reaches the recorder, with the numbers that it skipped. An incident accounts for all of those in its window, whether they came before or after the trigger, and whether or not they were kept.
+- Proved: a trigger captures all of its lead-up that's still in memory, and a captured record leaves memory in exactly one batch for the disk. The summary lists every run, and its gaps are exactly the numbers that weren't noted as saved.
+- Only tested: cutting, parsing and passing on lines, keeping a run as its readers come and go, leaving out records from outside the window, writing the CSV and the JSON, working out which records' rows fitted the budget, and the counts `received` and `saved`.
+- Checked as the daemon runs: it stops if it has written a record twice. That check ends for a run once it has 10,000 gaps.
+
+**2. A hovering reading triggers once.**
+- Proved: a new record triggers once for each armed alarm whose threshold it reaches, and trips it. A record resets an alarm only if it's back at `recover` and has its run's highest number yet. So readings that never recover trigger at most once.
+- Only tested: reading the value from the line, and that readers who come and go leave the alarms alone.
+
+**3. Routine samples are discarded first.**
+- Proved, in memory: a new record in a window is kept unless captures have filled the memory. No routine record is in memory then, and none ever displaces a captured one. The byte counts match the records held.
+- Proved, on disk: routine samples and summaries never displace an incident, and an incident never discards its own rows. It discards another's only after every routine file that it listed. The plan takes no further incident once it has the bytes that were asked for.
+- Only tested: listing the files, working out how many bytes to ask for, and staying within `memory` and `disk`.
+
+**4. Overlapping triggers become one incident.**
+- Proved: a trigger gets an incident that covers its whole lead-up and aftermath. It joins the open incident, which stays open for as long as a new window could overlap it.
+
+**5. No fault goes unnoticed.**
+- Proved: a crossing, a reader that's gone without `end`, a reader that's past its silence limit and a `trigger` command each trigger. A `layer` command sets the layer. A new incident's first trigger has the layer of that moment, and so does its summary.
+- Only tested: noticing closed connections and signals, keeping track of when a reader was last heard, and each trigger's cause, times and count.
+
+**6. After a crash, no incident claims a record that it doesn't have.**
+- Proved: an incident's summary is saved before its first row, and bytes are noted as saved only after they're written and synced. An incident's records are discarded for space only after its summary says so, unless that's missing or damaged. Recovery cuts a file only to the length that its summary gives.
+- Only tested: that those steps add up to the rule.
+
+The tests in src/end_to_end.tests send generated lines to the real daemon's socket on a simulated machine, and compare the saved rows and summaries with a plain model's. They do that with room to spare, with little memory, with little disk, and after kills, power cuts and disk errors. Silences aren't in the model, and have tests of their own, as does a hung disk. The scripts in test/ use real sockets and signals, and check every record of a flood of two million.
 
 On a four-core machine, it saved an aftermath of two million records a second from eight readers without losing one, in 200 MB of memory.
