@@ -168,3 +168,18 @@ test "numbers that went missing just before a run's first record in the window a
   batch = station.batch()
   expect numbers(batch) == [5] and batch.outline.runs[1].numbers == Span { first: 2, last: 5 }
 }
+
+test "a crossing after a recovery triggers, though records came out of order" {
+  earlier = each(
+    "1 50\n3 50\n2 101\n",           // The fault came after its recovery.
+    "1 101\n3 95\n2 50\n",           // The recovery came late.
+    "1 50\n9999 50\n2 101\n3 50\n",  // One number was garbled.
+  )
+
+  var station = connected()
+  _ = station.send(1, "reader oxygen\n{earlier}")
+  station.advance(60_000)
+  expect causes(station.batch()) == "above x1"
+  _ = station.send(1, "4 150\n")
+  expect causes(station.batch()) == "above x1"
+}
