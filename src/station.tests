@@ -183,3 +183,34 @@ test "a crossing after a recovery triggers, though records came out of order" {
   _ = station.send(1, "4 150\n")
   expect causes(station.batch()) == "above x1"
 }
+
+table Level | value: Int {
+  healthy   | 90
+  hovering  | 95
+  faulty    | 100
+}
+
+// It goes by the order in which the readings were taken, which is that of their numbers.
+test "in any order, a fault triggers if the reading had last recovered, and not if it hadn't" (
+  arrivals: List<(Small, Level)>,
+) {
+  var station = connected(), seen = Set<Int>(), last_fault = -1, last_recovery = -1
+  _ = station.send(1, "reader oxygen\n")
+  for (number, level) in arrivals {
+    if seen.has(number) { continue }
+    seen.add(number)
+
+    // This is long enough for an earlier incident to have ended.
+    station.advance(station.recorder.now + 60_000)
+    _ = station.send(1, "{number} {level.value}\n")
+    has_triggered = station.status().open_incident is not none
+    if level is not :faulty or last_fault > last_recovery {
+      expect not has_triggered
+    } else if last_fault == -1 or number > last_recovery {
+      expect has_triggered
+    }
+
+    if level is :faulty { last_fault = max(last_fault, number) }
+    if level is :healthy { last_recovery = max(last_recovery, number) }
+  }
+}
