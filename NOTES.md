@@ -5,7 +5,7 @@
 - **What happens when only fault captures are left to discard?** The oldest incident's records make way for the newest, and its summary stays. That's done only for the daemon's own `disk` budget. If something else fills the file system, no capture is discarded.
 - **Whose clock sets a window?** The daemon's, when a record arrives, since readers' clocks can't be compared. A reader that buffers for long should put its own time in the record.
 - **Who knows the powder layer?** The printer's controller, which tells the daemon over the socket.
-- **Can a reader's numbering go wrong within a run?** It's trusted. After one wildly high number, the run's later records all count as out of order, so they're kept but can't reset an alarm, and a second fault wouldn't trigger. If a counter wraps or starts over, its records are dropped as repeats. Such a reader has to begin a new run.
+- **Can a reader's numbering go wrong within a run?** It's trusted. If a wildly high number comes with a faulty value, no later record of that run counts as its recovery, and a second fault wouldn't trigger. If a counter wraps or starts over, its records are dropped as repeats. Such a reader has to begin a new run.
 
 ## Rules that must always hold
 1. An incident holds every received record in its window exactly once, or lists the gap.
@@ -22,7 +22,8 @@
 - The layer, the alarms' states and the runs' names aren't kept across a restart. The layer is null until the daemon is told.
 - A reader that has never connected isn't a fault. Its channel is in each incident's `channels_without_records`.
 - A channel that isn't in the config is refused. A channel may have several readers, which share its alarms.
-- A value that isn't a number is kept, but moves no alarm. `inf`, and a number too large for a float, are beyond every threshold on their side. A record that arrives out of order can trip an alarm, but can't reset one.
+- A value that isn't a number is kept, but moves no alarm. `inf`, and a number too large for a float, are beyond every threshold on their side.
+- Alarms go by a run's numbers, and not by arrival. A healthy reading resets an alarm if its number is above the fault's, or if it's from another run and came in order. Late faults from before the newest recovery trigger once between them.
 - A line can be 64 KB long, and needs its newline. One that's too long or makes no sense is skipped and counted. Record numbers go up to 2^62, and there can be 1,000 connections.
 - Readers aren't slowed down to save memory. The channel that holds the most loses its oldest routine records first. Once captures fill the memory, new records become gaps.
 - An incident that outgrows the whole disk budget displaces all the earlier ones' records, keeps its own first rows, and lists the rest as gaps.

@@ -63,7 +63,7 @@ The rules are numbered as in NOTES.md. What's proved holds for every input, but 
 - Checked as the daemon runs: it stops if it has written a record twice. That check ends for a run once it has 10,000 gaps.
 
 **2. A hovering reading triggers once.**
-- Proved: a new record triggers once for each armed alarm whose threshold it reaches, and trips it. A record resets an alarm only if it's back at `recover` and has its run's highest number yet. So readings that never recover trigger at most once.
+- Proved: a new record triggers once for each armed alarm whose threshold it reaches, and trips it. A record resets an alarm only if it's back at `recover` and is newer than the fault. So readings that never recover trigger at most once.
 - Only tested: reading the value from the line, and that readers who come and go leave the alarms alone.
 
 **3. Routine samples are discarded first.**

@@ -1,6 +1,11 @@
+fn in_order(run: RunId, number: Number) -> Place { Place { run, number, is_late: false } }
+fn late(run: RunId, number: Number) -> Place { Place { run, number, is_late: true } }
+
 fn triggers(trip: F64, recover: F64, values: [F64]) -> Int {
   var alarm = Alarm.new(Threshold { trip, recover })
-  count_triggers(edit alarm, values)
+  readings =
+    List.filled_by(values.size, at => Reading { value: values[at], place: in_order(1, at) })
+  count_triggers(edit alarm, readings)
 }
 
 test "an upper limit triggers once while the reading hovers" {
@@ -15,9 +20,16 @@ test "so does a lower limit" {
   expect triggers(5.0, 6.0, [5.0, 6.0, 4.0]) == 2
 }
 
-test "a late reading can trigger, but can't recover" {
+test "a late reading can trigger, but one from before the fault isn't a recovery" {
   var alarm = Alarm.new(Threshold { trip: 100.0, recover: 90.0 })
-  expect alarm.observe(120.0, is_late: true)
-  expect not alarm.observe(50.0, is_late: true)
-  expect not alarm.observe(120.0, is_late: false)
+  expect alarm.observe(120.0, late(1, 5))
+  expect not alarm.observe(50.0, each(late(1, 4), late(2, 6)))
+  expect not alarm.observe(120.0, in_order(1, 9))
+}
+
+test "a new run's readings are newer than the last one's, whatever their numbers" {
+  var alarm = Alarm.new(Threshold { trip: 100.0, recover: 90.0 })
+  expect not alarm.observe(50.0, in_order(1, 8)) and alarm.observe(120.0, in_order(1, 9))
+  expect not alarm.observe(120.0, in_order(2, 1)) and not alarm.observe(120.0, in_order(2, 2))
+  expect not alarm.observe(50.0, in_order(3, 1)) and alarm.observe(120.0, in_order(3, 2))
 }

@@ -1,6 +1,6 @@
 // What's known about one channel apart from its records: its runs of numbers, and its alarms.
 import json { Json }
-import ./alarm { Alarm }
+import ./alarm { Alarm, Place }
 import ./capture { Trigger }
 import ./config
 import ./numbering { Arrival, Numbering }
@@ -79,11 +79,10 @@ pub fn Channel.receive(edit self, id: RunId, number: Number) -> Arrival {
 // Returns a trigger for each threshold that this record crosses.
 pub fn Channel.crossings(edit self, record: Record, is_late: Bool) -> List<Trigger> {
   spec reading = protocol.value_of(record.reading)
-  claim result.size == old @alarms.count(alarm => alarm.is_set_off_by(reading))
-  claim @alarms.size == old @alarms.size and every at, alarm in old @alarms {
-    identical(@alarms[at].threshold, alarm.threshold)
-      and @alarms[at].is_tripped == alarm.is_tripped_after(reading, is_late)
-  }
+  spec its_place = Place { run: record.run, number: record.number, is_late }
+  claim result.size == old @alarms.count(alarm => alarm.is_set_off_by(reading, its_place))
+  claim @alarms.size == old @alarms.size
+    and every at, alarm in old @alarms { identical(@alarms[at], alarm.after(reading, its_place)) }
 
   var triggers = List<Trigger>()
   if @alarms.is_empty() { return triggers }
@@ -92,8 +91,9 @@ pub fn Channel.crossings(edit self, record: Record, is_late: Bool) -> List<Trigg
     return triggers
   }
 
+  place = Place { run: record.run, number: record.number, is_late }
   for edit alarm in @alarms {
-    if not alarm.observe(value, is_late) { continue }
+    if not alarm.observe(value, place) { continue }
     triggers.push(Trigger {
       cause: if alarm.threshold.is_upper() { :above } else { :below },
       subject: @settings.name,

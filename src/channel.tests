@@ -28,8 +28,8 @@ test "old runs are forgotten, but not while they have a reader" {
 
 test "each threshold has its own alarm, and a reading that isn't a number moves none" {
   var channel = oxygen(), causes = List<Text>()
-  for reading in ["101", "nan", "open", "102", "-1", "101"] {
-    record = Record { at: 0, channel: 0, run: 0, number: 1, reading: reading.bytes }
+  for number, reading in ["101", "nan", "open", "102", "-1", "101"] {
+    record = Record { at: 0, channel: 0, run: 0, number, reading: reading.bytes }
     causes.append(channel.crossings(record, is_late: false).map(trigger => "{trigger.cause}"))
   }
 

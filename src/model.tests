@@ -52,31 +52,39 @@ pub fn Model.fault(edit self, at: Moment, cause: Cause, subject: Str) {
   @faults.push(Fault { at, cause, subject, layer: @layer })
 }
 
-// Whether oxygen has had a faulty value, and no healthy one since then that came in order.
-fn Model.is_in_fault(self, is_faulty: fn(Int) -> Bool, is_healthy: fn(Int) -> Bool) -> Bool {
-  for record in @records.reversed() {
+fn is_newer(record: Received, earlier: Received?) -> Bool {
+  other = earlier else return true
+  if record.run == other.run { record.number > other.number } else { not record.is_late }
+}
+
+// Whether oxygen's last record is faulty, and the reading had recovered from any fault before it.
+fn Model.has_crossed(self, is_faulty: fn(Int) -> Bool, is_healthy: fn(Int) -> Bool) -> Bool {
+  var fault: Received? = none, recovery: Received? = none, has_crossed = false
+  for record in @records {
+    has_crossed = false
     value = record.value.to_int() else continue
     if record.channel != "oxygen" { continue }
-    if is_faulty(value) { return true }
-    if is_healthy(value) and not record.is_late { return false }
+    if is_faulty(value) {
+      has_crossed = match (fault, recovery) {
+        (none, _) => true
+        (some(_), none) => false
+        (some(bad), some(good)) =>
+          good.run == bad.run and good.number > bad.number and is_newer(record, good)
+      }
+
+      if has_crossed or is_newer(record, fault) { fault = record }
+    } else if is_healthy(value) {
+      if is_newer(record, fault) { fault = none }
+      if is_newer(record, recovery) { recovery = record }
+    }
   }
 
-  false
+  has_crossed
 }
 
 pub fn Model.receive(edit self, at: Moment, run: Int, number: Int, value: Str) {
   if @records.any(record => record.run == run and record.number == number) { return }
   channel = @runs[run - 1].0
-  if channel == "oxygen" and value.to_int() is some(level) {
-    if level >= 100 and not @is_in_fault(each => each >= 100, each => each <= 90) {
-      @fault(at, :above, channel)
-    }
-
-    if level <= 0 and not @is_in_fault(each => each <= 0, each => each >= 10) {
-      @fault(at, :below, channel)
-    }
-  }
-
   highest = @highest(run) else number
   @records.push(Received {
     at,
@@ -88,6 +96,9 @@ pub fn Model.receive(edit self, at: Moment, run: Int, number: Int, value: Str) {
     layer: @layer,
     value,
   })
+
+  if @has_crossed(level => level >= 100, level => level <= 90) { @fault(at, :above, channel) }
+  if @has_crossed(level => level <= 0, level => level >= 10) { @fault(at, :below, channel) }
 }
 
 pub fn Model.incidents(self) -> List<Incident> {

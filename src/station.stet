@@ -1,6 +1,7 @@
 // The daemon's state, and what each line from a client does to it. Nothing here waits or reads a
 // clock.
 import json { Json }
+import ./alarm { Place }
 import ./capture { Batch, Cause, Trigger }
 import ./channel { Channel, Counts }
 import ./config { Config }
@@ -221,6 +222,7 @@ fn Station.add_record(edit self, edit reader: Reader, number: Number, reading: [
   spec numbering = was.numbering(old reader.run)
   spec is_new = numbering.is_awaited(number)
   spec value = protocol.value_of(reading)
+  spec place = Place { run: old reader.run, number, is_late: number <= numbering.highest() }
 
   // Any record but a repeat goes to the recorder once, along with the numbers that it skipped.
   claim if numbering.has_seen(number) {
@@ -242,14 +244,13 @@ fn Station.add_record(edit self, edit reader: Reader, number: Number, reading: [
 
   // There's one trigger for each armed alarm whose threshold a new record reaches.
   claim Station.trigger.calls.size
-    == was.alarms.count(alarm => is_new and alarm.is_set_off_by(value))
+    == was.alarms.count(alarm => is_new and alarm.is_set_off_by(value, place))
   claim before Station.trigger(_, _) { Recorder.add never called }
 
-  // Only a run's highest number yet can reset an alarm.
+  // Only a new record moves the alarms.
   claim every at, alarm in was.alarms {
     judged = if is_new { value } else { none }
-    @channels[old reader.channel].alarms[at].is_tripped
-      == alarm.is_tripped_after(judged, is_late: number <= numbering.highest())
+    identical(@channels[old reader.channel].alarms[at], alarm.after(judged, place))
   }
 
   Reader { channel, run, .. } = reader
