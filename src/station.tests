@@ -214,3 +214,14 @@ test "in any order, a fault triggers if the reading had last recovered, and not 
     if level is :healthy { last_recovery = max(last_recovery, number) }
   }
 }
+
+test "a `reader` line without an `end` before it is a fault, and still begins its stream" {
+  (name, channel) = each(("door", 1), ("oxygen", 0))
+  var station = connected()
+  _ = station.send(1, "reader oxygen\n1 50\nreader {name}\n1 0\n2 0\n")
+  expect station.status().channels.sum(each => each.readers) == 1
+  batch = station.batch()
+  expect causes(batch) == "reader_gone x1"
+  expect batch.records.map(record => (record.channel, record.run, record.number))
+    == [(0, 1, 1), (channel, 2, 1), (channel, 2, 2)]
+}
