@@ -176,6 +176,16 @@ fn Station.handle(
     }
   }
 
+  // What follows a `reader` line goes to the channel that it names, or else the client is hung up
+  // on.
+  claim if request is some(:reader(name, _)) {
+    if role is some(reader) {
+      @channels.get(reader.channel)?.settings.name == name
+    } else {
+      answer.hangs_up
+    }
+  }
+
   // A reader is watched until it says that it's leaving.
   claim if old role is not none { (role is none) == (request is some(:end)) }
 
