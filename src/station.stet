@@ -96,9 +96,13 @@ pub fn Station.disconnect(edit self, id: ClientId) {
   claim Station.trigger.calls.size == Int(old @clients.get(id)?.reader is not none)
 
   client = @clients.swap_remove(id) else return
-  reader = client.reader else return
+  if client.reader is some(reader) { @lose_reader(reader, client.peer) }
+}
+
+// Ends a stream that stopped without `end`.
+fn Station.lose_reader(edit self, reader: Reader, peer: Str) {
   @channels[reader.channel].leave(reader.run)
-  @report_vanished(:reader_gone, reader, client.peer)
+  @report_vanished(:reader_gone, reader, peer)
 }
 
 spec fn has_gone_quiet(client: Client, channels: [Channel], read_until: Time) -> Bool {
@@ -186,8 +190,15 @@ fn Station.handle(
     }
   }
 
-  // A reader is watched until it says that it's leaving.
-  claim if old role is not none { (role is none) == (request is some(:end)) }
+  // A reader is watched until it says that it's leaving. If another takes its place, that's a
+  // fault.
+  claim if old role is not none {
+    if request is some(:reader(_, _)) {
+      Station.trigger called
+    } else {
+      (role is none) == (request is some(:end))
+    }
+  }
 
   match request {
     some(:record(number, reading)) => {
@@ -195,10 +206,7 @@ fn Station.handle(
       @add_record(edit reader, number, reading)
     }
     some(:reader(name, run_name)) => {
-      if role is not none {
-        return answer.say("error this connection is already a reader")
-      }
-
+      if role.take() is some(earlier) { @lose_reader(earlier, peer) }
       channel = @channels.find_where(each => each.settings.name == name)
         else return answer.refuse("the config has no such channel")
       run = @channels[channel].join(run_name, @next_run)

@@ -114,7 +114,7 @@ test "a client that can't be a reader is hung up on" {
 
 test "a reader goes on after a bad line" {
   var station = connected()
-  _ = station.send(1, "reader oxygen\noops\nreader door\n1 50\n")
+  _ = station.send(1, "reader oxygen\noops\n1 50\n")
   status = station.status().channels[0]
   expect status.readers == 1 and status.totals == Counts { records: 1, bad_lines: 1 }
 }
