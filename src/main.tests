@@ -434,3 +434,22 @@ test "setting the date moves neither a window nor the times in it" {
     }
   })
 }
+
+fn is_kept_anywhere(text: Str) -> Bool {
+  files_in("incidents").any(name => (read_file("box/incidents/{name}") else "").starts_with(text))
+}
+
+test "recovery doesn't destroy a file that's a byte shorter than its summary says" {
+  with_config("", () => {
+    process = start_daemon()
+    _reader = connect("reader oxygen\n1 20\n2 101\n")
+    wait(500ms)
+    process.signal(:kill)
+    file = "box/incidents/000001.csv"
+    left = copy (read_file(file) else panic("it was saved")).trim_suffix("\n")
+    write_file(file, left)
+    _ = start_daemon()
+    check_accounts(1)
+    expect is_kept_anywhere(left)
+  })
+}
