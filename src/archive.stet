@@ -173,13 +173,12 @@ pub fn Archive.recover(self, id: Int) {
       }
   }
 
-  // It removes only records that were already given up, or that had been cut by someone else.
+  // It removes only records that were already given up.
   claim before Folder.remove(_, kind, removed) {
     kind is :routine
       or (kind is :records
         and removed == id
-        and (Folder.write_records returned false
-          or any Folder.read_summary(_, _) returned found { found?.state is some(:discarded) }))
+        and any Folder.read_summary(_, _) returned found { found?.state is some(:discarded) })
   }
 
   var summary =

@@ -453,3 +453,36 @@ test "recovery doesn't destroy a file that's a byte shorter than its summary say
     expect is_kept_anywhere(left)
   })
 }
+
+// The header and two rows take about 120 bytes.
+type Cut = Int where 1 <= it <= 100
+
+test "wherever an open incident's file is cut, what's left of it is kept" (
+  cut: Cut,
+  crashes: Bool,
+) {
+  with_config("", () => {
+    process = start_daemon()
+    reader = connect("reader laser\n")
+    file = "box/incidents/000001.csv"
+    var remains = List<Text>()
+    for round in 0..2 {
+      reader.add("{2 * round} 5\n{2 * round + 1} 5\ntrigger\n")
+      wait(500ms)
+      whole = read_file(file) else panic("it was saved")
+      remains.push(whole.first_bytes(whole.size - cut))
+      write_file(file, remains[round])
+    }
+
+    if crashes {
+      process.signal(:kill)
+      _ = start_daemon()
+    } else {
+      reader.add("4 5\nend\n")
+      wait(4s)
+    }
+
+    check_accounts(1)
+    expect remains.all(left => is_kept_anywhere(left))
+  })
+}
