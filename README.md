@@ -49,7 +49,8 @@ Each line but a record is answered with `ok …` or `error …`, which a reader 
 ## What's saved
 
 - `incidents/000001.csv` has the columns `time,channel,run,number,layer,value,extra`, in order of arrival. It's written while the incident goes on.
-- `incidents/000001.json` has the window, the layer and the triggers. For each run it has the `gaps`, and how many records were `received` and `saved`, which differ if the daemon had to drop some. Its `state` is `recording`, `complete`, `interrupted` if the daemon stopped first (see `recorded_until`), or `discarded` if its records made way for a newer incident's. Leave both files in place while it's `recording`.
+- `incidents/000001.json` has the window, the layer and the triggers. For each run it has the `gaps`, and how many records were `received` and `saved`, which differ if the daemon had to drop some. Its `state` is `recording`, `complete`, `interrupted` if the daemon stopped first (see `recorded_until`), or `discarded` if its records made way for a newer incident's, or its CSV was missing or short after a crash. Leave both files in place while it's `recording`.
+- `incidents/000001-cut-1.csv` is what was left of a CSV that something else cut short while it was `recording`. The summary lists its records as gaps. It doesn't count toward `disk`, and is never removed.
 - `routine/*.csv` has the routine samples, in the same columns.
 
 ## How sure it is

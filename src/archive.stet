@@ -110,7 +110,8 @@ pub fn Archive.save_summary(self, summary: Summary) -> Size {
 }
 
 // Adds as many whole rows to an incident's file as the budget allows, and returns how many bytes
-// that was. Returns none if the file no longer has the bytes that it should.
+// that was. If the file no longer has the bytes that it should, it's set aside, and this returns
+// none.
 pub fn Archive.add_records(edit self, incident: Stored, csv: [u8]) -> Size? {
   // An incident never discards its own rows.
   claim before Folder.remove(_, kind, id) { kind is :routine or id != incident.id }
@@ -130,6 +131,7 @@ pub fn Archive.add_records(edit self, incident: Stored, csv: [u8]) -> Size? {
   if not despite_full_disk(@folder, () => {
     @folder.write_records(incident.id, incident.bytes, csv[..size])
   }) {
+    despite_full_disk(@folder, () => @folder.set_aside(incident.id))
     return none
   }
 
@@ -184,12 +186,16 @@ pub fn Archive.recover(self, id: Int) {
   var summary =
     @folder.read_summary(id) else return Log.line("incident {id}: can't read its summary")
   if summary.state is :recording {
-    if not @folder.write_records(id, summary.file_bytes, []) { summary.discard_records() }
+    if not @folder.write_records(id, summary.file_bytes, []) {
+      despite_full_disk(@folder, () => @folder.set_aside(id))
+      summary.discard_records()
+    }
+
     summary.finish()
     _ = @save_summary(summary)
     Log.line("incident {id}: recovered after a crash, as {summary.state}")
+  } else if summary.state is :discarded and @folder.has(:records, id) {
+    // The crash came halfway through discarding it.
+    @folder.remove(:records, id)
   }
-
-  // A crash may also have come halfway through discarding it.
-  if summary.state is :discarded and @folder.has(:records, id) { @folder.remove(:records, id) }
 }

@@ -95,6 +95,24 @@ pub fn Folder.write_records(self, id: Int, at: Size, csv: [u8]) -> Bool {
   })
 }
 
+// Moves an incident's file, if it's there, to a name that the daemon leaves alone.
+pub fn Folder.set_aside(self, id: Int) {
+  cores.without_blocking(() => {
+    var attempt = 1
+    loop {
+      aside: Path = "{@of(:records)}/{id.zero_pad(6)}-cut-{attempt}.csv"
+      io.rename_new(@file(:records, id), aside) catch io.Error(e) {
+        if e.reason is :missing { return }
+        if e.reason is not :exists { fail e }
+        attempt += 1
+        continue
+      }
+
+      return
+    }
+  })
+}
+
 pub fn Folder.add_samples(self, id: Int, csv: [u8]) {
   cores.without_blocking(() => io.append_lines(@file(:routine, id), csv, rows.header, wait: 0s))
 }

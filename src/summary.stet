@@ -9,7 +9,7 @@ pub type State =
   | recording
   | complete
   | interrupted  // The daemon stopped before the window ended.
-  | discarded    // The records were removed to make room for a newer incident's.
+  | discarded    // The records made room for a newer incident's, or were missing after a crash.
 
 pub data Summary {
   incident: Int,
