@@ -486,3 +486,18 @@ test "wherever an open incident's file is cut, what's left of it is kept" (
     expect remains.all(left => is_kept_anywhere(left))
   })
 }
+
+test "a long list of gaps doesn't keep a later trigger off the disk" {
+  with_config("", () => {
+    _ = start_daemon()
+    reader = connect("reader laser\ntrigger\n")
+    reader.add(List.filled_by(2000, i => "{2 * i} 5\n").join(""))
+    wait(500ms)
+    reader.add("4000 5\ntrigger fire\n")
+    wait(2s)
+    main_host().power_loss()
+    _ = start_daemon()
+    expect summary_of(1).triggers.map(each => each.subject) == ["", "fire"]
+    expect numbers_in("incidents/000001", "laser").last() == 4000
+  })
+}
