@@ -501,3 +501,32 @@ test "a long list of gaps doesn't keep a later trigger off the disk" {
     expect numbers_in("incidents/000001", "laser").last() == 4000
   })
 }
+
+// Each of these makes a summary of more than 100 KB.
+type Bulk = gaps | runs | notes
+
+fn Bulk.lines(self) -> Text {
+  match self {
+    :gaps => "reader laser\n" + List.filled_by(2000, i => "{2 * i} 5\n").join("") + "end\n"
+    :runs => "reader laser\n1 5\nend\n".repeat(500)
+    :notes => List.filled_by(100, i => "trigger {i} {"x".repeat(1000)}\n").join("")
+  }
+}
+
+test "however large the summary and however little follows, a power cut loses only moments" {
+  bulk = each(Bulk.all)
+  members = each("", `"disk": "0", `)
+  with_config(members, () => {
+    _ = start_daemon()
+    client = connect("trigger\n{bulk.lines()}")
+    wait(500ms)
+    client.add("reader oxygen\n1 101\nend\n")
+    wait(2s)
+    main_host().power_loss()
+    _ = start_daemon()
+    saved = summary_of(1)
+    expect saved.state == :complete and saved.triggers.last()?.cause == :above
+    expect saved.runs.last()?.channel == "oxygen"
+    expect members != "" or numbers_in("incidents/000001", "oxygen") == [1]
+  })
+}
