@@ -18,7 +18,7 @@
 ## Other rules that a user would notice
 - Triggers overlap if their windows do. So an incident stays `recording` for `before_ms` after its window ends, and has no limit on its length.
 - Triggers with the same cause and the same channel or note are listed once, with a count. An incident's layer is the one at its first trigger.
-- `trigger` answers before the incident is on disk. A crash normally loses about the last quarter of a second, and more if the disk is behind or the list of gaps is long.
+- `trigger` answers before the incident is on disk. A crash normally loses about the last quarter of a second, plus a second for each megabyte of the summary, and more if the disk is behind.
 - The layer, the alarms' states and the runs' names aren't kept across a restart. The layer is null until the daemon is told.
 - A reader that has never connected isn't a fault. Its channel is in each incident's `channels_without_records`.
 - A channel that isn't in the config is refused. A channel may have several readers, which share its alarms.

@@ -15,8 +15,10 @@ const poll_interval = 50ms
 const save_interval = 200ms
 const retry_interval = 1s
 
-// A summary that's larger than this, from a long list of gaps, is saved less often.
+// A summary that's larger than this, as from a long list of gaps, is saved less often: after a
+// second for each megabyte, or once the CSV file has grown by as much.
 const small_summary_bytes = 64 << 10
+const summary_bytes_per_ms = 1000
 
 // The task was canceled while it had something to save.
 pub data GaveUp {}
@@ -33,7 +35,12 @@ type Progress {
   id: Int,
   calendar: Calendar,  // It stays the same for the whole incident, even if the date is set.
   ledger: Ledger = Ledger.new(),
-  next_summary_at: Int = 0,  // as a size of the CSV file
+  summary_due_at: Int = 0,
+  summary_due_bytes: Int = 0,  // as a size of the CSV file
+}
+
+fn Progress.is_summary_due(self) -> Bool {
+  steady_now() >= @summary_due_at or @ledger.file_bytes >= @summary_due_bytes
 }
 
 pub type Writer {
@@ -130,20 +137,28 @@ fn Writer.save_incident(edit self, take first: Batch) {
   @save_summary(edit progress, batch, is_last: false)
   loop {
     @save_records(edit progress, batch)
-    if batch.is_last or progress.ledger.file_bytes >= progress.next_summary_at {
-      @save_summary(edit progress, batch, batch.is_last)
-    }
-
-    if batch.is_last { return Log.line("incident {progress.id}: saved") }
-    if batch.records.sum(record => record.memory_bytes()) < batch_bytes { pause(save_interval) }
-    batch = next_batch()
+    if batch.is_last { break }
+    batch = @next_batch(edit progress, batch)
   }
+
+  @save_summary(edit progress, batch, is_last: true)
+  Log.line("incident {progress.id}: saved")
 }
 
-fn next_batch() -> Batch {
+// Waits for the batch after `saved`. Meanwhile it saves that one's summary, as soon as it's due.
+fn Writer.next_batch(self, edit progress: Progress, saved: Batch) -> Batch {
+  var owes_summary = true
+  is_behind = saved.records.sum(record => record.memory_bytes()) >= batch_bytes
+  var delay = if is_behind { 0s } else { save_interval }
   loop {
+    if owes_summary and progress.is_summary_due() {
+      @save_summary(edit progress, saved, is_last: false)
+      owes_summary = false
+    }
+
+    if delay > 0s { pause(delay) }
     if Live.take_batch(batch_bytes) is some(batch) { return batch }
-    pause(poll_interval)
+    delay = poll_interval
   }
 }
 
@@ -183,7 +198,8 @@ fn Writer.save_summary(self, edit progress: Progress, batch: Batch, is_last: Boo
   var summary = progress.ledger.summary(batch.outline, @channel_names, progress.calendar)
   if is_last { summary.finish() }
   persist(@archive.folder, () => {
-    size = @archive.save_summary(summary)
-    progress.next_summary_at = summary.file_bytes + size - small_summary_bytes
+    excess = @archive.save_summary(summary) - small_summary_bytes
+    progress.summary_due_at = steady_now() + excess / summary_bytes_per_ms
+    progress.summary_due_bytes = summary.file_bytes + excess
   })
 }
