@@ -530,3 +530,21 @@ test "however large the summary and however little follows, a power cut loses on
     expect members != "" or numbers_in("incidents/000001", "oxygen") == [1]
   })
 }
+
+test "a signal to stop saves the records of readers that weren't accepted yet" {
+  with_config("", () => {
+    process = start_daemon()
+    host = main_host()
+    _readers = host.run_function(() => {
+      List.filled_by(3, _ => {
+        connection = net.connect_at("box/socket")
+        connection.add("reader oxygen\n1 101\nend\n")
+        connection
+      })
+    })
+
+    process.signal(:term)
+    expect process.wait_for_exit(5s) == 0
+    expect numbers_in("incidents/000001", "oxygen") == [1, 1, 1]
+  })
+}
