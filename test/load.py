@@ -101,16 +101,19 @@ def flood(folder, memory_mb):
     return total - saved
 
 
-def stop_with_backlog(folder):
-    """Fills the socket while the daemon is paused, and checks that SIGTERM saves all of it."""
+def stop_with_backlog(folder, stop):
+    """Fills every way in while the daemon is paused, and checks that stopping it saves all of that:
+    a reader's socket, connections that aren't accepted yet, and a signal to trigger."""
     with open(f"{folder}.json", "w") as file:
         json.dump({"after_ms": 600_000, "channels": [{"name": "a", "silence_ms": None}]}, file)
-    data = "".join(f"{n} 20.5\n" for n in range(100_000)).encode()
+    data = "".join(f"{n} 20.5\n" for n in range(400_000)).encode()
+    waiting = 100
 
     command = [os.environ["PROGRAM"], "--dir", folder, "serve", "--config", f"{folder}.json"]
     daemon = subprocess.Popen(command)
     try:
         with connect(folder) as connection:
+            connection.setsockopt(socket.SOL_SOCKET, socket.SO_SNDBUF, len(data))
             connection.sendall(b"reader a\ntrigger\n")
             answers = connection.makefile()
             assert [answers.readline() for _ in range(2)] == ["ok run 1\n", "ok incident 1\n"]
@@ -118,17 +121,26 @@ def stop_with_backlog(folder):
             os.waitpid(daemon.pid, os.WUNTRACED)
             connection.setblocking(False)
             sent = data[: connection.send(data)].count(b"\n")
-            daemon.terminate()
-            daemon.send_signal(signal.SIGCONT)
+            for _ in range(waiting):
+                send(folder, b"reader a\n0 20.5\nend\n")
+            for each in [signal.SIGUSR1, stop, signal.SIGCONT]:
+                daemon.send_signal(each)
             assert daemon.wait(40) == 0
     finally:
         daemon.kill()
 
     with open(f"{folder}/incidents/000001.csv") as file:
-        assert [int(row.split(",")[3]) for row in list(file)[1:]] == list(range(sent))
+        rows = [tuple(map(int, row.split(",")[2:4])) for row in list(file)[1:]]
+    with open(f"{folder}/incidents/000001.json") as file:
+        notes = [each["subject"] for each in json.load(file)["triggers"]]
+    backlog = [number for run, number in rows if run == 1]
+    found = (len(backlog), len(rows) - len(backlog), notes)
+    assert found == (sent, waiting, ["", "SIGUSR1"]), f"{found} of {sent} and {waiting}"
+    assert backlog == list(range(sent))
     print(f"a backlog of {sent:,} records was saved")
 
 
-stop_with_backlog("backlog")
+for stop in [signal.SIGHUP, signal.SIGINT, signal.SIGTERM]:
+    stop_with_backlog(stop.name, stop)
 assert flood("roomy", RECORDS // 1000) == 0
 assert flood("tight", 8) > 0
