@@ -31,4 +31,5 @@
 - A run's gaps cover every number from its lowest to its highest that the incident lacks. After a late record, that can include some that arrived before the window.
 - A run remembers its last 1,024 gaps. A record from before those might be a repeat, so it isn't kept, moves no alarm, and is listed as a gap. Of its named runs that have no reader, a channel remembers the 16 that were left last.
 - A summary lists 10,000 gaps for a run. Past that, its gaps also cover records that were saved, and `gaps_are_exact` is false.
+- At shutdown the daemon first reads what's waiting in its sockets, for at most 5 seconds.
 - While the disk fails, captures wait in memory, and `status` shows the problem. At shutdown it gets 30 seconds, and then the daemon exits with 1.

@@ -18,8 +18,8 @@ const tick = 50ms
 // How long the disk gets to take what's still in memory, after a signal to stop.
 const shutdown_grace = 30s
 
-// Enough rounds of reads to empty a socket's buffer.
-const final_rounds = 16
+// How long the sockets are read after a signal to stop, if readers keep them from running empty.
+const max_drain_time = 5s
 
 // A reader that never looks at its answers isn't cut off. It only misses those that don't fit.
 const connection_limits = conns.Limits {
@@ -78,18 +78,30 @@ fn listen(listener: net.Conn, signals: sockets.SignalQueue) {
     Live.check_readers(read_until)
     match signal {
       none => {}
-      some(:usr1) => _ = Live.trigger(Trigger { cause: :operator, subject: "SIGUSR1" })
+      some(:usr1) => trigger_by_signal()
       some(_) => break
     }
   }
 
-  Net.close(listener)
-
-  // What readers sent before the signal still counts as received.
-  for _ in 0..final_rounds {
-    tasks.limit_waits(tick, () => clients.connections.wait())
+  // What was sent before the signal still counts, even on a connection that isn't accepted yet. It
+  // gets a tick to arrive, and after that only what's already waiting is read.
+  stopped_at = Clock.monotonic()
+  while Clock.monotonic() < stopped_at + max_drain_time {
+    time_left = stopped_at + tick - Clock.monotonic()
+    tasks.limit_waits(time_left, () => clients.connections.wait_and_accept([listener.id()]))
     if not clients.handle_events() { break }
   }
+
+  Net.close(listener)
+
+  // Signals that are pending together don't come in the order that they were sent.
+  while signals.next(0s) is some(signal) {
+    if signal is :usr1 { trigger_by_signal() }
+  }
+}
+
+fn trigger_by_signal() {
+  _ = Live.trigger(Trigger { cause: :operator, subject: "SIGUSR1" })
 }
 
 // Returns whether there were any.
