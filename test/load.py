@@ -11,6 +11,7 @@ import time
 
 CHANNELS = ["a", "b", "c", "d"]
 RECORDS = int(sys.argv[1]) if len(sys.argv) > 1 else 500_000  # for each channel
+SPARE_MB = 64  # what the daemon may take beyond `memory`, for itself and the rows that it's writing
 
 
 def connect(folder):
@@ -35,6 +36,11 @@ def send(folder, data):
     # This reader leaves without reading its answers, which mustn't cost it its last records.
     with connect(folder) as connection:
         connection.sendall(data)
+
+
+def peak_mb(daemon):
+    with open(f"/proc/{daemon.pid}/status") as file:
+        return next(int(line.split()[1]) for line in file if line.startswith("VmHWM")) // 1024
 
 
 def flood(folder, memory_mb):
@@ -68,8 +74,7 @@ def flood(folder, memory_mb):
             assert time.monotonic() - began < 50, "records went missing"
             time.sleep(0.05)
         seconds = time.monotonic() - began
-        with open(f"/proc/{daemon.pid}/status") as file:
-            peak = next(line.split()[1] for line in file if line.startswith("VmHWM"))
+        peak = peak_mb(daemon)
         daemon.terminate()
         assert daemon.wait(40) == 0
     finally:
@@ -97,7 +102,7 @@ def flood(folder, memory_mb):
 
     total = len(sent) * len(CHANNELS)
     print(f"{memory_mb} MB: {total / seconds:,.0f} records/s, saved {saved:,} of {total:,}, "
-          f"peak {int(peak) // 1024} MB")
+          f"peak {peak} MB")
     return total - saved
 
 
@@ -140,6 +145,34 @@ def stop_with_backlog(folder, stop):
     print(f"a backlog of {sent:,} records was saved")
 
 
+def bursts(folder):
+    """Has each of many channels fill the memory in turn, and checks how much the daemon took."""
+    memory_mb = 32
+    names = [f"c{n}" for n in range(20)]
+    config = {
+        "before_ms": 100,
+        "memory": f"{memory_mb}M",
+        "channels": [{"name": name, "silence_ms": None} for name in names],
+    }
+    with open(f"{folder}.json", "w") as file:
+        json.dump(config, file)
+    lines = "".join(f"{n} 20.5\n" for n in range(200_000))
+
+    command = [os.environ["PROGRAM"], "--dir", folder, "serve", "--config", f"{folder}.json"]
+    daemon = subprocess.Popen(command)
+    try:
+        for name in names:
+            send(folder, f"reader {name}\n{lines}end\n".encode())
+            time.sleep(0.15)
+        peak = peak_mb(daemon)
+    finally:
+        daemon.kill()
+
+    print(f"{folder}: peak {peak} MB, with {memory_mb} MB for records")
+    assert peak <= memory_mb + SPARE_MB
+
+
+bursts("bursts")
 for stop in [signal.SIGHUP, signal.SIGINT, signal.SIGTERM]:
     stop_with_backlog(stop.name, stop)
 assert flood("roomy", RECORDS // 1000) == 0
