@@ -103,6 +103,7 @@ def flood(folder, memory_mb):
     total = len(sent) * len(CHANNELS)
     print(f"{memory_mb} MB: {total / seconds:,.0f} records/s, saved {saved:,} of {total:,}, "
           f"peak {peak} MB")
+    assert peak <= memory_mb + SPARE_MB
     return total - saved
 
 
@@ -145,34 +146,39 @@ def stop_with_backlog(folder, stop):
     print(f"a backlog of {sent:,} records was saved")
 
 
-def bursts(folder):
+def bursts(load):
     """Has each of many channels fill the memory in turn, and checks how much the daemon took."""
     memory_mb = 32
     names = [f"c{n}" for n in range(20)]
     config = {
-        "before_ms": 100,
+        "before_ms": 600_000 if load == "displaced" else 100,
+        "after_ms": 600_000,
         "memory": f"{memory_mb}M",
         "channels": [{"name": name, "silence_ms": None} for name in names],
     }
-    with open(f"{folder}.json", "w") as file:
+    with open(f"{load}.json", "w") as file:
         json.dump(config, file)
     lines = "".join(f"{n} 20.5\n" for n in range(200_000))
 
-    command = [os.environ["PROGRAM"], "--dir", folder, "serve", "--config", f"{folder}.json"]
+    command = [os.environ["PROGRAM"], "--dir", load, "serve", "--config", f"{load}.json"]
     daemon = subprocess.Popen(command)
     try:
+        if load == "captured":
+            send(load, b"trigger\n")
         for name in names:
-            send(folder, f"reader {name}\n{lines}end\n".encode())
+            send(load, f"reader {name}\n{lines}end\n".encode())
             time.sleep(0.15)
         peak = peak_mb(daemon)
     finally:
         daemon.kill()
 
-    print(f"{folder}: peak {peak} MB, with {memory_mb} MB for records")
+    print(f"{load}: peak {peak} MB, with {memory_mb} MB for records")
     assert peak <= memory_mb + SPARE_MB
 
 
-bursts("bursts")
+# These are the three ways that a record can leave memory.
+for load in ["expired", "displaced", "captured"]:
+    bursts(load)
 for stop in [signal.SIGHUP, signal.SIGINT, signal.SIGTERM]:
     stop_with_backlog(stop.name, stop)
 assert flood("roomy", RECORDS // 1000) == 0
