@@ -38,7 +38,11 @@ pub fn Record.memory_bytes(self) -> Int { overhead_bytes + @reading.size }
 pub spec fn memory_of(records: [Record]) -> Int { records.sum(record => record.memory_bytes()) }
 
 // Records in the order that they arrived.
-pub type Queue { pub readonly records: Deque<Record> = Deque(), pub readonly bytes: Int = 0 }
+pub type Queue {
+  pub readonly records: Deque<Record> = Deque(),
+  pub readonly bytes: Int = 0,
+  peak: Size = 0,  // the most records that it has had since it last freed its spare slots
+}
   claim @bytes == memory_of(@records.items())
 
 pub fn Queue.new() -> Queue { Queue {} }
@@ -50,6 +54,7 @@ pub fn Queue.push(edit self, take record: Record) {
 
   @bytes += record.memory_bytes()
   @records.push_back(record)
+  @peak = max(@peak, @records.size)
 }
 
 pub fn Queue.pop(edit self) -> Record? {
@@ -61,6 +66,13 @@ pub fn Queue.pop(edit self) -> Record? {
 
   record = try @records.pop_front()
   @bytes -= record.memory_bytes()
+
+  // Otherwise every channel would go on holding the memory of its largest burst.
+  if @records.size < @peak / 2 {
+    @records.shrink_to_fit()
+    @peak = @records.size
+  }
+
   record
 }
 
