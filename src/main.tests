@@ -548,3 +548,15 @@ test "a signal to stop saves the records of readers that weren't accepted yet" {
     expect numbers_in("incidents/000001", "oxygen") == [1, 1, 1]
   })
 }
+
+test "a channel that seldom reports is sampled, even if the lead-up is shorter than the interval" {
+  with_config(`"sample_every_ms": 10000, `, () => {
+    _ = start_daemon()
+    for number in 0..3 {
+      _ = command("feed laser", "{number} 1\nend\n")
+      wait(10s)
+    }
+
+    expect numbers_in("routine/000001", "laser") == [0, 1, 2]
+  })
+}
