@@ -87,6 +87,30 @@ test "a record is sampled only once" {
   expect station.take_samples() == []
 }
 
+type Gap = Int where 0 <= it <= 3
+type SampleStep = record(Id) | wait(Gap) | trigger | sample
+
+test "the samples are each channel's newest record since the last ones" (steps: List<SampleStep>) {
+  var station = connected(), newest = Map<ChannelId, Int>()
+  for id, name in ["oxygen", "door"] { _ = station.send(id + 1, "reader {name}\n") }
+  for number, step in steps {
+    match step {
+      :record(id) => {
+        _ = station.send(id, "{number} 0\n")
+        newest[id - 1] = number
+      }
+      :wait(gap) => station.advance(station.recorder.now + gap * 600)
+      :trigger => _ = station.send(1, "trigger\n")
+      :sample => {
+        samples = station.take_samples()
+        expect samples.size == newest.size and samples.map(record => record.at).is_sorted()
+        expect samples.all(record => newest.get(record.channel) == Int(record.number))
+        newest.clear()
+      }
+    }
+  }
+}
+
 test "records that are sent again after a reconnection are kept once, and don't trigger again" {
   var station = connected()
   _ = station.send(1, "reader oxygen job\n1 101\n2 50\n4 50\n")
