@@ -33,3 +33,4 @@
 - A summary lists 10,000 gaps for a run. Past that, its gaps also cover records that were saved, and `gaps_are_exact` is false.
 - At shutdown the daemon first reads what's waiting in its sockets, for at most 5 seconds.
 - While the disk fails, captures wait in memory, and `status` shows the problem. At shutdown it gets 30 seconds, and then the daemon exits with 1.
+- A routine sample is a copy of its channel's newest record, so an incident may have the same row. A channel that has sent nothing since its last sample gets none.

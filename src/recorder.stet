@@ -277,12 +277,6 @@ fn Recorder.trim_routine(edit self, max_bytes: Int) {
   }
 }
 
-// Returns each channel's newest routine record, if it arrived at `since` or later.
-pub fn Recorder.samples(self, since: Time) -> List<Record> {
-  newest = @stretches.filter_map(each => copy each.queue.records.last())
-  newest.filter(record => record.at >= since).sorted_by(record => record.at)
-}
-
 // Returns the next piece to save. Each incident's last piece comes before the next one's first.
 pub fn Recorder.take_batch(edit self, max_bytes: Int) -> Batch? {
   // A captured record leaves memory only in a batch, and only in one.

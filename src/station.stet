@@ -25,7 +25,7 @@ pub type Station {
   clients: Map<ClientId, Client> = Map(),
   layer: Layer? = none,
   next_run: RunId = 1,
-  sampled_until: Time = 0,
+  unsampled: List<Record?>,  // each channel's newest record, until it's taken as a sample
   has_stopped: Bool = false,
   disk_problem: Text? = none,
 }
@@ -55,6 +55,7 @@ pub fn Station.new(config: Config, first_incident: Int) -> Station {
   Station {
     recorder: Recorder.new(limits, config.channels.size, first_incident),
     channels: config.channels.map(settings => Channel.new(settings)),
+    unsampled: List.filled(config.channels.size, none),
   }
 }
 
@@ -63,7 +64,12 @@ pub fn Station.advance(edit self, now: Time) { @recorder.advance(now) }
 pub fn Station.take_batch(edit self, max_bytes: Int) -> Batch? { @recorder.take_batch(max_bytes) }
 
 pub fn Station.take_samples(edit self) -> List<Record> {
-  @recorder.samples(since: replace(edit @sampled_until, @recorder.now + 1))
+  var samples = List<Record>()
+  for edit newest in @unsampled {
+    if newest.take() is some(record) { samples.push(record) }
+  }
+
+  samples.sorted_by(record => record.at)
 }
 
 pub fn Station.set_disk_problem(edit self, take problem: Text?) { @disk_problem = problem }
@@ -290,6 +296,7 @@ fn Station.add_record(edit self, edit reader: Reader, number: Number, reading: [
     _ = @trigger(crossing)
   }
 
+  @unsampled[channel] = record
   @recorder.add(record)
 }
 
