@@ -31,3 +31,9 @@ test "whatever the readings are, each is one row that reads back" (readings: Lis
     expect row.size == 7 and row[5] == value and row[6] == (extra else "")
   }
 }
+
+test "a value that's padded with spaces is in the value's column" {
+  record = Record { at: 0, channel: 0, run: 1, number: 1, reading: "  1001 ppm".bytes }
+  row = encode([record], ["oxygen"], Calendar { zero: Moment.epoch() }).utf8_lossy()
+  expect row.ends_with(",1,1,,1001,ppm\n")
+}
