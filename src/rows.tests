@@ -1,4 +1,5 @@
 import csv
+import ./protocol
 
 test "a row has the record's value and the rest of its line, quoted if need be" {
   plain = Record { at: 1500, channel: 0, run: 2, number: 7, reading: "20.5".bytes }
@@ -30,6 +31,13 @@ test "whatever the readings are, each is one row that reads back" (readings: Lis
     (value, extra) = texts[index].cut(' ')
     expect row.size == 7 and row[5] == value and row[6] == (extra else "")
   }
+}
+
+test "the value's column has the number that the alarms saw" (pieces: List<Piece>) {
+  reading = pieces.map(piece => copy piece.text).join("")
+  record = Record { at: 0, channel: 0, run: 1, number: 1, reading: reading.bytes }
+  file = encode([record], ["oxygen"], Calendar { zero: Moment.epoch() }).utf8_lossy()
+  expect csv.rows(file, ',')[0][5].to_float() == protocol.value_of(reading)
 }
 
 test "a value that's padded with spaces is in the value's column" {
