@@ -39,7 +39,7 @@ A reader connects to the Unix socket `DIR/socket` and writes lines, or prints it
 | Line | Meaning |
 |-|-|
 | `reader CHANNEL [RUN]` | Begins a stream. Without a RUN name, the numbering starts afresh. With one that was used before it goes on, and records that are sent again are dropped |
-| `NUMBER VALUE [EXTRA]` | A record, with single spaces between its parts. Numbers count up by one, and may arrive out of order |
+| `NUMBER VALUE [EXTRA]` | A record, with spaces between its parts. Numbers count up by one, and may arrive out of order |
 | `end` | The reader is leaving on purpose. If its connection closes or has another `reader` line first, that's a fault |
 | `layer N` | The powder layer that's being printed from now on |
 | `trigger NOTE`, `status` | The operator's commands |

@@ -29,9 +29,12 @@ pub fn parse(line: [u8]) -> Request? {
   }
 }
 
+// Splits a reading, whose value may be padded to a width.
+pub fn value_and_extra(reading: [u8]) -> ([u8], [u8]?) { reading.trim_start().cut(' ') }
+
 // The number that thresholds are compared with. A sensor that's off its scale may report "inf".
 pub fn value_of(reading: [u8]) -> F64? {
-  text = try reading.trim_start().cut(' ').0.utf8()
+  text = try value_and_extra(reading).0.utf8()
   value = text.parse_float() catch e {
     match e {
       :too_large => if text.starts_with("-") { -F64.infinity() } else { F64.infinity() }

@@ -1,5 +1,6 @@
 // Records as the rows of a CSV file. Incidents and routine samples have the same columns.
 import time
+import ./protocol
 import ./records { Record, Time }
 
 pub const header = "time,channel,run,number,layer,value,extra\n"
@@ -28,7 +29,7 @@ pub fn encode(records: [Record], channel_names: [Text], calendar: Calendar) -> L
 
     csv.extend("{date},{channel_names[record.channel]},{record.run},{record.number},")
     if record.layer is some(layer) { csv.extend("{layer}") }
-    (value, extra) = record.reading.cut(' ')
+    (value, extra) = protocol.value_and_extra(record.reading)
     csv.push(',')
     add_field(edit csv, value)
     csv.push(',')

@@ -1,5 +1,4 @@
 import csv
-import ./protocol
 
 test "a row has the record's value and the rest of its line, quoted if need be" {
   plain = Record { at: 1500, channel: 0, run: 2, number: 7, reading: "20.5".bytes }
@@ -28,7 +27,7 @@ test "whatever the readings are, each is one row that reads back" (readings: Lis
   found = csv.rows(file, ',')
   expect found.size == texts.size
   for index, row in found {
-    (value, extra) = texts[index].cut(' ')
+    (value, extra) = texts[index].trim_start().cut(' ')
     expect row.size == 7 and row[5] == value and row[6] == (extra else "")
   }
 }
