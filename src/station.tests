@@ -249,3 +249,11 @@ test "a `reader` line without an `end` before it is a fault, and still begins it
   expect batch.records.map(record => (record.channel, record.run, record.number))
     == [(0, 1, 1), (channel, 2, 1), (channel, 2, 2)]
 }
+
+test "a trigger whose note isn't UTF-8 still makes an incident" {
+  var station = connected()
+  in_latin_1: [u8] = [0xfc]
+  expect station.receive(1, concat(["trigger ", in_latin_1, "berhitzt\n"])).text
+    == "ok incident 1\n"
+  expect station.batch().outline.triggers.values()[0].first.subject.ends_with("berhitzt")
+}
