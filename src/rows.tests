@@ -36,7 +36,7 @@ test "the value's column has the number that the alarms saw" (pieces: List<Piece
   reading = pieces.map(piece => copy piece.text).join("")
   record = Record { at: 0, channel: 0, run: 1, number: 1, reading: reading.bytes }
   file = encode([record], ["oxygen"], Calendar { zero: Moment.epoch() }).utf8_lossy()
-  expect csv.rows(file, ',')[0][5].to_float() == protocol.value_of(reading)
+  expect protocol.value_of(csv.rows(file, ',')[0][5]) == protocol.value_of(reading)
 }
 
 test "a value that's padded with spaces is in the value's column" {
