@@ -44,3 +44,7 @@ test "a line that's too long is skipped whole" {
   longest = "x".repeat(max_line_bytes)
   expect split_all([longest, "\n", longest, "x", "7 1\nb\n"]) == [longest, "too long", "b"]
 }
+
+test "whatever its note is, a trigger is a trigger" (note: List<u8>) {
+  expect parse(concat(["trigger ", note])) is some(:trigger(_))
+}
