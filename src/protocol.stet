@@ -9,7 +9,7 @@ pub type Request =
   | reader(channel: Str, run: Str?)
   | end
   | layer(Layer)
-  | trigger(note: Str)
+  | trigger(note: Text)
   | status
 
 // Returns none for a line that isn't a request.
@@ -17,13 +17,17 @@ pub fn parse(line: [u8]) -> Request? {
   (word, rest) = line.cut(' ')
   if word.parse_digits(10) is some(number) { return :record(try Number.of(number), rest else []) }
 
+  // A fault mustn't be missed because of how its note is written.
+  if line.words().first() == "trigger".bytes {
+    return :trigger(line.utf8_lossy().trim().trim_prefix("trigger").trim())
+  }
+
   text = try line.utf8()
   match text.words().list() {
     ["reader", channel] => :reader(channel, none)
     ["reader", channel, run] => :reader(channel, run)
     ["end"] => :end
     ["layer", layer] => :layer(try Layer.of(try layer.parse_digits(10)))
-    ["trigger", ..] => :trigger(text.trim().trim_prefix("trigger").trim())
     ["status"] => :status
     else => none
   }
