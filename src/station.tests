@@ -257,3 +257,18 @@ test "a trigger whose note isn't UTF-8 still makes an incident" {
     == "ok incident 1\n"
   expect station.batch().outline.triggers.values()[0].first.subject.ends_with("berhitzt")
 }
+
+const example_config: [u8] = embed "../printer.json"
+
+test "with the example config, a reader that hangs has its last record in the incident" {
+  example = json.decode<Config>(example_config.utf8_lossy())
+  for channel in example.channels {
+    limit = channel.silence_ms else continue
+    var station = Station.new(example, 1)
+    station.connect(1, "client")
+    _ = station.send(1, "reader {channel.name}\n1 5\n")
+    station.advance(limit + 100)
+    station.check_readers(limit + 100)
+    expect numbers(station.batch()) == [1]
+  }
+}
