@@ -4,6 +4,7 @@
 - **What are "routine samples"?** Both readings are built. In memory, they're the records that no trigger has frozen. On disk, they're an occasional record of each channel, saved between incidents.
 - **What happens when only fault captures are left to discard?** The oldest incident's records make way for the newest, and its summary stays. That's done only for the daemon's own `disk` budget. If something else fills the file system, no capture is discarded.
 - **Whose clock sets a window?** The daemon's, when a record arrives, since readers' clocks can't be compared. A reader that buffers for long should put its own time in the record.
+- **When does a silence begin?** Its trigger is when `silence_ms` runs out. If that's longer than `before_ms`, the incident has none of that reader's last records. Counting back from the last record would mean holding a longer stretch of every channel.
 - **Who knows the powder layer?** The printer's controller, which tells the daemon over the socket.
 - **Can a reader's numbering go wrong within a run?** It's trusted. If a wildly high number comes with a faulty value, no later record of that run counts as its recovery, and a second fault wouldn't trigger. If a counter wraps or starts over, its records are dropped as repeats. Such a reader has to begin a new run.
 

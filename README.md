@@ -30,7 +30,7 @@ printer.json is an example. Only `channels` is required.
 | `disk` | `"10G"` | For all the CSV files. Keep it below what the file system has free |
 | `sample_every_ms` | 10000 | How often each channel's newest record is saved between incidents |
 | A channel's `thresholds` | none | Each triggers when a reading reaches `trip`, and not again until one is back at `recover`. It's an upper limit if `recover` is below `trip`, and else a lower one |
-| A channel's `silence_ms` | 5000 | How long a connected reader may send no record. `null` is no limit |
+| A channel's `silence_ms` | 5000 | How long a connected reader may send no record. `null` is no limit. Keep it well below `before_ms`, since the lead-up counts back from when the limit ran out |
 
 ## Readers
 

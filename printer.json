@@ -5,7 +5,7 @@
   "memory": "256M",
   "disk": "10G",
   "channels": [
-    { "name": "oxygen", "thresholds": [{ "trip": 1000, "recover": 800 }] },
+    { "name": "oxygen", "thresholds": [{ "trip": 1000, "recover": 800 }], "silence_ms": 1000 },
     { "name": "gas_flow", "thresholds": [{ "trip": 1.5, "recover": 2 }], "silence_ms": 1000 },
     { "name": "door", "silence_ms": null }
   ]
