@@ -176,6 +176,33 @@ def bursts(load):
     assert peak <= memory_mb + SPARE_MB
 
 
+def steady(folder):
+    """Has many channels send a record each millisecond, for a lead-up that memory can't hold."""
+    names = [f"c{n}" for n in range(200)]
+    channels = [{"name": name, "silence_ms": None} for name in names]
+    with open(f"{folder}.json", "w") as file:
+        json.dump({"before_ms": 600_000, "memory": "1M", "channels": channels}, file)
+
+    command = [os.environ["PROGRAM"], "--dir", folder, "serve", "--config", f"{folder}.json"]
+    daemon = subprocess.Popen(command)
+    try:
+        readers = [connect(folder) for _ in names]
+        for name, reader in zip(names, readers):
+            reader.sendall(f"reader {name}\n".encode())
+        for number in range(5000):
+            for reader in readers:
+                reader.sendall(b"%d 20.5\n" % number)
+            time.sleep(0.001)
+        peak = peak_mb(daemon)
+    finally:
+        daemon.kill()
+
+    print(f"{folder}: peak {peak} MB, with 1 MB for records")
+    assert peak <= 24
+
+
+steady("steady")
+
 # These are the three ways that a record can leave memory.
 for load in ["expired", "displaced", "captured"]:
     bursts(load)
