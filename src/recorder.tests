@@ -113,3 +113,29 @@ test "a flood doesn't cost another channel its lead-up, or the fault its afterma
   for number in 100..102 { recorder.feed(0, number) }
   expect numbers(recorder.drain()) == [95, 96, 97, 98, 99, 100, 101, 1000]
 }
+
+type Runs = Int where 1 <= it <= 3
+type LeadUp = Int where 1 <= it <= 5000
+
+test "dropped records are accounted for in a thousand notes a run, however long the lead-up" (
+  before: LeadUp,
+  runs: Runs,
+) {
+  var recorder = Recorder.new(Limits { before, after: 1, memory_bytes: 0 }, 1, 1)
+  last = before + 100
+  for at in 0..=last {
+    recorder.advance(at)
+    for run in 0..runs { recorder.add(Record { at, channel: 0, run, number: at }) }
+  }
+
+  expect recorder.stretches[0].losses.size <= 1002 * runs
+
+  // The gap may begin a thousandth of the lead-up early.
+  _ = recorder.trigger(command)
+  arrivals = recorder.drain()[0].outline.runs.values()
+  expect arrivals.size == runs
+  for run in arrivals {
+    expect 100 - before / 1000 <= run.numbers.first <= 100 and run.numbers.last == last
+    expect run.count == last - run.numbers.first + 1
+  }
+}

@@ -6,7 +6,7 @@ import ./spans { Span }
 // still list them as a gap.
 pub data Loss { at: Time, run: RunId, numbers: Span, count: Int }
 
-pub type Stretch { pub readonly queue: Queue = Queue.new(), losses: Deque<Loss> = Deque() }
+pub type Stretch { pub readonly queue: Queue = Queue.new(), pub readonly losses: Deque<Loss> = Deque() }
 
 pub fn Stretch.new() -> Stretch { Stretch {} }
 
