@@ -29,7 +29,7 @@
 - Readers aren't slowed down to save memory. The channel that holds the most loses its oldest routine records first. Once captures fill the memory, new records become gaps.
 - An incident that outgrows the whole disk budget displaces all the earlier ones' records, keeps its own first rows, and lists the rest as gaps.
 - Summaries don't count toward the disk budget, and are never removed. Incidents are numbered on from the highest in the folder.
-- A run's gaps cover every number from its lowest to its highest that the incident lacks. After a late record, that can include some that arrived before the window.
+- A run's gaps cover every number from its lowest to its highest that the incident lacks. After a late record, that can include some that arrived before the window. If memory was short at the window's start, its gaps and its `received` can include records that were dropped up to a thousandth of `before_ms` earlier.
 - A run remembers its last 1,024 gaps. A record from before those might be a repeat, so it isn't kept, moves no alarm, and is listed as a gap. Of its named runs that have no reader, a channel remembers the 16 that were left last.
 - A summary lists 10,000 gaps for a run. Past that, its gaps also cover records that were saved, and `gaps_are_exact` is false.
 - At shutdown the daemon first reads what's waiting in its sockets, for at most 5 seconds.

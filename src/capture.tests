@@ -5,7 +5,7 @@ fn record(at: Time, channel: ChannelId, number: Number) -> Record {
 }
 
 test "batches merge the channels in order of time" {
-  var capture = Capture.new(1, Window { from: 0, until: 100 }, 2), stretch = Stretch.new()
+  var capture = Capture.new(1, Window { from: 0, until: 100 }, 2), stretch = Stretch.new(100)
   for at in [10, 30] { stretch.add(record(at, 1, at)) }
   capture.add_lead_up(1, edit stretch)
   for at in [20, 40] { capture.add(record(at, 0, at)) }

@@ -46,7 +46,11 @@ pub type Recorder {
   }
 
 pub fn Recorder.new(limits: Limits, channel_count: Size, first_id: Int) -> Recorder {
-  Recorder { limits, stretches: List.filled(channel_count, Stretch.new()), next_id: first_id }
+  Recorder {
+    limits,
+    stretches: List.filled(channel_count, Stretch.new(limits.before)),
+    next_id: first_id,
+  }
 }
 
 pub fn Recorder.routine_bytes(self) -> Int { @stretches.sum(each => each.queue.bytes) }

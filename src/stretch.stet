@@ -2,17 +2,28 @@
 import ./records { Queue, Record, RunId, Time }
 import ./spans { Span }
 
-// Stands in for records that arrived in one millisecond and weren't kept, so that an incident can
-// still list them as a gap.
+// Stands in for one run's records that arrived close together and weren't kept, so that an incident
+// can still list them as a gap. `at` is when the last of them arrived.
 pub data Loss { at: Time, run: RunId, numbers: Span, count: Int }
 
-pub type Stretch { pub readonly queue: Queue = Queue.new(), pub readonly losses: Deque<Loss> = Deque() }
+// Losses don't count toward the memory limit, so a run has only about this many in a lead-up.
+const slots_per_lead_up = 1000
 
-pub fn Stretch.new() -> Stretch { Stretch {} }
+type SlotLength = Int where it >= 1
+
+pub type Stretch {
+  pub readonly queue: Queue = Queue.new(),
+  pub readonly losses: Deque<Loss> = Deque(),
+  slot_ms: SlotLength,  // Records share a Loss if they arrived in the same slot of time.
+}
+
+pub fn Stretch.new(lead_up_ms: Size) -> Stretch {
+  Stretch { slot_ms: max(lead_up_ms.ceil_div(slots_per_lead_up), 1) }
+}
 
 pub spec fn stands_in_for(losses: [Loss], record: Record) -> Bool {
   any loss in losses {
-    loss.at == record.at and loss.run == record.run and record.is_within(loss.numbers)
+    loss.at >= record.at and loss.run == record.run and record.is_within(loss.numbers)
   }
 }
 
@@ -37,12 +48,25 @@ pub fn Stretch.add_loss(edit self, record: Record) {
     }
   }
 
-  if edit @losses.last() is some(loss) and loss.at == record.at and loss.run == record.run {
+  if @find_loss_for(record) is some(index) {
+    edit loss = @losses[index]
+    loss.at = max(loss.at, record.at)
     loss.numbers = loss.numbers.hull(record.numbers())
     loss.count += 1
   } else {
     @losses.push_back(Loss { at: record.at, run: record.run, numbers: record.numbers(), count: 1 })
   }
+}
+
+fn Stretch.find_loss_for(self, record: Record) -> Size? {
+  claim if result is some(index) { index < @losses.size and @losses[index].run == record.run }
+
+  for index in reverse 0..@losses.size {
+    if @losses[index].at / @slot_ms != record.at / @slot_ms { break }
+    if @losses[index].run == record.run { return index }
+  }
+
+  none
 }
 
 // Gives up the oldest record to free its memory.

@@ -3,7 +3,7 @@ import ./spans { Number }
 fn record(at: Time, number: Number) -> Record { Record { at, channel: 0, run: 1, number } }
 
 test "a freeze takes what arrived from its start on, and leaves nothing" {
-  var stretch = Stretch.new()
+  var stretch = Stretch.new(100)
   for number in 0..10 { stretch.add(record(number * 10, number)) }
   (queue, losses) = stretch.freeze(70)
   expect queue.records.map(each => each.number) == [7, 8, 9] and losses.is_empty()
@@ -11,7 +11,7 @@ test "a freeze takes what arrived from its start on, and leaves nothing" {
 }
 
 test "discarded records leave their numbers behind" {
-  var stretch = Stretch.new()
+  var stretch = Stretch.new(100)
   for (at, number) in [(1, 0), (5, 1), (5, 2), (6, 3)] { stretch.add(record(at, number)) }
   for _ in 0..3 { stretch.discard_oldest() }
   (queue, losses) = stretch.freeze(5)
@@ -21,7 +21,7 @@ test "discarded records leave their numbers behind" {
 }
 
 test "an old loss behind a newer one stays out of the lead-up" {
-  var stretch = Stretch.new()
+  var stretch = Stretch.new(100)
   stretch.add(record(1, 50))
   stretch.add_loss(record(9, 3))
   stretch.discard_oldest()
