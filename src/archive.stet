@@ -117,6 +117,11 @@ pub fn Archive.add_records(edit self, incident: Stored, csv: [u8]) -> Size? {
   claim before Folder.remove(_, kind, id) { kind is :routine or id != incident.id }
   claim never uses Folder.remove except [Archive.make_room, despite_full_disk]
 
+  // It sets aside only a file that was found to be short.
+  claim before Folder.set_aside(_, moved) {
+    moved == incident.id and Folder.write_records returned false
+  }
+
   // The bytes that it reports are durable, and come just after the earlier ones.
   claim if succeeds and result is some(size) and size > 0 {
     size <= csv.size
@@ -174,6 +179,9 @@ pub fn Archive.recover(self, id: Int) {
         found is some(was) and was.state is :recording and size == was.file_bytes
       }
   }
+
+  // It sets aside only a file that was found to be short.
+  claim before Folder.set_aside(_, moved) { moved == id and Folder.write_records returned false }
 
   // It removes only records that were already given up.
   claim before Folder.remove(_, kind, removed) {

@@ -10,7 +10,7 @@ import ./daemon
 import ./folder { Folder }
 import ./records { Layer }
 
-// Saved files are only removed or cut by these functions, whose own claims say when.
+// Saved files are only removed, cut or moved by these functions, whose own claims say when.
 claim never uses Folder.remove except [
   Archive.add_records,
   Archive.add_samples,
@@ -19,6 +19,7 @@ claim never uses Folder.remove except [
 ]
 
 claim never uses Folder.write_records except [Archive.add_records, Archive.recover]
+claim never uses Folder.set_aside except [Archive.add_records, Archive.recover]
 claim never uses io.remove except [Folder.remove, Folder.prepare]
 
 // Saves the sensor records from the moments before and after a fault.
