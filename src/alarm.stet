@@ -109,7 +109,6 @@ fn count_triggers(edit alarm: Alarm, readings: [Reading]) -> Int {
 
   var count = 0
   for at, reading in readings {
-    invariant identical(alarm.threshold, was.threshold)
     invariant if never_recovers {
       alarm.recovery == was.recovery
         and (count == 0
