@@ -1,6 +1,7 @@
 // These tests run the real main on a simulated machine. The scripts in test/ use a real one.
 import json
 import net
+import sim
 import tasks
 import time
 import unix
@@ -301,6 +302,9 @@ test "records that are removed while their incident is open become a gap" {
 test "readers and an operator that act at once share one incident" {
   with_config("", () => {
     _ = start_daemon()
+
+    // The simulator may otherwise hold up a reader for seconds, until the window has ended.
+    sim.set_max_delay(50ms)
     simulate(only: [], () => {
       _ = tasks.map(["feed oxygen", "feed laser", "trigger smoke"], arguments => {
         command(arguments, "1 20\n2 101\n3 20\nend\n")
