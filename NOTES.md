@@ -6,7 +6,12 @@
 - **Whose clock sets a window?** The daemon's, when a record arrives, since readers' clocks can't be compared. A reader that buffers for long should put its own time in the record.
 - **When does a silence begin?** Its trigger is when `silence_ms` runs out. If that's longer than `before_ms`, the incident has none of that reader's last records. Counting back from the last record would mean holding a longer stretch of every channel.
 - **Who knows the powder layer?** The printer's controller, which tells the daemon over the socket.
-- **Can a reader's numbering go wrong within a run?** It's trusted. If a wildly high number comes with a faulty value, no later record of that run counts as its recovery, and a second fault wouldn't trigger. If a counter wraps or starts over, its records are dropped as repeats. Such a reader has to begin a new run.
+- **Can a reader's numbering go wrong within a run?** It's trusted, so such a reader has to begin a new run. If a counter wraps, or a reader starts over under its old run name, its records are dropped as repeats: they trip no alarm, and the reader doesn't count as silent. Only `status` shows it. Counting repeats as silence would make that a fault, and a long re-send too. Also, if a wildly high number comes with a faulty value, nothing later in that run counts as its recovery.
+- **Should an incident have a longest length?** It has none. A reader that keeps dying every few seconds holds one open, which in time displaces every earlier incident's records and then has no room for later faults' own. A limit would split overlapping triggers.
+- **May a new capture wait on an old incident?** If the oldest incident has to make room, and its summary can't be read or replaced, every new capture waits in memory until someone mends that. `status` and the log say so. Skipping it would cost a newer incident's records whenever the disk has a passing fault.
+- **Do a channel's readers measure the same thing?** They're taken to, and share its alarms. If one reads healthy while another reads faulty, each faulty reading triggers again.
+- **Should a reader that never connects be a fault?** It isn't, since the daemon can't tell that a print is on. That includes one that doesn't come back after the daemon restarts.
+- **How many named runs can a channel have?** It remembers 16 that have no reader. If more drop together and then send records again, those can be saved twice, under different run numbers.
 
 ## Rules that must always hold
 1. An incident holds every received record in its window exactly once, or lists the gap.
@@ -25,10 +30,12 @@
 - A channel that isn't in the config is refused. A channel may have several readers, which share its alarms.
 - A value that isn't a number is kept, but moves no alarm. `inf`, and a number too large for a float, are beyond every threshold on their side.
 - Alarms go by a run's numbers, and not by arrival. A healthy reading resets an alarm if its number is above the fault's, or if it's from another run and came in order. Late faults from before the newest recovery trigger once between them.
-- A line can be 64 KB long, and needs its newline. One that's too long or makes no sense is skipped and counted. Record numbers go up to 2^62, and there can be 1,000 connections.
+- A line can be 64 KB long, and needs its newline. One that's too long or makes no sense is skipped and counted. It moves no alarm, and is only a gap if a later record of its run is in the window. Record numbers go up to 2^62, and there can be 1,000 connections.
 - Readers aren't slowed down to save memory. The channel that holds the most loses its oldest routine records first. Once captures fill the memory, new records become gaps.
 - An incident that outgrows the whole disk budget displaces all the earlier ones' records, keeps its own first rows, and lists the rest as gaps.
 - Summaries don't count toward the disk budget, and are never removed. Incidents are numbered on from the highest in the folder.
+- A `discarded` incident's CSV is removed at each start, so restore a copy somewhere else.
+- The folder may be on another disk, but `incidents` and `routine` can't be links that leave it.
 - A run's gaps cover every number from its lowest to its highest that the incident lacks. After a late record, that can include some that arrived before the window. If memory was short at the window's start, its gaps and its `received` can include records that were dropped up to a thousandth of `before_ms` earlier.
 - A run remembers its last 1,024 gaps. A record from before those might be a repeat, so it isn't kept, moves no alarm, and is listed as a gap. Of its named runs that have no reader, a channel remembers the 16 that were left last.
 - A summary lists 10,000 gaps for a run. Past that, its gaps also cover records that were saved, and `gaps_are_exact` is false.

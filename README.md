@@ -26,7 +26,7 @@ printer.json is an example. Only `channels` is required.
 | Setting | Default | Meaning |
 |-|-|-|
 | `before_ms`, `after_ms` | 10000, 5000 | The lead-up and the aftermath of each trigger |
-| `memory` | `"256M"` | For records, each counted as 160 bytes plus its text. Lead-ups may use three quarters, which is about 1.2 million short records by default |
+| `memory` | `"256M"` | For records, each counted as 160 bytes plus its text. Lead-ups may use three quarters, which is about 1.2 million short records by default. The whole process takes more, and peaked at 350 MB with the default full |
 | `disk` | `"10G"` | For all the CSV files. Keep it below what the file system has free |
 | `sample_every_ms` | 10000 | How often each channel's newest record is saved between incidents |
 | A channel's `thresholds` | none | Each triggers when a reading reaches `trip`, and not again until one is back at `recover`. It's an upper limit if `recover` is below `trip`, and else a lower one |
@@ -48,7 +48,7 @@ Each line but a record is answered with `ok …` or `error …`, which a reader 
 
 ## What's saved
 
-- `incidents/000001.csv` has the columns `time,channel,run,number,layer,value,extra`, in order of arrival. It's written while the incident goes on.
+- `incidents/000001.csv` has the columns `time,channel,run,number,layer,value,extra`, in order of arrival to the millisecond. It's written while the incident goes on.
 - `incidents/000001.json` has the window, the layer and the triggers. For each run it has the `gaps`, and how many records were `received` and `saved`, which differ if the daemon had to drop some. Its `state` is `recording`, `complete`, `interrupted` if the daemon stopped first (see `recorded_until`), or `discarded` if its records made way for a newer incident's, or its CSV was missing or short after a crash. Leave both files in place while it's `recording`.
 - `incidents/000001-cut-1.csv` is what was left of a CSV that something else cut short while it was `recording`. The summary lists its records as gaps. It doesn't count toward `disk`, and is never removed.
 - `routine/*.csv` has the routine samples, in the same columns.
@@ -64,11 +64,11 @@ The rules are numbered as in NOTES.md. What's proved holds for every input, but 
 - Checked as the daemon runs: it stops if it has written a record twice. That check ends for a run once it has 10,000 gaps.
 
 **2. A hovering reading triggers once.**
-- Proved: a new record triggers once for each armed alarm whose threshold it reaches, and trips it. A record resets an alarm only if it's back at `recover` and is newer than the fault. So readings that never recover trigger at most once.
-- Only tested: reading the value from the line, and that readers who come and go leave the alarms alone.
+- Proved: readings that never recover trigger at most once, in whatever order they arrive. A new record triggers once for each armed alarm whose threshold it reaches. Only a reading that's back at `recover` arms an alarm again.
+- Only tested: that a crossing after a recovery triggers when records come out of order, reading the value from the line, and that readers who come and go leave the alarms alone.
 
 **3. Routine samples are discarded first.**
-- Proved, in memory: a new record in a window is kept unless captures have filled the memory. No routine record is in memory then, and none ever displaces a captured one. The byte counts match the records held.
+- Proved, in memory: a new record in a window is kept unless captures have filled the memory. No routine record counts against the memory then, and none ever displaces a captured one. The byte counts match the records held.
 - Proved, on disk: routine samples and summaries never displace an incident, and an incident never discards its own rows. It discards another's only after every routine file that it listed. The plan takes no further incident once it has the bytes that were asked for.
 - Only tested: listing the files, working out how many bytes to ask for, and staying within `memory` and `disk`.
 
@@ -80,9 +80,9 @@ The rules are numbered as in NOTES.md. What's proved holds for every input, but 
 - Only tested: noticing closed connections and signals, keeping track of when a reader was last heard, and each trigger's cause, times and count.
 
 **6. After a crash, no incident claims a record that it doesn't have.**
-- Proved: an incident's summary is saved before its first row, and bytes are noted as saved only after they're written and synced. An incident's records are discarded for space only after its summary says so, unless that's missing or damaged. Recovery cuts a file only to the length that its summary gives.
-- Only tested: that those steps add up to the rule.
+- Proved: an incident's summary is saved before its first row, and bytes are noted as saved only after they're written and synced. An incident's records are discarded for space only after its summary says so, unless that's missing or damaged. Recovery cuts a file only to the length that its summary gives, and removes one only if its summary already says `discarded`.
+- Only tested: that those steps add up to the rule, how much a crash loses, and that a file which was cut short is kept.
 
-The tests in src/end_to_end.tests send generated lines to the real daemon's socket on a simulated machine, and compare the saved rows and summaries with a plain model's. They do that with room to spare, with little memory, with little disk, and after kills, power cuts and disk errors. Silences aren't in the model, and have tests of their own, as does a hung disk. The scripts in test/ use real sockets and signals, and check every record of a flood of two million.
+The tests in src/end_to_end.tests send generated lines to the real daemon's socket on a simulated machine, and compare the saved rows and summaries with a plain model's. They do that with room to spare, with little memory, with little disk, and after kills, power cuts and disk errors. Silences aren't in the model, and have tests of their own, as does a hung disk. The scripts in test/ use real sockets and signals, check every record of a flood of two million, and measure the daemon's memory.
 
 On a four-core machine, it saved an aftermath of two million records a second from eight readers without losing one, in 200 MB of memory.
