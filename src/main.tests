@@ -564,3 +564,98 @@ test "a channel that seldom reports is sampled, even if the lead-up is shorter t
     expect numbers_in("routine/000001", "laser") == [0, 1, 2]
   })
 }
+
+const probes = `
+  "channels": [
+    {"name": "oxygen", "thresholds": [{"trip": 1000, "recover": 800}], "silence_ms": null},
+    {"name": "pd1", "silence_ms": null},
+    {"name": "door", "silence_ms": null}
+  ]
+  `
+
+const half_second_windows = `"before_ms": 500, "after_ms": 500, `
+
+// Runs a scene beside a daemon whose channels have no silence limit.
+fn with_probes(members: Str, scene: fn(HostProcess)) {
+  config = "\{{members}{probes}}"
+  scenarios.run(main, autostart: false, files: [("printer.json", config)], () => {
+    scene(start_daemon())
+  })
+}
+
+// Each incident's triggers, as in "above x1, operator x2".
+fn all_causes() -> List<Text> {
+  count = files_in("incidents").count(name => name.ends_with(".json"))
+  List.filled_by(count, at => {
+    summary_of(at + 1).triggers.map(each => "{each.cause} x{each.count}").join(", ")
+  })
+}
+
+fn records(from: Int, to: Int, value: Str) -> Text {
+  List.filled_by(to - from, at => "{from + at} {value}\n").join("")
+}
+
+// Sends these numbers, one every 10 ms.
+fn count_up(reader: net.Conn, from: Int, to: Int, value: Str) {
+  for number in from..to {
+    reader.add("{number} {value}\n")
+    wait(10ms)
+  }
+}
+
+fn answer_to(connection: net.Conn) -> Text { (connection.next() else []).utf8_lossy() }
+
+test "a fault after a counter has wrapped makes an incident" {
+  set_time_limit(120s)
+  with_probes(half_second_windows, _ => {
+    reader = connect("reader oxygen\n{records(0, 65_536, "400")}")
+    wrapped_at = Clock.now()
+    count_up(reader, 0, 400, "400")
+    count_up(reader, 400, 600, "5000")
+    reader.add("end\n")
+    wait(2s)
+    expect all_causes() == ["reader_renumbered x1", "above x1"]
+    renumbering = summary_of(1).triggers[0]
+    expect renumbering.subject == "oxygen" and 1990ms < renumbering.at - wrapped_at < 2100ms
+    [run] = summary_of(2).runs else panic("it should have one run")
+    expect run.run == 2 and 99 <= run.saved <= 101 and run.gaps == []
+  })
+}
+
+test "so does a fault after one whose number was garbled" {
+  with_probes(half_second_windows, _ => {
+    reader = connect("reader oxygen\n1 400\n2 400\n30000003 5000\n")
+    count_up(reader, 4, 404, "400")
+    count_up(reader, 404, 604, "5000")
+    reader.add("end\n")
+    wait(2s)
+    expect all_causes() == ["above x1", "reader_renumbered x1", "above x1"]
+  })
+}
+
+test "a quick re-send isn't a renumbering" {
+  with_probes(half_second_windows, _ => {
+    _first = connect("reader oxygen job\n{records(1, 1001, "400")}end\n")
+    wait(100ms)
+    _second = connect("reader oxygen job\n{records(1, 1011, "400")}end\n")
+    wait(100ms)
+    _ = command("trigger smoke")
+    wait(3s)
+    expect all_causes() == ["operator x1"] and summary_of(1).runs.map(run => run.run) == [1]
+    expect numbers_in("incidents/000001", "oxygen") == List.filled_by(1010, at => at + 1)
+  })
+}
+
+test "a reader that starts over under its old run name gets a new run, which takes the name" {
+  with_probes(half_second_windows, _ => {
+    _first = connect("reader oxygen job\n{records(0, 1000, "400")}end\n")
+    wait(100ms)
+    second = connect("reader oxygen job\n")
+    expect answer_to(second) == "ok run 1\n"
+    count_up(second, 0, 300, "400")
+    second.add("end\n")
+    wait(2s)
+    expect all_causes() == ["reader_renumbered x1"]
+    expect answer_to(connect("reader oxygen job\n")) == "ok run 2\n"
+  })
+}
