@@ -272,3 +272,39 @@ test "with the example config, a reader that hangs has its last record in the in
     expect numbers(station.batch()) == [1]
   }
 }
+
+// Takes all that's waiting to be saved, once any incident has ended, and counts its triggers.
+fn Station.count_ended(edit self, cause: Cause) -> Int {
+  @advance(@recorder.now + 60_000)
+  var count = 0
+  while @take_batch(1 << 30) is some(batch) {
+    count += batch.outline.triggers.values().sum(alike => {
+      if alike.first.cause == cause { alike.count } else { 0 }
+    })
+  }
+
+  count
+}
+
+type Cycle = List<Number> where it.size > 0
+
+// The reader goes round and round these numbers, and may add one to them at each record.
+test "whatever a reader's numbers, a fault that lasts over two seconds triggers" (
+  cycle: Cycle,
+  counts_up: Bool,
+) {
+  var station = connected(), sent = 0
+  _ = station.send(1, "reader oxygen job\n")
+  for _ in 0..3 {
+    for level in [Level.healthy, :faulty] {
+      for _ in 0..22 {
+        number = cycle[sent % cycle.size] / 2 + if counts_up { sent } else { 0 }
+        _ = station.send(1, "{number} {level.value}\n")
+        station.advance(station.recorder.now + 100)
+        sent += 1
+      }
+    }
+
+    expect station.count_ended(:above) >= 1
+  }
+}
