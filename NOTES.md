@@ -6,7 +6,6 @@
 - **Whose clock sets a window?** The daemon's, when a record arrives, since readers' clocks can't be compared. A reader that buffers for long should put its own time in the record.
 - **When does a silence begin?** Its trigger is when `silence_ms` runs out. If that's longer than `before_ms`, the incident has none of that reader's last records. Counting back from the last record would mean holding a longer stretch of every channel.
 - **Who knows the powder layer?** The printer's controller, which tells the daemon over the socket.
-- **Can a reader's numbering go wrong within a run?** It's trusted, so such a reader has to begin a new run. If a counter wraps, or a reader starts over under its old run name, its records are dropped as repeats: they trip no alarm, and the reader doesn't count as silent. Only `status` shows it. Counting repeats as silence would make that a fault, and a long re-send too. Also, if a wildly high number comes with a faulty value, nothing later in that run counts as its recovery.
 - **Should an incident have a longest length?** It has none. A reader that keeps dying every few seconds holds one open, which in time displaces every earlier incident's records and then has no room for later faults' own. A limit would split overlapping triggers.
 - **May a new capture wait on an old incident?** If the oldest incident has to make room, and its summary can't be read or replaced, every new capture waits in memory until someone mends that. `status` and the log say so. Skipping it would cost a newer incident's records whenever the disk has a passing fault.
 - **Do a channel's readers measure the same thing?** They're taken to, and share its alarms. If one reads healthy while another reads faulty, each faulty reading triggers again.
@@ -20,6 +19,7 @@
 4. Overlapping triggers become one incident, which covers the lead-up and the aftermath of each.
 5. No fault goes unnoticed: a threshold crossing, a vanished reader and an operator's command each make an incident, with the layer being printed.
 6. After a crash or a power cut, no incident claims a record that it doesn't have.
+7. A reader that keeps sending records never leaves its channel blind for long: its numbering moves on, or it gets a new run.
 
 ## Other rules that a user would notice
 - Triggers overlap if their windows do. So an incident stays `recording` for `before_ms` after its window ends, and has no limit on its length.
@@ -30,6 +30,7 @@
 - A channel that isn't in the config is refused. A channel may have several readers, which share its alarms.
 - A value that isn't a number is kept, but moves no alarm. `inf`, and a number too large for a float, are beyond every threshold on their side.
 - Alarms go by a run's numbers, and not by arrival. A healthy reading resets an alarm if its number is above the fault's, or if it's from another run and came in order. Late faults from before the newest recovery trigger once between them.
+- The 2 seconds of a renumbering start afresh at each `reader` line. Late records count toward them, as repeats do. Any other reader of the old run stays in it, and that run no longer has a name.
 - A line can be 64 KB long, and needs its newline. One that's too long or makes no sense is skipped and counted. It moves no alarm, and is only a gap if a later record of its run is in the window. Record numbers go up to 2^62, and there can be 1,000 connections.
 - Readers aren't slowed down to save memory. The channel that holds the most loses its oldest routine records first. Once captures fill the memory, new records become gaps.
 - An incident that outgrows the whole disk budget displaces all the earlier ones' records, keeps its own first rows, and lists the rest as gaps.

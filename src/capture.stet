@@ -6,7 +6,7 @@ import ./stretch { Stretch, stands_in_for }
 // The times from `from` up to `until`, but not `until` itself.
 pub data Window { from: Int, until: Int }
 
-pub type Cause = above | below | reader_gone | reader_silent | operator
+pub type Cause = above | below | reader_gone | reader_silent | reader_renumbered | operator
 
 // `subject` is the channel's name, or the operator's note.
 pub data Trigger { cause: Cause, subject: Text, detail: Text = "", layer: Layer? = none }

@@ -60,6 +60,17 @@ pub fn Channel.leave(edit self, id: RunId) {
   }
 }
 
+// Moves one of a run's readers to a new run, which gets the id `unused` and takes over any name.
+pub fn Channel.renumber(edit self, id: RunId, unused: RunId) {
+  claim every number: Number { @numbering(unused).is_awaited(number) }
+
+  name = @runs[@position_of(id)].name.take()
+  @leave(id)
+  @runs.push(Run { id: unused, name, reader_count: 1 })
+}
+
+pub fn Channel.highest(self, id: RunId) -> Int { @runs[@position_of(id)].numbering.highest() }
+
 pub spec fn Channel.numbering(self, id: RunId) -> Numbering {
   if @runs.find_last_where(run => run.id == id) is some(at) {
     @runs[at].numbering

@@ -52,6 +52,7 @@ type Step =
   | layer(u8)
   | trigger(Note)
   | pause(Ticks)
+  | lull  // a second, so that two of them are enough for a renumbering
 
 // Each step takes a tick. Windows are whole ticks long, so that steps often fall on their edges.
 const tick = 5ms
@@ -59,7 +60,7 @@ const tick = 5ms
 // What each record has after its value.
 const extra = `a,b "c"`
 
-type Stream { connection: net.Conn, run: Int }
+type Stream { connection: net.Conn, id: Int }
 
 // Takes each step with both the daemon and the model.
 type Printer {
@@ -73,7 +74,7 @@ fn connect() -> net.Conn { main_host().run_function(() => net.connect_at("box/so
 fn Printer.join(edit self, reader: Reader) {
   connection = connect()
   connection.add("reader {reader.channel} {reader.run_name else ""}\n")
-  @streams[reader] = Stream { connection, run: @model.join(reader.channel, reader.run_name) }
+  @streams[reader] = Stream { connection, id: @model.join(reader.channel, reader.run_name) }
 }
 
 fn Printer.take_step(edit self, step: Step) {
@@ -81,10 +82,10 @@ fn Printer.take_step(edit self, step: Step) {
   match step {
     :record(reader, jump, level) => {
       if not @streams.has(reader) { @join(reader) }
-      run = @streams[reader].run
-      number = (@model.highest(run) else 10) + jump.size
+      id = @streams[reader].id
+      number = max((@model.highest(id) else 10) + jump.size, 0)
       @streams[reader].connection.add("{number} {level.value} {extra}\n")
-      @model.receive(now, run, number, level.value)
+      @model.receive(now, id, number, level.value)
     }
     :end(reader) => if @streams.swap_remove(reader) is some(gone) { gone.connection.add("end\n") }
     :vanish(reader) => if @streams.swap_remove(reader) is some(gone) {
@@ -100,6 +101,7 @@ fn Printer.take_step(edit self, step: Step) {
       @model.fault(now, :operator, note.name)
     }
     :pause(ticks) => wait(tick * (ticks - 1))
+    :lull => wait(1s - tick)
   }
 
   wait(tick)
@@ -246,6 +248,7 @@ fn long_print(seed: u32) -> List<Step> {
       2 => :trigger(Note.all[rng.below(Note.all.size)])
       3..=5 => :layer(u8(rng.below(256)))
       6..=9 => :pause(1 + rng.below(25))
+      10 | 11 => :lull
       else =>
         :record(reader, Jump.all[rng.below(Jump.all.size)], Level.all[rng.below(Level.all.size)])
     }

@@ -28,9 +28,13 @@ pub data Fault { at: Moment, cause: Cause, subject: Text, layer: Int? }
 
 pub data Incident { from: Moment, until: Moment, faults: List<Fault>, records: List<Received> }
 
+// From a `reader` line on. `sent` has each record's time, and its run's highest number before it.
+type Stream { run: Int, sent: List<(Moment, Int?)> = [] }
+
 pub type Model {
   pub layer: Int? = none,
   runs: List<(Text, Text?)> = [],  // each one's channel and name
+  streams: List<Stream> = [],
   records: List<Received> = [],
   faults: List<Fault> = [],
 }
@@ -38,13 +42,22 @@ pub type Model {
 pub fn Model.new() -> Model { Model {} }
 
 // Returns the run that a new reader is in.
-pub fn Model.join(edit self, channel: Text, name: Text?) -> Int {
+fn Model.run_for(edit self, channel: Text, name: Text?) -> Int {
   if name is not none and @runs.find((channel, name)) is some(at) { return at + 1 }
   @runs.push((channel, name))
   @runs.size
 }
 
-pub fn Model.highest(self, run: Int) -> Int? {
+// Returns the number of a new reader's stream.
+pub fn Model.join(edit self, channel: Text, name: Text?) -> Int {
+  run = @run_for(channel, name)
+  @streams.push(Stream { run })
+  @streams.size - 1
+}
+
+// The highest number in a stream's run.
+pub fn Model.highest(self, stream: Int) -> Int? {
+  run = @streams[stream].run
   @records.filter(record => record.run == run).map(record => record.number).max()
 }
 
@@ -82,10 +95,25 @@ fn Model.has_crossed(self, is_faulty: fn(Int) -> Bool, is_healthy: fn(Int) -> Bo
   has_crossed
 }
 
-pub fn Model.receive(edit self, at: Moment, run: Int, number: Int, value: Str) {
+// Whether the stream has sent records for over 2 seconds, up to this one, with no new highest.
+fn Model.has_renumbered(self, at: Moment, stream: Int, number: Int) -> Bool {
+  highest = @highest(stream) else return false
+  number <= highest
+    and @streams[stream].sent.any(((then, was)) => was == highest and at - then > 2s)
+}
+
+pub fn Model.receive(edit self, at: Moment, stream: Int, number: Int, value: Str) {
+  (channel, name) = copy @runs[@streams[stream].run - 1]
+  if @has_renumbered(at, stream, number) {
+    @runs[@streams[stream].run - 1].1 = none
+    @streams[stream] = Stream { run: @run_for(channel, name) }
+    @fault(at, :reader_renumbered, channel)
+  }
+
+  @streams[stream].sent.push((at, @highest(stream)))
+  run = @streams[stream].run
   if @records.any(record => record.run == run and record.number == number) { return }
-  channel = @runs[run - 1].0
-  highest = @highest(run) else number
+  highest = @highest(stream) else number
   @records.push(Received {
     at,
     channel,

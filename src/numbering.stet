@@ -26,7 +26,7 @@ pub spec fn Numbering.has_seen(self, number: Int) -> Bool {
 }
 
 // The highest number that has come, or -1 if none has.
-pub spec fn Numbering.highest(self) -> Int {
+pub fn Numbering.highest(self) -> Int {
   if @seen.spans.last() is some(top) { top.last } else { -1 }
 }
 

@@ -14,7 +14,19 @@ pub type ClientId = Int
 
 type Client { peer: Text, lines: Lines = Lines.new(), reader: Reader? = none }
 
-type Reader { channel: ChannelId, run: RunId, heard_at: Time, is_silent: Bool = false }
+type Reader {
+  channel: ChannelId,
+  run: RunId,
+  heard_at: Time,
+  is_silent: Bool = false,
+  stall: Stall? = none,
+}
+
+// A reader has sent records from the time `since`, while its run's highest number was `highest`.
+type Stall { highest: Int, since: Time, repeats: Int = 0 }
+
+// Numbers alone can't tell a re-send from a fresh start, so a longer stall counts as the latter.
+const max_stall_ms = 2000
 
 // What to send back to a client, and whether to hang up afterward.
 pub data Answer { text: Text = "", hangs_up: Bool = false }
@@ -139,9 +151,9 @@ pub fn Station.check_readers(edit self, read_until: Time) {
   for (reader, peer) in quiet { @report_vanished(:reader_silent, reader, peer) }
 }
 
-fn Station.report_vanished(edit self, cause: Cause, reader: Reader, peer: Str) {
+fn Station.report_vanished(edit self, cause: Cause, reader: Reader, about: Str) {
   subject = @channels[reader.channel].settings.name
-  _ = @trigger(Trigger { cause, subject, detail: "run {reader.run}, {peer}" })
+  _ = @trigger(Trigger { cause, subject, detail: "run {reader.run}, {about}" })
 }
 
 pub fn Station.receive(edit self, id: ClientId, bytes: [u8]) -> Answer {
@@ -209,6 +221,7 @@ fn Station.handle(
   match request {
     some(:record(number, reading)) => {
       edit reader = role else return answer.refuse("a record has to come after `reader CHANNEL`")
+      @check_numbering(edit reader, number, peer)
       @add_record(edit reader, number, reading)
     }
     some(:reader(name, run_name)) => {
@@ -241,6 +254,41 @@ fn Station.handle(
   }
 }
 
+// Gives a reader a new run, if the record that it has just sent shows that it has renumbered.
+fn Station.check_numbering(edit self, edit reader: Reader, number: Number, peer: Str) {
+  spec top = (old @channels[old reader.channel]).numbering(old reader.run).highest()
+  spec since = if old reader.stall is some(was) and was.highest == top {
+    was.since
+  } else {
+    old @recorder.now
+  }
+
+  spec has_renumbered = number <= top and old @recorder.now - since > 2000
+  claim Station.report_vanished.calls.size == Int(has_renumbered)
+  claim reader.channel == old reader.channel
+
+  // The record moves the numbering on, or it's new in a new run, or the 2 seconds go on counting.
+  claim if has_renumbered {
+    reader.run == old @next_run
+      and @channels[reader.channel].numbering(reader.run).is_awaited(number)
+  } else {
+    reader.run == old reader.run
+      and (number > top or (reader.stall?.highest == top and reader.stall?.since == since))
+  }
+
+  highest = @channels[reader.channel].highest(reader.run)
+  if number > highest { return }
+  now = @recorder.now
+  if reader.stall?.highest != highest { reader.stall = Stall { highest, since: now } }
+  stall = reader.stall else panic("it was just set")
+  if now - stall.since <= max_stall_ms { return }
+
+  @report_vanished(:reader_renumbered, reader, "{stall.repeats} dropped as repeats, {peer}")
+  @channels[reader.channel].renumber(reader.run, @next_run)
+  reader = Reader { ..reader, run: @next_run, stall: none }
+  @next_run += 1
+}
+
 fn Station.add_record(edit self, edit reader: Reader, number: Number, reading: [u8]) {
   spec was = old @channels[old reader.channel]
   spec numbering = was.numbering(old reader.run)
@@ -262,6 +310,10 @@ fn Station.add_record(edit self, edit reader: Reader, number: Number, reading: [
       and record.skipped == numbering.skipped_by(number)
   }
 
+  // No record interrupts the timing of a stall.
+  claim reader.stall?.highest == old reader.stall?.highest
+  claim reader.stall?.since == old reader.stall?.since
+
   // Only a new number can be kept, and it's never new again.
   claim Recorder.add.calls.size == Int(is_new)
   claim not @channels[old reader.channel].numbering(old reader.run).is_awaited(number)
@@ -279,11 +331,14 @@ fn Station.add_record(edit self, edit reader: Reader, number: Number, reading: [
 
   Reader { channel, run, .. } = reader
   at = @recorder.now
-  reader = Reader { channel, run, heard_at: at }
+  reader = Reader { ..reader, heard_at: at, is_silent: false }
 
   arrival = @channels[channel].receive(run, number)
   skipped = match arrival {
-    :repeat => return
+    :repeat => {
+      if edit reader.stall is some(stall) { stall.repeats += 1 }
+      return
+    }
     :newest(count) => count
     :late | :too_old => 0
   }

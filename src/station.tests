@@ -1,15 +1,18 @@
 import ./spans { Span }
 
 const settings = `
-  {"before_ms": 1000, "after_ms": 500, "channels": [
+  {"channels": [
     {"name": "oxygen", "thresholds": [{"trip": 100, "recover": 90}], "silence_ms": 200},
     {"name": "door", "silence_ms": null}
   ]}
   `
 
 // A station that has clients 1 and 2.
-fn connected() -> Station {
-  var station = Station.new(json.decode<Config>(settings), 1)
+fn connected(
+  before_ms: recorder.Milliseconds = 1000,
+  after_ms: recorder.Milliseconds = 500,
+) -> Station {
+  var station = Station.new(Config { ..json.decode<Config>(settings), before_ms, after_ms }, 1)
   for id in [1, 2] { station.connect(id, "client {id}") }
   station
 }
@@ -202,7 +205,7 @@ test "a crossing after a recovery triggers, though records came out of order" {
 
   var station = connected()
   _ = station.send(1, "reader oxygen\n{earlier}")
-  station.advance(60_000)
+  station.advance(1500)
   expect causes(station.batch()) == "above x1"
   _ = station.send(1, "4 150\n")
   expect causes(station.batch()) == "above x1"
@@ -218,14 +221,15 @@ table Level | value: Int {
 test "in any order, a fault triggers if the reading had last recovered, and not if it hadn't" (
   arrivals: List<(Small, Level)>,
 ) {
-  var station = connected(), seen = Set<Int>(), last_fault = -1, last_recovery = -1
+  var station = connected(before_ms: 100, after_ms: 100)
+  var seen = Set<Int>(), last_fault = -1, last_recovery = -1
   _ = station.send(1, "reader oxygen\n")
   for (number, level) in arrivals {
     if seen.has(number) { continue }
     seen.add(number)
 
-    // This is long enough for an earlier incident to have ended.
-    station.advance(station.recorder.now + 60_000)
+    // This is long enough for an earlier incident to have ended, and too short for a renumbering.
+    station.advance(station.recorder.now + 200)
     _ = station.send(1, "{number} {level.value}\n")
     has_triggered = station.status().open_incident is not none
     if level is not :faulty or last_fault > last_recovery {
@@ -307,4 +311,53 @@ test "whatever a reader's numbers, a fault that lasts over two seconds triggers"
 
     expect station.count_ended(:above) >= 1
   }
+}
+
+test "old numbers for over two seconds begin a new run, and aren't silence" {
+  var station = connected()
+  _ = station.send(1, "reader oxygen job\n1 50\n9 50\n")
+  for at in 1000..=3000 by 100 {
+    station.advance(at)
+    _ = station.send(1, if at == 2000 { "5 50\n" } else { "1 50\n" })
+    station.check_readers(at)
+  }
+
+  expect station.take_batch(1) is none
+  station.advance(3001)
+  _ = station.send(1, "1 101\n")
+  batch = station.batch()
+  expect causes(batch) == "reader_renumbered x1, above x1"
+  expect batch.outline.triggers.values()[0].first == Trigger {
+    cause: :reader_renumbered,
+    subject: "oxygen",
+    detail: "run 1, 20 dropped as repeats, client 1",
+  }
+
+  expect batch.records.map(record => (record.run, record.number)) == [(2, 1)]
+  expect station.status().channels[0].totals == Counts { records: 4, repeats: 20 }
+}
+
+test "the two seconds start again when any reader moves the run's highest number" {
+  var station = connected()
+  for id in [1, 2] { _ = station.send(id, "reader door job\n") }
+  mover = each(1, 2)
+  for number in 1..10 {
+    _ = station.send(mover, "{number} 0\n")
+    _ = station.send(1, "1 0\n")
+    station.advance(number * 2000)
+    _ = station.send(1, "1 0\n")
+  }
+
+  expect station.take_batch(1) is none
+}
+
+test "a run's other reader stays in it when one renumbers" {
+  var station = connected()
+  for id in [1, 2] { _ = station.send(id, "reader door job\n7 0\n") }
+  station.advance(2001)
+  _ = station.send(2, "7 0\n")
+  _ = station.send(1, "7 0\n8 0\n")
+  expect station.batch().records.map(record => (record.run, record.number)) == [(2, 7), (1, 8)]
+  expect station.send(1, "end\nreader door job\n") == "ok\nok run 2\n"
+  expect station.status().channels[1].readers == 2
 }
