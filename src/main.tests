@@ -659,3 +659,52 @@ test "a reader that starts over under its old run name gets a new run, which tak
     expect answer_to(connect("reader oxygen job\n")) == "ok run 2\n"
   })
 }
+
+const short_windows = `"before_ms": 300, "after_ms": 200, `
+
+// Sends 10,000 records a second for that long, and returns the next number.
+fn flood(reader: net.Conn, first: Int, time: Duration) -> Int {
+  var next = first
+  for _ in 0..time.ms() / 20 {
+    reader.add(records(next, next + 200, "512.25"))
+    next += 200
+    wait(20ms)
+  }
+
+  next
+}
+
+fn is_whole(id: Int) -> Bool {
+  saved = summary_of(id)
+  saved.state == :complete and saved.runs.all(run => run.gaps == [])
+}
+
+fn door_mutings() -> Int {
+  door = json.parse(command("status").stdout).at("channels").item(2)
+  door.at("totals").at("muted_vanishings").int()
+}
+
+test "a reader that keeps dying is one fault, and leaves room for the others" {
+  set_time_limit(120s)
+  with_probes(short_windows + `"disk": "3M", `, process => {
+    pd1 = connect("reader pd1\n")
+    var next = flood(pd1, 0, 500ms)
+    _operator = connect("trigger recoater\n")
+    next = flood(pd1, next, 1500ms)
+    for death in 1..=45 {
+      if death == 41 { _ = connect("reader oxygen\n1 5000\nend\n") }
+      _ = connect("reader door\n")
+      next = flood(pd1, next, 200ms)
+    }
+
+    next = flood(pd1, next, 800ms)
+    expect all_causes() == ["operator x1", "reader_gone x5", "above x1"]
+    expect [1, 2, 3].all(id => is_whole(id)) and door_mutings() == 40
+    expect process.stderr().count("muting") == 1
+
+    // A second has passed since the last one, which ends the streak.
+    _ = connect("reader door\n")
+    _ = flood(pd1, next, 1s)
+    expect all_causes()[3..] == ["reader_gone x1"] and door_mutings() == 40
+  })
+}
