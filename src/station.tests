@@ -361,3 +361,77 @@ test "a run's other reader stays in it when one renumbers" {
   expect station.send(1, "end\nreader door job\n") == "ok\nok run 2\n"
   expect station.status().channels[1].readers == 2
 }
+
+type Fault = gone(Id) | replaced(Id) | renumbered(Id) | silent | crossing | command
+
+// The channel whose reader vanishes, if that's what this is.
+fn Fault.vanished(self) -> Text? {
+  match self {
+    :gone(id) | :replaced(id) | :renumbered(id) => if id == 1 { "oxygen" } else { "door" }
+    :silent => "oxygen"
+    :crossing | :command => none
+  }
+}
+
+// Has a new client cause one fault, at just that time, which is over 2 seconds away.
+fn Station.cause(edit self, fault: Fault, at: Time) {
+  join = "reader {fault.vanished() else "oxygen"}\n"
+  @connect(3, "client 3")
+  _ = @send(3, "{join}1 50\n1 50\n")
+  @advance(at)
+  match fault {
+    :gone(_) => @disconnect(3)
+    :replaced(_) => _ = @send(3, join)
+    :renumbered(_) => {
+      run = @next_run
+      _ = @send(3, "1 50\n")
+      expect @clients[3].reader?.run == run
+    }
+    :silent => @check_readers(at)
+    :crossing => _ = @send(3, "2 101\n")
+    :command => _ = @send(3, "trigger\n")
+  }
+
+  _ = @send(3, "end\n")
+  @disconnect(3)
+}
+
+// The windows come to 7 seconds, so a streak can outlast two faults of other kinds.
+table Pause | ms: Int {
+  short     | 2001
+  half      | 3500
+  longest   | 6999
+  too_long  | 7000
+}
+
+type Times = Int where 1 <= it <= 7
+
+test "only the first five of a channel's streak of vanishings trigger, and all other faults do" (
+  bursts: List<(Fault, Pause, Times)>,
+) {
+  var station = connected(before_ms: 4000, after_ms: 3000)
+  var streaks = Map<Text, List<Int>>(), outlines = Map<Int, capture.Outline>()
+  var trigger_times = List<Int>()
+  for (fault, pause, times) in bursts {
+    for _ in 0..times {
+      at = station.recorder.now + pause.ms
+      station.cause(fault, at)
+      if fault.vanished() is some(channel) {
+        edit streak = streaks.get_or_insert(channel, [])
+        if streak.last() is some(last) and at - last >= 7000 { streak.clear() }
+        streak.push(at)
+        if streak.size <= 5 { trigger_times.push(at) }
+      } else {
+        trigger_times.push(at)
+      }
+
+      while station.take_batch(1 << 30) is some(batch) {
+        outlines[batch.outline.id] = batch.outline
+      }
+
+      listed = outlines.values().flat_map(outline => outline.triggers.values())
+      expect listed.sum(alike => alike.count) == trigger_times.size
+      expect outlines.values().last()?.window.until == trigger_times.last().map(last => last + 3000)
+    }
+  }
+}
