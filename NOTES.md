@@ -6,7 +6,6 @@
 - **Whose clock sets a window?** The daemon's, when a record arrives, since readers' clocks can't be compared. A reader that buffers for long should put its own time in the record.
 - **When does a silence begin?** Its trigger is when `silence_ms` runs out. If that's longer than `before_ms`, the incident has none of that reader's last records. Counting back from the last record would mean holding a longer stretch of every channel.
 - **Who knows the powder layer?** The printer's controller, which tells the daemon over the socket.
-- **Should an incident have a longest length?** It has none. A reader that keeps dying every few seconds holds one open, which in time displaces every earlier incident's records and then has no room for later faults' own. A limit would split overlapping triggers.
 - **May a new capture wait on an old incident?** If the oldest incident has to make room, and its summary can't be read or replaced, every new capture waits in memory until someone mends that. `status` and the log say so. Skipping it would cost a newer incident's records whenever the disk has a passing fault.
 - **Do a channel's readers measure the same thing?** They're taken to, and share its alarms. If one reads healthy while another reads faulty, each faulty reading triggers again.
 - **Should a reader that never connects be a fault?** It isn't, since the daemon can't tell that a print is on. That includes one that doesn't come back after the daemon restarts.
@@ -17,7 +16,7 @@
 2. A reading that hovers at a threshold triggers only once until it clearly recovers.
 3. When space runs short, routine samples are discarded before any fault capture.
 4. Overlapping triggers become one incident, which covers the lead-up and the aftermath of each.
-5. No fault goes unnoticed: a threshold crossing, a vanished reader and an operator's command each make an incident, with the layer being printed.
+5. No fault goes unnoticed: a threshold crossing, a vanished reader and an operator's command each make an incident, with the layer being printed. A streak of vanishings counts as one fault: it makes an incident, and never hides a crossing or an operator's trigger.
 6. After a crash or a power cut, no incident claims a record that it doesn't have.
 7. A reader that keeps sending records never leaves its channel blind for long: its numbering moves on, or it gets a new run.
 

@@ -1,11 +1,11 @@
-// What's known about one channel apart from its records: its runs of numbers, and its alarms.
+// What's known about one channel apart from its records: its runs, its alarms and its vanishings.
 import json { Json }
 import ./alarm { Alarm, Place }
 import ./capture { Trigger }
 import ./config
 import ./numbering { Arrival, Numbering }
 import ./protocol
-import ./records { Record, RunId }
+import ./records { Record, RunId, Time }
 import ./spans { Number }
 
 // How many named runs without a reader can still be resumed.
@@ -19,11 +19,21 @@ pub data Counts is Json {
   repeats: Int = 0,
   bad_lines: Int = 0,
   unreadable_values: Int = 0,  // records that the channel's thresholds couldn't be applied to
+  muted_vanishings: Int = 0,
+}
+
+// Vanishings that each came soon after the one before.
+pub data Streak { length: Size = 0, last_at: Time = 0 }
+
+pub fn Streak.add(edit self, now: Time, pause_ms: Int) {
+  @length = if now - @last_at < pause_ms { @length + 1 } else { 1 }
+  @last_at = now
 }
 
 pub type Channel {
   pub readonly settings: config.Channel,
   pub counts: Counts = Counts {},
+  pub streak: Streak = Streak {},
   pub readonly alarms: List<Alarm>,
   runs: List<Run> = [],  // the most recently joined or left is last
 }

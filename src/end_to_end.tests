@@ -43,12 +43,14 @@ table Level | value: Str {
 }
 
 type Ticks = Int where 1 <= it <= 25
+type Times = Int where 1 <= it <= 7
 type Note = smoke | noise
 
 type Step =
   | record(Reader, Jump, Level)
   | end(Reader)
   | vanish(Reader)
+  | keep_dying(Reader, Times)
   | layer(u8)
   | trigger(Note)
   | pause(Ticks)
@@ -90,7 +92,11 @@ fn Printer.take_step(edit self, step: Step) {
     :end(reader) => if @streams.swap_remove(reader) is some(gone) { gone.connection.add("end\n") }
     :vanish(reader) => if @streams.swap_remove(reader) is some(gone) {
       gone.connection.add("999 10")  // It dies in the middle of a line.
-      @model.fault(now, :reader_gone, reader.channel)
+      @model.vanish(now, :reader_gone, reader.channel)
+    }
+    :keep_dying(reader, times) => for _ in 0..times {
+      @take_step(:record(reader, :next, :normal))
+      @take_step(:vanish(reader))
     }
     :layer(layer) => {
       @operator.add("layer {layer}\n")
@@ -249,6 +255,7 @@ fn long_print(seed: u32) -> List<Step> {
       3..=5 => :layer(u8(rng.below(256)))
       6..=9 => :pause(1 + rng.below(25))
       10 | 11 => :lull
+      12 => :keep_dying(reader, 1 + rng.below(7))
       else =>
         :record(reader, Jump.all[rng.below(Jump.all.size)], Level.all[rng.below(Level.all.size)])
     }

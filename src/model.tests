@@ -37,6 +37,7 @@ pub type Model {
   streams: List<Stream> = [],
   records: List<Received> = [],
   faults: List<Fault> = [],
+  vanishings: List<(Text, Moment)> = [],
 }
 
 pub fn Model.new() -> Model { Model {} }
@@ -63,6 +64,15 @@ pub fn Model.highest(self, stream: Int) -> Int? {
 
 pub fn Model.fault(edit self, at: Moment, cause: Cause, subject: Str) {
   @faults.push(Fault { at, cause, subject, layer: @layer })
+}
+
+// A vanishing is muted if it's the sixth or later, and each came soon after the one before.
+pub fn Model.vanish(edit self, at: Moment, cause: Cause, channel: Text) {
+  @vanishings.push((channel, at))
+  times = @vanishings.filter(each => each.0 == channel).map(each => each.1)
+  six = times.last_items(6)
+  is_muted = six.size == 6 and [1, 2, 3, 4, 5].all(i => six[i] - six[i - 1] < before + after)
+  if not is_muted { @fault(at, cause, channel) }
 }
 
 fn is_newer(record: Received, earlier: Received?) -> Bool {
@@ -107,7 +117,7 @@ pub fn Model.receive(edit self, at: Moment, stream: Int, number: Int, value: Str
   if @has_renumbered(at, stream, number) {
     @runs[@streams[stream].run - 1].1 = none
     @streams[stream] = Stream { run: @run_for(channel, name) }
-    @fault(at, :reader_renumbered, channel)
+    @vanish(at, :reader_renumbered, channel)
   }
 
   @streams[stream].sent.push((at, @highest(stream)))

@@ -10,7 +10,7 @@ pub type Milliseconds = Int where 1 <= it <= 1 << 53
 pub data Limits { before: Milliseconds, after: Milliseconds, memory_bytes: Size }
 
 pub type Recorder {
-  limits: Limits,
+  pub readonly limits: Limits,
   pub readonly now: Time = 0,
   stretches: List<Stretch>,            // one for each channel
   pub readonly open: Capture? = none,  // the incident that a trigger would join

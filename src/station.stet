@@ -28,6 +28,9 @@ type Stall { highest: Int, since: Time, repeats: Int = 0 }
 // Numbers alone can't tell a re-send from a fresh start, so a longer stall counts as the latter.
 const max_stall_ms = 2000
 
+// A reader that keeps dying is one fault, and mustn't hold an incident open for good.
+const max_triggers_per_streak = 5
+
 // What to send back to a client, and whether to hang up afterward.
 pub data Answer { text: Text = "", hangs_up: Bool = false }
 
@@ -111,7 +114,7 @@ pub fn Station.trigger(edit self, take trigger: Trigger) -> Int {
 pub fn Station.connect(edit self, id: ClientId, peer: Str) { @clients[id] = Client { peer } }
 
 pub fn Station.disconnect(edit self, id: ClientId) {
-  claim Station.trigger.calls.size == Int(old @clients.get(id)?.reader is not none)
+  claim Station.report_vanished.calls.size == Int(old @clients.get(id)?.reader is not none)
 
   client = @clients.swap_remove(id) else return
   if client.reader is some(reader) { @lose_reader(reader, client.peer) }
@@ -130,10 +133,10 @@ spec fn has_gone_quiet(client: Client, channels: [Channel], read_until: Time) ->
     and read_until - reader.heard_at > limit
 }
 
-// Triggers once for each reader that has gone quiet. Everything that was sent before `read_until`
+// Reports each reader that has gone quiet, once. Everything that was sent before `read_until`
 // has been read, so a pause of the daemon's own isn't blamed on a reader.
 pub fn Station.check_readers(edit self, read_until: Time) {
-  claim Station.trigger.calls.size
+  claim Station.report_vanished.calls.size
     == old @clients.count((_, client) => has_gone_quiet(client, @channels, read_until))
 
   var quiet = List<(Reader, Text)>()
@@ -152,8 +155,32 @@ pub fn Station.check_readers(edit self, read_until: Time) {
 }
 
 fn Station.report_vanished(edit self, cause: Cause, reader: Reader, about: Str) {
-  subject = @channels[reader.channel].settings.name
-  _ = @trigger(Trigger { cause, subject, detail: "run {reader.run}, {about}" })
+  spec was = old @channels[reader.channel].streak
+  spec pause = old @recorder.now - was.last_at
+  spec earlier = if pause < old @recorder.limits.before + old @recorder.limits.after {
+    was.length
+  } else {
+    0
+  }
+
+  // The first five of a streak trigger, and the rest leave every incident as it was.
+  claim Station.trigger.calls.size == Int(earlier < 5)
+  claim if earlier >= 5 { identical(@recorder, old @recorder) }
+  claim @channels[reader.channel].streak.length == earlier + 1
+    and @channels[reader.channel].streak.last_at == old @recorder.now
+
+  edit channel = @channels[reader.channel]
+  channel.streak.add(@recorder.now, @recorder.limits.before + @recorder.limits.after)
+  subject = channel.settings.name
+  if channel.streak.length <= max_triggers_per_streak {
+    _ = @trigger(Trigger { cause, subject, detail: "run {reader.run}, {about}" })
+    return
+  }
+
+  channel.counts.muted_vanishings += 1
+  if channel.streak.length == max_triggers_per_streak + 1 {
+    Log.line("channel {subject}: its readers keep vanishing, so muting that until there's a pause")
+  }
 }
 
 pub fn Station.receive(edit self, id: ClientId, bytes: [u8]) -> Answer {
@@ -212,7 +239,7 @@ fn Station.handle(
   // fault.
   claim if old role is not none {
     if request is some(:reader(_, _)) {
-      Station.trigger called
+      Station.report_vanished called
     } else {
       (role is none) == (request is some(:end))
     }

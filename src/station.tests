@@ -410,7 +410,7 @@ test "only the first five of a channel's streak of vanishings trigger, and all o
   bursts: List<(Fault, Pause, Times)>,
 ) {
   var station = connected(before_ms: 4000, after_ms: 3000)
-  var streaks = Map<Text, List<Int>>(), outlines = Map<Int, capture.Outline>()
+  var streaks = Map<Text, List<Int>>(), counts = Map<Int, Int>(), until = 0
   var trigger_times = List<Int>()
   for (fault, pause, times) in bursts {
     for _ in 0..times {
@@ -426,12 +426,11 @@ test "only the first five of a channel's streak of vanishings trigger, and all o
       }
 
       while station.take_batch(1 << 30) is some(batch) {
-        outlines[batch.outline.id] = batch.outline
+        counts[batch.outline.id] = batch.outline.triggers.values().sum(alike => alike.count)
+        until = batch.outline.window.until
       }
 
-      listed = outlines.values().flat_map(outline => outline.triggers.values())
-      expect listed.sum(alike => alike.count) == trigger_times.size
-      expect outlines.values().last()?.window.until == trigger_times.last().map(last => last + 3000)
+      expect counts.values().sum() == trigger_times.size and trigger_times.last() == until - 3000
     }
   }
 }
