@@ -708,3 +708,21 @@ test "a reader that keeps dying is one fault, and leaves room for the others" {
     expect all_causes()[3..] == ["reader_gone x1"] and door_mutings() == 40
   })
 }
+
+test "a hovering reading triggers once, though a second probe reads healthy" {
+  with_probes(half_second_windows, _ => {
+    steady = connect("reader oxygen\n")
+    hovering = connect("reader oxygen\n")
+    for number in 0..=60 {
+      value = if number < 40 { 999 + number % 2 * 2 } else if number < 60 { 700 } else { 1001 }
+      steady.add("{number} 400\n")
+      hovering.add("{number} {value}\n")
+      wait(100ms)
+    }
+
+    steady.add("end\n")
+    hovering.add("end\n")
+    wait(2s)
+    expect all_causes() == ["above x1", "above x1"]
+  })
+}
