@@ -279,7 +279,7 @@ test "with the example config, a reader that hangs has its last record in the in
 
 // Takes all that's waiting to be saved, once any incident has ended, and counts its triggers.
 fn Station.count_ended(edit self, cause: Cause) -> Int {
-  @advance(@recorder.now + 60_000)
+  @advance(@recorder.now + @recorder.limits.before + @recorder.limits.after)
   var count = 0
   while @take_batch(1 << 30) is some(batch) {
     count += batch.outline.triggers.values().sum(alike => {
@@ -431,6 +431,78 @@ test "only the first five of a channel's streak of vanishings trigger, and all o
       }
 
       expect counts.values().sum() == trigger_times.size and trigger_times.last() == until - 3000
+    }
+  }
+}
+
+// Returns how many crossings these lines make.
+fn Station.crossings_from(edit self, id: ClientId, lines: Str) -> Int {
+  _ = @send(id, lines)
+  @count_ended(:above)
+}
+
+type ProbeStep = reading(Id, Level) | leave(Id, says_end: Bool) | resume(Id) | fall_silent
+
+// Each probe has a named run, which it resumes whenever it has something to send.
+test "a healthy reading resets an alarm unless a probe that's still heard hasn't recovered" (
+  steps: List<ProbeStep>,
+) {
+  var station = connected(), is_tripped = false
+  var joined = Set<Int>(), heard = Set<Int>(), unrecovered = Set<Int>()
+  for number, step in steps {
+    if step is :reading(id, _) | :resume(id) and not joined.has(id) {
+      _ = station.send(id, "reader oxygen probe{id}\n")
+      joined.add(id)
+      heard.add(id)
+    }
+
+    match step {
+      :reading(id, level) => {
+        crossings = station.crossings_from(id, "{number} {level.value}\n")
+        expect crossings == Int(level is :faulty and not is_tripped)
+        heard.add(id)
+        if level is :faulty {
+          unrecovered.add(id)
+          is_tripped = true
+        } else if level is :healthy {
+          unrecovered.swap_remove(id)
+          if not heard.has_any(unrecovered) { is_tripped = false }
+        }
+      }
+      :leave(id, says_end) => {
+        if says_end { _ = station.send(id, "end\n") }
+        station.disconnect(id)
+        station.connect(id, "another")
+        joined.swap_remove(id)
+        heard.swap_remove(id)
+      }
+      :resume(_) => {}
+      :fall_silent => {
+        station.advance(station.recorder.now + 201)
+        station.check_readers(station.recorder.now)
+        heard.clear()
+      }
+    }
+  }
+}
+
+// With a pause before it, a record may begin a new run.
+test "in any order, a probe triggers no more often beside another than it would alone" (
+  arrivals: List<(Id, Small, Level, Bool)>,
+) {
+  var both = connected(before_ms: 1, after_ms: 1), alone = connected(before_ms: 1, after_ms: 1)
+  for id in [1, 2] { _ = both.send(id, "reader oxygen\n") }
+  _ = alone.send(1, "reader oxygen\n")
+  var beside_count = 0, alone_count = 0
+  for (id, number, level, pauses) in arrivals {
+    if pauses { both.advance(both.recorder.now + 1500) }
+    alone.advance(both.recorder.now)
+    line = "{number} {level.value}\n"
+    crossings = both.crossings_from(id, line)
+    if id == 1 {
+      beside_count += crossings
+      alone_count += alone.crossings_from(id, line)
+      expect beside_count <= alone_count
     }
   }
 }
