@@ -7,13 +7,12 @@
 - **When does a silence begin?** Its trigger is when `silence_ms` runs out. If that's longer than `before_ms`, the incident has none of that reader's last records. Counting back from the last record would mean holding a longer stretch of every channel.
 - **Who knows the powder layer?** The printer's controller, which tells the daemon over the socket.
 - **May a new capture wait on an old incident?** If the oldest incident has to make room, and its summary can't be read or replaced, every new capture waits in memory until someone mends that. `status` and the log say so. Skipping it would cost a newer incident's records whenever the disk has a passing fault.
-- **Do a channel's readers measure the same thing?** They're taken to, and share its alarms. If one reads healthy while another reads faulty, each faulty reading triggers again.
 - **Should a reader that never connects be a fault?** It isn't, since the daemon can't tell that a print is on. That includes one that doesn't come back after the daemon restarts.
 - **How many named runs can a channel have?** It remembers 16 that have no reader. If more drop together and then send records again, those can be saved twice, under different run numbers.
 
 ## Rules that must always hold
 1. An incident holds every received record in its window exactly once, or lists the gap.
-2. A reading that hovers at a threshold triggers only once until it clearly recovers.
+2. A reading that hovers at a threshold triggers only once until it clearly recovers, whatever its channel's other readers read.
 3. When space runs short, routine samples are discarded before any fault capture.
 4. Overlapping triggers become one incident, which covers the lead-up and the aftermath of each.
 5. No fault goes unnoticed: a threshold crossing, a vanished reader and an operator's command each make an incident, with the layer being printed. A streak of vanishings counts as one fault: it makes an incident, and never hides a crossing or an operator's trigger.
@@ -28,7 +27,8 @@
 - A reader that has never connected isn't a fault. Its channel is in each incident's `channels_without_records`.
 - A channel that isn't in the config is refused. A channel may have several readers, which share its alarms.
 - A value that isn't a number is kept, but moves no alarm. `inf`, and a number too large for a float, are beyond every threshold on their side.
-- Alarms go by a run's numbers, and not by arrival. A healthy reading resets an alarm if its number is above the fault's, or if it's from another run and came in order. Late faults from before the newest recovery trigger once between them.
+- Alarms go by a run's numbers, and not by arrival. A healthy reading resets an alarm if its number is above the fault's, or if it's from another run and came in order. Late faults from before the newest recovery trigger once between them. A late fault triggers only if it would with no other run on its channel.
+- A reader that renumbers takes a fault that it hasn't recovered from into its new run, so it still keeps the alarm from resetting.
 - The 2 seconds of a renumbering start afresh at each `reader` line. Late records count toward them, as repeats do. Any other reader of the old run stays in it, and that run no longer has a name.
 - A line can be 64 KB long, and needs its newline. One that's too long or makes no sense is skipped and counted. It moves no alarm, and is only a gap if a later record of its run is in the window. Record numbers go up to 2^62, and there can be 1,000 connections.
 - Readers aren't slowed down to save memory. The channel that holds the most loses its oldest routine records first. Once captures fill the memory, new records become gaps.

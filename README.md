@@ -52,6 +52,8 @@ Each line but a record is answered with `ok …` or `error …`, which a reader 
 
 **A reader that keeps dying is one fault.** A channel's vanishings (`reader_gone`, `reader_silent` or `reader_renumbered`) form a streak while each comes less than `before_ms` plus `after_ms` after the one before. The first five trigger. Later ones are muted: they don't begin, lengthen or appear in an incident, though a renumbering still begins its new run. The log says when muting begins, and `status` counts them as the channel's `muted_vanishings`. Crossings, the operator's triggers and other channels aren't affected.
 
+**Give each probe a channel of its own,** since a channel's readers share its alarms. A healthy reading doesn't reset an alarm while another run has read faulty, hasn't recovered, and still has a reader that's connected and not silent. So while one probe is faulty, another's crossing doesn't trigger.
+
 ## What's saved
 
 - `incidents/000001.csv` has the columns `time,channel,run,number,layer,value,extra`, in order of arrival to the millisecond. It's written while the incident goes on.

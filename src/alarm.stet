@@ -49,6 +49,8 @@ fn Alarm.has_recovered_since(self, place: Place) -> Bool {
   @recovery is some(recovery) and recovery.is_further_in_run_than(place)
 }
 
+fn Alarm.is_unrecovered(self) -> Bool { @fault is some(fault) and not @has_recovered_since(fault) }
+
 // A fault that arrived after its own recovery doesn't hold back a reading from after that recovery.
 fn Alarm.is_armed_for(self, place: Place) -> Bool {
   fault = @fault else return true
@@ -92,6 +94,72 @@ pub fn Alarm.observe(edit self, value: F64, place: Place) -> Bool {
   triggers
 }
 
+// The alarm that a channel's runs share. Beside it, each run has the alarm that it would have
+// alone, which tells whether that run has recovered.
+pub type SharedAlarm { pub readonly common: Alarm, own: Map<RunId, Alarm> = Map() }
+  claim every _, alarm in @own { identical(alarm.threshold, @common.threshold) }
+
+pub fn SharedAlarm.new(threshold: Threshold) -> SharedAlarm {
+  SharedAlarm { common: Alarm.new(threshold) }
+}
+
+// A reader that renumbers is still the same probe, so a fault that it hasn't recovered from stays.
+pub fn SharedAlarm.carry_over(edit self, from: RunId, to: RunId) {
+  if @own.get(from) is some(alarm) { @own[to] = alarm }
+}
+
+pub fn SharedAlarm.forget(edit self, run: RunId) { @own.swap_remove(run) }
+
+spec fn SharedAlarm.of(self, run: RunId) -> Alarm {
+  @own.get(run) else Alarm.new(@common.threshold)
+}
+
+pub spec fn SharedAlarm.is_set_off_by(self, value: F64?, place: Place) -> Bool {
+  @common.is_set_off_by(value, place)
+    and (not place.is_late or @of(place.run).is_set_off_by(value, place))
+}
+
+// Whether this is what `was` becomes after a reading.
+pub spec fn SharedAlarm.is_after(
+  self,
+  was: SharedAlarm,
+  value: F64?,
+  place: Place,
+  heard: [RunId],
+) -> Bool {
+  is_ignored = if value is some(level) and was.common.threshold.is_healthy(level) {
+    was.common.fault is not none and any run in heard { @of(run).is_unrecovered() }
+  } else {
+    place.is_late and not was.of(place.run).is_set_off_by(value, place)
+  }
+
+  identical(@common, if is_ignored { was.common } else { was.common.after(value, place) })
+    and every run: RunId {
+      identical(
+        @of(run),
+        if run == place.run { was.of(run).after(value, place) } else { was.of(run) },
+      )
+    }
+}
+
+// Returns whether this reading triggers. `heard` has the runs with a reader that isn't silent.
+pub fn SharedAlarm.observe(edit self, value: F64, place: Place, heard: [RunId]) -> Bool {
+  claim result == (old self).is_set_off_by(value, place)
+  claim @is_after(old self, value, place, heard)
+
+  threshold = @common.threshold
+  triggers_alone = @own.get_or_insert(place.run, Alarm.new(threshold)).observe(value, place)
+  is_ignored = if threshold.is_healthy(value) {
+    @common.fault is not none
+      and @own.any((run, alarm) => alarm.is_unrecovered() and heard.has(run))
+  } else {
+    // Its run's late faults trigger once between them, even if another run has reset the alarm.
+    place.is_late and not triggers_alone
+  }
+
+  not is_ignored and @common.observe(value, place)
+}
+
 data Reading { value: F64, place: Place }
 
 // Counts the triggers in a series of readings. It's here for its claims, which are about the harm:
@@ -120,6 +188,55 @@ fn count_triggers(edit alarm: Alarm, readings: [Reading]) -> Int {
     }
 
     if alarm.observe(reading.value, reading.place) { count += 1 }
+  }
+
+  count
+}
+
+// Counts one run's triggers among the readings of all. It too is here for its claim.
+fn count_triggers_of(
+  run: RunId,
+  edit alarm: SharedAlarm,
+  readings: [Reading],
+  heard: [RunId],
+) -> Int {
+  spec was = old alarm
+  spec hovers = heard.has(run) and readings.all(each => {
+    each.place.run != run
+      or (not was.common.threshold.is_healthy(each.value)
+        and each.place.follows(was.of(run).recovery)
+        and not was.common.has_recovered_since(each.place))
+  })
+
+  // A reading that isn't late has a higher number than those of its run that arrived before it.
+  spec lateness_is_right = every at, each in readings {
+    each.place.is_late
+      or (not was.common.has_recovered_since(each.place) and every earlier in 0..at {
+        not readings[earlier].place.is_further_in_run_than(each.place)
+      })
+  }
+
+  claim if hovers and lateness_is_right { result <= 1 }
+
+  var count = 0
+  for at, reading in readings {
+    invariant identical(alarm.common.threshold, was.common.threshold)
+    invariant if hovers and lateness_is_right {
+      every later in at..readings.size {
+        place = readings[later].place
+        (place.is_late and place.run != run) or not alarm.common.has_recovered_since(place)
+      }
+    }
+
+    invariant if hovers and lateness_is_right {
+      alarm.of(run).recovery == was.of(run).recovery
+        and (count == 0
+          or (count == 1 and alarm.of(run).is_unrecovered() and alarm.common.is_unrecovered()))
+    }
+
+    if alarm.observe(reading.value, reading.place, heard) and reading.place.run == run {
+      count += 1
+    }
   }
 
   count

@@ -33,3 +33,21 @@ test "a new run's readings are newer than the last one's, whatever their numbers
   expect not alarm.observe(120.0, in_order(2, 1)) and not alarm.observe(120.0, in_order(2, 2))
   expect not alarm.observe(50.0, in_order(3, 1)) and alarm.observe(120.0, in_order(3, 2))
 }
+
+test "another run's healthy readings reset a shared alarm only if the faulty run isn't heard" {
+  readings = List.filled_by(8, at => {
+    Reading { value: if at % 2 == 0 { 100.0 } else { 50.0 }, place: in_order(1 + at % 2, at) }
+  })
+
+  var alarm = SharedAlarm.new(Threshold { trip: 100.0, recover: 90.0 })
+  is_heard = each(true, false)
+  heard: List<RunId> = if is_heard { [1, 2] } else { [2] }
+  expect count_triggers_of(1, edit alarm, readings, heard) == if is_heard { 1 } else { 4 }
+}
+
+test "a run that's forgotten takes no memory" {
+  var alarm = SharedAlarm.new(Threshold { trip: 100.0, recover: 90.0 })
+  expect alarm.observe(100.0, in_order(1, 1), [1])
+  alarm.forget(1)
+  expect alarm.own.is_empty() and not alarm.observe(100.0, in_order(2, 1), [2])
+}

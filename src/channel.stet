@@ -1,6 +1,6 @@
 // What's known about one channel apart from its records: its runs, its alarms and its vanishings.
 import json { Json }
-import ./alarm { Alarm, Place }
+import ./alarm { Place, SharedAlarm }
 import ./capture { Trigger }
 import ./config
 import ./numbering { Arrival, Numbering }
@@ -34,12 +34,13 @@ pub type Channel {
   pub readonly settings: config.Channel,
   pub counts: Counts = Counts {},
   pub streak: Streak = Streak {},
-  pub readonly alarms: List<Alarm>,
-  runs: List<Run> = [],  // the most recently joined or left is last
+  pub readonly alarms: List<SharedAlarm>,
+  runs: List<Run> = [],                  // the most recently joined or left is last
+  pub readonly heard: List<RunId> = [],  // the run of each reader that isn't silent
 }
 
 pub fn Channel.new(settings: config.Channel) -> Channel {
-  Channel { settings, alarms: settings.thresholds.map(threshold => Alarm.new(threshold)) }
+  Channel { settings, alarms: settings.thresholds.map(threshold => SharedAlarm.new(threshold)) }
 }
 
 pub fn Channel.reader_count(self) -> Int { @runs.sum(run => run.reader_count) }
@@ -52,22 +53,37 @@ pub fn Channel.join(edit self, name: Str?, unused: RunId) -> RunId {
   run.reader_count += 1
   id = run.id
   @runs.push(run)
+  @start_hearing(id)
   id
+}
+
+pub fn Channel.start_hearing(edit self, id: RunId) { @heard.push(id) }
+
+pub fn Channel.stop_hearing(edit self, id: RunId) {
+  @heard.swap_remove(
+    @heard.find(id) else panic("a reader is heard until it falls silent or leaves")
+  )
 }
 
 fn Channel.position_of(self, id: RunId) -> Size {
   @runs.find_last_where(run => run.id == id) else panic("a run is kept while it has a reader")
 }
 
-pub fn Channel.leave(edit self, id: RunId) {
+pub fn Channel.leave(edit self, id: RunId, is_silent: Bool = false) {
+  if not is_silent { @stop_hearing(id) }
   var run = @runs.remove(@position_of(id))
   run.reader_count -= 1
 
   // It goes to the back, since a run that has just lost its reader is the likeliest to be resumed.
-  if run.reader_count > 0 or run.name is not none { @runs.push(run) }
+  if run.reader_count > 0 or run.name is not none { @runs.push(run) } else { @forget(id) }
   if @runs.count(each => each.reader_count == 0) > max_idle_runs {
-    @runs.remove(@runs.find_where(each => each.reader_count == 0) else panic("some run is idle"))
+    oldest = @runs.find_where(each => each.reader_count == 0) else panic("some run is idle")
+    @forget(@runs.remove(oldest).id)
   }
+}
+
+fn Channel.forget(edit self, id: RunId) {
+  for edit alarm in @alarms { alarm.forget(id) }
 }
 
 // Moves one of a run's readers to a new run, which gets the id `unused` and takes over any name.
@@ -75,8 +91,10 @@ pub fn Channel.renumber(edit self, id: RunId, unused: RunId) {
   claim every number: Number { @numbering(unused).is_awaited(number) }
 
   name = @runs[@position_of(id)].name.take()
+  for edit alarm in @alarms { alarm.carry_over(id, unused) }
   @leave(id)
   @runs.push(Run { id: unused, name, reader_count: 1 })
+  @start_hearing(unused)
 }
 
 pub fn Channel.highest(self, id: RunId) -> Int { @runs[@position_of(id)].numbering.highest() }
@@ -103,7 +121,7 @@ pub fn Channel.crossings(edit self, record: Record, is_late: Bool) -> List<Trigg
   spec its_place = Place { run: record.run, number: record.number, is_late }
   claim result.size == old @alarms.count(alarm => alarm.is_set_off_by(reading, its_place))
   claim @alarms.size == old @alarms.size
-    and every at, alarm in old @alarms { identical(@alarms[at], alarm.after(reading, its_place)) }
+    and every at, alarm in old @alarms { @alarms[at].is_after(alarm, reading, its_place, @heard) }
 
   var triggers = List<Trigger>()
   if @alarms.is_empty() { return triggers }
@@ -114,11 +132,12 @@ pub fn Channel.crossings(edit self, record: Record, is_late: Bool) -> List<Trigg
 
   place = Place { run: record.run, number: record.number, is_late }
   for edit alarm in @alarms {
-    if not alarm.observe(value, place) { continue }
+    if not alarm.observe(value, place, @heard) { continue }
+    threshold = alarm.common.threshold
     triggers.push(Trigger {
-      cause: if alarm.threshold.is_upper() { :above } else { :below },
+      cause: if threshold.is_upper() { :above } else { :below },
       subject: @settings.name,
-      detail: "record {record.number} read {value}, and the threshold is {alarm.threshold.trip}",
+      detail: "record {record.number} read {value}, and the threshold is {threshold.trip}",
     })
   }
 

@@ -89,9 +89,13 @@ fn Printer.take_step(edit self, step: Step) {
       @streams[reader].connection.add("{number} {level.value} {extra}\n")
       @model.receive(now, id, number, level.value)
     }
-    :end(reader) => if @streams.swap_remove(reader) is some(gone) { gone.connection.add("end\n") }
+    :end(reader) => if @streams.swap_remove(reader) is some(gone) {
+      gone.connection.add("end\n")
+      @model.leave(gone.id)
+    }
     :vanish(reader) => if @streams.swap_remove(reader) is some(gone) {
       gone.connection.add("999 10")  // It dies in the middle of a line.
+      @model.leave(gone.id)
       @model.vanish(now, :reader_gone, reader.channel)
     }
     :keep_dying(reader, times) => for _ in 0..times {

@@ -29,13 +29,15 @@ pub data Fault { at: Moment, cause: Cause, subject: Text, layer: Int? }
 pub data Incident { from: Moment, until: Moment, faults: List<Fault>, records: List<Received> }
 
 // From a `reader` line on. `sent` has each record's time, and its run's highest number before it.
-type Stream { run: Int, sent: List<(Moment, Int?)> = [] }
+type Stream { run: Int, sent: List<(Moment, Int?)> = [], is_open: Bool = true }
 
 pub type Model {
   pub layer: Int? = none,
   runs: List<(Text, Text?)> = [],  // each one's channel and name
   streams: List<Stream> = [],
   records: List<Received> = [],
+  readings: List<List<Received>> = [],  // of oxygen, for each run, from before it renumbered too
+  heeded: List<List<Received>> = [[], []],  // those that each Limit's alarm didn't ignore
   faults: List<Fault> = [],
   vanishings: List<(Text, Moment)> = [],
 }
@@ -46,6 +48,7 @@ pub fn Model.new() -> Model { Model {} }
 fn Model.run_for(edit self, channel: Text, name: Text?) -> Int {
   if name is not none and @runs.find((channel, name)) is some(at) { return at + 1 }
   @runs.push((channel, name))
+  @readings.push([])
   @runs.size
 }
 
@@ -55,6 +58,8 @@ pub fn Model.join(edit self, channel: Text, name: Text?) -> Int {
   @streams.push(Stream { run })
   @streams.size - 1
 }
+
+pub fn Model.leave(edit self, stream: Int) { @streams[stream].is_open = false }
 
 // The highest number in a stream's run.
 pub fn Model.highest(self, stream: Int) -> Int? {
@@ -80,29 +85,63 @@ fn is_newer(record: Received, earlier: Received?) -> Bool {
   if record.run == other.run { record.number > other.number } else { not record.is_late }
 }
 
-// Whether oxygen's last record is faulty, and the reading had recovered from any fault before it.
-fn Model.has_crossed(self, is_faulty: fn(Int) -> Bool, is_healthy: fn(Int) -> Bool) -> Bool {
-  var fault: Received? = none, recovery: Received? = none, has_crossed = false
-  for record in @records {
-    has_crossed = false
-    value = record.value.to_int() else continue
-    if record.channel != "oxygen" { continue }
-    if is_faulty(value) {
-      has_crossed = match (fault, recovery) {
-        (none, _) => true
-        (some(_), none) => false
-        (some(bad), some(good)) =>
-          good.run == bad.run and good.number > bad.number and is_newer(record, good)
-      }
+table Limit | cause: Cause | sign: Int | trip: Int | recover: Int {
+  upper     | :above       | 1         | 100       | 90
+  lower     | :below       | -1        | 0         | 10
+}
 
-      if has_crossed or is_newer(record, fault) { fault = record }
-    } else if is_healthy(value) {
-      if is_newer(record, fault) { fault = none }
-      if is_newer(record, recovery) { recovery = record }
+fn Limit.is_faulty(self, record: Received) -> Bool {
+  record.value.to_int() is some(value) and (value - @trip) * @sign >= 0
+}
+
+fn Limit.is_healthy(self, record: Received) -> Bool {
+  record.value.to_int() is some(value) and (value - @recover) * @sign <= 0
+}
+
+// `has_crossed` says that the last record is faulty, and came after a recovery from any fault.
+type Outcome { fault: Received? = none, recovery: Received? = none, has_crossed: Bool = false }
+
+fn Outcome.is_recovered(self) -> Bool {
+  bad = @fault else return true
+  @recovery is some(good) and good.run == bad.run and good.number > bad.number
+}
+
+fn Limit.judge(self, records: [Received]) -> Outcome {
+  var state = Outcome {}
+  for record in records {
+    state.has_crossed = @is_faulty(record)
+      and (state.fault is none or (state.is_recovered() and is_newer(record, state.recovery)))
+    if state.has_crossed or (@is_faulty(record) and is_newer(record, state.fault)) {
+      state.fault = record
+    }
+
+    if @is_healthy(record) {
+      if is_newer(record, state.fault) { state.fault = none }
+      if is_newer(record, state.recovery) { state.recovery = record }
     }
   }
 
-  has_crossed
+  state
+}
+
+// Whether the shared alarm passes over oxygen's newest record.
+fn Model.is_ignored(self, limit: Limit, record: Received) -> Bool {
+  if not limit.is_healthy(record) {
+    return record.is_late and not limit.judge(@readings[record.run - 1]).has_crossed
+  }
+
+  limit.judge(@heeded[Int(limit)]).fault is not none and @streams.any(stream => {
+    stream.is_open and not limit.judge(@readings[stream.run - 1]).is_recovered()
+  })
+}
+
+fn Model.check_limits(edit self, record: Received) {
+  @readings[record.run - 1].push(record)
+  for limit in Limit.all {
+    if @is_ignored(limit, record) { continue }
+    @heeded[Int(limit)].push(record)
+    if limit.judge(@heeded[Int(limit)]).has_crossed { @fault(record.at, limit.cause, "oxygen") }
+  }
 }
 
 // Whether the stream has sent records for over 2 seconds, up to this one, with no new highest.
@@ -115,8 +154,10 @@ fn Model.has_renumbered(self, at: Moment, stream: Int, number: Int) -> Bool {
 pub fn Model.receive(edit self, at: Moment, stream: Int, number: Int, value: Str) {
   (channel, name) = copy @runs[@streams[stream].run - 1]
   if @has_renumbered(at, stream, number) {
-    @runs[@streams[stream].run - 1].1 = none
+    earlier = @streams[stream].run
+    @runs[earlier - 1].1 = none
     @streams[stream] = Stream { run: @run_for(channel, name) }
+    @readings[@streams[stream].run - 1] = @readings[earlier - 1]
     @vanish(at, :reader_renumbered, channel)
   }
 
@@ -124,7 +165,7 @@ pub fn Model.receive(edit self, at: Moment, stream: Int, number: Int, value: Str
   run = @streams[stream].run
   if @records.any(record => record.run == run and record.number == number) { return }
   highest = @highest(stream) else number
-  @records.push(Received {
+  record = Received {
     at,
     channel,
     run,
@@ -133,10 +174,10 @@ pub fn Model.receive(edit self, at: Moment, stream: Int, number: Int, value: Str
     is_late: number < highest,
     layer: @layer,
     value,
-  })
+  }
 
-  if @has_crossed(level => level >= 100, level => level <= 90) { @fault(at, :above, channel) }
-  if @has_crossed(level => level <= 0, level => level >= 10) { @fault(at, :below, channel) }
+  @records.push(record)
+  if channel == "oxygen" { @check_limits(record) }
 }
 
 pub fn Model.incidents(self) -> List<Incident> {

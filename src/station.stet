@@ -122,7 +122,7 @@ pub fn Station.disconnect(edit self, id: ClientId) {
 
 // Ends a stream that stopped without `end`.
 fn Station.lose_reader(edit self, reader: Reader, peer: Str) {
-  @channels[reader.channel].leave(reader.run)
+  @channels[reader.channel].leave(reader.run, reader.is_silent)
   @report_vanished(:reader_gone, reader, peer)
 }
 
@@ -151,7 +151,10 @@ pub fn Station.check_readers(edit self, read_until: Time) {
 
   prove quiet.size
     == old @clients.count((_, client) => has_gone_quiet(client, @channels, read_until))
-  for (reader, peer) in quiet { @report_vanished(:reader_silent, reader, peer) }
+  for (reader, peer) in quiet {
+    @channels[reader.channel].stop_hearing(reader.run)
+    @report_vanished(:reader_silent, reader, peer)
+  }
 }
 
 fn Station.report_vanished(edit self, cause: Cause, reader: Reader, about: Str) {
@@ -248,6 +251,7 @@ fn Station.handle(
   match request {
     some(:record(number, reading)) => {
       edit reader = role else return answer.refuse("a record has to come after `reader CHANNEL`")
+      @hear(edit reader)
       @check_numbering(edit reader, number, peer)
       @add_record(edit reader, number, reading)
     }
@@ -262,7 +266,7 @@ fn Station.handle(
     }
     some(:end) => {
       reader = role.take() else return answer.say("error this connection isn't a reader")
-      @channels[reader.channel].leave(reader.run)
+      @channels[reader.channel].leave(reader.run, reader.is_silent)
       answer.say("ok")
     }
     some(:layer(layer)) => {
@@ -279,6 +283,13 @@ fn Station.handle(
       answer.say("error that line isn't a record or a command")
     }
   }
+}
+
+// Any record ends a silence, even a repeat.
+fn Station.hear(edit self, edit reader: Reader) {
+  if reader.is_silent { @channels[reader.channel].start_hearing(reader.run) }
+  reader.is_silent = false
+  reader.heard_at = @recorder.now
 }
 
 // Gives a reader a new run, if the record that it has just sent shows that it has renumbered.
@@ -353,12 +364,11 @@ fn Station.add_record(edit self, edit reader: Reader, number: Number, reading: [
   // Only a new record moves the alarms.
   claim every at, alarm in was.alarms {
     judged = if is_new { value } else { none }
-    identical(@channels[old reader.channel].alarms[at], alarm.after(judged, place))
+    @channels[old reader.channel].alarms[at].is_after(alarm, judged, place, was.heard)
   }
 
   Reader { channel, run, .. } = reader
   at = @recorder.now
-  reader = Reader { ..reader, heard_at: at, is_silent: false }
 
   arrival = @channels[channel].receive(run, number)
   skipped = match arrival {

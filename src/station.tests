@@ -506,3 +506,13 @@ test "in any order, a probe triggers no more often beside another than it would 
     }
   }
 }
+
+test "a hovering probe triggers once, though it renumbers or its records are late" {
+  (first, pause) = each(("1 101\n1 95\n", 3000), ("9 50\n1 101\n", 10))
+  var station = connected(before_ms: 1, after_ms: 1)
+  _ = station.send(2, "reader oxygen\n")
+  expect station.crossings_from(1, "reader oxygen\n{first}") == 1
+  station.advance(pause)
+  expect station.crossings_from(1, "1 95\n") == 0 and station.crossings_from(2, "1 50\n") == 0
+  expect station.crossings_from(1, "2 101\n") == 0
+}
