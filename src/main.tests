@@ -726,3 +726,26 @@ test "a hovering reading triggers once, though a second probe reads healthy" {
     expect all_causes() == ["above x1", "above x1"]
   })
 }
+
+test "an old summary that can't be read doesn't stop a new incident from being saved" {
+  set_time_limit(120s)
+  with_probes(short_windows + `"disk": "600K", `, process => {
+    pd1 = connect("reader pd1\n")
+    var next = flood(pd1, 0, 500ms)
+    for _ in 0..2 {
+      _ = connect("trigger\n")
+      next = flood(pd1, next, 1500ms)
+    }
+
+    expect is_whole(1) and is_whole(2)
+    first_rows = read_file("box/incidents/000001.csv")
+    remove_file("box/incidents/000001.json")
+    main_host().run_function(() => io.make_folders("box/incidents/000001.json"))
+    _ = connect("trigger\n")
+    _ = flood(pd1, next, 1500ms)
+    expect is_whole(3) and summary_of(2).state == :discarded
+    expect read_file("box/incidents/000001.csv") == first_rows
+    expect json.parse(command("status").stdout).at("unsaved_bytes").int() == 0
+    expect process.stderr().count("incident 1: can't discard") == 1
+  })
+}
