@@ -1,4 +1,5 @@
 import clock { FakeRandom }
+import file_details
 import system { FakeDisk, FakeLog }
 import ./spans { Span }
 import ./summary { RunNote }
@@ -145,4 +146,53 @@ test "recovery cuts off the rows that the summary doesn't cover" {
   expect io.read_text("data/incidents/000001.csv") == csv(2)
   expect archive.folder.read_summary(1)?.state == :interrupted
   expect archive.folder.read_summary(2)?.state == :discarded
+}
+
+type Summarized = sound | missing | damaged | folder_in_the_way | unreadable | read_only
+type Count = Int where 1 <= it <= 5
+type Earlier = List<(Summarized, Count)> where it.size <= 6
+
+fn summary_path(id: Int) -> Path { "data/incidents/{id.zero_pad(6)}.json" }
+
+fn spoil_summary(id: Int, how: Summarized) {
+  match how {
+    :sound => {}
+    :missing => io.remove(summary_path(id))
+    :damaged => io.save(summary_path(id), "\{")
+    :folder_in_the_way => {
+      io.remove(summary_path(id))
+      io.make_folders(summary_path(id))
+    }
+    :unreadable => file_details.chmod(summary_path(id), 0o000)
+    :read_only => file_details.chmod(summary_path(id), 0o444)
+  }
+}
+
+test "whatever has become of old summaries, a new incident gets all the room that can be had" (
+  earlier: Earlier,
+  wanted: Count,
+) {
+  var archive = with_budget(100 * earlier.sum(each => each.1))
+  for at, (how, count) in earlier {
+    _ = archive.add_incident(at + 1, count)
+    spoil_summary(at + 1, how)
+  }
+
+  var free = 0, kept = List<Int>()
+  for at, (how, count) in earlier {
+    if free < wanted and how is :sound | :missing | :damaged {
+      free += count
+    } else {
+      kept.push(at + 1)
+    }
+  }
+
+  newest = earlier.size + 1
+  expect archive.add_incident(newest, wanted) == 100 * min(free, wanted)
+  expect archive.ids(:records).filter(id => id != newest) == kept
+  for id in kept {
+    (how, count) = earlier[id - 1]
+    expect io.read_text("data/incidents/{id.zero_pad(6)}.csv") == csv(count)
+    if how is :sound | :read_only { expect archive.folder.read_summary(id)?.state == :recording }
+  }
 }
