@@ -6,7 +6,6 @@
 - **Whose clock sets a window?** The daemon's, when a record arrives, since readers' clocks can't be compared. A reader that buffers for long should put its own time in the record.
 - **When does a silence begin?** Its trigger is when `silence_ms` runs out. If that's longer than `before_ms`, the incident has none of that reader's last records. Counting back from the last record would mean holding a longer stretch of every channel.
 - **Who knows the powder layer?** The printer's controller, which tells the daemon over the socket.
-- **May a new capture wait on an old incident?** If the oldest incident has to make room, and its summary can't be read or replaced, every new capture waits in memory until someone mends that. `status` and the log say so. Skipping it would cost a newer incident's records whenever the disk has a passing fault.
 - **Should a reader that never connects be a fault?** It isn't, since the daemon can't tell that a print is on. That includes one that doesn't come back after the daemon restarts.
 - **How many named runs can a channel have?** It remembers 16 that have no reader. If more drop together and then send records again, those can be saved twice, under different run numbers.
 
@@ -33,6 +32,9 @@
 - A line can be 64 KB long, and needs its newline. One that's too long or makes no sense is skipped and counted. It moves no alarm, and is only a gap if a later record of its run is in the window. Record numbers go up to 2^62, and there can be 1,000 connections.
 - Readers aren't slowed down to save memory. The channel that holds the most loses its oldest routine records first. Once captures fill the memory, new records become gaps.
 - An incident that outgrows the whole disk budget displaces all the earlier ones' records, keeps its own first rows, and lists the rest as gaps.
+- When making room, an incident whose summary can't be read or replaced is skipped for the next oldest. Its files are left alone, and its CSV still counts toward `disk`. One whose CSV can't be removed is skipped too. The log says so once for each incident that wanted the room. If nothing else can go, the new incident keeps the rows that fit, and lists the rest as gaps.
+- If the new incident's own summary can't be replaced either, it's the disk that's failing, so nothing is skipped and the capture waits.
+- An incident whose summary is missing or damaged makes room like any other. A damaged summary is left as it is.
 - Summaries don't count toward the disk budget, and are never removed. Incidents are numbered on from the highest in the folder.
 - A `discarded` incident's CSV is removed at each start, so restore a copy somewhere else.
 - The folder may be on another disk, but `incidents` and `routine` can't be links that leave it.

@@ -61,6 +61,8 @@ Each line but a record is answered with `ok …` or `error …`, which a reader 
 - `incidents/000001-cut-1.csv` is what was left of a CSV that something else cut short while it was `recording`. The summary lists its records as gaps. It doesn't count toward `disk`, and is never removed.
 - `routine/*.csv` has the routine samples, in the same columns.
 
+When `disk` is used up, routine samples go first, and then the oldest incidents' records. An incident whose summary can't be read or replaced is skipped and logged. Its files are left alone, and its CSV still counts toward `disk`. If nothing else can go, the new incident keeps the rows that fit, and lists the rest as gaps.
+
 ## How sure it is
 
 The rules are numbered as in NOTES.md. What's proved holds for every input, but each proof is about one part of the daemon. That the parts are joined up rightly is tested.
@@ -77,8 +79,8 @@ The rules are numbered as in NOTES.md. What's proved holds for every input, but 
 
 **3. Routine samples are discarded first.**
 - Proved, in memory: a new record in a window is kept unless captures have filled the memory. No routine record counts against the memory then, and none ever displaces a captured one. The byte counts match the records held.
-- Proved, on disk: routine samples and summaries never displace an incident, and an incident never discards its own rows. It discards another's only after every routine file that it listed. The plan takes no further incident once it has the bytes that were asked for.
-- Only tested: listing the files, working out how many bytes to ask for, and staying within `memory` and `disk`.
+- Proved, on disk: routine samples and summaries never displace an incident, and an incident never discards its own rows. It discards another's only after every routine file that it listed. No further incident goes once there's the room that was asked for, and the search for room only ends short after every other listed incident has been tried.
+- Only tested: listing the files, working out how many bytes to ask for, counting the room, that a bad old file is skipped and a failing disk waited for, and staying within `memory` and `disk`.
 
 **4. Overlapping triggers become one incident.**
 - Proved: a trigger gets an incident that covers its whole lead-up and aftermath. It joins the open incident, which stays open for as long as a new window could overlap it.

@@ -13,6 +13,9 @@ pub type Archive {
   budget: Size,
   room: Int = 0,    // At least this much of the budget is free.
   samples: Stored,  // the routine file that's being added to
+
+  // Each incident that couldn't be discarded, and the one that last needed its room.
+  skipped_for: Map<Int, Int> = Map(),
 }
 
 pub fn Archive.open(folder: Folder, budget: Size) -> Archive {
@@ -30,6 +33,14 @@ spec fn routine_files_are_gone() -> Bool {
   }
 }
 
+spec fn others_were_tried(open: Int) -> Bool {
+  any Folder.list(_, kind) returned files {
+    kind is :records and every file in files {
+      file.id == open or Archive.discard_incident(id: file.id) called
+    }
+  }
+}
+
 // Discards files until `wanted` bytes of the budget are free, or there's nothing left that may go.
 // `open` is the incident that needs the room, and without one, only routine files may go.
 fn Archive.make_room(edit self, wanted: Size, open: Stored?) {
@@ -44,6 +55,15 @@ fn Archive.make_room(edit self, wanted: Size, open: Stored?) {
         and claims_no_records(id))
   }
 
+  // An incident goes only while room is still wanted, and room is left wanting only after each of
+  // the others has been tried.
+  claim before Archive.discard_incident(archive, _) { archive.room < wanted }
+  claim if succeeds and @room < wanted and open is some(own) {
+    routine_files_are_gone() and others_were_tried(own.id)
+  }
+
+  claim if open is none { Folder.save_summary never called }
+
   if @room >= wanted { return }
 
   // The files are listed afresh, since the operator may have moved some away.
@@ -51,18 +71,39 @@ fn Archive.make_room(edit self, wanted: Size, open: Stored?) {
   incidents = @folder.list(:records).filter(file => file.id != open?.id)
   @room = @budget - (open?.bytes else 0) - (routine + incidents).sum(file => file.bytes)
 
-  plan = space.plan(routine, if open is none { [] } else { incidents }, wanted - @room)
-  for at, file in routine[..plan.routine] {
+  for at, file in routine[..space.enough_of(routine, wanted - @room)] {
     invariant every gone in routine[..at] { was_removed(:routine, gone.id) }
 
     @folder.remove(:routine, file.id)
     @room += file.bytes
   }
 
-  for file in incidents[..plan.incidents] {
-    discard_incident(@folder, file.id)
+  own = open else return
+  var has_checked_disk = false
+  for at, file in incidents {
+    invariant @room >= wanted or routine_files_are_gone()
+    invariant every tried in incidents[..at] { Archive.discard_incident(id: tried.id) called }
+
+    if @room >= wanted { return }
+    @discard_incident(file.id) catch e {
+      if not has_checked_disk { @check_disk(own.id) }
+      has_checked_disk = true
+      if @skipped_for.get(file.id) != own.id {
+        Log.line("incident {file.id}: can't discard it to make room, so it's skipped: {e}")
+      }
+
+      @skipped_for[file.id] = own.id
+      continue
+    }
+
     @room += file.bytes
   }
+}
+
+// Fails unless the open incident's summary can be replaced. That tells one bad file from a failing
+// disk, for which a capture should wait in memory rather than give up its rows.
+fn Archive.check_disk(self, open: Int) {
+  if @folder.read_summary(open) is some(summary) { _ = @save_summary(summary) }
 }
 
 // Whether the incident was found to have no summary, or has been given one with no saved records.
@@ -76,14 +117,18 @@ spec fn claims_no_records(id: Int) -> Bool {
 }
 
 // The summary changes first, so that it never claims records that are gone.
-fn discard_incident(folder: Folder, id: Int) {
-  if folder.read_summary(id) is some(found) {
-    var summary = found
-    summary.discard_records()
-    _ = despite_full_disk(folder, () => folder.save_summary(summary))
+fn Archive.discard_incident(self, id: Int) {
+  claim before Folder.remove(_, kind, removed) {
+    kind is :routine or (kind is :records and removed == id and claims_no_records(id))
   }
 
-  folder.remove(:records, id)
+  if @folder.read_summary(id) is some(found) {
+    var summary = found
+    summary.discard_records()
+    _ = despite_full_disk(@folder, () => @folder.save_summary(summary))
+  }
+
+  @folder.remove(:records, id)
   Log.line("incident {id}: its records were discarded to make room")
 }
 

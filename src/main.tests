@@ -749,3 +749,36 @@ test "an old summary that can't be read doesn't stop a new incident from being s
     expect process.stderr().count("incident 1: can't discard") == 1
   })
 }
+
+test "a failing disk isn't taken for a bad old summary, so a capture waits for its room" {
+  fault = each(scenarios.DiskFault.full, :error)
+  with_config(`"disk": "300", `, () => {
+    _ = start_daemon()
+    _ = command("feed oxygen", "1 20\n2 20\n3 20\n4 20\n5 101\nend\n")
+    wait(4s)
+    reader = connect("reader laser\ntrigger\n")
+    wait(300ms)
+    set_disk_fault(fault)
+    reader.add("1 5\n2 5\nend\n")
+    wait(5s)
+    set_disk_fault(:ok)
+    wait(3s)
+    expect summary_of(1).state == :discarded and is_whole(2)
+    expect numbers_in("incidents/000002", "laser") == [1, 2]
+  })
+}
+
+test "if no old incident can go, a new one keeps the rows that fit, and lists the rest as gaps" {
+  with_config(`"disk": "300", `, () => {
+    _ = start_daemon()
+    _ = command("feed oxygen", "1 20\n2 101\nend\n")
+    wait(4s)
+    remove_file("box/incidents/000001.json")
+    write_file("box/incidents/000001.json/in-the-way", "")
+    _ = command("feed oxygen", "{records(1, 10, "20")}10 101\nend\n")
+    wait(4s)
+    check_accounts(2)
+    expect summary_of(2).state == :complete and numbers_in("incidents/000001", "oxygen") == [1, 2]
+    expect summary_of(2).runs[0].gaps == [Span { first: 4, last: 10 }]
+  })
+}
