@@ -220,7 +220,6 @@ fn count_triggers_of(
 
   var count = 0
   for at, reading in readings {
-    invariant identical(alarm.common.threshold, was.common.threshold)
     invariant if hovers and lateness_is_right {
       every later in at..readings.size {
         place = readings[later].place

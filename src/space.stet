@@ -2,7 +2,7 @@
 
 pub data Stored { id: Int, bytes: Size }
 
-pub spec fn total(files: [Stored]) -> Int { files.sum(file => file.bytes) }
+spec fn total(files: [Stored]) -> Int { files.sum(file => file.bytes) }
 
 // Returns how many of the first files it takes to free `wanted` bytes, or else all of them.
 pub fn enough_of(files: [Stored], wanted: Int) -> Size {
