@@ -28,7 +28,7 @@
 - A value that isn't a number is kept, but moves no alarm. `inf`, and a number too large for a float, are beyond every threshold on their side.
 - Alarms go by a run's numbers, and not by arrival. A healthy reading resets an alarm if its number is above the fault's, or if it's from another run and came in order. Late faults from before the newest recovery trigger once between them. A late fault triggers only if it would with no other run on its channel.
 - A reader that renumbers takes a fault that it hasn't recovered from into its new run, so it still keeps the alarm from resetting.
-- The 2 seconds of a renumbering start afresh at each `reader` line. Late records count toward them, as repeats do. Any other reader of the old run stays in it, and that run no longer has a name.
+- The 2 seconds of a renumbering are counted for each connection, even across an `end`, for as long as it stays with one run. Late records count toward them, as repeats do. Any other reader of the old run stays in it, and that run no longer has a name.
 - A line can be 64 KB long, and needs its newline. One that's too long or makes no sense is skipped and counted. It moves no alarm, and is only a gap if a later record of its run is in the window. Record numbers go up to 2^62, and there can be 1,000 connections.
 - Readers aren't slowed down to save memory. The channel that holds the most loses its oldest routine records first. Once captures fill the memory, new records become gaps.
 - An incident that outgrows the whole disk budget displaces all the earlier ones' records, keeps its own first rows, and lists the rest as gaps.

@@ -46,7 +46,7 @@ A reader connects to the Unix socket `DIR/socket` and writes lines, or prints it
 
 Each line but a record is answered with `ok …` or `error …`, which a reader may ignore.
 
-**A reader has renumbered** if it sends records for over 2 seconds, from the first to the latest, while its run's highest number doesn't move. That happens when a counter wraps, a reader starts over under its old run name, or one number is garbled. The latest record begins a new run, which takes over any run name, and is kept and judged as new. It triggers as `reader_renumbered`, with the old run and the number of records that were dropped as repeats in its `detail`. This holds whatever `silence_ms` is, and repeats aren't silence. It has two limits:
+**A reader has renumbered** if its connection sends records for over 2 seconds, from the first to the latest, while its run's highest number doesn't move. That happens when a counter wraps, a reader starts over under its old run name, or one number is garbled. The latest record begins a new run, which takes over any run name, and is kept and judged as new. It triggers as `reader_renumbered`, with the old run and the number of records that were dropped as repeats in its `detail`. This holds whatever `silence_ms` is, and repeats aren't silence. It has two limits:
 - A restart that's shorter than that passes for a re-send, so its records are dropped.
 - The rest of a re-send that's longer is saved again, under the new run.
 

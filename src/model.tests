@@ -28,7 +28,7 @@ pub data Fault { at: Moment, cause: Cause, subject: Text, layer: Int? }
 
 pub data Incident { from: Moment, until: Moment, faults: List<Fault>, records: List<Received> }
 
-// From a `reader` line on. `sent` has each record's time, and its run's highest number before it.
+// A connection's one reader. `sent` has each record's time, and its run's highest number before it.
 type Stream { run: Int, sent: List<(Moment, Int?)> = [], is_open: Bool = true }
 
 pub type Model {

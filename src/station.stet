@@ -12,18 +12,12 @@ import ./spans { Number }
 
 pub type ClientId = Int
 
-type Client { peer: Text, lines: Lines = Lines.new(), reader: Reader? = none }
+type Client { peer: Text, lines: Lines = Lines.new(), reader: Reader? = none, stall: Stall? = none }
 
-type Reader {
-  channel: ChannelId,
-  run: RunId,
-  heard_at: Time,
-  is_silent: Bool = false,
-  stall: Stall? = none,
-}
+type Reader { channel: ChannelId, run: RunId, heard_at: Time, is_silent: Bool = false }
 
-// A reader has sent records from the time `since`, while its run's highest number was `highest`.
-type Stall { highest: Int, since: Time, repeats: Int = 0 }
+// A client has sent records from the time `since`, while its run's highest number was `highest`.
+type Stall { run: RunId, highest: Int, since: Time, repeats: Int = 0 }
 
 // Numbers alone can't tell a re-send from a fresh start, so a longer stall counts as the latter.
 const max_stall_ms = 2000
@@ -190,16 +184,16 @@ pub fn Station.receive(edit self, id: ClientId, bytes: [u8]) -> Answer {
   var answer = Answer {}
 
   // A client that was hung up on may have sent more in the meantime.
-  Client { peer, lines, reader } = @clients.swap_remove(id) else return answer
-  var splitter = lines, role = reader
+  Client { peer, lines, reader, stall } = @clients.swap_remove(id) else return answer
+  var splitter = lines, role = reader, stalled = stall
   splitter.split(bytes, line => {
     if answer.hangs_up { return }
     request = if line is some(whole) { protocol.parse(whole) } else { none }
-    @handle(request, peer, edit role, edit answer)
+    @handle(request, peer, edit role, edit stalled, edit answer)
   })
 
   if not answer.hangs_up {
-    @clients[id] = Client { peer, lines: splitter, reader: role }
+    @clients[id] = Client { peer, lines: splitter, reader: role, stall: stalled }
   }
 
   answer
@@ -218,6 +212,7 @@ fn Station.handle(
   request: Request?,
   peer: Str,
   edit role: Reader?,
+  edit stall: Stall?,
   edit answer: Answer,
 ) {
   claim @layer == if request is some(:layer(layer)) { layer } else { old @layer }
@@ -252,8 +247,9 @@ fn Station.handle(
     some(:record(number, reading)) => {
       edit reader = role else return answer.refuse("a record has to come after `reader CHANNEL`")
       @hear(edit reader)
-      @check_numbering(edit reader, number, peer)
-      @add_record(edit reader, number, reading)
+      @check_numbering(edit reader, edit stall, number, peer)
+      is_repeat = @add_record(reader, number, reading)
+      if is_repeat and edit stall is some(current) { current.repeats += 1 }
     }
     some(:reader(name, run_name)) => {
       if role.take() is some(earlier) { @lose_reader(earlier, peer) }
@@ -293,9 +289,15 @@ fn Station.hear(edit self, edit reader: Reader) {
 }
 
 // Gives a reader a new run, if the record that it has just sent shows that it has renumbered.
-fn Station.check_numbering(edit self, edit reader: Reader, number: Number, peer: Str) {
+fn Station.check_numbering(
+  edit self,
+  edit reader: Reader,
+  edit stall: Stall?,
+  number: Number,
+  peer: Str,
+) {
   spec top = (old @channels[old reader.channel]).numbering(old reader.run).highest()
-  spec since = if old reader.stall is some(was) and was.highest == top {
+  spec since = if old stall is some(was) and was.run == old reader.run and was.highest == top {
     was.since
   } else {
     old @recorder.now
@@ -311,28 +313,34 @@ fn Station.check_numbering(edit self, edit reader: Reader, number: Number, peer:
       and @channels[reader.channel].numbering(reader.run).is_awaited(number)
   } else {
     reader.run == old reader.run
-      and (number > top or (reader.stall?.highest == top and reader.stall?.since == since))
+      and (number > top
+        or (stall is some(kept)
+          and (kept.run, kept.highest, kept.since) == (reader.run, top, since)))
   }
 
   highest = @channels[reader.channel].highest(reader.run)
   if number > highest { return }
   now = @recorder.now
-  if reader.stall?.highest != highest { reader.stall = Stall { highest, since: now } }
-  stall = reader.stall else panic("it was just set")
-  if now - stall.since <= max_stall_ms { return }
+  if stall?.run != reader.run or stall?.highest != highest {
+    stall = Stall { run: reader.run, highest, since: now }
+  }
 
-  @report_vanished(:reader_renumbered, reader, "{stall.repeats} dropped as repeats, {peer}")
+  Stall { since: began, repeats, .. } = stall else panic("it was just set")
+  if now - began <= max_stall_ms { return }
+
+  @report_vanished(:reader_renumbered, reader, "{repeats} dropped as repeats, {peer}")
   @channels[reader.channel].renumber(reader.run, @next_run)
-  reader = Reader { ..reader, run: @next_run, stall: none }
+  reader.run = @next_run
   @next_run += 1
 }
 
-fn Station.add_record(edit self, edit reader: Reader, number: Number, reading: [u8]) {
-  spec was = old @channels[old reader.channel]
-  spec numbering = was.numbering(old reader.run)
+// Returns whether the record was dropped as a repeat.
+fn Station.add_record(edit self, reader: Reader, number: Number, reading: [u8]) -> Bool {
+  spec was = old @channels[reader.channel]
+  spec numbering = was.numbering(reader.run)
   spec is_new = numbering.is_awaited(number)
   spec value = protocol.value_of(reading)
-  spec place = Place { run: old reader.run, number, is_late: number <= numbering.highest() }
+  spec place = Place { run: reader.run, number, is_late: number <= numbering.highest() }
 
   // Any record but a repeat goes to the recorder once, along with the numbers that it skipped.
   claim if numbering.has_seen(number) {
@@ -340,21 +348,16 @@ fn Station.add_record(edit self, edit reader: Reader, number: Number, reading: [
   } else {
     @recorder.received.last() is some(record)
       and identical(@recorder.received, old @recorder.received + [record])
-      and (record.at, record.channel, record.run)
-        == (@recorder.now, old reader.channel, old reader.run)
+      and (record.at, record.channel, record.run) == (@recorder.now, reader.channel, reader.run)
       and record.number == number
       and record.layer == @layer
       and record.reading == reading
       and record.skipped == numbering.skipped_by(number)
   }
 
-  // No record interrupts the timing of a stall.
-  claim reader.stall?.highest == old reader.stall?.highest
-  claim reader.stall?.since == old reader.stall?.since
-
   // Only a new number can be kept, and it's never new again.
   claim Recorder.add.calls.size == Int(is_new)
-  claim not @channels[old reader.channel].numbering(old reader.run).is_awaited(number)
+  claim not @channels[reader.channel].numbering(reader.run).is_awaited(number)
 
   // There's one trigger for each armed alarm whose threshold a new record reaches.
   claim Station.trigger.calls.size
@@ -364,7 +367,7 @@ fn Station.add_record(edit self, edit reader: Reader, number: Number, reading: [
   // Only a new record moves the alarms.
   claim every at, alarm in was.alarms {
     judged = if is_new { value } else { none }
-    @channels[old reader.channel].alarms[at].is_after(alarm, judged, place, was.heard)
+    @channels[reader.channel].alarms[at].is_after(alarm, judged, place, was.heard)
   }
 
   Reader { channel, run, .. } = reader
@@ -372,16 +375,16 @@ fn Station.add_record(edit self, edit reader: Reader, number: Number, reading: [
 
   arrival = @channels[channel].receive(run, number)
   skipped = match arrival {
-    :repeat => {
-      if edit reader.stall is some(stall) { stall.repeats += 1 }
-      return
-    }
+    :repeat => return true
     :newest(count) => count
     :late | :too_old => 0
   }
 
   record = Record { at, channel, run, number, skipped, layer: @layer, reading }
-  if arrival is :too_old { return @recorder.add_loss(record) }
+  if arrival is :too_old {
+    @recorder.add_loss(record)
+    return false
+  }
 
   // The trigger comes first, so that the record that crossed is never held as a routine one.
   for crossing in @channels[channel].crossings(record, is_late: arrival is :late) {
@@ -390,6 +393,7 @@ fn Station.add_record(edit self, edit reader: Reader, number: Number, reading: [
 
   @unsampled[channel] = record
   @recorder.add(record)
+  false
 }
 
 data Status {

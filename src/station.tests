@@ -516,3 +516,12 @@ test "a hovering probe triggers once, though it renumbers or its records are lat
   expect station.crossings_from(1, "1 95\n") == 0 and station.crossings_from(2, "1 50\n") == 0
   expect station.crossings_from(1, "2 101\n") == 0
 }
+
+test "the two seconds go on across a connection's streams, while it stays in the same run" {
+  (name, expected) = each(("job", 1), ("other", 0))
+  var station = connected()
+  _ = station.send(1, "reader door job\n1 0\n1 0\nend\n")
+  station.advance(2001)
+  _ = station.send(1, "reader door {name}\n1 0\n1 0\nend\n")
+  expect station.count_ended(:reader_renumbered) == expected
+}
