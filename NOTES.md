@@ -1,13 +1,8 @@
 # Notes
 
 ## Open questions about the spec
-- **What are "routine samples"?** Both readings are built. In memory, they're the records that no trigger has frozen. On disk, they're an occasional record of each channel, saved between incidents.
-- **What happens when only fault captures are left to discard?** The oldest incident's records make way for the newest, and its summary stays. That's done only for the daemon's own `disk` budget. If something else fills the file system, no capture is discarded.
-- **Whose clock sets a window?** The daemon's, when a record arrives, since readers' clocks can't be compared. A reader that buffers for long should put its own time in the record.
-- **When does a silence begin?** Its trigger is when `silence_ms` runs out. If that's longer than `before_ms`, the incident has none of that reader's last records. Counting back from the last record would mean holding a longer stretch of every channel.
-- **Who knows the powder layer?** The printer's controller, which tells the daemon over the socket.
-- **Should a reader that never connects be a fault?** It isn't, since the daemon can't tell that a print is on. That includes one that doesn't come back after the daemon restarts.
-- **How many named runs can a channel have?** It remembers 16 that have no reader. If more drop together and then send records again, those can be saved twice, under different run numbers.
+- **May a routine file that can't be removed hold up a capture?** It does, once `disk` is used up: the capture waits in memory, and `status` shows why. Skipping the file would discard a fault's records while routine samples stay, against rule 3.
+- **Should short restarts on new connections add up?** They don't. A reader that keeps reconnecting under one run name, and each time sends old numbers for 2 seconds or less and then `end`, passes for a re-send every time. Only `repeats` in `status` shows it.
 
 ## Rules that must always hold
 1. An incident holds every received record in its window exactly once, or lists the gap.
@@ -19,27 +14,32 @@
 7. A reader that keeps sending records never leaves its channel blind for long: its numbering moves on, or it gets a new run.
 
 ## Other rules that a user would notice
+- Routine samples are of two kinds. In memory, they're the records that no trigger has frozen. On disk, they're an occasional record of each channel, saved between incidents.
+- When only fault captures are left to discard, the oldest incident's records make way for the newest, and its summary stays. That's done only for the daemon's own `disk` budget. If something else fills the file system, no capture is discarded.
+- A window goes by the daemon's clock, when a record arrives. A reader that buffers for long should put its own time in the record.
+- A silence triggers when `silence_ms` runs out. If that's longer than `before_ms`, the incident has none of that reader's last records.
+- The printer's controller tells the daemon the powder layer, over the socket.
 - Triggers overlap if their windows do. So an incident stays `recording` for `before_ms` after its window ends, and has no limit on its length.
 - Triggers with the same cause and the same channel or note are listed once, with a count. An incident's layer is the one at its first trigger.
 - `trigger` answers before the incident is on disk. A crash normally loses about the last quarter of a second, plus a second for each megabyte of the summary, and more if the disk is behind.
-- The layer, the alarms' states and the runs' names aren't kept across a restart. The layer is null until the daemon is told.
-- A reader that has never connected isn't a fault. Its channel is in each incident's `channels_without_records`.
-- A channel that isn't in the config is refused. A channel may have several readers, which share its alarms.
+- The layer, the alarms' states, the streaks and the runs' names aren't kept across a restart. The layer is null until the daemon is told.
+- A reader that has never connected isn't a fault, and nor is one that doesn't come back after the daemon restarts. Its channel is in each incident's `channels_without_records`.
+- A channel that isn't in the config is refused.
 - A value that isn't a number is kept, but moves no alarm. `inf`, and a number too large for a float, are beyond every threshold on their side.
-- Alarms go by a run's numbers, and not by arrival. A healthy reading resets an alarm if its number is above the fault's, or if it's from another run and came in order. Late faults from before the newest recovery trigger once between them. A late fault triggers only if it would with no other run on its channel.
+- Alarms go by a run's numbers, and not by arrival. Unless a run that hasn't recovered holds it, a healthy reading resets an alarm if its number is above the fault's, or if it's from another run and came in order. Late faults from before the newest recovery trigger once between them. A late fault triggers only if it would with no other run on its channel.
 - A reader that renumbers takes a fault that it hasn't recovered from into its new run, so it still keeps the alarm from resetting.
 - The 2 seconds of a renumbering are counted for each connection, even across an `end`, for as long as it stays with one run. Late records count toward them, as repeats do. Any other reader of the old run stays in it, and that run no longer has a name.
 - A line can be 64 KB long, and needs its newline. One that's too long or makes no sense is skipped and counted. It moves no alarm, and is only a gap if a later record of its run is in the window. Record numbers go up to 2^62, and there can be 1,000 connections.
 - Readers aren't slowed down to save memory. The channel that holds the most loses its oldest routine records first. Once captures fill the memory, new records become gaps.
 - An incident that outgrows the whole disk budget displaces all the earlier ones' records, keeps its own first rows, and lists the rest as gaps.
-- When making room, an incident whose summary can't be read or replaced is skipped for the next oldest. Its files are left alone, and its CSV still counts toward `disk`. One whose CSV can't be removed is skipped too. The log says so once for each incident that wanted the room. If nothing else can go, the new incident keeps the rows that fit, and lists the rest as gaps.
+- When making room, an incident whose CSV can't be removed is skipped, like one whose summary can't be read or replaced. A skip is logged once for each incident that wanted the room.
 - If the new incident's own summary can't be replaced either, it's the disk that's failing, so nothing is skipped and the capture waits.
 - An incident whose summary is missing or damaged makes room like any other. A damaged summary is left as it is.
 - Summaries don't count toward the disk budget, and are never removed. Incidents are numbered on from the highest in the folder.
 - A `discarded` incident's CSV is removed at each start, so restore a copy somewhere else.
 - The folder may be on another disk, but `incidents` and `routine` can't be links that leave it.
 - A run's gaps cover every number from its lowest to its highest that the incident lacks. After a late record, that can include some that arrived before the window. If memory was short at the window's start, its gaps and its `received` can include records that were dropped up to a thousandth of `before_ms` earlier.
-- A run remembers its last 1,024 gaps. A record from before those might be a repeat, so it isn't kept, moves no alarm, and is listed as a gap. Of its named runs that have no reader, a channel remembers the 16 that were left last.
+- A run remembers its last 1,024 gaps. A record from before those might be a repeat, so it isn't kept, moves no alarm, and is listed as a gap.
 - A summary lists 10,000 gaps for a run. Past that, its gaps also cover records that were saved, and `gaps_are_exact` is false.
 - At shutdown the daemon first reads what's waiting in its sockets, for at most 5 seconds.
 - While the disk fails, captures wait in memory, and `status` shows the problem. At shutdown it gets 30 seconds, and then the daemon exits with 1.

@@ -46,6 +46,8 @@ A reader connects to the Unix socket `DIR/socket` and writes lines, or prints it
 
 Each line but a record is answered with `ok …` or `error …`, which a reader may ignore.
 
+A channel remembers 16 named runs that have no reader: those that were left last. A reader that comes back under an older name gets a new run, so the records that it sends again can be saved twice.
+
 **A reader has renumbered** if its connection sends records for over 2 seconds, from the first to the latest, while its run's highest number doesn't move. That happens when a counter wraps, a reader starts over under its old run name, or one number is garbled. The latest record begins a new run, which takes over any run name, and is kept and judged as new. It triggers as `reader_renumbered`, with the old run and the number of records that were dropped as repeats in its `detail`. This holds whatever `silence_ms` is, and repeats aren't silence. It has two limits:
 - A restart that's shorter than that passes for a re-send, so its records are dropped.
 - The rest of a re-send that's longer is saved again, under the new run.
@@ -74,8 +76,9 @@ The rules are numbered as in NOTES.md. What's proved holds for every input, but 
 - Checked as the daemon runs: it stops if it has written a record twice. That check ends for a run once it has 10,000 gaps.
 
 **2. A hovering reading triggers once.**
-- Proved: readings that never recover trigger at most once, in whatever order they arrive. A new record triggers once for each armed alarm whose threshold it reaches. Only a reading that's back at `recover` arms an alarm again.
-- Only tested: that a crossing after a recovery triggers when records come out of order, reading the value from the line, and that readers who come and go leave the alarms alone.
+- Proved: readings that never recover trigger at most once, in whatever order they arrive. That holds for one run whatever the channel's other runs read, so long as it has a reader that's connected and not silent.
+- Proved: a new record triggers once for each armed alarm whose threshold it reaches, unless it's late and wouldn't trigger if its run were alone. Only a reading that's back at `recover` resets an alarm, and not while a run with such a reader has yet to recover.
+- Only tested: that a crossing after a recovery triggers when records come out of order, reading the value from the line, keeping track of which runs have such a reader, carrying a fault over a renumbering, and that readers who come and go leave the alarms alone.
 
 **3. Routine samples are discarded first.**
 - Proved, in memory: a new record in a window is kept unless captures have filled the memory. No routine record counts against the memory then, and none ever displaces a captured one. The byte counts match the records held.
@@ -86,12 +89,17 @@ The rules are numbered as in NOTES.md. What's proved holds for every input, but 
 - Proved: a trigger gets an incident that covers its whole lead-up and aftermath. It joins the open incident, which stays open for as long as a new window could overlap it.
 
 **5. No fault goes unnoticed.**
-- Proved: a crossing, a reader that's gone without `end`, a reader that's past its silence limit and a `trigger` command each trigger. A `layer` command sets the layer. A new incident's first trigger has the layer of that moment, and so does its summary.
-- Only tested: noticing closed connections and signals, keeping track of when a reader was last heard, and each trigger's cause, times and count.
+- Proved: a crossing and a `trigger` command each trigger, whatever has vanished. A reader that's gone without `end`, is past its silence limit or has renumbered is a vanishing. Each of a streak's first five triggers, and the rest leave the incidents as they were.
+- Proved: a `layer` command sets the layer. A new incident's first trigger has the layer of that moment, and so does its summary.
+- Only tested: noticing closed connections and signals, keeping track of when a reader was last heard, that only a channel's own vanishings change its streak, `muted_vanishings` and the log, and each trigger's cause, times and count.
 
 **6. After a crash, no incident claims a record that it doesn't have.**
 - Proved: an incident's summary is saved before its first row, and bytes are noted as saved only after they're written and synced. An incident's records are discarded for space only after its summary says so, unless that's missing or damaged. Recovery cuts a file only to the length that its summary gives, and removes one only if its summary already says `discarded`.
 - Only tested: that those steps add up to the rule, how much a crash loses, and that a file which was cut short is kept.
+
+**7. A reader that keeps sending never leaves its channel blind for long.**
+- Proved: a record that doesn't move its run's highest number begins a new run, in which it's new, just when it comes over 2 seconds after the connection's first such record.
+- Only tested: that every record gets that check, keeping the time of the first from one record to the next, passing on the run's name, and that a lasting fault then triggers.
 
 The tests in src/end_to_end.tests send generated lines to the real daemon's socket on a simulated machine, and compare the saved rows and summaries with a plain model's. They do that with room to spare, with little memory, with little disk, and after kills, power cuts and disk errors. Silences aren't in the model, and have tests of their own, as does a hung disk. The scripts in test/ use real sockets and signals, check every record of a flood of two million, and measure the daemon's memory.
 
