@@ -1,4 +1,5 @@
 // An incident while it's in memory: what caused it, and the records that aren't on disk yet.
+import ./config { Name }
 import ./records { ChannelId, Layer, Queue, Record, RunId, Time, memory_of }
 import ./spans { Span }
 import ./stretch { Stretch, stands_in_for }
@@ -9,9 +10,15 @@ pub data Window { from: Int, until: Int }
 pub type Cause = above | below | reader_gone | reader_silent | reader_renumbered | operator
 
 // `subject` is the channel's name, or the operator's note.
-pub data Trigger { cause: Cause, subject: Text, detail: Text = "", layer: Layer? = none }
+pub data Trigger {
+  cause: Cause,
+  subject: Text,
+  detail: Text = "",
+  build: Name? = none,
+  layer: Layer? = none,
+}
 
-// A trigger, and any later ones with the same cause and subject.
+// A trigger, and any later ones with the same cause, subject and build.
 pub data Triggers { first: Trigger, at: Time, last_at: Time, count: Int }
 
 // What arrived from one run during the window, whether or not it was kept.
@@ -22,7 +29,7 @@ pub data Outline {
   id: Int,
   window: Window,
   recorded_until: Int,  // `runs` accounts for the window up to this time.
-  triggers: Map<(Cause, Text), Triggers> = Map(),
+  triggers: Map<(Cause, Text, Name?), Triggers> = Map(),
   runs: Map<RunId, Arrivals> = Map(),
 }
 
@@ -56,17 +63,13 @@ pub fn Capture.new(id: Int, window: Window, channel_count: Size) -> Capture {
 }
 
 pub fn Capture.add_trigger(edit self, trigger: Trigger, at: Time, until: Int) {
-  claim @outline.triggers.has((trigger.cause, trigger.subject))
+  claim @outline.triggers.has((trigger.cause, trigger.subject, trigger.build))
   claim @outline.first_trigger() == ((old @outline).first_trigger() else trigger)
 
   @outline.window.until = max(@outline.window.until, until)
-  edit alike = @outline.triggers.get_or_insert((trigger.cause, trigger.subject), Triggers {
-    first: trigger,
-    at,
-    last_at: at,
-    count: 0,
-  })
-
+  key = (trigger.cause, trigger.subject, trigger.build)
+  edit alike =
+    @outline.triggers.get_or_insert(key, Triggers { first: trigger, at, last_at: at, count: 0 })
   alike.last_at = at
   alike.count += 1
   @has_news = true

@@ -23,8 +23,8 @@ pub data Channel {
   silence_ms: Milliseconds? = 5_000,  // none for a sensor that only reports changes
 }
 
-// A name goes into the protocol's lines and the CSV files as it is.
-type Name = Text
+// A channel's or a build's name, which goes into the protocol's lines and the CSV files as it is.
+pub type Name = Text
   where it.size > 0 and it.bytes.all(byte => name_bytes.has(byte)),
     "must be made of letters, digits, '.', '-' and '_'"
 

@@ -45,12 +45,14 @@ table Level | value: Str {
 type Ticks = Int where 1 <= it <= 25
 type Times = Int where 1 <= it <= 7
 type Note = smoke | noise
+type Build = bracket | vane
 
 type Step =
   | record(Reader, Jump, Level)
   | end(Reader)
   | vanish(Reader)
   | keep_dying(Reader, Times)
+  | build(Build?)
   | layer(u8)
   | trigger(Note)
   | pause(Ticks)
@@ -101,6 +103,10 @@ fn Printer.take_step(edit self, step: Step) {
     :keep_dying(reader, times) => for _ in 0..times {
       @take_step(:record(reader, :next, :normal))
       @take_step(:vanish(reader))
+    }
+    :build(build) => {
+      @operator.add("build {build?.name else ""}\n")
+      @model.set_build(build?.name)
     }
     :layer(layer) => {
       @operator.add("layer {layer}\n")
@@ -183,12 +189,13 @@ fn row_bytes(record: Received) -> Int {
 fn check_triggers(summary: Summary, expected: Incident) {
   expect summary.from == expected.from and summary.until == expected.until
   expect summary.layer.map(layer => Int(layer)) == expected.faults[0].layer
-  alike = expected.faults.group_by(fault => (fault.cause, fault.subject)).values()
+  expect summary.build == expected.faults[0].build
+  alike = expected.faults.group_by(fault => (fault.cause, fault.subject, fault.build)).values()
   expect summary.triggers.size == alike.size
   for index, note in summary.triggers {
     (first, last) = (alike[index][0], alike[index][alike[index].size - 1])
     expect (note.cause, note.subject, note.at) == (first.cause, first.subject, first.at)
-    expect note.layer.map(layer => Int(layer)) == first.layer
+    expect note.layer.map(layer => Int(layer)) == first.layer and note.build == first.build
     expect note.last_at == last.at and note.count == alike[index].size
   }
 }
@@ -252,7 +259,7 @@ fn long_print(seed: u32) -> List<Step> {
   var rng = random.new(seed)
   List.filled_by(150, _ => {
     reader = Reader.all[rng.below(Reader.all.size)]
-    match rng.below(40) {
+    match rng.below(42) {
       0 => :end(reader)
       1 => :vanish(reader)
       2 => :trigger(Note.all[rng.below(Note.all.size)])
@@ -260,6 +267,7 @@ fn long_print(seed: u32) -> List<Step> {
       6..=9 => :pause(1 + rng.below(25))
       10 | 11 => :lull
       12 => :keep_dying(reader, 1 + rng.below(7))
+      13 | 14 => :build(Build.all.get(rng.below(Build.all.size + 1)))
       else =>
         :record(reader, Jump.all[rng.below(Jump.all.size)], Level.all[rng.below(Level.all.size)])
     }

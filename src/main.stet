@@ -1,13 +1,15 @@
 // faultbox holds a printer's recent sensor records in memory, and saves those around each fault.
 import cli
+import error
 import io
 import json
 import settings
 import ./archive { Archive }
 import ./client
-import ./config { Config }
+import ./config { Config, Name }
 import ./daemon
 import ./folder { Folder }
+import ./protocol
 import ./records { Layer }
 
 // Saved files are only removed, cut or moved by these functions, whose own claims say when.
@@ -31,6 +33,7 @@ data Options {
 type Command =
   | serve(Serve)               // run the daemon
   | feed(channel: Word, Feed)  // send a reader's records, from standard input
+  | build(name: Text?)         // say which build is being printed, or that none is
   | layer(number: Layer)       // say which powder layer is being printed
   | trigger(note: Text)        // save the moments around now
   | status                     // show what the daemon is holding
@@ -59,6 +62,11 @@ fn run(dir: Path, command: Command) -> u8 {
       daemon.serve(dir, config)
     }
     :feed(channel, options) => client.feed(dir, channel, options.run)
+    :build(name) => {
+      // On a line, a blank name would pass for none.
+      error.check(name is not some(given) or Name.of(given) is not none, protocol.build_name_rule)
+      _ = client.ask(dir, "build {name else ""}")
+    }
     :layer(number) => _ = client.ask(dir, "layer {number}")
     :trigger(note) => Console.print(client.ask(dir, "trigger {note}"))
     :status => Console.print(json.pretty(client.ask(dir, "status")))

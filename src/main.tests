@@ -782,3 +782,47 @@ test "if no old incident can go, a new one keeps the rows that fit, and lists th
     expect summary_of(2).runs[0].gaps == [Span { first: 4, last: 10 }]
   })
 }
+
+fn current_build() -> Text? { json.parse(command("status").stdout).at("build").opt_text() }
+
+test "a change of build makes the layer unknown, and lists its triggers apart" {
+  with_probes(short_windows, _ => {
+    _operator = connect("build a\nlayer 9\ntrigger smoke\nbuild b\ntrigger smoke\n")
+    wait(1s)
+    saved = summary_of(1)
+    expect saved.build == "a" and saved.layer == 9 and saved_summary(2) is none
+    expect saved.triggers.map(each => (each.build, each.layer, each.count))
+      == [("a", 9, 1), ("b", none, 1)]
+  })
+}
+
+test "a build that's repeated or refused changes nothing" {
+  with_probes(short_windows, _ => {
+    for arguments in ["build a", "layer 9", "build a"] {
+      expect command(arguments) == CommandResult {}
+    }
+
+    for name in ["a/b", "''", "' '", "'b '"] {
+      expect command("build {name}") == CommandResult {
+        exit_code: 1,
+        stderr: "faultbox: a build's name must be made of letters, digits, '.', '-' and '_'\n",
+      }
+    }
+
+    expect answer_to(connect("build a/b\n")).starts_with("error a build's name must be")
+    expect current_build() == "a" and json.parse(command("status").stdout).at("layer").int() == 9
+    expect command("build") == CommandResult {} and current_build() is none
+  })
+}
+
+test "a summary from before there were builds has none" {
+  text = `
+    {"incident": 1, "state": "complete", "layer": 4, "from": "2026-01-01T00:00:00.000Z",
+    "until": "2026-01-01T00:00:02.000Z", "recorded_until": "2026-01-01T00:00:02.000Z",
+    "triggers": [{"cause": "above", "subject": "oxygen", "detail": "", "layer": 4, "count": 1,
+      "at": "2026-01-01T00:00:01.000Z", "last_at": "2026-01-01T00:00:01.000Z"}],
+    "runs": [], "channels_without_records": [], "file_bytes": 42}
+    `
+  saved = json.decode<Summary>(text)
+  expect saved.build is none and saved.triggers[0].build is none
+}

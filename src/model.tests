@@ -24,7 +24,7 @@ pub data Received {
   value: Text,
 }
 
-pub data Fault { at: Moment, cause: Cause, subject: Text, layer: Int? }
+pub data Fault { at: Moment, cause: Cause, subject: Text, build: Text?, layer: Int? }
 
 pub data Incident { from: Moment, until: Moment, faults: List<Fault>, records: List<Received> }
 
@@ -32,6 +32,7 @@ pub data Incident { from: Moment, until: Moment, faults: List<Fault>, records: L
 type Stream { run: Int, sent: List<(Moment, Int?)> = [], is_open: Bool = true }
 
 pub type Model {
+  build: Text? = none,
   pub layer: Int? = none,
   runs: List<(Text, Text?)> = [],  // each one's channel and name
   streams: List<Stream> = [],
@@ -68,7 +69,13 @@ pub fn Model.highest(self, stream: Int) -> Int? {
 }
 
 pub fn Model.fault(edit self, at: Moment, cause: Cause, subject: Str) {
-  @faults.push(Fault { at, cause, subject, layer: @layer })
+  @faults.push(Fault { at, cause, subject, build: @build, layer: @layer })
+}
+
+pub fn Model.set_build(edit self, name: Text?) {
+  if name == @build { return }
+  @build = name
+  @layer = none
 }
 
 // A vanishing is muted if it's the sixth or later, and each came soon after the one before.

@@ -1,14 +1,18 @@
 // The lines that readers and operators send to the socket. README.md describes them.
+import ./config { Name }
 import ./records { Layer }
 import ./spans { Number }
 
 pub const max_line_bytes = 64 << 10
+pub const build_name_rule = "a build's name must be made of letters, digits, '.', '-' and '_'"
 
 pub type Request =
   | record(number: Number, reading: [u8])
   | reader(channel: Str, run: Str?)
   | end
   | layer(Layer)
+  | build(Name?)
+  | misnamed_build
   | trigger(note: Text)
   | status
 
@@ -18,8 +22,12 @@ pub fn parse(line: [u8]) -> Request? {
   if word.parse_digits(10) is some(number) { return :record(try Number.of(number), rest else []) }
 
   // A fault mustn't be missed because of how its note is written.
-  if line.words().first() == "trigger".bytes {
-    return :trigger(line.utf8_lossy().trim().trim_prefix("trigger").trim())
+  if line.words().first() == "trigger".bytes { return :trigger(after_first_word(line)) }
+
+  if line.words().first() == "build".bytes {
+    name = after_first_word(line)
+    if name.is_empty() { return :build(none) }
+    return :build(Name.of(name) else return :misnamed_build)
   }
 
   text = try line.utf8()
@@ -31,6 +39,10 @@ pub fn parse(line: [u8]) -> Request? {
     ["status"] => :status
     else => none
   }
+}
+
+fn after_first_word(line: [u8]) -> Text {
+  line.trim()[(line.words().first()?.size else 0)..].trim().utf8_lossy()
 }
 
 // Splits a reading, whose value may be padded to a width.

@@ -8,6 +8,13 @@ test "each kind of request" {
   expect parse("end") is some(:end) and parse("status") is some(:status)
 }
 
+test "a build's name has the characters of a channel's" {
+  expect parse("build  Vane_2.b-1 ") is some(:build(some("Vane_2.b-1")))
+  expect parse(each("build", " build ")) is some(:build(none))
+  expect parse(each("build a/b", "build a b", "build a,b", "build é")) is some(:misnamed_build)
+  expect parse(concat(["build a", [u8(255)]])) is some(:misnamed_build)
+}
+
 test "lines that aren't requests" {
   line =
     each("", "-1 5", "1.5 5", "9223372036854775807 5", "layer -1", "layer 4294967296", "reader")

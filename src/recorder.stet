@@ -149,7 +149,7 @@ pub fn Recorder.trigger(edit self, trigger: Trigger) -> Int {
 
   // The trigger is listed, and an incident's first trigger stays its first.
   claim @open is some(incident)
-    and incident.outline.triggers.has((trigger.cause, trigger.subject))
+    and incident.outline.triggers.has((trigger.cause, trigger.subject, trigger.build))
     and incident.outline.first_trigger()
       == if old @open is some(was) { was.outline.first_trigger() else trigger } else { trigger }
 

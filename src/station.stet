@@ -4,7 +4,7 @@ import json { Json }
 import ./alarm { Place }
 import ./capture { Batch, Cause, Trigger }
 import ./channel { Channel, Counts }
-import ./config { Config }
+import ./config { Config, Name }
 import ./protocol { Lines, Request }
 import ./recorder { Limits, Recorder }
 import ./records { ChannelId, Layer, Record, RunId, Time }
@@ -32,6 +32,7 @@ pub type Station {
   recorder: Recorder,
   channels: List<Channel>,
   clients: Map<ClientId, Client> = Map(),
+  build: Name? = none,
   layer: Layer? = none,
   next_run: RunId = 1,
   unsampled: List<Record?>,  // each channel's newest record, until it's taken as a sample
@@ -91,17 +92,24 @@ pub fn Station.stop(edit self) {
 
 pub fn Station.is_stopped(self) -> Bool { @has_stopped }
 
-// Every trigger goes through here, so each has the layer. Returns the incident's number.
+// Every trigger goes through here, so each has the build and the layer. Returns the incident's
+// number.
 pub fn Station.trigger(edit self, take trigger: Trigger) -> Int {
   claim @recorder.open is some(incident)
     and incident.outline.id == result
-    and incident.outline.triggers.has((old trigger.cause, old trigger.subject))
+    and incident.outline.triggers.has((old trigger.cause, old trigger.subject, @build))
 
   claim if old @recorder.open is none {
-    @recorder.open?.outline.first_trigger() is some(first) and first.layer == @layer
+    @recorder.open?.outline.first_trigger() is some(first)
+      and first.layer == @layer
+      and first.build == @build
   }
 
-  @recorder.trigger(Trigger { ..trigger, layer: @layer })
+  claim before Recorder.trigger(_, passed) {
+    passed.build == old @build and passed.layer == old @layer
+  }
+
+  @recorder.trigger(Trigger { ..trigger, build: @build, layer: @layer })
 }
 
 // `peer` says which process it is, for the incidents that it causes.
@@ -215,7 +223,14 @@ fn Station.handle(
   edit stall: Stall?,
   edit answer: Answer,
 ) {
-  claim @layer == if request is some(:layer(layer)) { layer } else { old @layer }
+  // The layer never outlasts its build.
+  claim @build == if request is some(:build(name)) { name } else { old @build }
+  claim if @build != old @build {
+    @layer is none
+  } else {
+    @layer == if request is some(:layer(layer)) { layer } else { old @layer }
+  }
+
   claim if request is some(:trigger(_)) { Station.trigger called }
   claim if request is some(:record(number, reading)) and old role is not none {
     any Station.add_record(_, _, its_number, its_reading) returned _ {
@@ -269,6 +284,12 @@ fn Station.handle(
       @layer = layer
       answer.say("ok")
     }
+    some(:build(name)) => {
+      if name != @build { @layer = none }
+      @build = name
+      answer.say("ok")
+    }
+    some(:misnamed_build) => answer.say("error {protocol.build_name_rule}")
     some(:trigger(note)) => {
       incident = @trigger(Trigger { cause: :operator, subject: note, detail: peer })
       answer.say("ok incident {incident}")
@@ -397,6 +418,7 @@ fn Station.add_record(edit self, reader: Reader, number: Number, reading: [u8]) 
 }
 
 data Status {
+  build: Name?,
   layer: Layer?,
   open_incident: Int?,
   routine_bytes: Int,
@@ -411,6 +433,7 @@ data ChannelStatus { name: Text, readers: Int, totals: Counts }
 
 fn Station.status(self) -> Status {
   Status {
+    build: @build,
     layer: @layer,
     open_incident: @recorder.open_incident(),
     routine_bytes: @recorder.routine_bytes(),

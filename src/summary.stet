@@ -1,6 +1,7 @@
 // An incident's summary: what caused it, which records its file holds, and which are missing.
 import json { Json }
 import ./capture { Arrivals, Cause, Outline }
+import ./config { Name }
 import ./records { Layer, Record, RunId }
 import ./rows { Calendar }
 import ./spans { Span, Spans, covers }
@@ -14,7 +15,8 @@ pub type State =
 pub data Summary {
   incident: Int,
   state: State,
-  layer: Layer?,  // at the first trigger
+  build: Name? = none,  // at the first trigger
+  layer: Layer?,        // at the first trigger
   from: Moment,
   until: Moment,
   recorded_until: Moment,
@@ -33,6 +35,7 @@ pub data TriggerNote {
   cause: Cause,
   subject: Text,
   detail: Text,
+  build: Name? = none,
   layer: Layer?,
   at: Moment,
   last_at: Moment,
@@ -135,7 +138,9 @@ pub fn Ledger.summary(
   channel_names: [Text],
   calendar: Calendar,
 ) -> Summary {
-  claim outline.first_trigger() is some(first) and result.layer == first.layer
+  claim outline.first_trigger() is some(first)
+    and result.layer == first.layer
+    and result.build == first.build
   claim result.file_bytes == @file_bytes and result.state is :recording
 
   // Every run in the window is listed, and each of its numbers is either noted as saved or in a
@@ -155,18 +160,21 @@ pub fn Ledger.summary(
     cause: alike.first.cause,
     subject: alike.first.subject,
     detail: alike.first.detail,
+    build: alike.first.build,
     layer: alike.first.layer,
     at: calendar.date(alike.at),
     last_at: calendar.date(alike.last_at),
     count: alike.count,
   })
 
+  earliest = triggers.first() else panic("an incident begins with a trigger")
   runs =
     outline.runs.map((run, arrivals) => @run_note(run, arrivals, channel_names[arrivals.channel]))
   Summary {
     incident: outline.id,
     state: :recording,
-    layer: (triggers.first() else panic("an incident begins with a trigger")).layer,
+    build: earliest.build,
+    layer: earliest.layer,
     from: calendar.date(outline.window.from),
     until: calendar.date(outline.window.until),
     recorded_until: calendar.date(outline.recorded_until),
