@@ -6,6 +6,7 @@ import net
 import sockets
 import tasks
 import ./archive { Archive }
+import ./builds
 import ./capture { Trigger }
 import ./config { Config }
 import ./folder { Folder }
@@ -43,26 +44,37 @@ pub fn serve(dir: Path, config: Config) {
   files = Folder.new(dir)
   archive = Archive.open(files, config.disk_bytes())
   first_incident = max(files.next_id(:summary), files.next_id(:records))
-  with Live = Station.new(config, first_incident) {
-    is_saved = sockets.receive_signals([:term, :int, :hup, :usr1], signals => {
-      listener = net.listen_at(socket_path(dir))
-      Log.line("listening")
-      tasks.race(
-        () => {
-          listen(listener, signals)
-          Live.stop()
-          _ = tasks.sleep(shutdown_grace)
-        },
-        () => {
-          var saver = Writer.new(archive, config)
-          saver.run() catch writer.GaveUp(_) { return false }
-          true
-        },
-      ).1
-    })
+  loaded = builds.load(files)
+  with Live = Station.new(config, first_incident, loaded?.build) {
+    (are_records_saved, is_build_saved) = sockets.receive_signals(
+      [:term, :int, :hup, :usr1],
+      signals => {
+        listener = net.listen_at(socket_path(dir))
+        Log.line("listening")
+        tasks.race(
+          () => {
+            listen(listener, signals)
+            Live.stop()
+            _ = tasks.sleep(shutdown_grace)
+          },
+          () => tasks.all(
+            () => save_records(archive, config),
+            () => builds.save_changes(files, loaded),
+          ),
+        ).1
+      },
+    )
 
-    error.check(is_saved, "stopped before the disk had taken every captured record")
+    error.check(are_records_saved, "stopped before the disk had taken every captured record")
+    error.check(is_build_saved, "stopped before the disk had taken the build")
   }
+}
+
+// Returns false if it's canceled with records unsaved.
+fn save_records(archive: Archive, config: Config) -> Bool {
+  var saver = Writer.new(archive, config)
+  saver.run() catch writer.GaveUp(_) { return false }
+  true
 }
 
 fn listen(listener: net.Conn, signals: sockets.SignalQueue) {

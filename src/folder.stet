@@ -2,8 +2,10 @@
 // daemon from reading its socket.
 import cores
 import file_changes
+import file_details
 import io
-import json
+import json { Json }
+import ./config { Name }
 import ./rows
 import ./space { Stored }
 import ./summary { Summary }
@@ -12,6 +14,13 @@ pub table Kind | folder_name: Str | extension: Str {
   summary      | "incidents"      | ".json"
   records      | "incidents"      | ".csv"
   routine      | "routine"        | ".csv"
+}
+
+pub data SavedBuild { build: Name? }
+
+pub SavedBuild is Json {
+  is_saved = true
+  writes_null = true
 }
 
 pub type Folder { top: Path }
@@ -62,12 +71,7 @@ pub fn Folder.save_summary(self, summary: Summary) -> Size {
 
 // Returns none if the summary has been removed or damaged.
 pub fn Folder.read_summary(self, id: Int) -> Summary? {
-  text = cores.without_blocking(
-    () => io.read(@file(:summary, id))
-  ) catch io.Error { reason: :missing, .. } {
-    return none
-  }
-
+  text = try read_if_there(@file(:summary, id))
   saved = try json.try_decode<Summary>(try text.utf8())
   if saved.incident == id { saved } else { none }
 }
@@ -115,4 +119,25 @@ pub fn Folder.set_aside(self, id: Int) {
 
 pub fn Folder.add_samples(self, id: Int, csv: [u8]) {
   cores.without_blocking(() => io.append_lines(@file(:routine, id), csv, rows.header, wait: 0s))
+}
+
+fn Folder.build_file(self) -> Path { "{@top}/build.json" }
+
+pub fn Folder.save_build(self, saved: SavedBuild) {
+  text = json.encode(saved) + "\n"
+  cores.without_blocking(() => io.save(@build_file(), text))
+}
+
+pub fn Folder.read_build(self) -> SavedBuild {
+  text = read_if_there(@build_file()) else return SavedBuild { build: none }
+  json.decode<SavedBuild>(text)
+}
+
+// Fails for a named pipe, which could otherwise hold up its reader for good.
+fn read_if_there(path: Path) -> List<u8>? {
+  cores.without_blocking(
+    () => file_details.open_regular_file(path).read_all()
+  ) catch io.Error { reason: :missing, .. } {
+    none
+  }
 }

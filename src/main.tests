@@ -826,3 +826,83 @@ test "a summary from before there were builds has none" {
   saved = json.decode<Summary>(text)
   expect saved.build is none and saved.triggers[0].build is none
 }
+
+fn stop(process: HostProcess) {
+  process.signal(:term)
+  expect process.wait_for_exit(5s) == 0
+}
+
+test "the build outlasts a crash and a restart, but the layer doesn't" {
+  loses_power = each(false, true)
+  with_probes(short_windows, first => {
+    _operator = connect("build a\nlayer 9\n")
+    wait(1s)
+    if loses_power { main_host().power_loss() } else { first.signal(:kill) }
+    second = start_daemon()
+    expect command("build a/b").exit_code == 1
+    _ = command("trigger smoke")
+    wait(1s)
+    expect summary_of(1).build == "a" and summary_of(1).layer is none
+
+    expect answer_to(connect("build\n")) == "ok\n"
+    stop(second)
+    _ = start_daemon()
+    expect current_build() is none
+  })
+}
+
+fn disk_problem() -> Text? {
+  json.parse(command("status").stdout).at("disk_problem").opt_text()
+}
+
+test "a build takes effect while the disk fails, and is saved once it works" {
+  fault = each(scenarios.DiskFault.full, :error, :error_after(1), :stalled("box/build.json"))
+  last = each("a", "b")
+  with_probes(short_windows, _ => {
+    _ = command("build a")
+    wait(1s)
+    set_disk_fault(fault)
+    expect command("build b") == CommandResult {} and current_build() == "b"
+    wait(1s)
+    expect fault is :stalled(_) or disk_problem() is not none
+    _ = command("build {last}")
+    set_disk_fault(:ok)
+    wait(1s)
+    expect disk_problem() is none
+    main_host().power_loss()
+    _ = start_daemon()
+    expect current_build() == last
+  })
+}
+
+test "a build is saved while the writer is held up" {
+  with_probes(short_windows, process => {
+    set_disk_fault(:stalled("box/incidents"))
+    _operator = connect("trigger\nbuild a\n")
+    wait(1s)
+    process.signal(:kill)
+    set_disk_fault(:ok)
+    _ = start_daemon()
+    expect current_build() == "a"
+  })
+}
+
+test "a daemon that has to stop with its build unsaved says so" {
+  with_probes(short_windows, process => {
+    set_disk_fault(:full)
+    _ = command("build a")
+    process.signal(:term)
+    expect process.wait_for_exit(1m) == 1 and process.stderr().contains("had taken the build")
+  })
+}
+
+test "a damaged build doesn't keep the daemon from starting, and stays until there's another" {
+  with_config("", () => {
+    write_file("box/build.json", "junk")
+    process = start_daemon()
+    expect current_build() is none and read_file("box/build.json") == "junk"
+    _ = command("build")
+    stop(process)
+    expect not start_daemon().stderr().contains("can't read the saved build")
+  })
+}

@@ -28,16 +28,20 @@ const max_triggers_per_streak = 5
 // What to send back to a client, and whether to hang up afterward.
 pub data Answer { text: Text = "", hangs_up: Bool = false }
 
+// What a task was saving when the disk failed it.
+pub type Saving = records | build
+
 pub type Station {
   recorder: Recorder,
   channels: List<Channel>,
   clients: Map<ClientId, Client> = Map(),
-  build: Name? = none,
+  build: Name?,
+  has_had_build_line: Bool = false,
   layer: Layer? = none,
   next_run: RunId = 1,
   unsampled: List<Record?>,  // each channel's newest record, until it's taken as a sample
   has_stopped: Bool = false,
-  disk_problem: Text? = none,
+  disk_problems: Map<Saving, Text> = Map(),
 }
 
 // The one station, which the task that reads the socket shares with the one that writes to disk.
@@ -50,12 +54,14 @@ pub shared port Live = Station {
   trigger,
   take_batch,
   take_samples,
+  current_build,
+  was_told_build,
   set_disk_problem,
   stop,
   is_stopped,
 }
 
-pub fn Station.new(config: Config, first_incident: Int) -> Station {
+pub fn Station.new(config: Config, first_incident: Int, take build: Name? = none) -> Station {
   limits = Limits {
     before: config.before_ms,
     after: config.after_ms,
@@ -65,6 +71,7 @@ pub fn Station.new(config: Config, first_incident: Int) -> Station {
   Station {
     recorder: Recorder.new(limits, config.channels.size, first_incident),
     channels: config.channels.map(settings => Channel.new(settings)),
+    build,
     unsampled: List.filled(config.channels.size, none),
   }
 }
@@ -82,7 +89,17 @@ pub fn Station.take_samples(edit self) -> List<Record> {
   samples.sorted_by(record => record.at)
 }
 
-pub fn Station.set_disk_problem(edit self, take problem: Text?) { @disk_problem = problem }
+pub fn Station.current_build(self) -> Name? { @build }
+
+pub fn Station.was_told_build(self) -> Bool { @has_had_build_line }
+
+pub fn Station.set_disk_problem(edit self, saving: Saving, problem: Text?) {
+  if problem is some(text) {
+    @disk_problems[saving] = text
+  } else {
+    _ = @disk_problems.swap_remove(saving)
+  }
+}
 
 // Ends any incident where it is, so that its last batch can be taken.
 pub fn Station.stop(edit self) {
@@ -287,6 +304,7 @@ fn Station.handle(
     some(:build(name)) => {
       if name != @build { @layer = none }
       @build = name
+      @has_had_build_line = true
       answer.say("ok")
     }
     some(:misnamed_build) => answer.say("error {protocol.build_name_rule}")
@@ -438,7 +456,7 @@ fn Station.status(self) -> Status {
     open_incident: @recorder.open_incident(),
     routine_bytes: @recorder.routine_bytes(),
     unsaved_bytes: @recorder.captured_bytes(),
-    disk_problem: @disk_problem,
+    disk_problem: Saving.all.filter_map(saving => @disk_problems.get(saving)).first(),
     channels: @channels.map(each => {
       ChannelStatus { name: each.settings.name, readers: each.reader_count(), totals: each.counts }
     }),

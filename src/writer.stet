@@ -66,7 +66,7 @@ fn persist<E: Shown>(files: Folder, step: fn() fails E) {
       if tasks.is_canceled() { fail GaveUp {} }
       if problem != "{e}" { Log.line("can't save, and will keep trying: {e}") }
       problem = "{e}"
-      Live.set_disk_problem(problem)
+      Live.set_disk_problem(:records, problem)
       pause(retry_interval)
 
       // Someone may have removed a folder. If this fails, so will the next try, which reports it.
@@ -75,7 +75,7 @@ fn persist<E: Shown>(files: Folder, step: fn() fails E) {
     }
 
     if problem is not none { Log.line("saving works again") }
-    return Live.set_disk_problem(none)
+    return Live.set_disk_problem(:records, none)
   }
 }
 
@@ -116,10 +116,10 @@ fn Writer.save_samples(edit self) {
   if samples.is_empty() { return }
   @archive.add_samples(rows.encode(samples, @channel_names, current_calendar())) catch e {
     Log.line("can't save routine samples: {e}")
-    return Live.set_disk_problem("{e}")
+    return Live.set_disk_problem(:records, "{e}")
   }
 
-  Live.set_disk_problem(none)
+  Live.set_disk_problem(:records, none)
 }
 
 fn Writer.save_incident(edit self, take first: Batch) {
