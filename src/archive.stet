@@ -1,5 +1,6 @@
 // Keeps the CSV files within the disk budget. Summaries don't count, and are never removed.
 import io
+import semaphore
 import ./folder { Folder, Kind }
 import ./rows
 import ./space { Stored }
@@ -7,6 +8,10 @@ import ./summary { Summary }
 
 // Routine samples are split into files of about this share of the budget, to be discarded whole.
 const routine_files_per_budget = 100
+
+// Held from looking at an incident's mark until acting on it, so that an incident can't be kept
+// while it's being discarded.
+pub shared port Marks = semaphore.Semaphore
 
 pub type Archive {
   pub readonly folder: Folder,
@@ -44,14 +49,15 @@ spec fn others_were_tried(open: Int) -> Bool {
 // Discards files until `wanted` bytes of the budget are free, or there's nothing left that may go.
 // `open` is the incident that needs the room, and without one, only routine files may go.
 fn Archive.make_room(edit self, wanted: Size, open: Stored?) {
-  // An incident's records only go for another incident, after the routine files, and after its
-  // summary has stopped claiming them.
+  // An incident's records only go for another incident, after the routine files, if it isn't kept,
+  // and after its summary has stopped claiming them.
   claim before Folder.remove(_, kind, id) {
     kind is :routine
       or (kind is :records
         and open is some(own)
         and id != own.id
         and routine_files_are_gone()
+        and was_found_unmarked(id)
         and claims_no_records(id))
   }
 
@@ -85,7 +91,7 @@ fn Archive.make_room(edit self, wanted: Size, open: Stored?) {
     invariant every tried in incidents[..at] { Archive.discard_incident(id: tried.id) called }
 
     if @room >= wanted { return }
-    @discard_incident(file.id) catch e {
+    is_gone = semaphore.with_permit(Marks, () => @discard_incident(file.id)) catch e {
       if not has_checked_disk { @check_disk(own.id) }
       has_checked_disk = true
       if @skipped_for.get(file.id) != own.id {
@@ -96,7 +102,7 @@ fn Archive.make_room(edit self, wanted: Size, open: Stored?) {
       continue
     }
 
-    @room += file.bytes
+    if is_gone { @room += file.bytes }
   }
 }
 
@@ -116,12 +122,23 @@ spec fn claims_no_records(id: Int) -> Bool {
     }
 }
 
-// The summary changes first, so that it never claims records that are gone.
-fn Archive.discard_incident(self, id: Int) {
+spec fn was_found_unmarked(id: Int) -> Bool {
+  any Folder.has(_, kind, asked) returned is_there {
+    kind is :mark and asked == id and not is_there
+  }
+}
+
+// Returns false if the incident is kept. Otherwise its summary changes first, so that it never
+// claims records that are gone.
+fn Archive.discard_incident(self, id: Int) -> Bool {
   claim before Folder.remove(_, kind, removed) {
-    kind is :routine or (kind is :records and removed == id and claims_no_records(id))
+    kind is :routine
+      or (kind is :records and removed == id and was_found_unmarked(id) and claims_no_records(id))
   }
 
+  claim before Folder.save_summary(_, _) { was_found_unmarked(id) }
+
+  if @folder.has(:mark, id) { return false }
   if @folder.read_summary(id) is some(found) {
     var summary = found
     summary.discard_records()
@@ -130,6 +147,7 @@ fn Archive.discard_incident(self, id: Int) {
 
   @folder.remove(:records, id)
   Log.line("incident {id}: its records were discarded to make room")
+  true
 }
 
 // If the file system itself is full, this gives up routine files until the write goes through. It
@@ -143,6 +161,24 @@ fn despite_full_disk<T: Owned, E>(folder: Folder, write: fn() -> T fails E | io.
       continue
     }
   }
+}
+
+// Readies a number for a new incident. An earlier one that had it, and whose files were moved away,
+// may have left its mark.
+pub fn Archive.begin_incident(self, id: Int) {
+  claim before Folder.remove(_, kind, removed) { kind is :mark and removed == id }
+  claim if succeeds { was_removed(:mark, id) }
+  claim if succeeds {
+    was_found_unmarked(id) or Folder.set_aside(id: id) returned _
+  }
+
+  semaphore.with_permit(Marks, () => {
+    // Its records may have been put back since the daemon started.
+    if @folder.has(:mark, id) { @folder.set_aside(id) }
+
+    // Even if it's missing, an earlier try may have failed to make that durable.
+    @folder.remove(:mark, id)
+  })
 }
 
 pub fn Archive.save_summary(self, summary: Summary) -> Size {
@@ -217,6 +253,10 @@ pub fn Archive.add_samples(edit self, csv: [u8]) {
 // Finishes an incident that a crash left open, by cutting off the rows that its summary doesn't
 // cover. Those are already listed as gaps, or came after its `recorded_until`.
 pub fn Archive.recover(self, id: Int) {
+  // It leaves a kept incident alone, whatever its summary has come to say.
+  claim before Folder.write_records(_, _, _, _) { was_found_unmarked(id) }
+  claim before Folder.remove(_, _, _) { was_found_unmarked(id) }
+
   // It cuts off no row that the summary claims.
   claim before Folder.write_records(_, cut, size, _) {
     cut == id
@@ -238,6 +278,7 @@ pub fn Archive.recover(self, id: Int) {
 
   var summary =
     @folder.read_summary(id) else return Log.line("incident {id}: can't read its summary")
+  if summary.state is :complete | :interrupted or @folder.has(:mark, id) { return }
   if summary.state is :recording {
     if not @folder.write_records(id, summary.file_bytes, []) {
       despite_full_disk(@folder, () => @folder.set_aside(id))
@@ -247,7 +288,7 @@ pub fn Archive.recover(self, id: Int) {
     summary.finish()
     _ = @save_summary(summary)
     Log.line("incident {id}: recovered after a crash, as {summary.state}")
-  } else if summary.state is :discarded and @folder.has(:records, id) {
+  } else if @folder.has(:records, id) {
     // The crash came halfway through discarding it.
     @folder.remove(:records, id)
   }

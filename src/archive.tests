@@ -6,7 +6,8 @@ import ./summary { RunNote }
 
 with Fs, Disk, FileInfo, FileControl = FakeDisk.new(),
   Random = FakeRandom.new(),
-  Log = FakeLog.new()
+  Log = FakeLog.new(),
+  Marks = semaphore.Semaphore.new(1)
 
 // Rows of 100 bytes each.
 fn csv(count: Size) -> Text { ("x".repeat(99) + "\n").repeat(count) }
@@ -150,9 +151,11 @@ test "recovery cuts off the rows that the summary doesn't cover" {
 
 type Summarized = sound | missing | damaged | folder_in_the_way | unreadable | read_only
 type Count = Int where 1 <= it <= 5
-type Earlier = List<(Summarized, Count)> where it.size <= 6
+type Earlier = List<(Summarized, Count, Bool)> where it.size <= 6  // The Bool says that it's kept.
 
 fn summary_path(id: Int) -> Path { "data/incidents/{id.zero_pad(6)}.json" }
+
+fn mark(id: Int) { io.save("data/incidents/{id.zero_pad(6)}.keep", "") }
 
 fn spoil_summary(id: Int, how: Summarized) {
   match how {
@@ -173,14 +176,15 @@ test "whatever has become of old summaries, a new incident gets all the room tha
   wanted: Count,
 ) {
   var archive = with_budget(100 * earlier.sum(each => each.1))
-  for at, (how, count) in earlier {
+  for at, (how, count, is_marked) in earlier {
     _ = archive.add_incident(at + 1, count)
+    if is_marked { mark(at + 1) }
     spoil_summary(at + 1, how)
   }
 
   var free = 0, kept = List<Int>()
-  for at, (how, count) in earlier {
-    if free < wanted and how is :sound | :missing | :damaged {
+  for at, (how, count, is_marked) in earlier {
+    if free < wanted and not is_marked and how is :sound | :missing | :damaged {
       free += count
     } else {
       kept.push(at + 1)
@@ -191,8 +195,28 @@ test "whatever has become of old summaries, a new incident gets all the room tha
   expect archive.add_incident(newest, wanted) == 100 * min(free, wanted)
   expect archive.ids(:records).filter(id => id != newest) == kept
   for id in kept {
-    (how, count) = earlier[id - 1]
+    (how, count, _) = earlier[id - 1]
     expect io.read_text("data/incidents/{id.zero_pad(6)}.csv") == csv(count)
     if how is :sound | :read_only { expect archive.folder.read_summary(id)?.state == :recording }
   }
+}
+
+test "recovery leaves a kept incident's records alone, whatever its summary says" {
+  var archive = with_budget(1000)
+  expect archive.add_incident(1, 2) == 200
+  mark(1)
+  found = archive.folder.read_summary(1) else panic("it was saved")
+  state = each(summary.State.all)
+  _ = archive.save_summary(Summary { ..found, state, file_bytes: each(0, 100, 300) })
+  archive.recover(1)
+  expect io.read_text("data/incidents/000001.csv") == csv(2)
+}
+
+test "an incident that reuses a kept one's number neither is kept nor overwrites its records" {
+  var archive = with_budget(1000)
+  expect archive.add_incident(1, 2) == 200
+  mark(1)
+  archive.begin_incident(1)
+  expect archive.add_incident(1, 1) == 100 and archive.ids(:mark) == []
+  expect io.read_text("data/incidents/000001-cut-1.csv") == csv(2)
 }

@@ -3,9 +3,10 @@ import conns { Conns }
 import error
 import io
 import net
+import semaphore
 import sockets
 import tasks
-import ./archive { Archive }
+import ./archive { Archive, Marks }
 import ./builds
 import ./capture { Trigger }
 import ./config { Config }
@@ -45,7 +46,8 @@ pub fn serve(dir: Path, config: Config) {
   archive = Archive.open(files, config.disk_bytes())
   first_incident = max(files.next_id(:summary), files.next_id(:records))
   loaded = builds.load(files)
-  with Live = Station.new(config, first_incident, loaded?.build) {
+  with Live = Station.new(config, first_incident, loaded?.build),
+      Marks = semaphore.Semaphore.new(1) {
     (are_records_saved, is_build_saved) = sockets.receive_signals(
       [:term, :int, :hup, :usr1],
       signals => {

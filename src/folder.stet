@@ -10,9 +10,11 @@ import ./rows
 import ./space { Stored }
 import ./summary { Summary }
 
+// An incident is kept for as long as it has a mark, whatever state that file or its summary is in.
 pub table Kind | folder_name: Str | extension: Str {
   summary      | "incidents"      | ".json"
   records      | "incidents"      | ".csv"
+  mark         | "incidents"      | ".keep"
   routine      | "routine"        | ".csv"
 }
 

@@ -16,12 +16,19 @@ import ./records { Layer }
 claim never uses Folder.remove except [
   Archive.add_records,
   Archive.add_samples,
+  Archive.begin_incident,
   Archive.save_summary,
   Archive.recover,
 ]
 
 claim never uses Folder.write_records except [Archive.add_records, Archive.recover]
-claim never uses Folder.set_aside except [Archive.add_records, Archive.recover]
+
+claim never uses Folder.set_aside except [
+  Archive.add_records,
+  Archive.begin_incident,
+  Archive.recover,
+]
+
 claim never uses io.remove except [Folder.remove, Folder.prepare]
 
 // Saves the sensor records from the moments before and after a fault.

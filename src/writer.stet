@@ -1,6 +1,7 @@
 // The task that moves captured records from memory to disk, while their incident is still going on.
+import semaphore
 import tasks
-import ./archive { Archive }
+import ./archive { Archive, Marks }
 import ./capture { Batch }
 import ./config { Config }
 import ./folder { Folder }
@@ -101,7 +102,7 @@ fn Writer.recover(self) {
   var summaries = List<Stored>()
   persist(@archive.folder, () => summaries = @archive.folder.list(:summary))
   for file in summaries {
-    @archive.recover(file.id) catch e {
+    semaphore.with_permit(Marks, () => @archive.recover(file.id)) catch e {
       if tasks.is_canceled() { fail GaveUp {} }
       Log.line("incident {file.id}: can't recover it: {e}")
     }
@@ -125,6 +126,7 @@ fn Writer.save_samples(edit self) {
 fn Writer.save_incident(edit self, take first: Batch) {
   // There's never a file of records without a summary, and the incident ends with its last one.
   claim before Archive.add_records(_, _, _) { Writer.save_summary returned _ }
+  claim before Writer.save_summary(_, _, _, _) { Archive.begin_incident returned _ }
   claim if succeeds {
     last Writer.save_summary(_, _, _, is_last) returned _ and is_last
   }
@@ -134,6 +136,7 @@ fn Writer.save_incident(edit self, take first: Batch) {
     Log.line("incident {progress.id}: {alike.first.cause} {alike.first.subject}")
   }
 
+  persist(@archive.folder, () => @archive.begin_incident(progress.id))
   @save_summary(edit progress, batch, is_last: false)
   loop {
     @save_records(edit progress, batch)
