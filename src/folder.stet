@@ -31,6 +31,11 @@ pub fn Folder.new(top: Path) -> Folder { Folder { top } }
 
 fn file_name(kind: Kind, id: Int) -> Text { "{id.zero_pad(6)}{kind.extension}" }
 
+fn id_in(name: Str, kind: Kind) -> Int? {
+  id = try u32.of(try (try name.strip_suffix(kind.extension)).parse_digits(10))
+  if name == file_name(kind, id) { id } else { none }
+}
+
 fn Folder.of(self, kind: Kind) -> Path { "{@top}/{kind.folder_name}" }
 fn Folder.file(self, kind: Kind, id: Int) -> Path { "{@of(kind)}/{file_name(kind, id)}" }
 
@@ -46,12 +51,29 @@ pub fn Folder.prepare(self) {
 pub fn Folder.list(self, kind: Kind) -> List<Stored> {
   entries = cores.without_blocking(() => io.list(@of(kind)))
   files = entries.filter_map(entry => {
-    id = try u32.of(try (try entry.name.strip_suffix(kind.extension)).parse_digits(10))
-    if entry.stat.kind is not :file or entry.name != file_name(kind, id) { return none }
-    Stored { id, bytes: entry.stat.size }
+    if entry.stat.kind is not :file { return none }
+    Stored { id: try id_in(entry.name, kind), bytes: entry.stat.size }
   })
 
   files.sorted_by(file => file.id)
+}
+
+// Unlike `list`, this goes by the names alone, and so includes what can't be read as a file.
+pub fn Folder.ids(self, kind: Kind) -> List<Int> {
+  names = cores.without_blocking(
+    () => io.list_names(@of(kind))
+  ) catch io.Error { reason: :missing, .. } {
+    return []
+  }
+
+  names.filter_map(name => id_in(name, kind))
+}
+
+// Returns none if the incident has no CSV. As in `list`, a link isn't one.
+pub fn Folder.records_size(self, id: Int) -> Int? {
+  found =
+    try cores.without_blocking(() => file_details.metadata(@file(:records, id), follow: false))
+  if found.kind is :file { found.size } else { none }
 }
 
 pub fn Folder.next_id(self, kind: Kind) -> Int { (@list(kind).last()?.id else 0) + 1 }
@@ -122,6 +144,9 @@ pub fn Folder.set_aside(self, id: Int) {
 pub fn Folder.add_samples(self, id: Int, csv: [u8]) {
   cores.without_blocking(() => io.append_lines(@file(:routine, id), csv, rows.header, wait: 0s))
 }
+
+// A mark holds the operator's note. Returns none if the incident isn't kept.
+pub fn Folder.read_note(self, id: Int) -> Text? { read_if_there(@file(:mark, id))?.utf8_lossy() }
 
 fn Folder.build_file(self) -> Path { "{@top}/build.json" }
 

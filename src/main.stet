@@ -9,6 +9,7 @@ import ./client
 import ./config { Config, Name }
 import ./daemon
 import ./folder { Folder }
+import ./listing
 import ./protocol
 import ./records { Layer }
 
@@ -44,6 +45,7 @@ type Command =
   | layer(number: Layer)       // say which powder layer is being printed
   | trigger(note: Text)        // save the moments around now
   | status                     // show what the daemon is holding
+  | list(Filter)               // print the saved incidents as CSV
 
 data Serve {
   config: cli.File,  // a JSON file of channels, thresholds and limits
@@ -53,11 +55,16 @@ data Feed {
   run: Word?,  // go on with the numbering of an earlier feed that had this name
 }
 
+data Filter {
+  build: Text?,  // only the incidents that have a trigger in this build
+}
+
 type Word = Text where it.size > 0 and not it.bytes.any(byte => byte.is_space()), "must be one word"
 
 Options is cli.Cli { dir as "-d --dir DIR", command as "COMMAND" }
 Serve is cli.Cli { config as "--config FILE" }
 Feed is cli.Cli { run as "--run NAME" }
+Filter is cli.Cli { build as "--build NAME" }
 
 fn run(dir: Path, command: Command) -> u8 {
   match command {
@@ -77,6 +84,7 @@ fn run(dir: Path, command: Command) -> u8 {
     :layer(number) => _ = client.ask(dir, "layer {number}")
     :trigger(note) => Console.print(client.ask(dir, "trigger {note}"))
     :status => Console.print(json.pretty(client.ask(dir, "status")))
+    :list(filter) => listing.print(dir, filter.build)
   }
 
   0

@@ -783,6 +783,17 @@ test "if no old incident can go, a new one keeps the rows that fit, and lists th
   })
 }
 
+// The rows under the header.
+fn listed(options: Str = "") -> List<Text> {
+  result = command("list {options}")
+  lines = result.stdout.lines().map(line => copy line)
+  expect result.exit_code == 0 and result.stderr == ""
+  expect lines.first() == "incident,at,build,layer,state,gaps,bytes,kept,causes,note"
+  lines[1..]
+}
+
+fn first_time(id: Int) -> Text { time.format(summary_of(id).triggers[0].at) }
+
 fn current_build() -> Text? { json.parse(command("status").stdout).at("build").opt_text() }
 
 test "a change of build makes the layer unknown, and lists its triggers apart" {
@@ -793,6 +804,9 @@ test "a change of build makes the layer unknown, and lists its triggers apart" {
     expect saved.build == "a" and saved.layer == 9 and saved_summary(2) is none
     expect saved.triggers.map(each => (each.build, each.layer, each.count))
       == [("a", 9, 1), ("b", none, 1)]
+    row = "1,{first_time(1)},a,9,complete,0,42,no,operator smoke; operator smoke,"
+    expect listed("--build a") == [row] and listed("--build b") == [row]
+    expect listed("--build c") == []
   })
 }
 
@@ -823,8 +837,10 @@ test "a summary from before there were builds has none" {
       "at": "2026-01-01T00:00:01.000Z", "last_at": "2026-01-01T00:00:01.000Z"}],
     "runs": [], "channels_without_records": [], "file_bytes": 42}
     `
-  saved = json.decode<Summary>(text)
-  expect saved.build is none and saved.triggers[0].build is none
+  with_config("", () => {
+    write_file("box/incidents/000001.json", text)
+    expect listed() == ["1,2026-01-01T00:00:01.000Z,,4,complete,0,0,no,above oxygen,"]
+  })
 }
 
 fn stop(process: HostProcess) {
@@ -904,5 +920,71 @@ test "a damaged build doesn't keep the daemon from starting, and stays until the
     _ = command("build")
     stop(process)
     expect not start_daemon().stderr().contains("can't read the saved build")
+  })
+}
+
+test "list gives each incident's build, with or without a daemon" {
+  with_probes(short_windows, process => {
+    operator = connect("")
+    for lines in [
+      "build bracket-7\nlayer 41\ntrigger smoke, left side\n",
+      "build bracket-7\ntrigger noise\n",
+      "build vane-2\ntrigger dust\n",
+      "build\ntrigger idle\n",
+    ] {
+      operator.add(lines)
+      wait(1s)
+    }
+
+    rows: List<Text> = [
+      "1,{first_time(1)},bracket-7,41,complete,0,42,no,\"operator smoke, left side\",",
+      "2,{first_time(2)},bracket-7,41,complete,0,42,no,operator noise,",
+      "3,{first_time(3)},vane-2,,complete,0,42,no,operator dust,",
+      "4,{first_time(4)},,,complete,0,42,no,operator idle,",
+    ]
+
+    expect listed() == rows
+    stop(process)
+    expect listed() == rows and listed("--build bracket-7") == rows[..2]
+  })
+}
+
+test "list counts the gaps of every run" {
+  with_probes(short_windows, _ => {
+    _reader = connect("reader pd1\n1 5\n4 5\n6 5\nend\nreader door\n1 0\n3 0\nend\ntrigger\n")
+    wait(1s)
+    expect listed() == ["1,{first_time(1)},,,complete,3,{summary_of(1).file_bytes},no,operator ,"]
+  })
+}
+
+test "list shows what it can of incidents whose summaries it can't read, and changes nothing" {
+  with_config("", () => {
+    write_file("box/incidents/000002.json", "junk")
+    write_file("box/incidents/000003.json/in-the-way", "")
+    write_file("box/incidents/999999.csv", "abc")
+    write_file("box/incidents/999999.keep", `say "why"`)
+    write_file("box/incidents/1000000.csv", "")
+    write_file("box/incidents/1000000.keep/in-the-way", "")
+    for stray in ["000004.keep", "000005-cut-1.csv", "6.json"] {
+      write_file("box/incidents/{stray}", "")
+    }
+
+    expect listed() == [
+      "2,,,,unreadable,,0,no,,",
+      "3,,,,unreadable,,0,no,,",
+      `999999,,,,unreadable,,3,yes,,"say ""why"""`,
+      "1000000,,,,unreadable,,0,yes,,",
+    ]
+
+    expect listed("--build a") == []
+    expect main_host().run_function(() => io.list_names("box")) == ["incidents"]
+  })
+}
+
+test "list fails for a folder that's missing, but not for an unused one" {
+  with_config("", () => {
+    expect command("list") is CommandResult { exit_code: 1, stdout: "", .. }
+    write_file("box/other", "")
+    expect listed() == []
   })
 }

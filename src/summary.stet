@@ -52,6 +52,10 @@ pub data RunNote {
   gaps_are_exact: Bool = true,  // If not, they also cover some records that were saved.
 }
 
+pub fn Summary.has_trigger_in(self, build: Str) -> Bool {
+  @triggers.any(note => note.build == build)
+}
+
 // Ends a summary to which nothing more will be added.
 pub fn Summary.finish(edit self) {
   claim @state is not :recording and identical(self, Summary { ..old self, state: @state })
