@@ -17,9 +17,9 @@ fn Session.open(dir: Path) -> Session {
 }
 
 // Returns what follows the daemon's "ok".
-fn Session.ask(edit self, request: Str) -> Text {
+fn Session.ask(edit self, request: Str, timeout: Duration = answer_timeout) -> Text {
   error.check(not request.contains("\n"), "a request has to be one line")
-  tasks.limit_waits(answer_timeout, () => {
+  tasks.limit_waits(timeout, () => {
     @connection.add("{request}\n")
     error.check(@connection.next_line(edit @lines), "the daemon hung up without an answer")
   })
@@ -33,6 +33,13 @@ fn Session.ask(edit self, request: Str) -> Text {
 pub fn ask(dir: Path, request: Str) -> Text {
   var session = Session.open(dir)
   session.ask(request)
+}
+
+// Waits for as long as the disk takes. Giving up would look like a refusal, though the change could
+// still be made.
+pub fn ask_to_save(dir: Path, request: Str) {
+  var session = Session.open(dir)
+  _ = session.ask(request, forever)
 }
 
 // Passes standard input on as it is. A pipe ends the same way whether its writer finished or died,

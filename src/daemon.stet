@@ -7,11 +7,13 @@ import semaphore
 import sockets
 import tasks
 import ./archive { Archive, Marks }
+import ./backlog { Answers, Backlog }
 import ./builds
 import ./capture { Trigger }
 import ./config { Config }
 import ./folder { Folder }
-import ./station { ClientId, Live, Station }
+import ./keeper { Keeper }
+import ./station { Answer, ClientId, Live, Station }
 import ./writer { Writer, steady_now }
 
 // How often windows and silences are checked when nothing arrives.
@@ -47,8 +49,9 @@ pub fn serve(dir: Path, config: Config) {
   first_incident = max(files.next_id(:summary), files.next_id(:records))
   loaded = builds.load(files)
   with Live = Station.new(config, first_incident, loaded?.build),
+      Backlog = Answers.new(),
       Marks = semaphore.Semaphore.new(1) {
-    (are_records_saved, is_build_saved) = sockets.receive_signals(
+    (are_records_saved, is_build_saved, _) = sockets.receive_signals(
       [:term, :int, :hup, :usr1],
       signals => {
         listener = net.listen_at(socket_path(dir))
@@ -57,11 +60,13 @@ pub fn serve(dir: Path, config: Config) {
           () => {
             listen(listener, signals)
             Live.stop()
+            Backlog.close()
             _ = tasks.sleep(shutdown_grace)
           },
           () => tasks.all(
             () => save_records(archive, config),
             () => builds.save_changes(files, loaded),
+            () => Keeper { folder: files, budget: config.disk_bytes() }.run(),
           ),
         ).1
       },
@@ -89,6 +94,7 @@ fn listen(listener: net.Conn, signals: sockets.SignalQueue) {
     )
 
     _ = clients.handle_events()
+    _ = clients.send_replies()
     Live.check_readers(read_until)
     match signal {
       none => {}
@@ -98,12 +104,15 @@ fn listen(listener: net.Conn, signals: sockets.SignalQueue) {
   }
 
   // What was sent before the signal still counts, even on a connection that isn't accepted yet. It
-  // gets a tick to arrive, and after that only what's already waiting is read.
+  // gets a tick to arrive, and after that only what's already waiting is read, unless a client has
+  // yet to be answered.
   stopped_at = Clock.monotonic()
   while Clock.monotonic() < stopped_at + max_drain_time {
-    time_left = stopped_at + tick - Clock.monotonic()
+    time_left = if Backlog.next() is none { stopped_at + tick - Clock.monotonic() } else { tick }
     tasks.limit_waits(time_left, () => clients.connections.wait_and_accept([listener.id()]))
-    if not clients.handle_events() { break }
+    has_events = clients.handle_events()
+    has_replies = clients.send_replies()
+    if not has_events and not has_replies { break }
   }
 
   Net.close(listener)
@@ -130,14 +139,10 @@ fn Clients.handle_events(edit self) -> Bool {
         peer = describe_peer(connection)
         if @connections.add(@count, take connection) { Live.connect(@count, peer) }
       }
-      :data(id, bytes) => {
-        answer = Live.receive(id, bytes)
-        if not answer.text.is_empty() { _ = @connections.send(id, answer.text) }
-        if answer.hangs_up { @connections.close(id) }
-      }
+      :data(id, bytes) => Backlog.add(id, Live.receive(id, bytes))
       :read_closed(id) => {
         Live.disconnect(id)
-        @connections.close(id)
+        Backlog.add(id, Answer { hangs_up: true })
       }
       :closed(id, _) => Live.disconnect(id)
       :writable(_) => {}
@@ -145,6 +150,17 @@ fn Clients.handle_events(edit self) -> Bool {
   }
 
   has_events
+}
+
+// Returns whether any client was owed anything.
+fn Clients.send_replies(edit self) -> Bool {
+  replies = Backlog.take_replies()
+  for reply in replies {
+    if not reply.text.is_empty() { _ = @connections.send(reply.client, reply.text) }
+    if reply.hangs_up { @connections.close(reply.client) }
+  }
+
+  not replies.is_empty()
 }
 
 fn describe_peer(connection: net.Conn) -> Text {

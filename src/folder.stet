@@ -44,6 +44,9 @@ pub fn Folder.prepare(self) {
   cores.without_blocking(() => {
     for kind in [Kind.summary, Kind.routine] { io.make_folders(@of(kind)) }
     _ = file_changes.remove_temps(@of(:summary))
+
+    // A daemon that was killed may have changed a mark, and not made that durable.
+    io.sync(@of(:mark))
   })
 }
 
@@ -147,6 +150,10 @@ pub fn Folder.add_samples(self, id: Int, csv: [u8]) {
 
 // A mark holds the operator's note. Returns none if the incident isn't kept.
 pub fn Folder.read_note(self, id: Int) -> Text? { read_if_there(@file(:mark, id))?.utf8_lossy() }
+
+pub fn Folder.save_mark(self, id: Int, note: Str) {
+  cores.without_blocking(() => io.save(@file(:mark, id), note))
+}
 
 fn Folder.build_file(self) -> Path { "{@top}/build.json" }
 

@@ -9,6 +9,7 @@ import ./client
 import ./config { Config, Name }
 import ./daemon
 import ./folder { Folder }
+import ./keeper { Keeper }
 import ./listing
 import ./protocol
 import ./records { Layer }
@@ -20,6 +21,7 @@ claim never uses Folder.remove except [
   Archive.begin_incident,
   Archive.save_summary,
   Archive.recover,
+  Keeper.apply,
 ]
 
 claim never uses Folder.write_records except [Archive.add_records, Archive.recover]
@@ -39,13 +41,15 @@ data Options {
 }
 
 type Command =
-  | serve(Serve)               // run the daemon
-  | feed(channel: Word, Feed)  // send a reader's records, from standard input
-  | build(name: Text?)         // say which build is being printed, or that none is
-  | layer(number: Layer)       // say which powder layer is being printed
-  | trigger(note: Text)        // save the moments around now
-  | status                     // show what the daemon is holding
-  | list(Filter)               // print the saved incidents as CSV
+  | serve(Serve)                            // run the daemon
+  | feed(channel: Word, Feed)               // send a reader's records, from standard input
+  | build(name: Text?)                      // say which build is being printed, or that none is
+  | layer(number: Layer)                    // say which powder layer is being printed
+  | trigger(note: Text)                     // save the moments around now
+  | status                                  // show what the daemon is holding
+  | list(Filter)                            // print the saved incidents as CSV
+  | keep(incident: Size, note: List<Text>)  // protect an incident's records from being discarded
+  | release(incident: Size)                 // stop protecting them
 
 data Serve {
   config: cli.File,  // a JSON file of channels, thresholds and limits
@@ -85,6 +89,8 @@ fn run(dir: Path, command: Command) -> u8 {
     :trigger(note) => Console.print(client.ask(dir, "trigger {note}"))
     :status => Console.print(json.pretty(client.ask(dir, "status")))
     :list(filter) => listing.print(dir, filter.build)
+    :keep(incident, note) => client.ask_to_save(dir, "keep {incident} {note.join(" ")}")
+    :release(incident) => client.ask_to_save(dir, "release {incident}")
   }
 
   0

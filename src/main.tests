@@ -988,3 +988,112 @@ test "list fails for a folder that's missing, but not for an unused one" {
     expect listed() == []
   })
 }
+
+// This has room for just four of the incidents that `faults` makes.
+const four_faults = short_windows + `"disk": "180168", `
+
+fn faults(count: Int) {
+  for _ in 0..count {
+    _reader = connect("reader pd1\n{records(1000, 2000, "512.25")}end\ntrigger look\n")
+    wait(1s)
+  }
+}
+
+fn csv_of(id: Int) -> Text? { read_file("box/incidents/{id.zero_pad(6)}.csv") }
+
+fn is_ok(arguments: Str) -> Bool { command(arguments) == CommandResult {} }
+
+fn is_refused(arguments: Str, reason: Str) -> Bool {
+  result = command(arguments)
+  result.exit_code == 1
+    and result.stderr.starts_with("faultbox: refused")
+    and result.stderr.contains(reason)
+}
+
+test "making room passes over kept incidents, which may take half of the disk" {
+  set_time_limit(120s)
+  with_probes(four_faults, _ => {
+    faults(4)
+    first = (csv_of(1), read_file("box/incidents/000001.json"))
+    fourth = csv_of(4)
+    expect is_ok("keep 1 recoater crash")
+    faults(2)
+    expect [2, 3].all(id => summary_of(id).state == :discarded)
+      and [4, 5, 6].all(id => is_whole(id))
+    expect (csv_of(1), read_file("box/incidents/000001.json")) == first
+    expect listed()[..2] == [
+      "1,{first_time(1)},,,complete,0,45042,yes,operator look,recoater crash",
+      "2,{first_time(2)},,,discarded,1,0,no,operator look,",
+    ]
+
+    expect is_refused("keep 2", "discarded") and is_refused("keep 99", "no incident")
+    expect is_ok("keep 4") and is_refused("keep 5", "over half")
+    expect is_ok("keep 4 'for the customer'") and is_ok("release 99") and is_ok("release 1")
+    faults(1)
+    expect summary_of(1).state == :discarded and is_whole(5)
+    faults(1)
+    expect summary_of(5).state == :discarded and csv_of(4) == fourth
+    expect listed()[3] == "4,{first_time(4)},,,complete,0,45042,yes,operator look,for the customer"
+  })
+}
+
+test "an incident stays kept through a crash and the loss of its summary" {
+  set_time_limit(120s)
+  loses_power = each(false, true)
+  with_probes(four_faults, process => {
+    faults(4)
+    first = csv_of(1)
+    expect answer_to(connect("keep 1\n")) == "ok\n"
+    if loses_power { main_host().power_loss() } else { process.signal(:kill) }
+    write_file("box/incidents/000001.json", "junk")
+    _ = start_daemon()
+    faults(1)
+    expect summary_of(2).state == :discarded and csv_of(1) == first
+    expect listed()[0] == "1,,,,unreadable,,45042,yes,,"
+
+    // Only one that's already kept can do without its summary.
+    write_file("box/incidents/000003.json", "junk")
+    remove_file("box/incidents/000004.csv")
+    expect is_refused("keep 3", "summary") and is_refused("keep 4", "no CSV")
+    expect is_ok("keep 1 why") and listed()[0] == "1,,,,unreadable,,45042,yes,,why"
+  })
+}
+
+test "kept incidents stay when the disk is lowered, and a new one saves the rows that fit" {
+  set_time_limit(120s)
+  with_probes(four_faults, process => {
+    faults(2)
+    kept = [csv_of(1), csv_of(2)]
+    expect is_ok("keep 1") and is_ok("keep 2")
+    stop(process)
+    write_file("printer.json", "\{{four_faults.replace("180168", "100000")}{probes}}")
+    _ = start_daemon()
+    faults(1)
+    expect summary_of(3).state == :complete and csv_of(3)?.size == 9897
+    expect numbers_in("incidents/000003", "pd1") == List.filled_by(219, at => 1000 + at)
+    expect summary_of(3).runs[0].gaps == [Span { first: 1219, last: 1999 }]
+    expect [csv_of(1), csv_of(2)] == kept
+    expect is_refused("keep 3", "over half") and is_ok("keep 1 again")
+    expect json.parse(command("status").stdout).at("unsaved_bytes").int() == 0
+  })
+}
+
+test "an incident can be kept once it has ended, and a new one with its number isn't" {
+  with_probes(`"before_ms": 300, "after_ms": 5000, `, first => {
+    _ = command("trigger look")
+    wait(1s)
+    expect listed() == ["1,{first_time(1)},,,recording,0,42,no,operator look,"]
+    expect is_refused("keep 1", "recording")
+    stop(first)
+    second = start_daemon()
+    expect summary_of(1).state == :interrupted and is_ok("keep 1")
+    stop(second)
+
+    for extension in ["json", "csv"] { remove_file("box/incidents/000001.{extension}") }
+    _ = start_daemon()
+    expect listed() == [] and is_refused("keep 1", "no incident")
+    _ = command("trigger again")
+    wait(1s)
+    expect listed() == ["1,{first_time(1)},,,recording,0,42,no,operator again,"]
+  })
+}

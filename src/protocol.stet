@@ -6,6 +6,9 @@ import ./spans { Number }
 pub const max_line_bytes = 64 << 10
 pub const build_name_rule = "a build's name must be made of letters, digits, '.', '-' and '_'"
 
+// A `keep` and its note, or with none, a `release`.
+pub data Change { incident: Size, note: Text? }
+
 pub type Request =
   | record(number: Number, reading: [u8])
   | reader(channel: Str, run: Str?)
@@ -14,6 +17,7 @@ pub type Request =
   | build(Name?)
   | misnamed_build
   | trigger(note: Text)
+  | change(Change)
   | status
 
 // Returns none for a line that isn't a request.
@@ -30,12 +34,20 @@ pub fn parse(line: [u8]) -> Request? {
     return :build(Name.of(name) else return :misnamed_build)
   }
 
+  if line.words().first() == "keep".bytes {
+    operands = after_first_word(line)
+    incident = try Size.of(try (try operands.words().first()).parse_digits(10))
+    return :change(Change { incident, note: after_first_word(operands) })
+  }
+
   text = try line.utf8()
   match text.words().list() {
     ["reader", channel] => :reader(channel, none)
     ["reader", channel, run] => :reader(channel, run)
     ["end"] => :end
     ["layer", layer] => :layer(try Layer.of(try layer.parse_digits(10)))
+    ["release", incident] =>
+      :change(Change { incident: try Size.of(try incident.parse_digits(10)), note: none })
     ["status"] => :status
     else => none
   }

@@ -15,6 +15,14 @@ test "a build's name has the characters of a channel's" {
   expect parse(concat(["build a", [u8(255)]])) is some(:misnamed_build)
 }
 
+test "keep and release take an incident's number" {
+  expect parse("keep 7  recoater,  crash ")
+    is some(:change(Change { incident: 7, note: some("recoater,  crash") }))
+  expect parse("keep 7") is some(:change(Change { incident: 7, note: some("") }))
+  expect parse("release 7") is some(:change(Change { incident: 7, note: none }))
+  expect parse(each("keep", "keep 7x", "keep -1", "release", "release 7 8")) is none
+}
+
 test "lines that aren't requests" {
   line =
     each("", "-1 5", "1.5 5", "9223372036854775807 5", "layer -1", "layer 4294967296", "reader")

@@ -5,7 +5,7 @@ import ./alarm { Place }
 import ./capture { Batch, Cause, Trigger }
 import ./channel { Channel, Counts }
 import ./config { Config, Name }
-import ./protocol { Lines, Request }
+import ./protocol { Change, Lines, Request }
 import ./recorder { Limits, Recorder }
 import ./records { ChannelId, Layer, Record, RunId, Time }
 import ./spans { Number }
@@ -26,7 +26,10 @@ const max_stall_ms = 2000
 const max_triggers_per_streak = 5
 
 // What to send back to a client, and whether to hang up afterward.
-pub data Answer { text: Text = "", hangs_up: Bool = false }
+pub data Answer { text: Text = "", deferred: List<Deferred> = [], hangs_up: Bool = false }
+
+// A change that can't be answered until it's on disk, and the answers that have to follow its own.
+pub data Deferred { change: Change, later_text: Text = "" }
 
 // What a task was saving when the disk failed it.
 pub type Saving = records | build
@@ -224,7 +227,10 @@ pub fn Station.receive(edit self, id: ClientId, bytes: [u8]) -> Answer {
   answer
 }
 
-fn Answer.say(edit self, line: Str) { @text.add("{line}\n") }
+fn Answer.say(edit self, line: Str) {
+  edit text = if edit @deferred.last() is some(last) { last.later_text } else { @text }
+  text.add("{line}\n")
+}
 
 // A would-be reader is hung up on, since it may never look at its answers.
 fn Answer.refuse(edit self, reason: Str) {
@@ -312,6 +318,7 @@ fn Station.handle(
       incident = @trigger(Trigger { cause: :operator, subject: note, detail: peer })
       answer.say("ok incident {incident}")
     }
+    some(:change(change)) => answer.deferred.push(Deferred { change })
     some(:status) => answer.say("ok {json.encode(@status())}")
     none => {
       if role is some(reader) { @channels[reader.channel].counts.bad_lines += 1 }

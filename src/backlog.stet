@@ -1,0 +1,74 @@
+// Keeps each client's answers in order, while its `keep` and `release` lines wait for the disk.
+import tasks
+import ./protocol { Change }
+import ./station { Answer, ClientId, Deferred }
+
+pub const changed = tasks.Notify.new()
+
+// What's owed to one client. `ready` comes before the answer to the first of `deferred`.
+type Owed { ready: Text = "", deferred: Deque<Deferred> = Deque(), hangs_up: Bool = false }
+
+// What to do with a connection now.
+pub data Reply { client: ClientId, text: Text, hangs_up: Bool }
+
+pub type Answers {
+  owed: Map<ClientId, Owed> = Map(),
+
+  // The clients that have changes to make. They take turns, so that none waits for all of
+  // another's.
+  turns: Deque<ClientId> = Deque(),
+  has_closed: Bool = false,
+}
+
+// The task that reads the socket shares this with the keeper.
+pub shared port Backlog = Answers { add, next, finish, take_replies, close, is_done }
+
+pub fn Answers.new() -> Answers { Answers {} }
+
+pub fn Answers.add(edit self, client: ClientId, answer: Answer) {
+  edit owed = @owed.get_or_insert(client, Owed {})
+  if edit owed.deferred.last() is some(last) {
+    last.later_text.add(answer.text)
+  } else {
+    owed.ready.add(answer.text)
+    if not answer.deferred.is_empty() {
+      @turns.push_back(client)
+      changed.wake_all()
+    }
+  }
+
+  for each in answer.deferred { owed.deferred.push_back(each) }
+  if answer.hangs_up { owed.hangs_up = true }
+}
+
+// The change whose turn it is, which stays the same until it's finished.
+pub fn Answers.next(self) -> Change? { @owed[try @turns.first()].deferred[0].change }
+
+// Answers the change that `next` gives.
+pub fn Answers.finish(edit self, line: Str) {
+  client = @turns.pop_front() else panic("a change was waiting")
+  edit owed = @owed[client]
+  finished = owed.deferred.pop_front() else panic("a client with a turn has a change")
+  owed.ready.add("{line}\n{finished.later_text}")
+  if not owed.deferred.is_empty() { @turns.push_back(client) }
+}
+
+// Returns one for each client that was owed anything.
+pub fn Answers.take_replies(edit self) -> List<Reply> {
+  var replies = List<Reply>()
+  for client, edit owed in @owed {
+    text = replace(edit owed.ready, "")
+    replies.push(Reply { client, text, hangs_up: owed.hangs_up and owed.deferred.is_empty() })
+  }
+
+  @owed.retain((_, owed) => not owed.deferred.is_empty())
+  replies
+}
+
+// Says that nothing more will be added.
+pub fn Answers.close(edit self) {
+  @has_closed = true
+  changed.wake_all()
+}
+
+pub fn Answers.is_done(self) -> Bool { @has_closed and @turns.is_empty() }
