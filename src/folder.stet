@@ -85,6 +85,9 @@ pub fn Folder.has(self, kind: Kind, id: Int) -> Bool {
   cores.without_blocking(() => io.exists(@file(kind, id)))
 }
 
+// Makes durable which files of this kind there are.
+pub fn Folder.sync(self, kind: Kind) { cores.without_blocking(() => io.sync(@of(kind))) }
+
 pub fn Folder.remove(self, kind: Kind, id: Int) {
   cores.without_blocking(() => io.remove(@file(kind, id)))
 }
@@ -153,6 +156,15 @@ pub fn Folder.read_note(self, id: Int) -> Text? { read_if_there(@file(:mark, id)
 
 pub fn Folder.save_mark(self, id: Int, note: Str) {
   cores.without_blocking(() => io.save(@file(:mark, id), note))
+}
+
+// Unlike `save_mark`, this puts the mark in place even on a disk that can't sync, before it fails.
+pub fn Folder.restore_mark(self, id: Int, note: Str) {
+  cores.without_blocking(() => {
+    io.save(@file(:mark, id), note, durable: false)
+    io.sync(@file(:mark, id))
+    io.sync(@of(:mark))
+  })
 }
 
 fn Folder.build_file(self) -> Path { "{@top}/build.json" }

@@ -4,7 +4,11 @@ import ./archive { Marks }
 import ./backlog { Backlog }
 import ./folder { Folder }
 import ./protocol { Change }
+import ./station { Live }
 import ./summary { State }
+import ./writer
+
+const retry_interval = 200ms
 
 table Refusal | reason: Str {
   unknown     | "no incident with that number has been saved"
@@ -35,46 +39,85 @@ fn refusal(state: State?, bytes: Int?, kept_bytes: Int, budget: Size) -> Refusal
 
 pub data Keeper { folder: Folder, budget: Size }
 
-// Runs until the backlog is done, or the task is canceled.
-pub fn Keeper.run(self) {
+// Runs until the backlog is done. Returns false if it's canceled before that.
+pub fn Keeper.run(self) -> Bool {
   while backlog.changed.wait_until(forever, () => Backlog.next() is not none or Backlog.is_done()) {
-    change = Backlog.next() else return
-    semaphore.with_permit(Marks, () => @answer(change)) catch _ { return }
+    change = Backlog.next() else return true
+    semaphore.with_permit(Marks, () => @answer(change)) catch _ { return false }
   }
+
+  false
 }
 
-fn Keeper.answer(self, change: Change) {
-  @apply(change) catch e {
+pub fn Keeper.answer(self, change: Change) {
+  id = change.incident
+  earlier = @check(change) catch e {
     return Backlog.finish(match e {
       Refusal(refused) => "error can't keep it: {refused.reason}"
       else => "error {e}"
     })
   }
 
+  if earlier is none and change.note is none { return Backlog.finish("ok") }
+  @save(change) catch e {
+    return @refuse(Change { incident: id, note: earlier }, "can't save the change: {e}")
+  }
+
+  Log.line("incident {id}: {if change.note is none { "released" } else { "kept" }}")
   Backlog.finish("ok")
 }
 
-pub fn Keeper.apply(self, change: Change) {
+// Fails unless the change is allowed. Returns the incident's note so far, or none if it isn't kept.
+fn Keeper.check(self, change: Change) -> Text? {
   id = change.incident
-  is_kept = @folder.has(:mark, id)
-  if change.note is some(note) {
-    @check(id, is_kept)
-    @folder.save_mark(id, note)
-    Log.line("incident {id}: kept")
-  } else if is_kept {
-    @folder.remove(:mark, id)
-    Log.line("incident {id}: released")
-  }
-}
-
-// Fails unless the incident may be kept.
-fn Keeper.check(self, id: Int, is_kept: Bool) {
+  earlier = @folder.read_note(id)
+  if change.note is none { return earlier }
   bytes = @folder.records_size(id)
   if bytes is none and not @folder.has(:summary, id) { fail Refusal.unknown }
-  if is_kept { return }
+  if earlier is not none { return earlier }
 
   var kept_bytes = 0
   for kept in @folder.ids(:mark) { kept_bytes += @folder.records_size(kept) else 0 }
   state = @folder.read_summary(id)?.state
   if refusal(state, bytes, kept_bytes, @budget) is some(refused) { fail refused }
+  none
+}
+
+fn Keeper.save(self, change: Change) {
+  if change.note is some(note) { return @folder.save_mark(change.incident, note) }
+
+  // A disk that's already failing should do so before the mark is gone.
+  @folder.sync(:mark)
+  @folder.remove(:mark, change.incident)
+}
+
+// Answers a change whose save failed, and undoes whatever part of it was made. Until that's on disk
+// this doesn't return, so nothing can be discarded on the strength of a release that was refused.
+fn Keeper.refuse(self, undo: Change, reason: Text) {
+  is_untouched = (@folder.read_note(undo.incident) == undo.note) catch _ { false }
+  is_undone = is_untouched or @try_to_undo(undo)
+  Backlog.finish("error {reason}")
+  if is_undone { return }
+
+  Log.line("incident {undo.incident}: can't undo a refused change, and will keep trying: {reason}")
+  Live.set_disk_problem(:mark, reason)
+  loop {
+    writer.pause(retry_interval)
+    @folder.prepare() catch _ {}  // Someone may have removed the folder.
+    if @try_to_undo(undo) { return Live.set_disk_problem(:mark, none) }
+    while Backlog.next() is not none { Backlog.finish("error {reason}") }
+  }
+}
+
+fn Keeper.try_to_undo(self, undo: Change) -> Bool {
+  {
+    match undo.note {
+      some(note) => @folder.restore_mark(undo.incident, note)
+      none => @folder.remove(:mark, undo.incident)
+    }
+
+    true
+  } catch _ {
+    false
+  }
 }

@@ -21,7 +21,7 @@ claim never uses Folder.remove except [
   Archive.begin_incident,
   Archive.save_summary,
   Archive.recover,
-  Keeper.apply,
+  Keeper.answer,
 ]
 
 claim never uses Folder.write_records except [Archive.add_records, Archive.recover]

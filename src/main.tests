@@ -1097,3 +1097,83 @@ test "an incident can be kept once it has ended, and a new one with its number i
     expect listed() == ["1,{first_time(1)},,,recording,0,42,no,operator again,"]
   })
 }
+
+fn small_fault() {
+  _reader = connect("reader pd1\n1 5\nend\ntrigger\n")
+  wait(1s)
+}
+
+// This has room for just four of the incidents that `small_fault` makes.
+const four_small_faults = short_windows + `"disk": "320", `
+
+// Each incident's `kept` and `note`.
+fn marks() -> List<Text> {
+  listed().map(row => row.split(',').list()[7..].join(",").replace(",operator ,", " "))
+}
+
+type Ending = goes_on | kill | power_loss
+
+test "a change that the disk fails, at whichever step, is refused and changes nothing" {
+  request = each("keep 1 new", "keep 2", "release 1")
+  fault = each(scenarios.DiskFault.error, :error_after(1))
+  ending = each(Ending.all)
+  with_probes(four_small_faults, process => {
+    for _ in 0..4 { small_fault() }
+    expect is_ok("keep 1 old")
+    set_disk_fault(fault)
+    for _ in 0..2 { expect is_refused(request, "can't save") }
+    expect marks() == ["yes old", "no ", "no ", "no "]
+
+    small_fault()
+    if ending is :kill { process.signal(:kill) }
+    set_disk_fault(:ok)
+    wait(2s)
+    expect ending is :kill or disk_problem() is none
+    if ending is :power_loss { main_host().power_loss() }
+    if ending is not :goes_on { _ = start_daemon() }
+    small_fault()
+    expect marks()[..2] == ["yes old", "no "] and is_whole(1) and summary_of(2).state == :discarded
+    expect is_ok(request) or request == "keep 2"
+  })
+}
+
+test "a full disk refuses a keep, but not a release" {
+  with_probes(four_small_faults, _ => {
+    for _ in 0..2 { small_fault() }
+    expect is_ok("keep 1")
+    set_disk_fault(:full)
+    expect is_refused("keep 2 why", "can't save") and is_ok("release 1") and is_ok("release 2")
+    expect marks() == ["no ", "no "]
+  })
+}
+
+test "whatever fails, an incident whose keep was ok has its records until it's released" {
+  set_time_limit(120s)
+  with_probes(four_small_faults, _ => {
+    for _ in 0..4 { small_fault() }
+    rows = csv_of(1)
+    expect is_ok("keep 2")
+    operator = connect("")
+    var kept = "", released = ""
+    simulate(only: [:crash, :power_loss, :error], () => {
+      // Once the daemon is dead, the operator can't write any more.
+      {
+        operator.add("keep 1\n")
+        kept = answer_to(operator)
+        operator.add("release 2\n")
+        released = answer_to(operator)
+        operator.add("reader pd1\n1 5\nend\ntrigger\n")
+        wait(1s)
+      } catch _ {}
+    })
+
+    // One more daemon makes room after a power cut.
+    wait(2s)
+    main_host().power_loss()
+    _ = start_daemon()
+    for _ in 0..4 { small_fault() }
+    if kept == "ok\n" { expect csv_of(1) == rows and is_whole(1) }
+    if released == "ok\n" { expect csv_of(2) is none }
+    expect is_whole(8)
+  })
+}

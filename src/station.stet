@@ -32,7 +32,7 @@ pub data Answer { text: Text = "", deferred: List<Deferred> = [], hangs_up: Bool
 pub data Deferred { change: Change, later_text: Text = "" }
 
 // What a task was saving when the disk failed it.
-pub type Saving = records | build
+pub type Saving = records | build | mark
 
 pub type Station {
   recorder: Recorder,

@@ -55,7 +55,7 @@ pub fn Writer.new(take archive: Archive, config: Config) -> Writer {
   Writer { archive, channel_names: config.channel_names(), sample_every_ms: config.sample_every_ms }
 }
 
-fn pause(time: Duration) {
+pub fn pause(time: Duration) {
   if tasks.sleep(time) is not :woke { fail GaveUp {} }
 }
 
