@@ -5,11 +5,23 @@ import ./station { Answer, ClientId, Deferred }
 
 pub const changed = tasks.Notify.new()
 
+// A client with more than this waiting isn't read, so that a slow disk can't fill the memory.
+const max_waiting_bytes = 64 << 10
+
+fn memory_bytes(deferred: Deferred) -> Int {
+  64 + (deferred.change.note?.size else 0) + deferred.later_text.size
+}
+
 // What's owed to one client. `ready` comes before the answer to the first of `deferred`.
-type Owed { ready: Text = "", deferred: Deque<Deferred> = Deque(), hangs_up: Bool = false }
+type Owed {
+  ready: Text = "",
+  deferred: Deque<Deferred> = Deque(),
+  bytes: Int = 0,
+  hangs_up: Bool = false,
+}
 
 // What to do with a connection now.
-pub data Reply { client: ClientId, text: Text, hangs_up: Bool }
+pub data Reply { client: ClientId, text: Text, is_paused: Bool, hangs_up: Bool }
 
 pub type Answers {
   owed: Map<ClientId, Owed> = Map(),
@@ -29,6 +41,7 @@ pub fn Answers.add(edit self, client: ClientId, answer: Answer) {
   edit owed = @owed.get_or_insert(client, Owed {})
   if edit owed.deferred.last() is some(last) {
     last.later_text.add(answer.text)
+    owed.bytes += answer.text.size
   } else {
     owed.ready.add(answer.text)
     if not answer.deferred.is_empty() {
@@ -37,7 +50,11 @@ pub fn Answers.add(edit self, client: ClientId, answer: Answer) {
     }
   }
 
-  for each in answer.deferred { owed.deferred.push_back(each) }
+  for each in answer.deferred {
+    owed.bytes += memory_bytes(each)
+    owed.deferred.push_back(each)
+  }
+
   if answer.hangs_up { owed.hangs_up = true }
 }
 
@@ -49,6 +66,7 @@ pub fn Answers.finish(edit self, line: Str) {
   client = @turns.pop_front() else panic("a change was waiting")
   edit owed = @owed[client]
   finished = owed.deferred.pop_front() else panic("a client with a turn has a change")
+  owed.bytes -= memory_bytes(finished)
   owed.ready.add("{line}\n{finished.later_text}")
   if not owed.deferred.is_empty() { @turns.push_back(client) }
 }
@@ -58,7 +76,13 @@ pub fn Answers.take_replies(edit self) -> List<Reply> {
   var replies = List<Reply>()
   for client, edit owed in @owed {
     text = replace(edit owed.ready, "")
-    replies.push(Reply { client, text, hangs_up: owed.hangs_up and owed.deferred.is_empty() })
+    is_paused = owed.bytes > max_waiting_bytes
+    replies.push(Reply {
+      client,
+      text,
+      is_paused,
+      hangs_up: owed.hangs_up and owed.deferred.is_empty(),
+    })
   }
 
   @owed.retain((_, owed) => not owed.deferred.is_empty())

@@ -158,6 +158,7 @@ fn Clients.send_replies(edit self) -> Bool {
   replies = Backlog.take_replies()
   for reply in replies {
     if not reply.text.is_empty() { _ = @connections.send(reply.client, reply.text) }
+    @connections.pause(reply.client, reply.is_paused)
     if reply.hangs_up { @connections.close(reply.client) }
   }
 

@@ -1177,3 +1177,92 @@ test "whatever fails, an incident whose keep was ok has its records until it's r
     expect is_whole(8)
   })
 }
+
+// Everything up to the daemon's hanging up.
+fn all_answers(connection: net.Conn) -> List<Text> {
+  var text = ""
+  while connection.next() is some(bytes) { text.add(bytes.utf8_lossy()) }
+  text.lines().map(line => copy line)
+}
+
+test "while a keep waits for the disk, later lines take effect, and only their answers wait" {
+  with_probes(four_small_faults, _ => {
+    small_fault()
+    set_disk_fault(:stalled("box/incidents"))
+    operator = connect("layer 1\nkeep 1\nbuild a\nkeep 9\n")
+    expect answer_to(operator) == "ok\n"
+    operator.add("trigger\nreader argon\n")
+    waiting = start_command("--dir box keep 1 why")
+    wait(20s)
+    expect current_build() == "a" and command("trigger b").stdout == "incident 3\n"
+    expect waiting.exit_code() is none
+
+    set_disk_fault(:ok)
+    expect all_answers(operator) == [
+      "ok",
+      "ok",
+      "error can't keep it: no incident with that number has been saved",
+      "ok incident 2",
+      "error the config has no such channel",
+    ]
+
+    expect waiting.wait_for_exit(1s) == 0 and marks()[0] == "yes why"
+  })
+}
+
+test "a client that has finished sending gets every answer, however many had to wait" {
+  with_probes(four_small_faults, _ => {
+    small_fault()
+    set_disk_fault(:stalled("box/incidents"))
+    operator = connect("keep 1\n{"?\n".repeat(2000)}")
+    wait(1s)
+
+    // That's too much to hold, so this isn't read yet.
+    operator.add("build a\n")
+    Net.shutdown(operator)
+    wait(1s)
+    expect current_build() is none
+    set_disk_fault(:ok)
+    answers = all_answers(operator)
+    expect answers.size == 2002 and answers[0] == "ok" and answers[2001] == "ok"
+  })
+}
+
+test "changes that were sent before a signal to stop are made and answered" {
+  with_probes(four_small_faults, process => {
+    for _ in 0..2 { small_fault() }
+    set_disk_fault(:stalled("box/incidents"))
+    operator = connect("keep 1\nkeep 2\n")
+    process.signal(:term)
+    wait(1s)
+    set_disk_fault(:ok)
+    expect all_answers(operator) == ["ok", "ok"] and process.wait_for_exit(5s) == 0
+    expect marks() == ["yes ", "yes "]
+  })
+}
+
+test "operators that keep at once share the limit" {
+  with_probes(four_small_faults, _ => {
+    for _ in 0..4 { small_fault() }
+    var answers = List<Bool>()
+    simulate(only: [], () => answers = tasks.map([1, 2, 3, 4], id => is_ok("keep {id}")))
+    expect answers.count(is_kept => is_kept) == 2
+    expect marks().map(mark => mark == "yes ") == answers
+  })
+}
+
+test "a keep that comes as its incident is being discarded is either refused or in time" {
+  delay = each(0..16)
+  with_probes(four_small_faults, _ => {
+    for _ in 0..4 { small_fault() }
+    set_disk_fault(:slow(10ms))
+    operator = connect("")
+    _reader = connect("reader pd1\n1 5\nend\ntrigger\n")
+    wait(10ms * delay)
+    operator.add("keep 1\n")
+    is_kept = answer_to(operator) == "ok\n"
+    wait(2s)
+    expect (csv_of(1) is not none, is_whole(1), is_whole(2)) == (is_kept, is_kept, not is_kept)
+    expect is_whole(5) and (delay != 15 or not is_kept)
+  })
+}

@@ -1,0 +1,66 @@
+type Client = Int where 0 <= it <= 2
+
+// A client sends lines, each of which is either a change or answered at once.
+type Step = send(Client, are_changes: List<Bool>) | finish | reply
+
+test "each client gets all of its answers in order, and is only hung up on after them" (
+  steps: List<Step>,
+) {
+  var answers = Answers.new(), count = 0
+  var expected = List<Text>.filled(3, ""), replies = List<Reply>()
+  for step in steps {
+    match step {
+      :send(client, are_changes) => {
+        var answer = Answer {}
+        for is_change in are_changes {
+          count += 1
+          expected[client].add("{count}\n")
+          if is_change {
+            answer.deferred.push(Deferred { change: Change { incident: count, note: none } })
+          } else if edit answer.deferred.last() is some(last) {
+            last.later_text.add("{count}\n")
+          } else {
+            answer.text.add("{count}\n")
+          }
+        }
+
+        answers.add(client, answer)
+      }
+      :finish => if answers.next() is some(change) { answers.finish("{change.incident}") }
+      :reply => replies.append(answers.take_replies())
+    }
+  }
+
+  for client in 0..3 { answers.add(client, Answer { hangs_up: true }) }
+  replies.append(answers.take_replies())
+  while answers.next() is some(change) {
+    answers.finish("{change.incident}")
+    replies.append(answers.take_replies())
+  }
+
+  expect answers.owed.is_empty()
+  for client in 0..3 {
+    own = replies.filter(reply => reply.client == client)
+    expect own.map(reply => reply.text).join("") == expected[client]
+    expect own.find_where(reply => reply.hangs_up) == own.size - 1
+  }
+}
+
+fn releases(count: Size) -> Answer {
+  Answer {
+    deferred: List.filled_by(count, incident => Deferred {
+      change: Change { incident, note: none },
+    }),
+  }
+}
+
+test "a client with many changes waiting is paused, and holds up no other" {
+  var answers = Answers.new()
+  answers.add(1, releases(2000))
+  answers.add(2, releases(1))
+  for _ in 0..2 { answers.finish("ok") }
+  expect answers.take_replies().map(reply => (reply.text, reply.is_paused))
+    == [("ok\n", true), ("ok\n", false)]
+  for _ in 0..1000 { answers.finish("ok") }
+  expect answers.take_replies().map(reply => reply.is_paused) == [false]
+}
