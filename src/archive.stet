@@ -91,7 +91,7 @@ fn Archive.make_room(edit self, wanted: Size, open: Stored?) {
     invariant every tried in incidents[..at] { Archive.discard_incident(id: tried.id) called }
 
     if @room >= wanted { return }
-    is_gone = semaphore.with_permit(Marks, () => @discard_incident(file.id)) catch e {
+    is_gone = @discard_incident(file.id) catch e {
       if not has_checked_disk { @check_disk(own.id) }
       has_checked_disk = true
       if @skipped_for.get(file.id) != own.id {
@@ -138,16 +138,18 @@ fn Archive.discard_incident(self, id: Int) -> Bool {
 
   claim before Folder.save_summary(_, _) { was_found_unmarked(id) }
 
-  if @folder.has(:mark, id) { return false }
-  if @folder.read_summary(id) is some(found) {
-    var summary = found
-    summary.discard_records()
-    _ = despite_full_disk(@folder, () => @folder.save_summary(summary))
-  }
+  semaphore.with_permit(Marks, () => {
+    if @folder.has(:mark, id) { return false }
+    if @folder.read_summary(id) is some(found) {
+      var summary = found
+      summary.discard_records()
+      _ = despite_full_disk(@folder, () => @folder.save_summary(summary))
+    }
 
-  @folder.remove(:records, id)
-  Log.line("incident {id}: its records were discarded to make room")
-  true
+    @folder.remove(:records, id)
+    Log.line("incident {id}: its records were discarded to make room")
+    true
+  })
 }
 
 // If the file system itself is full, this gives up routine files until the write goes through. It

@@ -66,6 +66,10 @@ pub fn Capture.add_trigger(edit self, trigger: Trigger, at: Time, until: Int) {
   claim @outline.triggers.has((trigger.cause, trigger.subject, trigger.build))
   claim @outline.first_trigger() == ((old @outline).first_trigger() else trigger)
 
+  // The first of its kind is listed as it is, with its own build and layer.
+  spec kind = (trigger.cause, trigger.subject, trigger.build)
+  claim @outline.triggers.get(kind)?.first == (old @outline.triggers.get(kind)?.first else trigger)
+
   @outline.window.until = max(@outline.window.until, until)
   key = (trigger.cause, trigger.subject, trigger.build)
   edit alike =

@@ -155,6 +155,10 @@ pub fn Folder.add_samples(self, id: Int, csv: [u8]) {
 pub fn Folder.read_note(self, id: Int) -> Text? { read_if_there(@file(:mark, id))?.utf8_lossy() }
 
 pub fn Folder.save_mark(self, id: Int, note: Str) {
+  claim if succeeds {
+    any io.save(_, _, durable) returned _ { durable }
+  }
+
   cores.without_blocking(() => io.save(@file(:mark, id), note))
 }
 

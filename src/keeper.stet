@@ -50,6 +50,28 @@ pub fn Keeper.run(self) -> Bool {
 }
 
 pub fn Keeper.answer(self, change: Change) {
+  // It removes or saves only this incident's mark.
+  claim before Folder.remove(_, kind, removed) { kind is :mark and removed == change.incident }
+  claim before Folder.save_mark(_, marked, _) { marked == change.incident }
+
+  // Only a change that passed its checks is saved.
+  claim before Keeper.save(_, _) { Keeper.check returned _ }
+
+  // A change is only `ok` once it's durable, or if it releases an incident that has no mark.
+  claim before Backlog.finish(line) {
+    line != "ok"
+      or if change.note is some(note) {
+        any Folder.save_mark(_, marked, saved) returned _ {
+          marked == change.incident and saved == note
+        }
+      } else {
+        Folder.remove returned _
+          or any Folder.read_note(_, asked) returned found {
+            asked == change.incident and found is none
+          }
+      }
+  }
+
   id = change.incident
   earlier = @check(change) catch e {
     return Backlog.finish(match e {
@@ -69,6 +91,8 @@ pub fn Keeper.answer(self, change: Change) {
 
 // Fails unless the change is allowed. Returns the incident's note so far, or none if it isn't kept.
 fn Keeper.check(self, change: Change) -> Text? {
+  claim if succeeds and change.note is not none and result is none { refusal returned none }
+
   id = change.incident
   earlier = @folder.read_note(id)
   if change.note is none { return earlier }
