@@ -1,0 +1,97 @@
+#!/usr/bin/env python3
+"""Keeps and lists incidents with the built program, $PROGRAM, in a small folder and a large one."""
+import csv
+import json
+import os
+import socket
+import subprocess
+import sys
+import time
+
+from daemons import connect, send, serving
+
+INCIDENTS = int(sys.argv[1]) if len(sys.argv) > 1 else 10_000  # in the large folder
+CONFIG = {
+    "before_ms": 300,
+    "after_ms": 200,
+    "disk": "180168",  # room for just four faults
+    "channels": [{"name": "pd1", "silence_ms": None}],
+}
+
+
+def command(folder, *arguments):
+    words = [os.environ["PROGRAM"], "--dir", folder, *arguments]
+    return subprocess.run(words, capture_output=True, text=True, timeout=50)
+
+
+def listed(folder, *options):
+    result = command(folder, "list", *options)
+    assert result.returncode == 0, result.stderr
+    return list(csv.DictReader(result.stdout.splitlines()))
+
+
+def ask(folder, lines):
+    with connect(folder) as connection:
+        connection.sendall(lines.encode())
+        connection.shutdown(socket.SHUT_WR)
+        return connection.makefile().read().splitlines()
+
+
+def fault(folder, incident):
+    records = "".join(f"{number} 512.25\n" for number in range(1000, 2000))
+    send(folder, f"reader pd1\n{records}end\ntrigger look\n".encode())
+    began = time.monotonic()
+    while [row["state"] for row in listed(folder)][incident - 1 :] != ["complete"]:
+        assert time.monotonic() - began < 20, f"incident {incident} wasn't saved"
+        time.sleep(0.05)
+
+
+def keep_through_a_kill(folder):
+    assert command(folder, "list").returncode == 1 and not os.path.exists(folder)
+    with serving(folder, CONFIG) as daemon:
+        assert ask(folder, "build bracket-7\n") == ["ok"]
+        for incident in [1, 2, 3, 4]:
+            fault(folder, incident)
+        assert command(folder, "keep", "1", "recoater,", "crash").returncode == 0
+    daemon.wait()
+
+    # Reading a named pipe would never end.
+    os.remove(f"{folder}/incidents/000001.json")
+    os.mkfifo(f"{folder}/incidents/000001.json")
+    with serving(folder, CONFIG):
+        fault(folder, 5)
+        assert command(folder, "keep", "2").returncode == 1
+    rows = [(row["build"], row["state"], row["bytes"], row["note"]) for row in listed(folder)]
+    assert rows == [
+        ("", "unreadable", "45042", "recoater, crash"),
+        ("bracket-7", "discarded", "0", ""),
+        *[("bracket-7", "complete", "45042", "")] * 3,
+    ], rows
+
+
+def keep_among_many(folder, example):
+    os.makedirs(f"{folder}/incidents")
+    with open(example) as file:
+        summary = json.load(file)
+    for incident in range(1, INCIDENTS + 1):
+        with open(f"{folder}/incidents/{incident:06}.json", "w") as file:
+            json.dump({**summary, "incident": incident}, file)
+        with open(f"{folder}/incidents/{incident:06}.csv", "w") as file:
+            file.write("x" * 9 + "\n")
+
+    # The notes are as long as a line allows, and half of the disk holds 50 of these incidents.
+    note = "n" * (65_536 - len("keep 60 "))
+    with serving(folder, {**CONFIG, "disk": "1000"}):
+        began = time.monotonic()
+        answers = ask(folder, "".join(f"keep {n} {note}\nlayer {n}\n" for n in range(1, 61)))
+        print(f"60 keeps among {INCIDENTS:,} incidents took {time.monotonic() - began:.1f} s")
+    assert [line.split()[0] for line in answers] == ["ok"] * 100 + ["error", "ok"] * 10
+
+    began = time.monotonic()
+    rows = listed(folder, "--build", "bracket-7")
+    print(f"listing them took {time.monotonic() - began:.1f} s")
+    assert [row["note"] for row in rows] == [note] * 50 + [""] * (INCIDENTS - 50)
+
+
+keep_through_a_kill("small")
+keep_among_many("large", "small/incidents/000005.json")
