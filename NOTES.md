@@ -43,7 +43,8 @@
 - Kept CSVs count toward `disk`, and `keep` is refused if they would total over half of it. Those already kept stay if `disk` is lowered.
 - `keep` and `release` answer `ok` only once the change would survive a power cut. They have no time limit, so on a hung disk the command waits, and stopping it doesn't take the request back.
 - The lines after a `keep` or a `release` take effect at once, and only their answers wait. A connection isn't read while about 64 KB of its requests and answers are waiting.
-- If the disk fails halfway through a `keep` or a `release`, it's refused and undone. Until the disk has taken the undoing, others are refused, nothing is discarded and new incidents wait in memory. A crash before then may leave the change made.
+- A full file system refuses a `keep`, and no routine samples are discarded for it.
+- If the disk fails halfway through a `keep` or a `release`, it's refused and undone. Until the disk has taken the undoing, others are refused, nothing is discarded and new incidents wait in memory. A crash or a stop before then may leave the change made.
 - A `keep` without a note clears the earlier note.
 - A new incident never starts out kept. If it reuses a kept incident's number, and that one's CSV has been put back since the daemon started, the CSV is set aside like one that was cut.
 - `list --build` leaves out an incident whose summary is unreadable, since its builds are unknown.

@@ -1,23 +1,26 @@
 # faultbox: the seconds around the fault
 
-A Linux daemon that holds a metal printer's recent sensor records in memory. When a reading crosses a threshold, a reader vanishes or an operator asks, it freezes the lead-up, records the aftermath, and saves both as one incident, with the powder layer and a list of any missing records.
+A Linux daemon that holds a metal printer's recent sensor records in memory. When a reading crosses a threshold, a reader vanishes or an operator asks, it freezes the lead-up, records the aftermath, and saves both as one incident, with the build, the powder layer and a list of any missing records.
 
 ## Try it
 
     stet build -o tmp/faultbox
     tmp/faultbox --dir data serve --config printer.json &
     sleep 1
+    tmp/faultbox --dir data build bracket-7
     tmp/faultbox --dir data layer 41
     printf '1 700\n2 1001\n3 999\n5 1002\nend\n' | tmp/faultbox --dir data feed oxygen
     tmp/faultbox --dir data trigger "recoater scraped"
     tmp/faultbox --dir data status
     sleep 6
     cat data/incidents/000001.json data/incidents/000001.csv
+    tmp/faultbox --dir data keep 1 recoater crash
+    tmp/faultbox --dir data list --build bracket-7
     kill $!
 
-That makes one incident with two triggers, and lists record 4 as a gap.
+That makes one incident with two triggers, lists record 4 as a gap, and keeps the incident.
 
-The daemon stays in the foreground and logs to standard error. SIGUSR1 is a trigger. SIGTERM, SIGINT and SIGHUP make it save what it has captured and exit. Exit codes are 1 for a failure, and 2 for a bad command line or config.
+The daemon stays in the foreground and logs to standard error. SIGUSR1 is a trigger. SIGTERM, SIGINT and SIGHUP make it save what it has captured and exit. Exit codes are 1 for a failure or a refusal, and 2 for a bad command line or config.
 
 ## The config
 
@@ -41,10 +44,11 @@ A reader connects to the Unix socket `DIR/socket` and writes lines, or prints it
 | `reader CHANNEL [RUN]` | Begins a stream. Without a RUN name, the numbering starts afresh. With one that was used before it goes on, and records that are sent again are dropped |
 | `NUMBER VALUE [EXTRA]` | A record, with spaces between its parts. Numbers count up by one, and may arrive out of order |
 | `end` | The reader is leaving on purpose. If its connection closes or has another `reader` line first, that's a fault |
+| `build [NAME]` | The build that's being printed from now on, or none |
 | `layer N` | The powder layer that's being printed from now on |
-| `trigger NOTE`, `status` | The operator's commands |
+| `trigger NOTE`, `status`, `keep N [NOTE]`, `release N` | The operator's commands |
 
-Each line but a record is answered with `ok …` or `error …`, which a reader may ignore.
+Each line but a record is answered with `ok …` or `error …`, in order, which a reader may ignore.
 
 A channel remembers 16 named runs that have no reader: those that were left last. A reader that comes back under an older name gets a new run, so the records that it sends again can be saved twice.
 
@@ -56,14 +60,33 @@ A channel remembers 16 named runs that have no reader: those that were left last
 
 **Give each probe a channel of its own,** since a channel's readers share its alarms. A healthy reading doesn't reset an alarm while another run has read faulty, hasn't recovered, and still has a reader that's connected and not silent. So while one probe is faulty, another's crossing doesn't trigger.
 
+## Finding and keeping incidents
+
+**`build NAME`** says which build is being printed, and `build` alone says that none is. A name is made of letters, digits, `.`, `-` and `_`. A change of build makes the layer unknown, so send `build` before `layer`. `status` and each trigger have the build, and it survives a restart. If the daemon stops while the disk can't take a new build, the old one comes back, so send it again.
+
+**`list [--build NAME]`** prints a row of CSV for each incident, or each that has a trigger in that build. It only reads the folder, so it needs no daemon. What's unknown is empty.
+
+| Column | Meaning |
+|-|-|
+| `incident` | Its number, lowest first |
+| `at`, `build`, `layer` | Those of its first trigger |
+| `state` | Its summary's, or `unreadable` if that's missing, damaged or can't be read |
+| `gaps`, `bytes` | How many gaps its runs list, and its CSV's size or 0 |
+| `kept`, `note` | `yes` or `no`, and the note from `keep` |
+| `causes` | Each listed trigger's cause and subject, joined by `; ` |
+
+**`keep N [NOTE]`** protects an incident's records from being discarded for room, until **`release N`**. Both need the daemon, and answer only once the change would survive a power cut. An incident has to be `complete` or `interrupted`, with a readable summary and a CSV, and the kept CSVs may total half of `disk`. Keeping one again just replaces its note.
+
 ## What's saved
 
 - `incidents/000001.csv` has the columns `time,channel,run,number,layer,value,extra`, in order of arrival to the millisecond. It's written while the incident goes on.
-- `incidents/000001.json` has the window, the layer and the triggers. For each run it has the `gaps`, and how many records were `received` and `saved`, which differ if the daemon had to drop some. Its `state` is `recording`, `complete`, `interrupted` if the daemon stopped first (see `recorded_until`), or `discarded` if its records made way for a newer incident's, or its CSV was missing or short after a crash. Leave both files in place while it's `recording`.
+- `incidents/000001.json` has the window, the build, the layer and the triggers. For each run it has the `gaps`, and how many records were `received` and `saved`, which differ if the daemon had to drop some. Its `state` is `recording`, `complete`, `interrupted` if the daemon stopped first (see `recorded_until`), or `discarded` if its records made way for a newer incident's, or its CSV was missing or short after a crash. Leave both files in place while it's `recording`.
+- `incidents/000001.keep` marks a kept incident, and holds its note. Move it along with the other two.
 - `incidents/000001-cut-1.csv` is what was left of a CSV that something else cut short while it was `recording`. The summary lists its records as gaps. It doesn't count toward `disk`, and is never removed.
 - `routine/*.csv` has the routine samples, in the same columns.
+- `build.json` has the current build.
 
-When `disk` is used up, routine samples go first, and then the oldest incidents' records. An incident whose summary can't be read or replaced is skipped and logged. Its files are left alone, and its CSV still counts toward `disk`. If nothing else can go, the new incident keeps the rows that fit, and lists the rest as gaps.
+When `disk` is used up, routine samples go first, and then the oldest incidents' records. Kept ones are passed over, and count toward `disk`. An incident whose summary can't be read or replaced is skipped and logged. Its files are left alone, and its CSV still counts toward `disk`. If nothing else can go, the new incident saves the rows that fit, and lists the rest as gaps.
 
 ## How sure it is
 
@@ -101,6 +124,15 @@ The rules are numbered as in NOTES.md. What's proved holds for every input, but 
 - Proved: a record that doesn't move its run's highest number begins a new run, in which it's new, just when it comes over 2 seconds after the connection's first such record.
 - Only tested: that every record gets that check, keeping the time of the first from one record to the next, passing on the run's name, and that a lasting fault then triggers.
 
-The tests in src/end_to_end.tests send generated lines to the real daemon's socket on a simulated machine, and compare the saved rows and summaries with a plain model's. They do that with room to spare, with little memory, with little disk, and after kills, power cuts and disk errors. Silences aren't in the model, and have tests of their own, as does a hung disk. The scripts in test/ use real sockets and signals, check every record of a flood of two million, and measure the daemon's memory.
+**8. A kept incident's records stay until it's released.**
+- Proved: an incident is only discarded for room, or cut or removed by recovery, after a look for its mark has found none. A `keep` is only answered `ok` after its mark has been saved durably, and a `release` after the mark has been removed or found missing. A new incident's number has its mark removed before its first summary is saved.
+- Proved: given an incident's state and size, the kept total and `disk`, it's judged fit to keep just when it's `complete` or `interrupted`, has a CSV and fits in half of `disk`. A first `keep` has to pass that.
+- Only tested: reading those facts and the marks from the folder, that a `keep` can't come between the look and the discarding, undoing a change that the disk fails, the order of the answers, and that these add up to the rule through crashes and power cuts.
+
+**9. A trigger has the build of its moment.**
+- Proved: among a client's requests, only `build` changes the build, and a change makes the layer unknown. Each trigger is given the build and the layer of that moment, and is listed under that build. A summary has its first trigger's.
+- Only tested: reading the name from the line, copying each listed trigger into the summary, saving the build across restarts, and all of `list`.
+
+The tests in src/end_to_end.tests send generated lines to the real daemon's socket on a simulated machine, and compare the saved rows and summaries with a plain model's. They do that with room to spare, with little memory, with little disk, and after kills, power cuts and disk errors. Silences and kept incidents aren't in the model, and have tests of their own, as does a hung disk. The scripts in test/ use real sockets and signals, check every record of a flood of two million, measure the daemon's memory, and keep and list among 10,000 incidents.
 
 On a four-core machine, it saved an aftermath of two million records a second from eight readers without losing one, in 200 MB of memory.
