@@ -126,7 +126,10 @@ fn Writer.save_samples(edit self) {
 fn Writer.save_incident(edit self, take first: Batch) {
   // There's never a file of records without a summary, and the incident ends with its last one.
   claim before Archive.add_records(_, _, _) { Writer.save_summary returned _ }
-  claim before Writer.save_summary(_, _, _, _) { Archive.begin_incident returned _ }
+  claim before Writer.save_summary(_, _, _, _) {
+    Archive.begin_incident(id: old first.outline.id) returned _
+  }
+
   claim if succeeds {
     last Writer.save_summary(_, _, _, is_last) returned _ and is_last
   }
