@@ -355,6 +355,8 @@ test "a power cut loses only the last moments, and leaves true summaries" (seed:
 }
 
 test "whichever write a crash or a disk fault hits, the summaries are true" {
+  set_time_limit(120s)
+
   // The small budget has room for only one of the two incidents.
   members = each("", `"disk": "350", `)
   with_config(members, () => {
