@@ -1266,3 +1266,83 @@ test "a keep that comes as its incident is being discarded is either refused or 
     expect is_whole(5) and (delay != 15 or not is_kept)
   })
 }
+
+fn summary_file(id: Int) -> Text { "box/incidents/{id.zero_pad(6)}.json" }
+
+fn summary_text(id: Int) -> Text {
+  read_file(summary_file(id)) else panic("there's no such incident")
+}
+
+// Each trigger's build and layer as the file spells them. `summary_of` can't tell a null from a key
+// that's missing.
+fn builds_and_layers(id: Int) -> List<Text> {
+  json.parse(summary_text(id)).at("triggers").items().map(trigger => {
+    ["build", "layer"].map(key => trigger.get(key)?.json() else "missing").join(" ")
+  })
+}
+
+test "a trigger with no build and no layer has both keys, as nulls" {
+  with_probes(four_faults, _ => {
+    _operator = connect("trigger look\n")
+    wait(1s)
+    expect builds_and_layers(1) == ["null null"]
+    expect json.parse(summary_text(1)).at("triggers").item(0).entries().map(each => copy each.name)
+      == ["cause", "subject", "detail", "build", "layer", "at", "last_at", "count"]
+  })
+}
+
+test "a trigger that has only a build or a layer has a null for the other" {
+  with_probes(four_faults, _ => {
+    _operator = connect(
+      "build a\nlayer 9\ntrigger smoke\nbuild b\ntrigger smoke\nbuild\nlayer 0\ntrigger smoke\n"
+    )
+    wait(1s)
+    expect builds_and_layers(1) == [`"a" 9`, `"b" null`, "null 0"] and saved_summary(2) is none
+  })
+}
+
+test "a crossing and a vanished reader have the nulls too" {
+  with_probes(four_faults, _ => {
+    _ = connect("reader oxygen\n1 5000\n")
+    wait(1s)
+    expect all_causes() == ["above x1, reader_gone x1"]
+    expect builds_and_layers(1) == ["null null", "null null"]
+  })
+}
+
+// Makes a summary's triggers look as older daemons wrote them.
+fn strip_triggers(id: Int) {
+  nulls = `      "build": null,` + "\n" + `      "layer": null,` + "\n"
+  write_file(summary_file(id), summary_text(id).replace(nulls, ""))
+  expect builds_and_layers(id) == ["missing missing"]
+}
+
+test "a trigger has the nulls while it's recording, and after recovery even if it had none" {
+  is_old = each(false, true)
+  with_probes(four_faults.replace(`"after_ms": 200`, `"after_ms": 5000`), process => {
+    _operator = connect("trigger look\n")
+    wait(1s)
+    expect summary_of(1).state == :recording and builds_and_layers(1) == ["null null"]
+    process.signal(:kill)
+    if is_old { strip_triggers(1) }
+    _ = start_daemon()
+    expect summary_of(1).state == :interrupted and builds_and_layers(1) == ["null null"]
+  })
+}
+
+test "an old summary is listed and kept as it is, and gets the nulls when it's discarded" {
+  set_time_limit(120s)
+  with_probes(four_faults, process => {
+    faults(4)
+    stop(process)
+    rows = listed()
+    for id in [1, 2] { strip_triggers(id) }
+    first = summary_text(1)
+    _ = start_daemon()
+    expect listed() == rows and rows.count(row => row.contains(",complete,")) == 4
+    expect is_ok("keep 1") and builds_and_layers(2) == ["missing missing"]
+    faults(1)
+    expect summary_text(1) == first
+    expect summary_of(2).state == :discarded and builds_and_layers(2) == ["null null"]
+  })
+}
