@@ -12,6 +12,7 @@ import server/scenarios { HostProcess, main_host, read_file, start_command, wait
 import ./main
 import ./model { Incident, Model, Received }
 import ./summary { Summary }
+import ./summary_file { check_keys }
 
 with scenarios
 
@@ -161,7 +162,9 @@ fn names_in(folder: Str) -> List<Text> {
 
 fn saved_incidents() -> List<Saved> {
   names_in("incidents").filter(name => name.ends_with(".json")).map(name => {
-    summary = json.decode<Summary>(read_file("box/incidents/{name}") else panic("it was listed"))
+    summary_text = read_file("box/incidents/{name}") else panic("it was listed")
+    check_keys(json.parse(summary_text).root())
+    summary = json.decode<Summary>(summary_text)
     text = read_file("box/incidents/{name.trim_suffix(".json")}.csv") else ""
     expect text.size == summary.file_bytes
     var rows = csv.rows(text, ',')
