@@ -13,6 +13,8 @@
 7. A reader that keeps sending records never leaves its channel blind for long: its numbering moves on, or it gets a new run.
 8. Once `keep` has answered `ok`, the daemon never removes or shortens that incident's records until it's released, whatever faults, restarts or crashes follow.
 9. A trigger has the build of its moment, and never a layer from an earlier build.
+10. A key that one summary or trigger has, every summary or trigger that the daemon writes has too. What's unknown is null, and is never left out.
+11. Every summary that an earlier version could read can still be read, and means the same.
 
 ## Other rules that a user would notice
 - Routine samples are of two kinds. In memory, they're the records that no trigger has frozen. On disk, they're an occasional record of each channel, saved between incidents.
@@ -40,6 +42,7 @@
 - When making room, an incident whose CSV can't be removed is skipped, like one whose summary can't be read or replaced. A skip is logged once for each incident that wanted the room.
 - If the new incident's own summary can't be replaced either, it's the disk that's failing, so nothing is skipped and the capture waits.
 - An incident whose summary is missing or damaged makes room like any other, unless it's kept. A damaged summary is left as it is.
+- An old summary that lacks a `build` or a `layer` key is read as if it were null. It gets the key when it's discarded or recovered, and is never rewritten just for that.
 - Kept CSVs count toward `disk`, and `keep` is refused if they would total over half of it. Those already kept stay if `disk` is lowered.
 - `keep` and `release` answer `ok` only once the change would survive a power cut. They have no time limit, so on a hung disk the command waits, and stopping it doesn't take the request back.
 - The lines after a `keep` or a `release` take effect at once, and only their answers wait. A connection isn't read while about 64 KB of its requests and answers are waiting.

@@ -42,6 +42,9 @@ pub data TriggerNote {
   count: Int,
 }
 
+// Summary's `writes_null` doesn't reach the records inside it.
+pub TriggerNote is Json { writes_null = true }
+
 pub data RunNote {
   channel: Text,
   run: RunId,
