@@ -1,7 +1,7 @@
 # Notes
 
 ## Open questions about the spec
-- **May `keep` replace the note of a kept incident whose summary or CSV has since been lost?** It may, so long as one of the two files is left. The ticket says both that only an incident with a readable summary and a CSV can be kept, and that keeping a kept one just replaces its note.
+None.
 
 ## Rules that must always hold
 1. An incident holds every received record in its window exactly once, or lists the gap.
@@ -48,6 +48,7 @@
 - The lines after a `keep` or a `release` take effect at once, and only their answers wait. A connection isn't read while about 64 KB of its requests and answers are waiting.
 - A full file system refuses a `keep`, and no routine samples are discarded for it.
 - If the disk fails halfway through a `keep` or a `release`, it's refused and undone. Until the disk has taken the undoing, others are refused, nothing is discarded and new incidents wait in memory. A crash or a stop before then may leave the change made.
+- `keep` replaces the note of a kept incident so long as its summary or its CSV is left, even a damaged one. With both gone, it's refused.
 - A `keep` without a note clears the earlier note.
 - A new incident never starts out kept. If it reuses a kept incident's number, and that one's CSV has been put back since the daemon started, the CSV is set aside like one that was cut.
 - `list --build` leaves out an incident whose summary is unreadable, since its builds are unknown.

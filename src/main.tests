@@ -1346,3 +1346,25 @@ test "an old summary is listed and kept as it is, and gets the nulls when it's d
     expect summary_of(2).state == :discarded and builds_and_layers(2) == ["null null"]
   })
 }
+
+test "a kept incident's note can be replaced so long as its summary or its CSV is left" {
+  set_time_limit(120s)
+  (lost_first, lost_last, bytes_left) = each(("json", "csv", 45_042), ("csv", "json", 0))
+  with_probes(four_faults, first => {
+    faults(4)
+    expect is_ok("keep 1")
+    faults(1)
+    stop(first)
+
+    write_file(summary_file(1), "junk")
+    second = start_daemon()
+    expect is_ok("keep 1 second") and listed()[0] == "1,,,,unreadable,,45042,yes,,second"
+    remove_file("box/incidents/000001.{lost_first}")
+    expect is_ok("keep 1 again") and listed()[0] == "1,,,,unreadable,,{bytes_left},yes,,again"
+    stop(second)
+
+    remove_file("box/incidents/000001.{lost_last}")
+    _ = start_daemon()
+    expect is_refused("keep 1 third", "no incident")
+  })
+}
