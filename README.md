@@ -80,7 +80,7 @@ A channel remembers 16 named runs that have no reader: those that were left last
 ## What's saved
 
 - `incidents/000001.csv` has the columns `time,channel,run,number,layer,value,extra`, in order of arrival to the millisecond. It's written while the incident goes on.
-- `incidents/000001.json` has the window, the build, the layer and the triggers. For each run it has the `gaps`, and how many records were `received` and `saved`, which differ if the daemon had to drop some. Its `state` is `recording`, `complete`, `interrupted` if the daemon stopped first (see `recorded_until`), or `discarded` if its records made way for a newer incident's, or its CSV was missing or short after a crash. Leave both files in place while it's `recording`.
+- `incidents/000001.json` has the window, the build, the layer and the triggers. At the top and in each trigger, `build` is null if there was none, and `layer` if it was unknown. A summary that an earlier version saved may lack those keys instead. For each run it has the `gaps`, and how many records were `received` and `saved`, which differ if the daemon had to drop some. Its `state` is `recording`, `complete`, `interrupted` if the daemon stopped first (see `recorded_until`), or `discarded` if its records made way for a newer incident's, or its CSV was missing or short after a crash. Leave both files in place while it's `recording`.
 - `incidents/000001.keep` marks a kept incident, and holds its note. Move it along with the other two.
 - `incidents/000001-cut-1.csv` is what was left of a CSV that something else cut short while it was `recording`. The summary lists its records as gaps. It doesn't count toward `disk`, and is never removed.
 - `routine/*.csv` has the routine samples, in the same columns.
@@ -132,6 +132,12 @@ The rules are numbered as in NOTES.md. What's proved holds for every input, but 
 **9. A trigger has the build of its moment.**
 - Proved: among a client's requests, only `build` changes the build, and a change makes the layer unknown. Each trigger is given the build and the layer of that moment, and is listed under that build. A summary has its first trigger's.
 - Only tested: reading the name from the line, copying each listed trigger into the summary, saving the build across restarts, and all of `list`.
+
+**10. Every summary and trigger has the same keys.**
+- Only tested, on the files of generated summaries, and on each that the end-to-end tests leave.
+
+**11. Older summaries still mean the same.**
+- Only tested: generated summaries read the same with their null keys taken out, and such a summary is listed, kept, recovered and discarded.
 
 The tests in src/end_to_end.tests send generated lines to the real daemon's socket on a simulated machine, and compare the saved rows and summaries with a plain model's. They do that with room to spare, with little memory, with little disk, and after kills, power cuts and disk errors. Silences and kept incidents aren't in the model, and have tests of their own, as does a hung disk. The scripts in test/ use real sockets and signals, check every record of a flood of two million, measure the daemon's memory, and keep and list among 10,000 incidents.
 
