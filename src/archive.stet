@@ -154,7 +154,7 @@ fn Archive.discard_incident(self, id: Int) -> Bool {
 
 // If the file system itself is full, this gives up routine files until the write goes through. It
 // gives up no incident, since whatever filled the disk could go on to take that space too.
-fn despite_full_disk<T: Owned, E>(folder: Folder, write: fn() -> T fails E | io.Error) -> T {
+pub fn despite_full_disk<T: Owned, E>(folder: Folder, write: fn() -> T fails E | io.Error) -> T {
   loop {
     return write() catch io.Error(e) {
       if e.reason is not :full { fail e }

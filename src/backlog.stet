@@ -1,4 +1,4 @@
-// Keeps each client's answers in order, while its `keep` and `release` lines wait for the disk.
+// Keeps each client's answers in order, while its changes to incidents wait for the disk.
 import tasks
 import ./protocol { Change }
 import ./station { Answer, ClientId, Deferred }
@@ -9,7 +9,8 @@ pub const changed = tasks.Notify.new()
 const max_waiting_bytes = 64 << 10
 
 fn memory_bytes(deferred: Deferred) -> Int {
-  64 + (deferred.change.note?.size else 0) + deferred.later_text.size
+  note_bytes = if deferred.change is :mark(marking) { marking.note?.size else 0 } else { 0 }
+  64 + note_bytes + deferred.later_text.size
 }
 
 // What's owed to one client. `ready` comes before the answer to the first of `deferred`.

@@ -3,6 +3,21 @@ type Client = Int where 0 <= it <= 2
 // A client sends lines, each of which is either a change or answered at once.
 type Step = send(Client, are_changes: List<Bool>) | finish | reply
 
+fn answer_to(change: Change) -> Text {
+  match change {
+    :mark(marking) => "{marking.incident}"
+    :discard(incident) => "{incident}"
+  }
+}
+
+fn change_of(incident: Size) -> Change {
+  if incident % 2 == 0 {
+    :discard(incident)
+  } else {
+    :mark(protocol.Marking { incident, note: none })
+  }
+}
+
 test "each client gets all of its answers in order, and is only hung up on after them" (
   steps: List<Step>,
 ) {
@@ -16,7 +31,7 @@ test "each client gets all of its answers in order, and is only hung up on after
           count += 1
           expected[client].add("{count}\n")
           if is_change {
-            answer.deferred.push(Deferred { change: Change { incident: count, note: none } })
+            answer.deferred.push(Deferred { change: change_of(count) })
           } else if edit answer.deferred.last() is some(last) {
             last.later_text.add("{count}\n")
           } else {
@@ -26,7 +41,7 @@ test "each client gets all of its answers in order, and is only hung up on after
 
         answers.add(client, answer)
       }
-      :finish => if answers.next() is some(change) { answers.finish("{change.incident}") }
+      :finish => if answers.next() is some(change) { answers.finish(answer_to(change)) }
       :reply => replies.append(answers.take_replies())
     }
   }
@@ -34,7 +49,7 @@ test "each client gets all of its answers in order, and is only hung up on after
   for client in 0..3 { answers.add(client, Answer { hangs_up: true }) }
   replies.append(answers.take_replies())
   while answers.next() is some(change) {
-    answers.finish("{change.incident}")
+    answers.finish(answer_to(change))
     replies.append(answers.take_replies())
   }
 
@@ -49,7 +64,7 @@ test "each client gets all of its answers in order, and is only hung up on after
 fn releases(count: Size) -> Answer {
   Answer {
     deferred: List.filled_by(count, incident => Deferred {
-      change: Change { incident, note: none },
+      change: :mark(protocol.Marking { incident, note: none }),
     }),
   }
 }

@@ -51,7 +51,7 @@ pub fn serve(dir: Path, config: Config) {
   with Live = Station.new(config, first_incident, loaded?.build),
       Backlog = Answers.new(),
       Marks = semaphore.Semaphore.new(1) {
-    (are_records_saved, is_build_saved, are_marks_saved) = sockets.receive_signals(
+    (are_records_saved, is_build_saved, are_changes_saved) = sockets.receive_signals(
       [:term, :int, :hup, :usr1],
       signals => {
         listener = net.listen_at(socket_path(dir))
@@ -74,7 +74,7 @@ pub fn serve(dir: Path, config: Config) {
 
     error.check(are_records_saved, "stopped before the disk had taken every captured record")
     error.check(is_build_saved, "stopped before the disk had taken the build")
-    error.check(are_marks_saved, "stopped in the middle of a keep or a release")
+    error.check(are_changes_saved, "stopped in the middle of a keep, a release or a discard")
   }
 }
 

@@ -1,9 +1,9 @@
-// The task that keeps and releases incidents, by saving and removing their marks.
+// The task that keeps, releases and discards incidents for the operator, one at a time.
 import semaphore
 import ./archive { Marks }
 import ./backlog { Backlog }
 import ./folder { Folder }
-import ./protocol { Change }
+import ./protocol { Marking }
 import ./station { Live }
 import ./summary { State }
 import ./writer
@@ -17,6 +17,7 @@ table Refusal | reason: Str {
   discarded   | "its records have been discarded"
   no_records  | "it has no CSV"
   over_half   | "the kept CSVs would total over half of `disk`"
+  kept        | "it's kept, so release it first"
 }
 
 // Judges an incident that isn't kept yet, by its summary's state and its CSV's size.
@@ -43,13 +44,18 @@ pub data Keeper { folder: Folder, budget: Size }
 pub fn Keeper.run(self) -> Bool {
   while backlog.changed.wait_until(forever, () => Backlog.next() is not none or Backlog.is_done()) {
     change = Backlog.next() else return true
-    semaphore.with_permit(Marks, () => @answer(change)) catch _ { return false }
+    match change {
+      :mark(marking) => semaphore.with_permit(Marks, () => @answer_marking(marking)) catch _ {
+        return false
+      }
+      :discard(id) => @answer_discard(id)
+    }
   }
 
   false
 }
 
-pub fn Keeper.answer(self, change: Change) {
+pub fn Keeper.answer_marking(self, change: Marking) {
   // It removes or saves only this incident's mark.
   claim before Folder.remove(_, kind, removed) { kind is :mark and removed == change.incident }
   claim before Folder.save_mark(_, marked, _) { marked == change.incident }
@@ -82,7 +88,7 @@ pub fn Keeper.answer(self, change: Change) {
 
   if earlier is none and change.note is none { return Backlog.finish("ok") }
   @save(change) catch e {
-    return @refuse(Change { incident: id, note: earlier }, "can't save the change: {e}")
+    return @refuse(Marking { incident: id, note: earlier }, "can't save the change: {e}")
   }
 
   Log.line("incident {id}: {if change.note is none { "released" } else { "kept" }}")
@@ -90,7 +96,7 @@ pub fn Keeper.answer(self, change: Change) {
 }
 
 // Fails unless the change is allowed. Returns the incident's note so far, or none if it isn't kept.
-fn Keeper.check(self, change: Change) -> Text? {
+fn Keeper.check(self, change: Marking) -> Text? {
   claim if succeeds and change.note is not none and result is none { refusal returned none }
 
   id = change.incident
@@ -107,7 +113,7 @@ fn Keeper.check(self, change: Change) -> Text? {
   none
 }
 
-fn Keeper.save(self, change: Change) {
+fn Keeper.save(self, change: Marking) {
   if change.note is some(note) { return @folder.save_mark(change.incident, note) }
 
   // A disk that's already failing should do so before the mark is gone.
@@ -117,7 +123,7 @@ fn Keeper.save(self, change: Change) {
 
 // Answers a change whose save failed, and undoes whatever part of it was made. Until that's on disk
 // this doesn't return, so nothing can be discarded on the strength of a release that was refused.
-fn Keeper.refuse(self, undo: Change, reason: Text) {
+fn Keeper.refuse(self, undo: Marking, reason: Text) {
   is_untouched = (@folder.read_note(undo.incident) == undo.note) catch _ { false }
   is_undone = is_untouched or @try_to_undo(undo)
   Backlog.finish("error {reason}")
@@ -133,7 +139,7 @@ fn Keeper.refuse(self, undo: Change, reason: Text) {
   }
 }
 
-fn Keeper.try_to_undo(self, undo: Change) -> Bool {
+fn Keeper.try_to_undo(self, undo: Marking) -> Bool {
   {
     match undo.note {
       some(note) => @folder.restore_mark(undo.incident, note)
@@ -144,4 +150,37 @@ fn Keeper.try_to_undo(self, undo: Change) -> Bool {
   } catch _ {
     false
   }
+}
+
+pub fn Keeper.answer_discard(self, id: Int) {
+  @discard(id) catch e {
+    return Backlog.finish(match e {
+      Refusal(refused) => "error can't discard it: {refused.reason}"
+      else => "error can't discard it: {e}"
+    })
+  }
+
+  Log.line("incident {id}: discarded on request")
+  Backlog.finish("ok")
+}
+
+// The summary changes first, so that it never claims records that are gone. It's safe to repeat
+// this after a failure. Only this task makes marks, so none can appear partway through.
+fn Keeper.discard(self, id: Int) {
+  if not @folder.has(:summary, id) and not @folder.has(:records, id) { fail Refusal.unknown }
+  found = @folder.read_summary(id) else fail Refusal.unreadable
+  if found.state is :recording { fail Refusal.recording }
+  is_kept = @folder.has(:mark, id)
+  if is_kept and @folder.has(:records, id) { fail Refusal.kept }
+
+  var summary = copy found
+  summary.discard_records()
+  if summary == found {
+    // An earlier try may have failed to make that durable.
+    @folder.sync(:summary)
+  } else {
+    _ = archive.despite_full_disk(@folder, () => @folder.save_summary(summary))
+  }
+
+  if not is_kept { @folder.remove(:records, id) }
 }

@@ -21,7 +21,8 @@ claim never uses Folder.remove except [
   Archive.begin_incident,
   Archive.save_summary,
   Archive.recover,
-  Keeper.answer,
+  Keeper.answer_marking,
+  Keeper.answer_discard,
 ]
 
 claim never uses Folder.write_records except [Archive.add_records, Archive.recover]
@@ -50,6 +51,7 @@ type Command =
   | list(Filter)                            // print the saved incidents as CSV
   | keep(incident: Size, note: List<Text>)  // protect an incident's records from being discarded
   | release(incident: Size)                 // stop protecting them
+  | discard(incident: Size)                 // remove an incident's records, but not its summary
 
 data Serve {
   config: cli.File,  // a JSON file of channels, thresholds and limits
@@ -91,6 +93,7 @@ fn run(dir: Path, command: Command) -> u8 {
     :list(filter) => listing.print(dir, filter.build)
     :keep(incident, note) => client.ask_to_save(dir, "keep {incident} {note.join(" ")}")
     :release(incident) => client.ask_to_save(dir, "release {incident}")
+    :discard(incident) => client.ask_to_save(dir, "discard {incident}")
   }
 
   0

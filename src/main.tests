@@ -1368,3 +1368,148 @@ test "a kept incident's note can be replaced so long as its summary or its CSV i
     expect is_refused("keep 1 third", "no incident")
   })
 }
+
+fn files_of(id: Int) -> (Text?, Text?) { (read_file(summary_file(id)), csv_of(id)) }
+
+fn is_discarded(id: Int) -> Bool { summary_of(id).state == :discarded and csv_of(id) is none }
+
+// What should become of the summary of an incident that `faults` made.
+fn without_records(was: Summary) -> Summary {
+  gaps = [Span { first: 1000, last: 1999 }]
+  run = summary.RunNote { ..was.runs[0], received: 1000, saved: 0, gaps }
+  Summary { ..was, state: :discarded, file_bytes: 0, runs: [run] }
+}
+
+test "discard removes an incident's records, and its summary says so" {
+  with_probes(four_faults, process => {
+    faults(1)
+    was = summary_of(1)
+    for _ in 0..2 {
+      expect is_ok("discard 1") and csv_of(1) is none and summary_of(1) == without_records(was)
+      expect listed() == ["1,{first_time(1)},,,discarded,1,0,no,operator look,"]
+      expect process.stderr().contains("incident 1: discarded on request")
+    }
+
+    faults(1)
+    expect is_discarded(1) and is_whole(2)
+  })
+}
+
+test "a discarded incident's room goes to the next fault" {
+  set_time_limit(120s)
+  with_probes(four_faults, _ => {
+    faults(4)
+    expect is_ok("discard 3")
+    faults(1)
+    expect [1, 2, 4, 5].all(id => is_whole(id) and csv_of(id)?.size == 45_042)
+    faults(1)
+    expect is_discarded(1) and is_discarded(3) and is_whole(2)
+  })
+}
+
+test "a discard outlasts a crash, and changes no other incident" {
+  loses_power = each(false, true)
+  with_probes(four_faults, process => {
+    faults(2)
+    first = files_of(1)
+    expect answer_to(connect("discard 2\n")) == "ok\n"
+    if loses_power { main_host().power_loss() } else { process.signal(:kill) }
+    expect is_discarded(2)
+    _ = start_daemon()
+    expect is_discarded(2) and files_of(1) == first
+  })
+}
+
+test "an incident can only be discarded once it has ended" {
+  with_probes(four_faults.replace(`"after_ms": 200`, `"after_ms": 5000`), process => {
+    faults(1)
+    expect is_refused("discard 1", "still recording")
+    stop(process)
+    _ = start_daemon()
+    expect summary_of(1).state == :interrupted
+      and numbers_in("incidents/000001", "pd1").size == 1000
+    expect is_ok("discard 1") and is_discarded(1)
+  })
+}
+
+test "discard needs an incident's summary, but not its CSV" {
+  with_probes(four_faults, _ => {
+    faults(2)
+    (was, rows) = (summary_of(1), csv_of(2))
+    remove_file("box/incidents/000001.csv")
+    write_file(summary_file(2), "junk")
+    expect is_ok("discard 1") and summary_of(1) == without_records(was)
+    expect is_refused("discard 2", "damaged") and summary_text(2) == "junk" and csv_of(2) == rows
+
+    remove_file(summary_file(2))
+    expect is_refused("discard 2", "missing") and saved_summary(2) is none and csv_of(2) == rows
+    write_file("{summary_file(2)}/in-the-way", "")
+    expect is_refused("discard 2", "000002.json") and csv_of(2) == rows
+  })
+}
+
+fn answers_to(lines: Str) -> List<Text> {
+  operator = connect(lines)
+  Net.shutdown(operator)
+  all_answers(operator)
+}
+
+test "discards are answered in order with other lines" {
+  with_probes(four_faults, _ => {
+    faults(1)
+    expect answers_to("discard 9\ndiscard\ndiscard 1 2\ndiscard 1\nlayer 5\n") == [
+      "error can't discard it: no incident with that number has been saved",
+      "error that line isn't a record or a command",
+      "error that line isn't a record or a command",
+      "ok",
+      "ok",
+    ]
+  })
+}
+
+test "the discard command needs an incident's number and a daemon" {
+  with_probes(four_faults, process => {
+    faults(1)
+    first = files_of(1)
+    expect is_refused("discard 9", "no incident")
+    for operands in ["x", "", "1 2"] { expect command("discard {operands}").exit_code == 2 }
+    stop(process)
+    expect command("discard 1").exit_code == 1 and files_of(1) == first
+  })
+}
+
+test "a kept incident's records can't be discarded until it's released, whatever its summary says" {
+  state = each("complete", "interrupted", "discarded")
+  with_probes(four_small_faults, _ => {
+    small_fault()
+    expect answers_to("keep 1\ndiscard 1\n")
+      == ["ok", "error can't discard it: it's kept, so release it first"]
+    write_file(summary_file(1), summary_text(1).replace("complete", state))
+    first = files_of(1)
+    expect is_refused("discard 1", "kept") and files_of(1) == first and first.1 is not none
+    expect answers_to("release 1\ndiscard 1\nkeep 1\n")
+      == ["ok", "ok", "error can't keep it: its records have been discarded"]
+    expect is_discarded(1)
+  })
+}
+
+test "a kept incident whose CSV is already gone can be discarded, and stays marked" {
+  with_probes(four_small_faults, _ => {
+    small_fault()
+    expect is_ok("keep 1 why")
+    remove_file("box/incidents/000001.csv")
+    expect is_ok("discard 1") and is_discarded(1) and marks() == ["yes why"]
+  })
+}
+
+test "discarding again removes a CSV that's left, and doesn't rewrite an old summary" {
+  with_probes(four_small_faults, _ => {
+    small_fault()
+    strip_triggers(1)
+    expect is_ok("discard 1") and builds_and_layers(1) == ["null null"]
+    strip_triggers(1)
+    was = summary_text(1)
+    write_file("box/incidents/000001.csv", "left")
+    expect is_ok("discard 1") and csv_of(1) is none and summary_text(1) == was
+  })
+}

@@ -7,7 +7,10 @@ pub const max_line_bytes = 64 << 10
 pub const build_name_rule = "a build's name must be made of letters, digits, '.', '-' and '_'"
 
 // A `keep` and its note, or with none, a `release`.
-pub data Change { incident: Size, note: Text? }
+pub data Marking { incident: Size, note: Text? }
+
+// What an operator can have done to a saved incident.
+pub type Change = mark(Marking) | discard(incident: Size)
 
 pub type Request =
   | record(number: Number, reading: [u8])
@@ -36,8 +39,8 @@ pub fn parse(line: [u8]) -> Request? {
 
   if line.words().first() == "keep".bytes {
     operands = after_first_word(line)
-    incident = try Size.of(try (try operands.words().first()).parse_digits(10))
-    return :change(Change { incident, note: after_first_word(operands) })
+    incident = try incident_number(try operands.words().first())
+    return :change(:mark(Marking { incident, note: after_first_word(operands) }))
   }
 
   text = try line.utf8()
@@ -47,11 +50,14 @@ pub fn parse(line: [u8]) -> Request? {
     ["end"] => :end
     ["layer", layer] => :layer(try Layer.of(try layer.parse_digits(10)))
     ["release", incident] =>
-      :change(Change { incident: try Size.of(try incident.parse_digits(10)), note: none })
+      :change(:mark(Marking { incident: try incident_number(incident), note: none }))
+    ["discard", incident] => :change(:discard(try incident_number(incident)))
     ["status"] => :status
     else => none
   }
 }
+
+fn incident_number(word: Str) -> Size? { Size.of(try word.parse_digits(10)) }
 
 fn after_first_word(line: [u8]) -> Text {
   line.trim()[(line.words().first()?.size else 0)..].trim().utf8_lossy()

@@ -17,10 +17,15 @@ test "a build's name has the characters of a channel's" {
 
 test "keep and release take an incident's number" {
   expect parse("keep 7  recoater,  crash ")
-    is some(:change(Change { incident: 7, note: some("recoater,  crash") }))
-  expect parse("keep 7") is some(:change(Change { incident: 7, note: some("") }))
-  expect parse("release 7") is some(:change(Change { incident: 7, note: none }))
+    is some(:change(:mark(Marking { incident: 7, note: some("recoater,  crash") })))
+  expect parse("keep 7") is some(:change(:mark(Marking { incident: 7, note: some("") })))
+  expect parse("release 7") is some(:change(:mark(Marking { incident: 7, note: none })))
   expect parse(each("keep", "keep 7x", "keep -1", "release", "release 7 8")) is none
+}
+
+test "discard takes an incident's number, and nothing else" {
+  expect parse(each("discard 7", " discard  007 ")) is some(:change(:discard(7)))
+  expect parse("discard {each("", "x", "7x", "-1", "7 8", "99999999999999999999")}") is none
 }
 
 test "lines that aren't requests" {

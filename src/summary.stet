@@ -10,7 +10,7 @@ pub type State =
   | recording
   | complete
   | interrupted  // The daemon stopped before the window ended.
-  | discarded    // The records made room for a newer incident's, or were missing after a crash.
+  | discarded    // The records were given up for room or on request, or were missing after a crash.
 
 pub data Summary {
   incident: Int,
