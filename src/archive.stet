@@ -13,6 +13,9 @@ const routine_files_per_budget = 100
 // while it's being discarded.
 pub shared port Marks = semaphore.Semaphore
 
+// Held throughout a `discard`. It's apart from Marks, so that new incidents can begin meanwhile.
+pub shared port Discards = semaphore.Semaphore
+
 pub type Archive {
   pub readonly folder: Folder,
   budget: Size,
@@ -74,8 +77,8 @@ fn Archive.make_room(edit self, wanted: Size, open: Stored?) {
 
   // The files are listed afresh, since the operator may have moved some away.
   routine = @folder.list(:routine)
-  incidents = @folder.list(:records).filter(file => file.id != open?.id)
-  @room = @budget - (open?.bytes else 0) - (routine + incidents).sum(file => file.bytes)
+  others_bytes = @other_incidents(open).sum(file => file.bytes)
+  @room = @budget - (open?.bytes else 0) - others_bytes - routine.sum(file => file.bytes)
 
   for at, file in routine[..space.enough_of(routine, wanted - @room)] {
     invariant every gone in routine[..at] { was_removed(:routine, gone.id) }
@@ -85,9 +88,24 @@ fn Archive.make_room(edit self, wanted: Size, open: Stored?) {
   }
 
   own = open else return
+  if @room >= wanted { return }
+
+  // A `discard` may be freeing the room, or have done so since the files were listed.
+  semaphore.with_permit(Discards, () => {
+    incidents = @other_incidents(own)
+    @room += others_bytes - incidents.sum(file => file.bytes)
+    @displace(incidents, wanted, own)
+  })
+}
+
+fn Archive.other_incidents(self, open: Stored?) -> List<Stored> {
+  @folder.list(:records).filter(file => file.id != open?.id)
+}
+
+// Discards these incidents in turn, until `wanted` bytes are free for `own`.
+fn Archive.displace(edit self, incidents: [Stored], wanted: Size, own: Stored) {
   var has_checked_disk = false
   for at, file in incidents {
-    invariant @room >= wanted or routine_files_are_gone()
     invariant every tried in incidents[..at] { Archive.discard_incident(id: tried.id) called }
 
     if @room >= wanted { return }

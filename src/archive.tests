@@ -7,7 +7,8 @@ import ./summary { RunNote }
 with Fs, Disk, FileInfo, FileControl = FakeDisk.new(),
   Random = FakeRandom.new(),
   Log = FakeLog.new(),
-  Marks = semaphore.Semaphore.new(1)
+  Marks = semaphore.Semaphore.new(1),
+  Discards = semaphore.Semaphore.new(1)
 
 // Rows of 100 bytes each.
 fn csv(count: Size) -> Text { ("x".repeat(99) + "\n").repeat(count) }

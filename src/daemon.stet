@@ -6,7 +6,7 @@ import net
 import semaphore
 import sockets
 import tasks
-import ./archive { Archive, Marks }
+import ./archive { Archive, Discards, Marks }
 import ./backlog { Answers, Backlog }
 import ./builds
 import ./capture { Trigger }
@@ -50,7 +50,8 @@ pub fn serve(dir: Path, config: Config) {
   loaded = builds.load(files)
   with Live = Station.new(config, first_incident, loaded?.build),
       Backlog = Answers.new(),
-      Marks = semaphore.Semaphore.new(1) {
+      Marks = semaphore.Semaphore.new(1),
+      Discards = semaphore.Semaphore.new(1) {
     (are_records_saved, is_build_saved, are_changes_saved) = sockets.receive_signals(
       [:term, :int, :hup, :usr1],
       signals => {

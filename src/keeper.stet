@@ -1,6 +1,6 @@
 // The task that keeps, releases and discards incidents for the operator, one at a time.
 import semaphore
-import ./archive { Marks }
+import ./archive { Discards, Marks }
 import ./backlog { Backlog }
 import ./folder { Folder }
 import ./protocol { Marking }
@@ -153,7 +153,7 @@ fn Keeper.try_to_undo(self, undo: Marking) -> Bool {
 }
 
 pub fn Keeper.answer_discard(self, id: Int) {
-  @discard(id) catch e {
+  semaphore.with_permit(Discards, () => @discard(id)) catch e {
     return Backlog.finish(match e {
       Refusal(refused) => "error can't discard it: {refused.reason}"
       else => "error can't discard it: {e}"

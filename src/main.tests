@@ -1513,3 +1513,72 @@ test "discarding again removes a CSV that's left, and doesn't rewrite an old sum
     expect is_ok("discard 1") and csv_of(1) is none and summary_text(1) == was
   })
 }
+
+test "an incident that's recording gets a discarded one's room at once" {
+  with_probes(four_small_faults, _ => {
+    for _ in 0..3 { small_fault() }
+    reader = connect("reader pd1\n1 5\ntrigger\n")
+    wait(100ms)
+    expect csv_of(4) is not none and is_ok("discard 2")
+    reader.add("2 5\n3 5\nend\n")
+    wait(1s)
+    expect [1, 3, 4].all(id => is_whole(id)) and numbers_in("incidents/000004", "pd1") == [1, 2, 3]
+  })
+}
+
+test "new incidents are saved while a discard waits for the disk" {
+  with_probes(four_small_faults, _ => {
+    small_fault()
+    set_disk_fault(:stalled(summary_file(1)))
+    operator = connect("discard 1\nlayer 5\ndiscard 9\n")
+    Net.shutdown(operator)
+    waiting = start_command("--dir box discard 1")
+    wait(20s)
+    for _ in 0..2 { small_fault() }
+    expect [1, 2, 3].all(id => is_whole(id)) and summary_of(2).layer == 5
+    expect waiting.exit_code() is none
+
+    set_disk_fault(:ok)
+    expect all_answers(operator).map(line => copy line.cut(' ').0) == ["ok", "ok", "error"]
+    expect waiting.wait_for_exit(1s) == 0 and is_discarded(1)
+  })
+}
+
+test "once a discard has freed the room, a fault that was looking for it pushes out no other" {
+  delay = each(0..16)
+  with_probes(four_small_faults, process => {
+    for _ in 0..4 { small_fault() }
+    set_disk_fault(:slow(10ms))
+    _reader = connect("reader pd1\n1 5\nend\ntrigger\n")
+    wait(10ms * delay)
+    expect answers_to("discard 3\n") == ["ok"]
+    wait(2s)
+    was_late = process.stderr().cut_text("discarded on request").0.contains("to make room")
+    expect is_whole(1) != was_late and (delay > 0 or not was_late)
+    expect [2, 4, 5].all(id => is_whole(id)) and is_discarded(3)
+  })
+}
+
+test "a discard's room is counted once, even as a fault pushes out the same incident" {
+  delay = each(0..16)
+  with_probes(four_small_faults, _ => {
+    for _ in 0..4 { small_fault() }
+    set_disk_fault(:slow(10ms))
+    _reader = connect("reader pd1\n1 5\nend\ntrigger\n")
+    wait(10ms * delay)
+    expect answers_to("discard 1\n") == ["ok"] and is_discarded(1)
+    wait(2s)
+    expect [2, 3, 4, 5].all(id => is_whole(id))
+    small_fault()
+    expect is_discarded(2) and [3, 4, 5, 6].all(id => is_whole(id))
+  })
+}
+
+test "of a keep and a discard that come at once, just one succeeds" {
+  with_probes(four_small_faults, _ => {
+    small_fault()
+    var answers = List<Bool>()
+    simulate(only: [], () => answers = tasks.map(["keep 1", "discard 1"], line => is_ok(line)))
+    expect answers == [is_whole(1) and csv_of(1) is not none, is_discarded(1)] and answers.has(true)
+  })
+}
