@@ -210,6 +210,19 @@ pub fn Archive.save_summary(self, summary: Summary) -> Size {
   despite_full_disk(@folder, () => @folder.save_summary(summary))
 }
 
+// Repeats a save that failed. That may have put the summary in place all the same, and so let the
+// operator discard the incident, which mustn't be undone.
+pub fn Archive.save_last_summary_again(self, summary: Summary) -> Size {
+  semaphore.with_permit(Discards, () => {
+    var current = copy summary
+    if @folder.read_summary(summary.incident)?.state is some(:discarded) {
+      current.discard_records()
+    }
+
+    @save_summary(current)
+  })
+}
+
 // Adds as many whole rows to an incident's file as the budget allows, and returns how many bytes
 // that was. If the file no longer has the bytes that it should, it's set aside, and this returns
 // none.
@@ -309,7 +322,8 @@ pub fn Archive.recover(self, id: Int) {
     _ = @save_summary(summary)
     Log.line("incident {id}: recovered after a crash, as {summary.state}")
   } else if @folder.has(:records, id) {
-    // The crash came halfway through discarding it.
+    // The crash came halfway through discarding it, or a `discard` has yet to sync its summary.
+    @folder.sync(:summary)
     @folder.remove(:records, id)
   }
 }

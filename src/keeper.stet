@@ -1,5 +1,6 @@
 // The task that keeps, releases and discards incidents for the operator, one at a time.
 import semaphore
+import tasks
 import ./archive { Discards, Marks }
 import ./backlog { Backlog }
 import ./folder { Folder }
@@ -48,7 +49,10 @@ pub fn Keeper.run(self) -> Bool {
       :mark(marking) => semaphore.with_permit(Marks, () => @answer_marking(marking)) catch _ {
         return false
       }
-      :discard(id) => @answer_discard(id)
+      :discard(id) => {
+        @answer_discard(id)
+        if tasks.is_canceled() { return false }
+      }
     }
   }
 

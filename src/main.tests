@@ -1582,3 +1582,89 @@ test "of a keep and a discard that come at once, just one succeeds" {
     expect answers == [is_whole(1) and csv_of(1) is not none, is_discarded(1)] and answers.has(true)
   })
 }
+
+test "a discard that the disk fails, at whichever step, is finished by sending it again" {
+  fault = each(scenarios.DiskFault.full, :error, :error_after(1), :error_after(2))
+  ending = each(Ending.all)
+  with_probes(four_small_faults, process => {
+    for _ in 0..4 { small_fault() }
+    second = files_of(2)
+    set_disk_fault(fault)
+    for _ in 0..2 { expect is_refused("discard 1", "can't discard") }
+    if ending is :kill { process.signal(:kill) }
+    if ending is :power_loss { main_host().power_loss() }
+    set_disk_fault(:ok)
+    if ending is not :goes_on {
+      _ = start_daemon()
+      check_accounts(1)
+    }
+
+    expect is_ok("discard 1")
+    main_host().power_loss()
+    expect is_discarded(1) and files_of(2) == second
+  })
+}
+
+test "a discard isn't undone by a second try at saving the incident's last summary" {
+  with_config("", () => {
+    _ = start_daemon()
+    _reader = connect("reader laser\n1 5\nend\ntrigger\n")
+    wait(2s)
+
+    // The summary is put in place, but its folder can't be synced.
+    set_disk_fault(:error_after(1))
+    wait(1300ms)
+    expect is_whole(1) and disk_problem() is not none
+    set_disk_fault(:ok)
+    expect is_ok("discard 1")
+    discarded = files_of(1)
+    wait(2s)
+    expect is_discarded(1) and files_of(1) == discarded and disk_problem() is none
+  })
+}
+
+test "a daemon that has to stop in the middle of a discard says so" {
+  with_probes(four_small_faults, process => {
+    small_fault()
+    set_disk_fault(:stalled(summary_file(1)))
+    _operator = connect("discard 1\n")
+    process.signal(:term)
+    expect process.wait_for_exit(1m) == 1 and process.stderr().contains("or a discard")
+  })
+}
+
+test "whatever fails, a discard leaves true summaries, and one that was ok lasts" {
+  set_time_limit(120s)
+  with_probes(four_small_faults, _ => {
+    for _ in 0..2 { small_fault() }
+    first = files_of(1)
+    operator = connect("")
+    var answers = List<Text>()
+    simulate(only: [:crash, :power_loss, :error], () => {
+      for _ in 0..2 {
+        // Once the daemon is dead, the operator can't write any more.
+        {
+          operator.add("discard 2\n")
+          answers.push(answer_to(operator))
+        } catch _ {}
+      }
+    })
+
+    main_host().power_loss()
+    if answers.has("ok\n") { expect is_discarded(2) }
+    _ = start_daemon()
+    check_accounts(2)
+    expect is_ok("discard 2") and is_discarded(2) and files_of(1) == first
+  })
+}
+
+test "on a full file system, a discard's summary takes the room of routine samples" {
+  with_probes(short_windows, _ => {
+    for _ in 0..2 { small_fault() }
+    second = files_of(2)
+    write_file("box/routine/000009.csv", "x".repeat(10_000))
+    main_host().edit_disk(disk => disk.free_bytes = 0)
+    expect is_ok("discard 1") and is_discarded(1) and files_of(2) == second
+    expect files_in("routine") == []
+  })
+}

@@ -203,8 +203,16 @@ fn Writer.save_summary(self, edit progress: Progress, batch: Batch, is_last: Boo
 
   var summary = progress.ledger.summary(batch.outline, @channel_names, progress.calendar)
   if is_last { summary.finish() }
+  var tries = 0
   persist(@archive.folder, () => {
-    excess = @archive.save_summary(summary) - small_summary_bytes
+    tries += 1
+    size = if is_last and tries > 1 {
+      @archive.save_last_summary_again(summary)
+    } else {
+      @archive.save_summary(summary)
+    }
+
+    excess = size - small_summary_bytes
     progress.summary_due_at = steady_now() + excess / summary_bytes_per_ms
     progress.summary_due_bytes = summary.file_bytes + excess
   })
