@@ -3,10 +3,10 @@ import semaphore
 import tasks
 import ./archive { Discards, Marks }
 import ./backlog { Backlog }
-import ./folder { Folder }
+import ./folder { Folder, Kind }
 import ./protocol { Marking }
 import ./station { Live }
-import ./summary { State }
+import ./summary { State, Summary }
 import ./writer
 
 const retry_interval = 200ms
@@ -157,6 +157,11 @@ fn Keeper.try_to_undo(self, undo: Marking) -> Bool {
 }
 
 pub fn Keeper.answer_discard(self, id: Int) {
+  // It's only `ok` once the whole job is done.
+  claim before Backlog.finish(line) { line != "ok" or Keeper.discard(id: id) returned _ }
+  claim before Keeper.discard(_, asked) { asked == id }
+  claim never uses files except [Keeper.discard]
+
   semaphore.with_permit(Discards, () => @discard(id)) catch e {
     return Backlog.finish(match e {
       Refusal(refused) => "error can't discard it: {refused.reason}"
@@ -168,9 +173,60 @@ pub fn Keeper.answer_discard(self, id: Int) {
   Backlog.finish("ok")
 }
 
+// Whether it has been made durable that the incident is discarded, with every number in a gap.
+spec fn has_given_up_records(id: Int) -> Bool {
+  (any Folder.save_summary(_, saved) returned _ { is_discarded(saved, id) })
+    or (Folder.sync(kind: :summary) returned _
+      and any Folder.read_summary(_, _) returned found {
+        found is some(was) and is_discarded(was, id)
+      })
+}
+
+spec fn is_discarded(summary: Summary, id: Int) -> Bool {
+  summary.incident == id
+    and summary.state is :discarded
+    and summary.file_bytes == 0
+    and every run in summary.runs { run.saved == 0 and run.gaps == [run.numbers] }
+}
+
+spec fn was_found_missing(kind: Kind, id: Int) -> Bool {
+  any Folder.has(_, its_kind, asked) returned is_there {
+    its_kind == kind and asked == id and not is_there
+  }
+}
+
+spec fn was_found_fit_to_discard(id: Int) -> Bool {
+  (was_found_missing(:mark, id) or was_found_missing(:records, id))
+    and any Folder.read_summary(_, asked) returned found {
+      asked == id and found?.state is some(:complete | :interrupted | :discarded)
+    }
+}
+
 // The summary changes first, so that it never claims records that are gone. It's safe to repeat
 // this after a failure. Only this task makes marks, so none can appear partway through.
 fn Keeper.discard(self, id: Int) {
+  claim if succeeds {
+    has_given_up_records(id)
+      and (Folder.remove(kind: :records, id: id) returned _ or was_found_missing(:records, id))
+  }
+
+  // It changes no other incident, and nothing at all if it has to refuse.
+  claim never uses files except [files.read, Folder.save_summary, Folder.remove, Folder.sync]
+  claim before Folder.save_summary(_, saved) {
+    saved.incident == id and was_found_fit_to_discard(id)
+  }
+
+  claim before Folder.remove(_, _, _) { was_found_fit_to_discard(id) }
+
+  // It never removes records that are kept, or that their summary still claims.
+  claim before Folder.remove(_, kind, removed) {
+    kind is :routine
+      or (kind is :records
+        and removed == id
+        and was_found_missing(:mark, id)
+        and has_given_up_records(id))
+  }
+
   if not @folder.has(:summary, id) and not @folder.has(:records, id) { fail Refusal.unknown }
   found = @folder.read_summary(id) else fail Refusal.unreadable
   if found.state is :recording { fail Refusal.recording }
