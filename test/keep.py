@@ -1,5 +1,5 @@
 #!/usr/bin/env python3
-"""Keeps and lists incidents with the built program, $PROGRAM, in a small folder and a large one."""
+"""Keeps, discards and lists incidents with the built program, $PROGRAM, in small and large folders."""
 import csv
 import json
 import os
@@ -93,5 +93,37 @@ def keep_among_many(folder, example):
     assert [row["note"] for row in rows] == [note] * 50 + [""] * (INCIDENTS - 50)
 
 
+def discard_through_a_kill(folder):
+    with serving(folder, CONFIG) as daemon:
+        for incident in [1, 2, 3, 4]:
+            fault(folder, incident)
+        result = command(folder, "discard", "3")
+        assert (result.returncode, result.stdout, result.stderr) == (0, "", ""), result
+        fault(folder, 5)
+        assert ask(folder, "discard 5\n") == ["ok"]
+    daemon.wait()
+
+    whole, discarded = ("complete", "45042"), ("discarded", "0")
+    rows = [(row["state"], row["bytes"]) for row in listed(folder)]
+    assert rows == [whole, whole, discarded, whole, discarded], rows
+
+
+def discard_among_many(folder):
+    # The first 50 are kept, and the next is as large as a fault with two fast photodiodes.
+    with open(f"{folder}/incidents/000051.csv", "wb") as file:
+        file.write(b"x" * 112_000_000)
+    with serving(folder, CONFIG):
+        began = time.monotonic()
+        answers = ask(folder, "".join(f"discard {n}\n" for n in range(1, 151)))
+        print(f"150 discards among them took {time.monotonic() - began:.1f} s")
+    assert [line.split()[0] for line in answers] == ["error"] * 50 + ["ok"] * 100
+
+    whole, discarded = ("complete", "10"), ("discarded", "0")
+    rows = [(row["state"], row["bytes"]) for row in listed(folder)]
+    assert rows == [whole] * 50 + [discarded] * 100 + [whole] * (INCIDENTS - 150)
+
+
 keep_through_a_kill("small")
 keep_among_many("large", "small/incidents/000005.json")
+discard_through_a_kill("false-alarms")
+discard_among_many("large")
