@@ -41,10 +41,14 @@ spec fn routine_files_are_gone() -> Bool {
   }
 }
 
+spec fn was_found_gone(id: Int) -> Bool {
+  any Folder.ids(_, kind) returned left { kind is :records and not left.has(id) }
+}
+
 spec fn others_were_tried(open: Int) -> Bool {
   any Folder.list(_, kind) returned files {
     kind is :records and every file in files {
-      file.id == open or Archive.discard_incident(id: file.id) called
+      file.id == open or Archive.discard_incident(id: file.id) called or was_found_gone(file.id)
     }
   }
 }
@@ -77,8 +81,8 @@ fn Archive.make_room(edit self, wanted: Size, open: Stored?) {
 
   // The files are listed afresh, since the operator may have moved some away.
   routine = @folder.list(:routine)
-  others_bytes = @other_incidents(open).sum(file => file.bytes)
-  @room = @budget - (open?.bytes else 0) - others_bytes - routine.sum(file => file.bytes)
+  incidents = @folder.list(:records).filter(file => file.id != open?.id)
+  @room = @budget - (open?.bytes else 0) - (routine + incidents).sum(file => file.bytes)
 
   for at, file in routine[..space.enough_of(routine, wanted - @room)] {
     invariant every gone in routine[..at] { was_removed(:routine, gone.id) }
@@ -92,14 +96,10 @@ fn Archive.make_room(edit self, wanted: Size, open: Stored?) {
 
   // A `discard` may be freeing the room, or have done so since the files were listed.
   semaphore.with_permit(Discards, () => {
-    incidents = @other_incidents(own)
-    @room += others_bytes - incidents.sum(file => file.bytes)
-    @displace(incidents, wanted, own)
+    left = Set.of(@folder.ids(:records))
+    @room += incidents.filter(file => not left.has(file.id)).sum(file => file.bytes)
+    @displace(incidents.filter(file => left.has(file.id)), wanted, own)
   })
-}
-
-fn Archive.other_incidents(self, open: Stored?) -> List<Stored> {
-  @folder.list(:records).filter(file => file.id != open?.id)
 }
 
 // Discards these incidents in turn, until `wanted` bytes are free for `own`.
