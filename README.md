@@ -46,7 +46,7 @@ A reader connects to the Unix socket `DIR/socket` and writes lines, or prints it
 | `end` | The reader is leaving on purpose. If its connection closes or has another `reader` line first, that's a fault |
 | `build [NAME]` | The build that's being printed from now on, or none |
 | `layer N` | The powder layer that's being printed from now on |
-| `trigger NOTE`, `status`, `keep N [NOTE]`, `release N` | The operator's commands |
+| `trigger NOTE`, `status`, `keep N [NOTE]`, `release N`, `discard N` | The operator's commands |
 
 Each line but a record is answered with `ok …` or `error …`, in order, which a reader may ignore.
 
@@ -60,7 +60,7 @@ A channel remembers 16 named runs that have no reader: those that were left last
 
 **Give each probe a channel of its own,** since a channel's readers share its alarms. A healthy reading doesn't reset an alarm while another run has read faulty, hasn't recovered, and still has a reader that's connected and not silent. So while one probe is faulty, another's crossing doesn't trigger.
 
-## Finding and keeping incidents
+## Finding, keeping and discarding incidents
 
 **`build NAME`** says which build is being printed, and `build` alone says that none is. A name is made of letters, digits, `.`, `-` and `_`. A change of build makes the layer unknown, so send `build` before `layer`. `status` and each trigger have the build, and it survives a restart. If the daemon stops while the disk can't take a new build, the old one comes back, so send it again.
 
@@ -77,10 +77,15 @@ A channel remembers 16 named runs that have no reader: those that were left last
 
 **`keep N [NOTE]`** protects an incident's records from being discarded for room, until **`release N`**. Both need the daemon, and answer only once the change would survive a power cut. An incident has to be `complete` or `interrupted`, with a readable summary and a CSV, and the kept CSVs may total half of `disk`. Keeping one again just replaces its note.
 
+**`discard N`** removes the CSV of a `complete` or `interrupted` incident, such as a false alarm, and frees its room at once. The summary stays, as `discarded`, with nothing saved and every number a gap, even if the CSV was already gone. The command needs the daemon, prints nothing, and succeeds only once the change would survive a power cut. Discarding one again is `ok`, and removes any CSV that's left.
+- It's refused, and changes nothing, if the incident is still recording, or its summary is missing, damaged or unreadable.
+- It's also refused if the incident is kept and has a CSV, so `release` it first.
+- If the disk fails partway, the answer is `error`, but the records may already be given up. Send it again to finish the job.
+
 ## What's saved
 
 - `incidents/000001.csv` has the columns `time,channel,run,number,layer,value,extra`, in order of arrival to the millisecond. It's written while the incident goes on.
-- `incidents/000001.json` has the window, the build, the layer and the triggers. At the top and in each trigger, `build` is null if there was none, and `layer` if it was unknown. A summary that an earlier version saved may lack those keys instead. For each run it has the `gaps`, and how many records were `received` and `saved`, which differ if the daemon had to drop some. Its `state` is `recording`, `complete`, `interrupted` if the daemon stopped first (see `recorded_until`), or `discarded` if its records made way for a newer incident's, or its CSV was missing or short after a crash. Leave both files in place while it's `recording`.
+- `incidents/000001.json` has the window, the build, the layer and the triggers. At the top and in each trigger, `build` is null if there was none, and `layer` if it was unknown. A summary that an earlier version saved may lack those keys instead. For each run it has the `gaps`, and how many records were `received` and `saved`, which differ if the daemon had to drop some. Its `state` is `recording`, `complete`, `interrupted` if the daemon stopped first (see `recorded_until`), or `discarded` if its records made way for a newer incident's, or were removed by `discard`, or its CSV was missing or short after a crash. Leave both files in place while it's `recording`.
 - `incidents/000001.keep` marks a kept incident, and holds its note. Move it along with the other two.
 - `incidents/000001-cut-1.csv` is what was left of a CSV that something else cut short while it was `recording`. The summary lists its records as gaps. It doesn't count toward `disk`, and is never removed.
 - `routine/*.csv` has the routine samples, in the same columns.
@@ -105,8 +110,8 @@ The rules are numbered as in NOTES.md. What's proved holds for every input, but 
 
 **3. Routine samples are discarded first.**
 - Proved, in memory: a new record in a window is kept unless captures have filled the memory. No routine record counts against the memory then, and none ever displaces a captured one. The byte counts match the records held.
-- Proved, on disk: routine samples and summaries never displace an incident, and an incident never discards its own rows. It discards another's only after every routine file that it listed. No further incident goes once there's the room that was asked for, and the search for room only ends short after every other listed incident has been tried.
-- Only tested: listing the files, working out how many bytes to ask for, counting the room, that a bad old file is skipped and a failing disk waited for, and staying within `memory` and `disk`.
+- Proved, on disk: routine samples and summaries never displace an incident, and an incident never discards its own rows. It discards another's only after every routine file that it listed. No further incident goes once there's the room that was asked for, and the search for room only ends short after every other listed incident has been tried or found gone.
+- Only tested: listing the files, working out how many bytes to ask for, counting the room, using what a `discard` has freed, that a bad old file is skipped and a failing disk waited for, and staying within `memory` and `disk`.
 
 **4. Overlapping triggers become one incident.**
 - Proved: a trigger gets an incident that covers its whole lead-up and aftermath. It joins the open incident, which stays open for as long as a new window could overlap it.
@@ -125,7 +130,7 @@ The rules are numbered as in NOTES.md. What's proved holds for every input, but 
 - Only tested: that every record gets that check, keeping the time of the first from one record to the next, passing on the run's name, and that a lasting fault then triggers.
 
 **8. A kept incident's records stay until it's released.**
-- Proved: an incident is only discarded for room, or cut or removed by recovery, after a look for its mark has found none. A `keep` is only answered `ok` after its mark has been saved durably, and a `release` after the mark has been removed or found missing. A new incident's number has its mark removed before its first summary is saved.
+- Proved: an incident's CSV is only removed for room or by `discard`, or cut or removed by recovery, after a look for its mark has found none. A `keep` is only answered `ok` after its mark has been saved durably, and a `release` after the mark has been removed or found missing. A new incident's number has its mark removed before its first summary is saved.
 - Proved: given an incident's state and size, the kept total and `disk`, it's judged fit to keep just when it's `complete` or `interrupted`, has a CSV and fits in half of `disk`. A first `keep` has to pass that.
 - Only tested: reading those facts and the marks from the folder, that a `keep` can't come between the look and the discarding, undoing a change that the disk fails, the order of the answers, and that these add up to the rule through crashes and power cuts.
 
@@ -139,6 +144,14 @@ The rules are numbered as in NOTES.md. What's proved holds for every input, but 
 **11. Older summaries still mean the same.**
 - Only tested: generated summaries read the same with their null keys taken out, and such a summary is listed, kept, recovered and discarded.
 
-The tests in src/end_to_end.tests send generated lines to the real daemon's socket on a simulated machine, and compare the saved rows and summaries with a plain model's. They do that with room to spare, with little memory, with little disk, and after kills, power cuts and disk errors. Silences and kept incidents aren't in the model, and have tests of their own, as does a hung disk. The scripts in test/ use real sockets and signals, check every record of a flood of two million, measure the daemon's memory, and keep and list among 10,000 incidents.
+**12. After `discard` has answered `ok`, the incident is `discarded` and has no CSV.**
+- Proved: it's only answered `ok` after a summary that's `discarded`, with every number a gap, has been saved, or found and its folder synced, and the CSV has been removed or found missing. The CSV is only removed after that summary.
+- Only tested: that it does succeed, that those steps last through crashes and power cuts, that sending it again finishes the job, and that the daemon doesn't later overwrite that summary.
+
+**13. `discard` changes no other incident.**
+- Proved: it saves only that incident's summary, and removes only its CSV or routine samples. It does neither unless the summary was read and isn't `recording`, and the incident was found to have no mark or no CSV.
+- Only tested: reading the number from the line, naming the files, and that routine samples make way on a full file system.
+
+The tests in src/end_to_end.tests send generated lines to the real daemon's socket on a simulated machine, and compare the saved rows and summaries with a plain model's. They do that with room to spare, with little memory, with little disk, and after kills, power cuts and disk errors. Silences, `keep` and `discard` aren't in the model, and have tests of their own, as does a hung disk. The scripts in test/ use real sockets and signals, check every record of a flood of two million, measure the daemon's memory, and keep, discard and list among 10,000 incidents.
 
 On a four-core machine, it saved an aftermath of two million records a second from eight readers without losing one, in 200 MB of memory.
