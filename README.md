@@ -95,29 +95,36 @@ When `disk` is used up, routine samples go first, and then the oldest incidents'
 
 ## How sure it is
 
-The rules are numbered as in NOTES.md. What's proved holds for every input, but each proof is about one part of the daemon. That the parts are joined up rightly is tested.
+The rules are numbered as in NOTES.md. What's proved holds for every input, but each proof is about one part of the daemon. Three things are outside all of the proofs:
+- That the parts are joined up rightly is only tested.
+- The proofs about files say which steps are taken, and in what order. That each step reaches the right file, and lasts through a crash or a power cut, is only tested.
+- Nothing proves that the daemon reads its socket promptly. A record's time is when it's read, so a daemon that's held up can miss an aftermath and list no gap.
+
+REVIEWS.md lists the known bugs, some of which break these rules.
 
 **1. Every record in a window is held once, or listed as a gap.**
-- Proved: a run never takes a number twice, and only calls a record a repeat if its number has come before. Every other record reaches the recorder, with the numbers that it skipped. An incident accounts for all of those in its window, whether they came before or after the trigger, and whether or not they were kept.
-- Proved: a trigger captures all of its lead-up that's still in memory, and a captured record leaves memory in exactly one batch for the disk. The summary lists every run, and its gaps are exactly the numbers that weren't noted as saved.
-- Only tested: cutting, parsing and passing on lines, keeping a run as its readers come and go, leaving out records from outside the window, writing the CSV and the JSON, working out which records' rows fitted the budget, and the counts `received` and `saved`.
+- Proved: a run never accepts a number twice, and a record is only dropped as a repeat if its number has come before. Any other record in an incident's window is within the range of numbers that the incident gives for its run. So are the numbers that it skipped.
+- Proved: a trigger captures all of its lead-up that's still in memory, and a captured record only leaves memory by being handed over for saving, once. The summary lists every run, and each number in a run's range is either noted as saved or in a gap.
+- Only tested: that the lead-up stays in memory while there's room, and that a saved record isn't listed as a gap.
+- Also only tested: reading lines, keeping a run as its readers come and go, leaving out records from outside the window, writing the CSV and the JSON, working out which records' rows fitted the budget, and the counts `received` and `saved`.
 - Checked as the daemon runs: it stops if it has written a record twice. That check ends for a run once it has 10,000 gaps.
 
 **2. A hovering reading triggers once.**
-- Proved: readings that never recover trigger at most once, in whatever order they arrive. That holds for one run whatever the channel's other runs read, so long as it has a reader that's connected and not silent.
-- Proved: a new record triggers once for each armed alarm whose threshold it reaches, unless it's late and wouldn't trigger if its run were alone. Only a reading that's back at `recover` resets an alarm, and not while a run with such a reader has yet to recover.
-- Only tested: that a crossing after a recovery triggers when records come out of order, reading the value from the line, keeping track of which runs have such a reader, carrying a fault over a renumbering, and that readers who come and go leave the alarms alone.
+- Proved: readings that never recover trigger at most once, unless one is numbered below an earlier healthy reading of its run, as after a counter wraps. The channel's other runs can't make a hovering run trigger again, so long as it has a reader that's connected and not silent.
+- Proved: a record that comes in order and reaches a threshold triggers, if that alarm has never tripped or has been reset. Only a reading that's back at `recover` resets an alarm, and not while a run with such a reader has yet to recover.
+- Only tested: that a recovery does reset the alarm, so that the next crossing triggers, and which late records trigger.
+- Also only tested: reading the value from the line, keeping track of which runs have such a reader, carrying a fault over a renumbering, and that readers who come and go leave the alarms alone.
 
 **3. Routine samples are discarded first.**
 - Proved, in memory: a new record in a window is kept unless captures have filled the memory. No routine record counts against the memory then, and none ever displaces a captured one. The byte counts match the records held.
-- Proved, on disk: routine samples and summaries never displace an incident, and an incident never discards its own rows. It discards another's only after every routine file that it listed. No further incident goes once there's the room that was asked for, and the search for room only ends short after every other listed incident has been tried or found gone.
-- Only tested: listing the files, working out how many bytes to ask for, counting the room, using what a `discard` has freed, that a bad old file is skipped and a failing disk waited for, and staying within `memory` and `disk`.
+- Proved, on disk: routine samples and summaries never displace an incident, and an incident never discards its own rows. It discards another's only after all the routine files that it found are gone, and stops once there's enough room. It only settles for less room after trying every other incident that it found.
+- Only tested: finding the files, taking the oldest first, working out how many bytes to ask for, counting the room, using what a `discard` has freed, that a bad old file is skipped and a failing disk waited for, and staying within `memory` and `disk`.
 
 **4. Overlapping triggers become one incident.**
-- Proved: a trigger gets an incident that covers its whole lead-up and aftermath. It joins the open incident, which stays open for as long as a new window could overlap it.
+- Proved: a trigger gets an incident whose window covers its whole lead-up and aftermath. It joins the open incident, which stays open for as long as a new window could overlap it.
 
 **5. No fault goes unnoticed.**
-- Proved: a crossing and a `trigger` command each trigger, whatever has vanished. A reader that's gone without `end`, is past its silence limit or has renumbered is a vanishing. Each of a streak's first five triggers, and the rest leave the incidents as they were.
+- Proved: a crossing and a `trigger` command each trigger, even while vanishings are muted. A reader has vanished if it's gone without `end`, is past its silence limit or has renumbered. The first five vanishings of a streak trigger, and the rest change no incident.
 - Proved: a `layer` command sets the layer. A new incident's first trigger has the layer of that moment, and so does its summary.
 - Only tested: noticing closed connections and signals, keeping track of when a reader was last heard, that only a channel's own vanishings change its streak, `muted_vanishings` and the log, and each trigger's cause, times and count.
 
@@ -126,13 +133,14 @@ The rules are numbered as in NOTES.md. What's proved holds for every input, but 
 - Only tested: that those steps add up to the rule, how much a crash loses, and that a file which was cut short is kept.
 
 **7. A reader that keeps sending never leaves its channel blind for long.**
-- Proved: a record that doesn't move its run's highest number begins a new run, in which it's new, just when it comes over 2 seconds after the connection's first such record.
+- Proved: if a connection keeps sending records that don't move its run's highest number, it gets a new run after 2 seconds, and no sooner. The record that begins that run counts as new.
 - Only tested: that every record gets that check, keeping the time of the first from one record to the next, passing on the run's name, and that a lasting fault then triggers.
 
 **8. A kept incident's records stay until it's released.**
-- Proved: an incident's CSV is only removed for room or by `discard`, or cut or removed by recovery, after a look for its mark has found none. A `keep` is only answered `ok` after its mark has been saved durably, and a `release` after the mark has been removed or found missing. A new incident's number has its mark removed before its first summary is saved.
-- Proved: given an incident's state and size, the kept total and `disk`, it's judged fit to keep just when it's `complete` or `interrupted`, has a CSV and fits in half of `disk`. A first `keep` has to pass that.
-- Only tested: reading those facts and the marks from the folder, that a `keep` can't come between the look and the discarding, undoing a change that the disk fails, the order of the answers, and that these add up to the rule through crashes and power cuts.
+- Proved: making room, `discard` and recovery each find that an incident has no mark (its `.keep` file) before they remove or cut its CSV. A `keep` is only answered `ok` after the mark has been saved, and a `release` after it has been removed or found missing.
+- Proved: a new incident never starts out kept. If a kept one already has its number, which no proof rules out, that one's CSV is renamed and its mark removed.
+- Proved: a first `keep` has to pass a check. That passes if and only if the incident is `complete` or `interrupted`, has a CSV, and would bring the kept CSVs to at most half of `disk`.
+- Only tested: reading those facts and the marks from the folder, that a `keep` can't come between finding no mark and discarding, undoing a change that the disk fails, the order of the answers, and that these add up to the rule through crashes and power cuts.
 
 **9. A trigger has the build of its moment.**
 - Proved: among a client's requests, only `build` changes the build, and a change makes the layer unknown. Each trigger is given the build and the layer of that moment, and is listed under that build. A summary has its first trigger's.
@@ -145,12 +153,12 @@ The rules are numbered as in NOTES.md. What's proved holds for every input, but 
 - Only tested: generated summaries read the same with their null keys taken out, and such a summary is listed, kept, recovered and discarded.
 
 **12. After `discard` has answered `ok`, the incident is `discarded` and has no CSV.**
-- Proved: it's only answered `ok` after a summary that's `discarded`, with every number a gap, has been saved, or found and its folder synced, and the CSV has been removed or found missing. The CSV is only removed after that summary.
-- Only tested: that it does succeed, that those steps last through crashes and power cuts, that sending it again finishes the job, and that the daemon doesn't later overwrite that summary.
+- Proved: it's only answered `ok` after two steps. A `discarded` summary, with every number a gap, is saved, or synced if it was there already. The CSV is removed, or found missing. It's never removed before that summary is on disk.
+- Only tested: that an allowed `discard` succeeds, that sending it again finishes the job, and that the daemon doesn't later overwrite that summary.
 
 **13. `discard` changes no other incident.**
 - Proved: it saves only that incident's summary, and removes only its CSV or routine samples. It does neither unless the summary was read and isn't `recording`, and the incident was found to have no mark or no CSV.
-- Only tested: reading the number from the line, naming the files, and that routine samples make way on a full file system.
+- Only tested: reading the number from the line, and that routine samples make way on a full file system.
 
 The tests in src/end_to_end.tests send generated lines to the real daemon's socket on a simulated machine, and compare the saved rows and summaries with a plain model's. They do that with room to spare, with little memory, with little disk, and after kills, power cuts and disk errors. Silences, `keep` and `discard` aren't in the model, and have tests of their own, as does a hung disk. The scripts in test/ use real sockets and signals, check every record of a flood of two million, measure the daemon's memory, and keep, discard and list among 10,000 incidents.
 
