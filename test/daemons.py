@@ -10,11 +10,11 @@ SPARE_MB = 64  # what the daemon may take beyond `memory`, for itself and the ro
 
 
 @contextlib.contextmanager
-def serving(folder, config):
+def serving(folder, config, under=(), log=None):
     with open(f"{folder}.json", "w") as file:
         json.dump(config, file)
     command = [os.environ["PROGRAM"], "--dir", folder, "serve", "--config", f"{folder}.json"]
-    daemon = subprocess.Popen(command)
+    daemon = subprocess.Popen([*under, *command], stderr=log)
     try:
         yield daemon
     finally:
