@@ -8,7 +8,9 @@ import net
 import random
 import sim
 import time
-import server/scenarios { HostProcess, main_host, read_file, start_command, wait }
+import server/scenarios {
+  DiskFault, HostProcess, main_host, read_file, set_disk_fault, start_command, wait,
+}
 import ./main
 import ./model { Incident, Model, Received }
 import ./summary { Summary }
@@ -144,11 +146,13 @@ fn with_config(members: Str, scene: fn()) {
 }
 
 // Starts the daemon, takes the steps, and stops it once every window has ended.
-fn print(steps: [Step]) -> List<Incident> {
+fn print(steps: [Step], disk: DiskFault = :ok) -> List<Incident> {
   daemon = start_daemon()
+  set_disk_fault(disk)
   var printer = Printer { operator: connect() }
   for step in steps { printer.take_step(step) }
   wait(model.after)
+  set_disk_fault(:ok)
   daemon.signal(:term)
   expect daemon.wait_for_exit(1m) == 0
   printer.model.incidents()
@@ -248,9 +252,9 @@ fn check_incidents(expected: [Incident]) -> List<Saved> {
   incidents
 }
 
-fn check_with_room(steps: [Step]) {
+fn check_with_room(steps: [Step], disk: DiskFault = :ok) {
   with_config("", () => {
-    expected = print(steps)
+    expected = print(steps, disk)
     for index, saved in check_incidents(expected) {
       expect saved.summary.state == :complete and saved.rows.size == expected[index].records.size
     }
@@ -282,6 +286,12 @@ test "with room for everything, the saved incidents are the model's" (steps: Lis
 }
 
 test "so are those of a long print" (seed: u32) { check_with_room(long_print(seed)) }
+
+type SyncMs = Int where 1 <= it <= 5000
+
+test "however slow the disk, the saved incidents are the same" (seed: u32, sync_ms: SyncMs) {
+  check_with_room(long_print(seed), :slow(Duration.from_ms(sync_ms)))
+}
 
 // Three records fill this much memory.
 test "when memory runs short, the records that were dropped are the gaps" (seed: u32) {

@@ -1668,3 +1668,32 @@ test "on a full file system, a discard's summary takes the room of routine sampl
     expect files_in("routine") == []
   })
 }
+
+table Chatter | line: Str {
+  request     | "release 1\n"
+  status      | "status\n"
+  junk        | "?\n"
+}
+
+type LineCount = Int where 0 <= it <= 3000
+
+test "a reader is recorded, however many of its own requests and answers wait for the disk" (
+  chatter: Chatter,
+  count: LineCount,
+  is_between_streams: Bool,
+) {
+  with_probes(half_second_windows, _ => {
+    set_disk_fault(:stalled("box/incidents"))
+    reader = connect("reader oxygen\n{if is_between_streams { "end\n" } else { "" }}keep 1\n")
+    reader.add(chatter.line.repeat(count))
+    wait(100ms)
+    if is_between_streams { reader.add("reader oxygen\n") }
+    _operator = connect("trigger\n")
+    stream(reader, 0, 4)
+    reader.add("end\n")
+    wait(2s)
+    set_disk_fault(:ok)
+    wait(2s)
+    expect is_whole(1) and numbers_in("incidents/000001", "oxygen") == [0, 1, 2, 3]
+  })
+}

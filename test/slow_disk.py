@@ -1,16 +1,23 @@
 #!/usr/bin/env python3
 """Delays the disk calls of the built program, $PROGRAM, and checks that it goes on recording."""
 import os
+import shutil
 import subprocess
 import sys
 from concurrent.futures import ThreadPoolExecutor
 
 from daemons import connect, send, serving
-from spikes import CONFIG, check_whole, spike, wait_until_complete
+from spikes import CONFIG, ask, check_whole, spike, wait_until_complete
+
+STRACE = ["strace", "-q", "-f", "-o", os.devnull]
 
 # With -D, the daemon is still this script's own child.
-STRACE = ["strace", "-D", "-f", "-o", os.devnull]
-SLOW_RENAME = [*STRACE, "-P", "000001.json", "-e", "inject=renameat:delay_enter=4s"]
+SLOW_RENAME = [*STRACE, "-D", "-P", "000001.json", "-e", "inject=renameat:delay_enter=4s"]
+
+
+# Each kind of call that the daemon makes on its files.
+STEPS = ["/^open", "/stat", "getdents64", "pread64", "pwrite64", "ftruncate", "/sync", "/^rename",
+         "unlinkat"]
 
 
 def slow_summary(folder):
@@ -31,12 +38,32 @@ def slow_discard(folder):
         check_whole(folder, 2, last)
 
 
-if subprocess.run(" ".join([*STRACE, "true"]), shell=True, capture_output=True).stderr:
+def slow_step(folder, calls):
+    # Over a second, so that a status which waited for one would be late.
+    delay = ["-e", f"inject={calls}:delay_enter=1500ms"]
+    with serving(folder, CONFIG) as daemon:
+        ask(folder, "status")
+        with subprocess.Popen([*STRACE, *delay, "-p", str(daemon.pid)]) as tracer:
+            try:
+                last = spike(folder, lambda number: send(folder, b"build b%d\n" % number))
+                assert tracer.poll() is None, "strace couldn't attach"
+            finally:
+                tracer.kill()
+        check_whole(folder, 1, last)
+
+
+def can_trace():
+    with subprocess.Popen(["sleep", "1"]) as other:
+        return shutil.which("strace") and subprocess.call([*STRACE, "-p", str(other.pid)]) == 0
+
+
+if not can_trace():
     with open(os.environ["SKIP_FILE"], "w") as file:
-        file.write("it needs a working strace")
+        file.write("it needs strace, and leave to attach it to a process")
     sys.exit()
 
 with ThreadPoolExecutor(16) as pool:
     cases = [pool.submit(slow_summary, "summary"), pool.submit(slow_discard, "discard")]
+    cases += [pool.submit(slow_step, f"step{at}", calls) for at, calls in enumerate(STEPS)]
 for case in cases:
     case.result()
