@@ -33,8 +33,8 @@ pub type Answers {
   has_closed: Bool = false,
 }
 
-// The task that reads the socket shares this with the keeper.
-pub shared port Backlog = Answers { add, next, finish, take_replies, close, is_done }
+// The thread that reads the socket shares this with the keeper.
+pub locked port Backlog = Answers { add, next, finish, take_replies, close, is_done }
 
 pub fn Answers.new() -> Answers { Answers {} }
 

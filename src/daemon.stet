@@ -1,5 +1,6 @@
 // The event loop, which passes what happens on the socket to the station.
 import conns { Conns }
+import cores
 import error
 import io
 import net
@@ -11,7 +12,7 @@ import ./backlog { Answers, Backlog }
 import ./builds
 import ./capture { Trigger }
 import ./config { Config }
-import ./folder { Folder }
+import ./folder { Folder, SavedBuild }
 import ./keeper { Keeper }
 import ./station { Answer, ClientId, Live, Station }
 import ./writer { Writer, steady_now }
@@ -33,6 +34,8 @@ const connection_limits = conns.Limits {
   write_timeout: forever,
 }
 
+const stopped = tasks.Notify.new()
+
 pub fn socket_path(dir: Path) -> Path { "{dir}/socket" }
 
 type Clients { connections: Conns<ClientId>, count: Int = 0 }
@@ -48,28 +51,43 @@ pub fn serve(dir: Path, config: Config) {
   archive = Archive.open(files, config.disk_bytes())
   first_incident = max(files.next_id(:summary), files.next_id(:records))
   loaded = builds.load(files)
-  with Live = Station.new(config, first_incident, loaded?.build),
-      Backlog = Answers.new(),
-      Marks = semaphore.Semaphore.new(1),
-      Discards = semaphore.Semaphore.new(1) {
-    (are_records_saved, is_build_saved, are_changes_saved) = sockets.receive_signals(
-      [:term, :int, :hup, :usr1],
-      signals => {
-        listener = net.listen_at(socket_path(dir))
-        Log.line("listening")
-        tasks.race(
-          () => {
-            listen(listener, signals)
-            Live.stop()
-            Backlog.close()
-            _ = tasks.sleep(shutdown_grace)
-          },
-          () => tasks.all(
-            () => save_records(archive, config),
-            () => builds.save_changes(files, loaded),
-            () => Keeper { folder: files, budget: config.disk_bytes() }.run(),
-          ),
-        ).1
+  with Live = Station.new(config, first_incident, loaded?.build), Backlog = Answers.new() {
+    sockets.receive_signals([:term, :int, :hup, :usr1], signals => {
+      // A record's time is when it's read, so the socket has a thread that never waits for the
+      // disk.
+      cores.each(Thread.all.size, at => match Thread.all[at] {
+        :socket => serve_socket(dir, signals)
+        :disk => serve_disk(archive, config, loaded)
+      })
+    })
+  }
+}
+
+type Thread = socket | disk
+
+fn serve_socket(dir: Path, signals: sockets.SignalQueue) {
+  claim never uses files
+
+  listener = net.listen_at(socket_path(dir))
+  Log.line("listening")
+  listen(listener, signals)
+  Live.stop()
+  Backlog.close()
+  stopped.wake_all()
+}
+
+// Returns once the station has stopped and everything is saved.
+fn serve_disk(archive: Archive, config: Config, loaded: SavedBuild?) {
+  with Marks = semaphore.Semaphore.new(1), Discards = semaphore.Semaphore.new(1) {
+    (are_records_saved, is_build_saved, are_changes_saved) = tasks.cancel_when(
+      () => tasks.all(
+        () => save_records(archive, config),
+        () => builds.save_changes(archive.folder, loaded),
+        () => Keeper { folder: archive.folder, budget: config.disk_bytes() }.run(),
+      ),
+      () => {
+        _ = stopped.wait_until(forever, () => Live.is_stopped())
+        _ = tasks.sleep(shutdown_grace)
       },
     )
 

@@ -1,5 +1,5 @@
-// The daemon's folder. Calls on its files run on other threads, so that a slow disk can't keep the
-// daemon from reading its socket.
+// The daemon's folder. Calls on its files run on other threads, so that one slow file doesn't hold
+// up the tasks that use the rest. A rename is the exception, and blocks the caller's whole thread.
 import cores
 import file_changes
 import file_details

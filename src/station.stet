@@ -47,8 +47,8 @@ pub type Station {
   disk_problems: Map<Saving, Text> = Map(),
 }
 
-// The one station, which the task that reads the socket shares with the one that writes to disk.
-pub shared port Live = Station {
+// The one station, which the thread that reads the socket shares with the one that writes to disk.
+pub locked port Live = Station {
   advance,
   connect,
   receive,
