@@ -1,7 +1,7 @@
 # Notes
 
 ## Open questions about the spec
-- Should `discard` override `keep`? Its ticket doesn't mention kept incidents, and rule 8 forbids removing their records. So a kept incident that has a CSV is refused until it's released.
+None.
 
 ## Rules that must always hold
 1. An incident holds every received record in its window exactly once, or lists the gap.
@@ -17,6 +17,7 @@
 11. Every summary that an earlier version could read can still be read, and means the same.
 12. Once `discard` has answered `ok`, the incident is `discarded` and has no CSV, even after a power cut.
 13. `discard` changes no other incident.
+14. A record that's sent in an incident's window is saved or listed as a gap, however slow the disk or the log is.
 
 ## Other rules that a user would notice
 - Routine samples are of two kinds. In memory, they're the records that no trigger has frozen. On disk, they're an occasional record of each channel, saved between incidents.
@@ -47,14 +48,14 @@
 - An old summary that lacks a `build` or a `layer` key is read as if it were null. It gets the key when it's discarded or recovered, and is never rewritten just for that.
 - Kept CSVs count toward `disk`, and `keep` is refused if they would total over half of it. Those already kept stay if `disk` is lowered.
 - `keep`, `release` and `discard` answer `ok` only once the change would survive a power cut. They have no time limit, so on a hung disk the command waits, and stopping it doesn't take the request back.
-- Those three are done one at a time, and each is judged when its turn comes. Other lines after one take effect at once, and only their answers wait. A connection isn't read while about 64 KB of its requests and answers are waiting.
+- Those three are done one at a time, and each is judged when its turn comes. Other lines after one take effect at once, and only their answers wait.
 - A full file system refuses a `keep`, and no routine samples are discarded for it.
 - If the disk fails halfway through a `keep` or a `release`, it's refused and undone. Until the disk has taken the undoing, `keep`, `release` and `discard` are refused, nothing is discarded for room and new incidents wait in memory. A crash or a stop before then may leave the change made.
 - `keep` replaces the note of a kept incident so long as its summary or its CSV is left, even a damaged one. With both gone, it's refused.
 - A `keep` without a note clears the earlier note.
 - `discard` is refused for a kept incident that has a CSV, whatever its summary says. One whose CSV is already gone is discarded, and stays marked as kept.
 - On a full file system, routine samples make way for the summary that a `discard` saves. With none left, the answer is `error` and the CSV stays.
-- New incidents are saved while a `discard` waits for the disk. But one that would have to displace another's records, or drop its own, waits in memory for that room. Rows that it dropped earlier stay gaps.
+- New incidents are saved while a `discard` waits for the disk. But a slow rename holds up all saving until it ends, and an incident that would have to displace another's records, or drop its own, waits in memory for that room. Rows that it dropped earlier stay gaps.
 - An incident that a crash left `recording` can be discarded once the next daemon has recovered it.
 - A new incident never starts out kept. If it reuses a kept incident's number, and that one's CSV has been put back since the daemon started, the CSV is set aside like one that was cut.
 - `list --build` leaves out an incident whose summary is unreadable, since its builds are unknown.
@@ -65,5 +66,5 @@
 - A run remembers its last 1,024 gaps. A record from before those might be a repeat, so it isn't kept, moves no alarm, and is listed as a gap.
 - A summary lists 10,000 gaps for a run. Past that, its gaps also cover records that were saved, and `gaps_are_exact` is false.
 - At shutdown the daemon first reads what's waiting in its sockets, for at most 5 seconds.
-- While the disk fails, captures and a new build wait in memory, and `status` shows the problem. At shutdown it gets 30 seconds, and then the daemon exits with 1.
+- While the disk fails, captures and a new build wait in memory, and `status` shows the problem. At shutdown it gets 30 seconds, and then the daemon exits with 1, once any rename that's under way has ended.
 - A routine sample is a copy of its channel's newest record, so an incident may have the same row. A channel that has sent nothing since its last sample gets none.

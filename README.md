@@ -93,6 +93,12 @@ A channel remembers 16 named runs that have no reader: those that were left last
 
 When `disk` is used up, routine samples go first, and then the oldest incidents' records. Kept ones are passed over, and count toward `disk`. An incident whose summary can't be read or replaced is skipped and logged. Its files are left alone, and its CSV still counts toward `disk`. If nothing else can go, the new incident saves the rows that fit, and lists the rest as gaps.
 
+## When the disk or the log is slow
+
+Recording and `status` go on however slow the disk is, and captures wait in memory. There are two limits, both on a connection whose own `keep`, `release` or `discard` is waiting for the disk:
+- If it has never sent `reader`, it isn't read while about 64 KB of its requests and answers are waiting. A stream that it begins behind them only starts once it's read, so send `reader` first.
+- If it has, it's always read, but is cut off once 16 MB are waiting. In a stream, that's a `reader_gone`.
+
 ## How sure it is
 
 The rules are numbered as in NOTES.md. What's proved holds for every input, but each proof is about one part of the daemon. Three things are outside all of the proofs:

@@ -8,6 +8,10 @@ pub const changed = tasks.Notify.new()
 // A client with more than this waiting isn't read, so that a slow disk can't fill the memory.
 const max_waiting_bytes = 64 << 10
 
+// A reader's records can't wait, or they'd miss their window. So it may have this much waiting, and
+// is then cut off, which doesn't go unnoticed.
+const max_reader_bytes = 16 << 20
+
 fn memory_bytes(deferred: Deferred) -> Int {
   note_bytes = if deferred.change is :mark(marking) { marking.note?.size else 0 } else { 0 }
   64 + note_bytes + deferred.later_text.size
@@ -19,10 +23,11 @@ type Owed {
   deferred: Deque<Deferred> = Deque(),
   bytes: Int = 0,
   hangs_up: Bool = false,
+  is_for_reader: Bool = false,
 }
 
 // What to do with a connection now.
-pub data Reply { client: ClientId, text: Text, is_paused: Bool, hangs_up: Bool }
+pub data Reply { client: ClientId, text: Text, is_paused: Bool, hangs_up: Bool, cuts_off: Bool }
 
 pub type Answers {
   owed: Map<ClientId, Owed> = Map(),
@@ -57,6 +62,7 @@ pub fn Answers.add(edit self, client: ClientId, answer: Answer) {
   }
 
   if answer.hangs_up { owed.hangs_up = true }
+  if answer.is_for_reader { owed.is_for_reader = true }
 }
 
 // The change whose turn it is, which stays the same until it's finished.
@@ -77,12 +83,12 @@ pub fn Answers.take_replies(edit self) -> List<Reply> {
   var replies = List<Reply>()
   for client, edit owed in @owed {
     text = replace(edit owed.ready, "")
-    is_paused = owed.bytes > max_waiting_bytes
     replies.push(Reply {
       client,
       text,
-      is_paused,
+      is_paused: owed.bytes > max_waiting_bytes and not owed.is_for_reader,
       hangs_up: owed.hangs_up and owed.deferred.is_empty(),
+      cuts_off: owed.bytes > max_reader_bytes and owed.is_for_reader,
     })
   }
 

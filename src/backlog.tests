@@ -79,3 +79,13 @@ test "a client with many changes waiting is paused, and holds up no other" {
   for _ in 0..1000 { answers.finish("ok") }
   expect answers.take_replies().map(reply => reply.is_paused) == [false]
 }
+
+test "a reader is never paused, but is cut off before it can fill the memory" {
+  var answers = Answers.new()
+  answers.add(1, Answer { ..releases(1), is_for_reader: true })
+  for is_too_much in [false, true] {
+    answers.add(1, Answer { text: "x".repeat(10 << 20) })
+    expect answers.take_replies().map(reply => (reply.is_paused, reply.cuts_off))
+      == [(false, is_too_much)]
+  }
+}

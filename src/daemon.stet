@@ -179,6 +179,7 @@ fn Clients.send_replies(edit self) -> Bool {
     if not reply.text.is_empty() { _ = @connections.send(reply.client, reply.text) }
     @connections.pause(reply.client, reply.is_paused)
     if reply.hangs_up { @connections.close(reply.client) }
+    if reply.cuts_off { @connections.abort(reply.client) }
   }
 
   not replies.is_empty()

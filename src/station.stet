@@ -12,7 +12,13 @@ import ./spans { Number }
 
 pub type ClientId = Int
 
-type Client { peer: Text, lines: Lines = Lines.new(), reader: Reader? = none, stall: Stall? = none }
+type Client {
+  peer: Text,
+  lines: Lines = Lines.new(),
+  reader: Reader? = none,
+  stall: Stall? = none,
+  has_streamed: Bool = false,
+}
 
 type Reader { channel: ChannelId, run: RunId, heard_at: Time, is_silent: Bool = false }
 
@@ -26,7 +32,12 @@ const max_stall_ms = 2000
 const max_triggers_per_streak = 5
 
 // What to send back to a client, and whether to hang up afterward.
-pub data Answer { text: Text = "", deferred: List<Deferred> = [], hangs_up: Bool = false }
+pub data Answer {
+  text: Text = "",
+  deferred: List<Deferred> = [],
+  hangs_up: Bool = false,
+  is_for_reader: Bool = false,  // The client is a reader, or has been one.
+}
 
 // A change that can't be answered until it's on disk, and the answers that have to follow its own.
 pub data Deferred { change: Change, later_text: Text = "" }
@@ -212,7 +223,8 @@ pub fn Station.receive(edit self, id: ClientId, bytes: [u8]) -> Answer {
   var answer = Answer {}
 
   // A client that was hung up on may have sent more in the meantime.
-  Client { peer, lines, reader, stall } = @clients.swap_remove(id) else return answer
+  Client { peer, lines, reader, stall, has_streamed } = @clients.swap_remove(id) else return answer
+  answer.is_for_reader = has_streamed
   var splitter = lines, role = reader, stalled = stall
   splitter.split(bytes, line => {
     if answer.hangs_up { return }
@@ -221,7 +233,13 @@ pub fn Station.receive(edit self, id: ClientId, bytes: [u8]) -> Answer {
   })
 
   if not answer.hangs_up {
-    @clients[id] = Client { peer, lines: splitter, reader: role, stall: stalled }
+    @clients[id] = Client {
+      peer,
+      lines: splitter,
+      reader: role,
+      stall: stalled,
+      has_streamed: answer.is_for_reader,
+    }
   }
 
   answer
@@ -296,6 +314,7 @@ fn Station.handle(
       run = @channels[channel].join(run_name, @next_run)
       if run == @next_run { @next_run += 1 }
       role = Reader { channel, run, heard_at: @recorder.now }
+      answer.is_for_reader = true
       answer.say("ok run {run}")
     }
     some(:end) => {
