@@ -99,6 +99,8 @@ Recording and `status` go on however slow the disk is, and captures wait in memo
 - If it has never sent `reader`, it isn't read while about 64 KB of its requests and answers are waiting. A stream that it begins behind them only starts once it's read, so send `reader` first.
 - If it has, it's always read, but is cut off once 16 MB are waiting. In a stream, that's a `reader_gone`.
 
+A paused terminal or a full pipe only holds up the log. 10,000 lines can wait for it. Later ones are dropped, and a line in their place says how many.
+
 ## How sure it is
 
 The rules are numbered as in NOTES.md. What's proved holds for every input, but each proof is about one part of the daemon. Three things are outside all of the proofs:

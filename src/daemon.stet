@@ -14,6 +14,7 @@ import ./capture { Trigger }
 import ./config { Config }
 import ./folder { Folder, SavedBuild }
 import ./keeper { Keeper }
+import ./log_queue { LogQueue, QueuedLog }
 import ./station { Answer, ClientId, Live, Station }
 import ./writer { Writer, steady_now }
 
@@ -50,20 +51,26 @@ pub fn serve(dir: Path, config: Config) {
   files = Folder.new(dir)
   archive = Archive.open(files, config.disk_bytes())
   first_incident = max(files.next_id(:summary), files.next_id(:records))
-  loaded = builds.load(files)
-  with Live = Station.new(config, first_incident, loaded?.build), Backlog = Answers.new() {
-    sockets.receive_signals([:term, :int, :hup, :usr1], signals => {
-      // A record's time is when it's read, so the socket has a thread that never waits for the
-      // disk.
-      cores.each(Thread.all.size, at => match Thread.all[at] {
-        :socket => serve_socket(dir, signals)
-        :disk => serve_disk(archive, config, loaded)
+  with LogQueue = log_queue.Lines.new() {
+    loaded = with Log = QueuedLog {} { builds.load(files) }
+    with Live = Station.new(config, first_incident, loaded?.build), Backlog = Answers.new() {
+      sockets.receive_signals([:term, :int, :hup, :usr1], signals => {
+        cores.each(Thread.all.size, at => match Thread.all[at] {
+          :socket => with Log = QueuedLog {} { serve_socket(dir, signals) }
+          :disk => {
+            with Log = QueuedLog {} { serve_disk(archive, config, loaded) }
+            LogQueue.close()
+          }
+          :log => log_queue.write_until_closed()
+        })
       })
-    })
+    }
   }
 }
 
-type Thread = socket | disk
+// The disk and the log can each block a thread. A record's time is when it's read, so neither may
+// share the socket's.
+type Thread = socket | disk | log
 
 fn serve_socket(dir: Path, signals: sockets.SignalQueue) {
   claim never uses files
@@ -169,6 +176,7 @@ fn Clients.handle_events(edit self) -> Bool {
     }
   }
 
+  for line in Live.take_log_lines() { Log.line(line) }
   has_events
 }
 

@@ -56,6 +56,7 @@ pub type Station {
   unsampled: List<Record?>,  // each channel's newest record, until it's taken as a sample
   has_stopped: Bool = false,
   disk_problems: Map<Saving, Text> = Map(),
+  log_lines: List<LogLine> = [],  // The caller logs these, outside the station's lock.
 }
 
 // The one station, which the thread that reads the socket shares with the one that writes to disk.
@@ -68,6 +69,7 @@ pub locked port Live = Station {
   trigger,
   take_batch,
   take_samples,
+  take_log_lines,
   current_build,
   was_told_build,
   set_disk_problem,
@@ -102,6 +104,8 @@ pub fn Station.take_samples(edit self) -> List<Record> {
 
   samples.sorted_by(record => record.at)
 }
+
+pub fn Station.take_log_lines(edit self) -> List<LogLine> { replace(edit @log_lines, []) }
 
 pub fn Station.current_build(self) -> Name? { @build }
 
@@ -215,11 +219,15 @@ fn Station.report_vanished(edit self, cause: Cause, reader: Reader, about: Str) 
 
   channel.counts.muted_vanishings += 1
   if channel.streak.length == max_triggers_per_streak + 1 {
-    Log.line("channel {subject}: its readers keep vanishing, so muting that until there's a pause")
+    @log_lines.push(
+      "channel {subject}: its readers keep vanishing, so muting that until there's a pause"
+    )
   }
 }
 
 pub fn Station.receive(edit self, id: ClientId, bytes: [u8]) -> Answer {
+  claim never uses Log
+
   var answer = Answer {}
 
   // A client that was hung up on may have sent more in the meantime.
