@@ -1697,3 +1697,42 @@ test "a reader is recorded, however many of its own requests and answers wait fo
     expect is_whole(1) and numbers_in("incidents/000001", "oxygen") == [0, 1, 2, 3]
   })
 }
+
+// The ways to be outside a stream, once a reader has had one.
+table Exit      | lines: Str {
+  ended         | "end\n"
+  wrong_channel | "end\nreader argon\n"
+}
+
+type Bursts = Int where 0 <= it <= 5
+
+test "a record outside a stream gets its sender cut off, whatever answers it's owed" (
+  bursts: Bursts,
+  exit: Exit,
+  waits_for_disk: Bool,
+  is_fed: Bool,
+) {
+  with_probes(short_windows, _ => {
+    if waits_for_disk { set_disk_fault(:stalled("box/incidents")) }
+
+    // Each burst gets 46 KB of answers.
+    pieces = List<Text>.filled(bursts, "?\n".repeat(1000)) + ["release 1\n", exit.lines, "1 1500\n"]
+    if is_fed {
+      feed = start_command("--dir box feed oxygen")
+      for piece in pieces {
+        wait(100ms)
+        feed.type_text(piece)
+      }
+
+      expect feed.wait_for_exit(5s) == 1
+    } else {
+      reader = connect("reader oxygen\n")
+      for piece in pieces {
+        wait(100ms)
+        reader.add(piece)
+      }
+
+      expect stream(reader, 2, 50) fails _
+    }
+  })
+}
