@@ -34,6 +34,8 @@ None.
 - The layer, the alarms' states, the streaks and the runs' names aren't kept across a restart. The layer is null until the daemon is told.
 - A reader that has never connected isn't a fault, and nor is one that doesn't come back after the daemon restarts. Its channel is in each incident's `channels_without_records`.
 - A channel that isn't in the config is refused.
+- A connection that's cut off loses the answers that it was still owed. Its waiting `keep`, `release` and `discard` requests are still carried out.
+- `feed` exits with 1 as soon as the daemon hangs up or stops before its input has ended.
 - A value that isn't a number is kept, but moves no alarm. `inf`, and a number too large for a float, are beyond every threshold on their side.
 - Alarms go by a run's numbers, and not by arrival. Unless a run that hasn't recovered holds it, a healthy reading resets an alarm if its number is above the fault's, or if it's from another run and came in order. Late faults from before the newest recovery trigger once between them. A late fault triggers only if it would with no other run on its channel.
 - A reader that renumbers takes a fault that it hasn't recovered from into its new run, so it still keeps the alarm from resetting.

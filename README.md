@@ -48,7 +48,9 @@ A reader connects to the Unix socket `DIR/socket` and writes lines, or prints it
 | `layer N` | The powder layer that's being printed from now on |
 | `trigger NOTE`, `status`, `keep N [NOTE]`, `release N`, `discard N` | The operator's commands |
 
-Each line but a record is answered with `ok …` or `error …`, in order, which a reader may ignore.
+Each line but a record is answered with `ok …` or `error …`, in order, which a reader may ignore. One that does is still recorded for as long as it sends, and only misses the answers that don't fit.
+
+**A record outside a stream gets its connection cut off** within 5 seconds, however many answers are unread or waiting for the disk, and `feed` then exits with 1. That's a record before `reader`, after `end`, or after a `reader` line that was refused. So give each of a looping reader's jobs its own `feed`.
 
 A channel remembers 16 named runs that have no reader: those that were left last. A reader that comes back under an older name gets a new run, so the records that it sends again can be saved twice.
 
@@ -96,7 +98,7 @@ When `disk` is used up, routine samples go first, and then the oldest incidents'
 ## When the disk or the log is slow
 
 Recording and `status` go on however slow the disk is, and captures wait in memory. There are two limits, both on a connection whose own `keep`, `release` or `discard` is waiting for the disk:
-- If it has never sent `reader`, it isn't read while about 64 KB of its requests and answers are waiting. A stream that it begins behind them only starts once it's read, so send `reader` first.
+- If it has never sent `reader`, it isn't read while about 64 KB of its requests and answers are waiting. Whatever it sends behind them, even a stream or a stray record, only counts from when it's read, so send `reader` first.
 - If it has, it's always read, but is cut off once 16 MB are waiting. In a stream, that's a `reader_gone`.
 
 A paused terminal or a full pipe only holds up the log. 10,000 lines can wait for it. Later ones are dropped, and a line in their place says how many.

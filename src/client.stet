@@ -47,18 +47,35 @@ pub fn ask_to_save(dir: Path, request: Str) {
 pub fn feed(dir: Path, channel: Str, run: Str?) {
   var session = Session.open(dir)
   _ = session.ask("reader {channel} {run else ""}")
-  while io.read_stdin_chunk() is some(chunk) { session.connection.add(chunk) }
+  Session { connection, lines } = take session
 
-  // The daemon hangs up once it has read everything.
-  Net.shutdown(session.connection)
-  var refused = 0
-  tasks.limit_waits(answer_timeout, () => {
-    while session.connection.next_line(edit session.lines) {
-      if session.lines.line().starts_with("error") { refused += 1 }
-    }
-  })
+  // The answers are read throughout, so that a hang-up is noticed even while the input is quiet.
+  var answers = lines, refused = 0
+  _ = tasks.all(
+    () => {
+      while connection.next_line(edit answers) {
+        if answers.line().starts_with("error") { refused += 1 }
+      }
+
+      tasks.cancel_siblings()
+    },
+    () => pass_on_input(connection),
+  )
 
   if refused > 0 {
     fail error.other("the daemon refused at least {refused} of the lines")
   }
+}
+
+// This is canceled when the daemon hangs up, which it should do once it has read everything.
+fn pass_on_input(connection: net.Conn) {
+  {
+    while io.read_stdin_chunk() is some(chunk) { connection.add(chunk) }
+  } catch e {
+    error.check(not tasks.is_canceled(), "the daemon hung up before the input had ended")
+    fail e
+  }
+
+  Net.shutdown(connection)
+  error.check(tasks.sleep(answer_timeout) is not :woke, "the daemon didn't answer in time")
 }

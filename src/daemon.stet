@@ -27,6 +27,10 @@ const shutdown_grace = 30s
 // How long the sockets are read after a signal to stop, if readers keep them from running empty.
 const max_drain_time = 5s
 
+// How long a refused client has to take its answers. It may never look at them, and only finds out
+// that its records are being thrown away when it's cut off.
+const refusal_grace = 3s
+
 // A reader that never looks at its answers isn't cut off. It only misses those that don't fit.
 const connection_limits = conns.Limits {
   max_unsent_bytes: 64 << 10,
@@ -39,7 +43,14 @@ const stopped = tasks.Notify.new()
 
 pub fn socket_path(dir: Path) -> Path { "{dir}/socket" }
 
-type Clients { connections: Conns<ClientId>, count: Int = 0 }
+type Clients {
+  connections: Conns<ClientId>,
+  count: Int = 0,
+
+  // When to cut off each refused client. It's none while one just waits for an answer from the
+  // disk.
+  refused: Map<ClientId, MonotonicTime?> = Map(),
+}
 
 // Runs until a signal stops it.
 pub fn serve(dir: Path, config: Config) {
@@ -122,6 +133,7 @@ fn listen(listener: net.Conn, signals: sockets.SignalQueue) {
 
     _ = clients.handle_events()
     _ = clients.send_replies()
+    clients.cut_off_refused()
     Live.check_readers(read_until)
     match signal {
       none => {}
@@ -166,12 +178,20 @@ fn Clients.handle_events(edit self) -> Bool {
         peer = describe_peer(connection)
         if @connections.add(@count, take connection) { Live.connect(@count, peer) }
       }
-      :data(id, bytes) => Backlog.add(id, Live.receive(id, bytes))
+      :data(id, bytes) => {
+        answer = Live.receive(id, bytes)
+        if answer.hangs_up { @refused[id] = none }
+        if answer.drops_input { @begin_grace(id) }
+        Backlog.add(id, answer)
+      }
       :read_closed(id) => {
         Live.disconnect(id)
         Backlog.add(id, Answer { hangs_up: true })
       }
-      :closed(id, _) => Live.disconnect(id)
+      :closed(id, _) => {
+        Live.disconnect(id)
+        _ = @refused.swap_remove(id)
+      }
       :writable(_) => {}
     }
   }
@@ -186,11 +206,27 @@ fn Clients.send_replies(edit self) -> Bool {
   for reply in replies {
     if not reply.text.is_empty() { _ = @connections.send(reply.client, reply.text) }
     @connections.pause(reply.client, reply.is_paused)
-    if reply.hangs_up { @connections.close(reply.client) }
+    if reply.hangs_up {
+      @connections.close(reply.client)
+      @begin_grace(reply.client)
+    }
+
     if reply.cuts_off { @connections.abort(reply.client) }
   }
 
   not replies.is_empty()
+}
+
+// Does nothing for a client that wasn't refused, which may take its answers as slowly as it likes.
+fn Clients.begin_grace(edit self, id: ClientId) {
+  edit deadline = @refused.get(id) else return
+  if deadline is none { deadline = Clock.monotonic() + refusal_grace }
+}
+
+fn Clients.cut_off_refused(edit self) {
+  for id, deadline in @refused {
+    if deadline is some(time) and time <= Clock.monotonic() { @connections.abort(id) }
+  }
 }
 
 fn describe_peer(connection: net.Conn) -> Text {

@@ -36,6 +36,7 @@ pub data Answer {
   text: Text = "",
   deferred: List<Deferred> = [],
   hangs_up: Bool = false,
+  drops_input: Bool = false,    // What the client sends is being thrown away.
   is_for_reader: Bool = false,  // The client is a reader, or has been one.
 }
 
@@ -228,14 +229,17 @@ fn Station.report_vanished(edit self, cause: Cause, reader: Reader, about: Str) 
 pub fn Station.receive(edit self, id: ClientId, bytes: [u8]) -> Answer {
   claim never uses Log
 
-  var answer = Answer {}
-
   // A client that was hung up on may have sent more in the meantime.
-  Client { peer, lines, reader, stall, has_streamed } = @clients.swap_remove(id) else return answer
-  answer.is_for_reader = has_streamed
+  Client { peer, lines, reader, stall, has_streamed } = @clients.swap_remove(id)
+    else return Answer { drops_input: true }
+  var answer = Answer { is_for_reader: has_streamed }
   var splitter = lines, role = reader, stalled = stall
   splitter.split(bytes, line => {
-    if answer.hangs_up { return }
+    if answer.hangs_up {
+      answer.drops_input = true
+      return
+    }
+
     request = if line is some(whole) { protocol.parse(whole) } else { none }
     @handle(request, peer, edit role, edit stalled, edit answer)
   })
@@ -287,6 +291,8 @@ fn Station.handle(
     }
   }
 
+  claim if request is some(:record(_, _)) and old role is none { answer.drops_input }
+
   // What follows a `reader` line goes to the channel that it names, or else the client is hung up
   // on.
   claim if request is some(:reader(name, _)) {
@@ -309,7 +315,11 @@ fn Station.handle(
 
   match request {
     some(:record(number, reading)) => {
-      edit reader = role else return answer.refuse("a record has to come after `reader CHANNEL`")
+      edit reader = role else {
+        answer.drops_input = true
+        return answer.refuse("a record has to come after `reader CHANNEL`")
+      }
+
       @hear(edit reader)
       @check_numbering(edit reader, edit stall, number, peer)
       is_repeat = @add_record(reader, number, reading)
