@@ -1736,3 +1736,32 @@ test "a record outside a stream gets its sender cut off, whatever answers it's o
     }
   })
 }
+
+// Sends these numbers, ten each second, reading 1001 and 999 by turns.
+fn hover(reader: net.Conn, from: Int, to: Int) {
+  for number in from..to {
+    reader.add("{number} {1001 - (number - from) % 2 * 2}\n")
+    wait(100ms)
+  }
+}
+
+test "a hovering reading triggers once across a counter's wrap, until it recovers" {
+  (ending, count) = each(("end\n", 1), ("30 700\n31 1001\nend\n", 2))
+  with_probes(`"before_ms": 3000, "after_ms": 2000, `, _ => {
+    reader = connect("reader oxygen\n65534 500\n65535 500\n")
+    hover(reader, 0, 30)
+    reader.add(ending)
+    wait(6s)
+    expect all_causes() == ["above x{count}, reader_renumbered x1"]
+  })
+}
+
+test "so does one after a garbled number" {
+  with_probes(short_windows, _ => {
+    reader = connect("reader oxygen\n1 500\n9002 500\n")
+    hover(reader, 3, 33)
+    reader.add("end\n")
+    wait(1s)
+    expect all_causes() == ["above x1", "reader_renumbered x1"]
+  })
+}
