@@ -525,3 +525,35 @@ test "the two seconds go on across a connection's streams, while it stays in the
   _ = station.send(1, "reader door {name}\n1 0\n1 0\nend\n")
   expect station.count_ended(:reader_renumbered) == expected
 }
+
+// The Bool says that the run has had that number before, so the record is dropped as a repeat.
+type Stalled = List<(Level, Bool)> where 1 <= it.size <= 20
+
+test "across a renumbering, no fault triggers twice, and one that lasts does trigger" (
+  earlier: Level,
+  stalled: Stalled,
+  has_healthy_neighbor: Bool,
+) {
+  var station = connected(before_ms: 1, after_ms: 1)
+  for id in [1, 2] { _ = station.send(id, "reader oxygen\n") }
+  var sent = List<(Int, Level)>()
+  for number, (_, is_repeat) in stalled {
+    if is_repeat { sent.push((number, earlier)) }
+  }
+
+  // The counter wraps here, and the last record begins the new run.
+  sent.push((65_535, earlier))
+  for number, (level, _) in stalled { sent.push((number, level)) }
+  sent.push((stalled.size, :faulty))
+
+  var since_recovery = 0
+  for at, (number, level) in sent {
+    if at == sent.size - 1 { station.advance(station.recorder.now + 2001) }
+    if level is :healthy { since_recovery = 0 }
+    since_recovery += station.crossings_from(1, "{number} {level.value}\n")
+    expect since_recovery <= 1
+    if has_healthy_neighbor { expect station.crossings_from(2, "{at} 50\n") == 0 }
+  }
+
+  expect since_recovery == 1 and station.clients[1].reader?.run == 3
+}
