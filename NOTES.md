@@ -1,7 +1,7 @@
 # Notes
 
 ## Open questions about the spec
-None.
+- Is a healthy reading a recovery if it was dropped as a repeat just before a renumbering? It's taken as one, so that a second fault after a wrap isn't missed. The cost is that a re-send of over 2 seconds, from before a fault that's still going on, triggers that fault again.
 
 ## Rules that must always hold
 1. An incident holds every received record in its window exactly once, or lists the gap.
@@ -38,7 +38,7 @@ None.
 - `feed` exits with 1 as soon as the daemon hangs up or stops before its input has ended.
 - A value that isn't a number is kept, but moves no alarm. `inf`, and a number too large for a float, are beyond every threshold on their side.
 - Alarms go by a run's numbers, and not by arrival. Unless a run that hasn't recovered holds it, a healthy reading resets an alarm if its number is above the fault's, or if it's from another run and came in order. Late faults from before the newest recovery trigger once between them. A late fault triggers only if it would with no other run on its channel.
-- A reader that renumbers takes a fault that it hasn't recovered from into its new run, so it still keeps the alarm from resetting.
+- A reader that renumbers takes a fault that it hasn't recovered from into its new run, so it still keeps the alarm from resetting. The late and repeated records that led to the renumbering then count in the order that they arrived, so a healthy one among them is a recovery.
 - The 2 seconds of a renumbering are counted for each connection, even across an `end`, for as long as it stays with one run. Late records count toward them, as repeats do. Any other reader of the old run stays in it, and that run no longer has a name.
 - Short restarts on new connections don't add up. A reader that keeps reconnecting under one run name, and each time sends old numbers for 2 seconds or less and then `end`, passes for a re-send every time. Only `repeats` in `status` shows it.
 - A line can be 64 KB long, and needs its newline. One that's too long or makes no sense is skipped and counted. It moves no alarm, and is only a gap if a later record of its run is in the window. Record numbers go up to 2^62, and there can be 1,000 connections.

@@ -94,9 +94,17 @@ pub fn Alarm.observe(edit self, value: F64, place: Place) -> Bool {
   triggers
 }
 
+// What a run has last done, by arrival. That only counts if it renumbers, which shows that its late
+// and repeated records were really its newest.
+type Latest = triggered(Place) | recovered
+
 // The alarm that a channel's runs share. Beside it, each run has the alarm that it would have
 // alone, which tells whether that run has recovered.
-pub type SharedAlarm { pub readonly common: Alarm, own: Map<RunId, Alarm> = Map() }
+pub type SharedAlarm {
+  pub readonly common: Alarm,
+  own: Map<RunId, Alarm> = Map(),
+  latest: Map<RunId, Latest> = Map(),
+}
   claim every _, alarm in @own { identical(alarm.threshold, @common.threshold) }
 
 pub fn SharedAlarm.new(threshold: Threshold) -> SharedAlarm {
@@ -104,11 +112,33 @@ pub fn SharedAlarm.new(threshold: Threshold) -> SharedAlarm {
 }
 
 // A reader that renumbers is still the same probe, so a fault that it hasn't recovered from stays.
-pub fn SharedAlarm.carry_over(edit self, from: RunId, to: RunId) {
-  if @own.get(from) is some(alarm) { @own[to] = alarm }
+// `heard` has the runs of the other readers that aren't silent.
+pub fn SharedAlarm.carry_over(edit self, from: RunId, to: RunId, heard: [RunId]) {
+  threshold = @common.threshold
+  match @latest.get(from) {
+    some(:triggered(fault)) => {
+      @latest[to] = :triggered(fault)
+      @own[to] = Alarm { threshold, fault }
+      if not @common.is_unrecovered() { @common = Alarm { threshold, fault } }
+    }
+    some(:recovered) => if not @is_held(heard) { @common.fault = none }
+    none => if @own.get(from) is some(alarm) { @own[to] = alarm }
+  }
 }
 
-pub fn SharedAlarm.forget(edit self, run: RunId) { @own.swap_remove(run) }
+fn SharedAlarm.is_held(self, heard: [RunId]) -> Bool {
+  @own.any((run, alarm) => alarm.is_unrecovered() and heard.has(run))
+}
+
+pub fn SharedAlarm.forget(edit self, run: RunId) {
+  @own.swap_remove(run)
+  @latest.swap_remove(run)
+}
+
+// Notes the reading of a record that was dropped for its old number.
+pub fn SharedAlarm.note_dropped(edit self, value: F64, run: RunId) {
+  if @common.threshold.is_healthy(value) { @latest[run] = :recovered }
+}
 
 spec fn SharedAlarm.of(self, run: RunId) -> Alarm {
   @own.get(run) else Alarm.new(@common.threshold)
@@ -150,14 +180,24 @@ pub fn SharedAlarm.observe(edit self, value: F64, place: Place, heard: [RunId]) 
   threshold = @common.threshold
   triggers_alone = @own.get_or_insert(place.run, Alarm.new(threshold)).observe(value, place)
   is_ignored = if threshold.is_healthy(value) {
-    @common.fault is not none
-      and @own.any((run, alarm) => alarm.is_unrecovered() and heard.has(run))
+    @common.fault is not none and @is_held(heard)
   } else {
     // Its run's late faults trigger once between them, even if another run has reset the alarm.
     place.is_late and not triggers_alone
   }
 
-  not is_ignored and @common.observe(value, place)
+  triggers = not is_ignored and @common.observe(value, place)
+  is_healthy = threshold.is_healthy(value)
+  if triggers {
+    @latest[place.run] = :triggered(place)
+  } else if place.is_late {
+    if is_healthy { @latest[place.run] = :recovered }
+  } else if is_healthy or @latest.get(place.run) is some(:recovered) {
+    // The run's numbers have moved on, so they tell whether it has recovered.
+    @latest.swap_remove(place.run)
+  }
+
+  triggers
 }
 
 data Reading { value: F64, place: Place }

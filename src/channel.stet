@@ -91,8 +91,9 @@ pub fn Channel.renumber(edit self, id: RunId, unused: RunId) {
   claim every number: Number { @numbering(unused).is_awaited(number) }
 
   name = @runs[@position_of(id)].name.take()
-  for edit alarm in @alarms { alarm.carry_over(id, unused) }
-  @leave(id)
+  @stop_hearing(id)
+  for edit alarm in @alarms { alarm.carry_over(id, unused, @heard) }
+  @leave(id, is_silent: true)
   @runs.push(Run { id: unused, name, reader_count: 1 })
   @start_hearing(unused)
 }
@@ -113,6 +114,13 @@ pub fn Channel.receive(edit self, id: RunId, number: Number) -> Arrival {
   arrival = @runs[@position_of(id)].numbering.receive(number)
   if arrival is :repeat { @counts.repeats += 1 } else { @counts.records += 1 }
   arrival
+}
+
+// A record that's dropped for its old number moves no alarm, unless its reader goes on to renumber.
+pub fn Channel.note_dropped(edit self, id: RunId, reading: [u8]) {
+  if @alarms.is_empty() { return }
+  value = protocol.value_of(reading) else return
+  for edit alarm in @alarms { alarm.note_dropped(value, id) }
 }
 
 // Returns a trigger for each threshold that this record crosses.

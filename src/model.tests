@@ -31,14 +31,17 @@ pub data Incident { from: Moment, until: Moment, faults: List<Fault>, records: L
 // A connection's one reader. `sent` has each record's time, and its run's highest number before it.
 type Stream { run: Int, sent: List<(Moment, Int?)> = [], is_open: Bool = true }
 
+// One run's readings of oxygen. `sent` has even the repeats, and says whether each triggered.
+type Probe { readings: List<Received> = [], sent: List<(Received, Bool)> = [] }
+
 pub type Model {
   build: Text? = none,
   pub layer: Int? = none,
   runs: List<(Text, Text?)> = [],  // each one's channel and name
   streams: List<Stream> = [],
   records: List<Received> = [],
-  readings: List<List<Received>> = [],  // of oxygen, for each run, from before it renumbered too
-  heeded: List<List<Received>> = [[], []],  // those that each Limit's alarm didn't ignore
+  probes: Map<(Int, Limit), Probe> = Map(),  // for each run
+  heeded: List<List<Received>> = [[], []],   // those that each Limit's alarm didn't ignore
   faults: List<Fault> = [],
   vanishings: List<(Text, Moment)> = [],
 }
@@ -49,7 +52,7 @@ pub fn Model.new() -> Model { Model {} }
 fn Model.run_for(edit self, channel: Text, name: Text?) -> Int {
   if name is not none and @runs.find((channel, name)) is some(at) { return at + 1 }
   @runs.push((channel, name))
-  @readings.push([])
+  for limit in Limit.all { @probes[(@runs.size, limit)] = Probe {} }
   @runs.size
 }
 
@@ -134,20 +137,47 @@ fn Limit.judge(self, records: [Received]) -> Outcome {
 // Whether the shared alarm passes over oxygen's newest record.
 fn Model.is_ignored(self, limit: Limit, record: Received) -> Bool {
   if not limit.is_healthy(record) {
-    return record.is_late and not limit.judge(@readings[record.run - 1]).has_crossed
+    return record.is_late and not limit.judge(@probes[(record.run, limit)].readings).has_crossed
   }
 
-  limit.judge(@heeded[Int(limit)]).fault is not none and @streams.any(stream => {
-    stream.is_open and not limit.judge(@readings[stream.run - 1]).is_recovered()
+  limit.judge(@heeded[Int(limit)]).fault is not none and @has_faulty_reader(limit)
+}
+
+fn Model.has_faulty_reader(self, limit: Limit) -> Bool {
+  @streams.any(stream => {
+    stream.is_open and not limit.judge(@probes[(stream.run, limit)].readings).is_recovered()
   })
 }
 
-fn Model.check_limits(edit self, record: Received) {
-  @readings[record.run - 1].push(record)
+fn Model.is_set_off_by(edit self, limit: Limit, record: Received) -> Bool {
+  @probes[(record.run, limit)].readings.push(record)
+  if @is_ignored(limit, record) { return false }
+  @heeded[Int(limit)].push(record)
+  limit.judge(@heeded[Int(limit)]).has_crossed
+}
+
+fn Model.check_limits(edit self, record: Received, is_repeat: Bool) {
   for limit in Limit.all {
-    if @is_ignored(limit, record) { continue }
-    @heeded[Int(limit)].push(record)
-    if limit.judge(@heeded[Int(limit)]).has_crossed { @fault(record.at, limit.cause, "oxygen") }
+    triggers = not is_repeat and @is_set_off_by(limit, record)
+    @probes[(record.run, limit)].sent.push((record, triggers))
+    if triggers { @fault(record.at, limit.cause, "oxygen") }
+  }
+}
+
+// A fault that triggered before a renumbering doesn't trigger again until it has recovered. A
+// healthy reading among the old numbers that led to the renumbering is such a recovery.
+fn Model.carry_over(edit self, limit: Limit, from: Int, to: Int) {
+  Probe { readings, sent } = copy @probes[(from, limit)]
+  alarm = limit.judge(@heeded[Int(limit)])
+  turn = sent.find_last_where(((record, triggered)) => triggered or limit.is_healthy(record))
+  if turn is some(at) and sent[at] is (fault, true) {
+    @probes[(to, limit)] = Probe { readings: [fault], sent: [(fault, true)] }
+    if alarm.is_recovered() { @heeded[Int(limit)] = [fault] }
+  } else if turn is some(at) and sent[at..].all(each => each.0.is_late) {
+    if @has_faulty_reader(limit) { return }
+    @heeded[Int(limit)] = if alarm.recovery is some(good) { [good] } else { [] }
+  } else {
+    @probes[(to, limit)].readings = readings
   }
 }
 
@@ -164,13 +194,13 @@ pub fn Model.receive(edit self, at: Moment, stream: Int, number: Int, value: Str
     earlier = @streams[stream].run
     @runs[earlier - 1].1 = none
     @streams[stream] = Stream { run: @run_for(channel, name) }
-    @readings[@streams[stream].run - 1] = @readings[earlier - 1]
+    for limit in Limit.all { @carry_over(limit, earlier, @streams[stream].run) }
     @vanish(at, :reader_renumbered, channel)
   }
 
   @streams[stream].sent.push((at, @highest(stream)))
   run = @streams[stream].run
-  if @records.any(record => record.run == run and record.number == number) { return }
+  is_repeat = @records.any(record => record.run == run and record.number == number)
   highest = @highest(stream) else number
   record = Received {
     at,
@@ -178,13 +208,13 @@ pub fn Model.receive(edit self, at: Moment, stream: Int, number: Int, value: Str
     run,
     number,
     skipped: max(number - highest - 1, 0),
-    is_late: number < highest,
+    is_late: is_repeat or number < highest,
     layer: @layer,
     value,
   }
 
-  @records.push(record)
-  if channel == "oxygen" { @check_limits(record) }
+  if not is_repeat { @records.push(record) }
+  if channel == "oxygen" { @check_limits(record, is_repeat) }
 }
 
 pub fn Model.incidents(self) -> List<Incident> {

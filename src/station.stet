@@ -457,6 +457,7 @@ fn Station.add_record(edit self, reader: Reader, number: Number, reading: [u8]) 
   at = @recorder.now
 
   arrival = @channels[channel].receive(run, number)
+  if arrival is :repeat | :too_old { @channels[channel].note_dropped(run, reading) }
   skipped = match arrival {
     :repeat => return true
     :newest(count) => count

@@ -557,3 +557,10 @@ test "across a renumbering, no fault triggers twice, and one that lasts does tri
 
   expect since_recovery == 1 and station.clients[1].reader?.run == 3
 }
+
+test "healthy records that were only sent again aren't a recovery at a later renumbering" {
+  var station = connected(before_ms: 1, after_ms: 1)
+  expect station.crossings_from(1, "reader oxygen\n1 50\n2 101\n1 50\n2 101\n3 95\n1 95\n") == 1
+  station.advance(3000)
+  expect station.crossings_from(1, "2 101\n") == 0 and station.clients[1].reader?.run == 2
+}
