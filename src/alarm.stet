@@ -114,6 +114,8 @@ pub fn SharedAlarm.new(threshold: Threshold) -> SharedAlarm {
 // A reader that renumbers is still the same probe, so a fault that it hasn't recovered from stays.
 // `heard` has the runs of the other readers that aren't silent.
 pub fn SharedAlarm.carry_over(edit self, from: RunId, to: RunId, heard: [RunId]) {
+  claim if (old self).has_triggered(from) { @has_triggered(to) and @is_tripped_by(to) }
+
   threshold = @common.threshold
   match @latest.get(from) {
     some(:triggered(fault)) => {
@@ -137,11 +139,21 @@ pub fn SharedAlarm.forget(edit self, run: RunId) {
 
 // Notes the reading of a record that was dropped for its old number.
 pub fn SharedAlarm.note_dropped(edit self, value: F64, run: RunId) {
+  claim if not @common.threshold.is_healthy(value) { identical(self, old self) }
+
   if @common.threshold.is_healthy(value) { @latest[run] = :recovered }
 }
 
 spec fn SharedAlarm.of(self, run: RunId) -> Alarm {
   @own.get(run) else Alarm.new(@common.threshold)
+}
+
+spec fn SharedAlarm.has_triggered(self, run: RunId) -> Bool {
+  @latest.get(run) is some(:triggered(_))
+}
+
+spec fn SharedAlarm.is_tripped_by(self, run: RunId) -> Bool {
+  @of(run).is_unrecovered() and @common.is_unrecovered()
 }
 
 pub spec fn SharedAlarm.is_set_off_by(self, value: F64?, place: Place) -> Bool {
@@ -176,6 +188,14 @@ pub spec fn SharedAlarm.is_after(
 pub fn SharedAlarm.observe(edit self, value: F64, place: Place, heard: [RunId]) -> Bool {
   claim result == (old self).is_set_off_by(value, place)
   claim @is_after(old self, value, place, heard)
+
+  // Whatever the numbers, a trigger is remembered until its own run reads healthy.
+  claim if result { @has_triggered(place.run) }
+  claim every run: RunId {
+    if (old self).has_triggered(run) {
+      @has_triggered(run) or (run == place.run and @common.threshold.is_healthy(value))
+    }
+  }
 
   threshold = @common.threshold
   triggers_alone = @own.get_or_insert(place.run, Alarm.new(threshold)).observe(value, place)
@@ -258,6 +278,9 @@ fn count_triggers_of(
 
   claim if hovers and lateness_is_right { result <= 1 }
 
+  // A run begins with the alarm tripped, if its reader had triggered before it renumbered.
+  claim if hovers and lateness_is_right and was.is_tripped_by(run) { result == 0 }
+
   var count = 0
   for at, reading in readings {
     invariant if hovers and lateness_is_right {
@@ -268,9 +291,9 @@ fn count_triggers_of(
     }
 
     invariant if hovers and lateness_is_right {
+      faults = count + Int(was.is_tripped_by(run))
       alarm.of(run).recovery == was.of(run).recovery
-        and (count == 0
-          or (count == 1 and alarm.of(run).is_unrecovered() and alarm.common.is_unrecovered()))
+        and (faults == 0 or (faults == 1 and alarm.is_tripped_by(run)))
     }
 
     if alarm.observe(reading.value, reading.place, heard) and reading.place.run == run {
