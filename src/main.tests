@@ -1765,3 +1765,32 @@ test "so does one after a garbled number" {
     expect all_causes() == ["above x1", "reader_renumbered x1"]
   })
 }
+
+fn move_files(from: Str, to: Str) {
+  main_host().run_function(() => {
+    io.make_folders("box/{to}")
+    for name in io.list_names("box/{from}") { io.rename("box/{from}/{name}", "box/{to}/{name}") }
+  })
+}
+
+test "new incidents are numbered on from those that were put back" {
+  with_probes(short_windows, first => {
+    faults(2)
+    expect is_ok("keep 2 real")
+    stop(first)
+    files = files_in("incidents").map(name => (copy name, read_file("box/incidents/{name}")))
+    move_files("incidents", "away")
+    _ = start_daemon()
+    move_files("away", "incidents")
+    wait(3s)
+    for id in [3, 4] {
+      expect answers_to("trigger test\n") == ["ok incident {id}"]
+      wait(1s)
+      expect is_whole(id)
+    }
+
+    expect files.size == 5
+      and files.all(((name, text)) => read_file("box/incidents/{name}") == text)
+    expect listed()[1].ends_with(",yes,operator look,real")
+  })
+}
