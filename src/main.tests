@@ -1,7 +1,9 @@
 // These tests run the real main on a simulated machine. The scripts in test/ use a real one.
+import file_details
 import json
 import net
 import sim
+import system
 import tasks
 import time
 import unix
@@ -1792,5 +1794,79 @@ test "new incidents are numbered on from those that were put back" {
     expect files.size == 5
       and files.all(((name, text)) => read_file("box/incidents/{name}") == text)
     expect listed()[1].ends_with(",yes,operator look,real")
+  })
+}
+
+table Returning | extensions: [Str] {
+  kept          | ["csv", "json", "keep"]
+  only_summary  | ["json"]
+  only_records  | ["csv"]
+}
+
+// What's put back may have more rows than the new incident, or none, or not be an incident at all.
+type Shape = long | empty | junk | folder | link
+
+// In tenths of a second from the trigger, whose incident is recording for ten of them.
+type Arrival = Int where -25 <= it <= 9
+
+fn put_back(shape: Shape, name: Str) {
+  match shape {
+    :long | :empty => write_file("box/incidents/{name}", read_file("box/away/{name}") else "")
+    :junk => write_file("box/incidents/{name}", "junk")
+    :folder | :link => main_host().run_function(() => {
+      path: Path = "box/incidents/{name}"
+      io.remove(path)
+      if shape is :folder { io.make_folders(path) } else { file_details.make_symlink("gone", path) }
+    })
+  }
+}
+
+fn state_of(name: Str) -> (system.FileKind?, Text?) {
+  found = main_host().run_function(() => file_details.metadata("box/incidents/{name}", false))
+  (found?.kind, read_file("box/incidents/{name}"))
+}
+
+test "whatever takes a new incident's number, and whenever, it's left alone and both are saved" (
+  returning: Returning,
+  shape: Shape,
+  arrival: Arrival,
+  is_held_up: Bool,
+) {
+  // A header alone, in place of the new incident's CSV, is just what cutting that file leaves.
+  if returning is :only_records and shape is :empty and arrival > 0 { return }
+
+  with_probes(half_second_windows, first => {
+    if shape is :empty { _ = command("trigger look") } else { faults(1) }
+    stop(first)
+    move_files("incidents", "away")
+    process = start_daemon()
+    reader = connect("reader pd1\n")
+    names = returning.extensions.map(extension => "000001.{extension}")
+    var states = List<(system.FileKind?, Text?)>(), answers = List<Text>()
+    for tenth in -25..15 {
+      if tenth == arrival {
+        set_disk_fault(:ok)
+        for name in names { put_back(shape, name) }
+        states = names.map(name => state_of(name))
+      } else if tenth < arrival and is_held_up {
+        set_disk_fault(:error)
+      }
+
+      if tenth == 0 { answers = answers_to("trigger new\n") }
+      if 0 <= tenth < 4 { reader.add("{tenth} 5\n") }
+      wait(100ms)
+    }
+
+    wait(1s)
+    expect names.map(name => state_of(name)) == states
+    expect files_in("incidents").filter(name => not name.contains("-cut-"))
+      == names + ["000002.csv", "000002.json"]
+    check_accounts(2)
+    expect summary_of(2).runs.map(run => run.numbers) == [Span { first: 0, last: 3 }]
+    expect is_whole(2) or (arrival > 0 and not is_held_up)
+    if answers != ["ok incident 2"] {
+      expect answers == ["ok incident 1"] and arrival > -20
+      expect process.stderr().contains("incident 1: that number is taken, so it's now incident 2")
+    }
   })
 }
