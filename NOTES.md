@@ -5,7 +5,7 @@
 
 ## Rules that must always hold
 1. An incident holds every received record in its window exactly once, or lists the gap.
-2. A reading that hovers at a threshold triggers only once until it clearly recovers, whatever its channel's other readers read.
+2. A reading that hovers at a threshold triggers only once until it clearly recovers, whatever its channel's other readers read, and even across a renumbering.
 3. When space runs short, routine samples are discarded before any fault capture.
 4. Overlapping triggers become one incident, which covers the lead-up and the aftermath of each.
 5. No fault goes unnoticed: a threshold crossing, a vanished reader and an operator's command each make an incident, with the layer being printed. A streak of vanishings counts as one fault: it makes an incident, and never hides a crossing or an operator's trigger.
@@ -18,6 +18,7 @@
 12. Once `discard` has answered `ok`, the incident is `discarded` and has no CSV, even after a power cut.
 13. `discard` changes no other incident.
 14. A record that's sent in an incident's window is saved or listed as a gap, however slow the disk or the log is.
+15. Saving a new incident never overwrites, renames or unmarks another that's in the folder. Making room, under rule 3, is all that it may do to one.
 
 ## Other rules that a user would notice
 - Routine samples are of two kinds. In memory, they're the records that no trigger has frozen. On disk, they're an occasional record of each channel, saved between incidents.
@@ -59,9 +60,10 @@
 - On a full file system, routine samples make way for the summary that a `discard` saves. With none left, the answer is `error` and the CSV stays.
 - New incidents are saved while a `discard` waits for the disk. But a slow rename holds up all saving until it ends, and an incident that would have to displace another's records, or drop its own, waits in memory for that room. Rows that it dropped earlier stay gaps.
 - An incident that a crash left `recording` can be discarded once the next daemon has recovered it.
-- A new incident never starts out kept. If it reuses a kept incident's number, and that one's CSV has been put back since the daemon started, the CSV is set aside like one that was cut.
+- A new incident never starts out kept. A mark with neither a summary nor a CSV beside it doesn't hold its number, and is removed when that's reused.
 - `list --build` leaves out an incident whose summary is unreadable, since its builds are unknown.
-- Summaries don't count toward the disk budget, and are never removed. Incidents are numbered on from the highest in the folder.
+- Summaries don't count toward the disk budget, and are never removed, except by a new incident that moves to another number.
+- An incident that has to change its number gets one that no `trigger` has been answered with, so it can come after a later incident's.
 - A `discarded` incident's CSV is removed at each start, unless it's kept, so restore a copy somewhere else.
 - The folder may be on another disk, but `incidents` and `routine` can't be links that leave it.
 - A run's gaps cover every number from its lowest to its highest that the incident lacks. After a late record, that can include some that arrived before the window. If memory was short at the window's start, its gaps and its `received` can include records that were dropped up to a thousandth of `before_ms` earlier.

@@ -89,9 +89,11 @@ A channel remembers 16 named runs that have no reader: those that were left last
 - `incidents/000001.csv` has the columns `time,channel,run,number,layer,value,extra`, in order of arrival to the millisecond. It's written while the incident goes on.
 - `incidents/000001.json` has the window, the build, the layer and the triggers. At the top and in each trigger, `build` is null if there was none, and `layer` if it was unknown. A summary that an earlier version saved may lack those keys instead. For each run it has the `gaps`, and how many records were `received` and `saved`, which differ if the daemon had to drop some. Its `state` is `recording`, `complete`, `interrupted` if the daemon stopped first (see `recorded_until`), or `discarded` if its records made way for a newer incident's, or were removed by `discard`, or its CSV was missing or short after a crash. Leave both files in place while it's `recording`.
 - `incidents/000001.keep` marks a kept incident, and holds its note. Move it along with the other two.
-- `incidents/000001-cut-1.csv` is what was left of a CSV that something else cut short while it was `recording`. The summary lists its records as gaps. It doesn't count toward `disk`, and is never removed.
+- `incidents/000001-cut-1.csv` is what was left of a CSV that something else cut short while it was `recording`, or whose incident had to leave that number. The summary lists its records as gaps. It doesn't count toward `disk`, and is never removed.
 - `routine/*.csv` has the routine samples, in the same columns.
 - `build.json` has the current build.
+
+**Incidents can be put back while the daemon runs.** New ones are numbered on from the highest summary or CSV in the folder, even if that's a link or a folder, and `trigger` answers with the number that's used. If the files came under 2 seconds before, or the disk is held up, the answer may differ, and the log then gives both numbers. If they come on top of an incident that's `recording`, that one goes on under a new number, and lists the rows that it had saved as gaps. The daemon looks before each write, so it can only miss a file that lands on such an incident during the write or the rename itself. `mv -n` never does that.
 
 When `disk` is used up, routine samples go first, and then the oldest incidents' records. Kept ones are passed over, and count toward `disk`. An incident whose summary can't be read or replaced is skipped and logged. Its files are left alone, and its CSV still counts toward `disk`. If nothing else can go, the new incident saves the rows that fit, and lists the rest as gaps.
 

@@ -1,7 +1,7 @@
 // Keeps the CSV files within the disk budget. Summaries don't count, and are never removed.
 import io
 import semaphore
-import ./folder { Folder, Kind }
+import ./folder { Folder, Identity, Kind, Taken }
 import ./rows
 import ./space { Stored }
 import ./summary { Summary }
@@ -186,22 +186,53 @@ pub fn despite_full_disk<T: Owned, E>(folder: Folder, write: fn() -> T fails E |
 // Readies a number for a new incident. An earlier one that had it, and whose files were moved away,
 // may have left its mark.
 pub fn Archive.begin_incident(self, id: Int) {
-  claim before Folder.remove(_, kind, removed) { kind is :mark and removed == id }
-  claim if succeeds { was_removed(:mark, id) }
+  // It neither takes nor unmarks the number of an incident that's in the folder.
+  claim if succeeds { Folder.has_incident(id: id) returned false }
+  claim before Folder.remove(_, kind, removed) {
+    kind is :mark and removed == id and Folder.has_incident(id: id) returned false
+  }
+
   claim if succeeds {
-    was_found_unmarked(id) or Folder.set_aside(id: id) returned _
+    was_removed(:mark, id) or (was_found_unmarked(id) and Folder.sync(kind: :mark) returned _)
   }
 
   semaphore.with_permit(Marks, () => {
-    // Its records may have been put back since the daemon started.
-    if @folder.has(:mark, id) { @folder.set_aside(id) }
+    is_marked = @folder.has(:mark, id)
+    if @folder.has_incident(id) { fail Taken {} }
 
-    // Even if it's missing, an earlier try may have failed to make that durable.
-    @folder.remove(:mark, id)
+    // If it's missing, an earlier try may have failed to make that durable.
+    if is_marked { @folder.remove(:mark, id) } else { @folder.sync(:mark) }
   })
 }
 
-pub fn Archive.save_summary(self, summary: Summary) -> Size {
+// Clears a new incident's files from a number that has been taken, so that they can't pass for the
+// other incident's.
+pub fn Archive.give_up_number(self, incident: Identity) {
+  claim before Folder.remove(_, kind, id) {
+    kind is :summary and id == incident.id and Folder.is_own(kind: :summary) returned some(true)
+  }
+
+  claim before Folder.set_aside(_, id) {
+    id == incident.id and Folder.is_own(kind: :records) returned some(true)
+  }
+
+  if @folder.is_own(:summary, incident) == true { @folder.remove(:summary, incident.id) }
+
+  // A header alone could be anyone's.
+  has_rows = @folder.records_size(incident.id) is some(size) and size > rows.header.size
+  if has_rows and @folder.is_own(:records, incident) == true { @folder.set_aside(incident.id) }
+}
+
+pub fn Archive.save_own_summary(self, incident: Identity, summary: Summary) -> Size {
+  claim before Folder.remove(_, kind, _) { kind is :routine }
+  claim if succeeds {
+    any Folder.save_own_summary(_, _, saved) returned _ { identical(saved, summary) }
+  }
+
+  despite_full_disk(@folder, () => @folder.save_own_summary(incident, summary))
+}
+
+fn Archive.save_summary(self, summary: Summary) -> Size {
   claim before Folder.remove(_, kind, _) { kind is :routine }
   claim if succeeds {
     any Folder.save_summary(_, saved) returned _ { identical(saved, summary) }
@@ -212,21 +243,26 @@ pub fn Archive.save_summary(self, summary: Summary) -> Size {
 
 // Repeats a save that failed. That may have put the summary in place all the same, and so let the
 // operator discard the incident, which mustn't be undone.
-pub fn Archive.save_last_summary_again(self, summary: Summary) -> Size {
+pub fn Archive.save_last_summary_again(self, incident: Identity, summary: Summary) -> Size {
   semaphore.with_permit(Discards, () => {
+    @folder.check_names(incident)
     var current = copy summary
     if @folder.read_summary(summary.incident)?.state is some(:discarded) {
       current.discard_records()
     }
 
-    @save_summary(current)
+    @save_own_summary(incident, current)
   })
 }
 
 // Adds as many whole rows to an incident's file as the budget allows, and returns how many bytes
 // that was. If the file no longer has the bytes that it should, it's set aside, and this returns
 // none.
-pub fn Archive.add_records(edit self, incident: Stored, csv: [u8]) -> Size? {
+pub fn Archive.add_records(edit self, incident: Identity, saved_bytes: Size, csv: [u8]) -> Size? {
+  claim before Folder.write_records(_, id, _, _) {
+    any Folder.check_names(_, checked) returned _ { checked.id == id }
+  }
+
   // An incident never discards its own rows.
   claim before Folder.remove(_, kind, id) { kind is :routine or id != incident.id }
   claim never uses Folder.remove except [Archive.make_room, despite_full_disk]
@@ -240,15 +276,16 @@ pub fn Archive.add_records(edit self, incident: Stored, csv: [u8]) -> Size? {
   claim if succeeds and result is some(size) and size > 0 {
     size <= csv.size
       and any Folder.write_records(_, id, at, written) returned is_intact {
-        is_intact and id == incident.id and at == incident.bytes and written == csv[..size]
+        is_intact and id == incident.id and at == saved_bytes and written == csv[..size]
       }
   }
 
-  @make_room(csv.size, incident)
+  @make_room(csv.size, Stored { id: incident.id, bytes: saved_bytes })
   size = whole_rows_within(csv, @room)
   if size == 0 { return 0 }
   if not despite_full_disk(@folder, () => {
-    @folder.write_records(incident.id, incident.bytes, csv[..size])
+    @folder.check_names(incident.with_rows(csv))
+    @folder.write_records(incident.id, saved_bytes, csv[..size])
   }) {
     despite_full_disk(@folder, () => @folder.set_aside(incident.id))
     return none

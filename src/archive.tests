@@ -13,9 +13,11 @@ with Fs, Disk, FileInfo, FileControl = FakeDisk.new(),
 // Rows of 100 bytes each.
 fn csv(count: Size) -> Text { ("x".repeat(99) + "\n").repeat(count) }
 
+fn identity(id: Int) -> Identity { Identity { id, from: Moment.epoch() }.with_rows(csv(2)) }
+
 // Saves an incident with that many rows, and leaves it recording.
 fn Archive.add_incident(edit self, id: Int, count: Size) -> Size? {
-  size = try @add_records(Stored { id, bytes: 0 }, csv(count))
+  size = try @add_records(identity(id), 0, csv(count))
   numbers = Span { first: 1, last: count }
   at = Moment.epoch()
   _ = @save_summary(Summary {
@@ -60,13 +62,13 @@ test "routine samples never push out an incident" {
 test "an incident that outgrows the budget keeps the rows that fit" {
   var archive = with_budget(1050)
   expect archive.add_incident(1, 12) == 1000
-  expect archive.add_records(Stored { id: 1, bytes: 1000 }, csv(1)) == 0
+  expect archive.add_records(identity(1), 1000, csv(1)) == 0
 }
 
 test "an incident that outgrows the budget in a later batch keeps its first rows" {
   var archive = with_budget(1050)
   expect archive.add_incident(1, 2) == 200 and archive.add_incident(2, 6) == 600
-  expect archive.add_records(Stored { id: 2, bytes: 600 }, csv(6)) == 400
+  expect archive.add_records(identity(2), 600, csv(6)) == 400
   expect archive.ids(:records) == [2] and io.read_text("data/incidents/000002.csv") == csv(10)
   expect archive.folder.read_summary(2)?.state == :recording
 }
@@ -75,7 +77,7 @@ test "an incident's own rows are counted once against the budget" {
   var archive = with_budget(1000)
   expect archive.add_incident(1, 2) == 200 and archive.add_incident(2, 4) == 400
   archive.add_samples(csv(3))
-  expect archive.add_records(Stored { id: 2, bytes: 400 }, csv(4)) == 400
+  expect archive.add_records(identity(2), 400, csv(4)) == 400
   expect archive.ids(:records) == [1, 2] and archive.ids(:routine) == []
 }
 
@@ -120,7 +122,10 @@ test "a failure that isn't for lack of space costs no routine samples" {
   var archive = with_budget(1000)
   archive.add_samples(csv(1))
   io.make_folders("data/incidents/000001.csv")
-  expect archive.add_incident(1, 1) fails io.Error { reason: :is_folder, .. }
+  expect archive.add_incident(1, 1) fails Taken {}
+  io.save("data/incidents/000002.csv", "")
+  file_details.chmod("data/incidents/000002.csv", 0o444)
+  expect archive.add_incident(2, 1) fails io.Error { reason: :denied, .. }
   expect archive.ids(:routine) == [1]
 }
 
@@ -142,7 +147,7 @@ test "the oldest incident goes first, when their numbers outgrow six digits" {
 test "recovery cuts off the rows that the summary doesn't cover" {
   var archive = with_budget(1000)
   for id in [1, 2] { expect archive.add_incident(id, 2) == 200 }
-  expect archive.add_records(Stored { id: 1, bytes: 200 }, csv(1)) == 100
+  expect archive.add_records(identity(1), 200, csv(1)) == 100
   io.remove("data/incidents/000002.csv")
   for id in [1, 2] { archive.recover(id) }
   expect io.read_text("data/incidents/000001.csv") == csv(2)
@@ -213,11 +218,10 @@ test "recovery leaves a kept incident's records alone, whatever its summary says
   expect io.read_text("data/incidents/000001.csv") == csv(2)
 }
 
-test "an incident that reuses a kept one's number neither is kept nor overwrites its records" {
+test "a new incident can't have a kept one's number, and leaves its records and its mark" {
   var archive = with_budget(1000)
   expect archive.add_incident(1, 2) == 200
   mark(1)
-  archive.begin_incident(1)
-  expect archive.add_incident(1, 1) == 100 and archive.ids(:mark) == []
-  expect io.read_text("data/incidents/000001-cut-1.csv") == csv(2)
+  expect archive.begin_incident(1) fails Taken {}
+  expect archive.ids(:mark) == [1] and io.read_text("data/incidents/000001.csv") == csv(2)
 }

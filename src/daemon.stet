@@ -21,6 +21,8 @@ import ./writer { Writer, steady_now }
 // How often windows and silences are checked when nothing arrives.
 const tick = 50ms
 
+const listing_interval = 1s
+
 // How long the disk gets to take what's still in memory, after a signal to stop.
 const shutdown_grace = 30s
 
@@ -61,7 +63,7 @@ pub fn serve(dir: Path, config: Config) {
 
   files = Folder.new(dir)
   archive = Archive.open(files, config.disk_bytes())
-  first_incident = max(files.next_id(:summary), files.next_id(:records))
+  first_incident = files.next_incident()
   with LogQueue = log_queue.Lines.new() {
     loaded = with Log = QueuedLog {} { builds.load(files) }
     with Live = Station.new(config, first_incident, loaded?.build), Backlog = Answers.new() {
@@ -97,7 +99,7 @@ fn serve_socket(dir: Path, signals: sockets.SignalQueue) {
 // Returns once the station has stopped and everything is saved.
 fn serve_disk(archive: Archive, config: Config, loaded: SavedBuild?) {
   with Marks = semaphore.Semaphore.new(1), Discards = semaphore.Semaphore.new(1) {
-    (are_records_saved, is_build_saved, are_changes_saved) = tasks.cancel_when(
+    (are_records_saved, is_build_saved, are_changes_saved) = tasks.race(
       () => tasks.all(
         () => save_records(archive, config),
         () => builds.save_changes(archive.folder, loaded),
@@ -107,11 +109,20 @@ fn serve_disk(archive: Archive, config: Config, loaded: SavedBuild?) {
         _ = stopped.wait_until(forever, () => Live.is_stopped())
         _ = tasks.sleep(shutdown_grace)
       },
-    )
+      () => watch_numbers(archive.folder),
+    ).0
 
     error.check(are_records_saved, "stopped before the disk had taken every captured record")
     error.check(is_build_saved, "stopped before the disk had taken the build")
     error.check(are_changes_saved, "stopped in the middle of a keep, a release or a discard")
+  }
+}
+
+// Keeps the next incident's number above any that are put back, so that `trigger` can answer with
+// it at once. The writer makes sure of each number, and reports a disk that fails.
+fn watch_numbers(files: Folder) {
+  while tasks.sleep(listing_interval) is :woke {
+    Live.skip_numbers_below(files.next_incident()) catch _ {}
   }
 }
 

@@ -6,6 +6,7 @@ import file_details
 import io
 import json { Json }
 import ./config { Name }
+import ./protocol
 import ./rows
 import ./space { Stored }
 import ./summary { Summary }
@@ -23,6 +24,31 @@ pub data SavedBuild { build: Name? }
 pub SavedBuild is Json {
   is_saved = true
   writes_null = true
+}
+
+// Something else has the name of a new incident's summary or CSV.
+pub data Taken {}
+
+// Tells a new incident's files from another's that were put in their place.
+pub data Identity {
+  id: Int,
+  from: Moment,            // the start of its window
+  opening: List<u8> = [],  // how its CSV begins
+}
+
+// This reaches past the time of the first row.
+const opening_bytes = 128
+
+// A summary gives its window within this many bytes, even after the longest name of a build.
+const summary_head_bytes = 2 * protocol.max_line_bytes
+
+pub fn Identity.with_rows(self, csv: [u8]) -> Identity {
+  Identity { ..self, opening: concat([@opening, csv.first_items(opening_bytes - @opening.size)]) }
+}
+
+// This doesn't parse the summary, which can be large.
+fn Identity.is_in_summary(self, text: [u8]) -> Bool {
+  text.contains(`"from": ` + json.encode(@from))
 }
 
 pub type Folder { top: Path }
@@ -85,6 +111,33 @@ pub fn Folder.has(self, kind: Kind, id: Int) -> Bool {
   cores.without_blocking(() => io.exists(@file(kind, id)))
 }
 
+pub fn Folder.has_incident(self, id: Int) -> Bool { @has(:summary, id) or @has(:records, id) }
+
+// The number after the highest that anything is named for, as a summary or a CSV.
+pub fn Folder.next_incident(self) -> Int {
+  var id = ((@ids(:summary) + @ids(:records)).max() else 0) + 1
+  while @has_incident(id) { id += 1 }
+  id
+}
+
+// Whether an incident's summary or CSV is its own. Returns none if nothing has that name.
+pub fn Folder.is_own(self, kind: Kind, incident: Identity) -> Bool? {
+  path = @file(kind, incident.id)
+  cores.without_blocking(() => {
+    found = try file_details.metadata(path, follow: false)
+    if found.kind is not :file { return false }
+    var head = List.filled(if kind is :summary { summary_head_bytes } else { opening_bytes }, u8(0))
+    head.truncate(file_details.open_regular_file(path).read_at(0, edit head))
+    if kind is :summary { incident.is_in_summary(head) } else { incident.opening.starts_with(head) }
+  })
+}
+
+pub fn Folder.check_names(self, incident: Identity) {
+  for kind in [Kind.summary, Kind.records] {
+    if @is_own(kind, incident) == false { fail Taken {} }
+  }
+}
+
 // Makes durable which files of this kind there are.
 pub fn Folder.sync(self, kind: Kind) { cores.without_blocking(() => io.sync(@of(kind))) }
 
@@ -92,10 +145,27 @@ pub fn Folder.remove(self, kind: Kind, id: Int) {
   cores.without_blocking(() => io.remove(@file(kind, id)))
 }
 
+fn summary_text(summary: Summary) -> Text { json.pretty(json.encode(summary)) + "\n" }
+
 // Returns the size of what it saved.
 pub fn Folder.save_summary(self, summary: Summary) -> Size {
-  text = json.pretty(json.encode(summary)) + "\n"
+  text = summary_text(summary)
   cores.without_blocking(() => io.save(@file(:summary, summary.incident), text))
+  text.size
+}
+
+// Like `save_summary`, but for a new incident. It looks again just before its last step, since
+// another's files may come back while a slow disk takes the rest.
+pub fn Folder.save_own_summary(self, incident: Identity, summary: Summary) -> Size {
+  text = summary_text(summary)
+  path = @file(:summary, incident.id)
+  @check_names(incident)
+  cores.without_blocking(() => {
+    found = file_changes.snapshot(path)
+    if found.bytes is some(bytes) and not incident.is_in_summary(bytes) { fail Taken {} }
+    found.replace_if_unchanged(path, text)
+  })
+
   text.size
 }
 
@@ -117,7 +187,9 @@ pub fn Folder.write_records(self, id: Int, at: Size, csv: [u8]) -> Bool {
   claim before io.File.write_at(_, _, _) { io.File.sync never called }
 
   cores.without_blocking(() => {
-    file = io.open_to_write(@file(:records, id), create: at == 0) catch io.Error(e) {
+    // The name is synced last, so that there's no long wait between `check_names` and the write.
+    path = @file(:records, id)
+    file = io.open_to_write(path, create: at == 0, durable: false) catch io.Error(e) {
       if e.reason is :missing and at > 0 { return false } else { fail e }
     }
 
@@ -125,6 +197,7 @@ pub fn Folder.write_records(self, id: Int, at: Size, csv: [u8]) -> Bool {
     file.resize(at)
     file.write_at(at, csv)
     file.sync()
+    if at == 0 { io.sync_parent(path) }
     true
   })
 }

@@ -19,7 +19,8 @@ claim never uses Folder.remove except [
   Archive.add_records,
   Archive.add_samples,
   Archive.begin_incident,
-  Archive.save_summary,
+  Archive.give_up_number,
+  Archive.save_own_summary,
   Archive.recover,
   Keeper.answer_marking,
   Keeper.answer_discard,
@@ -29,7 +30,7 @@ claim never uses Folder.write_records except [Archive.add_records, Archive.recov
 
 claim never uses Folder.set_aside except [
   Archive.add_records,
-  Archive.begin_incident,
+  Archive.give_up_number,
   Archive.recover,
 ]
 

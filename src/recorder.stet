@@ -59,6 +59,16 @@ pub fn Recorder.captured_bytes(self) -> Int { @closed_bytes + (@open?.bytes else
 
 pub fn Recorder.open_incident(self) -> Int? { @open?.outline.id }
 
+pub fn Recorder.skip_numbers_below(edit self, id: Int) { @next_id = max(@next_id, id) }
+
+// Returns a number that no trigger has been answered with, in place of one that's taken.
+pub fn Recorder.renumber_incident(edit self, taken: Int) -> Int {
+  id = @next_id
+  @next_id += 1
+  if edit @open is some(incident) and incident.outline.id == taken { incident.renumber(id) }
+  id
+}
+
 spec fn is_remembered(stretches: [Stretch], record: Record) -> Bool {
   record.channel < stretches.size and stretches[record.channel].remembers(record)
 }

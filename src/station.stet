@@ -68,6 +68,8 @@ pub locked port Live = Station {
   disconnect,
   check_readers,
   trigger,
+  skip_numbers_below,
+  renumber_incident,
   take_batch,
   take_samples,
   take_log_lines,
@@ -94,6 +96,12 @@ pub fn Station.new(config: Config, first_incident: Int, take build: Name? = none
 }
 
 pub fn Station.advance(edit self, now: Time) { @recorder.advance(now) }
+
+pub fn Station.skip_numbers_below(edit self, id: Int) { @recorder.skip_numbers_below(id) }
+
+pub fn Station.renumber_incident(edit self, taken: Int) -> Int {
+  @recorder.renumber_incident(taken)
+}
 
 pub fn Station.take_batch(edit self, max_bytes: Int) -> Batch? { @recorder.take_batch(max_bytes) }
 

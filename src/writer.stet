@@ -4,7 +4,7 @@ import tasks
 import ./archive { Archive, Marks }
 import ./capture { Batch }
 import ./config { Config }
-import ./folder { Folder }
+import ./folder { Folder, Identity, Taken }
 import ./records { Record, Time }
 import ./rows { Calendar }
 import ./space { Stored }
@@ -33,7 +33,7 @@ fn current_calendar() -> Calendar {
 
 // The incident that's being written.
 type Progress {
-  id: Int,
+  incident: Identity,
   calendar: Calendar,  // It stays the same for the whole incident, even if the date is set.
   ledger: Ledger = Ledger.new(),
   summary_due_at: Int = 0,
@@ -42,6 +42,11 @@ type Progress {
 
 fn Progress.is_summary_due(self) -> Bool {
   steady_now() >= @summary_due_at or @ledger.file_bytes >= @summary_due_bytes
+}
+
+fn Progress.forget_rows(edit self) {
+  @ledger = Ledger.new()
+  @incident.opening.clear()
 }
 
 pub type Writer {
@@ -78,6 +83,13 @@ fn persist<E: Shown>(files: Folder, step: fn() fails E) {
     if problem is not none { Log.line("saving works again") }
     return Live.set_disk_problem(:records, none)
   }
+}
+
+// Trying again wouldn't free a number that's taken.
+fn persist_unless_taken<E: Shown>(files: Folder, step: fn() fails E | Taken) {
+  var is_taken = false
+  persist(files, () => step() catch Taken(_) { is_taken = true })
+  if is_taken { fail Taken {} }
 }
 
 // Returns once the station has stopped and all that it captured is saved.
@@ -125,21 +137,21 @@ fn Writer.save_samples(edit self) {
 
 fn Writer.save_incident(edit self, take first: Batch) {
   // There's never a file of records without a summary, and the incident ends with its last one.
-  claim before Archive.add_records(_, _, _) { Writer.save_summary returned _ }
-  claim before Writer.save_summary(_, _, _, _) {
-    Archive.begin_incident(id: old first.outline.id) returned _
-  }
+  claim before Archive.add_records(_, _, _, _) { Writer.save_summary returned _ }
+  claim before Writer.save_summary(_, _, _, _) { Writer.take_number returned _ }
 
   claim if succeeds {
     last Writer.save_summary(_, _, _, is_last) returned _ and is_last
   }
 
-  var batch = first, progress = Progress { id: batch.outline.id, calendar: current_calendar() }
+  calendar = current_calendar()
+  incident = Identity { id: first.outline.id, from: calendar.date(first.outline.window.from) }
+  var batch = first, progress = Progress { incident, calendar }
   for _, alike in batch.outline.triggers {
-    Log.line("incident {progress.id}: {alike.first.cause} {alike.first.subject}")
+    Log.line("incident {progress.incident.id}: {alike.first.cause} {alike.first.subject}")
   }
 
-  persist(@archive.folder, () => @archive.begin_incident(progress.id))
+  @take_number(edit progress)
   @save_summary(edit progress, batch, is_last: false)
   loop {
     @save_records(edit progress, batch)
@@ -148,7 +160,37 @@ fn Writer.save_incident(edit self, take first: Batch) {
   }
 
   @save_summary(edit progress, batch, is_last: true)
-  Log.line("incident {progress.id}: saved")
+  Log.line("incident {progress.incident.id}: saved")
+}
+
+fn Writer.take_number(self, edit progress: Progress) {
+  claim if succeeds { Archive.begin_incident(id: progress.incident.id) returned _ }
+
+  loop {
+    return persist_unless_taken(
+      @archive.folder,
+      () => @archive.begin_incident(progress.incident.id),
+    ) catch Taken(_) {
+      @renumber(edit progress)
+      continue
+    }
+  }
+}
+
+fn Writer.renumber(self, edit progress: Progress) {
+  persist(@archive.folder, () => Live.skip_numbers_below(@archive.folder.next_incident()))
+  taken = progress.incident.id
+  progress.incident.id = Live.renumber_incident(taken)
+  Log.line("incident {taken}: that number is taken, so it's now incident {progress.incident.id}")
+}
+
+// Goes on under a new number, since another incident's files have come in place of this one's. The
+// rows that were saved become gaps.
+fn Writer.move_on(self, edit progress: Progress) {
+  persist(@archive.folder, () => @archive.give_up_number(progress.incident))
+  progress.forget_rows()
+  @renumber(edit progress)
+  @take_number(edit progress)
 }
 
 // Waits for the batch after `saved`. Meanwhile it saves that one's summary, as soon as it's due.
@@ -171,10 +213,18 @@ fn Writer.next_batch(self, edit progress: Progress, saved: Batch) -> Batch {
 fn Writer.save_records(edit self, edit progress: Progress, batch: Batch) {
   loop {
     var is_intact = true
-    persist(copy @archive.folder, () => is_intact = @add_rows(edit progress, batch.records))
+    persist_unless_taken(
+      copy @archive.folder,
+      () => is_intact = @add_rows(edit progress, batch.records),
+    ) catch Taken(_) {
+      @move_on(edit progress)
+      @save_summary(edit progress, batch, is_last: false)
+      continue
+    }
+
     if is_intact { return }
-    Log.line("incident {progress.id}: its file was removed or cut, so it's starting again")
-    progress.ledger = Ledger.new()
+    Log.line("incident {progress.incident.id}: its file was removed or cut, so it's starting again")
+    progress.forget_rows()
 
     // After a crash, the old summary would take the new rows for the ones that are gone.
     @save_summary(edit progress, batch, is_last: false)
@@ -190,7 +240,8 @@ fn Writer.add_rows(edit self, edit progress: Progress, records: [Record]) -> Boo
   if records.is_empty() and at > 0 { return true }
   header = if at == 0 { rows.header } else { "" }
   csv = concat([header, rows.encode(records, @channel_names, progress.calendar)])
-  size = @archive.add_records(Stored { id: progress.id, bytes: at }, csv) else return false
+  size = @archive.add_records(progress.incident, at, csv) else return false
+  progress.incident = progress.incident.with_rows(csv[..size])
 
   // Rows that didn't fit in the budget stay out of the ledger, which makes them a gap.
   count = csv[min(header.size, size)..size].count(byte => byte == '\n')
@@ -199,17 +250,27 @@ fn Writer.add_rows(edit self, edit progress: Progress, records: [Record]) -> Boo
 }
 
 fn Writer.save_summary(self, edit progress: Progress, batch: Batch, is_last: Bool) {
-  claim if succeeds { Archive.save_summary returned _ }
+  claim if succeeds { Archive.save_own_summary returned _ }
 
+  loop {
+    return @save_summary_unless_taken(edit progress, batch, is_last) catch Taken(_) {
+      @move_on(edit progress)
+      continue
+    }
+  }
+}
+
+fn Writer.save_summary_unless_taken(self, edit progress: Progress, batch: Batch, is_last: Bool) {
   var summary = progress.ledger.summary(batch.outline, @channel_names, progress.calendar)
+  summary.incident = progress.incident.id
   if is_last { summary.finish() }
   var tries = 0
-  persist(@archive.folder, () => {
+  persist_unless_taken(@archive.folder, () => {
     tries += 1
     size = if is_last and tries > 1 {
-      @archive.save_last_summary_again(summary)
+      @archive.save_last_summary_again(progress.incident, summary)
     } else {
-      @archive.save_summary(summary)
+      @archive.save_own_summary(progress.incident, summary)
     }
 
     excess = size - small_summary_bytes
