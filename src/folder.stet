@@ -162,7 +162,11 @@ pub fn Folder.save_own_summary(self, incident: Identity, summary: Summary) -> Si
   @check_names(incident)
   cores.without_blocking(() => {
     found = file_changes.snapshot(path)
-    if found.bytes is some(bytes) and not incident.is_in_summary(bytes) { fail Taken {} }
+    bytes = found.bytes else {
+      return io.save_new(path, text) catch io.Error { reason: :exists, .. } { fail Taken {} }
+    }
+
+    if not incident.is_in_summary(bytes) { fail Taken {} }
     found.replace_if_unchanged(path, text)
   })
 

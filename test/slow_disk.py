@@ -5,6 +5,7 @@ import shutil
 import subprocess
 import sys
 from concurrent.futures import ThreadPoolExecutor
+from pathlib import Path
 
 from daemons import connect, send, serving
 from spikes import CONFIG, ask, check_whole, spike, wait_until_complete
@@ -52,6 +53,15 @@ def slow_step(folder, calls):
         check_whole(folder, 1, last)
 
 
+def put_back_during_first_rename(folder):
+    delay = [*STRACE, "-D", "-P", "000001.json", "-e", "inject=/^rename:delay_enter=6s"]
+    files = [Path(f"{folder}/incidents/000001.{each}") for each in ["csv", "json", "keep"]]
+    with serving(folder, CONFIG, under=delay):
+        last = spike(folder, lambda number: number == 35 and [f.write_text("old") for f in files])
+        check_whole(folder, 2, last)
+    assert [file.read_text() for file in files] == ["old"] * 3
+
+
 def can_trace():
     with subprocess.Popen(["sleep", "1"]) as other:
         return shutil.which("strace") and subprocess.call([*STRACE, "-p", str(other.pid)]) == 0
@@ -63,7 +73,10 @@ if not can_trace():
     sys.exit()
 
 with ThreadPoolExecutor(16) as pool:
-    cases = [pool.submit(slow_summary, "summary"), pool.submit(slow_discard, "discard")]
+    cases = [
+        pool.submit(case, case.__name__)
+        for case in [slow_summary, slow_discard, put_back_during_first_rename]
+    ]
     cases += [pool.submit(slow_step, f"step{at}", calls) for at, calls in enumerate(STEPS)]
 for case in cases:
     case.result()
