@@ -6,6 +6,7 @@ import io
 import net
 import semaphore
 import sockets
+import system
 import tasks
 import ./archive { Archive, Discards, Marks }
 import ./backlog { Answers, Backlog }
@@ -21,6 +22,9 @@ import ./writer { Writer, steady_now }
 // How often windows and silences are checked when nothing arrives.
 const tick = 50ms
 
+// Listing a large folder is costly, so it stops once the folder's time has stayed the same for this
+// many turns. One isn't enough, since that time may only move every 2 seconds.
+const listings_per_change = 4
 const listing_interval = 1s
 
 // How long the disk gets to take what's still in memory, after a signal to stop.
@@ -121,8 +125,13 @@ fn serve_disk(archive: Archive, config: Config, loaded: SavedBuild?) {
 // Keeps the next incident's number above any that are put back, so that `trigger` can answer with
 // it at once. The writer makes sure of each number, and reports a disk that fails.
 fn watch_numbers(files: Folder) {
+  var changed_at: system.FileTime? = none, listings = 0
   while tasks.sleep(listing_interval) is :woke {
-    Live.skip_numbers_below(files.next_incident()) catch _ {}
+    latest = files.changed_at(:summary) catch _ { continue }
+    if replace(edit changed_at, latest) != latest { listings = 0 }
+    if listings == listings_per_change { continue }
+    Live.skip_numbers_below(files.next_incident()) catch _ { continue }
+    listings += 1
   }
 }
 

@@ -5,6 +5,7 @@ import file_changes
 import file_details
 import io
 import json { Json }
+import system
 import ./config { Name }
 import ./protocol
 import ./rows
@@ -118,6 +119,11 @@ pub fn Folder.next_incident(self) -> Int {
   var id = ((@ids(:summary) + @ids(:records)).max() else 0) + 1
   while @has_incident(id) { id += 1 }
   id
+}
+
+// When a name was last added to the folder that has this kind, or removed from it.
+pub fn Folder.changed_at(self, kind: Kind) -> system.FileTime? {
+  cores.without_blocking(() => file_details.metadata(@of(kind), follow: true))?.changed
 }
 
 // Whether an incident's summary or CSV is its own. Returns none if nothing has that name.

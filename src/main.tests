@@ -1776,6 +1776,7 @@ fn move_files(from: Str, to: Str) {
 }
 
 test "new incidents are numbered on from those that were put back" {
+  idle_time = each(0s, 20s)
   with_probes(short_windows, first => {
     faults(2)
     expect is_ok("keep 2 real")
@@ -1783,6 +1784,7 @@ test "new incidents are numbered on from those that were put back" {
     files = files_in("incidents").map(name => (copy name, read_file("box/incidents/{name}")))
     move_files("incidents", "away")
     _ = start_daemon()
+    wait(idle_time)
     move_files("away", "incidents")
     wait(3s)
     for id in [3, 4] {
