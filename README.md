@@ -110,7 +110,7 @@ A paused terminal or a full pipe only holds up the log. 10,000 lines can wait fo
 The rules are numbered as in NOTES.md. What's proved holds for every input, but each proof is about one part of the daemon. Three things are outside all of the proofs:
 - That the parts are joined up rightly is only tested.
 - The proofs about files say which steps are taken, and in what order. That each step reaches the right file, and lasts through a crash or a power cut, is only tested.
-- Nothing proves that the daemon reads its socket promptly. A record's time is when it's read, so a daemon that's held up can miss an aftermath and list no gap.
+- Nothing proves that the daemon reads its socket promptly. A record's time is when it's read, so a daemon that's suspended or short of processor time can miss an aftermath and list no gap.
 
 REVIEWS.md lists the known bugs, some of which break these rules.
 
@@ -123,9 +123,10 @@ REVIEWS.md lists the known bugs, some of which break these rules.
 
 **2. A hovering reading triggers once.**
 - Proved: readings that never recover trigger at most once, unless one is numbered below an earlier healthy reading of its run, as after a counter wraps. The channel's other runs can't make a hovering run trigger again, so long as it has a reader that's connected and not silent.
+- Proved: if a run has triggered and hasn't read healthy since, whatever its numbers, a renumbering leaves the alarm tripped for the new run. While that run has such a reader and only hovers, it doesn't trigger.
 - Proved: a record that comes in order and reaches a threshold triggers, if that alarm has never tripped or has been reset. Only a reading that's back at `recover` resets an alarm, and not while a run with such a reader has yet to recover.
 - Only tested: that a recovery does reset the alarm, so that the next crossing triggers, and which late records trigger.
-- Also only tested: reading the value from the line, keeping track of which runs have such a reader, carrying a fault over a renumbering, and that readers who come and go leave the alarms alone.
+- Also only tested: reading the value from the line, keeping track of which runs have such a reader, that each renumbering is passed on to the alarms, that a recovery just before one resets them, and that readers who come and go leave the alarms alone.
 
 **3. Routine samples are discarded first.**
 - Proved, in memory: a new record in a window is kept unless captures have filled the memory. No routine record counts against the memory then, and none ever displaces a captured one. The byte counts match the records held.
@@ -142,15 +143,15 @@ REVIEWS.md lists the known bugs, some of which break these rules.
 
 **6. After a crash, no incident claims a record that it doesn't have.**
 - Proved: an incident's summary is saved before its first row, and bytes are noted as saved only after they're written and synced. An incident's records are discarded for space only after its summary says so, unless that's missing or damaged. Recovery cuts a file only to the length that its summary gives, and removes one only if its summary already says `discarded`.
-- Only tested: that those steps add up to the rule, how much a crash loses, and that a file which was cut short is kept.
+- Only tested: that those steps add up to the rule, saving the summary first under a changed number too, how much a crash loses, and that a file which was cut short is kept.
 
 **7. A reader that keeps sending never leaves its channel blind for long.**
 - Proved: if a connection keeps sending records that don't move its run's highest number, it gets a new run after 2 seconds, and no sooner. The record that begins that run counts as new.
-- Only tested: that every record gets that check, keeping the time of the first from one record to the next, passing on the run's name, and that a lasting fault then triggers.
+- Only tested: that every record gets that check, keeping the time of the first from one record to the next, passing on the run's name, that a lasting fault then triggers, and cutting off a connection whose records are outside a stream.
 
 **8. A kept incident's records stay until it's released.**
 - Proved: making room, `discard` and recovery each find that an incident has no mark (its `.keep` file) before they remove or cut its CSV. A `keep` is only answered `ok` after the mark has been saved, and a `release` after it has been removed or found missing.
-- Proved: a new incident never starts out kept. If a kept one already has its number, which no proof rules out, that one's CSV is renamed and its mark removed.
+- Proved: a new incident only takes a number once that number's mark has been removed or found missing.
 - Proved: a first `keep` has to pass a check. That passes if and only if the incident is `complete` or `interrupted`, has a CSV, and would bring the kept CSVs to at most half of `disk`.
 - Only tested: reading those facts and the marks from the folder, that a `keep` can't come between finding no mark and discarding, undoing a change that the disk fails, the order of the answers, and that these add up to the rule through crashes and power cuts.
 
@@ -172,6 +173,14 @@ REVIEWS.md lists the known bugs, some of which break these rules.
 - Proved: it saves only that incident's summary, and removes only its CSV or routine samples. It does neither unless the summary was read and isn't `recording`, and the incident was found to have no mark or no CSV.
 - Only tested: reading the number from the line, and that routine samples make way on a full file system.
 
-The tests in src/end_to_end.tests send generated lines to the real daemon's socket on a simulated machine, and compare the saved rows and summaries with a plain model's. They do that with room to spare, with little memory, with little disk, and after kills, power cuts and disk errors. Silences, `keep` and `discard` aren't in the model, and have tests of their own, as does a hung disk. The scripts in test/ use real sockets and signals, check every record of a flood of two million, measure the daemon's memory, and keep, discard and list among 10,000 incidents.
+**14. A slow disk or log costs a window none of its records.**
+- Checked by the compiler: the code that serves the socket reads and writes no files.
+- Only tested: that it's never kept waiting by the disk or the log, that a reader is read while its own requests wait, and that each line of the log is written or counted.
+
+**15. Saving a new incident leaves the others alone.**
+- Proved: it only takes a number, or removes that number's mark, after a check has found no incident there. Rows are only added after a check that nothing else has that number's names.
+- Only tested: what those checks see in the folder, the same check before a summary is saved, moving to a new number, and `trigger`'s answer.
+
+The tests in src/end_to_end.tests send generated lines to the real daemon's socket on a simulated machine, and compare the saved rows and summaries with a plain model's. They do that with room to spare, with little memory, with little disk, with a slow disk, and after kills, power cuts and disk errors. Silences, `keep` and `discard` aren't in the model, and have tests of their own, as does a hung disk. The scripts in test/ use real sockets and signals, check every record of a flood of two million, measure the daemon's memory, and keep, discard and list among 10,000 incidents. They also block the log, leave answers unread, and delay each kind of disk call if strace is installed.
 
 On a four-core machine, it saved an aftermath of two million records a second from eight readers without losing one, in 200 MB of memory.

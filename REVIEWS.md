@@ -1,5 +1,7 @@
 # Reviews
 
+Bugs 1, 2, 3, 4, 7, 9 and 13 have been fixed. Bugs 5, 6, 8, 11 and 12 are open. In bug 10, a second daemon can still start, but the first no longer overwrites its incidents.
+
 ## 2027-01-07, at f6c759e
 
 I read the code, and ran the built daemon with odd values and configs, 900 readers, long batches of commands, wrapped counters, and files that were cut, linked or put back. I also paused it, blocked and closed its log, and delayed or failed its disk calls with strace. I couldn't try a real power cut or a really full disk.
