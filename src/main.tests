@@ -1872,3 +1872,15 @@ test "whatever takes a new incident's number, and whenever, it's left alone and 
     }
   })
 }
+
+test "later triggers are answered with an incident's new number, or go on from it" {
+  with_probes(half_second_windows, _ => {
+    write_file("box/incidents/000001.csv", "earlier")
+    for (id, pause) in [(1, 200ms), (2, 2s), (3, 2s)] {
+      expect answers_to("trigger\n") == ["ok incident {id}"]
+      wait(pause)
+    }
+
+    expect [2, 3].map(id => summary_of(id).triggers[0].count) == [2, 1]
+  })
+}
