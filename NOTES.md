@@ -2,6 +2,7 @@
 
 ## Open questions about the spec
 - Is a healthy reading a recovery if it was dropped as a repeat just before a renumbering? It's taken as one, so that a second fault after a wrap isn't missed. The cost is that a re-send of over 2 seconds, from before a fault that's still going on, triggers that fault again.
+- Does rule 14 cover a connection that queues 64 KB of requests for a slow disk before its first `reader` line? It's still paused as an operator's is, so its stream only begins once that line is read.
 
 ## Rules that must always hold
 1. An incident holds every received record in its window exactly once, or lists the gap.
