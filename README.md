@@ -143,7 +143,7 @@ REVIEWS.md lists the known bugs, some of which break these rules.
 
 **6. After a crash, no incident claims a record that it doesn't have.**
 - Proved: an incident's summary is saved before its first row, and bytes are noted as saved only after they're written and synced. An incident's records are discarded for space only after its summary says so, unless that's missing or damaged. Recovery cuts a file only to the length that its summary gives, and removes one only if its summary already says `discarded`.
-- Only tested: that those steps add up to the rule, saving the summary first under a changed number too, how much a crash loses, and that a file which was cut short is kept.
+- Only tested: that those steps add up to the rule, how much a crash loses, and that a file which was cut short is kept.
 
 **7. A reader that keeps sending never leaves its channel blind for long.**
 - Proved: if a connection keeps sending records that don't move its run's highest number, it gets a new run after 2 seconds, and no sooner. The record that begins that run counts as new.

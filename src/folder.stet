@@ -133,7 +133,11 @@ pub fn Folder.is_own(self, kind: Kind, incident: Identity) -> Bool? {
     found = try file_details.metadata(path, follow: false)
     if found.kind is not :file { return false }
     var head = List.filled(if kind is :summary { summary_head_bytes } else { opening_bytes }, u8(0))
-    head.truncate(file_details.open_regular_file(path).read_at(0, edit head))
+    file = file_details.open_regular_file(path) catch io.Error { reason: :denied, .. } {
+      return false
+    }
+
+    head.truncate(file.read_at(0, edit head))
     if kind is :summary { incident.is_in_summary(head) } else { incident.opening.starts_with(head) }
   })
 }

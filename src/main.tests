@@ -1884,3 +1884,16 @@ test "later triggers are answered with an incident's new number, or go on from i
     expect [2, 3].map(id => summary_of(id).triggers[0].count) == [2, 1]
   })
 }
+
+test "an incident whose number is taken after its last row still gets both of its files" {
+  mode = each(0o644, 0o000)
+  with_probes(half_second_windows, _ => {
+    _reader = connect("reader pd1\n1 5\nend\ntrigger\n")
+    wait(800ms)
+    write_file(summary_file(1), "earlier")
+    main_host().run_function(() => file_details.chmod("box/incidents/000001.json", mode))
+    wait(1s)
+    check_accounts(2)
+    expect csv_of(2) is not none and numbers_in("incidents/000001-cut-1", "pd1") == [1]
+  })
+}

@@ -136,13 +136,7 @@ fn Writer.save_samples(edit self) {
 }
 
 fn Writer.save_incident(edit self, take first: Batch) {
-  // There's never a file of records without a summary, and the incident ends with its last one.
-  claim before Archive.add_records(_, _, _, _) { Writer.save_summary returned _ }
-  claim before Writer.save_summary(_, _, _, _) { Writer.take_number returned _ }
-
-  claim if succeeds {
-    last Writer.save_summary(_, _, _, is_last) returned _ and is_last
-  }
+  claim if succeeds { Writer.save_under_number returned _ }
 
   calendar = current_calendar()
   incident = Identity { id: first.outline.id, from: calendar.date(first.outline.window.from) }
@@ -151,7 +145,27 @@ fn Writer.save_incident(edit self, take first: Batch) {
     Log.line("incident {progress.incident.id}: {alike.first.cause} {alike.first.subject}")
   }
 
-  @take_number(edit progress)
+  loop {
+    return @save_under_number(edit progress, edit batch) catch Taken(_) {
+      @renumber(edit progress)
+      continue
+    }
+  }
+}
+
+// Saves this batch and those after it, unless the incident's number turns out to be taken.
+fn Writer.save_under_number(edit self, edit progress: Progress, edit batch: Batch) {
+  // There's never a file of records without a summary, and the incident ends with its last one.
+  claim before Archive.add_records(_, _, _, _) { Writer.save_summary returned _ }
+  claim before Writer.save_summary(_, _, _, _) {
+    Archive.begin_incident(id: old progress.incident.id) returned _
+  }
+
+  claim if succeeds {
+    last Writer.save_summary(_, _, _, is_last) returned _ and is_last
+  }
+
+  persist_unless_taken(@archive.folder, () => @archive.begin_incident(progress.incident.id))
   @save_summary(edit progress, batch, is_last: false)
   loop {
     @save_records(edit progress, batch)
@@ -163,34 +177,17 @@ fn Writer.save_incident(edit self, take first: Batch) {
   Log.line("incident {progress.incident.id}: saved")
 }
 
-fn Writer.take_number(self, edit progress: Progress) {
-  claim if succeeds { Archive.begin_incident(id: progress.incident.id) returned _ }
-
-  loop {
-    return persist_unless_taken(
-      @archive.folder,
-      () => @archive.begin_incident(progress.incident.id),
-    ) catch Taken(_) {
-      @renumber(edit progress)
-      continue
-    }
-  }
-}
-
+// The rows of any earlier batches become gaps.
 fn Writer.renumber(self, edit progress: Progress) {
-  persist(@archive.folder, () => Live.skip_numbers_below(@archive.folder.next_incident()))
+  persist(@archive.folder, () => {
+    @archive.give_up_number(progress.incident)
+    Live.skip_numbers_below(@archive.folder.next_incident())
+  })
+
   taken = progress.incident.id
   progress.incident.id = Live.renumber_incident(taken)
-  Log.line("incident {taken}: that number is taken, so it's now incident {progress.incident.id}")
-}
-
-// Goes on under a new number, since another incident's files have come in place of this one's. The
-// rows that were saved become gaps.
-fn Writer.move_on(self, edit progress: Progress) {
-  persist(@archive.folder, () => @archive.give_up_number(progress.incident))
   progress.forget_rows()
-  @renumber(edit progress)
-  @take_number(edit progress)
+  Log.line("incident {taken}: that number is taken, so it's now incident {progress.incident.id}")
 }
 
 // Waits for the batch after `saved`. Meanwhile it saves that one's summary, as soon as it's due.
@@ -216,11 +213,7 @@ fn Writer.save_records(edit self, edit progress: Progress, batch: Batch) {
     persist_unless_taken(
       copy @archive.folder,
       () => is_intact = @add_rows(edit progress, batch.records),
-    ) catch Taken(_) {
-      @move_on(edit progress)
-      @save_summary(edit progress, batch, is_last: false)
-      continue
-    }
+    )
 
     if is_intact { return }
     Log.line("incident {progress.incident.id}: its file was removed or cut, so it's starting again")
@@ -252,15 +245,6 @@ fn Writer.add_rows(edit self, edit progress: Progress, records: [Record]) -> Boo
 fn Writer.save_summary(self, edit progress: Progress, batch: Batch, is_last: Bool) {
   claim if succeeds { Archive.save_own_summary returned _ }
 
-  loop {
-    return @save_summary_unless_taken(edit progress, batch, is_last) catch Taken(_) {
-      @move_on(edit progress)
-      continue
-    }
-  }
-}
-
-fn Writer.save_summary_unless_taken(self, edit progress: Progress, batch: Batch, is_last: Bool) {
   var summary = progress.ledger.summary(batch.outline, @channel_names, progress.calendar)
   summary.incident = progress.incident.id
   if is_last { summary.finish() }
