@@ -116,16 +116,21 @@ pub fn SharedAlarm.new(threshold: Threshold) -> SharedAlarm {
 pub fn SharedAlarm.carry_over(edit self, from: RunId, to: RunId, heard: [RunId]) {
   claim if (old self).has_triggered(from) { @has_triggered(to) and @is_tripped_by(to) }
 
-  threshold = @common.threshold
+  var own = copy @own.get(from) else Alarm.new(@common.threshold)
   match @latest.get(from) {
     some(:triggered(fault)) => {
       @latest[to] = :triggered(fault)
-      @own[to] = Alarm { threshold, fault }
-      if not @common.is_unrecovered() { @common = Alarm { threshold, fault } }
+      own = Alarm { threshold: own.threshold, fault }
+      @common = own
     }
-    some(:recovered) => if not @is_held(heard) { @common.fault = none }
-    none => if @own.get(from) is some(alarm) { @own[to] = alarm }
+    some(:recovered) => {
+      own.fault = none
+      if not @is_held(heard) { @common.fault = none }
+    }
+    none => {}
   }
+
+  @own[to] = own
 }
 
 fn SharedAlarm.is_held(self, heard: [RunId]) -> Bool {

@@ -134,6 +134,10 @@ fn Limit.judge(self, records: [Received]) -> Outcome {
   state
 }
 
+fn Limit.without_faults(self, records: [Received]) -> List<Received> {
+  records.filter(record => not @is_faulty(record))
+}
+
 // Whether the shared alarm passes over oxygen's newest record.
 fn Model.is_ignored(self, limit: Limit, record: Received) -> Bool {
   if not limit.is_healthy(record) {
@@ -168,14 +172,14 @@ fn Model.check_limits(edit self, record: Received, is_repeat: Bool) {
 // healthy reading among the old numbers that led to the renumbering is such a recovery.
 fn Model.carry_over(edit self, limit: Limit, from: Int, to: Int) {
   Probe { readings, sent } = copy @probes[(from, limit)]
-  alarm = limit.judge(@heeded[Int(limit)])
   turn = sent.find_last_where(((record, triggered)) => triggered or limit.is_healthy(record))
   if turn is some(at) and sent[at] is (fault, true) {
     @probes[(to, limit)] = Probe { readings: [fault], sent: [(fault, true)] }
-    if alarm.is_recovered() { @heeded[Int(limit)] = [fault] }
+    @heeded[Int(limit)] = [fault]
   } else if turn is some(at) and sent[at..].all(each => each.0.is_late) {
+    @probes[(to, limit)].readings = limit.without_faults(readings)
     if @has_faulty_reader(limit) { return }
-    @heeded[Int(limit)] = if alarm.recovery is some(good) { [good] } else { [] }
+    @heeded[Int(limit)] = limit.without_faults(@heeded[Int(limit)])
   } else {
     @probes[(to, limit)].readings = readings
   }

@@ -564,3 +564,13 @@ test "healthy records that were only sent again aren't a recovery at a later ren
   station.advance(3000)
   expect station.crossings_from(1, "2 101\n") == 0 and station.clients[1].reader?.run == 2
 }
+
+test "late faults after a recovery and a renumbering trigger alike, with or without a neighbor" {
+  has_neighbor = each(false, true)
+  var station = connected(before_ms: 1, after_ms: 1)
+  expect station.crossings_from(1, "reader oxygen\n0 50\n3 101\n0 50\n") == 1
+  station.advance(3000)
+  expect station.crossings_from(1, "3 95\n1 50\n0 101\n") == 1
+  if has_neighbor { _ = station.send(2, "reader oxygen\n0 50\n") }
+  expect station.crossings_from(1, "2 101\n") == 0
+}
