@@ -103,7 +103,7 @@ Recording and `status` go on however slow the disk is, and captures wait in memo
 - If it has never sent `reader`, it isn't read while about 64 KB of its requests and answers are waiting. Whatever it sends behind them, even a stream or a stray record, only counts from when it's read, so send `reader` first.
 - If it has, it's always read, but is cut off once 16 MB are waiting. In a stream, that's a `reader_gone`.
 
-A paused terminal or a full pipe only holds up the log. 10,000 lines can wait for it. Later ones are dropped, and a line in their place says how many.
+A paused terminal or a full pipe only holds up the log. 10,000 lines can wait for it. Later ones are dropped, and a line in their place says how many. After a wait of over 5 seconds, for the log or a rename, Stet's runtime also logs that a task has held its core, which is harmless.
 
 ## How sure it is
 

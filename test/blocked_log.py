@@ -78,7 +78,7 @@ def every_line_is_logged_or_counted(folder, make, block):
             for line in filter(None, lines):
                 if count := re.match(rb"the log was held up, so it dropped (\d+) line", line):
                     dropped += int(count[1])
-                else:
+                elif line.startswith((b"listening", b"incident ")):  # and not the runtime's own
                     logged += 1
     assert logged + dropped == DAMAGED + 3 and dropped > 0, (logged, dropped)
 
