@@ -1,12 +1,8 @@
 # Notes
 
-## Open questions about the spec
-- Is a healthy reading a recovery if it was dropped as a repeat just before a renumbering? It's taken as one, so that a second fault after a wrap isn't missed. The cost is that a re-send of over 2 seconds, from before a fault that's still going on, triggers that fault again.
-- Does rule 14 cover a connection that queues 64 KB of requests for a slow disk before its first `reader` line? It's still paused as an operator's is, so its stream only begins once that line is read.
-
 ## Rules that must always hold
 1. An incident holds every received record in its window exactly once, or lists the gap.
-2. A reading that hovers at a threshold triggers only once until it clearly recovers, whatever its channel's other readers read, and even across a renumbering.
+2. A reading that hovers at a threshold triggers only once until it clearly recovers, even across a renumbering. Its probe holds the alarm against the channel's other readers only while it's connected and not silent.
 3. When space runs short, routine samples are discarded before any fault capture.
 4. Overlapping triggers become one incident, which covers the lead-up and the aftermath of each.
 5. No fault goes unnoticed: a threshold crossing, a vanished reader and an operator's command each make an incident, with the layer being printed. A streak of vanishings counts as one fault: it makes an incident, and never hides a crossing or an operator's trigger.
@@ -18,7 +14,7 @@
 11. Every summary that an earlier version could read can still be read, and means the same.
 12. Once `discard` has answered `ok`, the incident is `discarded` and has no CSV, even after a power cut.
 13. `discard` changes no other incident.
-14. A record that's sent in an incident's window is saved or listed as a gap, however slow the disk or the log is.
+14. A record that's sent in an incident's window is saved or listed as a gap, however slow the disk or the log is. That holds from when its stream's `reader` line is read, which has to wait if it's queued behind 64 KB of requests.
 15. Saving a new incident never overwrites, renames or unmarks another that's in the folder. Making room, under rule 3, is all that it may do to one.
 
 ## Other rules that a user would notice

@@ -56,7 +56,7 @@ A channel remembers 16 named runs that have no reader: those that were left last
 
 **A reader has renumbered** if its connection sends records for over 2 seconds, from the first to the latest, while its run's highest number doesn't move. That happens when a counter wraps, a reader starts over under its old run name, or one number is garbled. The latest record begins a new run, which takes over any run name, and is kept and judged as new. It triggers as `reader_renumbered`, with the old run and the number of records that were dropped as repeats in its `detail`. This holds whatever `silence_ms` is, and repeats aren't silence. A fault that has triggered doesn't trigger again in the new run until it has recovered, and one whose records were all dropped triggers there if it's still going on. Telling a renumbering from a re-send has two limits:
 - A restart that's shorter than that passes for a re-send, so its records are dropped.
-- The rest of a re-send that's longer is saved and judged again, under the new run.
+- The rest of a re-send that's longer is saved and judged again, under the new run. A healthy repeat just before the renumbering is a recovery, so a re-send from before a fault that's still going on triggers that fault again.
 
 **A reader that keeps dying is one fault.** A channel's vanishings (`reader_gone`, `reader_silent` or `reader_renumbered`) form a streak while each comes less than `before_ms` plus `after_ms` after the one before. The first five trigger. Later ones are muted: they don't begin, lengthen or appear in an incident, though a renumbering still begins its new run. The log says when muting begins, and `status` counts them as the channel's `muted_vanishings`. Crossings, the operator's triggers and other channels aren't affected.
 
