@@ -8,11 +8,9 @@ import net
 import random
 import sim
 import time
-import server/scenarios {
-  DiskFault, HostProcess, main_host, read_file, set_disk_fault, start_command, wait,
-}
-import ./main
+import server/scenarios { DiskFault, main_host, read_file, set_disk_fault, wait }
 import ./model { Incident, Model, Received }
+import ./scenes/helpers/machine { Settings, start_daemon, with_machine }
 import ./summary { Summary }
 import ./summary_file { check_keys }
 
@@ -126,18 +124,14 @@ fn Printer.take_step(edit self, step: Step) {
   wait(tick)
 }
 
-fn start_daemon() -> HostProcess {
-  process = start_command("--dir box serve --config printer.json")
-  wait(200ms)
-  process
+const roomy = Settings {
+  before_ms: model.before.ms(),
+  after_ms: model.after.ms(),
+  channels: model.channels,
 }
 
-// Runs a scene on a machine whose config has these extra members.
-fn with_config(members: Str, scene: fn()) {
-  windows = `"before_ms": ` + "{model.before.ms()}, " + `"after_ms": ` + "{model.after.ms()}, "
-  config = "\{{windows}{members}" + `"channels": ` + model.channels + "}"
-
-  scenarios.run(main.main, autostart: false, files: [("printer.json", config)], () => {
+fn with_instant_network(settings: Settings, scene: fn()) {
+  with_machine(settings, () => {
     // The model takes a line to arrive when it's sent, and by default that can take a millisecond.
     // Reads still end in the middle of lines.
     fake_net.Network.set_faults(fake_net.Faults { ..fake_net.no_faults, short_io_per_1000: 200 })
@@ -253,7 +247,7 @@ fn check_incidents(expected: [Incident]) -> List<Saved> {
 }
 
 fn check_with_room(steps: [Step], disk: DiskFault = :ok) {
-  with_config("", () => {
+  with_instant_network(roomy, () => {
     expected = print(steps, disk)
     for index, saved in check_incidents(expected) {
       expect saved.summary.state == :complete and saved.rows.size == expected[index].records.size
@@ -295,7 +289,7 @@ test "however slow the disk, the saved incidents are the same" (seed: u32, sync_
 
 // Three records fill this much memory.
 test "when memory runs short, the records that were dropped are the gaps" (seed: u32) {
-  with_config(`"memory": "600", `, () => {
+  with_instant_network(Settings { ..roomy, memory: "600" }, () => {
     incidents = check_incidents(print(long_print(seed)))
     expect incidents.all(saved => saved.summary.state == :complete)
     expect incidents.any(saved => saved.summary.runs.any(run => 0 < run.saved < run.received))
@@ -311,7 +305,7 @@ fn bytes_in(folder: Str) -> Int {
 type Budget = Int where 0 <= it <= 6000
 
 test "when the disk runs short, the oldest records go, and are gaps" (seed: u32, budget: Budget) {
-  with_config(`"sample_every_ms": 10, "disk": "` + "{budget}" + `", `, () => {
+  with_instant_network(Settings { ..roomy, sample_every_ms: 10, disk: "{budget}" }, () => {
     expected = print(long_print(seed))
     incidents = check_incidents(expected)
     expect bytes_in("incidents") + bytes_in("routine") <= budget
@@ -334,7 +328,7 @@ test "when the disk runs short, the oldest records go, and are gaps" (seed: u32,
 // that moment.
 fn check_after_crash(expected: [Incident]) -> List<Saved> {
   main_host().power_loss()
-  _ = start_daemon()
+  _ = start_daemon(ready_in: 200ms)
   incidents = saved_incidents()
   expect incidents.size <= expected.size
   for index, saved in incidents {
@@ -350,7 +344,7 @@ fn check_after_crash(expected: [Incident]) -> List<Saved> {
 }
 
 test "a power cut loses only the last moments, and leaves true summaries" (seed: u32) {
-  with_config("", () => {
+  with_instant_network(roomy, () => {
     _ = start_daemon()
     var printer = Printer { operator: connect() }
     steps = long_print(seed)
@@ -371,8 +365,8 @@ test "whichever write a crash or a disk fault hits, the summaries are true" {
   set_time_limit(120s)
 
   // The small budget has room for only one of the two incidents.
-  members = each("", `"disk": "350", `)
-  with_config(members, () => {
+  disk: Text? = each(none, some("350"))
+  with_instant_network(Settings { ..roomy, disk }, () => {
     _ = start_daemon()
     var printer = Printer { operator: connect() }
     steps: List<Step> = [

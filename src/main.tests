@@ -1,5 +1,6 @@
 // These tests run the real main on a simulated machine. The scripts in test/ use a real one.
 import file_details
+import io
 import json
 import net
 import sim
@@ -8,27 +9,17 @@ import tasks
 import time
 import unix
 import server/scenarios {
-  CommandResult, HostProcess, main_host, move_clock, read_file, remove_file, run_command,
-  set_disk_fault, start_command, wait, write_file,
+  CommandResult, main_host, move_clock, read_file, remove_file, run_command, set_disk_fault, wait,
+  write_file,
+}
+import ./scenes/helpers/machine {
+  Settings, half_second_windows, long_windows, short_windows, start, start_daemon, stop,
+  with_daemon, with_machine, write_config,
 }
 import ./spans { Span }
 import ./summary { Summary }
 
 with scenarios
-
-const channels = `"channels": [{"name": "oxygen", "thresholds": [{"trip": 100, "recover": 90}]}, {"name": "laser"}]`
-
-// Runs a scene on a machine whose config has these extra members.
-fn with_config(members: Str, scene: fn()) {
-  config = `{"before_ms": 2000, "after_ms": 1000, ` + members + channels + "}"
-  scenarios.run(main, autostart: false, files: [("printer.json", config)], scene)
-}
-
-fn start_daemon() -> HostProcess {
-  process = start_command("--dir box serve --config printer.json")
-  wait(500ms)
-  process
-}
 
 fn connect(lines: Str) -> net.Conn {
   connection = main_host().run_function(() => net.connect_at("box/socket"))
@@ -52,8 +43,7 @@ fn numbers_in(file: Str, channel: Str) -> List<Int> {
 }
 
 test "a crossing saves the moments around it, with the layer and the gap" {
-  with_config("", () => {
-    _ = start_daemon()
+  with_daemon(long_windows, _ => {
     reader = connect("reader oxygen\nlayer 41\n1 20\n")
     wait(3s)
     reader.add("2 20\n4 20\n")
@@ -75,8 +65,7 @@ test "a crossing saves the moments around it, with the layer and the gap" {
 }
 
 test "a closed connection, a silence and a signal that overlap make one incident" {
-  with_config("", () => {
-    process = start_daemon()
+  with_daemon(long_windows, process => {
     oxygen = connect("reader oxygen\n1 20\n")
     _laser = connect("reader laser\n")
     wait(4s)
@@ -91,14 +80,13 @@ test "a closed connection, a silence and a signal that overlap make one incident
 }
 
 test "SIGTERM saves what there is, and the next daemon goes on numbering" {
-  with_config("", () => {
+  with_machine(long_windows, () => {
     for id in [1, 2] {
       process = start_daemon()
       reader = connect("reader oxygen\n1 101\n")
       wait(100ms)
       reader.add("2 101\n")
-      process.signal(:term)
-      expect process.wait_for_exit(5s) == 0
+      stop(process)
       expect summary_of(id).state == :interrupted and summary_of(id).triggers.size == 1
       expect numbers_in("incidents/00000{id}", "oxygen") == [1, 2]
     }
@@ -107,8 +95,7 @@ test "SIGTERM saves what there is, and the next daemon goes on numbering" {
 
 test "each signal to stop saves all that readers had sent before it" {
   kind = each(unix.SignalKind.term, :int, :hup)
-  with_config("", () => {
-    process = start_daemon()
+  with_daemon(long_windows, process => {
     reader = connect("reader laser\ntrigger\n")
     wait(100ms)
 
@@ -122,8 +109,7 @@ test "each signal to stop saves all that readers had sent before it" {
 }
 
 test "a reader that never looks at its answers isn't cut off, however long it's idle" {
-  with_config("", () => {
-    _ = start_daemon()
+  with_daemon(long_windows, _ => {
     reader = connect("reader oxygen\nend\n")
     for _ in 0..5 {
       reader.add("?\n".repeat(1000))
@@ -138,8 +124,7 @@ test "a reader that never looks at its answers isn't cut off, however long it's 
 }
 
 test "a reader of an unknown channel finds out, even if it never looks at its answers" {
-  with_config("", () => {
-    _ = start_daemon()
+  with_daemon(long_windows, _ => {
     reader = connect("reader argon\n")
     wait(1s)
     expect stream(reader, 0, 20) fails _
@@ -147,10 +132,7 @@ test "a reader of an unknown channel finds out, even if it never looks at its an
 }
 
 test "a second daemon doesn't start" {
-  with_config("", () => {
-    _ = start_daemon()
-    expect start_daemon().exit_code() == 1
-  })
+  with_daemon(long_windows, _ => { expect start_daemon().exit_code() == 1 })
 }
 
 fn command(arguments: Str, input: Str = "") -> CommandResult {
@@ -158,8 +140,7 @@ fn command(arguments: Str, input: Str = "") -> CommandResult {
 }
 
 test "the operator's commands, and a feed that's resumed" {
-  with_config("", () => {
-    _ = start_daemon()
+  with_daemon(long_windows, _ => {
     expect command("layer 12") == CommandResult {}
     expect command("feed laser --run job", "1 5\n2 5\nend\n") == CommandResult {}
     expect command("feed laser --run job", "2 5\n3 5\nend\n") == CommandResult {}
@@ -175,8 +156,7 @@ test "the operator's commands, and a feed that's resumed" {
 }
 
 test "a feed whose input stops without `end` is a vanished reader" {
-  with_config("", () => {
-    _ = start_daemon()
+  with_daemon(long_windows, _ => {
     expect command("feed laser", "1 5\n") == CommandResult {}
     wait(1s)
     expect summary_of(1).triggers.map(each => each.cause) == [:reader_gone]
@@ -184,7 +164,7 @@ test "a feed whose input stops without `end` is a vanished reader" {
 }
 
 test "commands say what went wrong" {
-  with_config("", () => {
+  with_machine(long_windows, () => {
     expect command("status").exit_code == 1
     expect command("serve --config missing.json").exit_code == 2
     _ = start_daemon()
@@ -211,8 +191,7 @@ fn files_in(folder: Str) -> List<Text> {
 }
 
 test "routine samples are saved between incidents, and make way for one" {
-  with_config(`"sample_every_ms": 1000, "disk": "1500", `, () => {
-    _ = start_daemon()
+  with_daemon(Settings { ..long_windows, sample_every_ms: 1000, disk: "1500" }, _ => {
     reader = connect("reader laser\n")
     stream(reader, 0, 60)
     samples = files_in("routine")
@@ -246,8 +225,7 @@ fn check_accounts(id: Int) {
 }
 
 test "a power cut during the aftermath keeps the lead-up" {
-  with_config("", () => {
-    _ = start_daemon()
+  with_daemon(long_windows, _ => {
     _reader = connect("reader oxygen\n1 20\n2 101\n")
     wait(500ms)
     main_host().power_loss()
@@ -259,8 +237,7 @@ test "a power cut during the aftermath keeps the lead-up" {
 
 test "a capture waits in memory for a disk that's full, failing or hung" {
   fault = each(scenarios.DiskFault.full, :error, :stalled("box/incidents"))
-  with_config("", () => {
-    _ = start_daemon()
+  with_daemon(long_windows, _ => {
     set_disk_fault(fault)
     reader = connect("reader laser\ntrigger\n")
     stream(reader, 0, 5)
@@ -279,8 +256,7 @@ test "a capture waits in memory for a disk that's full, failing or hung" {
 }
 
 test "a daemon that has to stop with records unsaved says so" {
-  with_config("", () => {
-    process = start_daemon()
+  with_daemon(long_windows, process => {
     set_disk_fault(:full)
     expect command("trigger smoke").exit_code == 0
     process.signal(:term)
@@ -289,8 +265,7 @@ test "a daemon that has to stop with records unsaved says so" {
 }
 
 test "records that are removed while their incident is open become a gap" {
-  with_config("", () => {
-    _ = start_daemon()
+  with_daemon(long_windows, _ => {
     reader = connect("reader laser\n1 5\ntrigger\n")
     wait(500ms)
     main_host().run_function(() => io.remove_tree("box/incidents"))
@@ -302,9 +277,7 @@ test "records that are removed while their incident is open become a gap" {
 }
 
 test "readers and an operator that act at once share one incident" {
-  with_config("", () => {
-    _ = start_daemon()
-
+  with_daemon(long_windows, _ => {
     // The simulator may otherwise hold up a reader for seconds, until the window has ended.
     sim.set_max_delay(50ms)
     simulate(only: [], () => {
@@ -324,8 +297,7 @@ test "readers and an operator that act at once share one incident" {
 
 test "whatever fails, no incident claims a record that it doesn't have" {
   // The budget has room for only one of the incidents, so the first is discarded along the way.
-  with_config(`"disk": "300", `, () => {
-    first = start_daemon()
+  with_daemon(Settings { ..long_windows, disk: "300" }, first => {
     _ = command("feed oxygen", "1 20\n2 101\n3 20\nend\n")
     wait(4s)
     simulate(() => {
@@ -354,8 +326,7 @@ test "whatever fails, no incident claims a record that it doesn't have" {
 
 test "a crash after an open incident's file was removed or cut leaves no false summary" {
   is_removed = each(true, false)
-  with_config("", () => {
-    _ = start_daemon()
+  with_daemon(long_windows, _ => {
     reader = connect("reader laser\n1 5\ntrigger\n")
     wait(500ms)
     file = "box/incidents/000001.csv"
@@ -373,7 +344,7 @@ test "a crash after an open incident's file was removed or cut leaves no false s
 
 test "a new incident doesn't take the number of one that has only one of its files left" {
   left = each("box/incidents/000007.json", "box/incidents/000007.csv")
-  with_config("", () => {
+  with_machine(long_windows, () => {
     write_file(left, "earlier")
     _ = start_daemon()
     expect command("trigger smoke").stdout == "incident 8\n"
@@ -384,7 +355,7 @@ test "a new incident doesn't take the number of one that has only one of its fil
 }
 
 test "an incident that can't be recovered doesn't hold up the others" {
-  with_config("", () => {
+  with_machine(long_windows, () => {
     for _ in 0..2 {
       process = start_daemon()
       _reader = connect("reader oxygen\n1 101\n")
@@ -400,8 +371,7 @@ test "an incident that can't be recovered doesn't hold up the others" {
 }
 
 test "an incident with a long list of gaps still gets its last summary" {
-  with_config("", () => {
-    _ = start_daemon()
+  with_daemon(long_windows, _ => {
     reader = connect("reader laser\ntrigger\n")
     reader.add(List.filled_by(2000, i => "{2 * i} 5\n").join(""))
     wait(500ms)
@@ -414,8 +384,7 @@ test "an incident with a long list of gaps still gets its last summary" {
 }
 
 test "a power cut after a quiet window has ended leaves a complete incident" {
-  with_config("", () => {
-    _ = start_daemon()
+  with_daemon(long_windows, _ => {
     _ = command("trigger smoke")
     wait(1500ms)
     main_host().power_loss()
@@ -426,8 +395,7 @@ test "a power cut after a quiet window has ended leaves a complete incident" {
 
 test "setting the date moves neither a window nor the times in it" {
   change = each(-1h, 1h)
-  with_config("", () => {
-    _ = start_daemon()
+  with_daemon(long_windows, _ => {
     reader = connect("reader laser\n1 5\ntrigger\n")
     wait(500ms)
     move_clock(change)
@@ -446,8 +414,7 @@ fn is_kept_anywhere(text: Str) -> Bool {
 }
 
 test "recovery doesn't destroy a file that's a byte shorter than its summary says" {
-  with_config("", () => {
-    process = start_daemon()
+  with_daemon(long_windows, process => {
     _reader = connect("reader oxygen\n1 20\n2 101\n")
     wait(500ms)
     process.signal(:kill)
@@ -467,8 +434,7 @@ test "wherever an open incident's file is cut, what's left of it is kept" (
   cut: Cut,
   crashes: Bool,
 ) {
-  with_config("", () => {
-    process = start_daemon()
+  with_daemon(long_windows, process => {
     reader = connect("reader laser\n")
     file = "box/incidents/000001.csv"
     var remains = List<Text>()
@@ -494,8 +460,7 @@ test "wherever an open incident's file is cut, what's left of it is kept" (
 }
 
 test "a long list of gaps doesn't keep a later trigger off the disk" {
-  with_config("", () => {
-    _ = start_daemon()
+  with_daemon(long_windows, _ => {
     reader = connect("reader laser\ntrigger\n")
     reader.add(List.filled_by(2000, i => "{2 * i} 5\n").join(""))
     wait(500ms)
@@ -521,9 +486,8 @@ fn Bulk.lines(self) -> Text {
 
 test "however large the summary and however little follows, a power cut loses only moments" {
   bulk = each(Bulk.all)
-  members = each("", `"disk": "0", `)
-  with_config(members, () => {
-    _ = start_daemon()
+  disk: Text? = each(none, some("0"))
+  with_daemon(Settings { ..long_windows, disk }, _ => {
     client = connect("trigger\n{bulk.lines()}")
     wait(500ms)
     client.add("reader oxygen\n1 101\nend\n")
@@ -533,13 +497,12 @@ test "however large the summary and however little follows, a power cut loses on
     saved = summary_of(1)
     expect saved.state == :complete and saved.triggers.last()?.cause == :above
     expect saved.runs.last()?.channel == "oxygen"
-    expect members != "" or numbers_in("incidents/000001", "oxygen") == [1]
+    expect disk is not none or numbers_in("incidents/000001", "oxygen") == [1]
   })
 }
 
 test "a signal to stop saves the records of readers that weren't accepted yet" {
-  with_config("", () => {
-    process = start_daemon()
+  with_daemon(long_windows, process => {
     host = main_host()
     _readers = host.run_function(() => {
       List.filled_by(3, _ => {
@@ -549,39 +512,19 @@ test "a signal to stop saves the records of readers that weren't accepted yet" {
       })
     })
 
-    process.signal(:term)
-    expect process.wait_for_exit(5s) == 0
+    stop(process)
     expect numbers_in("incidents/000001", "oxygen") == [1, 1, 1]
   })
 }
 
 test "a channel that seldom reports is sampled, even if the lead-up is shorter than the interval" {
-  with_config(`"sample_every_ms": 10000, `, () => {
-    _ = start_daemon()
+  with_daemon(Settings { ..long_windows, sample_every_ms: 10000 }, _ => {
     for number in 0..3 {
       _ = command("feed laser", "{number} 1\nend\n")
       wait(10s)
     }
 
     expect numbers_in("routine/000001", "laser") == [0, 1, 2]
-  })
-}
-
-const probes = `
-  "channels": [
-    {"name": "oxygen", "thresholds": [{"trip": 1000, "recover": 800}], "silence_ms": null},
-    {"name": "pd1", "silence_ms": null},
-    {"name": "door", "silence_ms": null}
-  ]
-  `
-
-const half_second_windows = `"before_ms": 500, "after_ms": 500, `
-
-// Runs a scene beside a daemon whose channels have no silence limit.
-fn with_probes(members: Str, scene: fn(HostProcess)) {
-  config = "\{{members}{probes}}"
-  scenarios.run(main, autostart: false, files: [("printer.json", config)], () => {
-    scene(start_daemon())
   })
 }
 
@@ -609,7 +552,7 @@ fn answer_to(connection: net.Conn) -> Text { (connection.next() else []).utf8_lo
 
 test "a fault after a counter has wrapped makes an incident" {
   set_time_limit(120s)
-  with_probes(half_second_windows, _ => {
+  with_daemon(half_second_windows, _ => {
     reader = connect("reader oxygen\n{records(0, 65_536, "400")}")
     wrapped_at = Clock.now()
     count_up(reader, 0, 400, "400")
@@ -625,7 +568,7 @@ test "a fault after a counter has wrapped makes an incident" {
 }
 
 test "so does a fault after one whose number was garbled" {
-  with_probes(half_second_windows, _ => {
+  with_daemon(half_second_windows, _ => {
     reader = connect("reader oxygen\n1 400\n2 400\n30000003 5000\n")
     count_up(reader, 4, 404, "400")
     count_up(reader, 404, 604, "5000")
@@ -636,7 +579,7 @@ test "so does a fault after one whose number was garbled" {
 }
 
 test "a quick re-send isn't a renumbering" {
-  with_probes(half_second_windows, _ => {
+  with_daemon(half_second_windows, _ => {
     _first = connect("reader oxygen job\n{records(1, 1001, "400")}end\n")
     wait(100ms)
     _second = connect("reader oxygen job\n{records(1, 1011, "400")}end\n")
@@ -649,7 +592,7 @@ test "a quick re-send isn't a renumbering" {
 }
 
 test "a reader that starts over under its old run name gets a new run, which takes the name" {
-  with_probes(half_second_windows, _ => {
+  with_daemon(half_second_windows, _ => {
     _first = connect("reader oxygen job\n{records(0, 1000, "400")}end\n")
     wait(100ms)
     second = connect("reader oxygen job\n")
@@ -661,8 +604,6 @@ test "a reader that starts over under its old run name gets a new run, which tak
     expect answer_to(connect("reader oxygen job\n")) == "ok run 2\n"
   })
 }
-
-const short_windows = `"before_ms": 300, "after_ms": 200, `
 
 // Sends 10,000 records a second for that long, and returns the next number.
 fn flood(reader: net.Conn, first: Int, time: Duration) -> Int {
@@ -688,7 +629,7 @@ fn door_mutings() -> Int {
 
 test "a reader that keeps dying is one fault, and leaves room for the others" {
   set_time_limit(120s)
-  with_probes(short_windows + `"disk": "3M", `, process => {
+  with_daemon(Settings { ..short_windows, disk: "3M" }, process => {
     pd1 = connect("reader pd1\n")
     var next = flood(pd1, 0, 500ms)
     _operator = connect("trigger recoater\n")
@@ -712,7 +653,7 @@ test "a reader that keeps dying is one fault, and leaves room for the others" {
 }
 
 test "a hovering reading triggers once, though a second probe reads healthy" {
-  with_probes(half_second_windows, _ => {
+  with_daemon(half_second_windows, _ => {
     steady = connect("reader oxygen\n")
     hovering = connect("reader oxygen\n")
     for number in 0..=60 {
@@ -731,7 +672,7 @@ test "a hovering reading triggers once, though a second probe reads healthy" {
 
 test "an old summary that can't be read doesn't stop a new incident from being saved" {
   set_time_limit(120s)
-  with_probes(short_windows + `"disk": "600K", `, process => {
+  with_daemon(Settings { ..short_windows, disk: "600K" }, process => {
     pd1 = connect("reader pd1\n")
     var next = flood(pd1, 0, 500ms)
     for _ in 0..2 {
@@ -754,8 +695,7 @@ test "an old summary that can't be read doesn't stop a new incident from being s
 
 test "a failing disk isn't taken for a bad old summary, so a capture waits for its room" {
   fault = each(scenarios.DiskFault.full, :error)
-  with_config(`"disk": "300", `, () => {
-    _ = start_daemon()
+  with_daemon(Settings { ..long_windows, disk: "300" }, _ => {
     _ = command("feed oxygen", "1 20\n2 20\n3 20\n4 20\n5 101\nend\n")
     wait(4s)
     reader = connect("reader laser\ntrigger\n")
@@ -771,8 +711,7 @@ test "a failing disk isn't taken for a bad old summary, so a capture waits for i
 }
 
 test "if no old incident can go, a new one keeps the rows that fit, and lists the rest as gaps" {
-  with_config(`"disk": "300", `, () => {
-    _ = start_daemon()
+  with_daemon(Settings { ..long_windows, disk: "300" }, _ => {
     _ = command("feed oxygen", "1 20\n2 101\nend\n")
     wait(4s)
     remove_file("box/incidents/000001.json")
@@ -799,7 +738,7 @@ fn first_time(id: Int) -> Text { time.format(summary_of(id).triggers[0].at) }
 fn current_build() -> Text? { json.parse(command("status").stdout).at("build").opt_text() }
 
 test "a change of build makes the layer unknown, and lists its triggers apart" {
-  with_probes(short_windows, _ => {
+  with_daemon(short_windows, _ => {
     _operator = connect("build a\nlayer 9\ntrigger smoke\nbuild b\ntrigger smoke\n")
     wait(1s)
     saved = summary_of(1)
@@ -813,7 +752,7 @@ test "a change of build makes the layer unknown, and lists its triggers apart" {
 }
 
 test "a build that's repeated or refused changes nothing" {
-  with_probes(short_windows, _ => {
+  with_daemon(short_windows, _ => {
     for arguments in ["build a", "layer 9", "build a"] {
       expect command(arguments) == CommandResult {}
     }
@@ -839,20 +778,15 @@ test "a summary from before there were builds has none" {
       "at": "2026-01-01T00:00:01.000Z", "last_at": "2026-01-01T00:00:01.000Z"}],
     "runs": [], "channels_without_records": [], "file_bytes": 42}
     `
-  with_config("", () => {
+  with_machine(long_windows, () => {
     write_file("box/incidents/000001.json", text)
     expect listed() == ["1,2026-01-01T00:00:01.000Z,,4,complete,0,0,no,above oxygen,"]
   })
 }
 
-fn stop(process: HostProcess) {
-  process.signal(:term)
-  expect process.wait_for_exit(5s) == 0
-}
-
 test "the build outlasts a crash and a restart, but the layer doesn't" {
   loses_power = each(false, true)
-  with_probes(short_windows, first => {
+  with_daemon(short_windows, first => {
     _operator = connect("build a\nlayer 9\n")
     wait(1s)
     if loses_power { main_host().power_loss() } else { first.signal(:kill) }
@@ -876,7 +810,7 @@ fn disk_problem() -> Text? {
 test "a build takes effect while the disk fails, and is saved once it works" {
   fault = each(scenarios.DiskFault.full, :error, :error_after(1), :stalled("box/build.json"))
   last = each("a", "b")
-  with_probes(short_windows, _ => {
+  with_daemon(short_windows, _ => {
     _ = command("build a")
     wait(1s)
     set_disk_fault(fault)
@@ -894,7 +828,7 @@ test "a build takes effect while the disk fails, and is saved once it works" {
 }
 
 test "a build is saved while the writer is held up" {
-  with_probes(short_windows, process => {
+  with_daemon(short_windows, process => {
     set_disk_fault(:stalled("box/incidents"))
     _operator = connect("trigger\nbuild a\n")
     wait(1s)
@@ -906,7 +840,7 @@ test "a build is saved while the writer is held up" {
 }
 
 test "a daemon that has to stop with its build unsaved says so" {
-  with_probes(short_windows, process => {
+  with_daemon(short_windows, process => {
     set_disk_fault(:full)
     _ = command("build a")
     process.signal(:term)
@@ -915,7 +849,7 @@ test "a daemon that has to stop with its build unsaved says so" {
 }
 
 test "a damaged build doesn't keep the daemon from starting, and stays until there's another" {
-  with_config("", () => {
+  with_machine(long_windows, () => {
     write_file("box/build.json", "junk")
     process = start_daemon()
     expect current_build() is none and read_file("box/build.json") == "junk"
@@ -926,7 +860,7 @@ test "a damaged build doesn't keep the daemon from starting, and stays until the
 }
 
 test "list gives each incident's build, with or without a daemon" {
-  with_probes(short_windows, process => {
+  with_daemon(short_windows, process => {
     operator = connect("")
     for lines in [
       "build bracket-7\nlayer 41\ntrigger smoke, left side\n",
@@ -952,7 +886,7 @@ test "list gives each incident's build, with or without a daemon" {
 }
 
 test "list counts the gaps of every run" {
-  with_probes(short_windows, _ => {
+  with_daemon(short_windows, _ => {
     _reader = connect("reader pd1\n1 5\n4 5\n6 5\nend\nreader door\n1 0\n3 0\nend\ntrigger\n")
     wait(1s)
     expect listed() == ["1,{first_time(1)},,,complete,3,{summary_of(1).file_bytes},no,operator ,"]
@@ -960,7 +894,7 @@ test "list counts the gaps of every run" {
 }
 
 test "list shows what it can of incidents whose summaries it can't read, and changes nothing" {
-  with_config("", () => {
+  with_machine(long_windows, () => {
     write_file("box/incidents/000002.json", "junk")
     write_file("box/incidents/000003.json/in-the-way", "")
     write_file("box/incidents/999999.csv", "abc")
@@ -984,7 +918,7 @@ test "list shows what it can of incidents whose summaries it can't read, and cha
 }
 
 test "list fails for a folder that's missing, but not for an unused one" {
-  with_config("", () => {
+  with_machine(long_windows, () => {
     expect command("list") is CommandResult { exit_code: 1, stdout: "", .. }
     write_file("box/other", "")
     expect listed() == []
@@ -992,7 +926,7 @@ test "list fails for a folder that's missing, but not for an unused one" {
 }
 
 // This has room for just four of the incidents that `faults` makes.
-const four_faults = short_windows + `"disk": "180168", `
+const four_faults = Settings { ..short_windows, disk: "180168" }
 
 fn faults(count: Int) {
   for _ in 0..count {
@@ -1014,7 +948,7 @@ fn is_refused(arguments: Str, reason: Str) -> Bool {
 
 test "making room passes over kept incidents, which may take half of the disk" {
   set_time_limit(120s)
-  with_probes(four_faults, _ => {
+  with_daemon(four_faults, _ => {
     faults(4)
     first = (csv_of(1), read_file("box/incidents/000001.json"))
     fourth = csv_of(4)
@@ -1042,7 +976,7 @@ test "making room passes over kept incidents, which may take half of the disk" {
 test "an incident stays kept through a crash and the loss of its summary" {
   set_time_limit(120s)
   loses_power = each(false, true)
-  with_probes(four_faults, process => {
+  with_daemon(four_faults, process => {
     faults(4)
     first = csv_of(1)
     expect answer_to(connect("keep 1\n")) == "ok\n"
@@ -1063,12 +997,12 @@ test "an incident stays kept through a crash and the loss of its summary" {
 
 test "kept incidents stay when the disk is lowered, and a new one saves the rows that fit" {
   set_time_limit(120s)
-  with_probes(four_faults, process => {
+  with_daemon(four_faults, process => {
     faults(2)
     kept = [csv_of(1), csv_of(2)]
     expect is_ok("keep 1") and is_ok("keep 2")
     stop(process)
-    write_file("printer.json", "\{{four_faults.replace("180168", "100000")}{probes}}")
+    write_config(Settings { ..four_faults, disk: "100000" })
     _ = start_daemon()
     faults(1)
     expect summary_of(3).state == :complete and csv_of(3)?.size == 9897
@@ -1081,7 +1015,7 @@ test "kept incidents stay when the disk is lowered, and a new one saves the rows
 }
 
 test "an incident can be kept once it has ended, and a new one with its number isn't" {
-  with_probes(`"before_ms": 300, "after_ms": 5000, `, first => {
+  with_daemon(Settings { ..short_windows, after_ms: 5000 }, first => {
     _ = command("trigger look")
     wait(1s)
     expect listed() == ["1,{first_time(1)},,,recording,0,42,no,operator look,"]
@@ -1106,7 +1040,7 @@ fn small_fault() {
 }
 
 // This has room for just four of the incidents that `small_fault` makes.
-const four_small_faults = short_windows + `"disk": "320", `
+const four_small_faults = Settings { ..short_windows, disk: "320" }
 
 // Each incident's `kept` and `note`.
 fn marks() -> List<Text> {
@@ -1119,7 +1053,7 @@ test "a change that the disk fails, at whichever step, is refused and changes no
   request = each("keep 1 new", "keep 2", "release 1")
   fault = each(scenarios.DiskFault.error, :error_after(1))
   ending = each(Ending.all)
-  with_probes(four_small_faults, process => {
+  with_daemon(four_small_faults, process => {
     for _ in 0..4 { small_fault() }
     expect is_ok("keep 1 old")
     set_disk_fault(fault)
@@ -1140,7 +1074,7 @@ test "a change that the disk fails, at whichever step, is refused and changes no
 }
 
 test "a full disk refuses a keep, but not a release" {
-  with_probes(four_small_faults, _ => {
+  with_daemon(four_small_faults, _ => {
     for _ in 0..2 { small_fault() }
     expect is_ok("keep 1")
     set_disk_fault(:full)
@@ -1151,7 +1085,7 @@ test "a full disk refuses a keep, but not a release" {
 
 test "whatever fails, an incident whose keep was ok has its records until it's released" {
   set_time_limit(120s)
-  with_probes(four_small_faults, _ => {
+  with_daemon(four_small_faults, _ => {
     for _ in 0..4 { small_fault() }
     rows = csv_of(1)
     expect is_ok("keep 2")
@@ -1188,13 +1122,13 @@ fn all_answers(connection: net.Conn) -> List<Text> {
 }
 
 test "while a keep waits for the disk, later lines take effect, and only their answers wait" {
-  with_probes(four_small_faults, _ => {
+  with_daemon(four_small_faults, _ => {
     small_fault()
     set_disk_fault(:stalled("box/incidents"))
     operator = connect("layer 1\nkeep 1\nbuild a\nkeep 9\n")
     expect answer_to(operator) == "ok\n"
     operator.add("trigger\nreader argon\n")
-    waiting = start_command("--dir box keep 1 why")
+    waiting = start("keep 1 why")
     wait(20s)
     expect current_build() == "a" and command("trigger b").stdout == "incident 3\n"
     expect waiting.exit_code() is none
@@ -1213,7 +1147,7 @@ test "while a keep waits for the disk, later lines take effect, and only their a
 }
 
 test "a client that has finished sending gets every answer, however many had to wait" {
-  with_probes(four_small_faults, _ => {
+  with_daemon(four_small_faults, _ => {
     small_fault()
     set_disk_fault(:stalled("box/incidents"))
     operator = connect("keep 1\n{"?\n".repeat(2000)}")
@@ -1231,7 +1165,7 @@ test "a client that has finished sending gets every answer, however many had to 
 }
 
 test "changes that were sent before a signal to stop are made and answered" {
-  with_probes(four_small_faults, process => {
+  with_daemon(four_small_faults, process => {
     for _ in 0..2 { small_fault() }
     set_disk_fault(:stalled("box/incidents"))
     operator = connect("keep 1\nkeep 2\n")
@@ -1244,7 +1178,7 @@ test "changes that were sent before a signal to stop are made and answered" {
 }
 
 test "operators that keep at once share the limit" {
-  with_probes(four_small_faults, _ => {
+  with_daemon(four_small_faults, _ => {
     for _ in 0..4 { small_fault() }
     var answers = List<Bool>()
     simulate(only: [], () => answers = tasks.map([1, 2, 3, 4], id => is_ok("keep {id}")))
@@ -1255,7 +1189,7 @@ test "operators that keep at once share the limit" {
 
 test "a keep that comes as its incident is being discarded is either refused or in time" {
   delay = each(0..16)
-  with_probes(four_small_faults, _ => {
+  with_daemon(four_small_faults, _ => {
     for _ in 0..4 { small_fault() }
     set_disk_fault(:slow(10ms))
     operator = connect("")
@@ -1284,7 +1218,7 @@ fn builds_and_layers(id: Int) -> List<Text> {
 }
 
 test "a trigger with no build and no layer has both keys, as nulls" {
-  with_probes(four_faults, _ => {
+  with_daemon(four_faults, _ => {
     _operator = connect("trigger look\n")
     wait(1s)
     expect builds_and_layers(1) == ["null null"]
@@ -1294,7 +1228,7 @@ test "a trigger with no build and no layer has both keys, as nulls" {
 }
 
 test "a trigger that has only a build or a layer has a null for the other" {
-  with_probes(four_faults, _ => {
+  with_daemon(four_faults, _ => {
     _operator = connect(
       "build a\nlayer 9\ntrigger smoke\nbuild b\ntrigger smoke\nbuild\nlayer 0\ntrigger smoke\n"
     )
@@ -1304,7 +1238,7 @@ test "a trigger that has only a build or a layer has a null for the other" {
 }
 
 test "a crossing and a vanished reader have the nulls too" {
-  with_probes(four_faults, _ => {
+  with_daemon(four_faults, _ => {
     _ = connect("reader oxygen\n1 5000\n")
     wait(1s)
     expect all_causes() == ["above x1, reader_gone x1"]
@@ -1321,7 +1255,7 @@ fn strip_triggers(id: Int) {
 
 test "a trigger has the nulls while it's recording, and after recovery even if it had none" {
   is_old = each(false, true)
-  with_probes(four_faults.replace(`"after_ms": 200`, `"after_ms": 5000`), process => {
+  with_daemon(Settings { ..four_faults, after_ms: 5000 }, process => {
     _operator = connect("trigger look\n")
     wait(1s)
     expect summary_of(1).state == :recording and builds_and_layers(1) == ["null null"]
@@ -1334,7 +1268,7 @@ test "a trigger has the nulls while it's recording, and after recovery even if i
 
 test "an old summary is listed and kept as it is, and gets the nulls when it's discarded" {
   set_time_limit(120s)
-  with_probes(four_faults, process => {
+  with_daemon(four_faults, process => {
     faults(4)
     stop(process)
     rows = listed()
@@ -1352,7 +1286,7 @@ test "an old summary is listed and kept as it is, and gets the nulls when it's d
 test "a kept incident's note can be replaced so long as its summary or its CSV is left" {
   set_time_limit(120s)
   (lost_first, lost_last, bytes_left) = each(("json", "csv", 45_042), ("csv", "json", 0))
-  with_probes(four_faults, first => {
+  with_daemon(four_faults, first => {
     faults(4)
     expect is_ok("keep 1")
     faults(1)
@@ -1383,7 +1317,7 @@ fn without_records(was: Summary) -> Summary {
 }
 
 test "discard removes an incident's records, and its summary says so" {
-  with_probes(four_faults, process => {
+  with_daemon(four_faults, process => {
     faults(1)
     was = summary_of(1)
     for _ in 0..2 {
@@ -1399,7 +1333,7 @@ test "discard removes an incident's records, and its summary says so" {
 
 test "a discarded incident's room goes to the next fault" {
   set_time_limit(120s)
-  with_probes(four_faults, _ => {
+  with_daemon(four_faults, _ => {
     faults(4)
     expect is_ok("discard 3")
     faults(1)
@@ -1411,7 +1345,7 @@ test "a discarded incident's room goes to the next fault" {
 
 test "a discard outlasts a crash, and changes no other incident" {
   loses_power = each(false, true)
-  with_probes(four_faults, process => {
+  with_daemon(four_faults, process => {
     faults(2)
     first = files_of(1)
     expect answer_to(connect("discard 2\n")) == "ok\n"
@@ -1423,7 +1357,7 @@ test "a discard outlasts a crash, and changes no other incident" {
 }
 
 test "an incident can only be discarded once it has ended" {
-  with_probes(four_faults.replace(`"after_ms": 200`, `"after_ms": 5000`), process => {
+  with_daemon(Settings { ..four_faults, after_ms: 5000 }, process => {
     faults(1)
     expect is_refused("discard 1", "still recording")
     stop(process)
@@ -1435,7 +1369,7 @@ test "an incident can only be discarded once it has ended" {
 }
 
 test "discard needs an incident's summary, but not its CSV" {
-  with_probes(four_faults, _ => {
+  with_daemon(four_faults, _ => {
     faults(2)
     (was, rows) = (summary_of(1), csv_of(2))
     remove_file("box/incidents/000001.csv")
@@ -1457,7 +1391,7 @@ fn answers_to(lines: Str) -> List<Text> {
 }
 
 test "discards are answered in order with other lines" {
-  with_probes(four_faults, _ => {
+  with_daemon(four_faults, _ => {
     faults(1)
     expect answers_to("discard 9\ndiscard\ndiscard 1 2\ndiscard 1\nlayer 5\n") == [
       "error can't discard it: no incident with that number has been saved",
@@ -1470,7 +1404,7 @@ test "discards are answered in order with other lines" {
 }
 
 test "the discard command needs an incident's number and a daemon" {
-  with_probes(four_faults, process => {
+  with_daemon(four_faults, process => {
     faults(1)
     first = files_of(1)
     expect is_refused("discard 9", "no incident")
@@ -1482,7 +1416,7 @@ test "the discard command needs an incident's number and a daemon" {
 
 test "a kept incident's records can't be discarded until it's released, whatever its summary says" {
   state = each("complete", "interrupted", "discarded")
-  with_probes(four_small_faults, _ => {
+  with_daemon(four_small_faults, _ => {
     small_fault()
     expect answers_to("keep 1\ndiscard 1\n")
       == ["ok", "error can't discard it: it's kept, so release it first"]
@@ -1496,7 +1430,7 @@ test "a kept incident's records can't be discarded until it's released, whatever
 }
 
 test "a kept incident whose CSV is already gone can be discarded, and stays marked" {
-  with_probes(four_small_faults, _ => {
+  with_daemon(four_small_faults, _ => {
     small_fault()
     expect is_ok("keep 1 why")
     remove_file("box/incidents/000001.csv")
@@ -1505,7 +1439,7 @@ test "a kept incident whose CSV is already gone can be discarded, and stays mark
 }
 
 test "discarding again removes a CSV that's left, and doesn't rewrite an old summary" {
-  with_probes(four_small_faults, _ => {
+  with_daemon(four_small_faults, _ => {
     small_fault()
     strip_triggers(1)
     expect is_ok("discard 1") and builds_and_layers(1) == ["null null"]
@@ -1517,7 +1451,7 @@ test "discarding again removes a CSV that's left, and doesn't rewrite an old sum
 }
 
 test "an incident that's recording gets a discarded one's room at once" {
-  with_probes(four_small_faults, _ => {
+  with_daemon(four_small_faults, _ => {
     for _ in 0..3 { small_fault() }
     reader = connect("reader pd1\n1 5\ntrigger\n")
     wait(100ms)
@@ -1529,12 +1463,12 @@ test "an incident that's recording gets a discarded one's room at once" {
 }
 
 test "new incidents are saved while a discard waits for the disk" {
-  with_probes(four_small_faults, _ => {
+  with_daemon(four_small_faults, _ => {
     small_fault()
     set_disk_fault(:stalled(summary_file(1)))
     operator = connect("discard 1\nlayer 5\ndiscard 9\n")
     Net.shutdown(operator)
-    waiting = start_command("--dir box discard 1")
+    waiting = start("discard 1")
     wait(20s)
     for _ in 0..2 { small_fault() }
     expect [1, 2, 3].all(id => is_whole(id)) and summary_of(2).layer == 5
@@ -1548,7 +1482,7 @@ test "new incidents are saved while a discard waits for the disk" {
 
 test "once a discard has freed the room, a fault that was looking for it pushes out no other" {
   delay = each(0..16)
-  with_probes(four_small_faults, process => {
+  with_daemon(four_small_faults, process => {
     for _ in 0..4 { small_fault() }
     set_disk_fault(:slow(10ms))
     _reader = connect("reader pd1\n1 5\nend\ntrigger\n")
@@ -1563,7 +1497,7 @@ test "once a discard has freed the room, a fault that was looking for it pushes 
 
 test "a discard's room is counted once, even as a fault pushes out the same incident" {
   delay = each(0..16)
-  with_probes(four_small_faults, _ => {
+  with_daemon(four_small_faults, _ => {
     for _ in 0..4 { small_fault() }
     set_disk_fault(:slow(10ms))
     _reader = connect("reader pd1\n1 5\nend\ntrigger\n")
@@ -1577,7 +1511,7 @@ test "a discard's room is counted once, even as a fault pushes out the same inci
 }
 
 test "of a keep and a discard that come at once, just one succeeds" {
-  with_probes(four_small_faults, _ => {
+  with_daemon(four_small_faults, _ => {
     small_fault()
     var answers = List<Bool>()
     simulate(only: [], () => answers = tasks.map(["keep 1", "discard 1"], line => is_ok(line)))
@@ -1588,7 +1522,7 @@ test "of a keep and a discard that come at once, just one succeeds" {
 test "a discard that the disk fails, at whichever step, is finished by sending it again" {
   fault = each(scenarios.DiskFault.full, :error, :error_after(1), :error_after(2))
   ending = each(Ending.all)
-  with_probes(four_small_faults, process => {
+  with_daemon(four_small_faults, process => {
     for _ in 0..4 { small_fault() }
     second = files_of(2)
     set_disk_fault(fault)
@@ -1608,8 +1542,7 @@ test "a discard that the disk fails, at whichever step, is finished by sending i
 }
 
 test "a discard isn't undone by a second try at saving the incident's last summary" {
-  with_config("", () => {
-    _ = start_daemon()
+  with_daemon(long_windows, _ => {
     _reader = connect("reader laser\n1 5\nend\ntrigger\n")
     wait(2s)
 
@@ -1626,7 +1559,7 @@ test "a discard isn't undone by a second try at saving the incident's last summa
 }
 
 test "a daemon that has to stop in the middle of a discard says so" {
-  with_probes(four_small_faults, process => {
+  with_daemon(four_small_faults, process => {
     small_fault()
     set_disk_fault(:stalled(summary_file(1)))
     _operator = connect("discard 1\n")
@@ -1637,7 +1570,7 @@ test "a daemon that has to stop in the middle of a discard says so" {
 
 test "whatever fails, a discard leaves true summaries, and one that was ok lasts" {
   set_time_limit(120s)
-  with_probes(four_small_faults, _ => {
+  with_daemon(four_small_faults, _ => {
     for _ in 0..2 { small_fault() }
     first = files_of(1)
     operator = connect("")
@@ -1661,7 +1594,7 @@ test "whatever fails, a discard leaves true summaries, and one that was ok lasts
 }
 
 test "on a full file system, a discard's summary takes the room of routine samples" {
-  with_probes(short_windows, _ => {
+  with_daemon(short_windows, _ => {
     for _ in 0..2 { small_fault() }
     second = files_of(2)
     write_file("box/routine/000009.csv", "x".repeat(10_000))
@@ -1684,7 +1617,7 @@ test "a reader is recorded, however many of its own requests and answers wait fo
   count: LineCount,
   is_between_streams: Bool,
 ) {
-  with_probes(half_second_windows, _ => {
+  with_daemon(half_second_windows, _ => {
     set_disk_fault(:stalled("box/incidents"))
     reader = connect("reader oxygen\n{if is_between_streams { "end\n" } else { "" }}keep 1\n")
     reader.add(chatter.line.repeat(count))
@@ -1714,13 +1647,13 @@ test "a record outside a stream gets its sender cut off, whatever answers it's o
   waits_for_disk: Bool,
   is_fed: Bool,
 ) {
-  with_probes(short_windows, _ => {
+  with_daemon(short_windows, _ => {
     if waits_for_disk { set_disk_fault(:stalled("box/incidents")) }
 
     // Each burst gets 46 KB of answers.
     pieces = List<Text>.filled(bursts, "?\n".repeat(1000)) + ["release 1\n", exit.lines, "1 1500\n"]
     if is_fed {
-      feed = start_command("--dir box feed oxygen")
+      feed = start("feed oxygen")
       for piece in pieces {
         wait(100ms)
         feed.type_text(piece)
@@ -1749,7 +1682,7 @@ fn hover(reader: net.Conn, from: Int, to: Int) {
 
 test "a hovering reading triggers once across a counter's wrap, until it recovers" {
   (ending, count) = each(("end\n", 1), ("30 700\n31 1001\nend\n", 2))
-  with_probes(`"before_ms": 3000, "after_ms": 2000, `, _ => {
+  with_daemon(Settings { ..short_windows, before_ms: 3000, after_ms: 2000 }, _ => {
     reader = connect("reader oxygen\n65534 500\n65535 500\n")
     hover(reader, 0, 30)
     reader.add(ending)
@@ -1759,7 +1692,7 @@ test "a hovering reading triggers once across a counter's wrap, until it recover
 }
 
 test "so does one after a garbled number" {
-  with_probes(short_windows, _ => {
+  with_daemon(short_windows, _ => {
     reader = connect("reader oxygen\n1 500\n9002 500\n")
     hover(reader, 3, 33)
     reader.add("end\n")
@@ -1777,7 +1710,7 @@ fn move_files(from: Str, to: Str) {
 
 test "new incidents are numbered on from those that were put back" {
   idle_time = each(0s, 20s)
-  with_probes(short_windows, first => {
+  with_daemon(short_windows, first => {
     faults(2)
     expect is_ok("keep 2 real")
     stop(first)
@@ -1837,7 +1770,7 @@ test "whatever takes a new incident's number, and whenever, it's left alone and 
   // A header alone, in place of the new incident's CSV, is just what cutting that file leaves.
   if returning is :only_records and shape is :empty and arrival > 0 { return }
 
-  with_probes(half_second_windows, first => {
+  with_daemon(half_second_windows, first => {
     if shape is :empty { _ = command("trigger look") } else { faults(1) }
     stop(first)
     move_files("incidents", "away")
@@ -1874,7 +1807,7 @@ test "whatever takes a new incident's number, and whenever, it's left alone and 
 }
 
 test "later triggers are answered with an incident's new number, or go on from it" {
-  with_probes(half_second_windows, _ => {
+  with_daemon(half_second_windows, _ => {
     write_file("box/incidents/000001.csv", "earlier")
     for (id, pause) in [(1, 200ms), (2, 2s), (3, 2s)] {
       expect answers_to("trigger\n") == ["ok incident {id}"]
@@ -1887,7 +1820,7 @@ test "later triggers are answered with an incident's new number, or go on from i
 
 test "an incident whose number is taken after its last row still gets both of its files" {
   mode = each(0o644, 0o000)
-  with_probes(half_second_windows, _ => {
+  with_daemon(half_second_windows, _ => {
     _reader = connect("reader pd1\n1 5\nend\ntrigger\n")
     wait(800ms)
     write_file(summary_file(1), "earlier")
