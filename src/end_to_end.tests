@@ -10,6 +10,7 @@ import sim
 import time
 import server/scenarios { DiskFault, main_host, read_file, set_disk_fault, wait }
 import ./model { Incident, Model, Received }
+import ./scenes/helpers/clients { connect }
 import ./scenes/helpers/machine { Settings, start_daemon, with_machine }
 import ./summary { Summary }
 import ./summary_file { check_keys }
@@ -73,8 +74,6 @@ type Printer {
   streams: Map<Reader, Stream> = Map(),
   model: Model = Model.new(),
 }
-
-fn connect() -> net.Conn { main_host().run_function(() => net.connect_at("box/socket")) }
 
 fn Printer.join(edit self, reader: Reader) {
   connection = connect()

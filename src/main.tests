@@ -9,8 +9,11 @@ import tasks
 import time
 import unix
 import server/scenarios {
-  CommandResult, main_host, move_clock, read_file, remove_file, run_command, set_disk_fault, wait,
-  write_file,
+  CommandResult, main_host, move_clock, read_file, remove_file, set_disk_fault, wait, write_file,
+}
+import ./scenes/helpers/clients {
+  all_answers, answer_to, answers_to, command, connect, faults, flood, four_faults,
+  four_small_faults, is_ok, is_refused, listed, marks, records, small_fault, status, stream,
 }
 import ./scenes/helpers/machine {
   Settings, half_second_windows, long_windows, short_windows, start, start_daemon, stop,
@@ -20,12 +23,6 @@ import ./spans { Span }
 import ./summary { Summary }
 
 with scenarios
-
-fn connect(lines: Str) -> net.Conn {
-  connection = main_host().run_function(() => net.connect_at("box/socket"))
-  connection.add(lines)
-  connection
-}
 
 fn saved_summary(id: Int) -> Summary? {
   json.decode<Summary>(try read_file("box/incidents/{id.zero_pad(6)}.json"))
@@ -135,19 +132,15 @@ test "a second daemon doesn't start" {
   with_daemon(long_windows, _ => { expect start_daemon().exit_code() == 1 })
 }
 
-fn command(arguments: Str, input: Str = "") -> CommandResult {
-  run_command("--dir box {arguments}", input: input)
-}
-
 test "the operator's commands, and a feed that's resumed" {
   with_daemon(long_windows, _ => {
     expect command("layer 12") == CommandResult {}
     expect command("feed laser --run job", "1 5\n2 5\nend\n") == CommandResult {}
     expect command("feed laser --run job", "2 5\n3 5\nend\n") == CommandResult {}
     expect command("trigger smoke") == CommandResult { stdout: "incident 1\n" }
-    status = json.parse(command("status").stdout)
-    expect status.at("layer").int() == 12 and status.at("open_incident").int() == 1
-    expect status.at("channels").item(1).at("totals").at("repeats").int() == 1
+    shown = status()
+    expect shown.layer == 12 and shown.open_incident == 1
+    expect shown.channels[1].totals.repeats == 1
 
     wait(4s)
     expect summary_of(1).triggers.map(each => (each.subject, each.layer)) == [("smoke", 12)]
@@ -176,14 +169,6 @@ test "commands say what went wrong" {
     expect command("feed laser", "oops\nend\n").stderr
       == "faultbox: the daemon refused at least 1 of the lines\n"
   })
-}
-
-// Sends these numbers, ten each second.
-fn stream(reader: net.Conn, from: Int, to: Int) {
-  for number in from..to {
-    reader.add("{number} 20\n")
-    wait(100ms)
-  }
 }
 
 fn files_in(folder: Str) -> List<Text> {
@@ -243,14 +228,14 @@ test "a capture waits in memory for a disk that's full, failing or hung" {
     stream(reader, 0, 5)
     reader.add("end\n")
     wait(5s)
-    status = json.parse(command("status").stdout)
-    expect status.at("unsaved_bytes").int() > 0
-    expect fault is :stalled(_) or status.at("disk_problem").opt_text() is not none
+    shown = status()
+    expect shown.unsaved_bytes > 0
+    expect fault is :stalled(_) or shown.disk_problem is not none
 
     set_disk_fault(:ok)
     wait(3s)
     check_accounts(1)
-    expect json.parse(command("status").stdout).at("disk_problem").opt_text() is none
+    expect status().disk_problem is none
     expect numbers_in("incidents/000001", "laser") == [0, 1, 2, 3, 4]
   })
 }
@@ -536,27 +521,13 @@ fn all_causes() -> List<Text> {
   })
 }
 
-fn records(from: Int, to: Int, value: Str) -> Text {
-  List.filled_by(to - from, at => "{from + at} {value}\n").join("")
-}
-
-// Sends these numbers, one every 10 ms.
-fn count_up(reader: net.Conn, from: Int, to: Int, value: Str) {
-  for number in from..to {
-    reader.add("{number} {value}\n")
-    wait(10ms)
-  }
-}
-
-fn answer_to(connection: net.Conn) -> Text { (connection.next() else []).utf8_lossy() }
-
 test "a fault after a counter has wrapped makes an incident" {
   set_time_limit(120s)
   with_daemon(half_second_windows, _ => {
     reader = connect("reader oxygen\n{records(0, 65_536, "400")}")
     wrapped_at = Clock.now()
-    count_up(reader, 0, 400, "400")
-    count_up(reader, 400, 600, "5000")
+    stream(reader, 0, 400, [400], pause: 10ms)
+    stream(reader, 400, 600, [5000], pause: 10ms)
     reader.add("end\n")
     wait(2s)
     expect all_causes() == ["reader_renumbered x1", "above x1"]
@@ -570,8 +541,8 @@ test "a fault after a counter has wrapped makes an incident" {
 test "so does a fault after one whose number was garbled" {
   with_daemon(half_second_windows, _ => {
     reader = connect("reader oxygen\n1 400\n2 400\n30000003 5000\n")
-    count_up(reader, 4, 404, "400")
-    count_up(reader, 404, 604, "5000")
+    stream(reader, 4, 404, [400], pause: 10ms)
+    stream(reader, 404, 604, [5000], pause: 10ms)
     reader.add("end\n")
     wait(2s)
     expect all_causes() == ["above x1", "reader_renumbered x1", "above x1"]
@@ -597,7 +568,7 @@ test "a reader that starts over under its old run name gets a new run, which tak
     wait(100ms)
     second = connect("reader oxygen job\n")
     expect answer_to(second) == "ok run 1\n"
-    count_up(second, 0, 300, "400")
+    stream(second, 0, 300, [400], pause: 10ms)
     second.add("end\n")
     wait(2s)
     expect all_causes() == ["reader_renumbered x1"]
@@ -605,26 +576,9 @@ test "a reader that starts over under its old run name gets a new run, which tak
   })
 }
 
-// Sends 10,000 records a second for that long, and returns the next number.
-fn flood(reader: net.Conn, first: Int, time: Duration) -> Int {
-  var next = first
-  for _ in 0..time.ms() / 20 {
-    reader.add(records(next, next + 200, "512.25"))
-    next += 200
-    wait(20ms)
-  }
-
-  next
-}
-
 fn is_whole(id: Int) -> Bool {
   saved = summary_of(id)
   saved.state == :complete and saved.runs.all(run => run.gaps == [])
-}
-
-fn door_mutings() -> Int {
-  door = json.parse(command("status").stdout).at("channels").item(2)
-  door.at("totals").at("muted_vanishings").int()
 }
 
 test "a reader that keeps dying is one fault, and leaves room for the others" {
@@ -642,13 +596,14 @@ test "a reader that keeps dying is one fault, and leaves room for the others" {
 
     next = flood(pd1, next, 800ms)
     expect all_causes() == ["operator x1", "reader_gone x5", "above x1"]
-    expect [1, 2, 3].all(id => is_whole(id)) and door_mutings() == 40
+    expect [1, 2, 3].all(id => is_whole(id)) and status().channels[2].totals.muted_vanishings == 40
     expect process.stderr().count("muting") == 1
 
     // A second has passed since the last one, which ends the streak.
     _ = connect("reader door\n")
     _ = flood(pd1, next, 1s)
-    expect all_causes()[3..] == ["reader_gone x1"] and door_mutings() == 40
+    expect all_causes()[3..] == ["reader_gone x1"]
+      and status().channels[2].totals.muted_vanishings == 40
   })
 }
 
@@ -688,7 +643,7 @@ test "an old summary that can't be read doesn't stop a new incident from being s
     _ = flood(pd1, next, 1500ms)
     expect is_whole(3) and summary_of(2).state == :discarded
     expect read_file("box/incidents/000001.csv") == first_rows
-    expect json.parse(command("status").stdout).at("unsaved_bytes").int() == 0
+    expect status().unsaved_bytes == 0
     expect process.stderr().count("incident 1: can't discard") == 1
   })
 }
@@ -724,18 +679,7 @@ test "if no old incident can go, a new one keeps the rows that fit, and lists th
   })
 }
 
-// The rows under the header.
-fn listed(options: Str = "") -> List<Text> {
-  result = command("list {options}")
-  lines = result.stdout.lines().map(line => copy line)
-  expect result.exit_code == 0 and result.stderr == ""
-  expect lines.first() == "incident,at,build,layer,state,gaps,bytes,kept,causes,note"
-  lines[1..]
-}
-
 fn first_time(id: Int) -> Text { time.format(summary_of(id).triggers[0].at) }
-
-fn current_build() -> Text? { json.parse(command("status").stdout).at("build").opt_text() }
 
 test "a change of build makes the layer unknown, and lists its triggers apart" {
   with_daemon(short_windows, _ => {
@@ -765,8 +709,8 @@ test "a build that's repeated or refused changes nothing" {
     }
 
     expect answer_to(connect("build a/b\n")).starts_with("error a build's name must be")
-    expect current_build() == "a" and json.parse(command("status").stdout).at("layer").int() == 9
-    expect command("build") == CommandResult {} and current_build() is none
+    expect status().build == "a" and status().layer == 9
+    expect command("build") == CommandResult {} and status().build is none
   })
 }
 
@@ -799,12 +743,8 @@ test "the build outlasts a crash and a restart, but the layer doesn't" {
     expect answer_to(connect("build\n")) == "ok\n"
     stop(second)
     _ = start_daemon()
-    expect current_build() is none
+    expect status().build is none
   })
-}
-
-fn disk_problem() -> Text? {
-  json.parse(command("status").stdout).at("disk_problem").opt_text()
 }
 
 test "a build takes effect while the disk fails, and is saved once it works" {
@@ -814,16 +754,16 @@ test "a build takes effect while the disk fails, and is saved once it works" {
     _ = command("build a")
     wait(1s)
     set_disk_fault(fault)
-    expect command("build b") == CommandResult {} and current_build() == "b"
+    expect command("build b") == CommandResult {} and status().build == "b"
     wait(1s)
-    expect fault is :stalled(_) or disk_problem() is not none
+    expect fault is :stalled(_) or status().disk_problem is not none
     _ = command("build {last}")
     set_disk_fault(:ok)
     wait(1s)
-    expect disk_problem() is none
+    expect status().disk_problem is none
     main_host().power_loss()
     _ = start_daemon()
-    expect current_build() == last
+    expect status().build == last
   })
 }
 
@@ -835,7 +775,7 @@ test "a build is saved while the writer is held up" {
     process.signal(:kill)
     set_disk_fault(:ok)
     _ = start_daemon()
-    expect current_build() == "a"
+    expect status().build == "a"
   })
 }
 
@@ -852,7 +792,7 @@ test "a damaged build doesn't keep the daemon from starting, and stays until the
   with_machine(long_windows, () => {
     write_file("box/build.json", "junk")
     process = start_daemon()
-    expect current_build() is none and read_file("box/build.json") == "junk"
+    expect status().build is none and read_file("box/build.json") == "junk"
     _ = command("build")
     stop(process)
     expect not start_daemon().stderr().contains("can't read the saved build")
@@ -861,7 +801,7 @@ test "a damaged build doesn't keep the daemon from starting, and stays until the
 
 test "list gives each incident's build, with or without a daemon" {
   with_daemon(short_windows, process => {
-    operator = connect("")
+    operator = connect()
     for lines in [
       "build bracket-7\nlayer 41\ntrigger smoke, left side\n",
       "build bracket-7\ntrigger noise\n",
@@ -925,26 +865,7 @@ test "list fails for a folder that's missing, but not for an unused one" {
   })
 }
 
-// This has room for just four of the incidents that `faults` makes.
-const four_faults = Settings { ..short_windows, disk: "180168" }
-
-fn faults(count: Int) {
-  for _ in 0..count {
-    _reader = connect("reader pd1\n{records(1000, 2000, "512.25")}end\ntrigger look\n")
-    wait(1s)
-  }
-}
-
 fn csv_of(id: Int) -> Text? { read_file("box/incidents/{id.zero_pad(6)}.csv") }
-
-fn is_ok(arguments: Str) -> Bool { command(arguments) == CommandResult {} }
-
-fn is_refused(arguments: Str, reason: Str) -> Bool {
-  result = command(arguments)
-  result.exit_code == 1
-    and result.stderr.starts_with("faultbox: refused")
-    and result.stderr.contains(reason)
-}
 
 test "making room passes over kept incidents, which may take half of the disk" {
   set_time_limit(120s)
@@ -1010,7 +931,7 @@ test "kept incidents stay when the disk is lowered, and a new one saves the rows
     expect summary_of(3).runs[0].gaps == [Span { first: 1219, last: 1999 }]
     expect [csv_of(1), csv_of(2)] == kept
     expect is_refused("keep 3", "over half") and is_ok("keep 1 again")
-    expect json.parse(command("status").stdout).at("unsaved_bytes").int() == 0
+    expect status().unsaved_bytes == 0
   })
 }
 
@@ -1034,19 +955,6 @@ test "an incident can be kept once it has ended, and a new one with its number i
   })
 }
 
-fn small_fault() {
-  _reader = connect("reader pd1\n1 5\nend\ntrigger\n")
-  wait(1s)
-}
-
-// This has room for just four of the incidents that `small_fault` makes.
-const four_small_faults = Settings { ..short_windows, disk: "320" }
-
-// Each incident's `kept` and `note`.
-fn marks() -> List<Text> {
-  listed().map(row => row.split(',').list()[7..].join(",").replace(",operator ,", " "))
-}
-
 type Ending = goes_on | kill | power_loss
 
 test "a change that the disk fails, at whichever step, is refused and changes nothing" {
@@ -1064,7 +972,7 @@ test "a change that the disk fails, at whichever step, is refused and changes no
     if ending is :kill { process.signal(:kill) }
     set_disk_fault(:ok)
     wait(2s)
-    expect ending is :kill or disk_problem() is none
+    expect ending is :kill or status().disk_problem is none
     if ending is :power_loss { main_host().power_loss() }
     if ending is not :goes_on { _ = start_daemon() }
     small_fault()
@@ -1089,7 +997,7 @@ test "whatever fails, an incident whose keep was ok has its records until it's r
     for _ in 0..4 { small_fault() }
     rows = csv_of(1)
     expect is_ok("keep 2")
-    operator = connect("")
+    operator = connect()
     var kept = "", released = ""
     simulate(only: [:crash, :power_loss, :error], () => {
       // Once the daemon is dead, the operator can't write any more.
@@ -1114,13 +1022,6 @@ test "whatever fails, an incident whose keep was ok has its records until it's r
   })
 }
 
-// Everything up to the daemon's hanging up.
-fn all_answers(connection: net.Conn) -> List<Text> {
-  var text = ""
-  while connection.next() is some(bytes) { text.add(bytes.utf8_lossy()) }
-  text.lines().map(line => copy line)
-}
-
 test "while a keep waits for the disk, later lines take effect, and only their answers wait" {
   with_daemon(four_small_faults, _ => {
     small_fault()
@@ -1130,7 +1031,7 @@ test "while a keep waits for the disk, later lines take effect, and only their a
     operator.add("trigger\nreader argon\n")
     waiting = start("keep 1 why")
     wait(20s)
-    expect current_build() == "a" and command("trigger b").stdout == "incident 3\n"
+    expect status().build == "a" and command("trigger b").stdout == "incident 3\n"
     expect waiting.exit_code() is none
 
     set_disk_fault(:ok)
@@ -1157,7 +1058,7 @@ test "a client that has finished sending gets every answer, however many had to 
     operator.add("build a\n")
     Net.shutdown(operator)
     wait(1s)
-    expect current_build() is none
+    expect status().build is none
     set_disk_fault(:ok)
     answers = all_answers(operator)
     expect answers.size == 2002 and answers[0] == "ok" and answers[2001] == "ok"
@@ -1192,7 +1093,7 @@ test "a keep that comes as its incident is being discarded is either refused or 
   with_daemon(four_small_faults, _ => {
     for _ in 0..4 { small_fault() }
     set_disk_fault(:slow(10ms))
-    operator = connect("")
+    operator = connect()
     _reader = connect("reader pd1\n1 5\nend\ntrigger\n")
     wait(10ms * delay)
     operator.add("keep 1\n")
@@ -1384,12 +1285,6 @@ test "discard needs an incident's summary, but not its CSV" {
   })
 }
 
-fn answers_to(lines: Str) -> List<Text> {
-  operator = connect(lines)
-  Net.shutdown(operator)
-  all_answers(operator)
-}
-
 test "discards are answered in order with other lines" {
   with_daemon(four_faults, _ => {
     faults(1)
@@ -1549,12 +1444,12 @@ test "a discard isn't undone by a second try at saving the incident's last summa
     // The summary is put in place, but its folder can't be synced.
     set_disk_fault(:error_after(1))
     wait(1300ms)
-    expect is_whole(1) and disk_problem() is not none
+    expect is_whole(1) and status().disk_problem is not none
     set_disk_fault(:ok)
     expect is_ok("discard 1")
     discarded = files_of(1)
     wait(2s)
-    expect is_discarded(1) and files_of(1) == discarded and disk_problem() is none
+    expect is_discarded(1) and files_of(1) == discarded and status().disk_problem is none
   })
 }
 
@@ -1573,7 +1468,7 @@ test "whatever fails, a discard leaves true summaries, and one that was ok lasts
   with_daemon(four_small_faults, _ => {
     for _ in 0..2 { small_fault() }
     first = files_of(1)
-    operator = connect("")
+    operator = connect()
     var answers = List<Text>()
     simulate(only: [:crash, :power_loss, :error], () => {
       for _ in 0..2 {
@@ -1672,19 +1567,11 @@ test "a record outside a stream gets its sender cut off, whatever answers it's o
   })
 }
 
-// Sends these numbers, ten each second, reading 1001 and 999 by turns.
-fn hover(reader: net.Conn, from: Int, to: Int) {
-  for number in from..to {
-    reader.add("{number} {1001 - (number - from) % 2 * 2}\n")
-    wait(100ms)
-  }
-}
-
 test "a hovering reading triggers once across a counter's wrap, until it recovers" {
   (ending, count) = each(("end\n", 1), ("30 700\n31 1001\nend\n", 2))
   with_daemon(Settings { ..short_windows, before_ms: 3000, after_ms: 2000 }, _ => {
     reader = connect("reader oxygen\n65534 500\n65535 500\n")
-    hover(reader, 0, 30)
+    stream(reader, 0, 30, [1001, 999])
     reader.add(ending)
     wait(6s)
     expect all_causes() == ["above x{count}, reader_renumbered x1"]
@@ -1694,7 +1581,7 @@ test "a hovering reading triggers once across a counter's wrap, until it recover
 test "so does one after a garbled number" {
   with_daemon(short_windows, _ => {
     reader = connect("reader oxygen\n1 500\n9002 500\n")
-    hover(reader, 3, 33)
+    stream(reader, 3, 33, [1001, 999])
     reader.add("end\n")
     wait(1s)
     expect all_causes() == ["above x1", "reader_renumbered x1"]
