@@ -2,7 +2,6 @@
 // the model in model.tests says they should be.
 import csv
 import fake_net
-import io
 import json
 import net
 import random
@@ -12,6 +11,7 @@ import server/scenarios { DiskFault, main_host, read_file, set_disk_fault, wait 
 import ./model { Incident, Model, Received }
 import ./scenes/helpers/clients { connect }
 import ./scenes/helpers/machine { Settings, start_daemon, with_machine }
+import ./scenes/helpers/saved_files { files_in, in_incidents }
 import ./summary { Summary }
 import ./summary_file { check_keys }
 
@@ -153,16 +153,12 @@ fn print(steps: [Step], disk: DiskFault = :ok) -> List<Incident> {
 
 data Saved { summary: Summary, rows: List<List<Text>> }
 
-fn names_in(folder: Str) -> List<Text> {
-  main_host().run_function(() => io.list_names("box/{folder}"))
-}
-
 fn saved_incidents() -> List<Saved> {
-  names_in("incidents").filter(name => name.ends_with(".json")).map(name => {
-    summary_text = read_file("box/incidents/{name}") else panic("it was listed")
+  files_in("incidents").filter(name => name.ends_with(".json")).map(name => {
+    summary_text = read_file(in_incidents(name)) else panic("it was listed")
     check_keys(json.parse(summary_text).root())
     summary = json.decode<Summary>(summary_text)
-    text = read_file("box/incidents/{name.trim_suffix(".json")}.csv") else ""
+    text = read_file(in_incidents(name.replace(".json", ".csv"))) else ""
     expect text.size == summary.file_bytes
     var rows = csv.rows(text, ',')
     if not rows.is_empty() {
@@ -296,7 +292,7 @@ test "when memory runs short, the records that were dropped are the gaps" (seed:
 }
 
 fn bytes_in(folder: Str) -> Int {
-  csv_names = names_in(folder).filter(name => name.ends_with(".csv"))
+  csv_names = files_in(folder).filter(name => name.ends_with(".csv"))
   csv_names.sum(name => read_file("box/{folder}/{name}")?.size else panic("it was listed"))
 }
 

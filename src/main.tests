@@ -16,28 +16,18 @@ import ./scenes/helpers/clients {
   four_small_faults, is_ok, is_refused, listed, marks, records, small_fault, status, stream,
 }
 import ./scenes/helpers/machine {
-  Settings, half_second_windows, long_windows, short_windows, start, start_daemon, stop,
+  Ending, Settings, half_second_windows, long_windows, short_windows, start, start_daemon, stop,
   with_daemon, with_machine, write_config,
+}
+import ./scenes/helpers/saved_files {
+  all_causes, check_accounts, csv_of, csv_path, files_in, files_of, first_time, in_incidents,
+  incident_path, is_discarded, is_whole, mark_path, numbers_in, numbers_in_file, put_folder_at,
+  saved_summary, summary_of, summary_path, summary_text,
 }
 import ./spans { Span }
 import ./summary { Summary }
 
 with scenarios
-
-fn saved_summary(id: Int) -> Summary? {
-  json.decode<Summary>(try read_file("box/incidents/{id.zero_pad(6)}.json"))
-}
-
-fn summary_of(id: Int) -> Summary { saved_summary(id) else panic("there's no such incident") }
-
-// The numbers of one channel's rows.
-fn numbers_in(file: Str, channel: Str) -> List<Int> {
-  rows = (read_file("box/{file}.csv") else "").lines().map(line => copy line)
-  rows.filter_map(row => {
-    fields = row.split(',').list()
-    if fields.get(1) == channel { try fields.get(3)?.to_int() } else { none }
-  })
-}
 
 test "a crossing saves the moments around it, with the layer and the gap" {
   with_daemon(long_windows, _ => {
@@ -56,7 +46,7 @@ test "a crossing saves the moments around it, with the layer and the gap" {
     expect saved.state == :complete and saved.layer == 41 and saved.until - saved.from == 3s
     expect saved.triggers.map(each => (each.cause, each.count)) == [(:above, 1)]
     expect saved.runs.map(run => run.gaps) == [[Span.of(3)]]
-    expect numbers_in("incidents/000001", "oxygen") == [2, 4, 5, 6, 7, 8]
+    expect numbers_in(1, "oxygen") == [2, 4, 5, 6, 7, 8]
     expect saved_summary(2) is none
   })
 }
@@ -85,7 +75,7 @@ test "SIGTERM saves what there is, and the next daemon goes on numbering" {
       reader.add("2 101\n")
       stop(process)
       expect summary_of(id).state == :interrupted and summary_of(id).triggers.size == 1
-      expect numbers_in("incidents/00000{id}", "oxygen") == [1, 2]
+      expect numbers_in(id, "oxygen") == [1, 2]
     }
   })
 }
@@ -144,7 +134,7 @@ test "the operator's commands, and a feed that's resumed" {
 
     wait(4s)
     expect summary_of(1).triggers.map(each => (each.subject, each.layer)) == [("smoke", 12)]
-    expect numbers_in("incidents/000001", "laser") == [1, 2, 3]
+    expect numbers_in(1, "laser") == [1, 2, 3]
   })
 }
 
@@ -171,16 +161,11 @@ test "commands say what went wrong" {
   })
 }
 
-fn files_in(folder: Str) -> List<Text> {
-  main_host().run_function(() => io.list_names("box/{folder}"))
-}
-
 test "routine samples are saved between incidents, and make way for one" {
   with_daemon(Settings { ..long_windows, sample_every_ms: 1000, disk: "1500" }, _ => {
     reader = connect("reader laser\n")
     stream(reader, 0, 60)
-    samples = files_in("routine")
-      .flat_map(name => numbers_in("routine/{name.trim_suffix(".csv")}", "laser"))
+    samples = files_in("routine").flat_map(name => numbers_in_file("box/routine/{name}", "laser"))
     expect 5 <= samples.size <= 7 and samples.is_sorted()
 
     // The lead-up and the aftermath come to more than the whole budget.
@@ -188,25 +173,10 @@ test "routine samples are saved between incidents, and make way for one" {
     for number in 60..90 { reader.add("{number} 20\n") }
     reader.add("end\n")
     wait(4s)
-    held = numbers_in("incidents/000001", "laser")
+    held = numbers_in(1, "laser")
     expect files_in("routine") == [] and held.size > 30
     expect summary_of(1).runs[0].gaps == [Span { first: held[held.size - 1] + 1, last: 89 }]
   })
-}
-
-// Checks that each number which the summary speaks of is in the file once, or else in a gap.
-fn check_accounts(id: Int) {
-  saved = summary_of(id)
-  file = "incidents/{id.zero_pad(6)}"
-  expect saved.state is not :recording
-  expect (read_file("box/{file}.csv") else "").size == saved.file_bytes
-  for run in saved.runs {
-    held = numbers_in(file, run.channel)
-    expect held.size == run.saved
-    for number in run.numbers.first..=run.numbers.last {
-      expect held.count(each => each == number) + run.gaps.count(gap => gap.has(number)) == 1
-    }
-  }
 }
 
 test "a power cut during the aftermath keeps the lead-up" {
@@ -216,7 +186,7 @@ test "a power cut during the aftermath keeps the lead-up" {
     main_host().power_loss()
     _ = start_daemon()
     expect summary_of(1).state == :interrupted
-    expect numbers_in("incidents/000001", "oxygen") == [1, 2]
+    expect numbers_in(1, "oxygen") == [1, 2]
   })
 }
 
@@ -236,7 +206,7 @@ test "a capture waits in memory for a disk that's full, failing or hung" {
     wait(3s)
     check_accounts(1)
     expect status().disk_problem is none
-    expect numbers_in("incidents/000001", "laser") == [0, 1, 2, 3, 4]
+    expect numbers_in(1, "laser") == [0, 1, 2, 3, 4]
   })
 }
 
@@ -274,9 +244,7 @@ test "readers and an operator that act at once share one incident" {
     wait(10s)
     check_accounts(1)
     expect summary_of(1).triggers.size == 2 and saved_summary(2) is none
-    for channel in ["oxygen", "laser"] {
-      expect numbers_in("incidents/000001", channel) == [1, 2, 3]
-    }
+    for channel in ["oxygen", "laser"] { expect numbers_in(1, channel) == [1, 2, 3] }
   })
 }
 
@@ -314,8 +282,7 @@ test "a crash after an open incident's file was removed or cut leaves no false s
   with_daemon(long_windows, _ => {
     reader = connect("reader laser\n1 5\ntrigger\n")
     wait(500ms)
-    file = "box/incidents/000001.csv"
-    if is_removed { remove_file(file) } else { write_file(file, "time") }
+    if is_removed { remove_file(csv_path(1)) } else { write_file(csv_path(1), "time") }
     simulate(only: [:crash, :power_loss], () => {
       reader.add("2 5\n") catch _ {}  // The daemon may be dead already.
       wait(400ms)
@@ -328,7 +295,7 @@ test "a crash after an open incident's file was removed or cut leaves no false s
 }
 
 test "a new incident doesn't take the number of one that has only one of its files left" {
-  left = each("box/incidents/000007.json", "box/incidents/000007.csv")
+  left = each(summary_path(7), csv_path(7))
   with_machine(long_windows, () => {
     write_file(left, "earlier")
     _ = start_daemon()
@@ -346,8 +313,8 @@ test "an incident that can't be recovered doesn't hold up the others" {
       _reader = connect("reader oxygen\n1 101\n")
       wait(500ms)
       process.signal(:kill)
-      remove_file("box/incidents/000001.csv")
-      write_file("box/incidents/000001.csv/in-the-way", "")
+      remove_file(csv_path(1))
+      put_folder_at(csv_path(1))
     }
 
     _ = start_daemon()
@@ -387,15 +354,15 @@ test "setting the date moves neither a window nor the times in it" {
     reader.add("2 5\nend\n")
     wait(4s)
     saved = summary_of(1)
-    expect saved.state == :complete and numbers_in("incidents/000001", "laser") == [1, 2]
-    for row in (read_file("box/incidents/000001.csv") else "").lines()[1..] {
+    expect saved.state == :complete and numbers_in(1, "laser") == [1, 2]
+    for row in (csv_of(1) else "").lines()[1..] {
       expect time.parse(row.cut(',').0) is some(at) and saved.from <= at < saved.until
     }
   })
 }
 
 fn is_kept_anywhere(text: Str) -> Bool {
-  files_in("incidents").any(name => (read_file("box/incidents/{name}") else "").starts_with(text))
+  files_in("incidents").any(name => (read_file(in_incidents(name)) else "").starts_with(text))
 }
 
 test "recovery doesn't destroy a file that's a byte shorter than its summary says" {
@@ -403,9 +370,8 @@ test "recovery doesn't destroy a file that's a byte shorter than its summary say
     _reader = connect("reader oxygen\n1 20\n2 101\n")
     wait(500ms)
     process.signal(:kill)
-    file = "box/incidents/000001.csv"
-    left = copy (read_file(file) else panic("it was saved")).trim_suffix("\n")
-    write_file(file, left)
+    left = copy (csv_of(1) else panic("it was saved")).trim_suffix("\n")
+    write_file(csv_path(1), left)
     _ = start_daemon()
     check_accounts(1)
     expect is_kept_anywhere(left)
@@ -421,14 +387,13 @@ test "wherever an open incident's file is cut, what's left of it is kept" (
 ) {
   with_daemon(long_windows, process => {
     reader = connect("reader laser\n")
-    file = "box/incidents/000001.csv"
     var remains = List<Text>()
     for round in 0..2 {
       reader.add("{2 * round} 5\n{2 * round + 1} 5\ntrigger\n")
       wait(500ms)
-      whole = read_file(file) else panic("it was saved")
+      whole = csv_of(1) else panic("it was saved")
       remains.push(whole.first_bytes(whole.size - cut))
-      write_file(file, remains[round])
+      write_file(csv_path(1), remains[round])
     }
 
     if crashes {
@@ -454,7 +419,7 @@ test "a long list of gaps doesn't keep a later trigger off the disk" {
     main_host().power_loss()
     _ = start_daemon()
     expect summary_of(1).triggers.map(each => each.subject) == ["", "fire"]
-    expect numbers_in("incidents/000001", "laser").last() == 4000
+    expect numbers_in(1, "laser").last() == 4000
   })
 }
 
@@ -482,7 +447,7 @@ test "however large the summary and however little follows, a power cut loses on
     saved = summary_of(1)
     expect saved.state == :complete and saved.triggers.last()?.cause == :above
     expect saved.runs.last()?.channel == "oxygen"
-    expect disk is not none or numbers_in("incidents/000001", "oxygen") == [1]
+    expect disk is not none or numbers_in(1, "oxygen") == [1]
   })
 }
 
@@ -498,7 +463,7 @@ test "a signal to stop saves the records of readers that weren't accepted yet" {
     })
 
     stop(process)
-    expect numbers_in("incidents/000001", "oxygen") == [1, 1, 1]
+    expect numbers_in(1, "oxygen") == [1, 1, 1]
   })
 }
 
@@ -509,15 +474,7 @@ test "a channel that seldom reports is sampled, even if the lead-up is shorter t
       wait(10s)
     }
 
-    expect numbers_in("routine/000001", "laser") == [0, 1, 2]
-  })
-}
-
-// Each incident's triggers, as in "above x1, operator x2".
-fn all_causes() -> List<Text> {
-  count = files_in("incidents").count(name => name.ends_with(".json"))
-  List.filled_by(count, at => {
-    summary_of(at + 1).triggers.map(each => "{each.cause} x{each.count}").join(", ")
+    expect numbers_in_file("box/routine/000001.csv", "laser") == [0, 1, 2]
   })
 }
 
@@ -558,7 +515,7 @@ test "a quick re-send isn't a renumbering" {
     _ = command("trigger smoke")
     wait(3s)
     expect all_causes() == ["operator x1"] and summary_of(1).runs.map(run => run.run) == [1]
-    expect numbers_in("incidents/000001", "oxygen") == List.filled_by(1010, at => at + 1)
+    expect numbers_in(1, "oxygen") == List.filled_by(1010, at => at + 1)
   })
 }
 
@@ -574,11 +531,6 @@ test "a reader that starts over under its old run name gets a new run, which tak
     expect all_causes() == ["reader_renumbered x1"]
     expect answer_to(connect("reader oxygen job\n")) == "ok run 2\n"
   })
-}
-
-fn is_whole(id: Int) -> Bool {
-  saved = summary_of(id)
-  saved.state == :complete and saved.runs.all(run => run.gaps == [])
 }
 
 test "a reader that keeps dying is one fault, and leaves room for the others" {
@@ -636,13 +588,13 @@ test "an old summary that can't be read doesn't stop a new incident from being s
     }
 
     expect is_whole(1) and is_whole(2)
-    first_rows = read_file("box/incidents/000001.csv")
-    remove_file("box/incidents/000001.json")
+    first_rows = csv_of(1)
+    remove_file(summary_path(1))
     main_host().run_function(() => io.make_folders("box/incidents/000001.json"))
     _ = connect("trigger\n")
     _ = flood(pd1, next, 1500ms)
     expect is_whole(3) and summary_of(2).state == :discarded
-    expect read_file("box/incidents/000001.csv") == first_rows
+    expect csv_of(1) == first_rows
     expect status().unsaved_bytes == 0
     expect process.stderr().count("incident 1: can't discard") == 1
   })
@@ -661,7 +613,7 @@ test "a failing disk isn't taken for a bad old summary, so a capture waits for i
     set_disk_fault(:ok)
     wait(3s)
     expect summary_of(1).state == :discarded and is_whole(2)
-    expect numbers_in("incidents/000002", "laser") == [1, 2]
+    expect numbers_in(2, "laser") == [1, 2]
   })
 }
 
@@ -669,17 +621,15 @@ test "if no old incident can go, a new one keeps the rows that fit, and lists th
   with_daemon(Settings { ..long_windows, disk: "300" }, _ => {
     _ = command("feed oxygen", "1 20\n2 101\nend\n")
     wait(4s)
-    remove_file("box/incidents/000001.json")
-    write_file("box/incidents/000001.json/in-the-way", "")
+    remove_file(summary_path(1))
+    put_folder_at(summary_path(1))
     _ = command("feed oxygen", "{records(1, 10, "20")}10 101\nend\n")
     wait(4s)
     check_accounts(2)
-    expect summary_of(2).state == :complete and numbers_in("incidents/000001", "oxygen") == [1, 2]
+    expect summary_of(2).state == :complete and numbers_in(1, "oxygen") == [1, 2]
     expect summary_of(2).runs[0].gaps == [Span { first: 4, last: 10 }]
   })
 }
-
-fn first_time(id: Int) -> Text { time.format(summary_of(id).triggers[0].at) }
 
 test "a change of build makes the layer unknown, and lists its triggers apart" {
   with_daemon(short_windows, _ => {
@@ -723,7 +673,7 @@ test "a summary from before there were builds has none" {
     "runs": [], "channels_without_records": [], "file_bytes": 42}
     `
   with_machine(long_windows, () => {
-    write_file("box/incidents/000001.json", text)
+    write_file(summary_path(1), text)
     expect listed() == ["1,2026-01-01T00:00:01.000Z,,4,complete,0,0,no,above oxygen,"]
   })
 }
@@ -835,14 +785,14 @@ test "list counts the gaps of every run" {
 
 test "list shows what it can of incidents whose summaries it can't read, and changes nothing" {
   with_machine(long_windows, () => {
-    write_file("box/incidents/000002.json", "junk")
-    write_file("box/incidents/000003.json/in-the-way", "")
-    write_file("box/incidents/999999.csv", "abc")
-    write_file("box/incidents/999999.keep", `say "why"`)
-    write_file("box/incidents/1000000.csv", "")
-    write_file("box/incidents/1000000.keep/in-the-way", "")
+    write_file(summary_path(2), "junk")
+    put_folder_at(summary_path(3))
+    write_file(csv_path(999999), "abc")
+    write_file(mark_path(999999), `say "why"`)
+    write_file(csv_path(1000000), "")
+    put_folder_at(mark_path(1000000))
     for stray in ["000004.keep", "000005-cut-1.csv", "6.json"] {
-      write_file("box/incidents/{stray}", "")
+      write_file(in_incidents(stray), "")
     }
 
     expect listed() == [
@@ -865,19 +815,17 @@ test "list fails for a folder that's missing, but not for an unused one" {
   })
 }
 
-fn csv_of(id: Int) -> Text? { read_file("box/incidents/{id.zero_pad(6)}.csv") }
-
 test "making room passes over kept incidents, which may take half of the disk" {
   set_time_limit(120s)
   with_daemon(four_faults, _ => {
     faults(4)
-    first = (csv_of(1), read_file("box/incidents/000001.json"))
+    first = files_of(1)
     fourth = csv_of(4)
     expect is_ok("keep 1 recoater crash")
     faults(2)
     expect [2, 3].all(id => summary_of(id).state == :discarded)
       and [4, 5, 6].all(id => is_whole(id))
-    expect (csv_of(1), read_file("box/incidents/000001.json")) == first
+    expect files_of(1) == first
     expect listed()[..2] == [
       "1,{first_time(1)},,,complete,0,45042,yes,operator look,recoater crash",
       "2,{first_time(2)},,,discarded,1,0,no,operator look,",
@@ -902,15 +850,15 @@ test "an incident stays kept through a crash and the loss of its summary" {
     first = csv_of(1)
     expect answer_to(connect("keep 1\n")) == "ok\n"
     if loses_power { main_host().power_loss() } else { process.signal(:kill) }
-    write_file("box/incidents/000001.json", "junk")
+    write_file(summary_path(1), "junk")
     _ = start_daemon()
     faults(1)
     expect summary_of(2).state == :discarded and csv_of(1) == first
     expect listed()[0] == "1,,,,unreadable,,45042,yes,,"
 
     // Only one that's already kept can do without its summary.
-    write_file("box/incidents/000003.json", "junk")
-    remove_file("box/incidents/000004.csv")
+    write_file(summary_path(3), "junk")
+    remove_file(csv_path(4))
     expect is_refused("keep 3", "summary") and is_refused("keep 4", "no CSV")
     expect is_ok("keep 1 why") and listed()[0] == "1,,,,unreadable,,45042,yes,,why"
   })
@@ -927,7 +875,7 @@ test "kept incidents stay when the disk is lowered, and a new one saves the rows
     _ = start_daemon()
     faults(1)
     expect summary_of(3).state == :complete and csv_of(3)?.size == 9897
-    expect numbers_in("incidents/000003", "pd1") == List.filled_by(219, at => 1000 + at)
+    expect numbers_in(3, "pd1") == List.filled_by(219, at => 1000 + at)
     expect summary_of(3).runs[0].gaps == [Span { first: 1219, last: 1999 }]
     expect [csv_of(1), csv_of(2)] == kept
     expect is_refused("keep 3", "over half") and is_ok("keep 1 again")
@@ -946,7 +894,7 @@ test "an incident can be kept once it has ended, and a new one with its number i
     expect summary_of(1).state == :interrupted and is_ok("keep 1")
     stop(second)
 
-    for extension in ["json", "csv"] { remove_file("box/incidents/000001.{extension}") }
+    for extension in ["json", "csv"] { remove_file(incident_path(1, extension)) }
     _ = start_daemon()
     expect listed() == [] and is_refused("keep 1", "no incident")
     _ = command("trigger again")
@@ -954,8 +902,6 @@ test "an incident can be kept once it has ended, and a new one with its number i
     expect listed() == ["1,{first_time(1)},,,recording,0,42,no,operator again,"]
   })
 }
-
-type Ending = goes_on | kill | power_loss
 
 test "a change that the disk fails, at whichever step, is refused and changes nothing" {
   request = each("keep 1 new", "keep 2", "release 1")
@@ -1104,12 +1050,6 @@ test "a keep that comes as its incident is being discarded is either refused or 
   })
 }
 
-fn summary_file(id: Int) -> Text { "box/incidents/{id.zero_pad(6)}.json" }
-
-fn summary_text(id: Int) -> Text {
-  read_file(summary_file(id)) else panic("there's no such incident")
-}
-
 // Each trigger's build and layer as the file spells them. `summary_of` can't tell a null from a key
 // that's missing.
 fn builds_and_layers(id: Int) -> List<Text> {
@@ -1150,7 +1090,7 @@ test "a crossing and a vanished reader have the nulls too" {
 // Makes a summary's triggers look as older daemons wrote them.
 fn strip_triggers(id: Int) {
   nulls = `      "build": null,` + "\n" + `      "layer": null,` + "\n"
-  write_file(summary_file(id), summary_text(id).replace(nulls, ""))
+  write_file(summary_path(id), summary_text(id).replace(nulls, ""))
   expect builds_and_layers(id) == ["missing missing"]
 }
 
@@ -1193,22 +1133,18 @@ test "a kept incident's note can be replaced so long as its summary or its CSV i
     faults(1)
     stop(first)
 
-    write_file(summary_file(1), "junk")
+    write_file(summary_path(1), "junk")
     second = start_daemon()
     expect is_ok("keep 1 second") and listed()[0] == "1,,,,unreadable,,45042,yes,,second"
-    remove_file("box/incidents/000001.{lost_first}")
+    remove_file(incident_path(1, lost_first))
     expect is_ok("keep 1 again") and listed()[0] == "1,,,,unreadable,,{bytes_left},yes,,again"
     stop(second)
 
-    remove_file("box/incidents/000001.{lost_last}")
+    remove_file(incident_path(1, lost_last))
     _ = start_daemon()
     expect is_refused("keep 1 third", "no incident")
   })
 }
-
-fn files_of(id: Int) -> (Text?, Text?) { (read_file(summary_file(id)), csv_of(id)) }
-
-fn is_discarded(id: Int) -> Bool { summary_of(id).state == :discarded and csv_of(id) is none }
 
 // What should become of the summary of an incident that `faults` made.
 fn without_records(was: Summary) -> Summary {
@@ -1263,8 +1199,7 @@ test "an incident can only be discarded once it has ended" {
     expect is_refused("discard 1", "still recording")
     stop(process)
     _ = start_daemon()
-    expect summary_of(1).state == :interrupted
-      and numbers_in("incidents/000001", "pd1").size == 1000
+    expect summary_of(1).state == :interrupted and numbers_in(1, "pd1").size == 1000
     expect is_ok("discard 1") and is_discarded(1)
   })
 }
@@ -1273,14 +1208,14 @@ test "discard needs an incident's summary, but not its CSV" {
   with_daemon(four_faults, _ => {
     faults(2)
     (was, rows) = (summary_of(1), csv_of(2))
-    remove_file("box/incidents/000001.csv")
-    write_file(summary_file(2), "junk")
+    remove_file(csv_path(1))
+    write_file(summary_path(2), "junk")
     expect is_ok("discard 1") and summary_of(1) == without_records(was)
     expect is_refused("discard 2", "damaged") and summary_text(2) == "junk" and csv_of(2) == rows
 
-    remove_file(summary_file(2))
+    remove_file(summary_path(2))
     expect is_refused("discard 2", "missing") and saved_summary(2) is none and csv_of(2) == rows
-    write_file("{summary_file(2)}/in-the-way", "")
+    put_folder_at(summary_path(2))
     expect is_refused("discard 2", "000002.json") and csv_of(2) == rows
   })
 }
@@ -1315,7 +1250,7 @@ test "a kept incident's records can't be discarded until it's released, whatever
     small_fault()
     expect answers_to("keep 1\ndiscard 1\n")
       == ["ok", "error can't discard it: it's kept, so release it first"]
-    write_file(summary_file(1), summary_text(1).replace("complete", state))
+    write_file(summary_path(1), summary_text(1).replace("complete", state))
     first = files_of(1)
     expect is_refused("discard 1", "kept") and files_of(1) == first and first.1 is not none
     expect answers_to("release 1\ndiscard 1\nkeep 1\n")
@@ -1328,7 +1263,7 @@ test "a kept incident whose CSV is already gone can be discarded, and stays mark
   with_daemon(four_small_faults, _ => {
     small_fault()
     expect is_ok("keep 1 why")
-    remove_file("box/incidents/000001.csv")
+    remove_file(csv_path(1))
     expect is_ok("discard 1") and is_discarded(1) and marks() == ["yes why"]
   })
 }
@@ -1340,7 +1275,7 @@ test "discarding again removes a CSV that's left, and doesn't rewrite an old sum
     expect is_ok("discard 1") and builds_and_layers(1) == ["null null"]
     strip_triggers(1)
     was = summary_text(1)
-    write_file("box/incidents/000001.csv", "left")
+    write_file(csv_path(1), "left")
     expect is_ok("discard 1") and csv_of(1) is none and summary_text(1) == was
   })
 }
@@ -1353,14 +1288,14 @@ test "an incident that's recording gets a discarded one's room at once" {
     expect csv_of(4) is not none and is_ok("discard 2")
     reader.add("2 5\n3 5\nend\n")
     wait(1s)
-    expect [1, 3, 4].all(id => is_whole(id)) and numbers_in("incidents/000004", "pd1") == [1, 2, 3]
+    expect [1, 3, 4].all(id => is_whole(id)) and numbers_in(4, "pd1") == [1, 2, 3]
   })
 }
 
 test "new incidents are saved while a discard waits for the disk" {
   with_daemon(four_small_faults, _ => {
     small_fault()
-    set_disk_fault(:stalled(summary_file(1)))
+    set_disk_fault(:stalled(summary_path(1)))
     operator = connect("discard 1\nlayer 5\ndiscard 9\n")
     Net.shutdown(operator)
     waiting = start("discard 1")
@@ -1456,7 +1391,7 @@ test "a discard isn't undone by a second try at saving the incident's last summa
 test "a daemon that has to stop in the middle of a discard says so" {
   with_daemon(four_small_faults, process => {
     small_fault()
-    set_disk_fault(:stalled(summary_file(1)))
+    set_disk_fault(:stalled(summary_path(1)))
     _operator = connect("discard 1\n")
     process.signal(:term)
     expect process.wait_for_exit(1m) == 1 and process.stderr().contains("or a discard")
@@ -1524,7 +1459,7 @@ test "a reader is recorded, however many of its own requests and answers wait fo
     wait(2s)
     set_disk_fault(:ok)
     wait(2s)
-    expect is_whole(1) and numbers_in("incidents/000001", "oxygen") == [0, 1, 2, 3]
+    expect is_whole(1) and numbers_in(1, "oxygen") == [0, 1, 2, 3]
   })
 }
 
@@ -1601,7 +1536,7 @@ test "new incidents are numbered on from those that were put back" {
     faults(2)
     expect is_ok("keep 2 real")
     stop(first)
-    files = files_in("incidents").map(name => (copy name, read_file("box/incidents/{name}")))
+    files = files_in("incidents").map(name => (copy name, read_file(in_incidents(name))))
     move_files("incidents", "away")
     _ = start_daemon()
     wait(idle_time)
@@ -1613,8 +1548,7 @@ test "new incidents are numbered on from those that were put back" {
       expect is_whole(id)
     }
 
-    expect files.size == 5
-      and files.all(((name, text)) => read_file("box/incidents/{name}") == text)
+    expect files.size == 5 and files.all(((name, text)) => read_file(in_incidents(name)) == text)
     expect listed()[1].ends_with(",yes,operator look,real")
   })
 }
@@ -1633,8 +1567,8 @@ type Arrival = Int where -25 <= it <= 9
 
 fn put_back(shape: Shape, name: Str) {
   match shape {
-    :long | :empty => write_file("box/incidents/{name}", read_file("box/away/{name}") else "")
-    :junk => write_file("box/incidents/{name}", "junk")
+    :long | :empty => write_file(in_incidents(name), read_file("box/away/{name}") else "")
+    :junk => write_file(in_incidents(name), "junk")
     :folder | :link => main_host().run_function(() => {
       path: Path = "box/incidents/{name}"
       io.remove(path)
@@ -1645,7 +1579,7 @@ fn put_back(shape: Shape, name: Str) {
 
 fn state_of(name: Str) -> (system.FileKind?, Text?) {
   found = main_host().run_function(() => file_details.metadata("box/incidents/{name}", false))
-  (found?.kind, read_file("box/incidents/{name}"))
+  (found?.kind, read_file(in_incidents(name)))
 }
 
 test "whatever takes a new incident's number, and whenever, it's left alone and both are saved" (
@@ -1695,7 +1629,7 @@ test "whatever takes a new incident's number, and whenever, it's left alone and 
 
 test "later triggers are answered with an incident's new number, or go on from it" {
   with_daemon(half_second_windows, _ => {
-    write_file("box/incidents/000001.csv", "earlier")
+    write_file(csv_path(1), "earlier")
     for (id, pause) in [(1, 200ms), (2, 2s), (3, 2s)] {
       expect answers_to("trigger\n") == ["ok incident {id}"]
       wait(pause)
@@ -1710,10 +1644,10 @@ test "an incident whose number is taken after its last row still gets both of it
   with_daemon(half_second_windows, _ => {
     _reader = connect("reader pd1\n1 5\nend\ntrigger\n")
     wait(800ms)
-    write_file(summary_file(1), "earlier")
+    write_file(summary_path(1), "earlier")
     main_host().run_function(() => file_details.chmod("box/incidents/000001.json", mode))
     wait(1s)
     check_accounts(2)
-    expect csv_of(2) is not none and numbers_in("incidents/000001-cut-1", "pd1") == [1]
+    expect csv_of(2) is not none and numbers_in_file(in_incidents("000001-cut-1.csv"), "pd1") == [1]
   })
 }

@@ -67,3 +67,6 @@ pub fn stop(process: HostProcess) {
   process.signal(:term)
   expect process.wait_for_exit(5s) == 0
 }
+
+// What becomes of a daemon whose disk has failed.
+pub type Ending = goes_on | kill | power_loss
