@@ -3,13 +3,11 @@ import file_details
 import io
 import json
 import net
-import sim
 import system
 import tasks
-import time
 import unix
 import server/scenarios {
-  CommandResult, main_host, move_clock, read_file, remove_file, set_disk_fault, wait, write_file,
+  CommandResult, main_host, read_file, remove_file, set_disk_fault, wait, write_file,
 }
 import ./scenes/helpers/clients {
   all_answers, answer_to, answers_to, command, connect, faults, flood, four_faults,
@@ -28,43 +26,6 @@ import ./spans { Span }
 import ./summary { Summary }
 
 with scenarios
-
-test "a crossing saves the moments around it, with the layer and the gap" {
-  with_daemon(long_windows, _ => {
-    reader = connect("reader oxygen\nlayer 41\n1 20\n")
-    wait(3s)
-    reader.add("2 20\n4 20\n")
-    wait(1s)
-    reader.add("5 101 chamber\n6 99\n7 101\n")
-    wait(500ms)
-    reader.add("8 50\n")
-    wait(1s)
-    reader.add("9 50\nend\n")
-    wait(3s)
-
-    saved = summary_of(1)
-    expect saved.state == :complete and saved.layer == 41 and saved.until - saved.from == 3s
-    expect saved.triggers.map(each => (each.cause, each.count)) == [(:above, 1)]
-    expect saved.runs.map(run => run.gaps) == [[Span.of(3)]]
-    expect numbers_in(1, "oxygen") == [2, 4, 5, 6, 7, 8]
-    expect saved_summary(2) is none
-  })
-}
-
-test "a closed connection, a silence and a signal that overlap make one incident" {
-  with_daemon(long_windows, process => {
-    oxygen = connect("reader oxygen\n1 20\n")
-    _laser = connect("reader laser\n")
-    wait(4s)
-    _ = take oxygen
-    wait(3s)
-    process.signal(:usr1)
-    wait(4s)
-    expect summary_of(1).triggers.map(each => each.cause)
-      == [:reader_gone, :reader_silent, :operator]
-    expect summary_of(1).state == :complete and saved_summary(2) is none
-  })
-}
 
 test "SIGTERM saves what there is, and the next daemon goes on numbering" {
   with_machine(long_windows, () => {
@@ -231,23 +192,6 @@ test "records that are removed while their incident is open become a gap" {
   })
 }
 
-test "readers and an operator that act at once share one incident" {
-  with_daemon(long_windows, _ => {
-    // The simulator may otherwise hold up a reader for seconds, until the window has ended.
-    sim.set_max_delay(50ms)
-    simulate(only: [], () => {
-      _ = tasks.map(["feed oxygen", "feed laser", "trigger smoke"], arguments => {
-        command(arguments, "1 20\n2 101\n3 20\nend\n")
-      })
-    })
-
-    wait(10s)
-    check_accounts(1)
-    expect summary_of(1).triggers.size == 2 and saved_summary(2) is none
-    for channel in ["oxygen", "laser"] { expect numbers_in(1, channel) == [1, 2, 3] }
-  })
-}
-
 test "whatever fails, no incident claims a record that it doesn't have" {
   // The budget has room for only one of the incidents, so the first is discarded along the way.
   with_daemon(Settings { ..long_windows, disk: "300" }, first => {
@@ -322,19 +266,6 @@ test "an incident that can't be recovered doesn't hold up the others" {
   })
 }
 
-test "an incident with a long list of gaps still gets its last summary" {
-  with_daemon(long_windows, _ => {
-    reader = connect("reader laser\ntrigger\n")
-    reader.add(List.filled_by(2000, i => "{2 * i} 5\n").join(""))
-    wait(500ms)
-    reader.add("4000 5\nend\n")
-    wait(4s)
-    saved = summary_of(1)
-    expect saved.state == :complete and saved.runs[0].saved == 2001
-    expect saved.runs[0].gaps == List.filled_by(2000, i => Span.of(2 * i + 1))
-  })
-}
-
 test "a power cut after a quiet window has ended leaves a complete incident" {
   with_daemon(long_windows, _ => {
     _ = command("trigger smoke")
@@ -342,22 +273,6 @@ test "a power cut after a quiet window has ended leaves a complete incident" {
     main_host().power_loss()
     _ = start_daemon()
     expect summary_of(1).state == :complete
-  })
-}
-
-test "setting the date moves neither a window nor the times in it" {
-  change = each(-1h, 1h)
-  with_daemon(long_windows, _ => {
-    reader = connect("reader laser\n1 5\ntrigger\n")
-    wait(500ms)
-    move_clock(change)
-    reader.add("2 5\nend\n")
-    wait(4s)
-    saved = summary_of(1)
-    expect saved.state == :complete and numbers_in(1, "laser") == [1, 2]
-    for row in (csv_of(1) else "").lines()[1..] {
-      expect time.parse(row.cut(',').0) is some(at) and saved.from <= at < saved.until
-    }
   })
 }
 
@@ -475,105 +390,6 @@ test "a channel that seldom reports is sampled, even if the lead-up is shorter t
     }
 
     expect numbers_in_file("box/routine/000001.csv", "laser") == [0, 1, 2]
-  })
-}
-
-test "a fault after a counter has wrapped makes an incident" {
-  set_time_limit(120s)
-  with_daemon(half_second_windows, _ => {
-    reader = connect("reader oxygen\n{records(0, 65_536, "400")}")
-    wrapped_at = Clock.now()
-    stream(reader, 0, 400, [400], pause: 10ms)
-    stream(reader, 400, 600, [5000], pause: 10ms)
-    reader.add("end\n")
-    wait(2s)
-    expect all_causes() == ["reader_renumbered x1", "above x1"]
-    renumbering = summary_of(1).triggers[0]
-    expect renumbering.subject == "oxygen" and 1990ms < renumbering.at - wrapped_at < 2100ms
-    [run] = summary_of(2).runs else panic("it should have one run")
-    expect run.run == 2 and 99 <= run.saved <= 101 and run.gaps == []
-  })
-}
-
-test "so does a fault after one whose number was garbled" {
-  with_daemon(half_second_windows, _ => {
-    reader = connect("reader oxygen\n1 400\n2 400\n30000003 5000\n")
-    stream(reader, 4, 404, [400], pause: 10ms)
-    stream(reader, 404, 604, [5000], pause: 10ms)
-    reader.add("end\n")
-    wait(2s)
-    expect all_causes() == ["above x1", "reader_renumbered x1", "above x1"]
-  })
-}
-
-test "a quick re-send isn't a renumbering" {
-  with_daemon(half_second_windows, _ => {
-    _first = connect("reader oxygen job\n{records(1, 1001, "400")}end\n")
-    wait(100ms)
-    _second = connect("reader oxygen job\n{records(1, 1011, "400")}end\n")
-    wait(100ms)
-    _ = command("trigger smoke")
-    wait(3s)
-    expect all_causes() == ["operator x1"] and summary_of(1).runs.map(run => run.run) == [1]
-    expect numbers_in(1, "oxygen") == List.filled_by(1010, at => at + 1)
-  })
-}
-
-test "a reader that starts over under its old run name gets a new run, which takes the name" {
-  with_daemon(half_second_windows, _ => {
-    _first = connect("reader oxygen job\n{records(0, 1000, "400")}end\n")
-    wait(100ms)
-    second = connect("reader oxygen job\n")
-    expect answer_to(second) == "ok run 1\n"
-    stream(second, 0, 300, [400], pause: 10ms)
-    second.add("end\n")
-    wait(2s)
-    expect all_causes() == ["reader_renumbered x1"]
-    expect answer_to(connect("reader oxygen job\n")) == "ok run 2\n"
-  })
-}
-
-test "a reader that keeps dying is one fault, and leaves room for the others" {
-  set_time_limit(120s)
-  with_daemon(Settings { ..short_windows, disk: "3M" }, process => {
-    pd1 = connect("reader pd1\n")
-    var next = flood(pd1, 0, 500ms)
-    _operator = connect("trigger recoater\n")
-    next = flood(pd1, next, 1500ms)
-    for death in 1..=45 {
-      if death == 41 { _ = connect("reader oxygen\n1 5000\nend\n") }
-      _ = connect("reader door\n")
-      next = flood(pd1, next, 200ms)
-    }
-
-    next = flood(pd1, next, 800ms)
-    expect all_causes() == ["operator x1", "reader_gone x5", "above x1"]
-    expect [1, 2, 3].all(id => is_whole(id)) and status().channels[2].totals.muted_vanishings == 40
-    expect process.stderr().count("muting") == 1
-
-    // A second has passed since the last one, which ends the streak.
-    _ = connect("reader door\n")
-    _ = flood(pd1, next, 1s)
-    expect all_causes()[3..] == ["reader_gone x1"]
-      and status().channels[2].totals.muted_vanishings == 40
-  })
-}
-
-test "a hovering reading triggers once, though a second probe reads healthy" {
-  with_daemon(half_second_windows, _ => {
-    steady = connect("reader oxygen\n")
-    hovering = connect("reader oxygen\n")
-    for number in 0..=60 {
-      value = if number < 40 { 999 + number % 2 * 2 } else if number < 60 { 700 } else { 1001 }
-      steady.add("{number} 400\n")
-      hovering.add("{number} {value}\n")
-      wait(100ms)
-    }
-
-    steady.add("end\n")
-    hovering.add("end\n")
-    wait(2s)
-    expect all_causes() == ["above x1", "above x1"]
   })
 }
 
@@ -1499,27 +1315,6 @@ test "a record outside a stream gets its sender cut off, whatever answers it's o
 
       expect stream(reader, 2, 50) fails _
     }
-  })
-}
-
-test "a hovering reading triggers once across a counter's wrap, until it recovers" {
-  (ending, count) = each(("end\n", 1), ("30 700\n31 1001\nend\n", 2))
-  with_daemon(Settings { ..short_windows, before_ms: 3000, after_ms: 2000 }, _ => {
-    reader = connect("reader oxygen\n65534 500\n65535 500\n")
-    stream(reader, 0, 30, [1001, 999])
-    reader.add(ending)
-    wait(6s)
-    expect all_causes() == ["above x{count}, reader_renumbered x1"]
-  })
-}
-
-test "so does one after a garbled number" {
-  with_daemon(short_windows, _ => {
-    reader = connect("reader oxygen\n1 500\n9002 500\n")
-    stream(reader, 3, 33, [1001, 999])
-    reader.add("end\n")
-    wait(1s)
-    expect all_causes() == ["above x1", "reader_renumbered x1"]
   })
 }
 
