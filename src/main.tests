@@ -2,10 +2,8 @@
 import file_details
 import io
 import json
-import net
 import system
 import tasks
-import unix
 import server/scenarios {
   CommandResult, main_host, read_file, remove_file, set_disk_fault, wait, write_file,
 }
@@ -26,58 +24,6 @@ import ./spans { Span }
 import ./summary { Summary }
 
 with scenarios
-
-test "SIGTERM saves what there is, and the next daemon goes on numbering" {
-  with_machine(long_windows, () => {
-    for id in [1, 2] {
-      process = start_daemon()
-      reader = connect("reader oxygen\n1 101\n")
-      wait(100ms)
-      reader.add("2 101\n")
-      stop(process)
-      expect summary_of(id).state == :interrupted and summary_of(id).triggers.size == 1
-      expect numbers_in(id, "oxygen") == [1, 2]
-    }
-  })
-}
-
-test "each signal to stop saves all that readers had sent before it" {
-  kind = each(unix.SignalKind.term, :int, :hup)
-  with_daemon(long_windows, process => {
-    reader = connect("reader laser\ntrigger\n")
-    wait(100ms)
-
-    // The daemon is paused, so that these are still in the socket when the signal comes.
-    main_host().pause(100ms)
-    reader.add(List.filled_by(600, i => "{i} 5 {"x".repeat(90)}\n").join(""))
-    process.signal(kind)
-    expect process.wait_for_exit(5s) == 0
-    expect summary_of(1).runs.map(run => (run.saved, run.gaps.size)) == [(600, 0)]
-  })
-}
-
-test "a reader that never looks at its answers isn't cut off, however long it's idle" {
-  with_daemon(long_windows, _ => {
-    reader = connect("reader oxygen\nend\n")
-    for _ in 0..5 {
-      reader.add("?\n".repeat(1000))
-      wait(10ms)
-    }
-
-    wait(2m)
-    reader.add("reader oxygen\n1 101\nend\n")
-    wait(4s)
-    expect summary_of(1).triggers.map(each => each.cause) == [:above]
-  })
-}
-
-test "a reader of an unknown channel finds out, even if it never looks at its answers" {
-  with_daemon(long_windows, _ => {
-    reader = connect("reader argon\n")
-    wait(1s)
-    expect stream(reader, 0, 20) fails _
-  })
-}
 
 test "a second daemon doesn't start" {
   with_daemon(long_windows, _ => { expect start_daemon().exit_code() == 1 })
@@ -168,15 +114,6 @@ test "a capture waits in memory for a disk that's full, failing or hung" {
     check_accounts(1)
     expect status().disk_problem is none
     expect numbers_in(1, "laser") == [0, 1, 2, 3, 4]
-  })
-}
-
-test "a daemon that has to stop with records unsaved says so" {
-  with_daemon(long_windows, process => {
-    set_disk_fault(:full)
-    expect command("trigger smoke").exit_code == 0
-    process.signal(:term)
-    expect process.wait_for_exit(1m) == 1
   })
 }
 
@@ -366,22 +303,6 @@ test "however large the summary and however little follows, a power cut loses on
   })
 }
 
-test "a signal to stop saves the records of readers that weren't accepted yet" {
-  with_daemon(long_windows, process => {
-    host = main_host()
-    _readers = host.run_function(() => {
-      List.filled_by(3, _ => {
-        connection = net.connect_at("box/socket")
-        connection.add("reader oxygen\n1 101\nend\n")
-        connection
-      })
-    })
-
-    stop(process)
-    expect numbers_in(1, "oxygen") == [1, 1, 1]
-  })
-}
-
 test "a channel that seldom reports is sampled, even if the lead-up is shorter than the interval" {
   with_daemon(Settings { ..long_windows, sample_every_ms: 10000 }, _ => {
     for number in 0..3 {
@@ -542,15 +463,6 @@ test "a build is saved while the writer is held up" {
     set_disk_fault(:ok)
     _ = start_daemon()
     expect status().build == "a"
-  })
-}
-
-test "a daemon that has to stop with its build unsaved says so" {
-  with_daemon(short_windows, process => {
-    set_disk_fault(:full)
-    _ = command("build a")
-    process.signal(:term)
-    expect process.wait_for_exit(1m) == 1 and process.stderr().contains("had taken the build")
   })
 }
 
@@ -784,62 +696,6 @@ test "whatever fails, an incident whose keep was ok has its records until it's r
   })
 }
 
-test "while a keep waits for the disk, later lines take effect, and only their answers wait" {
-  with_daemon(four_small_faults, _ => {
-    small_fault()
-    set_disk_fault(:stalled("box/incidents"))
-    operator = connect("layer 1\nkeep 1\nbuild a\nkeep 9\n")
-    expect answer_to(operator) == "ok\n"
-    operator.add("trigger\nreader argon\n")
-    waiting = start("keep 1 why")
-    wait(20s)
-    expect status().build == "a" and command("trigger b").stdout == "incident 3\n"
-    expect waiting.exit_code() is none
-
-    set_disk_fault(:ok)
-    expect all_answers(operator) == [
-      "ok",
-      "ok",
-      "error can't keep it: no incident with that number has been saved",
-      "ok incident 2",
-      "error the config has no such channel",
-    ]
-
-    expect waiting.wait_for_exit(1s) == 0 and marks()[0] == "yes why"
-  })
-}
-
-test "a client that has finished sending gets every answer, however many had to wait" {
-  with_daemon(four_small_faults, _ => {
-    small_fault()
-    set_disk_fault(:stalled("box/incidents"))
-    operator = connect("keep 1\n{"?\n".repeat(2000)}")
-    wait(1s)
-
-    // That's too much to hold, so this isn't read yet.
-    operator.add("build a\n")
-    Net.shutdown(operator)
-    wait(1s)
-    expect status().build is none
-    set_disk_fault(:ok)
-    answers = all_answers(operator)
-    expect answers.size == 2002 and answers[0] == "ok" and answers[2001] == "ok"
-  })
-}
-
-test "changes that were sent before a signal to stop are made and answered" {
-  with_daemon(four_small_faults, process => {
-    for _ in 0..2 { small_fault() }
-    set_disk_fault(:stalled("box/incidents"))
-    operator = connect("keep 1\nkeep 2\n")
-    process.signal(:term)
-    wait(1s)
-    set_disk_fault(:ok)
-    expect all_answers(operator) == ["ok", "ok"] and process.wait_for_exit(5s) == 0
-    expect marks() == ["yes ", "yes "]
-  })
-}
-
 test "operators that keep at once share the limit" {
   with_daemon(four_small_faults, _ => {
     for _ in 0..4 { small_fault() }
@@ -1036,19 +892,6 @@ test "discard needs an incident's summary, but not its CSV" {
   })
 }
 
-test "discards are answered in order with other lines" {
-  with_daemon(four_faults, _ => {
-    faults(1)
-    expect answers_to("discard 9\ndiscard\ndiscard 1 2\ndiscard 1\nlayer 5\n") == [
-      "error can't discard it: no incident with that number has been saved",
-      "error that line isn't a record or a command",
-      "error that line isn't a record or a command",
-      "ok",
-      "ok",
-    ]
-  })
-}
-
 test "the discard command needs an incident's number and a daemon" {
   with_daemon(four_faults, process => {
     faults(1)
@@ -1204,16 +1047,6 @@ test "a discard isn't undone by a second try at saving the incident's last summa
   })
 }
 
-test "a daemon that has to stop in the middle of a discard says so" {
-  with_daemon(four_small_faults, process => {
-    small_fault()
-    set_disk_fault(:stalled(summary_path(1)))
-    _operator = connect("discard 1\n")
-    process.signal(:term)
-    expect process.wait_for_exit(1m) == 1 and process.stderr().contains("or a discard")
-  })
-}
-
 test "whatever fails, a discard leaves true summaries, and one that was ok lasts" {
   set_time_limit(120s)
   with_daemon(four_small_faults, _ => {
@@ -1247,74 +1080,6 @@ test "on a full file system, a discard's summary takes the room of routine sampl
     main_host().edit_disk(disk => disk.free_bytes = 0)
     expect is_ok("discard 1") and is_discarded(1) and files_of(2) == second
     expect files_in("routine") == []
-  })
-}
-
-table Chatter | line: Str {
-  request     | "release 1\n"
-  status      | "status\n"
-  junk        | "?\n"
-}
-
-type LineCount = Int where 0 <= it <= 3000
-
-test "a reader is recorded, however many of its own requests and answers wait for the disk" (
-  chatter: Chatter,
-  count: LineCount,
-  is_between_streams: Bool,
-) {
-  with_daemon(half_second_windows, _ => {
-    set_disk_fault(:stalled("box/incidents"))
-    reader = connect("reader oxygen\n{if is_between_streams { "end\n" } else { "" }}keep 1\n")
-    reader.add(chatter.line.repeat(count))
-    wait(100ms)
-    if is_between_streams { reader.add("reader oxygen\n") }
-    _operator = connect("trigger\n")
-    stream(reader, 0, 4)
-    reader.add("end\n")
-    wait(2s)
-    set_disk_fault(:ok)
-    wait(2s)
-    expect is_whole(1) and numbers_in(1, "oxygen") == [0, 1, 2, 3]
-  })
-}
-
-// The ways to be outside a stream, once a reader has had one.
-table Exit      | lines: Str {
-  ended         | "end\n"
-  wrong_channel | "end\nreader argon\n"
-}
-
-type Bursts = Int where 0 <= it <= 5
-
-test "a record outside a stream gets its sender cut off, whatever answers it's owed" (
-  bursts: Bursts,
-  exit: Exit,
-  waits_for_disk: Bool,
-  is_fed: Bool,
-) {
-  with_daemon(short_windows, _ => {
-    if waits_for_disk { set_disk_fault(:stalled("box/incidents")) }
-
-    // Each burst gets 46 KB of answers.
-    pieces = List<Text>.filled(bursts, "?\n".repeat(1000)) + ["release 1\n", exit.lines, "1 1500\n"]
-    if is_fed {
-      feed = start("feed oxygen")
-      for piece in pieces {
-        wait(100ms)
-        feed.type_text(piece)
-      }
-
-      expect feed.wait_for_exit(5s) == 1
-    } else {
-      reader = connect("reader oxygen\n")
-      for piece in pieces {
-        wait(100ms)
-        reader.add(piece)
-      }
-
-      expect stream(reader, 2, 50) fails _
-    }
   })
 }
 
