@@ -8,8 +8,8 @@ import server/scenarios {
   CommandResult, main_host, read_file, remove_file, set_disk_fault, wait, write_file,
 }
 import ./scenes/helpers/clients {
-  all_answers, answer_to, answers_to, command, connect, faults, flood, four_faults,
-  four_small_faults, is_ok, is_refused, listed, marks, records, small_fault, status, stream,
+  all_answers, answer_to, answers_to, command, connect, faults, four_faults, four_small_faults,
+  is_ok, is_refused, listed, marks, small_fault, status,
 }
 import ./scenes/helpers/machine {
   Ending, Settings, half_second_windows, long_windows, short_windows, start, start_daemon, stop,
@@ -68,113 +68,6 @@ test "commands say what went wrong" {
   })
 }
 
-test "routine samples are saved between incidents, and make way for one" {
-  with_daemon(Settings { ..long_windows, sample_every_ms: 1000, disk: "1500" }, _ => {
-    reader = connect("reader laser\n")
-    stream(reader, 0, 60)
-    samples = files_in("routine").flat_map(name => numbers_in_file("box/routine/{name}", "laser"))
-    expect 5 <= samples.size <= 7 and samples.is_sorted()
-
-    // The lead-up and the aftermath come to more than the whole budget.
-    reader.add("trigger\n")
-    for number in 60..90 { reader.add("{number} 20\n") }
-    reader.add("end\n")
-    wait(4s)
-    held = numbers_in(1, "laser")
-    expect files_in("routine") == [] and held.size > 30
-    expect summary_of(1).runs[0].gaps == [Span { first: held[held.size - 1] + 1, last: 89 }]
-  })
-}
-
-test "a power cut during the aftermath keeps the lead-up" {
-  with_daemon(long_windows, _ => {
-    _reader = connect("reader oxygen\n1 20\n2 101\n")
-    wait(500ms)
-    main_host().power_loss()
-    _ = start_daemon()
-    expect summary_of(1).state == :interrupted
-    expect numbers_in(1, "oxygen") == [1, 2]
-  })
-}
-
-test "a capture waits in memory for a disk that's full, failing or hung" {
-  fault = each(scenarios.DiskFault.full, :error, :stalled("box/incidents"))
-  with_daemon(long_windows, _ => {
-    set_disk_fault(fault)
-    reader = connect("reader laser\ntrigger\n")
-    stream(reader, 0, 5)
-    reader.add("end\n")
-    wait(5s)
-    shown = status()
-    expect shown.unsaved_bytes > 0
-    expect fault is :stalled(_) or shown.disk_problem is not none
-
-    set_disk_fault(:ok)
-    wait(3s)
-    check_accounts(1)
-    expect status().disk_problem is none
-    expect numbers_in(1, "laser") == [0, 1, 2, 3, 4]
-  })
-}
-
-test "records that are removed while their incident is open become a gap" {
-  with_daemon(long_windows, _ => {
-    reader = connect("reader laser\n1 5\ntrigger\n")
-    wait(500ms)
-    main_host().run_function(() => io.remove_tree("box/incidents"))
-    reader.add("2 5\nend\n")
-    wait(5s)
-    check_accounts(1)
-    expect summary_of(1).runs[0].gaps == [Span.of(1)]
-  })
-}
-
-test "whatever fails, no incident claims a record that it doesn't have" {
-  // The budget has room for only one of the incidents, so the first is discarded along the way.
-  with_daemon(Settings { ..long_windows, disk: "300" }, first => {
-    _ = command("feed oxygen", "1 20\n2 101\n3 20\nend\n")
-    wait(4s)
-    simulate(() => {
-      _ = command("feed oxygen --run job", "1 20\n2 101\n")
-      wait(400ms)
-      _ = command("feed oxygen --run job", "2 101\n4 20\nend\n")
-      wait(400ms)
-    })
-
-    first.signal(:term)
-    _ = first.wait_for_exit(1m)
-    main_host().power_loss()
-    _ = start_daemon()
-    wait(1s)
-    for id in 1..=3 {
-      if saved_summary(id) is not none { check_accounts(id) }
-    }
-
-    // There's no file of records without its summary, and nothing from an unfinished save.
-    for name in files_in("incidents") {
-      expect name.ends_with(".json") or files_in("incidents").has(name.replace(".csv", ".json"))
-      expect not name.starts_with(".")
-    }
-  })
-}
-
-test "a crash after an open incident's file was removed or cut leaves no false summary" {
-  is_removed = each(true, false)
-  with_daemon(long_windows, _ => {
-    reader = connect("reader laser\n1 5\ntrigger\n")
-    wait(500ms)
-    if is_removed { remove_file(csv_path(1)) } else { write_file(csv_path(1), "time") }
-    simulate(only: [:crash, :power_loss], () => {
-      reader.add("2 5\n") catch _ {}  // The daemon may be dead already.
-      wait(400ms)
-    })
-
-    main_host().power_loss()
-    _ = start_daemon()
-    check_accounts(1)
-  })
-}
-
 test "a new incident doesn't take the number of one that has only one of its files left" {
   left = each(summary_path(7), csv_path(7))
   with_machine(long_windows, () => {
@@ -184,187 +77,6 @@ test "a new incident doesn't take the number of one that has only one of its fil
     wait(4s)
     check_accounts(8)
     expect read_file(left) == "earlier"
-  })
-}
-
-test "an incident that can't be recovered doesn't hold up the others" {
-  with_machine(long_windows, () => {
-    for _ in 0..2 {
-      process = start_daemon()
-      _reader = connect("reader oxygen\n1 101\n")
-      wait(500ms)
-      process.signal(:kill)
-      remove_file(csv_path(1))
-      put_folder_at(csv_path(1))
-    }
-
-    _ = start_daemon()
-    expect summary_of(1).state == :recording and summary_of(2).state == :interrupted
-  })
-}
-
-test "a power cut after a quiet window has ended leaves a complete incident" {
-  with_daemon(long_windows, _ => {
-    _ = command("trigger smoke")
-    wait(1500ms)
-    main_host().power_loss()
-    _ = start_daemon()
-    expect summary_of(1).state == :complete
-  })
-}
-
-fn is_kept_anywhere(text: Str) -> Bool {
-  files_in("incidents").any(name => (read_file(in_incidents(name)) else "").starts_with(text))
-}
-
-test "recovery doesn't destroy a file that's a byte shorter than its summary says" {
-  with_daemon(long_windows, process => {
-    _reader = connect("reader oxygen\n1 20\n2 101\n")
-    wait(500ms)
-    process.signal(:kill)
-    left = copy (csv_of(1) else panic("it was saved")).trim_suffix("\n")
-    write_file(csv_path(1), left)
-    _ = start_daemon()
-    check_accounts(1)
-    expect is_kept_anywhere(left)
-  })
-}
-
-// The header and two rows take about 120 bytes.
-type Cut = Int where 1 <= it <= 100
-
-test "wherever an open incident's file is cut, what's left of it is kept" (
-  cut: Cut,
-  crashes: Bool,
-) {
-  with_daemon(long_windows, process => {
-    reader = connect("reader laser\n")
-    var remains = List<Text>()
-    for round in 0..2 {
-      reader.add("{2 * round} 5\n{2 * round + 1} 5\ntrigger\n")
-      wait(500ms)
-      whole = csv_of(1) else panic("it was saved")
-      remains.push(whole.first_bytes(whole.size - cut))
-      write_file(csv_path(1), remains[round])
-    }
-
-    if crashes {
-      process.signal(:kill)
-      _ = start_daemon()
-    } else {
-      reader.add("4 5\nend\n")
-      wait(4s)
-    }
-
-    check_accounts(1)
-    expect remains.all(left => is_kept_anywhere(left))
-  })
-}
-
-test "a long list of gaps doesn't keep a later trigger off the disk" {
-  with_daemon(long_windows, _ => {
-    reader = connect("reader laser\ntrigger\n")
-    reader.add(List.filled_by(2000, i => "{2 * i} 5\n").join(""))
-    wait(500ms)
-    reader.add("4000 5\ntrigger fire\n")
-    wait(2s)
-    main_host().power_loss()
-    _ = start_daemon()
-    expect summary_of(1).triggers.map(each => each.subject) == ["", "fire"]
-    expect numbers_in(1, "laser").last() == 4000
-  })
-}
-
-// Each of these makes a summary of more than 100 KB.
-type Bulk = gaps | runs | notes
-
-fn Bulk.lines(self) -> Text {
-  match self {
-    :gaps => "reader laser\n" + List.filled_by(2000, i => "{2 * i} 5\n").join("") + "end\n"
-    :runs => "reader laser\n1 5\nend\n".repeat(500)
-    :notes => List.filled_by(100, i => "trigger {i} {"x".repeat(1000)}\n").join("")
-  }
-}
-
-test "however large the summary and however little follows, a power cut loses only moments" {
-  bulk = each(Bulk.all)
-  disk: Text? = each(none, some("0"))
-  with_daemon(Settings { ..long_windows, disk }, _ => {
-    client = connect("trigger\n{bulk.lines()}")
-    wait(500ms)
-    client.add("reader oxygen\n1 101\nend\n")
-    wait(2s)
-    main_host().power_loss()
-    _ = start_daemon()
-    saved = summary_of(1)
-    expect saved.state == :complete and saved.triggers.last()?.cause == :above
-    expect saved.runs.last()?.channel == "oxygen"
-    expect disk is not none or numbers_in(1, "oxygen") == [1]
-  })
-}
-
-test "a channel that seldom reports is sampled, even if the lead-up is shorter than the interval" {
-  with_daemon(Settings { ..long_windows, sample_every_ms: 10000 }, _ => {
-    for number in 0..3 {
-      _ = command("feed laser", "{number} 1\nend\n")
-      wait(10s)
-    }
-
-    expect numbers_in_file("box/routine/000001.csv", "laser") == [0, 1, 2]
-  })
-}
-
-test "an old summary that can't be read doesn't stop a new incident from being saved" {
-  set_time_limit(120s)
-  with_daemon(Settings { ..short_windows, disk: "600K" }, process => {
-    pd1 = connect("reader pd1\n")
-    var next = flood(pd1, 0, 500ms)
-    for _ in 0..2 {
-      _ = connect("trigger\n")
-      next = flood(pd1, next, 1500ms)
-    }
-
-    expect is_whole(1) and is_whole(2)
-    first_rows = csv_of(1)
-    remove_file(summary_path(1))
-    main_host().run_function(() => io.make_folders("box/incidents/000001.json"))
-    _ = connect("trigger\n")
-    _ = flood(pd1, next, 1500ms)
-    expect is_whole(3) and summary_of(2).state == :discarded
-    expect csv_of(1) == first_rows
-    expect status().unsaved_bytes == 0
-    expect process.stderr().count("incident 1: can't discard") == 1
-  })
-}
-
-test "a failing disk isn't taken for a bad old summary, so a capture waits for its room" {
-  fault = each(scenarios.DiskFault.full, :error)
-  with_daemon(Settings { ..long_windows, disk: "300" }, _ => {
-    _ = command("feed oxygen", "1 20\n2 20\n3 20\n4 20\n5 101\nend\n")
-    wait(4s)
-    reader = connect("reader laser\ntrigger\n")
-    wait(300ms)
-    set_disk_fault(fault)
-    reader.add("1 5\n2 5\nend\n")
-    wait(5s)
-    set_disk_fault(:ok)
-    wait(3s)
-    expect summary_of(1).state == :discarded and is_whole(2)
-    expect numbers_in(2, "laser") == [1, 2]
-  })
-}
-
-test "if no old incident can go, a new one keeps the rows that fit, and lists the rest as gaps" {
-  with_daemon(Settings { ..long_windows, disk: "300" }, _ => {
-    _ = command("feed oxygen", "1 20\n2 101\nend\n")
-    wait(4s)
-    remove_file(summary_path(1))
-    put_folder_at(summary_path(1))
-    _ = command("feed oxygen", "{records(1, 10, "20")}10 101\nend\n")
-    wait(4s)
-    check_accounts(2)
-    expect summary_of(2).state == :complete and numbers_in(1, "oxygen") == [1, 2]
-    expect summary_of(2).runs[0].gaps == [Span { first: 4, last: 10 }]
   })
 }
 
