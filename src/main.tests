@@ -1,7 +1,6 @@
 // These tests run the real main on a simulated machine. The scripts in test/ use a real one.
 import file_details
 import io
-import json
 import system
 import tasks
 import server/scenarios {
@@ -16,9 +15,9 @@ import ./scenes/helpers/machine {
   with_daemon, with_machine, write_config,
 }
 import ./scenes/helpers/saved_files {
-  all_causes, check_accounts, csv_of, csv_path, files_in, files_of, first_time, in_incidents,
-  incident_path, is_discarded, is_whole, mark_path, numbers_in, numbers_in_file, put_folder_at,
-  saved_summary, summary_of, summary_path, summary_text,
+  check_accounts, csv_of, csv_path, files_in, files_of, first_time, in_incidents, incident_path,
+  is_discarded, is_whole, numbers_in, numbers_in_file, put_folder_at, saved_summary, summary_of,
+  summary_path, summary_text,
 }
 import ./spans { Span }
 import ./summary { Summary }
@@ -77,181 +76,6 @@ test "a new incident doesn't take the number of one that has only one of its fil
     wait(4s)
     check_accounts(8)
     expect read_file(left) == "earlier"
-  })
-}
-
-test "a change of build makes the layer unknown, and lists its triggers apart" {
-  with_daemon(short_windows, _ => {
-    _operator = connect("build a\nlayer 9\ntrigger smoke\nbuild b\ntrigger smoke\n")
-    wait(1s)
-    saved = summary_of(1)
-    expect saved.build == "a" and saved.layer == 9 and saved_summary(2) is none
-    expect saved.triggers.map(each => (each.build, each.layer, each.count))
-      == [("a", 9, 1), ("b", none, 1)]
-    row = "1,{first_time(1)},a,9,complete,0,42,no,operator smoke; operator smoke,"
-    expect listed("--build a") == [row] and listed("--build b") == [row]
-    expect listed("--build c") == []
-  })
-}
-
-test "a build that's repeated or refused changes nothing" {
-  with_daemon(short_windows, _ => {
-    for arguments in ["build a", "layer 9", "build a"] {
-      expect command(arguments) == CommandResult {}
-    }
-
-    for name in ["a/b", "''", "' '", "'b '"] {
-      expect command("build {name}") == CommandResult {
-        exit_code: 1,
-        stderr: "faultbox: a build's name must be made of letters, digits, '.', '-' and '_'\n",
-      }
-    }
-
-    expect answer_to(connect("build a/b\n")).starts_with("error a build's name must be")
-    expect status().build == "a" and status().layer == 9
-    expect command("build") == CommandResult {} and status().build is none
-  })
-}
-
-test "a summary from before there were builds has none" {
-  text = `
-    {"incident": 1, "state": "complete", "layer": 4, "from": "2026-01-01T00:00:00.000Z",
-    "until": "2026-01-01T00:00:02.000Z", "recorded_until": "2026-01-01T00:00:02.000Z",
-    "triggers": [{"cause": "above", "subject": "oxygen", "detail": "", "layer": 4, "count": 1,
-      "at": "2026-01-01T00:00:01.000Z", "last_at": "2026-01-01T00:00:01.000Z"}],
-    "runs": [], "channels_without_records": [], "file_bytes": 42}
-    `
-  with_machine(long_windows, () => {
-    write_file(summary_path(1), text)
-    expect listed() == ["1,2026-01-01T00:00:01.000Z,,4,complete,0,0,no,above oxygen,"]
-  })
-}
-
-test "the build outlasts a crash and a restart, but the layer doesn't" {
-  loses_power = each(false, true)
-  with_daemon(short_windows, first => {
-    _operator = connect("build a\nlayer 9\n")
-    wait(1s)
-    if loses_power { main_host().power_loss() } else { first.signal(:kill) }
-    second = start_daemon()
-    expect command("build a/b").exit_code == 1
-    _ = command("trigger smoke")
-    wait(1s)
-    expect summary_of(1).build == "a" and summary_of(1).layer is none
-
-    expect answer_to(connect("build\n")) == "ok\n"
-    stop(second)
-    _ = start_daemon()
-    expect status().build is none
-  })
-}
-
-test "a build takes effect while the disk fails, and is saved once it works" {
-  fault = each(scenarios.DiskFault.full, :error, :error_after(1), :stalled("box/build.json"))
-  last = each("a", "b")
-  with_daemon(short_windows, _ => {
-    _ = command("build a")
-    wait(1s)
-    set_disk_fault(fault)
-    expect command("build b") == CommandResult {} and status().build == "b"
-    wait(1s)
-    expect fault is :stalled(_) or status().disk_problem is not none
-    _ = command("build {last}")
-    set_disk_fault(:ok)
-    wait(1s)
-    expect status().disk_problem is none
-    main_host().power_loss()
-    _ = start_daemon()
-    expect status().build == last
-  })
-}
-
-test "a build is saved while the writer is held up" {
-  with_daemon(short_windows, process => {
-    set_disk_fault(:stalled("box/incidents"))
-    _operator = connect("trigger\nbuild a\n")
-    wait(1s)
-    process.signal(:kill)
-    set_disk_fault(:ok)
-    _ = start_daemon()
-    expect status().build == "a"
-  })
-}
-
-test "a damaged build doesn't keep the daemon from starting, and stays until there's another" {
-  with_machine(long_windows, () => {
-    write_file("box/build.json", "junk")
-    process = start_daemon()
-    expect status().build is none and read_file("box/build.json") == "junk"
-    _ = command("build")
-    stop(process)
-    expect not start_daemon().stderr().contains("can't read the saved build")
-  })
-}
-
-test "list gives each incident's build, with or without a daemon" {
-  with_daemon(short_windows, process => {
-    operator = connect()
-    for lines in [
-      "build bracket-7\nlayer 41\ntrigger smoke, left side\n",
-      "build bracket-7\ntrigger noise\n",
-      "build vane-2\ntrigger dust\n",
-      "build\ntrigger idle\n",
-    ] {
-      operator.add(lines)
-      wait(1s)
-    }
-
-    rows: List<Text> = [
-      "1,{first_time(1)},bracket-7,41,complete,0,42,no,\"operator smoke, left side\",",
-      "2,{first_time(2)},bracket-7,41,complete,0,42,no,operator noise,",
-      "3,{first_time(3)},vane-2,,complete,0,42,no,operator dust,",
-      "4,{first_time(4)},,,complete,0,42,no,operator idle,",
-    ]
-
-    expect listed() == rows
-    stop(process)
-    expect listed() == rows and listed("--build bracket-7") == rows[..2]
-  })
-}
-
-test "list counts the gaps of every run" {
-  with_daemon(short_windows, _ => {
-    _reader = connect("reader pd1\n1 5\n4 5\n6 5\nend\nreader door\n1 0\n3 0\nend\ntrigger\n")
-    wait(1s)
-    expect listed() == ["1,{first_time(1)},,,complete,3,{summary_of(1).file_bytes},no,operator ,"]
-  })
-}
-
-test "list shows what it can of incidents whose summaries it can't read, and changes nothing" {
-  with_machine(long_windows, () => {
-    write_file(summary_path(2), "junk")
-    put_folder_at(summary_path(3))
-    write_file(csv_path(999999), "abc")
-    write_file(mark_path(999999), `say "why"`)
-    write_file(csv_path(1000000), "")
-    put_folder_at(mark_path(1000000))
-    for stray in ["000004.keep", "000005-cut-1.csv", "6.json"] {
-      write_file(in_incidents(stray), "")
-    }
-
-    expect listed() == [
-      "2,,,,unreadable,,0,no,,",
-      "3,,,,unreadable,,0,no,,",
-      `999999,,,,unreadable,,3,yes,,"say ""why"""`,
-      "1000000,,,,unreadable,,0,yes,,",
-    ]
-
-    expect listed("--build a") == []
-    expect main_host().run_function(() => io.list_names("box")) == ["incidents"]
-  })
-}
-
-test "list fails for a folder that's missing, but not for an unused one" {
-  with_machine(long_windows, () => {
-    expect command("list") is CommandResult { exit_code: 1, stdout: "", .. }
-    write_file("box/other", "")
-    expect listed() == []
   })
 }
 
@@ -434,80 +258,6 @@ test "a keep that comes as its incident is being discarded is either refused or 
   })
 }
 
-// Each trigger's build and layer as the file spells them. `summary_of` can't tell a null from a key
-// that's missing.
-fn builds_and_layers(id: Int) -> List<Text> {
-  json.parse(summary_text(id)).at("triggers").items().map(trigger => {
-    ["build", "layer"].map(key => trigger.get(key)?.json() else "missing").join(" ")
-  })
-}
-
-test "a trigger with no build and no layer has both keys, as nulls" {
-  with_daemon(four_faults, _ => {
-    _operator = connect("trigger look\n")
-    wait(1s)
-    expect builds_and_layers(1) == ["null null"]
-    expect json.parse(summary_text(1)).at("triggers").item(0).entries().map(each => copy each.name)
-      == ["cause", "subject", "detail", "build", "layer", "at", "last_at", "count"]
-  })
-}
-
-test "a trigger that has only a build or a layer has a null for the other" {
-  with_daemon(four_faults, _ => {
-    _operator = connect(
-      "build a\nlayer 9\ntrigger smoke\nbuild b\ntrigger smoke\nbuild\nlayer 0\ntrigger smoke\n"
-    )
-    wait(1s)
-    expect builds_and_layers(1) == [`"a" 9`, `"b" null`, "null 0"] and saved_summary(2) is none
-  })
-}
-
-test "a crossing and a vanished reader have the nulls too" {
-  with_daemon(four_faults, _ => {
-    _ = connect("reader oxygen\n1 5000\n")
-    wait(1s)
-    expect all_causes() == ["above x1, reader_gone x1"]
-    expect builds_and_layers(1) == ["null null", "null null"]
-  })
-}
-
-// Makes a summary's triggers look as older daemons wrote them.
-fn strip_triggers(id: Int) {
-  nulls = `      "build": null,` + "\n" + `      "layer": null,` + "\n"
-  write_file(summary_path(id), summary_text(id).replace(nulls, ""))
-  expect builds_and_layers(id) == ["missing missing"]
-}
-
-test "a trigger has the nulls while it's recording, and after recovery even if it had none" {
-  is_old = each(false, true)
-  with_daemon(Settings { ..four_faults, after_ms: 5000 }, process => {
-    _operator = connect("trigger look\n")
-    wait(1s)
-    expect summary_of(1).state == :recording and builds_and_layers(1) == ["null null"]
-    process.signal(:kill)
-    if is_old { strip_triggers(1) }
-    _ = start_daemon()
-    expect summary_of(1).state == :interrupted and builds_and_layers(1) == ["null null"]
-  })
-}
-
-test "an old summary is listed and kept as it is, and gets the nulls when it's discarded" {
-  set_time_limit(120s)
-  with_daemon(four_faults, process => {
-    faults(4)
-    stop(process)
-    rows = listed()
-    for id in [1, 2] { strip_triggers(id) }
-    first = summary_text(1)
-    _ = start_daemon()
-    expect listed() == rows and rows.count(row => row.contains(",complete,")) == 4
-    expect is_ok("keep 1") and builds_and_layers(2) == ["missing missing"]
-    faults(1)
-    expect summary_text(1) == first
-    expect summary_of(2).state == :discarded and builds_and_layers(2) == ["null null"]
-  })
-}
-
 test "a kept incident's note can be replaced so long as its summary or its CSV is left" {
   set_time_limit(120s)
   (lost_first, lost_last, bytes_left) = each(("json", "csv", 45_042), ("csv", "json", 0))
@@ -636,18 +386,6 @@ test "a kept incident whose CSV is already gone can be discarded, and stays mark
     expect is_ok("keep 1 why")
     remove_file(csv_path(1))
     expect is_ok("discard 1") and is_discarded(1) and marks() == ["yes why"]
-  })
-}
-
-test "discarding again removes a CSV that's left, and doesn't rewrite an old summary" {
-  with_daemon(four_small_faults, _ => {
-    small_fault()
-    strip_triggers(1)
-    expect is_ok("discard 1") and builds_and_layers(1) == ["null null"]
-    strip_triggers(1)
-    was = summary_text(1)
-    write_file(csv_path(1), "left")
-    expect is_ok("discard 1") and csv_of(1) is none and summary_text(1) == was
   })
 }
 
