@@ -1,8 +1,10 @@
 // The command line. src/scenes/ has the other tests of the real main, by subject.
 import server/scenarios { CommandResult, wait }
 import ./scenes/helpers/clients { command, status }
-import ./scenes/helpers/machine { long_windows, start_daemon, with_daemon, with_machine }
-import ./scenes/helpers/saved_files { numbers_in, summary_of }
+import ./scenes/helpers/machine {
+  long_windows, only_o2, start, start_daemon, stop, with_daemon, with_machine,
+}
+import ./scenes/helpers/saved_files { all_causes, numbers_in, summary_of }
 
 with scenarios
 
@@ -46,5 +48,30 @@ test "commands say what went wrong" {
 
     expect command("feed laser", "oops\nend\n").stderr
       == "faultbox: the daemon refused at least 1 of the lines\n"
+  })
+}
+
+test "an argument can't pass for another line or another word" {
+  with_daemon(only_o2, _ => {
+    expect command("trigger 'a\nlayer 5'")
+      == CommandResult { exit_code: 1, stderr: "faultbox: a request has to be one line\n" }
+    for arguments in ["feed 'o2 a'", "feed o2 --run 'a b'"] {
+      result = command(arguments)
+      expect result.exit_code == 2 and result.stderr.contains("must be one word")
+    }
+
+    wait(1s)
+    expect status().layer is none and all_causes() == []
+  })
+}
+
+test "a feed fails if the daemon stops before its input has ended, and that's no fault" {
+  with_daemon(only_o2, process => {
+    feed = start("feed o2")
+    feed.type_text("1 500\n")
+    wait(500ms)
+    stop(process)
+    expect all_causes() == [] and feed.wait_for_exit(5s) == 1
+    expect feed.stderr() == "faultbox: the daemon hung up before the input had ended\n"
   })
 }

@@ -4,10 +4,31 @@ import ./helpers/clients {
   all_answers, answer_to, answers_to, command, connect, faults, four_faults, four_small_faults,
   marks, small_fault, status, stream,
 }
-import ./helpers/machine { half_second_windows, long_windows, short_windows, start, with_daemon }
-import ./helpers/saved_files { is_whole, numbers_in, summary_of }
+import ./helpers/machine {
+  Settings, half_second_windows, long_windows, only_o2, short_windows, start, with_daemon,
+}
+import ./helpers/saved_files { all_causes, is_whole, numbers_in, summary_of }
 
 with scenarios
+
+test "status counts what its own connection has just sent" {
+  with_daemon(Settings { ..only_o2, before_ms: 60_000 }, _ => {
+    expected = `ok {"build":null,"layer":null,"open_incident":null,"routine_bytes":328,`
+      + `"unsaved_bytes":0,"disk_problem":null,"channels":[{"name":"o2","readers":0,"totals":`
+      + `{"records":2,"repeats":1,"bad_lines":1,"unreadable_values":1,"muted_vanishings":0}}]}`
+    expect answers_to("reader o2\n1 500\n1 500\n2 ERR x\njunk\nend\nstatus\n").last() == expected
+  })
+}
+
+test "an `end` outside a stream is refused, and the connection goes on" {
+  with_daemon(only_o2, _ => {
+    refusal = "error this connection isn't a reader"
+    expect answers_to("end\nreader o2\n1 500\nend\nend\nlayer 5\n")
+      == [refusal, "ok run 1", "ok", refusal, "ok"]
+    wait(1s)
+    expect all_causes() == []
+  })
+}
 
 test "a reader that never looks at its answers isn't cut off, however long it's idle" {
   with_daemon(long_windows, _ => {

@@ -1,7 +1,7 @@
 // Readers whose numbers go back, from a wrap, a restart, a garbled number or a re-send.
 import server/scenarios { wait }
 import ./helpers/clients { answer_to, command, connect, records, stream }
-import ./helpers/machine { Settings, half_second_windows, short_windows, with_daemon }
+import ./helpers/machine { Settings, half_second_windows, only_o2, short_windows, with_daemon }
 import ./helpers/saved_files { all_causes, numbers_in, summary_of }
 
 with scenarios
@@ -79,5 +79,17 @@ test "a quick re-send isn't a renumbering" {
     wait(3s)
     expect all_causes() == ["operator x1"] and summary_of(1).runs.map(run => run.run) == [1]
     expect numbers_in(1, "oxygen") == List.filled_by(1010, at => at + 1)
+  })
+}
+
+test "a slow re-send is a renumbering, and its healthy repeats are a recovery" {
+  with_daemon(only_o2, _ => {
+    _first = connect("reader o2 a\n{records(1, 26, "500")}26 1500\nend\n")
+    wait(1s)
+    second = connect("reader o2 a\n")
+    stream(second, 1, 26, [500])
+    second.add("26 1500\nend\n")
+    wait(1s)
+    expect all_causes().join(", ") == "above x1, reader_renumbered x1, above x1"
   })
 }

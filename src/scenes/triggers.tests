@@ -2,10 +2,12 @@
 import sim
 import tasks
 import time
-import server/scenarios { move_clock, wait }
+import server/scenarios { CommandResult, move_clock, wait }
 import /src/spans { Span }
-import ./helpers/clients { command, connect, flood, status }
-import ./helpers/machine { Settings, half_second_windows, long_windows, short_windows, with_daemon }
+import ./helpers/clients { Totals, command, connect, flood, status }
+import ./helpers/machine {
+  Settings, half_second_windows, long_windows, only_o2, short_windows, with_daemon,
+}
 import ./helpers/saved_files {
   all_causes, check_accounts, csv_of, is_whole, numbers_in, saved_summary, summary_of,
 }
@@ -81,6 +83,31 @@ test "a hovering reading triggers once, though a second probe reads healthy" {
     hovering.add("end\n")
     wait(2s)
     expect all_causes() == ["above x1", "above x1"]
+  })
+}
+
+test "crossings of two thresholds are listed as one, with the first one's layer and detail" {
+  channels = `
+    [{"name": "o2", "silence_ms": null,
+      "thresholds": [{"trip": 1000, "recover": 800}, {"trip": 5000, "recover": 4000}]}]
+    `
+  with_daemon(Settings { ..only_o2, channels }, _ => {
+    _reader = connect("reader o2\nlayer 1\n1 1500\nlayer 2\n2 6000\nend\n")
+    wait(1s)
+    expect all_causes() == ["above x2"]
+    expect summary_of(1).triggers.map(each => (each.layer, each.detail))
+      == [(1, "record 1 read 1500, and the threshold is 1000")]
+    expect (csv_of(1) else "").lines().map(row => copy row.split(',').list()[4])
+      == ["layer", "1", "2"]
+  })
+}
+
+test "a value that's followed by a tab is unreadable, and doesn't trigger" {
+  with_daemon(only_o2, _ => {
+    expect command("feed o2", "1 1500\tppm\nend\n") == CommandResult {}
+    wait(1s)
+    expect all_causes() == []
+    expect status().channels[0].totals is Totals { records: 1, unreadable_values: 1, .. }
   })
 }
 

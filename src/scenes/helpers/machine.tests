@@ -32,6 +32,11 @@ pub const short_windows = Settings {
 
 pub const half_second_windows = Settings { ..short_windows, before_ms: 500, after_ms: 500 }
 
+pub const only_o2 = Settings {
+  ..short_windows,
+  channels: `[{"name": "o2", "thresholds": [{"trip": 1000, "recover": 800}], "silence_ms": null}]`,
+}
+
 // The next daemon to start reads this.
 pub fn write_config(settings: Settings) {
   var members = "\"before_ms\": {settings.before_ms}, \"after_ms\": {settings.after_ms}"
