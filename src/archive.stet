@@ -28,7 +28,7 @@ pub type Archive {
 
 pub fn Archive.open(folder: Folder, budget: Size) -> Archive {
   folder.prepare()
-  Archive { folder, budget, samples: Stored { id: folder.next_id(:routine), bytes: 0 } }
+  Archive { folder, budget, samples: Stored { id: folder.next_routine_file(), bytes: 0 } }
 }
 
 spec fn was_removed(kind: Kind, id: Int) -> Bool {
@@ -209,18 +209,18 @@ pub fn Archive.begin_incident(self, id: Int) {
 // other incident's.
 pub fn Archive.give_up_number(self, incident: Identity) {
   claim before Folder.remove(_, kind, id) {
-    kind is :summary and id == incident.id and Folder.is_own(kind: :summary) returned some(true)
+    kind is :summary and id == incident.id and Folder.holder(kind: :summary) returned :own_file
   }
 
   claim before Folder.set_aside(_, id) {
-    id == incident.id and Folder.is_own(kind: :records) returned some(true)
+    id == incident.id and Folder.holder(kind: :records) returned :own_file
   }
 
-  if @folder.is_own(:summary, incident) == true { @folder.remove(:summary, incident.id) }
+  if @folder.holder(:summary, incident) is :own_file { @folder.remove(:summary, incident.id) }
 
   // A header alone could be anyone's.
   has_rows = @folder.records_size(incident.id) is some(size) and size > rows.header.size
-  if has_rows and @folder.is_own(:records, incident) == true { @folder.set_aside(incident.id) }
+  if has_rows and @folder.holder(:records, incident) is :own_file { @folder.set_aside(incident.id) }
 }
 
 pub fn Archive.save_own_summary(self, incident: Identity, summary: Summary) -> Size {

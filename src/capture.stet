@@ -62,7 +62,7 @@ pub fn Capture.new(id: Int, window: Window, channel_count: Size) -> Capture {
   }
 }
 
-pub fn Capture.renumber(edit self, id: Int) { @outline.id = id }
+pub fn Capture.move_to(edit self, id: Int) { @outline.id = id }
 
 pub fn Capture.add_trigger(edit self, trigger: Trigger, at: Time, until: Int) {
   claim @outline.triggers.has((trigger.cause, trigger.subject, trigger.build))

@@ -37,6 +37,9 @@ pub data Identity {
   opening: List<u8> = [],  // how its CSV begins
 }
 
+// What has the name of a new incident's summary or CSV.
+pub type Holder = nothing | own_file | something_else
+
 // This reaches past the time of the first row.
 const opening_bytes = 128
 
@@ -106,7 +109,7 @@ pub fn Folder.records_size(self, id: Int) -> Int? {
   if found.kind is :file { found.size } else { none }
 }
 
-pub fn Folder.next_id(self, kind: Kind) -> Int { (@list(kind).last()?.id else 0) + 1 }
+pub fn Folder.next_routine_file(self) -> Int { (@list(:routine).last()?.id else 0) + 1 }
 
 pub fn Folder.has(self, kind: Kind, id: Int) -> Bool {
   cores.without_blocking(() => io.exists(@file(kind, id)))
@@ -126,25 +129,30 @@ pub fn Folder.changed_at(self, kind: Kind) -> system.FileTime? {
   cores.without_blocking(() => file_details.metadata(@of(kind), follow: true))?.changed
 }
 
-// Whether an incident's summary or CSV is its own. Returns none if nothing has that name.
-pub fn Folder.is_own(self, kind: Kind, incident: Identity) -> Bool? {
+pub fn Folder.holder(self, kind: Kind, incident: Identity) -> Holder {
   path = @file(kind, incident.id)
   cores.without_blocking(() => {
-    found = try file_details.metadata(path, follow: false)
-    if found.kind is not :file { return false }
+    found = file_details.metadata(path, follow: false) else return :nothing
+    if found.kind is not :file { return :something_else }
     var head = List.filled(if kind is :summary { summary_head_bytes } else { opening_bytes }, u8(0))
     file = file_details.open_regular_file(path) catch io.Error { reason: :denied, .. } {
-      return false
+      return :something_else
     }
 
     head.truncate(file.read_at(0, edit head))
-    if kind is :summary { incident.is_in_summary(head) } else { incident.opening.starts_with(head) }
+    is_own = if kind is :summary {
+      incident.is_in_summary(head)
+    } else {
+      incident.opening.starts_with(head)
+    }
+
+    if is_own { :own_file } else { :something_else }
   })
 }
 
 pub fn Folder.check_names(self, incident: Identity) {
   for kind in [Kind.summary, Kind.records] {
-    if @is_own(kind, incident) == false { fail Taken {} }
+    if @holder(kind, incident) is :something_else { fail Taken {} }
   }
 }
 

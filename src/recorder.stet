@@ -61,11 +61,12 @@ pub fn Recorder.open_incident(self) -> Int? { @open?.outline.id }
 
 pub fn Recorder.skip_numbers_below(edit self, id: Int) { @next_id = max(@next_id, id) }
 
-// Returns a number that no trigger has been answered with, in place of one that's taken.
-pub fn Recorder.renumber_incident(edit self, taken: Int) -> Int {
+// Moves an incident whose number is taken to one that no trigger has been answered with, and
+// returns that.
+pub fn Recorder.move_incident(edit self, taken: Int) -> Int {
   id = @next_id
   @next_id += 1
-  if edit @open is some(incident) and incident.outline.id == taken { incident.renumber(id) }
+  if edit @open is some(incident) and incident.outline.id == taken { incident.move_to(id) }
   id
 }
 

@@ -69,7 +69,7 @@ pub locked port Live = Station {
   check_readers,
   trigger,
   skip_numbers_below,
-  renumber_incident,
+  move_incident,
   take_batch,
   take_samples,
   take_log_lines,
@@ -99,9 +99,7 @@ pub fn Station.advance(edit self, now: Time) { @recorder.advance(now) }
 
 pub fn Station.skip_numbers_below(edit self, id: Int) { @recorder.skip_numbers_below(id) }
 
-pub fn Station.renumber_incident(edit self, taken: Int) -> Int {
-  @recorder.renumber_incident(taken)
-}
+pub fn Station.move_incident(edit self, taken: Int) -> Int { @recorder.move_incident(taken) }
 
 pub fn Station.take_batch(edit self, max_bytes: Int) -> Batch? { @recorder.take_batch(max_bytes) }
 

@@ -147,7 +147,7 @@ fn Writer.save_incident(edit self, take first: Batch) {
 
   loop {
     return @save_under_number(edit progress, edit batch) catch Taken(_) {
-      @renumber(edit progress)
+      @move_to_new_number(edit progress)
       continue
     }
   }
@@ -178,14 +178,14 @@ fn Writer.save_under_number(edit self, edit progress: Progress, edit batch: Batc
 }
 
 // The rows of any earlier batches become gaps.
-fn Writer.renumber(self, edit progress: Progress) {
+fn Writer.move_to_new_number(self, edit progress: Progress) {
   persist(@archive.folder, () => {
     @archive.give_up_number(progress.incident)
     Live.skip_numbers_below(@archive.folder.next_incident())
   })
 
   taken = progress.incident.id
-  progress.incident.id = Live.renumber_incident(taken)
+  progress.incident.id = Live.move_incident(taken)
   progress.forget_rows()
   Log.line("incident {taken}: that number is taken, so it's now incident {progress.incident.id}")
 }
