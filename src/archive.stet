@@ -1,10 +1,10 @@
 // Keeps the CSV files within the disk budget. Summaries don't count, and are never removed.
-import io
 import semaphore
 import ./folder { Folder, Identity, Kind, Taken }
+import ./full_disk { despite_full_disk }
 import ./rows
 import ./space { Stored }
-import ./summary { Summary }
+import ./summaries
 
 // Routine samples are split into files of about this share of the budget, to be discarded whole.
 const routine_files_per_budget = 100
@@ -127,7 +127,7 @@ fn Archive.displace(edit self, incidents: [Stored], wanted: Size, own: Stored) {
 // Fails unless the open incident's summary can be replaced. That tells one bad file from a failing
 // disk, for which a capture should wait in memory rather than give up its rows.
 fn Archive.check_disk(self, open: Int) {
-  if @folder.read_summary(open) is some(summary) { _ = @save_summary(summary) }
+  if @folder.read_summary(open) is some(summary) { summaries.rewrite(@folder, summary) }
 }
 
 // Whether the incident was found to have no summary, or has been given one with no saved records.
@@ -161,26 +161,13 @@ fn Archive.discard_incident(self, id: Int) -> Bool {
     if @folder.read_summary(id) is some(found) {
       var summary = found
       summary.discard_records()
-      _ = despite_full_disk(@folder, () => @folder.save_summary(summary))
+      summaries.rewrite(@folder, summary)
     }
 
     @folder.remove(:records, id)
     Log.line("incident {id}: its records were discarded to make room")
     true
   })
-}
-
-// If the file system itself is full, this gives up routine files until the write goes through. It
-// gives up no incident, since whatever filled the disk could go on to take that space too.
-pub fn despite_full_disk<T: Owned, E>(folder: Folder, write: fn() -> T fails E | io.Error) -> T {
-  loop {
-    return write() catch io.Error(e) {
-      if e.reason is not :full { fail e }
-      oldest = folder.list(:routine).first() else fail e
-      folder.remove(:routine, oldest.id)
-      continue
-    }
-  }
 }
 
 // Readies a number for a new incident. An earlier one that had it, and whose files were moved away,
@@ -221,38 +208,6 @@ pub fn Archive.give_up_number(self, incident: Identity) {
   // A header alone could be anyone's.
   has_rows = @folder.records_size(incident.id) is some(size) and size > rows.header.size
   if has_rows and @folder.holder(:records, incident) is :own_file { @folder.set_aside(incident.id) }
-}
-
-pub fn Archive.save_own_summary(self, incident: Identity, summary: Summary) -> Size {
-  claim before Folder.remove(_, kind, _) { kind is :routine }
-  claim if succeeds {
-    any Folder.save_own_summary(_, _, saved) returned _ { identical(saved, summary) }
-  }
-
-  despite_full_disk(@folder, () => @folder.save_own_summary(incident, summary))
-}
-
-fn Archive.save_summary(self, summary: Summary) -> Size {
-  claim before Folder.remove(_, kind, _) { kind is :routine }
-  claim if succeeds {
-    any Folder.save_summary(_, saved) returned _ { identical(saved, summary) }
-  }
-
-  despite_full_disk(@folder, () => @folder.save_summary(summary))
-}
-
-// Repeats a save that failed. That may have put the summary in place all the same, and so let the
-// operator discard the incident, which mustn't be undone.
-pub fn Archive.save_last_summary_again(self, incident: Identity, summary: Summary) -> Size {
-  semaphore.with_permit(Discards, () => {
-    @folder.check_names(incident)
-    var current = copy summary
-    if @folder.read_summary(summary.incident)?.state is some(:discarded) {
-      current.discard_records()
-    }
-
-    @save_own_summary(incident, current)
-  })
 }
 
 // Adds as many whole rows to an incident's file as the budget allows, and returns how many bytes
@@ -356,7 +311,7 @@ pub fn Archive.recover(self, id: Int) {
     }
 
     summary.finish()
-    _ = @save_summary(summary)
+    summaries.rewrite(@folder, summary)
     Log.line("incident {id}: recovered after a crash, as {summary.state}")
   } else if @folder.has(:records, id) {
     // The crash came halfway through discarding it, or a `discard` has yet to sync its summary.

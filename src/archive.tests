@@ -1,8 +1,9 @@
 import clock { FakeRandom }
 import file_details
+import io
 import system { FakeDisk, FakeLog }
 import ./spans { Span }
-import ./summary { RunNote }
+import ./summary { RunNote, Summary }
 
 with Fs, Disk, FileInfo, FileControl = FakeDisk.new(),
   Random = FakeRandom.new(),
@@ -20,7 +21,7 @@ fn Archive.add_incident(edit self, id: Int, count: Size) -> Size? {
   size = try @add_records(identity(id), 0, csv(count))
   numbers = Span { first: 1, last: count }
   at = Moment.epoch()
-  _ = @save_summary(Summary {
+  summaries.rewrite(@folder, Summary {
     incident: id,
     state: :recording,
     layer: none,
@@ -213,7 +214,7 @@ test "recovery leaves a kept incident's records alone, whatever its summary says
   mark(1)
   found = archive.folder.read_summary(1) else panic("it was saved")
   state = each(summary.State.all)
-  _ = archive.save_summary(Summary { ..found, state, file_bytes: each(0, 100, 300) })
+  summaries.rewrite(archive.folder, Summary { ..found, state, file_bytes: each(0, 100, 300) })
   archive.recover(1)
   expect io.read_text("data/incidents/000001.csv") == csv(2)
 }

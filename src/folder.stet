@@ -165,15 +165,14 @@ pub fn Folder.remove(self, kind: Kind, id: Int) {
 
 fn summary_text(summary: Summary) -> Text { json.pretty(json.encode(summary)) + "\n" }
 
-// Returns the size of what it saved.
-pub fn Folder.save_summary(self, summary: Summary) -> Size {
+// One try at `summaries.rewrite`.
+pub fn Folder.save_summary(self, summary: Summary) {
   text = summary_text(summary)
   cores.without_blocking(() => io.save(@file(:summary, summary.incident), text))
-  text.size
 }
 
-// Like `save_summary`, but for a new incident. It looks again just before its last step, since
-// another's files may come back while a slow disk takes the rest.
+// One try at `summaries.save_own`. It looks again just before its last step, since another
+// incident's files may come back while a slow disk takes the rest.
 pub fn Folder.save_own_summary(self, incident: Identity, summary: Summary) -> Size {
   text = summary_text(summary)
   path = @file(:summary, incident.id)

@@ -6,6 +6,7 @@ import ./backlog { Backlog }
 import ./folder { Folder, Kind }
 import ./protocol { Marking }
 import ./station { Live }
+import ./summaries
 import ./summary { State, Summary }
 import ./writer
 
@@ -239,7 +240,7 @@ fn Keeper.discard(self, id: Int) {
     // An earlier try may have failed to make that durable.
     @folder.sync(:summary)
   } else {
-    _ = archive.despite_full_disk(@folder, () => @folder.save_summary(summary))
+    summaries.rewrite(@folder, summary)
   }
 
   if not is_kept { @folder.remove(:records, id) }

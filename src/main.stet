@@ -13,6 +13,7 @@ import ./keeper { Keeper }
 import ./listing
 import ./protocol
 import ./records { Layer }
+import ./summaries
 
 // Saved files are only removed, cut or moved by these functions, whose own claims say when.
 claim never uses Folder.remove except [
@@ -20,10 +21,10 @@ claim never uses Folder.remove except [
   Archive.add_samples,
   Archive.begin_incident,
   Archive.give_up_number,
-  Archive.save_own_summary,
   Archive.recover,
   Keeper.answer_marking,
   Keeper.answer_discard,
+  summaries.save_own,
 ]
 
 claim never uses Folder.write_records except [Archive.add_records, Archive.recover]
@@ -35,6 +36,10 @@ claim never uses Folder.set_aside except [
 ]
 
 claim never uses io.remove except [Folder.remove, Folder.prepare]
+
+// There's no third way to save a summary.
+claim never uses Folder.save_summary except [summaries.rewrite]
+claim never uses Folder.save_own_summary except [summaries.save_own]
 
 // Saves the sensor records from the moments before and after a fault.
 data Options {

@@ -35,7 +35,7 @@ fn save_as_first(drawn: Summary) -> (Folder, Summary) {
   folder = Folder.new("box")
   folder.prepare()
   summary = Summary { ..drawn, incident: 1 }
-  _ = folder.save_summary(summary)
+  folder.save_summary(summary)
   (folder, summary)
 }
 

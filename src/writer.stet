@@ -1,7 +1,7 @@
 // The task that moves captured records from memory to disk, while their incident is still going on.
 import semaphore
 import tasks
-import ./archive { Archive, Marks }
+import ./archive { Archive, Discards, Marks }
 import ./capture { Batch }
 import ./config { Config }
 import ./folder { Folder, Identity, Taken }
@@ -9,7 +9,8 @@ import ./records { Record, Time }
 import ./rows { Calendar }
 import ./space { Stored }
 import ./station { Live }
-import ./summary { Ledger }
+import ./summaries
+import ./summary { Ledger, Summary }
 
 const batch_bytes = 16 << 20
 const poll_interval = 50ms
@@ -111,9 +112,9 @@ pub fn Writer.run(edit self) {
 
 // An incident that can't be recovered is left for the next start, so that it holds up no new one.
 fn Writer.recover(self) {
-  var summaries = List<Stored>()
-  persist(@archive.folder, () => summaries = @archive.folder.list(:summary))
-  for file in summaries {
+  var found = List<Stored>()
+  persist(@archive.folder, () => found = @archive.folder.list(:summary))
+  for file in found {
     semaphore.with_permit(Marks, () => @archive.recover(file.id)) catch e {
       if tasks.is_canceled() { fail GaveUp {} }
       Log.line("incident {file.id}: can't recover it: {e}")
@@ -243,7 +244,7 @@ fn Writer.add_rows(edit self, edit progress: Progress, records: [Record]) -> Boo
 }
 
 fn Writer.save_summary(self, edit progress: Progress, batch: Batch, is_last: Bool) {
-  claim if succeeds { Archive.save_own_summary returned _ }
+  claim if succeeds { summaries.save_own returned _ }
 
   var summary = progress.ledger.summary(batch.outline, @channel_names, progress.calendar)
   summary.incident = progress.incident.id
@@ -252,13 +253,24 @@ fn Writer.save_summary(self, edit progress: Progress, batch: Batch, is_last: Boo
   persist_unless_taken(@archive.folder, () => {
     tries += 1
     size = if is_last and tries > 1 {
-      @archive.save_last_summary_again(progress.incident, summary)
+      semaphore.with_permit(Discards, () => {
+        current = with_any_discard(@archive.folder, progress.incident, summary)
+        summaries.save_own(@archive.folder, progress.incident, current)
+      })
     } else {
-      @archive.save_own_summary(progress.incident, summary)
+      summaries.save_own(@archive.folder, progress.incident, summary)
     }
 
     excess = size - small_summary_bytes
     progress.summary_due_at = steady_now() + excess / summary_bytes_per_ms
     progress.summary_due_bytes = summary.file_bytes + excess
   })
+}
+
+// A failed save of an incident's last summary may have put it in place all the same, and so let the
+// operator discard the incident. The next try mustn't undo that.
+fn with_any_discard(files: Folder, incident: Identity, take summary: Summary) -> Summary {
+  files.check_names(incident)
+  if files.read_summary(summary.incident)?.state is some(:discarded) { summary.discard_records() }
+  summary
 }
