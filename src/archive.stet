@@ -1,20 +1,15 @@
-// Keeps the CSV files within the disk budget. Summaries don't count, and are never removed.
+// Adds rows to the CSV files, and keeps those within the disk budget. Summaries don't count toward
+// it, and stay when their records make way.
 import semaphore
-import ./folder { Folder, Identity, Kind, Taken }
+import ./folder { Folder, Identity, was_found_missing, was_removed }
 import ./full_disk { despite_full_disk }
+import ./locks { Discards, Marks }
 import ./rows
 import ./space { Stored }
 import ./summaries
 
 // Routine samples are split into files of about this share of the budget, to be discarded whole.
 const routine_files_per_budget = 100
-
-// Held from looking at an incident's mark until acting on it, so that an incident can't be kept
-// while it's being discarded.
-pub shared port Marks = semaphore.Semaphore
-
-// Held throughout a `discard`. It's apart from Marks, so that new incidents can begin meanwhile.
-pub shared port Discards = semaphore.Semaphore
 
 pub type Archive {
   pub readonly folder: Folder,
@@ -29,10 +24,6 @@ pub type Archive {
 pub fn Archive.open(folder: Folder, budget: Size) -> Archive {
   folder.prepare()
   Archive { folder, budget, samples: Stored { id: folder.next_routine_file(), bytes: 0 } }
-}
-
-spec fn was_removed(kind: Kind, id: Int) -> Bool {
-  any Folder.remove(_, its_kind, its_id) returned _ { its_kind == kind and its_id == id }
 }
 
 spec fn routine_files_are_gone() -> Bool {
@@ -64,7 +55,7 @@ fn Archive.make_room(edit self, wanted: Size, open: Stored?) {
         and open is some(own)
         and id != own.id
         and routine_files_are_gone()
-        and was_found_unmarked(id)
+        and was_found_missing(:mark, id)
         and claims_no_records(id))
   }
 
@@ -140,21 +131,18 @@ spec fn claims_no_records(id: Int) -> Bool {
     }
 }
 
-spec fn was_found_unmarked(id: Int) -> Bool {
-  any Folder.has(_, kind, asked) returned is_there {
-    kind is :mark and asked == id and not is_there
-  }
-}
-
 // Returns false if the incident is kept. Otherwise its summary changes first, so that it never
 // claims records that are gone.
 fn Archive.discard_incident(self, id: Int) -> Bool {
   claim before Folder.remove(_, kind, removed) {
     kind is :routine
-      or (kind is :records and removed == id and was_found_unmarked(id) and claims_no_records(id))
+      or (kind is :records
+        and removed == id
+        and was_found_missing(:mark, id)
+        and claims_no_records(id))
   }
 
-  claim before Folder.save_summary(_, _) { was_found_unmarked(id) }
+  claim before Folder.save_summary(_, _) { was_found_missing(:mark, id) }
 
   semaphore.with_permit(Marks, () => {
     if @folder.has(:mark, id) { return false }
@@ -168,46 +156,6 @@ fn Archive.discard_incident(self, id: Int) -> Bool {
     Log.line("incident {id}: its records were discarded to make room")
     true
   })
-}
-
-// Readies a number for a new incident. An earlier one that had it, and whose files were moved away,
-// may have left its mark.
-pub fn Archive.begin_incident(self, id: Int) {
-  // It neither takes nor unmarks the number of an incident that's in the folder.
-  claim if succeeds { Folder.has_incident(id: id) returned false }
-  claim before Folder.remove(_, kind, removed) {
-    kind is :mark and removed == id and Folder.has_incident(id: id) returned false
-  }
-
-  claim if succeeds {
-    was_removed(:mark, id) or (was_found_unmarked(id) and Folder.sync(kind: :mark) returned _)
-  }
-
-  semaphore.with_permit(Marks, () => {
-    is_marked = @folder.has(:mark, id)
-    if @folder.has_incident(id) { fail Taken {} }
-
-    // If it's missing, an earlier try may have failed to make that durable.
-    if is_marked { @folder.remove(:mark, id) } else { @folder.sync(:mark) }
-  })
-}
-
-// Clears a new incident's files from a number that has been taken, so that they can't pass for the
-// other incident's.
-pub fn Archive.give_up_number(self, incident: Identity) {
-  claim before Folder.remove(_, kind, id) {
-    kind is :summary and id == incident.id and Folder.holder(kind: :summary) returned :own_file
-  }
-
-  claim before Folder.set_aside(_, id) {
-    id == incident.id and Folder.holder(kind: :records) returned :own_file
-  }
-
-  if @folder.holder(:summary, incident) is :own_file { @folder.remove(:summary, incident.id) }
-
-  // A header alone could be anyone's.
-  has_rows = @folder.records_size(incident.id) is some(size) and size > rows.header.size
-  if has_rows and @folder.holder(:records, incident) is :own_file { @folder.set_aside(incident.id) }
 }
 
 // Adds as many whole rows to an incident's file as the budget allows, and returns how many bytes
@@ -273,49 +221,4 @@ pub fn Archive.add_samples(edit self, csv: [u8]) {
   @room -= size
   @samples.bytes += csv.size
   despite_full_disk(@folder, () => @folder.add_samples(@samples.id, csv))
-}
-
-// Finishes an incident that a crash left open, by cutting off the rows that its summary doesn't
-// cover. Those are already listed as gaps, or came after its `recorded_until`.
-pub fn Archive.recover(self, id: Int) {
-  // It leaves a kept incident alone, whatever its summary has come to say.
-  claim before Folder.write_records(_, _, _, _) { was_found_unmarked(id) }
-  claim before Folder.remove(_, _, _) { was_found_unmarked(id) }
-
-  // It cuts off no row that the summary claims.
-  claim before Folder.write_records(_, cut, size, _) {
-    cut == id
-      and any Folder.read_summary(_, _) returned found {
-        found is some(was) and was.state is :recording and size == was.file_bytes
-      }
-  }
-
-  // It sets aside only a file that was found to be short.
-  claim before Folder.set_aside(_, moved) { moved == id and Folder.write_records returned false }
-
-  // It removes only records that were already given up.
-  claim before Folder.remove(_, kind, removed) {
-    kind is :routine
-      or (kind is :records
-        and removed == id
-        and any Folder.read_summary(_, _) returned found { found?.state is some(:discarded) })
-  }
-
-  var summary =
-    @folder.read_summary(id) else return Log.line("incident {id}: can't read its summary")
-  if summary.state is :complete | :interrupted or @folder.has(:mark, id) { return }
-  if summary.state is :recording {
-    if not @folder.write_records(id, summary.file_bytes, []) {
-      despite_full_disk(@folder, () => @folder.set_aside(id))
-      summary.discard_records()
-    }
-
-    summary.finish()
-    summaries.rewrite(@folder, summary)
-    Log.line("incident {id}: recovered after a crash, as {summary.state}")
-  } else if @folder.has(:records, id) {
-    // The crash came halfway through discarding it, or a `discard` has yet to sync its summary.
-    @folder.sync(:summary)
-    @folder.remove(:records, id)
-  }
 }

@@ -1,7 +1,11 @@
+// The budget, recovery and the taking of numbers, on a fake disk and with no daemon.
 import clock { FakeRandom }
 import file_details
 import io
 import system { FakeDisk, FakeLog }
+import ./folder { Taken }
+import ./incident_numbers
+import ./recovery
 import ./spans { Span }
 import ./summary { RunNote, Summary }
 
@@ -87,7 +91,7 @@ test "a summary that's damaged, or is another incident's, is left as it is" {
   for id in [1, 2] { expect archive.add_incident(id, 2) == 200 }
   text = each("\{", io.read_text("data/incidents/000002.json"))
   io.save("data/incidents/000001.json", text)
-  archive.recover(1)
+  recovery.recover(archive.folder, 1)
   expect io.read_text("data/incidents/000001.json") == text
   expect io.read_text("data/incidents/000001.csv") == csv(2)
   expect archive.folder.read_summary(2)?.state == :recording
@@ -115,7 +119,7 @@ test "on a full file system, a summary takes the room of the oldest routine file
   expect archive.add_incident(1, 1) == 100
   for _ in 0..3 { archive.add_samples(csv(50)) }
   Fs.free_bytes = 0
-  archive.recover(1)
+  recovery.recover(archive.folder, 1)
   expect archive.folder.read_summary(1)?.state == :interrupted and archive.ids(:routine) == [2, 3]
 }
 
@@ -150,7 +154,7 @@ test "recovery cuts off the rows that the summary doesn't cover" {
   for id in [1, 2] { expect archive.add_incident(id, 2) == 200 }
   expect archive.add_records(identity(1), 200, csv(1)) == 100
   io.remove("data/incidents/000002.csv")
-  for id in [1, 2] { archive.recover(id) }
+  for id in [1, 2] { recovery.recover(archive.folder, id) }
   expect io.read_text("data/incidents/000001.csv") == csv(2)
   expect archive.folder.read_summary(1)?.state == :interrupted
   expect archive.folder.read_summary(2)?.state == :discarded
@@ -215,7 +219,7 @@ test "recovery leaves a kept incident's records alone, whatever its summary says
   found = archive.folder.read_summary(1) else panic("it was saved")
   state = each(summary.State.all)
   summaries.rewrite(archive.folder, Summary { ..found, state, file_bytes: each(0, 100, 300) })
-  archive.recover(1)
+  recovery.recover(archive.folder, 1)
   expect io.read_text("data/incidents/000001.csv") == csv(2)
 }
 
@@ -223,6 +227,6 @@ test "a new incident can't have a kept one's number, and leaves its records and 
   var archive = with_budget(1000)
   expect archive.add_incident(1, 2) == 200
   mark(1)
-  expect archive.begin_incident(1) fails Taken {}
+  expect incident_numbers.reserve(archive.folder, 1) fails Taken {}
   expect archive.ids(:mark) == [1] and io.read_text("data/incidents/000001.csv") == csv(2)
 }

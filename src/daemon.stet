@@ -6,26 +6,22 @@ import io
 import net
 import semaphore
 import sockets
-import system
 import tasks
-import ./archive { Archive, Discards, Marks }
+import ./archive { Archive }
 import ./backlog { Answers, Backlog }
 import ./builds
 import ./capture { Trigger }
 import ./config { Config }
 import ./folder { Folder, SavedBuild }
+import ./incident_numbers
 import ./keeper { Keeper }
+import ./locks { Discards, Marks }
 import ./log_queue { LogQueue, QueuedLog }
 import ./station { Answer, ClientId, Live, Station }
 import ./writer { Writer, steady_now }
 
 // How often windows and silences are checked when nothing arrives.
 const tick = 50ms
-
-// Listing a large folder is costly, so it stops once the folder's time has stayed the same for this
-// many turns. One isn't enough, since that time may only move every 2 seconds.
-const listings_per_change = 4
-const listing_interval = 1s
 
 // How long the disk gets to take what's still in memory, after a signal to stop.
 const shutdown_grace = 30s
@@ -113,25 +109,12 @@ fn serve_disk(archive: Archive, config: Config, loaded: SavedBuild?) {
         _ = stopped.wait_until(forever, () => Live.is_stopped())
         _ = tasks.sleep(shutdown_grace)
       },
-      () => watch_numbers(archive.folder),
+      () => incident_numbers.watch(archive.folder),
     ).0
 
     error.check(are_records_saved, "stopped before the disk had taken every captured record")
     error.check(is_build_saved, "stopped before the disk had taken the build")
     error.check(are_changes_saved, "stopped in the middle of a keep, a release or a discard")
-  }
-}
-
-// Keeps the next incident's number above any that are put back, so that `trigger` can answer with
-// it at once. The writer makes sure of each number, and reports a disk that fails.
-fn watch_numbers(files: Folder) {
-  var changed_at: system.FileTime? = none, listings = 0
-  while tasks.sleep(listing_interval) is :woke {
-    latest = files.changed_at(:summary) catch _ { continue }
-    if replace(edit changed_at, latest) != latest { listings = 0 }
-    if listings == listings_per_change { continue }
-    Live.skip_numbers_below(files.next_incident()) catch _ { continue }
-    listings += 1
   }
 }
 

@@ -115,6 +115,12 @@ pub fn Folder.has(self, kind: Kind, id: Int) -> Bool {
   cores.without_blocking(() => io.exists(@file(kind, id)))
 }
 
+pub spec fn was_found_missing(kind: Kind, id: Int) -> Bool {
+  any Folder.has(_, its_kind, asked) returned is_there {
+    its_kind == kind and asked == id and not is_there
+  }
+}
+
 pub fn Folder.has_incident(self, id: Int) -> Bool { @has(:summary, id) or @has(:records, id) }
 
 // The number after the highest that anything is named for, as a summary or a CSV.
@@ -161,6 +167,10 @@ pub fn Folder.sync(self, kind: Kind) { cores.without_blocking(() => io.sync(@of(
 
 pub fn Folder.remove(self, kind: Kind, id: Int) {
   cores.without_blocking(() => io.remove(@file(kind, id)))
+}
+
+pub spec fn was_removed(kind: Kind, id: Int) -> Bool {
+  any Folder.remove(_, its_kind, its_id) returned _ { its_kind == kind and its_id == id }
 }
 
 fn summary_text(summary: Summary) -> Text { json.pretty(json.encode(summary)) + "\n" }

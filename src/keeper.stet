@@ -1,9 +1,9 @@
 // The task that keeps, releases and discards incidents for the operator, one at a time.
 import semaphore
 import tasks
-import ./archive { Discards, Marks }
 import ./backlog { Backlog }
-import ./folder { Folder, Kind }
+import ./folder { Folder, was_found_missing }
+import ./locks { Discards, Marks }
 import ./protocol { Marking }
 import ./station { Live }
 import ./summaries
@@ -188,12 +188,6 @@ spec fn is_discarded(summary: Summary, id: Int) -> Bool {
     and summary.state is :discarded
     and summary.file_bytes == 0
     and every run in summary.runs { run.saved == 0 and run.gaps == [run.numbers] }
-}
-
-spec fn was_found_missing(kind: Kind, id: Int) -> Bool {
-  any Folder.has(_, its_kind, asked) returned is_there {
-    its_kind == kind and asked == id and not is_there
-  }
 }
 
 spec fn was_found_fit_to_discard(id: Int) -> Bool {

@@ -9,30 +9,32 @@ import ./client
 import ./config { Config, Name }
 import ./daemon
 import ./folder { Folder }
+import ./incident_numbers
 import ./keeper { Keeper }
 import ./listing
 import ./protocol
 import ./records { Layer }
+import ./recovery
 import ./summaries
 
 // Saved files are only removed, cut or moved by these functions, whose own claims say when.
 claim never uses Folder.remove except [
   Archive.add_records,
   Archive.add_samples,
-  Archive.begin_incident,
-  Archive.give_up_number,
-  Archive.recover,
+  incident_numbers.reserve,
+  incident_numbers.give_up,
+  recovery.recover,
   Keeper.answer_marking,
   Keeper.answer_discard,
   summaries.save_own,
 ]
 
-claim never uses Folder.write_records except [Archive.add_records, Archive.recover]
+claim never uses Folder.write_records except [Archive.add_records, recovery.recover]
 
 claim never uses Folder.set_aside except [
   Archive.add_records,
-  Archive.give_up_number,
-  Archive.recover,
+  incident_numbers.give_up,
+  recovery.recover,
 ]
 
 claim never uses io.remove except [Folder.remove, Folder.prepare]

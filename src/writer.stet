@@ -1,11 +1,14 @@
 // The task that moves captured records from memory to disk, while their incident is still going on.
 import semaphore
 import tasks
-import ./archive { Archive, Discards, Marks }
+import ./archive { Archive }
 import ./capture { Batch }
 import ./config { Config }
 import ./folder { Folder, Identity, Taken }
+import ./incident_numbers
+import ./locks { Discards, Marks }
 import ./records { Record, Time }
+import ./recovery
 import ./rows { Calendar }
 import ./space { Stored }
 import ./station { Live }
@@ -115,7 +118,7 @@ fn Writer.recover(self) {
   var found = List<Stored>()
   persist(@archive.folder, () => found = @archive.folder.list(:summary))
   for file in found {
-    semaphore.with_permit(Marks, () => @archive.recover(file.id)) catch e {
+    semaphore.with_permit(Marks, () => recovery.recover(@archive.folder, file.id)) catch e {
       if tasks.is_canceled() { fail GaveUp {} }
       Log.line("incident {file.id}: can't recover it: {e}")
     }
@@ -159,14 +162,17 @@ fn Writer.save_under_number(edit self, edit progress: Progress, edit batch: Batc
   // There's never a file of records without a summary, and the incident ends with its last one.
   claim before Archive.add_records(_, _, _, _) { Writer.save_summary returned _ }
   claim before Writer.save_summary(_, _, _, _) {
-    Archive.begin_incident(id: old progress.incident.id) returned _
+    incident_numbers.reserve(id: old progress.incident.id) returned _
   }
 
   claim if succeeds {
     last Writer.save_summary(_, _, _, is_last) returned _ and is_last
   }
 
-  persist_unless_taken(@archive.folder, () => @archive.begin_incident(progress.incident.id))
+  persist_unless_taken(
+    @archive.folder,
+    () => incident_numbers.reserve(@archive.folder, progress.incident.id),
+  )
   @save_summary(edit progress, batch, is_last: false)
   loop {
     @save_records(edit progress, batch)
@@ -181,7 +187,7 @@ fn Writer.save_under_number(edit self, edit progress: Progress, edit batch: Batc
 // The rows of any earlier batches become gaps.
 fn Writer.move_to_new_number(self, edit progress: Progress) {
   persist(@archive.folder, () => {
-    @archive.give_up_number(progress.incident)
+    incident_numbers.give_up(@archive.folder, progress.incident)
     Live.skip_numbers_below(@archive.folder.next_incident())
   })
 
