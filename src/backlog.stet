@@ -13,7 +13,7 @@ const max_waiting_bytes = 64 << 10
 const max_reader_bytes = 16 << 20
 
 fn memory_bytes(deferred: Deferred) -> Int {
-  note_bytes = if deferred.change is :mark(marking) { marking.note?.size else 0 } else { 0 }
+  note_bytes = if deferred.change is :keep(_, note) { note.size } else { 0 }
   64 + note_bytes + deferred.later_text.size
 }
 

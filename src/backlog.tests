@@ -5,17 +5,12 @@ type Step = send(Client, are_changes: List<Bool>) | finish | reply
 
 fn answer_to(change: Change) -> Text {
   match change {
-    :mark(marking) => "{marking.incident}"
-    :discard(incident) => "{incident}"
+    :keep(incident, _) | :release(incident) | :discard(incident) => "{incident}"
   }
 }
 
 fn change_of(incident: Size) -> Change {
-  if incident % 2 == 0 {
-    :discard(incident)
-  } else {
-    :mark(protocol.Marking { incident, note: none })
-  }
+  if incident % 2 == 0 { :discard(incident) } else { :release(incident) }
 }
 
 test "each client gets all of its answers in order, and is only hung up on after them" (
@@ -62,11 +57,7 @@ test "each client gets all of its answers in order, and is only hung up on after
 }
 
 fn releases(count: Size) -> Answer {
-  Answer {
-    deferred: List.filled_by(count, incident => Deferred {
-      change: :mark(protocol.Marking { incident, note: none }),
-    }),
-  }
+  Answer { deferred: List.filled_by(count, incident => Deferred { change: :release(incident) }) }
 }
 
 test "a client with many changes waiting is paused, and holds up no other" {

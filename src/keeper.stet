@@ -4,7 +4,6 @@ import tasks
 import ./backlog { Backlog }
 import ./folder { Folder, was_found_missing }
 import ./locks { Discards, Marks }
-import ./protocol { Marking }
 import ./station { Live }
 import ./summaries
 import ./summary { State, Summary }
@@ -47,7 +46,10 @@ pub fn Keeper.run(self) -> Bool {
   while backlog.changed.wait_until(forever, () => Backlog.next() is not none or Backlog.is_done()) {
     change = Backlog.next() else return true
     match change {
-      :mark(marking) => semaphore.with_permit(Marks, () => @answer_marking(marking)) catch _ {
+      :keep(id, note) => semaphore.with_permit(Marks, () => @answer_keep(id, note)) catch _ {
+        return false
+      }
+      :release(id) => semaphore.with_permit(Marks, () => @answer_release(id)) catch _ {
         return false
       }
       :discard(id) => {
@@ -60,95 +62,106 @@ pub fn Keeper.run(self) -> Bool {
   false
 }
 
-pub fn Keeper.answer_marking(self, change: Marking) {
-  // It removes or saves only this incident's mark.
-  claim before Folder.remove(_, kind, removed) { kind is :mark and removed == change.incident }
-  claim before Folder.save_mark(_, marked, _) { marked == change.incident }
+// The state of an incident's mark, which a change that fails has to go back to.
+type Mark = unmarked | kept(note: Text)
 
-  // Only a change that passed its checks is saved.
-  claim before Keeper.save(_, _) { Keeper.check returned _ }
+fn Keeper.read_mark(self, id: Int) -> Mark {
+  if @folder.read_note(id) is some(note) { :kept(note) } else { :unmarked }
+}
 
-  // A change is only `ok` once it's durable, or if it releases an incident that has no mark.
+pub fn Keeper.answer_keep(self, id: Int, note: Str) {
+  // It saves only this incident's mark, or removes it to undo that.
+  claim before Folder.remove(_, kind, removed) { kind is :mark and removed == id }
+  claim before Folder.save_mark(_, marked, _) { marked == id }
+
+  // Only a `keep` that passed its checks is saved.
+  claim before Folder.save_mark(_, _, _) { Keeper.check_keep returned _ }
+
+  // It's only `ok` once the mark is durable.
   claim before Backlog.finish(line) {
     line != "ok"
-      or if change.note is some(note) {
-        any Folder.save_mark(_, marked, saved) returned _ {
-          marked == change.incident and saved == note
-        }
-      } else {
-        Folder.remove returned _
-          or any Folder.read_note(_, asked) returned found {
-            asked == change.incident and found is none
-          }
-      }
+      or any Folder.save_mark(_, marked, saved) returned _ { marked == id and saved == note }
   }
 
-  id = change.incident
-  earlier = @check(change) catch e {
+  earlier = @read_mark(id) catch e { return Backlog.finish("error {e}") }
+  @check_keep(id, earlier) catch e {
     return Backlog.finish(match e {
       Refusal(refused) => "error can't keep it: {refused.reason}"
       else => "error {e}"
     })
   }
 
-  if earlier is none and change.note is none { return Backlog.finish("ok") }
-  @save(change) catch e {
-    return @refuse(Marking { incident: id, note: earlier }, "can't save the change: {e}")
-  }
-
-  Log.line("incident {id}: {if change.note is none { "released" } else { "kept" }}")
+  @folder.save_mark(id, note) catch e { return @refuse(id, earlier, "{e}") }
+  Log.line("incident {id}: kept")
   Backlog.finish("ok")
 }
 
-// Fails unless the change is allowed. Returns the incident's note so far, or none if it isn't kept.
-fn Keeper.check(self, change: Marking) -> Text? {
-  claim if succeeds and change.note is not none and result is none { refusal returned none }
+// Fails unless the incident may be kept, or have its note replaced if it's kept already.
+fn Keeper.check_keep(self, id: Int, mark: Mark) {
+  claim if succeeds and mark is :unmarked { refusal returned none }
 
-  id = change.incident
-  earlier = @folder.read_note(id)
-  if change.note is none { return earlier }
   bytes = @folder.records_size(id)
   if bytes is none and not @folder.has(:summary, id) { fail Refusal.unknown }
-  if earlier is not none { return earlier }
+  if mark is :kept(_) { return }
 
   var kept_bytes = 0
   for kept in @folder.ids(:mark) { kept_bytes += @folder.records_size(kept) else 0 }
   state = @folder.read_summary(id)?.state
   if refusal(state, bytes, kept_bytes, @budget) is some(refused) { fail refused }
-  none
 }
 
-fn Keeper.save(self, change: Marking) {
-  if change.note is some(note) { return @folder.save_mark(change.incident, note) }
+pub fn Keeper.answer_release(self, id: Int) {
+  // It removes only this incident's mark, once it has read the note to go back to, and saves none.
+  claim before Folder.remove(_, kind, removed) {
+    kind is :mark and removed == id and Folder.read_note returned _
+  }
 
+  claim Folder.save_mark never called
+
+  // It's only `ok` once the mark is durably gone, or if there was none.
+  claim before Backlog.finish(line) {
+    line != "ok"
+      or Folder.remove returned _
+      or any Folder.read_note(_, asked) returned found { asked == id and found is none }
+  }
+
+  earlier = @read_mark(id) catch e { return Backlog.finish("error {e}") }
+  if earlier is :unmarked { return Backlog.finish("ok") }
+  @remove_mark(id) catch e { return @refuse(id, earlier, "{e}") }
+  Log.line("incident {id}: released")
+  Backlog.finish("ok")
+}
+
+fn Keeper.remove_mark(self, id: Int) {
   // A disk that's already failing should do so before the mark is gone.
   @folder.sync(:mark)
-  @folder.remove(:mark, change.incident)
+  @folder.remove(:mark, id)
 }
 
 // Answers a change whose save failed, and undoes whatever part of it was made. Until that's on disk
 // this doesn't return, so nothing can be discarded on the strength of a release that was refused.
-fn Keeper.refuse(self, undo: Marking, reason: Text) {
-  is_untouched = (@folder.read_note(undo.incident) == undo.note) catch _ { false }
-  is_undone = is_untouched or @try_to_undo(undo)
+fn Keeper.refuse(self, id: Int, earlier: Mark, failure: Str) {
+  reason = "can't save the change: {failure}"
+  is_untouched = (@read_mark(id) == earlier) catch _ { false }
+  is_undone = is_untouched or @try_to_undo(id, earlier)
   Backlog.finish("error {reason}")
   if is_undone { return }
 
-  Log.line("incident {undo.incident}: can't undo a refused change, and will keep trying: {reason}")
+  Log.line("incident {id}: can't undo a refused change, and will keep trying: {reason}")
   Live.set_disk_problem(:mark, reason)
   loop {
     writer.pause(retry_interval)
     @folder.prepare() catch _ {}  // Someone may have removed the folder.
-    if @try_to_undo(undo) { return Live.set_disk_problem(:mark, none) }
+    if @try_to_undo(id, earlier) { return Live.set_disk_problem(:mark, none) }
     while Backlog.next() is not none { Backlog.finish("error {reason}") }
   }
 }
 
-fn Keeper.try_to_undo(self, undo: Marking) -> Bool {
+fn Keeper.try_to_undo(self, id: Int, earlier: Mark) -> Bool {
   {
-    match undo.note {
-      some(note) => @folder.restore_mark(undo.incident, note)
-      none => @folder.remove(:mark, undo.incident)
+    match earlier {
+      :kept(note) => @folder.restore_mark(id, note)
+      :unmarked => @folder.remove(:mark, id)
     }
 
     true

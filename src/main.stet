@@ -24,7 +24,8 @@ claim never uses Folder.remove except [
   incident_numbers.reserve,
   incident_numbers.give_up,
   recovery.recover,
-  Keeper.answer_marking,
+  Keeper.answer_keep,
+  Keeper.answer_release,
   Keeper.answer_discard,
   summaries.save_own,
 ]

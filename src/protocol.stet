@@ -6,11 +6,11 @@ import ./spans { Number }
 pub const max_line_bytes = 64 << 10
 pub const build_name_rule = "a build's name must be made of letters, digits, '.', '-' and '_'"
 
-// A `keep` and its note, or with none, a `release`.
-pub data Marking { incident: Size, note: Text? }
-
 // What an operator can have done to a saved incident.
-pub type Change = mark(Marking) | discard(incident: Size)
+pub type Change =
+  | keep(incident: Size, note: Text)
+  | release(incident: Size)
+  | discard(incident: Size)
 
 pub type Request =
   | record(number: Number, reading: [u8])
@@ -40,7 +40,7 @@ pub fn parse(line: [u8]) -> Request? {
   if line.words().first() == "keep".bytes {
     operands = after_first_word(line)
     incident = try incident_number(try operands.words().first())
-    return :change(:mark(Marking { incident, note: after_first_word(operands) }))
+    return :change(:keep(incident, after_first_word(operands)))
   }
 
   text = try line.utf8()
@@ -49,8 +49,7 @@ pub fn parse(line: [u8]) -> Request? {
     ["reader", channel, run] => :reader(channel, run)
     ["end"] => :end
     ["layer", layer] => :layer(try Layer.of(try layer.parse_digits(10)))
-    ["release", incident] =>
-      :change(:mark(Marking { incident: try incident_number(incident), note: none }))
+    ["release", incident] => :change(:release(try incident_number(incident)))
     ["discard", incident] => :change(:discard(try incident_number(incident)))
     ["status"] => :status
     else => none

@@ -16,10 +16,9 @@ test "a build's name has the characters of a channel's" {
 }
 
 test "keep and release take an incident's number" {
-  expect parse("keep 7  recoater,  crash ")
-    is some(:change(:mark(Marking { incident: 7, note: some("recoater,  crash") })))
-  expect parse("keep 7") is some(:change(:mark(Marking { incident: 7, note: some("") })))
-  expect parse("release 7") is some(:change(:mark(Marking { incident: 7, note: none })))
+  expect parse("keep 7  recoater,  crash ") is some(:change(:keep(7, "recoater,  crash")))
+  expect parse("keep 7") is some(:change(:keep(7, "")))
+  expect parse("release 7") is some(:change(:release(7)))
   expect parse(each("keep", "keep 7x", "keep -1", "release", "release 7 8")) is none
 }
 
