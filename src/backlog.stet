@@ -1,16 +1,9 @@
 // Keeps each client's answers in order, while its changes to incidents wait for the disk.
 import tasks
+import ./connection { Answer, ClientId, Deferred }
 import ./protocol { Change }
-import ./station { Answer, ClientId, Deferred }
 
 pub const changed = tasks.Notify.new()
-
-// A client with more than this waiting isn't read, so that a slow disk can't fill the memory.
-const max_waiting_bytes = 64 << 10
-
-// A reader's records can't wait, or they'd miss their window. So it may have this much waiting, and
-// is then cut off, which doesn't go unnoticed.
-const max_reader_bytes = 16 << 20
 
 fn memory_bytes(deferred: Deferred) -> Int {
   note_bytes = if deferred.change is :keep(_, note) { note.size } else { 0 }
@@ -18,16 +11,10 @@ fn memory_bytes(deferred: Deferred) -> Int {
 }
 
 // What's owed to one client. `ready` comes before the answer to the first of `deferred`.
-type Owed {
-  ready: Text = "",
-  deferred: Deque<Deferred> = Deque(),
-  bytes: Int = 0,
-  hangs_up: Bool = false,
-  is_for_reader: Bool = false,
-}
+type Owed { ready: Text = "", deferred: Deque<Deferred> = Deque(), bytes: Int = 0 }
 
-// What to do with a connection now.
-pub data Reply { client: ClientId, text: Text, is_paused: Bool, hangs_up: Bool, cuts_off: Bool }
+// What can be sent to a client now. `waiting_bytes` is 0 only if it's owed nothing more.
+pub data Reply { client: ClientId, text: Text, waiting_bytes: Int }
 
 pub type Answers {
   owed: Map<ClientId, Owed> = Map(),
@@ -60,9 +47,6 @@ pub fn Answers.add(edit self, client: ClientId, answer: Answer) {
     owed.bytes += memory_bytes(each)
     owed.deferred.push_back(each)
   }
-
-  if answer.hangs_up { owed.hangs_up = true }
-  if answer.is_for_reader { owed.is_for_reader = true }
 }
 
 // The change whose turn it is, which stays the same until it's finished.
@@ -83,13 +67,7 @@ pub fn Answers.take_replies(edit self) -> List<Reply> {
   var replies = List<Reply>()
   for client, edit owed in @owed {
     text = replace(edit owed.ready, "")
-    replies.push(Reply {
-      client,
-      text,
-      is_paused: owed.bytes > max_waiting_bytes and not owed.is_for_reader,
-      hangs_up: owed.hangs_up and owed.deferred.is_empty(),
-      cuts_off: owed.bytes > max_reader_bytes and owed.is_for_reader,
-    })
+    replies.push(Reply { client, text, waiting_bytes: owed.bytes })
   }
 
   @owed.retain((_, owed) => not owed.deferred.is_empty())

@@ -1,3 +1,5 @@
+import ./connection { Action, Connection }
+
 type Client = Int where 0 <= it <= 2
 
 // A client sends lines, each of which is either a change or answered at once.
@@ -13,11 +15,31 @@ fn change_of(incident: Size) -> Change {
   if incident % 2 == 0 { :discard(incident) } else { :release(incident) }
 }
 
+// A backlog and its clients' connections, joined up as in the event loop.
+type Desk { answers: Answers = Answers.new(), states: Map<ClientId, Connection> = Map() }
+
+type Sent { client: ClientId, text: Text, action: Action }
+
+fn Desk.add(edit self, client: ClientId, answer: Answer) {
+  @states.get_or_insert(client, Connection.new()).note(answer, Clock.monotonic())
+  @answers.add(client, answer)
+}
+
+fn Desk.send_replies(edit self) -> List<Sent> {
+  var sent = List<Sent>()
+  for reply in @answers.take_replies() {
+    action = @states[reply.client].next_action(reply.waiting_bytes, Clock.monotonic())
+    sent.push(Sent { client: reply.client, text: reply.text, action })
+  }
+
+  sent
+}
+
 test "each client gets all of its answers in order, and is only hung up on after them" (
   steps: List<Step>,
 ) {
-  var answers = Answers.new(), count = 0
-  var expected = List<Text>.filled(3, ""), replies = List<Reply>()
+  var desk = Desk {}, count = 0
+  var expected = List<Text>.filled(3, ""), replies = List<Sent>()
   for step in steps {
     match step {
       :send(client, are_changes) => {
@@ -34,25 +56,25 @@ test "each client gets all of its answers in order, and is only hung up on after
           }
         }
 
-        answers.add(client, answer)
+        desk.add(client, answer)
       }
-      :finish => if answers.next() is some(change) { answers.finish(answer_to(change)) }
-      :reply => replies.append(answers.take_replies())
+      :finish => if desk.answers.next() is some(change) { desk.answers.finish(answer_to(change)) }
+      :reply => replies.append(desk.send_replies())
     }
   }
 
-  for client in 0..3 { answers.add(client, Answer { hangs_up: true }) }
-  replies.append(answers.take_replies())
-  while answers.next() is some(change) {
-    answers.finish(answer_to(change))
-    replies.append(answers.take_replies())
+  for client in 0..3 { desk.add(client, Answer { ending: :finished }) }
+  replies.append(desk.send_replies())
+  while desk.answers.next() is some(change) {
+    desk.answers.finish(answer_to(change))
+    replies.append(desk.send_replies())
   }
 
-  expect answers.owed.is_empty()
+  expect desk.answers.owed.is_empty()
   for client in 0..3 {
     own = replies.filter(reply => reply.client == client)
     expect own.map(reply => reply.text).join("") == expected[client]
-    expect own.find_where(reply => reply.hangs_up) == own.size - 1
+    expect own.find_where(reply => reply.action is :hang_up) == own.size - 1
   }
 }
 
@@ -61,22 +83,21 @@ fn releases(count: Size) -> Answer {
 }
 
 test "a client with many changes waiting is paused, and holds up no other" {
-  var answers = Answers.new()
-  answers.add(1, releases(2000))
-  answers.add(2, releases(1))
-  for _ in 0..2 { answers.finish("ok") }
-  expect answers.take_replies().map(reply => (reply.text, reply.is_paused))
-    == [("ok\n", true), ("ok\n", false)]
-  for _ in 0..1000 { answers.finish("ok") }
-  expect answers.take_replies().map(reply => reply.is_paused) == [false]
+  var desk = Desk {}
+  desk.add(1, releases(2000))
+  desk.add(2, releases(1))
+  for _ in 0..2 { desk.answers.finish("ok") }
+  expect desk.send_replies().map(reply => (reply.text, reply.action))
+    == [("ok\n", :pause), ("ok\n", :keep_reading)]
+  for _ in 0..1000 { desk.answers.finish("ok") }
+  expect desk.send_replies().map(reply => reply.action) == [:keep_reading]
 }
 
 test "a reader is never paused, but is cut off before it can fill the memory" {
-  var answers = Answers.new()
-  answers.add(1, Answer { ..releases(1), is_for_reader: true })
-  for is_too_much in [false, true] {
-    answers.add(1, Answer { text: "x".repeat(10 << 20) })
-    expect answers.take_replies().map(reply => (reply.is_paused, reply.cuts_off))
-      == [(false, is_too_much)]
+  var desk = Desk {}
+  desk.add(1, Answer { ..releases(1), begins_stream: true })
+  for action in [Action.keep_reading, :cut_off] {
+    desk.add(1, Answer { text: "x".repeat(10 << 20) })
+    expect desk.send_replies().map(reply => reply.action) == [action]
   }
 }

@@ -5,7 +5,8 @@ import sockets
 import tasks
 import ./backlog { Backlog }
 import ./capture { Trigger }
-import ./station { Answer, ClientId, Live }
+import ./connection { Answer, ClientId, Connection }
+import ./station { Live }
 import ./writer { steady_now }
 
 // How often windows and silences are checked when nothing arrives.
@@ -13,10 +14,6 @@ const tick = 50ms
 
 // How long the sockets are read after a signal to stop, if readers keep them from running empty.
 const max_drain_time = 5s
-
-// How long a refused client has to take its answers. It may never look at them, and only finds out
-// that its records are being thrown away when it's cut off.
-const refusal_grace = 3s
 
 // A reader that never looks at its answers isn't cut off. It only misses those that don't fit.
 const connection_limits = conns.Limits {
@@ -28,11 +25,8 @@ const connection_limits = conns.Limits {
 
 type Clients {
   connections: Conns<ClientId>,
+  states: Map<ClientId, Connection> = Map(),  // one for each of `connections`
   count: Int = 0,
-
-  // When to cut off each refused client. It's none while one just waits for an answer from the
-  // disk.
-  refused: Map<ClientId, MonotonicTime?> = Map(),
 }
 
 // Returns after a signal to stop, once what was sent before it has been read.
@@ -87,24 +81,22 @@ fn Clients.handle_events(edit self) -> Bool {
   while @connections.next() is some(event) {
     has_events = true
     match take event {
-      :accepted(connection, _) => {
+      :accepted(socket, _) => {
         @count += 1
-        peer = describe_peer(connection)
-        if @connections.add(@count, take connection) { Live.connect(@count, peer) }
+        peer = describe_peer(socket)
+        if @connections.add(@count, take socket) {
+          @states[@count] = Connection.new()
+          Live.connect(@count, peer)
+        }
       }
-      :data(id, bytes) => {
-        answer = Live.receive(id, bytes)
-        if answer.hangs_up { @refused[id] = none }
-        if answer.drops_input { @begin_grace(id) }
-        Backlog.add(id, answer)
-      }
+      :data(id, bytes) => @queue_answer(id, Live.receive(id, bytes))
       :read_closed(id) => {
         Live.disconnect(id)
-        Backlog.add(id, Answer { hangs_up: true })
+        @queue_answer(id, Answer { ending: :finished })
       }
       :closed(id, _) => {
         Live.disconnect(id)
-        _ = @refused.swap_remove(id)
+        _ = @states.swap_remove(id)
       }
       :writable(_) => {}
     }
@@ -114,36 +106,39 @@ fn Clients.handle_events(edit self) -> Bool {
   has_events
 }
 
+fn Clients.queue_answer(edit self, id: ClientId, answer: Answer) {
+  @states[id].note(answer, Clock.monotonic())
+  Backlog.add(id, answer)
+}
+
 // Returns whether any client was owed anything.
 fn Clients.send_replies(edit self) -> Bool {
   replies = Backlog.take_replies()
+  now = Clock.monotonic()
   for reply in replies {
+    // A client's changes are still made after its connection has closed.
+    edit state = @states.get(reply.client) else continue
     if not reply.text.is_empty() { _ = @connections.send(reply.client, reply.text) }
-    @connections.pause(reply.client, reply.is_paused)
-    if reply.hangs_up {
-      @connections.close(reply.client)
-      @begin_grace(reply.client)
+    action = state.next_action(reply.waiting_bytes, now)
+    @connections.pause(reply.client, action is :pause)
+    match action {
+      :keep_reading | :pause => {}
+      :hang_up => @connections.close(reply.client)
+      :cut_off => @connections.abort(reply.client)
     }
-
-    if reply.cuts_off { @connections.abort(reply.client) }
   }
 
   not replies.is_empty()
 }
 
-// Does nothing for a client that wasn't refused, which may take its answers as slowly as it likes.
-fn Clients.begin_grace(edit self, id: ClientId) {
-  edit deadline = @refused.get(id) else return
-  if deadline is none { deadline = Clock.monotonic() + refusal_grace }
-}
-
 fn Clients.cut_off_refused(edit self) {
-  for id, deadline in @refused {
-    if deadline is some(time) and time <= Clock.monotonic() { @connections.abort(id) }
+  now = Clock.monotonic()
+  for id, state in @states {
+    if state.is_out_of_grace(now) { @connections.abort(id) }
   }
 }
 
-fn describe_peer(connection: net.Conn) -> Text {
-  :known(peer) = Sockets.peer_credentials(connection) else return "an unknown process"
+fn describe_peer(socket: net.Conn) -> Text {
+  :known(peer) = Sockets.peer_credentials(socket) else return "an unknown process"
   "process {peer.process} of user {peer.user}"
 }

@@ -5,20 +5,14 @@ import ./alarm { Place }
 import ./capture { Batch, Cause, Trigger }
 import ./channel { Channel, Counts }
 import ./config { Config, Name }
-import ./protocol { Change, Lines, Request }
+import ./connection { Answer, ClientId, Deferred }
+import ./protocol { Lines, Request }
 import ./recorder { Limits, Recorder }
 import ./records { ChannelId, Layer, Record, RunId, Time }
 import ./spans { Number }
 
-pub type ClientId = Int
-
-type Client {
-  peer: Text,
-  lines: Lines = Lines.new(),
-  reader: Reader? = none,
-  stall: Stall? = none,
-  has_streamed: Bool = false,
-}
+// What the station needs to make sense of a client's next line.
+type Client { peer: Text, lines: Lines = Lines.new(), reader: Reader? = none, stall: Stall? = none }
 
 type Reader { channel: ChannelId, run: RunId, heard_at: Time, is_silent: Bool = false }
 
@@ -30,18 +24,6 @@ const max_stall_ms = 2000
 
 // A reader that keeps dying is one fault, and mustn't hold an incident open for good.
 const max_triggers_per_streak = 5
-
-// What to send back to a client, and whether to hang up afterward.
-pub data Answer {
-  text: Text = "",
-  deferred: List<Deferred> = [],
-  hangs_up: Bool = false,
-  drops_input: Bool = false,    // What the client sends is being thrown away.
-  is_for_reader: Bool = false,  // The client is a reader, or has been one.
-}
-
-// A change that can't be answered until it's on disk, and the answers that have to follow its own.
-pub data Deferred { change: Change, later_text: Text = "" }
 
 // What a task was saving when the disk failed it.
 pub type Saving = records | build | mark
@@ -235,53 +217,29 @@ fn Station.report_vanished(edit self, cause: Cause, reader: Reader, about: Str) 
 pub fn Station.receive(edit self, id: ClientId, bytes: [u8]) -> Answer {
   claim never uses Log
 
-  // A client that was hung up on may have sent more in the meantime.
-  Client { peer, lines, reader, stall, has_streamed } = @clients.swap_remove(id)
-    else return Answer { drops_input: true }
-  var answer = Answer { is_for_reader: has_streamed }
-  var splitter = lines, role = reader, stalled = stall
-  splitter.split(bytes, line => {
-    if answer.hangs_up {
-      answer.drops_input = true
+  // A client that was refused may have sent more in the meantime.
+  var client = @clients.swap_remove(id) else return Answer { ending: :dropping_input }
+  var answer = Answer {}
+
+  // A line borrows from `lines`, so that has to be out of the client while `handle` edits it.
+  var lines = replace(edit client.lines, Lines.new())
+  lines.split(bytes, line => {
+    if answer.ending is not none {
+      answer.ending = :dropping_input
       return
     }
 
     request = if line is some(whole) { protocol.parse(whole) } else { none }
-    @handle(request, peer, edit role, edit stalled, edit answer)
+    @handle(request, edit client, edit answer)
   })
 
-  if not answer.hangs_up {
-    @clients[id] = Client {
-      peer,
-      lines: splitter,
-      reader: role,
-      stall: stalled,
-      has_streamed: answer.is_for_reader,
-    }
-  }
-
+  client.lines = lines
+  if answer.ending is none { @clients[id] = client }
   answer
 }
 
-fn Answer.say(edit self, line: Str) {
-  edit text = if edit @deferred.last() is some(last) { last.later_text } else { @text }
-  text.add("{line}\n")
-}
-
-// A would-be reader is hung up on, since it may never look at its answers.
-fn Answer.refuse(edit self, reason: Str) {
-  @say("error {reason}")
-  @hangs_up = true
-}
-
-fn Station.handle(
-  edit self,
-  request: Request?,
-  peer: Str,
-  edit role: Reader?,
-  edit stall: Stall?,
-  edit answer: Answer,
-) {
+// A would-be reader that's refused is hung up on too, since it may never look at its answers.
+fn Station.handle(edit self, request: Request?, edit client: Client, edit answer: Answer) {
   // The layer never outlasts its build.
   claim @build == if request is some(:build(name)) { name } else { old @build }
   claim if @build != old @build {
@@ -291,58 +249,63 @@ fn Station.handle(
   }
 
   claim if request is some(:trigger(_)) { Station.trigger called }
-  claim if request is some(:record(number, reading)) and old role is not none {
+  claim if request is some(:record(number, reading)) and old client.reader is not none {
     any Station.add_record(_, _, its_number, its_reading) returned _ {
       its_number == number and its_reading == reading
     }
   }
 
-  claim if request is some(:record(_, _)) and old role is none { answer.drops_input }
+  claim if request is some(:record(_, _)) and old client.reader is none {
+    answer.ending is some(:dropping_input)
+  }
 
   // What follows a `reader` line goes to the channel that it names, or else the client is hung up
   // on.
   claim if request is some(:reader(name, _)) {
-    if role is some(reader) {
+    if client.reader is some(reader) {
       @channels.get(reader.channel)?.settings.name == name
     } else {
-      answer.hangs_up
+      answer.ending is some(:refused)
     }
   }
 
   // A reader is watched until it says that it's leaving. If another takes its place, that's a
   // fault.
-  claim if old role is not none {
+  claim if old client.reader is not none {
     if request is some(:reader(_, _)) {
       Station.report_vanished called
     } else {
-      (role is none) == (request is some(:end))
+      (client.reader is none) == (request is some(:end))
     }
   }
 
   match request {
     some(:record(number, reading)) => {
-      edit reader = role else {
-        answer.drops_input = true
-        return answer.refuse("a record has to come after `reader CHANNEL`")
+      edit reader = client.reader else {
+        answer.ending = :dropping_input
+        return answer.say("error a record has to come after `reader CHANNEL`")
       }
 
       @hear(edit reader)
-      @check_numbering(edit reader, edit stall, number, peer)
+      @check_numbering(edit reader, edit client.stall, number, client.peer)
       is_repeat = @add_record(reader, number, reading)
-      if is_repeat and edit stall is some(current) { current.repeats += 1 }
+      if is_repeat and edit client.stall is some(current) { current.repeats += 1 }
     }
     some(:reader(name, run_name)) => {
-      if role.take() is some(earlier) { @lose_reader(earlier, peer) }
-      channel = @channels.find_where(each => each.settings.name == name)
-        else return answer.refuse("the config has no such channel")
+      if client.reader.take() is some(earlier) { @lose_reader(earlier, client.peer) }
+      channel = @channels.find_where(each => each.settings.name == name) else {
+        answer.ending = :refused
+        return answer.say("error the config has no such channel")
+      }
+
       run = @channels[channel].join(run_name, @next_run)
       if run == @next_run { @next_run += 1 }
-      role = Reader { channel, run, heard_at: @recorder.now }
-      answer.is_for_reader = true
+      client.reader = Reader { channel, run, heard_at: @recorder.now }
+      answer.begins_stream = true
       answer.say("ok run {run}")
     }
     some(:end) => {
-      reader = role.take() else return answer.say("error this connection isn't a reader")
+      reader = client.reader.take() else return answer.say("error this connection isn't a reader")
       @channels[reader.channel].leave(reader.run, reader.is_silent)
       answer.say("ok")
     }
@@ -358,13 +321,13 @@ fn Station.handle(
     }
     some(:misnamed_build) => answer.say("error {protocol.build_name_rule}")
     some(:trigger(note)) => {
-      incident = @trigger(Trigger { cause: :operator, subject: note, detail: peer })
+      incident = @trigger(Trigger { cause: :operator, subject: note, detail: client.peer })
       answer.say("ok incident {incident}")
     }
     some(:change(change)) => answer.deferred.push(Deferred { change })
     some(:status) => answer.say("ok {json.encode(@status())}")
     none => {
-      if role is some(reader) { @channels[reader.channel].counts.bad_lines += 1 }
+      if client.reader is some(reader) { @channels[reader.channel].counts.bad_lines += 1 }
       answer.say("error that line isn't a record or a command")
     }
   }

@@ -135,7 +135,7 @@ test "a record that's too old to tell from a repeat is accounted for, but not ke
 test "a client that can't be a reader is hung up on" {
   var station = connected()
   answer = station.receive(1, each("reader argon\ntrigger\n", "1 50\ntrigger\n"))
-  expect answer.hangs_up and answer.text.starts_with("error")
+  expect answer.ending is not none and answer.text.starts_with("error")
   expect station.send(1, "trigger\n") == "" and station.take_batch(1) is none
 }
 
