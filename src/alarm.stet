@@ -96,16 +96,44 @@ pub fn Alarm.observe(edit self, value: F64, place: Place) -> Bool {
 
 // What a run has last done, by arrival. That only counts if it renumbers, which shows that its late
 // and repeated records were really its newest.
-type Latest = triggered(Place) | recovered
+type Latest =
+  | as_numbered       // The order of arrival adds nothing to what the run's own alarm says.
+  | triggered(Place)  // It set off the channel's alarm, and hasn't read healthy since.
+  | recovered         // It has read healthy under an old number, and sent nothing in order since.
 
-// The alarm that a channel's runs share. Beside it, each run has the alarm that it would have
-// alone, which tells whether that run has recovered.
-pub type SharedAlarm {
-  pub readonly common: Alarm,
-  own: Map<RunId, Alarm> = Map(),
-  latest: Map<RunId, Latest> = Map(),
+// One run's state. `alarm` is the one that it would have alone, which tells whether it has
+// recovered.
+type Probe { alarm: Alarm, latest: Latest = :as_numbered }
+
+fn Probe.new(threshold: Threshold) -> Probe { Probe { alarm: Alarm.new(threshold) } }
+
+fn Probe.note_arrival(edit self, is_healthy: Bool, has_old_number: Bool) {
+  if has_old_number {
+    if is_healthy { @latest = :recovered }
+  } else if is_healthy or @latest is :recovered {
+    // The run's numbers have moved on, so they tell whether it has recovered.
+    @latest = :as_numbered
+  }
 }
-  claim every _, alarm in @own { identical(alarm.threshold, @common.threshold) }
+
+// Returns whether this reading would trigger if the run were alone on its channel.
+fn Probe.observe(edit self, value: F64, place: Place) -> Bool {
+  @note_arrival(@alarm.threshold.is_healthy(value), has_old_number: place.is_late)
+  @alarm.observe(value, place)
+}
+
+// The state that a new run begins with, if it's this run's reader that has renumbered.
+fn Probe.renumbered(self) -> Probe {
+  match @latest {
+    :as_numbered => self
+    :triggered(fault) => Probe { ..self, alarm: Alarm { threshold: @alarm.threshold, fault } }
+    :recovered => Probe { alarm: Alarm { ..@alarm, fault: none } }
+  }
+}
+
+// The alarm that a channel's runs share, and each run's own state.
+pub type SharedAlarm { pub readonly common: Alarm, probes: Map<RunId, Probe> = Map() }
+  claim every _, probe in @probes { identical(probe.alarm.threshold, @common.threshold) }
 
 pub fn SharedAlarm.new(threshold: Threshold) -> SharedAlarm {
   SharedAlarm { common: Alarm.new(threshold) }
@@ -115,46 +143,46 @@ pub fn SharedAlarm.new(threshold: Threshold) -> SharedAlarm {
 // `heard` has the runs of the other readers that aren't silent.
 pub fn SharedAlarm.carry_over(edit self, from: RunId, to: RunId, heard: [RunId]) {
   claim if (old self).has_triggered(from) { @has_triggered(to) and @is_tripped_by(to) }
+  claim every run: RunId { run == to or identical(@of(run), (old self).of(run)) }
 
-  var own = copy @own.get(from) else Alarm.new(@common.threshold)
-  match @latest.get(from) {
-    some(:triggered(fault)) => {
-      @latest[to] = :triggered(fault)
-      own = Alarm { threshold: own.threshold, fault }
-      @common = own
-    }
-    some(:recovered) => {
-      own.fault = none
-      if not @is_held(heard) { @common.fault = none }
-    }
-    none => {}
+  earlier = copy @probes.get(from) else Probe.new(@common.threshold)
+  probe = earlier.renumbered()
+  match earlier.latest {
+    :as_numbered => {}
+    :recovered => if not @is_held(heard) { @common.fault = none }
+
+    // It's safe to replace the whole channel's alarm. This run's fault is still going on, so that
+    // has to be tripped, and the replacement is armed for no reading. It only forgets the places of
+    // the last fault and recovery, and an old recovery's high number would make this fault look
+    // over. Any other run that's faulty still holds the alarm, through its own probe.
+    :triggered(_) => @common = probe.alarm
   }
 
-  @own[to] = own
+  @probes[to] = probe
 }
 
+// Whether one of these runs has yet to recover, so that another's healthy reading resets nothing.
 fn SharedAlarm.is_held(self, heard: [RunId]) -> Bool {
-  @own.any((run, alarm) => alarm.is_unrecovered() and heard.has(run))
+  @probes.any((run, probe) => probe.alarm.is_unrecovered() and heard.has(run))
 }
 
-pub fn SharedAlarm.forget(edit self, run: RunId) {
-  @own.swap_remove(run)
-  @latest.swap_remove(run)
-}
+pub fn SharedAlarm.forget(edit self, run: RunId) { @probes.swap_remove(run) }
 
-// Notes the reading of a record that was dropped for its old number.
+// Notes the reading of a record that was dropped for its old number. Only a healthy one matters.
 pub fn SharedAlarm.note_dropped(edit self, value: F64, run: RunId) {
   claim if not @common.threshold.is_healthy(value) { identical(self, old self) }
 
-  if @common.threshold.is_healthy(value) { @latest[run] = :recovered }
+  if not @common.threshold.is_healthy(value) { return }
+  edit probe = @probes.get_or_insert(run, Probe.new(@common.threshold))
+  probe.note_arrival(is_healthy: true, has_old_number: true)
 }
 
 spec fn SharedAlarm.of(self, run: RunId) -> Alarm {
-  @own.get(run) else Alarm.new(@common.threshold)
+  @probes.get(run)?.alarm else Alarm.new(@common.threshold)
 }
 
 spec fn SharedAlarm.has_triggered(self, run: RunId) -> Bool {
-  @latest.get(run) is some(:triggered(_))
+  @probes.get(run)?.latest is some(:triggered(_))
 }
 
 spec fn SharedAlarm.is_tripped_by(self, run: RunId) -> Bool {
@@ -202,26 +230,17 @@ pub fn SharedAlarm.observe(edit self, value: F64, place: Place, heard: [RunId]) 
     }
   }
 
-  threshold = @common.threshold
-  triggers_alone = @own.get_or_insert(place.run, Alarm.new(threshold)).observe(value, place)
-  is_ignored = if threshold.is_healthy(value) {
-    @common.fault is not none and @is_held(heard)
-  } else {
-    // Its run's late faults trigger once between them, even if another run has reset the alarm.
-    place.is_late and not triggers_alone
+  edit probe = @probes.get_or_insert(place.run, Probe.new(@common.threshold))
+  triggers_alone = probe.observe(value, place)
+  if @common.threshold.is_healthy(value) {
+    if @common.fault is none or not @is_held(heard) { _ = @common.observe(value, place) }
+    return false
   }
 
-  triggers = not is_ignored and @common.observe(value, place)
-  is_healthy = threshold.is_healthy(value)
-  if triggers {
-    @latest[place.run] = :triggered(place)
-  } else if place.is_late {
-    if is_healthy { @latest[place.run] = :recovered }
-  } else if is_healthy or @latest.get(place.run) is some(:recovered) {
-    // The run's numbers have moved on, so they tell whether it has recovered.
-    @latest.swap_remove(place.run)
-  }
-
+  // Its run's late faults trigger once between them, even if another run has reset the alarm.
+  if place.is_late and not triggers_alone { return false }
+  triggers = @common.observe(value, place)
+  if triggers { probe.latest = :triggered(place) }
   triggers
 }
 

@@ -49,6 +49,6 @@ test "a run that's forgotten takes no memory" {
   var alarm = SharedAlarm.new(Threshold { trip: 100.0, recover: 90.0 })
   expect alarm.observe(100.0, in_order(1, 1), [1])
   alarm.forget(1)
-  expect alarm.own.is_empty() and alarm.latest.is_empty()
+  expect alarm.probes.is_empty()
   expect not alarm.observe(100.0, in_order(2, 1), [2])
 }
