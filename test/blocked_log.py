@@ -4,10 +4,11 @@ import os
 import re
 import select
 import time
-from concurrent.futures import ThreadPoolExecutor
 
-from daemons import connect, send, serving
-from spikes import CONFIG, ask, check_whole, spike, wait_until_complete
+from daemons import (
+    ask, connect, incident_file, run_side_by_side, send, serving, status, wait_until_complete,
+)
+from spikes import CONFIG, check_whole, spike
 
 DAMAGED = 12_000  # summaries, which is more than the lines that may wait
 
@@ -32,7 +33,7 @@ LOGS = {"terminal": (os.openpty, press_ctrl_s), "pipe": (os.pipe, fill)}
 def blocked_spike(folder, make, block):
     output, log = make()
     with serving(folder, CONFIG, log=log):
-        ask(folder, "status")
+        status(folder)
         block(output, log)
         check_whole(folder, 1, spike(folder), seconds=3)
 
@@ -65,7 +66,7 @@ def every_line_is_logged_or_counted(folder, make, block):
     # Each of these gets a line, as do listening, the trigger and its being saved.
     os.makedirs(f"{folder}/incidents")
     for incident in range(1, DAMAGED + 1):
-        open(f"{folder}/incidents/{incident:06}.json", "w").close()
+        incident_file(folder, incident, "json").touch()
 
     with serving(folder, CONFIG, log=log):
         ask(folder, "trigger")
@@ -83,11 +84,8 @@ def every_line_is_logged_or_counted(folder, make, block):
     assert logged + dropped == DAMAGED + 3 and dropped > 0, (logged, dropped)
 
 
-with ThreadPoolExecutor(16) as pool:
-    cases = [
-        pool.submit(case, f"{case.__name__}-{name}", *LOGS[name])
-        for case in [blocked_spike, blocked_for_life, every_line_is_logged_or_counted]
-        for name in LOGS
-    ]
-for case in cases:
-    case.result()
+run_side_by_side([
+    (case, f"{case.__name__}-{name}", *LOGS[name])
+    for case in [blocked_spike, blocked_for_life, every_line_is_logged_or_counted]
+    for name in LOGS
+])

@@ -1,14 +1,11 @@
 #!/usr/bin/env python3
 """Keeps, discards and lists incidents with the built program, $PROGRAM, in small and large folders."""
-import csv
 import json
 import os
-import socket
-import subprocess
 import sys
 import time
 
-from daemons import connect, send, serving
+from daemons import ask, command, fault, listed, serving
 
 INCIDENTS = int(sys.argv[1]) if len(sys.argv) > 1 else 10_000  # in the large folder
 CONFIG = {
@@ -19,47 +16,19 @@ CONFIG = {
 }
 
 
-def command(folder, *arguments):
-    words = [os.environ["PROGRAM"], "--dir", folder, *arguments]
-    return subprocess.run(words, capture_output=True, text=True, timeout=50)
-
-
-def listed(folder, *options):
-    result = command(folder, "list", *options)
-    assert result.returncode == 0, result.stderr
-    return list(csv.DictReader(result.stdout.splitlines()))
-
-
-def ask(folder, lines):
-    with connect(folder) as connection:
-        connection.sendall(lines.encode())
-        connection.shutdown(socket.SHUT_WR)
-        return connection.makefile().read().splitlines()
-
-
-def fault(folder, incident):
-    records = "".join(f"{number} 512.25\n" for number in range(1000, 2000))
-    send(folder, f"reader pd1\n{records}end\ntrigger look\n".encode())
-    began = time.monotonic()
-    while [row["state"] for row in listed(folder)][incident - 1 :] != ["complete"]:
-        assert time.monotonic() - began < 20, f"incident {incident} wasn't saved"
-        time.sleep(0.05)
-
-
 def keep_through_a_kill(folder):
     assert command(folder, "list").returncode == 1 and not os.path.exists(folder)
-    with serving(folder, CONFIG) as daemon:
-        assert ask(folder, "build bracket-7\n") == ["ok"]
+    with serving(folder, CONFIG):
+        assert ask(folder, "build bracket-7") == ["ok"]
         for incident in [1, 2, 3, 4]:
-            fault(folder, incident)
+            fault(folder, incident, "pd1")
         assert command(folder, "keep", "1", "recoater,", "crash").returncode == 0
-    daemon.wait()
 
     # Reading a named pipe would never end.
     os.remove(f"{folder}/incidents/000001.json")
     os.mkfifo(f"{folder}/incidents/000001.json")
     with serving(folder, CONFIG):
-        fault(folder, 5)
+        fault(folder, 5, "pd1")
         assert command(folder, "keep", "2").returncode == 1
     rows = [(row["build"], row["state"], row["bytes"], row["note"]) for row in listed(folder)]
     assert rows == [
@@ -83,7 +52,8 @@ def keep_among_many(folder, example):
     note = "n" * (65_536 - len("keep 60 "))
     with serving(folder, {**CONFIG, "disk": "1000"}):
         began = time.monotonic()
-        answers = ask(folder, "".join(f"keep {n} {note}\nlayer {n}\n" for n in range(1, 61)))
+        lines = [line for n in range(1, 61) for line in [f"keep {n} {note}", f"layer {n}"]]
+        answers = ask(folder, *lines, seconds=None)
         print(f"60 keeps among {INCIDENTS:,} incidents took {time.monotonic() - began:.1f} s")
     assert [line.split()[0] for line in answers] == ["ok"] * 100 + ["error", "ok"] * 10
 
@@ -94,14 +64,13 @@ def keep_among_many(folder, example):
 
 
 def discard_through_a_kill(folder):
-    with serving(folder, CONFIG) as daemon:
+    with serving(folder, CONFIG):
         for incident in [1, 2, 3, 4]:
-            fault(folder, incident)
+            fault(folder, incident, "pd1")
         result = command(folder, "discard", "3")
         assert (result.returncode, result.stdout, result.stderr) == (0, "", ""), result
-        fault(folder, 5)
-        assert ask(folder, "discard 5\n") == ["ok"]
-    daemon.wait()
+        fault(folder, 5, "pd1")
+        assert ask(folder, "discard 5", seconds=None) == ["ok"]
 
     whole, discarded = ("complete", "45042"), ("discarded", "0")
     rows = [(row["state"], row["bytes"]) for row in listed(folder)]
@@ -114,7 +83,7 @@ def discard_among_many(folder):
         file.write(b"x" * 112_000_000)
     with serving(folder, CONFIG):
         began = time.monotonic()
-        answers = ask(folder, "".join(f"discard {n}\n" for n in range(1, 151)))
+        answers = ask(folder, *[f"discard {n}" for n in range(1, 151)], seconds=None)
         print(f"150 discards among them took {time.monotonic() - began:.1f} s")
     assert [line.split()[0] for line in answers] == ["error"] * 50 + ["ok"] * 100
 

@@ -1,6 +1,5 @@
 #!/usr/bin/env python3
 """Floods the built program, $PROGRAM, from several readers at once, and checks every record."""
-import json
 import os
 import signal
 import socket
@@ -8,17 +7,15 @@ import sys
 import threading
 import time
 
-from daemons import SPARE_MB, connect, peak_mb, send, serving
+from daemons import SPARE_MB, connect, peak_mb, rows_of, send, serving, status, summary_of
 
 CHANNELS = ["a", "b", "c", "d"]
 RECORDS = int(sys.argv[1]) if len(sys.argv) > 1 else 500_000  # for each channel
 
 
 def totals(folder):
-    with connect(folder) as connection:
-        connection.sendall(b"status\n")
-        status = json.loads(connection.makefile().readline()[3:])
-    return sum(channel["totals"]["records"] for channel in status["channels"])
+    channels = status(folder, seconds=None)["channels"]
+    return sum(channel["totals"]["records"] for channel in channels)
 
 
 def flood(folder, memory_mb):
@@ -52,18 +49,14 @@ def flood(folder, memory_mb):
         daemon.terminate()
         assert daemon.wait(40) == 0
 
-    with open(f"{folder}/incidents/000001.json") as file:
-        summary = json.load(file)
+    summary = summary_of(folder, 1)
     assert [(each["cause"], each["count"]) for each in summary["triggers"]] == [("above", 1)] * 4
     seen = {name: bytearray(RECORDS) for name in CHANNELS}
     saved = 0
-    with open(f"{folder}/incidents/000001.csv") as file:
-        next(file)
-        for row in file:
-            _, channel, _, number, _, _, extra = row.split(",")
-            assert extra == f"x={number}\n"
-            seen[channel][int(number)] += 1
-            saved += 1
+    for _, channel, _, number, _, _, extra in rows_of(folder, 1):
+        assert extra == f"x={number}\n"
+        seen[channel][int(number)] += 1
+        saved += 1
     for run in summary["runs"]:
         assert run["received"] == len(sent)
         for gap in run["gaps"]:
@@ -102,10 +95,8 @@ def stop_with_backlog(folder, stop):
                 daemon.send_signal(each)
             assert daemon.wait(40) == 0
 
-    with open(f"{folder}/incidents/000001.csv") as file:
-        rows = [tuple(map(int, row.split(",")[2:4])) for row in list(file)[1:]]
-    with open(f"{folder}/incidents/000001.json") as file:
-        notes = [each["subject"] for each in json.load(file)["triggers"]]
+    rows = [tuple(map(int, row[2:4])) for row in rows_of(folder, 1)]
+    notes = [each["subject"] for each in summary_of(folder, 1)["triggers"]]
     backlog = [number for run, number in rows if run == 1]
     found = (len(backlog), len(rows) - len(backlog), notes)
     assert found == (sent, waiting, ["", "SIGUSR1"]), f"{found} of {sent} and {waiting}"

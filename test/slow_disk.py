@@ -4,17 +4,14 @@ import os
 import shutil
 import subprocess
 import sys
-from concurrent.futures import ThreadPoolExecutor
-from pathlib import Path
 
-from daemons import connect, send, serving
-from spikes import CONFIG, ask, check_whole, spike, wait_until_complete
+from daemons import connect, fault, incident_file, run_side_by_side, send, serving, status
+from spikes import CONFIG, check_whole, spike
 
 STRACE = ["strace", "-q", "-f", "-o", os.devnull]
 
 # With -D, the daemon is still this script's own child.
 SLOW_RENAME = [*STRACE, "-D", "-P", "000001.json", "-e", "inject=renameat:delay_enter=4s"]
-
 
 # Each kind of call that the daemon makes on its files.
 STEPS = ["/^open", "/stat", "getdents64", "pread64", "pwrite64", "ftruncate", "/sync", "/^rename",
@@ -27,11 +24,8 @@ def slow_summary(folder):
 
 
 def slow_discard(folder):
-    records = "".join(f"{number} 512.25\n" for number in range(1000, 2000))
-    with serving(folder, CONFIG) as daemon:
-        send(folder, f"reader o2\n{records}end\ntrigger look\n".encode())
-        wait_until_complete(folder, 1)
-    daemon.wait()
+    with serving(folder, CONFIG):
+        fault(folder, 1, "o2")
 
     with serving(folder, CONFIG, under=SLOW_RENAME), connect(folder) as operator:
         last = spike(folder, lambda number: number == 15 and operator.sendall(b"discard 1\n"))
@@ -43,7 +37,7 @@ def slow_step(folder, calls):
     # Over a second, so that a status which waited for one would be late.
     delay = ["-e", f"inject={calls}:delay_enter=1500ms"]
     with serving(folder, CONFIG) as daemon:
-        ask(folder, "status")
+        status(folder)
         with subprocess.Popen([*STRACE, *delay, "-p", str(daemon.pid)]) as tracer:
             try:
                 last = spike(folder, lambda number: send(folder, b"build b%d\n" % number))
@@ -55,7 +49,7 @@ def slow_step(folder, calls):
 
 def put_back_during_first_rename(folder):
     delay = [*STRACE, "-D", "-P", "000001.json", "-e", "inject=/^rename:delay_enter=6s"]
-    files = [Path(f"{folder}/incidents/000001.{each}") for each in ["csv", "json", "keep"]]
+    files = [incident_file(folder, 1, each) for each in ["csv", "json", "keep"]]
     with serving(folder, CONFIG, under=delay):
         last = spike(folder, lambda number: number == 35 and [f.write_text("old") for f in files])
         check_whole(folder, 2, last)
@@ -72,11 +66,7 @@ if not can_trace():
         file.write("it needs strace, and leave to attach it to a process")
     sys.exit()
 
-with ThreadPoolExecutor(16) as pool:
-    cases = [
-        pool.submit(case, case.__name__)
-        for case in [slow_summary, slow_discard, put_back_during_first_rename]
-    ]
-    cases += [pool.submit(slow_step, f"step{at}", calls) for at, calls in enumerate(STEPS)]
-for case in cases:
-    case.result()
+run_side_by_side([
+    *[(case, case.__name__) for case in [slow_summary, slow_discard, put_back_during_first_rename]],
+    *[(slow_step, f"step{at}", calls) for at, calls in enumerate(STEPS)],
+])

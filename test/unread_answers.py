@@ -2,24 +2,25 @@
 """Has readers leave the answers of the built program, $PROGRAM, unread. A few hundred short ones
 fill a real socket."""
 import contextlib
-import os
 import subprocess
 import time
-from concurrent.futures import ThreadPoolExecutor
 
-from daemons import connect, serving
-from spikes import CONFIG, ask, wait_until_complete
+from daemons import (
+    command_line, connect, incident_file, run_side_by_side, serving, status, wait_until_complete,
+)
 
-SHORT = {
+CONFIG = {
     "before_ms": 300,
     "after_ms": 200,
-    "channels": [{**CONFIG["channels"][0], "silence_ms": 1000}],
+    "channels": [
+        {"name": "o2", "silence_ms": 1000, "thresholds": [{"trip": 1000, "recover": 800}]},
+    ],
 }
 
 
 @contextlib.contextmanager
 def by_feed(folder, exit_code):
-    command = [os.environ["PROGRAM"], "--dir", folder, "feed", "o2"]
+    command = command_line(folder, "feed", "o2")
     with subprocess.Popen(command, stdin=subprocess.PIPE, bufsize=0) as feed:
         yield feed.stdin.write
     assert feed.returncode == exit_code, folder
@@ -34,7 +35,7 @@ def by_socket(folder, _exit_code):
 
 @contextlib.contextmanager
 def after_400_layers(folder, route, exit_code):
-    ask(folder, "status")
+    status(folder)
     with route(folder, exit_code) as write:
         for number in range(1, 401):
             write(b"layer %d\n%d 500\n" % (number, number))
@@ -43,7 +44,7 @@ def after_400_layers(folder, route, exit_code):
 
 
 def stray_records(folder, route):
-    with serving(folder, SHORT), after_400_layers(folder, route, 1) as write:
+    with serving(folder, CONFIG), after_400_layers(folder, route, 1) as write:
         write(b"end\n")
         with contextlib.suppress(ConnectionError):
             for number in range(1, 50):
@@ -53,20 +54,17 @@ def stray_records(folder, route):
 
 
 def last_crossing(folder, route):
-    with serving(folder, SHORT):
+    with serving(folder, CONFIG):
         with after_400_layers(folder, route, 0) as write:
             write(b"401 1500\nend\n")
         triggers = wait_until_complete(folder, 1)["triggers"]
-        assert '"open_incident":null' in ask(folder, "status")
+        assert status(folder)["open_incident"] is None
     assert [(each["cause"], each["layer"]) for each in triggers] == [("above", 400)], triggers
-    assert not os.path.exists(f"{folder}/incidents/000002.json")
+    assert not incident_file(folder, 2, "json").exists()
 
 
-with ThreadPoolExecutor(4) as pool:
-    cases = [
-        pool.submit(case, f"{case.__name__}-{route.__name__}", route)
-        for case in [stray_records, last_crossing]
-        for route in [by_feed, by_socket]
-    ]
-for case in cases:
-    case.result()
+run_side_by_side([
+    (case, f"{case.__name__}-{route.__name__}", route)
+    for case in [stray_records, last_crossing]
+    for route in [by_feed, by_socket]
+])
