@@ -1,19 +1,10 @@
 #!/usr/bin/env python3
-"""Keeps, discards and lists incidents with the built program, $PROGRAM, in small and large folders."""
-import json
+"""Keeps and lists incidents with the built program, $PROGRAM, in small and large folders."""
 import os
-import sys
 import time
 
-from daemons import ask, command, fault, listed, serving
-
-INCIDENTS = int(sys.argv[1]) if len(sys.argv) > 1 else 10_000  # in the large folder
-CONFIG = {
-    "before_ms": 300,
-    "after_ms": 200,
-    "disk": "180168",  # room for just four faults
-    "channels": [{"name": "pd1", "silence_ms": None}],
-}
+from daemons import ask, command, fault, incident_file, listed, serving
+from folders import CONFIG, INCIDENTS, make_large
 
 
 def keep_through_a_kill(folder):
@@ -25,8 +16,8 @@ def keep_through_a_kill(folder):
         assert command(folder, "keep", "1", "recoater,", "crash").returncode == 0
 
     # Reading a named pipe would never end.
-    os.remove(f"{folder}/incidents/000001.json")
-    os.mkfifo(f"{folder}/incidents/000001.json")
+    os.remove(incident_file(folder, 1, "json"))
+    os.mkfifo(incident_file(folder, 1, "json"))
     with serving(folder, CONFIG):
         fault(folder, 5, "pd1")
         assert command(folder, "keep", "2").returncode == 1
@@ -38,15 +29,8 @@ def keep_through_a_kill(folder):
     ], rows
 
 
-def keep_among_many(folder, example):
-    os.makedirs(f"{folder}/incidents")
-    with open(example) as file:
-        summary = json.load(file)
-    for incident in range(1, INCIDENTS + 1):
-        with open(f"{folder}/incidents/{incident:06}.json", "w") as file:
-            json.dump({**summary, "incident": incident}, file)
-        with open(f"{folder}/incidents/{incident:06}.csv", "w") as file:
-            file.write("x" * 9 + "\n")
+def keep_among_many(folder):
+    make_large(folder)
 
     # The notes are as long as a line allows, and half of the disk holds 50 of these incidents.
     note = "n" * (65_536 - len("keep 60 "))
@@ -63,36 +47,5 @@ def keep_among_many(folder, example):
     assert [row["note"] for row in rows] == [note] * 50 + [""] * (INCIDENTS - 50)
 
 
-def discard_through_a_kill(folder):
-    with serving(folder, CONFIG):
-        for incident in [1, 2, 3, 4]:
-            fault(folder, incident, "pd1")
-        result = command(folder, "discard", "3")
-        assert (result.returncode, result.stdout, result.stderr) == (0, "", ""), result
-        fault(folder, 5, "pd1")
-        assert ask(folder, "discard 5", seconds=None) == ["ok"]
-
-    whole, discarded = ("complete", "45042"), ("discarded", "0")
-    rows = [(row["state"], row["bytes"]) for row in listed(folder)]
-    assert rows == [whole, whole, discarded, whole, discarded], rows
-
-
-def discard_among_many(folder):
-    # The first 50 are kept, and the next is as large as a fault with two fast photodiodes.
-    with open(f"{folder}/incidents/000051.csv", "wb") as file:
-        file.write(b"x" * 112_000_000)
-    with serving(folder, CONFIG):
-        began = time.monotonic()
-        answers = ask(folder, *[f"discard {n}" for n in range(1, 151)], seconds=None)
-        print(f"150 discards among them took {time.monotonic() - began:.1f} s")
-    assert [line.split()[0] for line in answers] == ["error"] * 50 + ["ok"] * 100
-
-    whole, discarded = ("complete", "10"), ("discarded", "0")
-    rows = [(row["state"], row["bytes"]) for row in listed(folder)]
-    assert rows == [whole] * 50 + [discarded] * 100 + [whole] * (INCIDENTS - 150)
-
-
 keep_through_a_kill("small")
-keep_among_many("large", "small/incidents/000005.json")
-discard_through_a_kill("false-alarms")
-discard_among_many("large")
+keep_among_many("large")
