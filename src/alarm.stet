@@ -173,7 +173,7 @@ pub fn SharedAlarm.note_dropped(edit self, value: F64, run: RunId) {
   claim if not @common.threshold.is_healthy(value) { identical(self, old self) }
 
   if not @common.threshold.is_healthy(value) { return }
-  edit probe = @probes.get_or_insert(run, Probe.new(@common.threshold))
+  edit probe = @probes.get_or_insert_by(run, () => Probe.new(@common.threshold))
   probe.note_arrival(is_healthy: true, has_old_number: true)
 }
 
@@ -230,7 +230,7 @@ pub fn SharedAlarm.observe(edit self, value: F64, place: Place, heard: [RunId]) 
     }
   }
 
-  edit probe = @probes.get_or_insert(place.run, Probe.new(@common.threshold))
+  edit probe = @probes.get_or_insert_by(place.run, () => Probe.new(@common.threshold))
   triggers_alone = probe.observe(value, place)
   if @common.threshold.is_healthy(value) {
     if @common.fault is none or not @is_held(heard) { _ = @common.observe(value, place) }

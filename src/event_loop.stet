@@ -27,6 +27,9 @@ type Clients {
   connections: Conns<ClientId>,
   states: Map<ClientId, Connection> = Map(),  // one for each of `connections`
   count: Int = 0,
+
+  // Those that have an ending, so that a turn needn't look at every connection's grace.
+  leaving: Set<ClientId> = Set(),
 }
 
 // Returns after a signal to stop, once what was sent before it has been read.
@@ -97,6 +100,7 @@ fn Clients.handle_events(edit self) -> Bool {
       :closed(id, _) => {
         Live.disconnect(id)
         _ = @states.swap_remove(id)
+        _ = @leaving.swap_remove(id)
       }
       :writable(_) => {}
     }
@@ -108,6 +112,7 @@ fn Clients.handle_events(edit self) -> Bool {
 
 fn Clients.queue_answer(edit self, id: ClientId, answer: Answer) {
   @states[id].note(answer, Clock.monotonic())
+  if answer.ending is not none { @leaving.add(id) }
   Backlog.add(id, answer)
 }
 
@@ -133,8 +138,8 @@ fn Clients.send_replies(edit self) -> Bool {
 
 fn Clients.cut_off_refused(edit self) {
   now = Clock.monotonic()
-  for id, state in @states {
-    if state.is_out_of_grace(now) { @connections.abort(id) }
+  for id in @leaving {
+    if @states[id].is_out_of_grace(now) { @connections.abort(id) }
   }
 }
 
