@@ -1,11 +1,11 @@
 # Notes
 
 ## Rules that must always hold
-1. An incident holds every received record in its window exactly once, or lists the gap.
+1. An incident holds every received record in its window exactly once, or lists the gap. README.md's known bugs give the exception, where something else changes its CSV while it's `recording`.
 2. A reading that hovers at a threshold triggers only once until it clearly recovers, even across a renumbering. Its probe holds the alarm against the channel's other readers only while it's connected and not silent.
 3. When space runs short, routine samples are discarded before any fault capture.
 4. Overlapping triggers become one incident, which covers the lead-up and the aftermath of each.
-5. No fault goes unnoticed: a threshold crossing, a vanished reader and an operator's command each make an incident, with the layer being printed. A streak of vanishings counts as one fault: it makes an incident, and never hides a crossing or an operator's trigger.
+5. No fault goes unnoticed: a threshold crossing, a vanished reader and an operator's command each make an incident, with the layer being printed. A streak of vanishings counts as one fault: it makes an incident, and never hides a crossing or an operator's trigger. README.md's limits say which faults can be missed, and that a CSV at the largest allowed file size keeps later incidents off the disk.
 6. After a crash or a power cut, no incident claims a record that it doesn't have.
 7. A reader that keeps sending records never leaves its channel blind for long: its numbering moves on, or it gets a new run.
 8. Once `keep` has answered `ok`, the daemon never removes or shortens that incident's records until it's released, whatever faults, restarts or crashes follow.

@@ -160,7 +160,8 @@ spec fn has_gone_quiet(client: Client, channels: [Channel], read_until: Time) ->
 }
 
 // Reports each reader that has gone quiet, once. Everything that was sent before `read_until`
-// has been read, so a pause of the daemon's own isn't blamed on a reader.
+// should have been read, so that a pause of the daemon's own isn't blamed on a reader. With over
+// 128 readers it may not have been, which is one of the known bugs in README.md.
 pub fn Station.check_readers(edit self, read_until: Time) {
   claim Station.report_vanished.calls.size
     == old @clients.count((_, client) => has_gone_quiet(client, @channels, read_until))
