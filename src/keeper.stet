@@ -74,8 +74,12 @@ pub fn Keeper.answer_keep(self, id: Int, note: Str) {
   claim before Folder.remove(_, kind, removed) { kind is :mark and removed == id }
   claim before Folder.save_mark(_, marked, _) { marked == id }
 
-  // Only a `keep` that passed its checks is saved.
+  // Only a `keep` that passed its checks is saved, and it only skips `refusal` if there's a mark.
   claim before Folder.save_mark(_, _, _) { Keeper.check_keep returned _ }
+  claim before Folder.save_mark(_, _, _) {
+    refusal returned none
+      or any Folder.read_note(_, asked) returned found { asked == id and found is not none }
+  }
 
   // It's only `ok` once the mark is durable.
   claim before Backlog.finish(line) {
