@@ -33,7 +33,7 @@ time,channel,run,number,layer,value,extra
 2027-01-08T09:30:03.026Z,oxygen,1,5,41,1002,
 ```
 
-Its *summary* says what happened. Record 2 triggered. Record 5 didn't, because the reading hadn't recovered in between. Record 4 never came, so it's listed as a *gap*.
+Its *summary*, shown here on fewer lines, says what happened. Record 2 triggered. Record 5 didn't, because the reading hadn't recovered in between. Record 4 never came, so it's listed as a *gap*.
 
 ```json
 {
@@ -189,7 +189,7 @@ A summary has these keys.
 
 ### Known bugs
 
-- If a CSV is cut or removed after its last row, while its incident is still `recording`, the summary claims it in full. So it does if the CSV is replaced by a longer file with the same first row, which the next write cuts to the old length.
+- If a CSV is cut or removed after its last row, while its incident is still `recording`, the summary claims it in full. So it does if the CSV is replaced by a longer file that begins the same way, which the next write cuts to the old length.
 - After a pause of the daemon's own, with over 128 readers, healthy ones can be reported silent.
 - Routine samples stop if their folder is removed. `status` shows the problem, and a restart makes the folder again.
 - If the daemon's folder is moved or emptied, commands can't reach the daemon, and a second one can start. Otherwise a second one is refused.
@@ -257,6 +257,8 @@ The rules are numbered as in NOTES.md. What's proved holds for every input, but 
 - That the parts are joined up rightly is only tested.
 - The proofs about files say which steps are taken, and in what order. That each step reaches the right file, and lasts through a crash or a power cut, is only tested.
 - Nothing proves that the daemon reads its socket promptly.
+
+Where a point below begins by saying that it's proved, that goes for all of its sentences.
 
 **1. Every record in a window is held once, or listed as a gap.**
 - It's proved that a run never accepts a number twice, and a record is only dropped as a repeat if its number has come before. Any other record in an incident's window is within the range of numbers that the incident gives for its run. So are the numbers that it skipped.
@@ -331,7 +333,7 @@ On a four-core machine, it saved an aftermath of two million records a second fr
 
 ## Finding your way in the code
 
-src/main.stet is the command line, and src/daemon.stet starts the three threads: one each for the socket, the disk and the log. Each file in src/ begins by saying what it's for.
+src/main.stet is the command line, and src/daemon.stet starts the three threads: one each for the socket, the disk and the log. Each module begins by saying what it's for.
 
 - On the socket's thread, `event_loop` passes lines to `station`. That uses `channel` and `alarm` to decide what triggers, and `recorder` to decide which records belong to an incident. `backlog` keeps answers in order, and `connection` decides when a client is paused, hung up on or cut off.
 - On the disk's thread, `disk_tasks` runs `writer`, which saves incidents, and `keeper`, which keeps, releases and discards them. They rely on `archive` for the budget, `summaries` to save a summary, `incident_numbers` for a free number, `recovery` after a crash, and `folder` for the files themselves.
